@@ -1,0 +1,78 @@
+// Corrections are kept beside a record and never written into it, so that removing them always
+// gives the original back.
+
+// Ten kilometers is beyond any real gauge, and keeps every sum far from overflowing.
+pub const most_millimeters = 10_000_000
+
+pub type Amount = Int
+  where it != 0 and -most_millimeters <= it <= most_millimeters,
+    "Enter a whole number of millimeters, other than 0."
+
+// Adds `millimeters` to each of a station's readings, from `month` on.
+pub data Correction { key id: Int, station: Size, month: Size, millimeters: Amount }
+
+pub type Ledger { pub readonly entries: List<Correction>, next_id: Int }
+  claim every entry in @entries { entry.id < @next_id }
+
+pub fn Ledger.new() -> Ledger { Ledger { entries: [], next_id: 1 } }
+
+// Returns the new correction's id.
+pub fn Ledger.accept(edit self, station: Size, month: Size, millimeters: Amount) -> Int {
+  claim @entries == old @entries + [Correction { id: result, station, month, millimeters }]
+
+  id = @next_id
+  @next_id += 1
+  @entries.push(Correction { id, station, month, millimeters })
+  id
+}
+
+pub fn Ledger.remove(edit self, id: Int) {
+  claim @entries == (old @entries).filter(entry => entry.id != id)
+
+  @entries = @entries.filter(entry => entry.id != id)
+}
+
+fn Ledger.offset(self, station: Int, month: Int) -> Int {
+  @entries.sum(entry => if entry.station == station and entry.month <= month {
+    Int(entry.millimeters)
+  } else {
+    0
+  })
+}
+
+// A station's levels, with its corrections added.
+pub fn Ledger.apply(self, station: Int, levels: [Int?]) -> List<Int?> {
+  claim result.size == levels.size
+  claim every month in 0..levels.size {
+    if levels[month] is some(level) {
+      result[month] is some(corrected) and corrected == level + @offset(station, month)
+    } else {
+      result[month] is none
+    }
+  }
+
+  List.filled_by(levels.size, month => levels[month].map(level => level + @offset(station, month)))
+}
+
+// Removing a correction leaves the others just as they were before it was accepted.
+pub proof fn removing_undoes_accepting(ledger: Ledger, station: Size, month: Size, amount: Amount) {
+  claim after_accepting_and_removing(ledger, station, month, amount).entries == ledger.entries
+}
+
+fn after_accepting_and_removing(
+  take ledger: Ledger,
+  station: Size,
+  month: Size,
+  amount: Amount,
+) -> Ledger {
+  id = ledger.accept(station, month, amount)
+  ledger.remove(id)
+  ledger
+}
+
+// Once a station's corrections are gone, its record is the original, whatever the other stations
+// have and whatever was accepted or removed along the way.
+pub proof fn original_is_recovered(ledger: Ledger, station: Int, levels: [Int?]) {
+  require every entry in ledger.entries { entry.station != station }
+  claim ledger.apply(station, levels) == levels
+}

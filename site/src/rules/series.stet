@@ -1,0 +1,36 @@
+// A series has one entry for each month, in whole millimeters. A missing month is none, and is
+// never filled in.
+
+// Weather that two stations share cancels out of their difference.
+pub fn difference(first: [Int?], second: [Int?]) -> List<Int?> {
+  require first.size == second.size
+  claim result.size == first.size
+  claim every month in 0..first.size {
+    if first[month] is some(a) and second[month] is some(b) {
+      result[month] is some(gap) and gap == a - b
+    } else {
+      result[month] is none
+    }
+  }
+
+  List.filled_by(first.size, month => subtract(first[month], second[month]))
+}
+
+fn subtract(first: Int?, second: Int?) -> Int? { (try first) - (try second) }
+
+pub fn readings(series: [Int?]) -> List<Int> { series.filter_map(level => level) }
+
+pub fn count_readings(series: [Int?]) -> Int { series.count(level => level is not none) }
+
+// The middle value, or halfway between the middle two. It's 0 if there are no values.
+pub fn median(values: [Int]) -> Int {
+  claim if values.all(value => value == 0) { result == 0 }
+
+  if values.is_empty() { return 0 }
+  sorted = values.sorted()
+  (sorted[(sorted.size - 1) / 2] + sorted[sorted.size / 2]) / 2
+}
+
+expect difference([10, none, 30, 5], [4, 20, none, 9]) == [6, none, none, -4]
+expect median([9, 1, 500]) == 9
+expect median([-2, -10, -40, -5]) == -7

@@ -1,0 +1,125 @@
+// Proposes the months at which a series may step. Nothing here is trusted: steps.stet measures each
+// proposal against the readings themselves, and decides.
+import ./drift { rough_drift, scatter }
+import ./series { median }
+
+// A cut is weighed with each of these numbers of readings on either side, so that both a small
+// lasting step and a large brief one stand out.
+const reaches = [12, 24, 48]
+const longest_reach = 48
+
+// Anything briefer than this is a spike, and has been smoothed away.
+const shortest_stretch = 3
+
+data Reading { month: Int, level: Int }
+
+// Returns the months in order. Each is the first reading of a new level.
+pub fn propose(series: [Int?]) -> List<Int> {
+  noise = scatter(series)
+  readings = without_seasons(without_drift(series))
+  totals = Totals(without_spikes(readings.map(reading => reading.level), noise))
+  least_contrast = 4.0 * F64(noise)
+  cuts = totals.cuts_in(0, readings.size, least_contrast)
+  totals.sharpen(totals.prune(cuts, least_contrast)).map(cut => readings[cut].month)
+}
+
+fn without_drift(series: [Int?]) -> List<Reading> {
+  per_decade = rough_drift(series)
+  var readings = List<Reading>()
+  for month, entry in series {
+    if entry is some(level) {
+      readings.push(Reading { month, level: level - per_decade * month / 120 })
+    }
+  }
+
+  readings
+}
+
+fn without_seasons(readings: [Reading]) -> List<Reading> {
+  var departures = List.filled(12, List<Int>())
+  for year in readings.chunks_by(reading => reading.month / 12) {
+    usual = median(year.map(reading => reading.level))
+    for reading in year { departures[reading.month % 12].push(reading.level - usual) }
+  }
+
+  seasons = departures.map(values => median(values))
+  readings.map(reading => Reading { ..reading, level: reading.level - seasons[reading.month % 12] })
+}
+
+// A running median keeps a step's edge sharp, which a running mean wouldn't.
+fn without_spikes(levels: [Int], noise: Int) -> List<Int> {
+  List.filled_by(levels.size, at => {
+    usual = median(levels[max(0, at - 2)..min(levels.size, at + 3)])
+    if (levels[at] - usual).abs() > 4 * noise { usual } else { levels[at] }
+  })
+}
+
+// Running totals, from which the mean of any stretch of readings takes one subtraction.
+type Totals { sums: List<F64> }
+
+fn Totals.new(levels: [Int]) -> Totals {
+  var sums: List<F64> = [0.0]
+  for at, level in levels { sums.push(sums[at] + F64(level)) }
+  Totals { sums }
+}
+
+data Split { at: Int, contrast: F64 }
+
+// The contrast is the change in the mean, weighted by how many readings back it. It's greatest
+// where two levels fit the stretch best, by least squares.
+fn Totals.split(self, from: Int, at: Int, to: Int) -> Split {
+  (before, after) = (F64(at - from), F64(to - at))
+  change = (@sums[to] - @sums[at]) / after - (@sums[at] - @sums[from]) / before
+  Split { at, contrast: change.abs() * (before * after / (before + after)).sqrt() }
+}
+
+// Cuts a stretch at its clearest step, and then does the same with both parts.
+fn Totals.cuts_in(self, from: Int, to: Int, least_contrast: F64) -> List<Int> {
+  var best = Split { at: from, contrast: 0.0 }
+  for at in from + shortest_stretch..=to - shortest_stretch {
+    for reach in reaches {
+      split = @split(max(from, at - reach), at, min(to, at + reach))
+      if split.contrast > best.contrast { best = split }
+    }
+  }
+
+  if best.contrast < least_contrast { return [] }
+  @cuts_in(from, best.at, least_contrast) + [best.at] + @cuts_in(best.at, to, least_contrast)
+}
+
+// The readings that a cut divides, which end at the cuts on either side of it.
+fn Totals.around(self, cuts: [Int], index: Int) -> (Int, Int) {
+  previous = cuts.get(index - 1) else 0
+  next = cuts.get(index + 1) else (@sums.size - 1)
+  (max(previous, cuts[index] - longest_reach), min(next, cuts[index] + longest_reach))
+}
+
+// An early cut may owe its contrast to a step that was found later, and then it's dropped.
+fn Totals.prune(self, take cuts: List<Int>, least_contrast: F64) -> List<Int> {
+  loop {
+    contrasts = List.filled_by(cuts.size, index => {
+      (from, to) = @around(cuts, index)
+      @split(from, cuts[index], to).contrast
+    })
+
+    weakest = contrasts.find_min_by(contrast => contrast) else return cuts
+    if contrasts[weakest] >= least_contrast { return cuts }
+    _ = cuts.remove(weakest)
+  }
+}
+
+// Moves each cut to where it fits best, now that the others are known.
+fn Totals.sharpen(self, take cuts: List<Int>) -> List<Int> {
+  for index in 0..cuts.size {
+    (from, to) = @around(cuts, index)
+    var best = @split(from, cuts[index], to)
+    for at in from + 1..to {
+      split = @split(from, at, to)
+      if split.contrast > best.contrast { best = split }
+    }
+
+    cuts[index] = best.at
+  }
+
+  cuts
+}

@@ -1,0 +1,52 @@
+// Land rises or sinks at different rates under two gauges, so their difference drifts even when
+// neither has been disturbed. These estimates use medians, which a step or a wild month barely
+// moves, and compare whole years, so that the seasons cancel.
+import ./series { is_steady, median }
+
+// The change from each month to the same month some years later, where both have a reading.
+fn changes_over(series: [Int?], from: Int, to: Int, years: Int) -> List<Int> {
+  require years > 0
+  claim if is_steady(series) { result.all(change => change == 0) }
+
+  var changes = List<Int>()
+  for month in from..to - 12 * years {
+    if series[month] is some(before) and series[month + 12 * years] is some(after) {
+      changes.push(after - before)
+    }
+  }
+
+  changes
+}
+
+// A rough drift in millimeters a decade, for when the steps haven't been found yet.
+pub fn rough_drift(series: [Int?]) -> Int { 10 * median(changes_over(series, 0, series.size, 1)) }
+
+// A closer one, from the stretches between the months at which there may be a step.
+pub fn drift_between(series: [Int?], bounds: [Int]) -> Int {
+  claim if is_steady(series) { result == 0 }
+
+  var rates = List<Int>()
+  for at in 1..bounds.size {
+    invariant if is_steady(series) { rates.all(rate => rate == 0) }
+
+    (from, to) = (bounds[at - 1], bounds[at])
+    years = max(1, (to - from) / 24)
+    rates += changes_over(series, from, to, years).map(change => 10 * change / years)
+  }
+
+  median(rates)
+}
+
+// How far a month typically strays, in millimeters. It's close to the standard deviation.
+pub fn scatter(series: [Int?]) -> Int {
+  changes = changes_over(series, 0, series.size, 1)
+  usual = median(changes)
+  max(1, median(changes.map(change => (change - usual).abs())))
+}
+
+test "drift and scatter see past a step" {
+  series = List.filled_by(240, month => some(month / 4 + if month < 100 { 0 } else { 500 }))
+  expect rough_drift(series) == 30
+  expect drift_between(series, [0, 100, 240]) == 30
+  expect scatter(series) == 1
+}

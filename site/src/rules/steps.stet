@@ -1,0 +1,89 @@
+// Decides where the difference between two stations steps. All of the evidence is comparisons of
+// two real readings from the same time of year, so a missing month can't be any of it.
+import ./cuts
+import ./drift { drift_between, scatter }
+import ./series { count_readings, is_steady, median }
+
+// A step needs this many readings on each side, within `reach` months of it.
+pub const least_readings = 12
+pub const reach = 48
+
+pub const least_millimeters = 10
+
+// `month` has the first reading at the new level. If the months before it are missing or
+// unsettled, the shift may have come as soon as `earliest`.
+pub data Step { earliest: Size, month: Size, millimeters: Int }
+
+pub fn find_steps(series: [Int?]) -> List<Step> {
+  claim every step in result { rests_on_readings(series, step) }
+
+  // However its months go missing, a series that only follows the seasons never has a step.
+  claim if is_steady(series) { result.is_empty() }
+
+  bounds = [0] + cuts.propose(series) + [series.size]
+  per_decade = drift_between(series, bounds)
+  threshold = max(least_millimeters, scatter(series) * 3 / 2)
+  levels = lasting_levels(series, bounds)
+  var steps = List<Step>()
+  for at in 1..levels.size {
+    step = measure(series, levels[at - 1], levels[at], per_decade) else continue
+    if step.millimeters.abs() >= threshold { steps.push(step) }
+  }
+
+  steps
+}
+
+spec fn rests_on_readings(series: [Int?], step: Step) -> Bool {
+  step.month < series.size
+    and series[step.month] is not none
+    and series[max(0, step.month - 48)..step.month].count(level => level is not none) >= 12
+    and series[step.month..min(series.size, step.month + 48)].count(level => level is not none)
+      >= 12
+}
+
+// Whether there are enough readings round a month to tell if the series steps there.
+pub fn can_judge(series: [Int?], month: Int) -> Bool {
+  require 0 <= month <= series.size
+
+  count_readings(series[max(0, month - reach)..month]) >= least_readings
+    and count_readings(series[month..min(series.size, month + reach)]) >= least_readings
+}
+
+// The months from `from` up to, but not including, `to`.
+data Stretch { from: Int, to: Int }
+
+// A level that's held only briefly is passed over, so a step is measured between lasting ones.
+fn lasting_levels(series: [Int?], bounds: [Int]) -> List<Stretch> {
+  stretches =
+    List.filled_by(bounds.size - 1, at => Stretch { from: bounds[at], to: bounds[at + 1] })
+  stretches.filter(stretch => count_readings(series[stretch.from..stretch.to]) >= least_readings)
+}
+
+fn measure(series: [Int?], before: Stretch, after: Stretch, per_decade: Int) -> Step? {
+  month = after.from
+  if series[month] is none or not can_judge(series, month) { return none }
+  changes = changes_between(series, before, after, per_decade)
+  if changes.size < least_readings { return none }
+  last_before = try series[..before.to].find_last_where(level => level is not none)
+  Step { earliest: last_before + 1, month, millimeters: median(changes) }
+}
+
+// Compares each reading in reach before a cut with each one after it from the same time of year,
+// and leaves out what drift accounts for.
+fn changes_between(series: [Int?], before: Stretch, after: Stretch, per_decade: Int) -> List<Int> {
+  claim if is_steady(series) and per_decade == 0 { result.all(change => change == 0) }
+
+  end = min(after.to, after.from + reach)
+  var changes = List<Int>()
+  for earlier in max(before.from, after.from - reach)..before.to {
+    old_level = series[earlier] else continue
+    for years in 1..=(end - 1 - earlier) / 12 {
+      later = earlier + 12 * years
+      if later >= after.from and series[later] is some(new_level) {
+        changes.push(new_level - old_level - per_decade * years / 10)
+      }
+    }
+  }
+
+  changes
+}

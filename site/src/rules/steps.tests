@@ -1,0 +1,105 @@
+import random
+
+fn series_of(months: Int, level: fn(Int) -> Int?) -> List<Int?> {
+  List.filled_by(months, month => level(month))
+}
+
+fn from(start: Int, month: Int, millimeters: Int) -> Int {
+  if month >= start { millimeters } else { 0 }
+}
+
+const seasons = [90, 70, 20, -30, -60, -80, -70, -40, 0, 30, 60, 85]
+
+test "a clean step is found at its month, with its size and sign" {
+  expect find_steps(series_of(240, month => 700 + from(100, month, -42)))
+    == [Step { earliest: 100, month: 100, millimeters: -42 }]
+}
+
+test "a step has to be ten millimeters" {
+  expect find_steps(series_of(240, month => from(100, month, 9))) == []
+  expect find_steps(series_of(240, month => from(100, month, 10))).size == 1
+}
+
+test "seasons and drift don't change a step's size" {
+  series = series_of(360, month => seasons[month % 12] + month + from(175, month, 30))
+  expect find_steps(series) == [Step { earliest: 175, month: 175, millimeters: 30 }]
+}
+
+test "a shift that's put right after a year and a half is two steps" {
+  series = series_of(360, month => from(150, month, 50) + from(168, month, -50))
+  expect find_steps(series).map(step => (step.month, step.millimeters)) == [(150, 50), (168, -50)]
+}
+
+test "a step during a gap is dated by the readings on either side" {
+  series = series_of(240, month => if 100 <= month < 120 { none } else { from(110, month, 35) })
+  expect find_steps(series) == [Step { earliest: 100, month: 120, millimeters: 35 }]
+}
+
+test "a gap is too long to judge once fewer than twelve readings are in reach" {
+  expect find_steps(series_of(300, month => if 100 <= month < 136 {
+    none
+  } else {
+    from(110, month, 80)
+  })).size == 1
+
+  expect find_steps(series_of(300, month => if 100 <= month < 137 {
+    none
+  } else {
+    from(110, month, 80)
+  })) == []
+}
+
+test "a shift in the last few months isn't a step yet, and isn't given an earlier date" {
+  months = each(1..12)
+  expect find_steps(series_of(240, month => from(240 - months, month, 80))) == []
+  expect find_steps(series_of(240, month => from(months, month, 80))) == []
+  expect find_steps(series_of(240, month => from(228, month, 80))).map(step => step.month) == [228]
+}
+
+test "wild months aren't a step, unless they last a year" {
+  months = each(1..12)
+  expect find_steps(series_of(240, month => if 100 <= month < 100 + months { 900 } else { 0 }))
+    == []
+}
+
+test "winters that go missing halfway through aren't a step" {
+  series = series_of(360, month => if month > 180 and seasons[month % 12] > 0 {
+    none
+  } else {
+    seasons[month % 12]
+  })
+
+  expect find_steps(series) == []
+}
+
+test "no pattern of gaps makes a step out of seasons and drift" (gaps: List<(u8, u8)>, slope: i8) {
+  series = series_of(300, month => {
+    if gaps.any(((start, length)) => start <= month < Int(start) + length % 40) { return none }
+    7000 + seasons[month % 12] + month * slope
+  })
+
+  expect find_steps(series) == []
+}
+
+test "empty and short series have no steps" {
+  months = each(0, 1, 12, 23)
+  expect find_steps(series_of(months, month => from(11, month, 500))) == []
+  expect find_steps(series_of(months, _ => none)) == []
+}
+
+test "any series can be searched" (levels: List<i16?>) {
+  _ = find_steps(levels.repeat(3).map(level => level.map(it => Int(it))))
+}
+
+test "in noise, a step of four deviations is always found, and nothing else is" {
+  for seed in 0..40 {
+    var rng = random.new(seed)
+    series = series_of(600, month => {
+      if rng.chance(0.05) { return none }
+      (10.0 * rng.normal()).round().to_int_clamped() + seasons[month % 12] + from(333, month, 40)
+    })
+
+    [step] = find_steps(series) else panic("seed {seed} should give one step")
+    expect (step.month - 333).abs() <= 3 and (step.millimeters - 40).abs() <= 8
+  }
+}

@@ -1,0 +1,23 @@
+import random
+import time { YearMonth }
+import ./network { Network, Station }
+
+// Twenty years at stations A, B, C and so on, with loud shared weather and a little noise each.
+pub fn coast(count: Int) -> List<Station> {
+  var rng = random.new(7)
+  weather = List.filled_by(240, _ => rng.between(-150, 150))
+  List.filled_by(count, at => Station {
+    name: "{Char(u8(65 + at))}",
+    levels: weather.map(level => some(7000 + 100 * at + level + rng.between(-1, 1))),
+  })
+}
+
+pub fn network_of(take stations: List<Station>) -> Network {
+  Network { start: YearMonth { year: 2000, month: 1 }, months: 240, stations }
+}
+
+pub fn shift(edit station: Station, from: Int, millimeters: Int) {
+  for edit level in station.levels[from..] { level = level.map(it => it + millimeters) }
+}
+
+pub fn silence(edit station: Station, from: Int, to: Int) { station.levels[from..to].fill(none) }

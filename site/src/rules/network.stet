@@ -1,0 +1,101 @@
+// The stations as they were loaded. Elsewhere a station is known by its position in the list, and a
+// month by how long it comes after `start`.
+import time { YearMonth }
+import ./series { count_readings, difference, readings }
+
+const neighbors_each = 4
+const least_shared_months = 24
+const earth_radius_km = 6371.0
+
+pub data Position { latitude: F64, longitude: F64 }
+
+// Stations with the same `benchmark` are leveled from one mark, so their zeros can move together.
+pub data Station {
+  name: Text,
+  levels: List<Int?>,
+  position: Position? = none,
+  benchmark: Text = "",
+}
+
+// A note may date from before or after the levels.
+pub data Note { station: Size, month: Int, text: Text }
+
+pub data Network { start: YearMonth, months: Size, stations: List<Station>, notes: List<Note> = [] }
+  where months >= 2
+    and stations.size >= 2
+    and stations.all(station => station.levels.size == months)
+    and notes.all(note => note.station < stations.size)
+
+pub fn Network.name(self, station: Int) -> Str { @stations[station].name }
+
+pub fn Network.date(self, month: Int) -> YearMonth {
+  @start.plus_months(month) else panic("every month that's loaded has a date")
+}
+
+// Whether a step in one station's record can be told without relying on the other's.
+pub fn Network.are_independent(self, one: Int, other: Int) -> Bool {
+  claim if result { one != other }
+  claim if result and @stations[one].benchmark != "" {
+    @stations[one].benchmark != @stations[other].benchmark
+  }
+
+  one != other and not @share_benchmark(one, other) and not @share_record(one, other)
+}
+
+pub fn Network.share_benchmark(self, one: Int, other: Int) -> Bool {
+  @stations[one].benchmark != "" and @stations[one].benchmark == @stations[other].benchmark
+}
+
+// Two real gauges never keep exactly in step. If they do nine months in ten, one is a copy of the
+// other, perhaps from a different zero.
+fn Network.share_record(self, one: Int, other: Int) -> Bool {
+  gaps = readings(difference(@stations[one].levels, @stations[other].levels))
+  var repeats = 0
+  for at in 1..gaps.size {
+    if gaps[at] == gaps[at - 1] { repeats += 1 }
+  }
+
+  gaps.size >= least_shared_months and 10 * repeats >= 9 * gaps.size
+}
+
+pub fn Network.has_positions(self) -> Bool {
+  @stations.all(station => station.position is not none)
+}
+
+pub fn Network.kilometers_between(self, one: Int, other: Int) -> F64? {
+  (from, to) = (try @stations[one].position, try @stations[other].position)
+  north = ((to.latitude - from.latitude).to_radians() / 2.0).sin()
+  east = ((to.longitude - from.longitude).to_radians() / 2.0).sin()
+  narrowing = from.latitude.to_radians().cos() * to.latitude.to_radians().cos()
+  2.0 * earth_radius_km * min(1.0, north * north + narrowing * east * east).sqrt().asin()
+}
+
+// Each station is paired with its four nearest, so one in a crowd may have more than four pairs.
+pub fn Network.neighboring_pairs(self) -> List<(Size, Size)> {
+  nearest = List.filled_by(@stations.size, station => @nearest_to(station))
+  var pairs = List<(Size, Size)>()
+  for first in 0..@stations.size {
+    for second in first + 1..@stations.size {
+      if nearest[first].has(second) or nearest[second].has(first) { pairs.push((first, second)) }
+    }
+  }
+
+  pairs
+}
+
+// Without positions, the stations are taken to be listed in their order along the coast.
+fn Network.nearest_to(self, station: Int) -> List<Int> {
+  var others = List.filled_by(@stations.size, other => other)
+  others.retain(other => other != station and @shared_months(station, other) >= least_shared_months)
+  if @has_positions() {
+    others.sort_by(other => @kilometers_between(station, other) else panic("both have positions"))
+  } else {
+    others.sort_by(other => (other - station).abs())
+  }
+
+  others.first_items(neighbors_each).list()
+}
+
+fn Network.shared_months(self, one: Int, other: Int) -> Int {
+  count_readings(difference(@stations[one].levels, @stations[other].levels))
+}

@@ -1,0 +1,40 @@
+import ./fixtures { coast, network_of, shift, silence }
+
+test "without positions, neighbors are the nearest in the list" {
+  network = network_of(coast(7))
+  expect network.nearest_to(0) == [1, 2, 3, 4]
+  expect network.nearest_to(3) == [2, 4, 1, 5]
+  expect network.neighboring_pairs().filter(pair => pair.0 == 2) == [(2, 3), (2, 4), (2, 5), (2, 6)]
+}
+
+test "with positions, neighbors are the nearest on the globe, even across the date line" {
+  var stations = coast(6)
+  for at, longitude in [179.0, 170.0, 175.0, -179.0, 178.0, -178.0] {
+    stations[at].position = Position { latitude: 60.0, longitude }
+  }
+
+  network = network_of(stations)
+  expect network.nearest_to(0) == [4, 3, 5, 2]
+  expect network.kilometers_between(0, 3)?.round() == 111.0
+}
+
+test "stations that share less than two years aren't neighbors" {
+  var stations = coast(3)
+  silence(edit stations[0], 123, 240)
+  silence(edit stations[1], 0, 100)
+  expect network_of(stations).neighboring_pairs() == [(0, 2), (1, 2)]
+}
+
+test "a shared benchmark or a copied record isn't independent" {
+  var stations = coast(5)
+  stations[0].benchmark = "Town hall"
+  stations[1].benchmark = "Town hall"
+  stations[4].levels = stations[3].levels
+  shift(edit stations[4], 0, 500)
+  shift(edit stations[4], 90, 20)
+  network = network_of(stations)
+  expect network.are_independent(0, 2) and network.are_independent(2, 3)
+  expect not network.are_independent(2, 2)
+  expect not network.are_independent(0, 1)
+  expect not network.are_independent(3, 4) and not network.are_independent(4, 3)
+}

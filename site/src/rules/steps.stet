@@ -14,6 +14,9 @@ pub const least_millimeters = 10
 // unsettled, the shift may have come as soon as `earliest`.
 pub data Step { earliest: Size, month: Size, millimeters: Int }
 
+// The smallest step that can be told from a series' noise.
+pub fn smallest_step(series: [Int?]) -> Int { max(least_millimeters, scatter(series) * 3 / 2) }
+
 pub fn find_steps(series: [Int?]) -> List<Step> {
   claim every step in result { rests_on_readings(series, step) }
 
@@ -22,7 +25,7 @@ pub fn find_steps(series: [Int?]) -> List<Step> {
 
   bounds = [0] + cuts.propose(series) + [series.size]
   per_decade = drift_between(series, bounds)
-  threshold = max(least_millimeters, scatter(series) * 3 / 2)
+  threshold = smallest_step(series)
   levels = lasting_levels(series, bounds)
   var steps = List<Step>()
   for at in 1..levels.size {
@@ -33,7 +36,7 @@ pub fn find_steps(series: [Int?]) -> List<Step> {
   steps
 }
 
-spec fn rests_on_readings(series: [Int?], step: Step) -> Bool {
+pub spec fn rests_on_readings(series: [Int?], step: Step) -> Bool {
   step.month < series.size
     and series[step.month] is not none
     and series[max(0, step.month - 48)..step.month].count(level => level is not none) >= 12

@@ -1,0 +1,122 @@
+// Works out which station the steps of several pairs have in common.
+import ./network { Network }
+import ./pairs { Pair, Sighting, agree, coincide, sightings_in }
+import ./series { median }
+import ./steps { Step, can_judge }
+
+// `witnesses` are the independent neighbors that agree. `echoes` agree too, but aren't independent
+// of the station or of one of the witnesses, so they don't count.
+pub data Blame { station: Size, step: Step, witnesses: List<Sighting>, echoes: List<Sighting> }
+
+// Each step of a pair backs one blame, or else is `unexplained`.
+pub data Verdicts { blames: List<Blame>, unexplained: List<Sighting> }
+
+// The rule: at least two neighbors saw the step, and they and the station are all independent.
+spec fn is_justified(network: Network, sightings: [Sighting], blame: Blame) -> Bool {
+  blame.witnesses.size >= 2
+    and blame.witnesses.all(
+      it => sightings.has(it) and it.station == blame.station and agree(it.step, blame.step)
+    )
+    and are_all_independent(network, blame.witnesses)
+}
+
+spec fn are_all_independent(network: Network, witnesses: [Sighting]) -> Bool {
+  every later in 0..witnesses.size {
+    network.are_independent(witnesses[later].station, witnesses[later].neighbor)
+      and every earlier in 0..later {
+        network.are_independent(witnesses[earlier].neighbor, witnesses[later].neighbor)
+      }
+  }
+}
+
+pub fn assign_blame(network: Network, pairs: [Pair]) -> Verdicts {
+  claim every blame in result.blames { is_justified(network, sightings_in(pairs), blame) }
+
+  // No station is ever blamed on the word of one neighbor, or on its own.
+  claim every blame in result.blames {
+    blame.witnesses is [one, other, ..]
+      and one.neighbor != other.neighbor
+      and one.neighbor != blame.station
+      and other.neighbor != blame.station
+  }
+
+  sightings = sightings_in(pairs)
+  var blames = List<Blame>(), spent = List<Sighting>()
+
+  // The strongest case goes first, so that its steps can't also be held against its neighbors.
+  for lead in sightings.sorted_by(lead => -strength(network, sightings, lead)) {
+    if spent.has(lead) { continue }
+    blame = make_case(network, sightings, spent, lead) else continue
+    if not has_majority(network, pairs, blame) { continue }
+    for sighting in blame.witnesses + blame.echoes { spent += [sighting, sighting.reversed()] }
+    blames.push(blame)
+  }
+
+  Verdicts {
+    blames,
+    unexplained: sightings.filter(it => it.station < it.neighbor and not spent.has(it)),
+  }
+}
+
+fn strength(network: Network, sightings: [Sighting], lead: Sighting) -> Int {
+  make_case(network, sightings, [], lead)?.witnesses.size else 0
+}
+
+// A station and the neighbors that kept level with it are one camp, and the witnesses are another.
+// Either might be the one that moved, so the witnesses have to be the larger.
+fn has_majority(network: Network, pairs: [Pair], blame: Blame) -> Bool {
+  blame.witnesses.size
+    > 1 + pairs.count(pair => speaks_against(network, pair, blame.station, blame.step))
+}
+
+// Gathers the sightings that agree with `lead`. It's none unless two of them are independent.
+fn make_case(network: Network, sightings: [Sighting], spent: [Sighting], lead: Sighting) -> Blame? {
+  claim if result is some(blame) { is_justified(network, sightings, blame) }
+
+  unspent = sightings.filter(it => it.station == lead.station and not spent.has(it))
+  step = try consensus(unspent.map(it => it.step).filter(it => agree(it, lead.step)))
+  agreeing = unspent.filter(it => agree(it.step, step))
+  witnesses = independent_among(network, agreeing)
+  if witnesses.size < 2 { return none }
+  echoes = agreeing.filter(it => not witnesses.has(it))
+  Blame { station: lead.station, step, witnesses, echoes }
+}
+
+fn independent_among(network: Network, sightings: [Sighting]) -> List<Sighting> {
+  claim result.all(it => sightings.has(it))
+  claim are_all_independent(network, result)
+
+  var chosen = List<Sighting>()
+  for sighting in sightings {
+    if network.are_independent(sighting.station, sighting.neighbor)
+        and chosen.all(other => network.are_independent(other.neighbor, sighting.neighbor)) {
+      chosen.push(sighting)
+    }
+  }
+
+  chosen
+}
+
+// The date that suits the most steps, and their middle size. A neighbor that had a gap then only
+// knows the date roughly, and mustn't make it later.
+fn consensus(steps: [Step]) -> Step? {
+  month = (try steps.min_by(
+    one => (steps.sum(other => months_outside(other, one.month)), one.month)
+  )).month
+  earliest = try steps.map(step => step.earliest).filter(it => it <= month).max()
+  Step { earliest, month, millimeters: median(steps.map(step => step.millimeters)) }
+}
+
+// How far a month is from those in which a step may have come.
+pub fn months_outside(step: Step, month: Int) -> Int {
+  max(0, max(step.earliest - month, month - step.month))
+}
+
+// Whether an independent neighbor was placed to see a station's step, and saw none.
+pub fn speaks_against(network: Network, pair: Pair, station: Int, step: Step) -> Bool {
+  pair.has(station)
+    and not pair.steps.any(seen => coincide(seen, step))
+    and can_judge(pair.difference, step.month)
+    and pair.smallest_step <= step.millimeters.abs()
+    and network.are_independent(pair.first, pair.second)
+}

@@ -1,0 +1,76 @@
+// Two neighbors compared, and their steps as each of them sees them.
+import ./series
+import ./steps { Step, find_steps, rests_on_readings, smallest_step }
+
+// Noise can move the date of one shift by this many months from pair to pair.
+const month_tolerance = 6
+
+// `difference` is the first station's level less the second's.
+pub data Pair {
+  first: Size,
+  second: Size,
+  difference: List<Int?>,
+  steps: List<Step>,
+  smallest_step: Int,
+}
+
+pub fn Pair.new(first: Size, second: Size, levels: [List<Int?>]) -> Pair {
+  claim every step in result.steps { rests_on_readings(result.difference, step) }
+
+  difference = series.difference(levels[first], levels[second])
+  steps = find_steps(difference)
+  Pair { first, second, smallest_step: smallest_step(difference), difference, steps }
+}
+
+pub fn Pair.has(self, station: Int) -> Bool { @first == station or @second == station }
+
+// The same pair with `station` first, so that a rise at that station is a rise in the difference.
+pub fn Pair.seen_from(self, station: Int) -> Pair {
+  if station != @second { return self }
+  Pair {
+    first: @second,
+    second: @first,
+    difference: @difference.map(gap => gap.map(it => -it)),
+    steps: @steps.map(step => reversed(step)),
+    smallest_step: @smallest_step,
+  }
+}
+
+fn reversed(step: Step) -> Step { Step { ..step, millimeters: -step.millimeters } }
+
+// A step in a station's level less a neighbor's. By itself it can't say which of the two moved.
+pub data Sighting { station: Size, neighbor: Size, step: Step }
+
+pub fn Sighting.reversed(self) -> Sighting {
+  Sighting { station: @neighbor, neighbor: @station, step: reversed(@step) }
+}
+
+// Every step, once from each end of its pair.
+pub fn sightings_in(pairs: [Pair]) -> List<Sighting> {
+  var sightings = List<Sighting>()
+  for pair in pairs {
+    for step in pair.steps {
+      sighting = Sighting { station: pair.first, neighbor: pair.second, step }
+      sightings += [sighting, sighting.reversed()]
+    }
+  }
+
+  sightings
+}
+
+pub fn coincide(one: Step, other: Step) -> Bool {
+  one.earliest <= other.month + month_tolerance and other.earliest <= one.month + month_tolerance
+}
+
+// Two steps agree if they come at about the same time, go the same way, and neither is more than
+// twice the other.
+pub fn agree(one: Step, other: Step) -> Bool {
+  claim if result {
+    one.earliest <= other.month + 6 and other.earliest <= one.month + 6
+  }
+
+  claim if result { (one.millimeters > 0) == (other.millimeters > 0) }
+
+  (a, b) = (one.millimeters, other.millimeters)
+  coincide(one, other) and (a > 0) == (b > 0) and a.abs() <= 2 * b.abs() and b.abs() <= 2 * a.abs()
+}

@@ -1,0 +1,50 @@
+.strip { position: relative; margin: 0; border-top: 1px solid var(--edge); }
+
+figcaption {
+  display: flex;
+  gap: 0.5rem;
+  margin: 0;
+  padding: 0.2rem 0.5rem 0;
+  overflow: hidden;
+  color: var(--foreground);
+  font-size: 0.78rem;
+  white-space: nowrap;
+}
+
+.plot { position: relative; height: 4.3rem; }
+.record .plot { height: 9.5rem; }
+.plot > svg { position: absolute; inset: 0; width: 100%; height: 100%; }
+
+path { fill: none; stroke-linecap: round; stroke-linejoin: round; vector-effect: non-scaling-stroke; }
+.line { stroke: var(--sea); stroke-width: 1.2; }
+.record .line { stroke-width: 1; opacity: 0.6; }
+.original { stroke: var(--ghost); opacity: 0.75; }
+.gaps { fill: var(--ghost); opacity: 0.22; }
+
+.rule {
+  position: absolute;
+  inset-inline: 0;
+  z-index: 1;
+  padding-left: 0.5rem;
+  border-top: 1px dotted var(--edge);
+  color: var(--muted-foreground);
+  font-size: 0.68rem;
+  line-height: 0;
+  text-shadow: 0 0 2px var(--panel), 0 0 2px var(--panel), 0 0 4px var(--panel);
+}
+
+.pin {
+  position: absolute;
+  bottom: 3px;
+  z-index: 2;
+  display: grid;
+  padding: 3px;
+  border: 1px solid var(--ghost);
+  border-radius: 50%;
+  background: var(--panel);
+  font-size: 0.7rem;
+  translate: -50%;
+  cursor: help;
+}
+
+.step { position: absolute; top: 0; bottom: 0; border-left: 1.5px dashed var(--tone); }

@@ -1,0 +1,115 @@
+// The analyst's list of steps, and the evidence for each.
+import ./blame { Blame, Verdicts, months_outside, speaks_against }
+import ./corrections { Correction, Ledger }
+import ./network { Network, Note }
+import ./pairs { Pair, Sighting, coincide }
+import ./steps { Step, can_judge }
+
+const nearby_months = 12
+
+pub type Finding = blamed(Blame) | unresolved(Sighting) | corrected(Correction)
+
+// In order of time, so that a step keeps its place in the list when it's corrected.
+pub fn list_findings(verdicts: Verdicts, ledger: Ledger) -> List<Finding> {
+  blamed = verdicts.blames.map(it => Finding.blamed(it))
+  unresolved = verdicts.unexplained.map(it => Finding.unresolved(it))
+  corrected = ledger.entries.map(it => Finding.corrected(it))
+  (corrected + blamed + unresolved).sorted_by(it => (it.step().month, it.station()))
+}
+
+// For a step that's unresolved, this is just the first station of its pair.
+pub fn Finding.station(self) -> Size {
+  match self {
+    :blamed(blame) => blame.station
+    :unresolved(sighting) => sighting.station
+    :corrected(correction) => correction.station
+  }
+}
+
+// For a correction, this is the step that it takes out.
+pub fn Finding.step(self) -> Step {
+  match self {
+    :blamed(blame) => blame.step
+    :unresolved(sighting) => sighting.step
+    :corrected(it) => Step { earliest: it.month, month: it.month, millimeters: -it.millimeters }
+  }
+}
+
+pub fn Finding.suspects(self, station: Int) -> Bool {
+  @station() == station or (self is :unresolved(sighting) and sighting.neighbor == station)
+}
+
+// The notes within a year of a step. The suspects' own come first, and then their neighbors'.
+pub fn notes_near(network: Network, pairs: [Pair], finding: Finding) -> List<Note> {
+  step = finding.step()
+  around = pairs.filter(pair => finding.suspects(pair.first) or finding.suspects(pair.second))
+  network.notes
+    .filter(note => months_outside(step, note.month) <= nearby_months)
+    .filter(note => around.any(pair => pair.has(note.station)))
+    .sorted_by(note => (not finding.suspects(note.station), note.month))
+}
+
+pub table Stance | label: Str {
+  witness        | "Agrees"
+  echo           | "Agrees, but isn't independent"
+  stepped        | "Sees a step"
+  related        | "Isn't independent"
+  steady         | "Sees no step"
+  silent         | "Too many months missing"
+  noisy          | "Too noisy to tell"
+}
+
+// `millimeters` is the step in the station's level less this neighbor's, if there is one.
+pub data Testimony { key neighbor: Int, stance: Stance, millimeters: Int? }
+
+// What each of a station's neighbors has to say about a finding.
+pub fn testimonies(
+  network: Network,
+  pairs: [Pair],
+  finding: Finding,
+  station: Int,
+) -> List<Testimony> {
+  pairs
+    .filter(pair => pair.has(station))
+    .map(pair => testify(network, pair.seen_from(station), finding))
+    .sorted_by(it => Int(it.stance))
+}
+
+fn testify(network: Network, pair: Pair, finding: Finding) -> Testimony {
+  neighbor = pair.second
+  if finding is :blamed(blame)
+      and (blame.witnesses + blame.echoes).first_where(it => it.neighbor == neighbor)
+        is some(seen) {
+    stance = if blame.witnesses.has(seen) { Stance.witness } else { Stance.echo }
+    return Testimony { neighbor, stance, millimeters: seen.step.millimeters }
+  }
+
+  step = finding.step()
+  if pair.steps.first_where(it => coincide(it, step)) is some(seen) {
+    return Testimony { neighbor, stance: :stepped, millimeters: seen.millimeters }
+  }
+
+  Testimony { neighbor, stance: why_unseen(network, pair, step), millimeters: none }
+}
+
+fn why_unseen(network: Network, pair: Pair, step: Step) -> Stance {
+  if speaks_against(network, pair, pair.first, step) { return :steady }
+  if not network.are_independent(pair.first, pair.second) { return :related }
+  if can_judge(pair.difference, step.month) { :noisy } else { :silent }
+}
+
+// The finding that one step of one pair belongs to.
+pub fn finding_of(findings: [Finding], pair: Pair, step: Step) -> Finding? {
+  seen = Sighting { station: pair.first, neighbor: pair.second, step }
+  findings.first_where(
+    finding => finding.sightings().any(it => it == seen or it == seen.reversed())
+  )
+}
+
+pub fn Finding.sightings(self) -> List<Sighting> {
+  match self {
+    :blamed(blame) => blame.witnesses + blame.echoes
+    :unresolved(sighting) => [sighting]
+    :corrected(_) => []
+  }
+}

@@ -1,0 +1,27 @@
+import ./analysis { analyze }
+import ./fixtures { coast, network_of, shift, silence }
+
+test "nearby notes are within a year of the gap, at the station and then at its neighbors" {
+  var stations = coast(9)
+  shift(edit stations[0], 100, 40)
+  silence(edit stations[0], 90, 100)
+  entries = [(1, 95), (0, 113), (0, 112), (0, 77), (0, 78), (8, 100)]
+  notes = entries.map(((station, month)) => Note { station, month, text: "" })
+  network = Network { ..network_of(stations), notes }
+  results = analyze(network, Ledger())
+  near = notes_near(network, results.pairs, list_findings(results.verdicts, Ledger())[0])
+  expect near.map(note => (note.station, note.month)) == [(0, 78), (0, 112), (1, 95)]
+}
+
+test "each neighbor's testimony says why it counts or doesn't" {
+  var stations = coast(5)
+  shift(edit stations[4], 100, 40)
+  silence(edit stations[0], 50, 150)
+  stations[1].benchmark = "Town hall"
+  stations[2].benchmark = "Town hall"
+  network = network_of(stations)
+  results = analyze(network, Ledger())
+  heard = testimonies(network, results.pairs, list_findings(results.verdicts, Ledger())[0], 4)
+  expect heard.map(it => (it.neighbor, it.stance, it.millimeters))
+    == [(1, :witness, 40), (3, :witness, 40), (2, :echo, 40), (0, :silent, none)]
+}

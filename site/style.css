@@ -56,3 +56,18 @@ main {
   border-radius: 10px;
   background: var(--panel);
 }
+
+h2 { font: 600 1.1rem var(--serif); }
+h3 { color: var(--muted-foreground); font-size: 0.8rem; font-weight: 600; }
+
+.blamed { --tone: var(--blamed); }
+.unresolved { --tone: var(--unresolved); }
+.corrected { --tone: var(--corrected); }
+
+@media (max-width: 1199px) {
+  main { grid-template-columns: repeat(2, minmax(0, 1fr)); grid-template-areas: "middle middle" "left right"; }
+}
+
+@media (max-width: 700px) {
+  main { grid-template-columns: minmax(0, 1fr); grid-template-areas: "left" "right" "middle"; padding: 0.5rem; }
+}

@@ -1,13 +1,19 @@
 import icons { Icon }
 import widgets/tooltips
 import ./views/charts { Charts }
+import ./views/evidence { Evidence }
+import ./views/finding_list { FindingList }
 
 view Page() {
   <div class="app">
     <header class="masthead">
       <h1><Icon name={icons.ruler}/>"Which Gauge Moved"</h1>
     </header>
-    <main><div class="middle"><Charts/></div></main>
+    <main>
+      <div class="left"><FindingList/></div>
+      <div class="middle"><Charts/></div>
+      <Evidence/>
+    </main>
     <tooltips.Tooltips/>
   </div>
 }

@@ -1,15 +1,63 @@
 // What the analyst is looking at.
-import ../rules/pairs { Pair }
+import ../rules/blame { Blame }
+import ../rules/corrections { Amount, Correction }
+import ../rules/findings { Finding }
+import ../rules/pairs { Pair, coincide }
 import ./study
 
-pub var station = 0
+type Choice = largest_step | finding(Finding) | station(Size)
+
+var choice = Choice.largest_step
 pub var shows_all_pairs = false
+
+pub live finding: Finding? = match @choice {
+  :largest_step => study.findings.max_by(it => (it is :blamed(_), it.step().millimeters.abs()))
+  :finding(chosen) => what_became_of(chosen, study.findings)
+  :station(_) => none
+}
+
+// Another tab may have loaded a smaller network since the choice was made.
+pub live station: Int = min(study.network.stations.size - 1, match @choice {
+  :largest_step => @finding?.station() else 0
+  :finding(chosen) => chosen.station()
+  :station(chosen) => chosen
+})
 
 // The chosen station comes first in each of its pairs, so that its steps all point the same way.
 pub live shown_pairs: List<Pair> = study.results.pairs
   .filter(pair => @shows_all_pairs or pair.has(@station))
   .map(pair => pair.seen_from(@station))
 
-pub fn choose_station(station: Int) { @station = station }
+// Every correction changes the findings, so the choice follows a step by its station and its date.
+fn what_became_of(chosen: Finding, findings: [Finding]) -> Finding? {
+  if findings.has(chosen) { return chosen }
+  findings.first_where(
+    it => it.station() == chosen.station() and coincide(it.step(), chosen.step())
+  )
+}
+
+pub fn choose_finding(finding: Finding) { @choice = :finding(finding) }
+
+pub fn choose_station(station: Size) { @choice = :station(station) }
 
 pub fn show_all_pairs(shows_all: Bool) { @shows_all_pairs = shows_all }
+
+// Goes `places` down the list of findings, or up it, and round the ends.
+pub fn move_by(places: Int) {
+  if study.findings.is_empty() { return }
+  at = study.findings.find_where(it => @finding == it) else (if places > 0 { -1 } else { 0 })
+  choose_finding(study.findings[(at + places).floor_mod(study.findings.size)])
+}
+
+// A blame that's already been corrected is gone from the list, so it can't be corrected twice.
+pub fn accept(blame: Blame, millimeters: Amount) {
+  if not study.findings.has(:blamed(blame)) { return }
+  month = blame.step.month
+  id = study.accept(blame.station, month, millimeters)
+  @choice = :finding(:corrected(Correction { id, station: blame.station, month, millimeters }))
+}
+
+pub fn remove(correction: Correction) {
+  @choice = :finding(:corrected(correction))
+  study.remove(correction.id)
+}

@@ -2,11 +2,10 @@
 import ../state/selection
 import ../state/study
 import ../state/timeline
-import ./plot { Extent, year_ticks }
-import ./strips { PairStrip, RecordStrip }
+import ./plot { year_ticks }
+import ./strips { PairStrip, RecordStrip, pair_extent }
 
-live strip_height =
-  selection.shown_pairs.map(pair => Extent.around(pair.difference).height()).max() else 0
+live strip_height = selection.shown_pairs.map(pair => pair_extent(pair).height()).max() else 0
 
 pub view Charts() {
   <section class="charts panel" aria-label="Charts">

@@ -48,3 +48,19 @@ path { fill: none; stroke-linecap: round; stroke-linejoin: round; vector-effect:
 }
 
 .step { position: absolute; top: 0; bottom: 0; border-left: 1.5px dashed var(--tone); }
+
+.step b {
+  position: absolute;
+  bottom: 1px;
+  padding: 0 0.35rem;
+  border-radius: 1rem;
+  background: var(--panel);
+  color: var(--tone);
+  font-size: 0.72rem;
+  white-space: nowrap;
+  translate: -50%;
+}
+
+.step.falls b { top: -2px; bottom: auto; }
+.step.chosen { z-index: 1; border-left: 2px solid var(--tone); }
+.step.chosen b { background: var(--tone); color: var(--panel); }

@@ -1,11 +1,13 @@
 // The charts that share the time axis: one station's record, and a strip for each pair.
 import icons { Icon }
+import ../rules/findings { finding_of }
 import ../rules/pairs { Pair }
+import ../rules/series { difference }
 import ../state/selection
 import ../state/study
 import ../state/timeline
 import ./plot { Extent, gaps_path, line_path }
-import ./wording { month_label, signed_mm }
+import ./wording { month_label, signed_mm, tone }
 
 pub view RecordStrip() {
   live name = "{study.network.name(selection.station)}"
@@ -48,7 +50,7 @@ view NotePins() {
 // Every strip is `height` millimeters tall, so that a step looks the same size in each.
 pub view PairStrip(pair: Pair, height: Int) {
   live title = "{study.network.name(pair.first)} − {study.network.name(pair.second)}"
-  live extent = Extent.around(pair.difference).with_height(height)
+  live extent = pair_extent(pair).with_height(height)
 
   <figure class="strip pair">
     <figcaption>
@@ -58,14 +60,39 @@ pub view PairStrip(pair: Pair, height: Int) {
       }
     </figcaption>
     <div class="plot">
-      <Lines series={pair.difference} original={pair.difference} extent={@extent} label={@title}/>
-      for step in pair.steps key step.month {
-        <span class="step" style.left="{timeline.visible.percent(F64(step.month))}%">
-          {signed_mm(step.millimeters)}
-        </span>
-      }
+      <Lines
+        series={pair.difference}
+        original={original_difference(pair)}
+        extent={@extent}
+        label={@title}
+      />
+      <StepMarks pair={pair}/>
     </div>
   </figure>
+}
+
+fn original_difference(pair: Pair) -> List<Int?> {
+  difference(study.network.stations[pair.first].levels, study.network.stations[pair.second].levels)
+}
+
+// It takes in the original too, so that a correction is seen to move the line and not the scale.
+pub fn pair_extent(pair: Pair) -> Extent {
+  Extent.around(pair.difference + original_difference(pair))
+}
+
+view StepMarks(pair: Pair) {
+  for step in pair.steps key step.month {
+    if not timeline.visible.shows(F64(step.month)) { continue }
+    finding = finding_of(study.findings, pair, step) else continue
+    <span
+      class="step {tone(finding)}"
+      class.chosen={selection.finding == finding}
+      class.falls={step.millimeters < 0}
+      style.left="{timeline.visible.percent(F64(step.month))}%"
+    >
+      <b>{signed_mm(step.millimeters)}</b>
+    </span>
+  }
 }
 
 // A series, over the original that it was corrected from.

@@ -1,4 +1,5 @@
-// How months and millimeters are written on the page.
+// How findings, months and millimeters are written on the page.
+import ../rules/findings { Finding }
 import ../rules/network { Network }
 
 const month_names = [
@@ -8,6 +9,24 @@ const month_names = [
 pub fn month_label(network: Network, month: Int) -> Text {
   date = network.date(month)
   "{month_names[date.month - 1]} {date.year}"
+}
+
+pub fn finding_title(network: Network, finding: Finding) -> Text {
+  name = network.name(finding.station())
+  if finding is :unresolved(sighting) {
+    "{name} or {network.name(sighting.neighbor)}"
+  } else {
+    "{name}"
+  }
+}
+
+// The class that gives a finding its color.
+pub fn tone(finding: Finding) -> Literal {
+  match finding {
+    :blamed(_) => "blamed"
+    :unresolved(_) => "unresolved"
+    :corrected(_) => "corrected"
+  }
 }
 
 pub fn signed_mm(millimeters: Int) -> Text { "{sign(millimeters)}{millimeters.abs()} mm" }

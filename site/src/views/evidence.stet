@@ -1,0 +1,138 @@
+// The case for the chosen step, and the correction that would take it out.
+import ../rules/blame { Blame }
+import ../rules/corrections { Amount, Correction }
+import ../rules/findings { Finding, notes_near, testimonies }
+import ../rules/pairs { Sighting }
+import ../rules/steps { Step }
+import ../state/selection
+import ../state/study
+import ./wording { finding_title, month_label, signed_mm, tone }
+
+pub view Evidence() {
+  <aside class="panel evidence" aria-label="Evidence" tabindex="-1">
+    if selection.finding is some(finding) {
+      <div class="case {tone(finding)}">
+        match finding {
+          :blamed(blame) => <Blamed blame={blame}/>
+          :unresolved(sighting) => <Unresolved sighting={sighting}/>
+          :corrected(correction) => <Corrected correction={correction}/>
+        }
+        <Notes finding={finding}/>
+      </div>
+    } else {
+      <div class="case">
+        <h2>{study.network.name(selection.station)}</h2>
+        <p class="muted">
+          "Weather cancels out of the difference between two neighbors. A station whose zero has "
+          "shifted shows the same step against each of them. Any that are found are listed under "
+          "Steps, where you can choose one to see its evidence."
+        </p>
+      </div>
+    }
+  </aside>
+}
+
+view Blamed(blame: Blame) {
+  step = blame.step
+  direction = if step.millimeters > 0 { "jumped" } else { "dropped" }
+
+  <h2>"{study.network.name(blame.station)} moved"</h2>
+  <p class="verdict">
+    "Its readings {direction} by {step.millimeters.abs()} mm {when(step)}. "
+    "{blame.witnesses.size} independent neighbors agree."
+  </p>
+  <Witnesses finding={:blamed(blame)} station={blame.station}/>
+  <CorrectionForm key="{blame.station} {step.month} {step.millimeters}" blame={blame}/>
+}
+
+view CorrectionForm(blame: Blame) {
+  var amount: Amount? = Amount.of(-blame.step.millimeters)
+
+  <form on.submit={if @amount is some(amount) { selection.accept(blame, amount) }}>
+    <label>
+      "Add to every reading from {month_label(study.network, blame.step.month)} on"
+      <span class="input">
+        <input aria-label="Correction in millimeters" value={edit @amount}/>"mm"
+      </span>
+      if @amount is none {
+        <small class="danger">"Enter a whole number of millimeters, other than 0."</small>
+      }
+    </label>
+    <button
+      class="primary"
+      disabled={@amount is none}
+      on.click={if is_repeat(event) { event.prevent_default() }}
+    >
+      "Accept correction"
+    </button>
+  </form>
+}
+
+// Accept and Remove take each other's place, so the second half of a double click could undo the
+// first.
+fn is_repeat(event: PointerEvent) -> Bool { event.click_count > 1 }
+
+view Unresolved(sighting: Sighting) {
+  finding = Finding.unresolved(sighting)
+
+  <h2>"{finding_title(study.network, finding)}?"</h2>
+  <p class="verdict">
+    "Their difference stepped by {sighting.step.millimeters.abs()} mm {when(sighting.step)}. "
+    "Too few independent neighbors agree on which one moved, so neither is blamed."
+  </p>
+  <Witnesses finding={finding} station={sighting.station}/>
+  <Witnesses finding={finding} station={sighting.neighbor}/>
+}
+
+view Corrected(correction: Correction) {
+  <h2>"{study.network.name(correction.station)} is corrected"</h2>
+  <p class="verdict">
+    "{signed_mm(correction.millimeters)} is added to every reading from "
+    "{month_label(study.network, correction.month)} on. The original is drawn in gray."
+  </p>
+  <button on.click={if not is_repeat(event) { selection.remove(correction) }}>
+    "Remove correction"
+  </button>
+}
+
+fn when(step: Step) -> Text {
+  month = month_label(study.network, step.month)
+  if step.earliest == step.month { return "in {month}" }
+  "between {month_label(study.network, step.earliest)} and {month}"
+}
+
+view Witnesses(finding: Finding, station: Int) {
+  <section>
+    <h3>"{study.network.name(station)}, compared with"</h3>
+    <ul class="witnesses">
+      for heard in testimonies(study.network, study.results.pairs, finding, station) {
+        <li class.counts={heard.stance is :witness | :stepped}>
+          <span>"{study.network.name(heard.neighbor)} "</span>
+          <small>{heard.stance.label}</small>
+          if heard.millimeters is some(millimeters) { <b>" {signed_mm(millimeters)}"</b> }
+        </li>
+      }
+    </ul>
+  </section>
+}
+
+view Notes(finding: Finding) {
+  live notes = notes_near(study.network, study.results.pairs, finding)
+
+  <section>
+    <h3>"Maintenance within a year"</h3>
+    if @notes.is_empty() {
+      <p class="muted">"Nothing was logged here or at a neighbor."</p>
+    }
+    <ul class="notes">
+      for at, note in @notes key at {
+        <li class.own={finding.suspects(note.station)}>
+          <small>
+            "{study.network.name(note.station)} · {month_label(study.network, note.month)}"
+          </small>
+          <p>{note.text}</p>
+        </li>
+      }
+    </ul>
+  </section>
+}

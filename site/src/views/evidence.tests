@@ -1,0 +1,80 @@
+import test_tabs { BrowserTab, css, open_tab }
+
+with test_tabs
+
+fn lines(tab: BrowserTab) -> List<Text?> {
+  labels = ["Levels at Port Ansel"].map(label => "{label}") + tab.texts(css(".pair figcaption b"))
+  labels.map(label => tab.attribute(css("svg[aria-label='{label}'] .line"), "d"))
+}
+
+test "the page opens on the largest step, with its witnesses and notes" {
+  tab = open_tab("/")
+  expect tab.is_visible("Port Ansel moved")
+  expect tab.texts(css(".verdict")) == [
+    "Its readings jumped by 68 mm between Sep 1993 and Jun 1994. 5 independent neighbors agree.",
+  ]
+  expect tab.texts(css(".witnesses li")) == [
+    "Gannet Head Agrees +67 mm",
+    "Saltness Agrees +67 mm",
+    "Kelda Bay Agrees +68 mm",
+    "Tarn Ferry Agrees +69 mm",
+    "Marrow Dock Agrees +71 mm",
+  ]
+  expect tab.texts(css(".step.chosen")) == ["+67 mm", "+67 mm", "+68 mm", "+69 mm", "+71 mm"]
+  expect tab.texts(css(".notes small"))
+    == ["Port Ansel · Sep 1993", "Port Ansel · Jun 1994", "Kelda Bay · Feb 1994"]
+  expect tab.texts(css(".findings small"))[..3] == [
+    "Sep 1978 · 44 mm · unresolved",
+    "Nov 1987 · −34 mm · 5 agree",
+    "Jun 1994 · +68 mm · 5 agree",
+  ]
+}
+
+test "accepting redraws every pair, and removing puts each back exactly" {
+  tab = open_tab("/")
+  original = lines(tab)
+  tab.click("Accept correction")
+  expect tab.texts(css(".tally")) == ["6 to review, 1 corrected"]
+  expect tab.is_visible("Jun 1994 · corrected by −68 mm") and tab.count(css(".step.chosen")) == 0
+  for at, line in lines(tab) { expect line != original[at] }
+  expect tab.attribute(css(".record .original"), "d") == original[0]
+  tab.click("Remove correction")
+  expect lines(tab) == original and tab.is_visible("Port Ansel moved")
+}
+
+test "a correction has to be whole millimeters" {
+  tab = open_tab("/")
+  for entry in ["-62.5", "", "0", "lots"] {
+    tab.type("Correction in millimeters", entry)
+    tab.press("enter")
+    expect tab.is_disabled("Accept correction") and tab.is_visible("7 to review, 0 corrected")
+  }
+}
+
+test "a correction that's too small leaves the rest of the step to review" {
+  tab = open_tab("/")
+  tab.type("Correction in millimeters", "-20")
+  tab.double_click("Accept correction")
+  expect tab.texts(css(".findings small"))[2..4]
+    == ["Jun 1994 · corrected by −20 mm", "Jun 1994 · +48 mm · 5 agree"]
+}
+
+test "an amount that's typed for one step isn't offered for the next" {
+  tab = open_tab("/")
+  tab.type("Correction in millimeters", "-5")
+  tab.click(css(".findings b", text: "Holm Pier"))
+  expect tab.value("Correction in millimeters") == "34"
+}
+
+test "a step with one witness blames nobody, and can't be corrected" {
+  tab = open_tab("/")
+  tab.click(css(".findings .unresolved"))
+  expect tab.is_visible("Gannet Head or Saltness?") and not tab.is_visible("Accept correction")
+  expect tab.texts(css(".witnesses li")).has("Kelda Bay Too many months missing")
+}
+
+test "a station on the same benchmark isn't a witness either way" {
+  tab = open_tab("/")
+  tab.click(css(".findings b", text: "Marrow Dock"))
+  expect tab.texts(css(".witnesses li")).has("Marrow Bar Isn't independent")
+}

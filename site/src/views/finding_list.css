@@ -1,0 +1,30 @@
+header { display: flex; align-items: baseline; justify-content: space-between; margin-bottom: 0.4rem; }
+.tally { font-size: 0.8rem; }
+ol { max-height: 32rem; margin: 0 -0.6rem; padding: 2px; overflow-y: auto; list-style: none; }
+li { margin: 0; }
+
+button {
+  display: grid;
+  grid-template-columns: auto minmax(0, 1fr);
+  align-items: center;
+  gap: 0 0.65rem;
+  width: 100%;
+  padding: 0.35rem 0.5rem;
+  border-radius: 8px;
+  line-height: 1.35;
+  text-align: start;
+  overflow-wrap: anywhere;
+}
+
+button:hover { background: color-mix(in srgb, var(--tone) 6%, transparent); }
+button[aria-current="true"] { background: color-mix(in srgb, var(--tone) 13%, transparent); }
+small { color: var(--muted-foreground); }
+
+button :global(svg) {
+  grid-row: span 2;
+  box-sizing: content-box;
+  padding: 0.3rem;
+  border-radius: 50%;
+  background: var(--tone);
+  color: var(--panel);
+}

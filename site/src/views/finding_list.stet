@@ -1,0 +1,46 @@
+// Every step in the network, in order of time.
+import icons { Icon }
+import ../rules/findings { Finding }
+import ../state/selection
+import ../state/study
+import ./wording { finding_title, month_label, signed_mm, tone }
+
+pub view FindingList() {
+  <section class="panel" aria-label="Steps">
+    <header>
+      <h2>"Steps"</h2>
+      <span class="muted tally" role="status">
+        "{study.results.verdicts.blames.size} to review, {study.ledger.entries.size} corrected"
+      </span>
+    </header>
+    if study.findings.is_empty() { <p class="muted">"No pair of neighbors shows a step."</p> }
+    <ol class="findings">
+      for at, finding in study.findings key at { <li><Row finding={finding}/></li> }
+    </ol>
+  </section>
+}
+
+view Row(finding: Finding) {
+  <button
+    class="plain {tone(finding)}"
+    aria-current={selection.finding == finding}
+    on.click={selection.choose_finding(finding)}
+  >
+    match finding {
+      :blamed(blame) if blame.step.millimeters > 0 => <Icon name={icons.arrow_up}/>
+      :blamed(_) => <Icon name={icons.arrow_down}/>
+      :unresolved(_) => <Icon name={icons.scale}/>
+      :corrected(_) => <Icon name={icons.check}/>
+    }
+    <b>{finding_title(study.network, finding)}</b>
+    <small>"{month_label(study.network, finding.step().month)} · {summary(finding)}"</small>
+  </button>
+}
+
+fn summary(finding: Finding) -> Text {
+  match finding {
+    :blamed(blame) => "{signed_mm(blame.step.millimeters)} · {blame.witnesses.size} agree"
+    :unresolved(sighting) => "{sighting.step.millimeters.abs()} mm · unresolved"
+    :corrected(correction) => "corrected by {signed_mm(correction.millimeters)}"
+  }
+}

@@ -57,6 +57,8 @@ main {
   background: var(--panel);
 }
 
+h1, h2, h3, p { margin: 0; }
+.input { padding-inline-end: 0.6rem; }
 h2 { font: 600 1.1rem var(--serif); }
 h3 { color: var(--muted-foreground); font-size: 0.8rem; font-weight: 600; }
 

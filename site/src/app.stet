@@ -3,6 +3,7 @@ import widgets/tooltips
 import ./views/charts { Charts }
 import ./views/evidence { Evidence }
 import ./views/finding_list { FindingList }
+import ./views/rise { RiseSummary, RiseTable }
 
 view Page() {
   <div class="app">
@@ -11,7 +12,7 @@ view Page() {
     </header>
     <main>
       <div class="left"><FindingList/></div>
-      <div class="middle"><Charts/></div>
+      <div class="middle"><RiseSummary/><Charts/><RiseTable/></div>
       <Evidence/>
     </main>
     <tooltips.Tooltips/>

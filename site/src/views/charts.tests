@@ -17,3 +17,24 @@ test "a strip draws the first station less the second, and skips their gaps" {
     }
   }
 }
+
+test "dragging pans the charts, and dragging a cursor moves just that" {
+  tab = open_tab("/")
+  tab.resize(1440, 900)
+  tab.click("Zoom in")
+  width = tab.bounding_box(css(".timeline")).width
+  tab.point_at(css(".timeline"), 0.2 * width, 100.0)
+  tab.pointer_down()
+  tab.point_at(css(".timeline"), 0.9 * width, 100.0)
+  tab.pointer_up()
+  expect tab.texts(css(".axis span")) == ["1975", "1980", "1985", "1990", "1995"]
+  tab.point_at(css(".timeline"), 3.0, 100.0)
+  tab.pointer_down()
+  tab.point_at(css(".timeline"), 0.4017 * width, 100.0)
+  tab.pointer_up()
+  tab.point_at(css(".timeline"), 0.6 * width, 100.0)
+  expect tab.texts(css(".cursor")) == ["Jan 1985", "Dec 2024"]
+  expect tab.texts(css(".axis span"))[0] == "1975"
+  tab.click(css(".findings li:last-child button"))
+  expect tab.count(css(".step.chosen")) == 4
+}

@@ -53,14 +53,16 @@ path { fill: none; stroke-linecap: round; stroke-linejoin: round; vector-effect:
   position: absolute;
   bottom: 1px;
   padding: 0 0.35rem;
-  border-radius: 1rem;
+  border-radius: 0 1rem 1rem 0;
   background: var(--panel);
   color: var(--tone);
   font-size: 0.72rem;
   white-space: nowrap;
-  translate: -50%;
 }
 
 .step.falls b { top: -2px; bottom: auto; }
 .step.chosen { z-index: 1; border-left: 2px solid var(--tone); }
 .step.chosen b { background: var(--tone); color: var(--panel); }
+
+.trend { stroke: var(--tone, var(--foreground)); stroke-width: 2; }
+.trend.before { stroke-width: 1.3; stroke-dasharray: 5 5; }

@@ -3,9 +3,11 @@ import icons { Icon }
 import ../rules/findings { finding_of }
 import ../rules/pairs { Pair }
 import ../rules/series { difference }
+import ../rules/trend { Trend }
 import ../state/selection
 import ../state/study
 import ../state/timeline
+import ../state/trends
 import ./plot { Extent, gaps_path, line_path }
 import ./wording { month_label, signed_mm, tone }
 
@@ -23,10 +25,22 @@ pub view RecordStrip() {
           "{level}"
         </span>
       }
-      <Lines series={@corrected} original={@original} extent={@extent} label="Levels at {@name}"/>
+      <Lines series={@corrected} original={@original} extent={@extent} label="Levels at {@name}">
+        if trends.chosen.before is some(trend) {
+          <path class="trend before" d={trend_path(trend)}/>
+        }
+        if trends.chosen.after is some(trend) and @corrected != @original {
+          <path class="trend corrected" d={trend_path(trend)}/>
+        }
+      </Lines>
       <NotePins/>
     </div>
   </figure>
+}
+
+fn trend_path(trend: Trend) -> Text {
+  ends = [timeline.cursors.low, timeline.cursors.high]
+  "M" + ends.map(month => "{month}.5 {(-trend.level_at(month)).to_fixed(1)}").join("L")
 }
 
 view NotePins() {

@@ -31,8 +31,14 @@ pub fn tone(finding: Finding) -> Literal {
 
 pub fn signed_mm(millimeters: Int) -> Text { "{sign(millimeters)}{millimeters.abs()} mm" }
 
+pub fn rate_label(per_decade: F64?) -> Text {
+  tenths = (10.0 * (per_decade else return "–")).round().to_int_clamped()
+  "{sign(tenths)}{tenths.abs() / 10}.{tenths.abs() % 10} mm"
+}
+
 fn sign(number: Int) -> Str {
   if number > 0 { "+" } else if number < 0 { "−" } else { "" }
 }
 
 expect [signed_mm(5), signed_mm(-5), signed_mm(0)] == ["+5 mm", "−5 mm", "0 mm"]
+expect [rate_label(-0.96), rate_label(-0.04), rate_label(none)] == ["−1.0 mm", "0.0 mm", "–"]

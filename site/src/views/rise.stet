@@ -1,0 +1,75 @@
+// The rise per decade between the cursors, at the chosen station and across the network.
+import fields
+import extra/data_table
+import ../rules/series { count_readings }
+import ../state/selection
+import ../state/study
+import ../state/timeline
+import ../state/trends
+import ./wording { month_label, rate_label }
+
+pub view RiseSummary() {
+  live span = timeline.cursors
+  live readings = count_readings(study.results.levels[selection.station][@span.low..@span.high + 1])
+  live corrections = study.ledger.entries.count(entry => entry.station == selection.station)
+
+  <section class="panel rise" aria-label="Rise per decade">
+    <div>
+      <h2>"Rise per decade at {study.network.name(selection.station)}"</h2>
+      <p class="muted">
+        "{month_label(study.network, @span.low)} to {month_label(study.network, @span.high)} · "
+        {@readings.with_noun("reading", "readings")}
+        if trends.chosen.before is none { ", too few for a trend" }
+      </p>
+    </div>
+    <dl>
+      <div><dt>"Before"</dt><dd>{rate_label(trends.chosen.before?.per_decade)}</dd></div>
+      <div class="after" class.corrected={@corrections > 0}>
+        <dt>"After {@corrections.with_noun("correction", "corrections")}"</dt>
+        <dd>{rate_label(trends.chosen.after?.per_decade)}</dd>
+      </div>
+    </dl>
+  </section>
+}
+
+pub data Row { station: Int, name: Text, corrections: Int, before: F64?, after: F64? }
+pub Row is fields.Fields
+
+live rows = List.filled_by(study.network.stations.size, station => Row {
+  station,
+  name: study.network.name(station),
+  corrections: study.ledger.entries.count(entry => entry.station == station),
+  before: trends.all[station].before?.per_decade,
+  after: trends.all[station].after?.per_decade,
+})
+
+pub view RiseTable() {
+  live columns = [
+    data_table.column("name", "Station"),
+    data_table.column("corrections", "Corrections"),
+    data_table.column("before", "Before"),
+    data_table.column("after", "After"),
+  ]
+  live table = data_table.table(@rows, row => "{row.station}", @columns)
+
+  <section class="panel stack stations">
+    <h2>"Rise per decade between the cursors, at every station"</h2>
+    <data_table.Table table={@table} label="Stations">
+      view cell(row, field) {
+        match field {
+          "name" => <button
+            class="link"
+            aria-label="Show {row.name}"
+            on.click={selection.choose_station(row.station)}
+          >
+            {row.name}
+          </button>
+          "before" => "{rate_label(row.before)}"
+          "after" => "{rate_label(row.after)}"
+          else => "{@table.cell_text(row, field)}"
+        }
+      }
+    </data_table.Table>
+    if @table.page_count > 1 { <data_table.Footer table={@table}/> }
+  </section>
+}

@@ -1,0 +1,77 @@
+// Puts a network together from the files that someone has chosen.
+import unicode
+import ./levels_file { read_levels }
+import ./network { Network, Note, Position, Station }
+import ./sheet { Row, Sheet }
+
+pub type Kind = levels | stations | notes
+
+pub fn kind_of(sheet: Sheet) -> Kind {
+  if sheet.column("station") is none { return :levels }
+  if sheet.column("note") is none { :stations } else { :notes }
+}
+
+// If none of the sheets has levels, the others describe the `current` network.
+pub fn assemble(sheets: [Sheet], current: Network) -> Network {
+  var network = if sheets.last_where(it => kind_of(it) == :levels) is some(sheet) {
+    read_levels(sheet)
+  } else {
+    current
+  }
+
+  for sheet in sheets {
+    match kind_of(sheet) {
+      :levels => continue
+      :stations => network.stations = read_stations(sheet, network)
+      :notes => network.notes = sheet.rows.map(row => read_note(sheet, row, network))
+    }
+  }
+
+  network
+}
+
+fn read_stations(sheet: Sheet, network: Network) -> List<Station> {
+  if sheet.column("latitude") is none and sheet.column("benchmark") is none {
+    fail sheet.problem("has a “station” column, but no “latitude”, “benchmark” or “note”.")
+  }
+
+  var stations = network.stations
+  for row in sheet.rows {
+    edit station = stations[find_station(sheet, row, network)]
+    if sheet.column("latitude") is not none { station.position = read_position(sheet, row) }
+    if sheet.column("benchmark") is not none {
+      station.benchmark = unicode.name_key(sheet.cell(row, "benchmark"))
+    }
+  }
+
+  stations
+}
+
+fn read_position(sheet: Sheet, row: Row) -> Position? {
+  (north, east) = (sheet.cell(row, "latitude"), sheet.cell(row, "longitude"))
+  if north == "" and east == "" { return none }
+  if north.to_float() is some(latitude)
+      and latitude.abs() <= 90.0
+      and east.to_float() is some(longitude)
+      and longitude.abs() <= 360.0 {
+    return Position { latitude, longitude }
+  }
+
+  fail row.problem("“{north}, {east}” isn't a position in decimal degrees.")
+}
+
+fn read_note(sheet: Sheet, row: Row, network: Network) -> Note {
+  date =
+    row.read_month(sheet.cell(row, if sheet.column("month") is none { "date" } else { "month" }))
+  Note {
+    station: find_station(sheet, row, network),
+    month: network.start.months_until(date),
+    text: sheet.cell(row, "note"),
+  }
+}
+
+fn find_station(sheet: Sheet, row: Row, network: Network) -> Int {
+  name = sheet.cell(row, "station")
+  network.stations.find_where(station => unicode.name_key(station.name) == unicode.name_key(name))
+    else fail row.problem("there are no levels for “{name}”.")
+}

@@ -35,6 +35,8 @@ body { background: var(--paper); }
   font: 600 1.3rem var(--serif);
 }
 
+.masthead .source { flex: 1 1 16rem; color: #b5ccd9; }
+.masthead .row > button { border-color: #3d6378; background: transparent; }
 .masthead h1 svg { color: #ff9466; }
 
 main {

@@ -1,15 +1,13 @@
-import icons { Icon }
 import widgets/tooltips
 import ./views/charts { Charts }
 import ./views/evidence { Evidence }
 import ./views/finding_list { FindingList }
+import ./views/masthead { Masthead }
 import ./views/rise { RiseSummary, RiseTable }
 
 view Page() {
   <div class="app">
-    <header class="masthead">
-      <h1><Icon name={icons.ruler}/>"Which Gauge Moved"</h1>
-    </header>
+    <Masthead/>
     <main>
       <div class="left"><FindingList/></div>
       <div class="middle"><RiseSummary/><Charts/><RiseTable/></div>

@@ -1,5 +1,6 @@
 // Corrections are kept beside a record and never written into it, so that removing them always
 // gives the original back.
+import json { Json }
 
 // Ten kilometers is beyond any real gauge, and keeps every sum far from overflowing.
 pub const most_millimeters = 10_000_000
@@ -13,6 +14,8 @@ pub data Correction { key id: Int, station: Size, month: Size, millimeters: Amou
 
 pub type Ledger { pub readonly entries: List<Correction>, next_id: Int }
   claim every entry in @entries { entry.id < @next_id }
+
+pub Ledger is Json
 
 pub fn Ledger.new() -> Ledger { Ledger { entries: [], next_id: 1 } }
 

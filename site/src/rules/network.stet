@@ -1,5 +1,6 @@
 // The stations as they were loaded. Elsewhere a station is known by its position in the list, and a
 // month by how long it comes after `start`.
+import json { Json }
 import time { YearMonth }
 import ./series { count_readings, difference, readings }
 
@@ -25,6 +26,8 @@ pub data Network { start: YearMonth, months: Size, stations: List<Station>, note
     and stations.size >= 2
     and stations.all(station => station.levels.size == months)
     and notes.all(note => note.station < stations.size)
+
+pub Network is Json
 
 pub fn Network.name(self, station: Int) -> Str { @stations[station].name }
 

@@ -36,6 +36,8 @@ fn what_became_of(chosen: Finding, findings: [Finding]) -> Finding? {
   )
 }
 
+pub fn start_over() { @choice = :largest_step }
+
 pub fn choose_finding(finding: Finding) { @choice = :finding(finding) }
 
 pub fn choose_station(station: Size) { @choice = :station(station) }

@@ -11,6 +11,11 @@ pub fn month_label(network: Network, month: Int) -> Text {
   "{month_names[date.month - 1]} {date.year}"
 }
 
+pub fn describe_network(network: Network) -> Text {
+  dates = "{month_label(network, 0)} to {month_label(network, network.months - 1)}"
+  "{network.stations.size} stations · {dates} · {network.notes.size.with_noun("note", "notes")}"
+}
+
 pub fn finding_title(network: Network, finding: Finding) -> Text {
   name = network.name(finding.station())
   if finding is :unresolved(sighting) {

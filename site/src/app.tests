@@ -1,0 +1,83 @@
+import test_tabs { BrowserTab, css, open_tab }
+import ./rules/fixtures { coast, network_of, shift, silence }
+import ./rules/levels_file { write_levels }
+
+with test_tabs
+
+// Four stations, of which B is off by `millimeters` from May 2008, and has a later gap.
+fn levels_csv(millimeters: Int) -> Text {
+  var stations = coast(4)
+  shift(edit stations[1], 100, millimeters)
+  silence(edit stations[1], 180, 190)
+  write_levels(network_of(stations), stations.map(station => station.levels))
+}
+
+fn drop_file(tab: BrowserTab, name: Str, text: Str) {
+  tab.add_file(name, "text/csv", text.bytes)
+  tab.drop_files(css(".formats"), [name])
+}
+
+fn load(tab: BrowserTab, name: Str, text: Str) {
+  tab.click("Load data")
+  drop_file(tab, name, text)
+  tab.click("Open")
+}
+
+fn exported(tab: BrowserTab, item: Str) -> Text {
+  tab.click("Export")
+  tab.click(item)
+  tab.downloads().last()?.body.utf8_lossy() else ""
+}
+
+test "loaded levels are corrected and exported, and come back exactly after a reload" {
+  tab = open_tab("/")
+  load(tab, "levels.csv", levels_csv(40))
+  expect tab.texts(css(".findings small")) == ["May 2008 · +40 mm · 3 agree"]
+  tab.click("Accept correction")
+  expect exported(tab, "Corrected levels") == levels_csv(0)
+  expect exported(tab, "List of corrections").lines()[1] == `"B","2008-05","-40"`
+  tab.reload()
+  tab.click("Remove correction")
+  expect exported(tab, "Corrected levels") == levels_csv(40)
+}
+
+test "adding notes keeps the corrections, and other levels discard them after a warning" {
+  tab = open_tab("/")
+  load(tab, "levels.csv", levels_csv(40))
+  tab.click("Accept correction")
+  load(tab, "notes.csv", "station,month,note\nB,2008-04,New pier")
+  expect tab.is_visible("B is corrected") and tab.texts(css(".notes p")) == ["New pier"]
+  tab.click("Load data")
+  expect tab.is_visible("Opening other levels discards your 1 correction.")
+  tab.click("Back to the sample")
+  expect tab.is_visible("7 to review, 0 corrected")
+}
+
+test "a bad file can be replaced, and canceling changes nothing" {
+  tab = open_tab("/")
+  tab.click("Load data")
+  drop_file(tab, "bad.csv", "month,A,B\n2000-01,1,2\n2000-02,x,2")
+  expect tab.is_visible("bad.csv, line 3: “x” isn't a whole number of millimeters.")
+  expect tab.is_disabled("Open")
+  drop_file(tab, "good.csv", levels_csv(0))
+  expect tab.is_visible("4 stations · Jan 2000 to Dec 2019 · 0 notes")
+  tab.click("Cancel")
+  expect tab.is_visible("Port Ansel moved")
+}
+
+test "two tabs share corrections, and one survives the other loading a smaller network" {
+  (one, other) = (open_tab("/"), open_tab("/"))
+  other.click(css(".findings b", text: "Holm Pier"))
+  other.press_in("Last cursor", "left")
+  one.click("Accept correction")
+  other.click("Accept correction")
+  expect one.is_visible("5 to review, 2 corrected")
+  load(one, "levels.csv", levels_csv(0))
+  expect other.texts(css(".cursor")) == ["Jan 2000", "Dec 2019"]
+  expect other.is_visible("No pair of neighbors shows a step.")
+}
+
+test "random use doesn't break the page" {
+  set_time_limit(120s)
+  open_tab("/").run_random_steps(60)
+}

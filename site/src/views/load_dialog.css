@@ -1,0 +1,8 @@
+.load { width: min(44rem, 100vw - 2rem); max-width: none; }
+.formats { display: grid; gap: 0.6rem 1rem; font-size: 0.88rem; }
+.formats p { color: var(--muted-foreground); }
+pre { margin: 0; font-size: 0.78rem; }
+
+@media (min-width: 701px) {
+  .formats { grid-template-columns: 1fr 1fr; }
+}

@@ -116,6 +116,7 @@ pub fn months_outside(step: Step, month: Int) -> Int {
 pub fn speaks_against(network: Network, pair: Pair, station: Int, step: Step) -> Bool {
   pair.has(station)
     and not pair.steps.any(seen => coincide(seen, step))
+    and not pair.doubtful.any(seen => coincide(seen, step))
     and can_judge(pair.difference, step.month)
     and pair.smallest_step <= step.millimeters.abs()
     and network.are_independent(pair.first, pair.second)

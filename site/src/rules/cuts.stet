@@ -1,6 +1,6 @@
 // Proposes the months at which a series may step. Nothing here is trusted: steps.stet measures each
 // proposal against the readings themselves, and decides.
-import ./drift { rough_drift, scatter }
+import ./drift { rough_drift }
 import ./series { median }
 
 // A cut is weighed with each of these numbers of readings on either side, so that both a small
@@ -14,8 +14,7 @@ const shortest_stretch = 3
 data Reading { month: Int, level: Int }
 
 // Returns the months in order. Each is the first reading of a new level.
-pub fn propose(series: [Int?]) -> List<Int> {
-  noise = scatter(series)
+pub fn propose(series: [Int?], noise: Int) -> List<Int> {
   readings = without_seasons(without_drift(series))
   totals = Totals(without_spikes(readings.map(reading => reading.level), noise))
   least_contrast = 4.0 * F64(noise)

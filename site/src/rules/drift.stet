@@ -1,7 +1,7 @@
 // Land rises or sinks at different rates under two gauges, so their difference drifts even when
 // neither has been disturbed. These estimates use medians, which a step or a wild month barely
 // moves, and compare whole years, so that the seasons cancel.
-import ./series { is_steady, median }
+import ./series { is_steady, median, spread }
 
 // The change from each month to the same month some years later, where both have a reading.
 fn changes_over(series: [Int?], from: Int, to: Int, years: Int) -> List<Int> {
@@ -18,8 +18,22 @@ fn changes_over(series: [Int?], from: Int, to: Int, years: Int) -> List<Int> {
   changes
 }
 
-// A rough drift in millimeters a decade, for when the steps haven't been found yet.
-pub fn rough_drift(series: [Int?]) -> Int { 10 * median(changes_over(series, 0, series.size, 1)) }
+// The same changes, in millimeters a decade.
+fn rates_over(series: [Int?], from: Int, to: Int, years: Int) -> List<Int> {
+  changes_over(series, from, to, years).map(change => 10 * change / years)
+}
+
+// A rough drift in millimeters a decade, for when the steps haven't been found yet. Changes over
+// one year seldom cross a step, but once months go missing they're vague, and the drift that they
+// miss gets cut into a staircase. So longer changes decide, within the doubt that those leave.
+pub fn rough_drift(series: [Int?]) -> Int {
+  yearly = rates_over(series, 0, series.size, 1)
+  if yearly.is_empty() { return 0 }
+  doubt = (5.0 * F64(spread(yearly)) / F64(yearly.size).sqrt()).to_int_clamped()
+  usual = median(yearly)
+  longer = [2, 3, 4].flat_map(years => rates_over(series, 0, series.size, years))
+  median(yearly + longer).clamp(usual - doubt, usual + doubt)
+}
 
 // A closer one, from the stretches between the months at which there may be a step.
 pub fn drift_between(series: [Int?], bounds: [Int]) -> Int {
@@ -31,18 +45,14 @@ pub fn drift_between(series: [Int?], bounds: [Int]) -> Int {
 
     (from, to) = (bounds[at - 1], bounds[at])
     years = max(1, (to - from) / 24)
-    rates += changes_over(series, from, to, years).map(change => 10 * change / years)
+    rates += rates_over(series, from, to, years)
   }
 
   median(rates)
 }
 
 // How far a month typically strays, in millimeters. It's close to the standard deviation.
-pub fn scatter(series: [Int?]) -> Int {
-  changes = changes_over(series, 0, series.size, 1)
-  usual = median(changes)
-  max(1, median(changes.map(change => (change - usual).abs())))
-}
+pub fn scatter(series: [Int?]) -> Int { spread(changes_over(series, 0, series.size, 1)) }
 
 test "drift and scatter see past a step" {
   series = List.filled_by(240, month => some(month / 4 + if month < 100 { 0 } else { 500 }))

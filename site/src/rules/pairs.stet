@@ -1,6 +1,6 @@
 // Two neighbors compared, and their steps as each of them sees them.
 import ./series
-import ./steps { Step, find_steps, rests_on_readings, smallest_step }
+import ./steps { Found, Step, rests_on_readings, search }
 
 // Noise can move the date of one shift by this many months from pair to pair.
 const month_tolerance = 6
@@ -11,6 +11,7 @@ pub data Pair {
   second: Size,
   difference: List<Int?>,
   steps: List<Step>,
+  doubtful: List<Step>,
   smallest_step: Int,
 }
 
@@ -18,8 +19,8 @@ pub fn Pair.new(first: Size, second: Size, levels: [List<Int?>]) -> Pair {
   claim every step in result.steps { rests_on_readings(result.difference, step) }
 
   difference = series.difference(levels[first], levels[second])
-  steps = find_steps(difference)
-  Pair { first, second, smallest_step: smallest_step(difference), difference, steps }
+  Found { steps, doubtful, smallest_step } = search(difference)
+  Pair { first, second, difference, steps, doubtful, smallest_step }
 }
 
 pub fn Pair.has(self, station: Int) -> Bool { @first == station or @second == station }
@@ -32,6 +33,7 @@ pub fn Pair.seen_from(self, station: Int) -> Pair {
     second: @first,
     difference: @difference.map(gap => gap.map(it => -it)),
     steps: @steps.map(step => reversed(step)),
+    doubtful: @doubtful.map(step => reversed(step)),
     smallest_step: @smallest_step,
   }
 }

@@ -11,5 +11,5 @@ test "each planted shift is pinned on its station, but for the one with a single
 
   // A station's own noise is in all of its pairs, so it stays in the size. Port Ansel's shift is
   // 62 mm, but the plain means of its five differences also move by 65 to 70.
-  expect found.map(it => it.step.millimeters) == [-34, 68, 30, 29, 52, -52, -30]
+  expect found.map(it => it.step.millimeters) == [-34, 67, 31, 29, 51, -52, -30]
 }

@@ -40,6 +40,12 @@ pub fn median(values: [Int]) -> Int {
   (sorted[(sorted.size - 1) / 2] + sorted[sorted.size / 2]) / 2
 }
 
+// How far the values typically lie from their middle. It's at least 1.
+pub fn spread(values: [Int]) -> Int {
+  usual = median(values)
+  max(1, median(values.map(value => (value - usual).abs())))
+}
+
 expect difference([10, none, 30, 5], [4, 20, none, 9]) == [6, none, none, -4]
 expect median([9, 1, 500]) == 9
 expect median([-2, -10, -40, -5]) == -7

@@ -2,6 +2,7 @@
 // two real readings from the same time of year, so a missing month can't be any of it.
 import ./cuts
 import ./drift { drift_between, scatter }
+import ./noise { Comparison, Noise }
 import ./series { count_readings, is_steady, median }
 
 // A step needs this many readings on each side, within `reach` months of it.
@@ -10,30 +11,42 @@ pub const reach = 48
 
 pub const least_millimeters = 10
 
+// A step also has to be this many times its standard error.
+const least_errors = 4.5
+
 // `month` has the first reading at the new level. If the months before it are missing or
 // unsettled, the shift may have come as soon as `earliest`.
 pub data Step { earliest: Size, month: Size, millimeters: Int }
 
-// The smallest step that can be told from a series' noise.
-pub fn smallest_step(series: [Int?]) -> Int { max(least_millimeters, scatter(series) * 3 / 2) }
+// `doubtful` steps are large enough, but noise could account for them. They're no evidence that a
+// station moved, nor that it didn't. Nothing under `smallest_step` is either kind.
+pub data Found { steps: List<Step> = [], doubtful: List<Step> = [], smallest_step: Int }
 
-pub fn find_steps(series: [Int?]) -> List<Step> {
-  claim every step in result { rests_on_readings(series, step) }
+pub fn search(series: [Int?]) -> Found {
+  claim every step in result.steps { rests_on_readings(series, step) }
 
   // However its months go missing, a series that only follows the seasons never has a step.
-  claim if is_steady(series) { result.is_empty() }
+  claim if is_steady(series) { result.steps.is_empty() }
 
-  bounds = [0] + cuts.propose(series) + [series.size]
+  noise = Noise(series)
+  bounds = [0] + cuts.propose(series, noise.scatter) + [series.size]
   per_decade = drift_between(series, bounds)
-  threshold = smallest_step(series)
   levels = lasting_levels(series, bounds)
-  var steps = List<Step>()
+  var found = Found { smallest_step: max(least_millimeters, noise.scatter * 3 / 2) }
   for at in 1..levels.size {
-    step = measure(series, levels[at - 1], levels[at], per_decade) else continue
-    if step.millimeters.abs() >= threshold { steps.push(step) }
+    (before, after) = (levels[at - 1], levels[at])
+    comparisons = compare(series, before, after, per_decade)
+    step = measure(series, before, after, comparisons) else continue
+    size = step.millimeters.abs()
+    if size < found.smallest_step { continue }
+    if F64(size) >= least_errors * noise.error_of(series, step.month, comparisons) {
+      found.steps.push(step)
+    } else {
+      found.doubtful.push(step)
+    }
   }
 
-  steps
+  found
 }
 
 pub spec fn rests_on_readings(series: [Int?], step: Step) -> Bool {
@@ -62,31 +75,31 @@ fn lasting_levels(series: [Int?], bounds: [Int]) -> List<Stretch> {
   stretches.filter(stretch => count_readings(series[stretch.from..stretch.to]) >= least_readings)
 }
 
-fn measure(series: [Int?], before: Stretch, after: Stretch, per_decade: Int) -> Step? {
+fn measure(series: [Int?], before: Stretch, after: Stretch, comparisons: [Comparison]) -> Step? {
   month = after.from
   if series[month] is none or not can_judge(series, month) { return none }
-  changes = changes_between(series, before, after, per_decade)
-  if changes.size < least_readings { return none }
+  if comparisons.size < least_readings { return none }
   last_before = try series[..before.to].find_last_where(level => level is not none)
-  Step { earliest: last_before + 1, month, millimeters: median(changes) }
+  Step { earliest: last_before + 1, month, millimeters: median(comparisons.map(it => it.change)) }
 }
 
 // Compares each reading in reach before a cut with each one after it from the same time of year,
 // and leaves out what drift accounts for.
-fn changes_between(series: [Int?], before: Stretch, after: Stretch, per_decade: Int) -> List<Int> {
-  claim if is_steady(series) and per_decade == 0 { result.all(change => change == 0) }
+fn compare(series: [Int?], before: Stretch, after: Stretch, per_decade: Int) -> List<Comparison> {
+  claim if is_steady(series) and per_decade == 0 { result.all(it => it.change == 0) }
 
   end = min(after.to, after.from + reach)
-  var changes = List<Int>()
+  var comparisons = List<Comparison>()
   for earlier in max(before.from, after.from - reach)..before.to {
     old_level = series[earlier] else continue
     for years in 1..=(end - 1 - earlier) / 12 {
       later = earlier + 12 * years
       if later >= after.from and series[later] is some(new_level) {
-        changes.push(new_level - old_level - per_decade * years / 10)
+        change = new_level - old_level - per_decade * years / 10
+        comparisons.push(Comparison { earlier, later, change })
       }
     }
   }
 
-  changes
+  comparisons
 }

@@ -1,5 +1,7 @@
 import random
 
+fn find_steps(series: [Int?]) -> List<Step> { search(series).steps }
+
 fn series_of(months: Int, level: fn(Int) -> Int?) -> List<Int?> {
   List.filled_by(months, month => level(month))
 }
@@ -102,4 +104,11 @@ test "in noise, a step of four deviations is always found, and nothing else is" 
     [step] = find_steps(series) else panic("seed {seed} should give one step")
     expect (step.month - 333).abs() <= 3 and (step.millimeters - 40).abs() <= 8
   }
+}
+
+test "a staircase of real steps isn't taken for drift" {
+  spacing = each(30, 50, 100)
+  steps = find_steps(series_of(600, month => 50 * (month / spacing)))
+  expect steps.map(it => (Int(it.month), it.millimeters))
+    == List.filled_by(600 / spacing - 1, at => ((at + 1) * spacing, 50))
 }

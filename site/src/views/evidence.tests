@@ -11,22 +11,22 @@ test "the page opens on the largest step, with its witnesses and notes" {
   tab = open_tab("/")
   expect tab.is_visible("Port Ansel moved")
   expect tab.texts(css(".verdict")) == [
-    "Its readings jumped by 68 mm between Sep 1993 and Jun 1994. 5 independent neighbors agree.",
+    "Its readings jumped by 67 mm between Sep 1993 and Jun 1994. 5 independent neighbors agree.",
   ]
   expect tab.texts(css(".witnesses li")) == [
     "Gannet Head Agrees +67 mm",
     "Saltness Agrees +67 mm",
-    "Kelda Bay Agrees +68 mm",
+    "Kelda Bay Agrees +67 mm",
     "Tarn Ferry Agrees +69 mm",
-    "Marrow Dock Agrees +71 mm",
+    "Marrow Dock Agrees +69 mm",
   ]
-  expect tab.texts(css(".step.chosen")) == ["+67 mm", "+67 mm", "+68 mm", "+69 mm", "+71 mm"]
+  expect tab.texts(css(".step.chosen")) == ["+67 mm", "+67 mm", "+67 mm", "+69 mm", "+69 mm"]
   expect tab.texts(css(".notes small"))
     == ["Port Ansel · Sep 1993", "Port Ansel · Jun 1994", "Kelda Bay · Feb 1994"]
   expect tab.texts(css(".findings small"))[..3] == [
     "Sep 1978 · 44 mm · unresolved",
     "Nov 1987 · −34 mm · 5 agree",
-    "Jun 1994 · +68 mm · 5 agree",
+    "Jun 1994 · +67 mm · 5 agree",
   ]
 }
 
@@ -35,7 +35,7 @@ test "accepting redraws every pair, and removing puts each back exactly" {
   original = lines(tab)
   tab.click("Accept correction")
   expect tab.texts(css(".tally")) == ["6 to review, 1 corrected"]
-  expect tab.is_visible("Jun 1994 · corrected by −68 mm") and tab.count(css(".step.chosen")) == 0
+  expect tab.is_visible("Jun 1994 · corrected by −67 mm") and tab.count(css(".step.chosen")) == 0
   for at, line in lines(tab) { expect line != original[at] }
   expect tab.attribute(css(".record .original"), "d") == original[0]
   tab.click("Remove correction")
@@ -56,7 +56,7 @@ test "a correction that's too small leaves the rest of the step to review" {
   tab.type("Correction in millimeters", "-20")
   tab.double_click("Accept correction")
   expect tab.texts(css(".findings small"))[2..4]
-    == ["Jun 1994 · corrected by −20 mm", "Jun 1994 · +48 mm · 5 agree"]
+    == ["Jun 1994 · corrected by −20 mm", "Jun 1994 · +47 mm · 5 agree"]
 }
 
 test "an amount that's typed for one step isn't offered for the next" {

@@ -5,6 +5,7 @@ with test_tabs
 // These rates come from a separate least-squares fit of the sample's levels, made in Python.
 test "the rise is shown before and after a correction, between the cursors" {
   tab = open_tab("/")
+  tab.type("Correction in millimeters", "-68")
   tab.click("Accept correction")
   expect tab.texts(css(".rise dd")) == ["+44.2 mm", "+24.6 mm"]
   for _ in 0..10 { tab.press_in("First cursor", "pageup") }

@@ -1,0 +1,119 @@
+// Whole networks with noise like a real gauge's. A station's own noise is in all of its pairs, so
+// its neighbors will agree about any step that's made out of it.
+import random
+import time { YearMonth }
+import ./analysis { analyze }
+import ./blame { Verdicts }
+import ./corrections { Ledger }
+import ./fixtures { shift }
+import ./network { Network, Station }
+
+const months = 600
+const seasons = [9, 7, 2, -3, -6, -8, -7, -4, 0, 3, 6, 8]
+
+// Each month keeps `memory` of the one before. In its first twenty years, every third station is
+// `early` times as noisy as it is later.
+table Noise | memory: F64 | early: F64 {
+  plain     | 0.0         | 1.0
+  mild      | 0.3         | 1.0
+  lingering | 0.8         | 1.0
+  changing  | 0.3         | 3.0
+}
+
+type Gaps = no_gaps | scattered | outages | winters
+
+fn is_missing(gaps: Gaps, station: Int, month: Int, luck: F64) -> Bool {
+  match gaps {
+    :no_gaps => false
+    :scattered => luck < 0.3
+    :outages => (month + 37 * station) % 120 < 20
+    :winters => station % 2 == 0 and month > 40 * station and month % 12 < 5
+  }
+}
+
+// Twelve stations over fifty years, none of which has shifted. Each strays by 10 mm, and has
+// seasons and drift of its own. The gaps only blank readings, and leave the others as they were.
+fn steady_stations(seed: Int, noise: Noise, gaps: Gaps) -> List<Station> {
+  var rng = random.new(seed)
+  weather = List.filled_by(months, _ => rng.between(-150, 150))
+  List.filled_by(12, at => {
+    (per_decade, swing) = (rng.between(10, 40), rng.between(3, 8))
+    var own = rng.normal(), levels = List<Int?>()
+    for month in 0..months {
+      own = noise.memory * own + (1.0 - noise.memory * noise.memory).sqrt() * rng.normal()
+      deviation = if at % 3 == 0 and month < 240 { 10.0 * noise.early } else { 10.0 }
+      sea = weather[month] + swing * seasons[month % 12] + per_decade * month / 120
+      level = 7000 + sea + (deviation * own).round().to_int_clamped()
+      levels.push(if is_missing(gaps, at, month, rng.float()) { none } else { level })
+    }
+
+    Station { name: "{at}", levels }
+  })
+}
+
+fn verdicts_on(take stations: List<Station>) -> Verdicts {
+  start = YearMonth { year: 1975, month: 1 }
+  analyze(Network { start, months, stations }, Ledger()).verdicts
+}
+
+// The blames and the unresolved steps in 24 networks where nothing has shifted.
+fn false_alarms(noise: Noise, gaps: Gaps) -> (Int, Int) {
+  all = List.filled_by(24, seed => verdicts_on(steady_stations(100 + seed, noise, gaps)))
+  (all.sum(it => it.blames.size), all.sum(it => it.unexplained.size))
+}
+
+// How many of 48 shifts are pinned on their own station, within six months.
+fn shifts_caught(noise: Noise, gaps: Gaps, millimeters: Int) -> Int {
+  var caught = 0
+  for seed in 0..12 {
+    var stations = steady_stations(100 + seed, noise, gaps)
+    planted = List.filled_by(4, at => ((seed + 5 * at) % 12, 90 + 130 * at + seed))
+    for (station, month) in planted { shift(edit stations[station], month, millimeters) }
+    rises = verdicts_on(stations).blames.filter(it => it.step.millimeters > 0)
+    caught += planted.count(
+      ((station, month)) => rises.any(
+        it => it.station == station and it.step.earliest - 6 <= month <= it.step.month + 6
+      )
+    )
+  }
+
+  caught
+}
+
+// The most false blames and unresolved steps, and the fewest shifts of 30 and 50 mm to catch. These
+// are the counts that were measured, with no slack, so tighten them whenever the search improves.
+table limits(noise: Noise, gaps: Gaps) -> (Int, Int, Int, Int) {
+  :plain     | :no_gaps   => (0, 4, 48, 48)
+  :plain     | :scattered => (0, 6, 35, 47)
+  :plain     | :outages   => (0, 0, 45, 47)
+  :plain     | :winters   => (0, 1, 47, 48)
+  :mild      | :no_gaps   => (0, 19, 47, 48)
+  :mild      | :scattered => (0, 10, 32, 48)
+  :mild      | :outages   => (0, 19, 34, 47)
+  :mild      | :winters   => (0, 14, 43, 48)
+  :lingering | :no_gaps   => (0, 21, 5, 37)
+  :lingering | :scattered => (0, 32, 1, 31)
+  :lingering | :outages   => (0, 30, 6, 23)
+  :lingering | :winters   => (0, 23, 6, 36)
+  :changing  | :no_gaps   => (3, 36, 34, 46)
+  :changing  | :scattered => (0, 19, 11, 37)
+  :changing  | :outages   => (2, 34, 13, 44)
+  :changing  | :winters   => (5, 37, 28, 47)
+}
+
+test "noise and missing months seldom make a step, and hardly ever a blame" {
+  set_time_limit(120s)
+  (noise, gaps) = (each(Noise.all), each(Gaps.all))
+  (most_blames, most_unresolved, _, _) = limits(noise, gaps)
+  (blames, unresolved) = false_alarms(noise, gaps)
+  expect blames <= most_blames
+  expect unresolved <= most_unresolved
+}
+
+test "real shifts are still caught through noise and missing months" {
+  set_time_limit(120s)
+  (noise, gaps) = (each(Noise.all), each(Gaps.all))
+  (_, _, least_small, least_large) = limits(noise, gaps)
+  expect shifts_caught(noise, gaps, 30) >= least_small
+  expect shifts_caught(noise, gaps, 50) >= least_large
+}

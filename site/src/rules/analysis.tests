@@ -91,3 +91,75 @@ test "a correction clears its step from every pair" {
   _ = ledger.accept(2, 100, -40)
   expect analyze(network_of(stations), ledger).pairs.all(pair => pair.steps.is_empty())
 }
+
+test "a station's gap doesn't join two neighbors' own shifts into one of its own" {
+  var stations = coast(3)
+  silence(edit stations[0], 98, 132)
+  shift(edit stations[1], 100, 40)
+  shift(edit stations[2], 130, 40)
+  expect blamed(stations) == [(1, 100, 40), (2, 130, 40)]
+}
+
+// What a station does at month 100.
+type Part = stays | rises | is_out
+
+// The digits of `number`, in base 3, so that counting goes through every cast.
+fn cast(count: Int, number: Int) -> List<Part> {
+  List.filled_by(count, at => Part.all[number / 3.pow(at) % 3])
+}
+
+fn acted(parts: [Part]) -> List<Station> {
+  var stations = coast(parts.size)
+  for at, part in parts {
+    if part == :rises { shift(edit stations[at], 100, 40) }
+    if part == :is_out { silence(edit stations[at], 50, 150) }
+  }
+
+  stations
+}
+
+// The majority rule as a plain head count, for stations that are all each other's neighbors.
+fn outvoted(parts: [Part]) -> List<(Int, Int, Int)> {
+  (stayed, rose) = (parts.count(it => it == :stays), parts.count(it => it == :rises))
+  var blames = List<(Int, Int, Int)>()
+  for at, part in parts {
+    if part == :rises and stayed > rose { blames.push((at, 100, 40)) }
+    if part == :stays and rose > stayed { blames.push((at, 100, -40)) }
+  }
+
+  blames
+}
+
+test "in every network of up to five, just the smaller camp is blamed" {
+  count = each(2..=5)
+  parts = cast(count, each(0..3.pow(count)))
+  expect blamed(acted(parts)) == outvoted(parts)
+}
+
+test "in every network of up to five, copies of a record change no other station's verdict" {
+  set_time_limit(120s)
+  count = each(2..=5)
+  parts = cast(count, each(0..3.pow(count)))
+  copies = each(1, 4)
+  var stations = acted(parts)
+
+  // The copies are of the second station, each from another zero, and come just after it.
+  for number in 1..=copies {
+    stations.insert(2, copy stations[1])
+    shift(edit stations[2], 0, 500 * number)
+  }
+
+  originals = blamed(stations)
+    .filter(it => not (2 <= it.0 < 2 + copies))
+    .map(((at, month, size)) => (if at < 2 { at } else { at - copies }, month, size))
+  expect originals == outvoted(parts)
+}
+
+test "a copied record has no more say in a step's size" {
+  var stations = coast(3)
+  shift(edit stations[0], 100, 40)
+  shift(edit stations[2], 100, -8)
+  expect blamed(stations) == [(0, 100, 44)]
+  stations.push(copy stations[2])
+  expect blamed(stations) == [(0, 100, 44)]
+}

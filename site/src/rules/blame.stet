@@ -44,7 +44,7 @@ pub fn assign_blame(network: Network, pairs: [Pair]) -> Verdicts {
   var blames = List<Blame>(), spent = List<Sighting>()
 
   // The strongest case goes first, so that its steps can't also be held against its neighbors.
-  for lead in sightings.sorted_by(lead => -strength(network, sightings, lead)) {
+  for lead in sightings.sorted_by(lead => rank(network, sightings, lead)) {
     if spent.has(lead) { continue }
     blame = make_case(network, sightings, spent, lead) else continue
     if not has_majority(network, pairs, blame) { continue }
@@ -58,15 +58,18 @@ pub fn assign_blame(network: Network, pairs: [Pair]) -> Verdicts {
   }
 }
 
-fn strength(network: Network, sightings: [Sighting], lead: Sighting) -> Int {
-  make_case(network, sightings, [], lead)?.witnesses.size else 0
+// The most witnesses come first, and then the sharpest date, since a station's own gap makes its
+// neighbors' separate shifts look like one.
+fn rank(network: Network, sightings: [Sighting], lead: Sighting) -> (Int, Int) {
+  blame = make_case(network, sightings, [], lead) else return (0, 0)
+  (-blame.witnesses.size, Int(blame.step.month) - blame.step.earliest)
 }
 
 // A station and the neighbors that kept level with it are one camp, and the witnesses are another.
 // Either might be the one that moved, so the witnesses have to be the larger.
 fn has_majority(network: Network, pairs: [Pair], blame: Blame) -> Bool {
-  blame.witnesses.size
-    > 1 + pairs.count(pair => speaks_against(network, pair, blame.station, blame.step))
+  against = pairs.filter(pair => speaks_against(network, pair, blame.station, blame.step))
+  blame.witnesses.size > 1 + network.count_records(against.map(it => it.other_than(blame.station)))
 }
 
 // Gathers the sightings that agree with `lead`. It's none unless two of them are independent.
@@ -74,7 +77,8 @@ fn make_case(network: Network, sightings: [Sighting], spent: [Sighting], lead: S
   claim if result is some(blame) { is_justified(network, sightings, blame) }
 
   unspent = sightings.filter(it => it.station == lead.station and not spent.has(it))
-  step = try consensus(unspent.map(it => it.step).filter(it => agree(it, lead.step)))
+  backers = independent_among(network, unspent.filter(it => agree(it.step, lead.step)))
+  step = try consensus(backers.map(it => it.step))
   agreeing = unspent.filter(it => agree(it.step, step))
   witnesses = independent_among(network, agreeing)
   if witnesses.size < 2 { return none }

@@ -2,7 +2,7 @@
 // month by how long it comes after `start`.
 import json { Json }
 import time { YearMonth }
-import ./series { count_readings, difference, readings }
+import ./series { count_readings, difference }
 
 const neighbors_each = 4
 const least_shared_months = 24
@@ -51,14 +51,28 @@ pub fn Network.share_benchmark(self, one: Int, other: Int) -> Bool {
 
 // Two real gauges never keep exactly in step. If they do nine months in ten, one is a copy of the
 // other, perhaps from a different zero.
-fn Network.share_record(self, one: Int, other: Int) -> Bool {
-  gaps = readings(difference(@stations[one].levels, @stations[other].levels))
-  var repeats = 0
-  for at in 1..gaps.size {
-    if gaps[at] == gaps[at - 1] { repeats += 1 }
+pub fn Network.share_record(self, one: Int, other: Int) -> Bool {
+  (ours, theirs) = (@stations[one].levels[..], @stations[other].levels[..])
+  var shared = 0, changes = 0, last_gap: Int? = none
+  for month in 0..@months {
+    gap = (ours[month] else continue) - (theirs[month] else continue)
+    shared += 1
+    if last_gap != gap { changes += 1 }
+    last_gap = gap
+    if 10 * changes > @months { return false }
   }
 
-  gaps.size >= least_shared_months and 10 * repeats >= 9 * gaps.size
+  shared >= least_shared_months and 10 * changes <= shared
+}
+
+// How many different records some stations have between them.
+pub fn Network.count_records(self, stations: [Int]) -> Int {
+  var count = 0
+  for at, station in stations {
+    if not stations[..at].any(earlier => @share_record(earlier, station)) { count += 1 }
+  }
+
+  count
 }
 
 pub fn Network.has_positions(self) -> Bool {
@@ -96,7 +110,15 @@ fn Network.nearest_to(self, station: Int) -> List<Int> {
     others.sort_by(other => (other - station).abs())
   }
 
-  others.first_items(neighbors_each).list()
+  // A copy is compared too, but takes nobody's place.
+  var nearest = List<Int>(), places = neighbors_each
+  for other in others {
+    if places == 0 { break }
+    if not (nearest + [station]).any(it => @share_record(it, other)) { places -= 1 }
+    nearest.push(other)
+  }
+
+  nearest
 }
 
 fn Network.shared_months(self, one: Int, other: Int) -> Int {

@@ -25,6 +25,10 @@ pub fn Pair.new(first: Size, second: Size, levels: [List<Int?>]) -> Pair {
 
 pub fn Pair.has(self, station: Int) -> Bool { @first == station or @second == station }
 
+pub fn Pair.other_than(self, station: Int) -> Int {
+  if @first == station { @second } else { @first }
+}
+
 // The same pair with `station` first, so that a rise at that station is a rise in the difference.
 pub fn Pair.seen_from(self, station: Int) -> Pair {
   if station != @second { return self }

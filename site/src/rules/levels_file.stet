@@ -59,11 +59,19 @@ fn read_level(row: Row, cell: Str) -> Int? {
   level
 }
 
-// A marker is kept as a real level if the station has other readings within half a meter of it.
 fn without_markers(levels: [Int?]) -> List<Int?> {
   real = readings(levels).filter(level => not markers.has(level))
-  in_use = markers.filter(marker => real.all(level => (level - marker).abs() > 500))
+  in_use = markers.filter(marker => levels.has(marker) and not could_be_real(marker, levels, real))
   levels.map(entry => if entry is some(level) and in_use.has(level) { none } else { entry })
+}
+
+// A marker is kept as a real level only if it looks like one. It's within half a meter of the
+// station's other readings, is no commoner than they are, and never holds for three months running.
+fn could_be_real(marker: Int, levels: [Int?], real: [Int]) -> Bool {
+  commonest = real.sorted().chunks_by(level => level).map(run => run.size).max() else 0
+  real.any(level => (level - marker).abs() <= 500)
+    and levels.count(level => level == marker) <= commonest
+    and not levels.chunks_by(level => level).any(run => run[0] == marker and run.size >= 3)
 }
 
 pub fn write_levels(network: Network, levels: [List<Int?>]) -> Text {

@@ -20,6 +20,28 @@ test "rows may be in any order, and every way of leaving out a month is a gap" {
   expect network.stations[1].levels == [-980, none, none, none, -999]
 }
 
+// A's levels, if it reads within 150 mm of −700 apart from the months that are written as −999.
+fn levels_with_markers(is_marked: fn(Int) -> Bool) -> List<Int?> {
+  rows = List.filled_by(240, month => {
+    level = if is_marked(month) { -999 } else { -850 + 10 * (7 * month % 30) }
+    "{2000 + month / 12}-{(month % 12 + 1).zero_pad(2)},{level},0\n"
+  })
+
+  load(["month,A,B\n{rows.join("")}"]).stations[0].levels
+}
+
+test "a marker that's close to real levels is still a gap, if it runs on or is the commonest value" {
+  (from, to, spacing) = each((100, 103, 1), (100, 140, 1), (120, 240, 2))
+  levels = levels_with_markers(month => from <= month < to and month % spacing == 0)
+  for month, level in levels {
+    expect (level is none) == (from <= month < to and month % spacing == 0)
+  }
+}
+
+test "a level that just happens to equal a marker is kept" {
+  expect levels_with_markers(month => month is 7 | 8 | 90).count(it => it == -999) == 3
+}
+
 test "stations and notes are matched by name, whichever file comes first" {
   network = load([
     "station,month,note\nb,1999-12,\"New pier, new staff\"",

@@ -114,7 +114,8 @@ fn Network.nearest_to(self, station: Int) -> List<Int> {
   var nearest = List<Int>(), places = neighbors_each
   for other in others {
     if places == 0 { break }
-    if not (nearest + [station]).any(it => @share_record(it, other)) { places -= 1 }
+    is_copy = @share_record(station, other) or nearest.any(it => @share_record(it, other))
+    if not is_copy { places -= 1 }
     nearest.push(other)
   }
 

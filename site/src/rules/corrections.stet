@@ -14,6 +14,10 @@ pub data Correction { key id: Int, station: Size, month: Size, millimeters: Amou
 
 pub type Ledger { pub readonly entries: List<Correction>, next_id: Int }
   claim every entry in @entries { entry.id < @next_id }
+  // allow(slow-guard): each correction is accepted by hand, so there are few.
+  claim every later in 0..@entries.size {
+    every earlier in 0..later { @entries[earlier].id != @entries[later].id }
+  }
 
 pub Ledger is Json
 
@@ -43,18 +47,69 @@ fn Ledger.offset(self, station: Int, month: Int) -> Int {
   })
 }
 
-// A station's levels, with its corrections added.
-pub fn Ledger.apply(self, station: Int, levels: [Int?]) -> List<Int?> {
-  claim result.size == levels.size
-  claim every month in 0..levels.size {
+// The rule: each reading moves by the total of its own station's corrections that start in or
+// before its month, and a missing month stays missing.
+pub spec fn is_corrected(
+  corrected: [Int?],
+  levels: [Int?],
+  entries: [Correction],
+  station: Int,
+) -> Bool {
+  corrected.size == levels.size and every month in 0..levels.size {
     if levels[month] is some(level) {
-      result[month] is some(corrected) and corrected == level + @offset(station, month)
+      corrected[month] is some(moved)
+        and moved == level + entries.sum(it => effect(it, station, month))
     } else {
-      result[month] is none
+      corrected[month] is none
     }
   }
+}
+
+spec fn effect(correction: Correction, station: Int, month: Int) -> Int {
+  if station != correction.station or month < correction.month { 0 } else { correction.millimeters }
+}
+
+// A station's levels, with its corrections added.
+pub fn Ledger.apply(self, station: Int, levels: [Int?]) -> List<Int?> {
+  claim is_corrected(result, levels, @entries, station)
 
   List.filled_by(levels.size, month => levels[month].map(level => level + @offset(station, month)))
+}
+
+// Two versions of a station's record differ by one correction, and by nothing else.
+spec fn differ_by(with_it: [Int?], without: [Int?], station: Int, correction: Correction) -> Bool {
+  is_corrected(with_it, without, [correction], station)
+}
+
+// Whatever has been accepted already, one more correction moves just its own months, by its amount.
+pub fn accepting_moves_only_its_own(
+  take ledger: Ledger,
+  correction: Correction,
+  station: Int,
+  levels: [Int?],
+) -> ProofOnly<Bool> {
+  claim result
+
+  before = ledger.apply(station, levels)
+  _ = ledger.accept(correction.station, correction.month, correction.millimeters)
+  after = ledger.apply(station, levels)
+  proof_only(differ_by(after, before, station, correction))
+}
+
+// Removing any correction, and not only the latest, takes back just what it added.
+pub fn removing_moves_only_its_own(
+  take ledger: Ledger,
+  at: Int,
+  station: Int,
+  levels: [Int?],
+) -> ProofOnly<Bool> {
+  claim result
+
+  correction = copy ledger.entries[at]
+  before = ledger.apply(station, levels)
+  ledger.remove(correction.id)
+  after = ledger.apply(station, levels)
+  proof_only(differ_by(before, after, station, correction))
 }
 
 // Removing a correction leaves the others just as they were before it was accepted.

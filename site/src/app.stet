@@ -1,9 +1,16 @@
 import widgets/tooltips
+import ./rules/work { Work }
+import ./state/study
+import ./views/load_dialog { LoadDialog }
 import ./views/charts { Charts }
 import ./views/evidence { Evidence }
 import ./views/finding_list { FindingList }
 import ./views/masthead { Masthead }
 import ./views/rise { RiseSummary, RiseTable }
+
+// What's saved only changes by accepting, removing or loading, and only the dialog loads.
+claim never uses Storage.set except [study.accept, study.remove, study.load]
+claim never uses Work.load except [LoadDialog]
 
 view Page() {
   <div class="app">

@@ -1,0 +1,38 @@
+// The analyst's work, as it's kept in the browser. Only this file can change its parts.
+import json { Json }
+import ./corrections { Amount, Correction, Ledger }
+import ./network { Network }
+
+// `loaded` is none for the sample.
+pub type Work { pub readonly loaded: Network? = none, pub readonly ledger: Ledger }
+  // Nothing but loading ever touches the levels that were loaded.
+  claim every method except [load] { identical(@loaded, old @loaded) }
+
+pub Work is Json
+
+pub fn Work.new() -> Work { Work { ledger: Ledger() } }
+
+// Returns the new correction's id.
+pub fn Work.accept(edit self, station: Size, month: Size, millimeters: Amount) -> Int {
+  claim @ledger.entries
+    == old @ledger.entries + [Correction { id: result, station, month, millimeters }]
+
+  @ledger.accept(station, month, millimeters)
+}
+
+pub fn Work.remove(edit self, id: Int) {
+  claim @ledger.entries == (old @ledger.entries).filter(entry => entry.id != id)
+
+  @ledger.remove(id)
+}
+
+// Corrections belong to the levels that they were made for, so new notes or positions keep them.
+pub fn Work.load(edit self, next: Network, sample: Network) {
+  if not have_same_levels(next, @loaded else sample) { @ledger = Ledger() }
+  @loaded = if next == sample { none } else { next }
+}
+
+fn have_same_levels(one: Network, other: Network) -> Bool {
+  one.start == other.start
+    and one.stations.map(it => it.levels) == other.stations.map(it => it.levels)
+}

@@ -15,8 +15,19 @@ pub data Pair {
   smallest_step: Int,
 }
 
+// A pair has its own two stations' difference, and its steps rest on that.
+pub spec fn is_made_from(pair: Pair, levels: [List<Int?>]) -> Bool {
+  pair.first < levels.size
+    and pair.second < levels.size
+    and series.is_difference(pair.difference, levels[pair.first], levels[pair.second])
+    and every step in pair.steps {
+      rests_on_readings(pair.difference, step) and step.millimeters.abs() >= 10
+    }
+    and if series.is_steady(pair.difference) { pair.steps.is_empty() }
+}
+
 pub fn Pair.new(first: Size, second: Size, levels: [List<Int?>]) -> Pair {
-  claim every step in result.steps { rests_on_readings(result.difference, step) }
+  claim result.first == first and result.second == second and is_made_from(result, levels)
 
   difference = series.difference(levels[first], levels[second])
   Found { steps, doubtful, smallest_step } = search(difference)
@@ -31,6 +42,21 @@ pub fn Pair.other_than(self, station: Int) -> Int {
 
 // The same pair with `station` first, so that a rise at that station is a rise in the difference.
 pub fn Pair.seen_from(self, station: Int) -> Pair {
+  claim if station == @second {
+    result.first == @second
+      and result.second == @first
+      and result.difference.size == @difference.size
+      and every month, entry in @difference {
+        if entry is some(gap) {
+          result.difference[month] is some(turned) and turned == -gap
+        } else {
+          result.difference[month] is none
+        }
+      }
+  } else {
+    result == self
+  }
+
   if station != @second { return self }
   Pair {
     first: @second,

@@ -4,16 +4,19 @@
 // Weather that two stations share cancels out of their difference.
 pub fn difference(first: [Int?], second: [Int?]) -> List<Int?> {
   require first.size == second.size
-  claim result.size == first.size
-  claim every month in 0..first.size {
-    if first[month] is some(a) and second[month] is some(b) {
-      result[month] is some(gap) and gap == a - b
-    } else {
-      result[month] is none
-    }
-  }
+  claim is_difference(result, first, second)
 
   List.filled_by(first.size, month => subtract(first[month], second[month]))
+}
+
+pub spec fn is_difference(gaps: [Int?], first: [Int?], second: [Int?]) -> Bool {
+  gaps.size == first.size and gaps.size == second.size and every month in 0..first.size {
+    if first[month] is some(a) and second[month] is some(b) {
+      gaps[month] is some(gap) and gap == a - b
+    } else {
+      gaps[month] is none
+    }
+  }
 }
 
 fn subtract(first: Int?, second: Int?) -> Int? { (try first) - (try second) }

@@ -24,6 +24,7 @@ pub data Found { steps: List<Step> = [], doubtful: List<Step> = [], smallest_ste
 
 pub fn search(series: [Int?]) -> Found {
   claim every step in result.steps { rests_on_readings(series, step) }
+  claim every step in result.steps { step.millimeters.abs() >= 10 }
 
   // However its months go missing, a series that only follows the seasons never has a step.
   claim if is_steady(series) { result.steps.is_empty() }
@@ -49,9 +50,13 @@ pub fn search(series: [Int?]) -> Found {
   found
 }
 
+// A step lies between two real readings that are at most four years apart, and there are twelve in
+// the four years on each side of it.
 pub spec fn rests_on_readings(series: [Int?], step: Step) -> Bool {
   step.month < series.size
     and series[step.month] is not none
+    and max(0, step.month - 48) < step.earliest <= step.month
+    and series[step.earliest - 1] is not none
     and series[max(0, step.month - 48)..step.month].count(level => level is not none) >= 12
     and series[step.month..min(series.size, step.month + 48)].count(level => level is not none)
       >= 12
@@ -80,6 +85,7 @@ fn measure(series: [Int?], before: Stretch, after: Stretch, comparisons: [Compar
   if series[month] is none or not can_judge(series, month) { return none }
   if comparisons.size < least_readings { return none }
   last_before = try series[..before.to].find_last_where(level => level is not none)
+  if not (month - reach <= last_before < month) { return none }
   Step { earliest: last_before + 1, month, millimeters: median(comparisons.map(it => it.change)) }
 }
 

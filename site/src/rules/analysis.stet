@@ -1,9 +1,9 @@
 // Everything that follows from a network and its corrections. It's worked out afresh from the
 // original levels whenever either changes.
-import ./blame { Verdicts, assign_blame }
+import ./blame { Verdicts, assign_blame, is_justified }
 import ./corrections { Ledger, is_corrected }
 import ./network { Network }
-import ./pairs { Pair, is_made_from }
+import ./pairs { Pair, Sighting, is_made_from, is_seen_in }
 
 // `levels` has each station's corrected record.
 pub data Analysis { levels: List<List<Int?>>, pairs: List<Pair>, verdicts: Verdicts }
@@ -16,6 +16,19 @@ pub fn analyze(network: Network, ledger: Ledger) -> Analysis {
 
   claim every pair in result.pairs { is_made_from(pair, result.levels) }
 
+  claim every blame in result.verdicts.blames { is_justified(network, result.pairs, blame) }
+
+  // No blame is dated at a month that its station is missing, or is vaguer than four years.
+  claim every blame in result.verdicts.blames {
+    has_reading(network, blame.station, blame.step.month)
+      and blame.step.month - 48 < blame.step.earliest <= blame.step.month
+  }
+
+  // A witness was recording, along with the station, at both ends of the step that it saw.
+  claim every blame in result.verdicts.blames {
+    every witness in blame.witnesses { lies_between_readings(network, witness) }
+  }
+
   // A station that has no corrections left is back to its original record.
   claim every at, station in network.stations {
     if ledger.entries.all(entry => entry.station != at) { result.levels[at] == station.levels }
@@ -25,5 +38,52 @@ pub fn analyze(network: Network, ledger: Ledger) -> Analysis {
     List.filled_by(network.stations.size, at => ledger.apply(at, network.stations[at].levels))
   pairs = network.neighboring_pairs().map(((first, second)) => Pair(first, second, levels))
   verdicts = assign_blame(network, pairs)
+  prove every blame in verdicts.blames {
+    every witness in blame.witnesses { lies_between_readings(network, witness) }
+  } by {
+    sightings_need_readings(network, ledger, levels, pairs, blame.witnesses)
+  }
+
   Analysis { levels, pairs, verdicts }
+}
+
+spec fn has_reading(network: Network, station: Int, month: Int) -> Bool {
+  0 <= station < network.stations.size
+    and 0 <= month < network.months
+    and network.stations[station].levels[month] is not none
+}
+
+spec fn lies_between_readings(network: Network, seen: Sighting) -> Bool {
+  (before, after) = (seen.step.earliest - 1, seen.step.month)
+  before < after <= before + 48
+    and has_reading(network, seen.station, before)
+    and has_reading(network, seen.station, after)
+    and has_reading(network, seen.neighbor, before)
+    and has_reading(network, seen.neighbor, after)
+}
+
+// A correction fills no gap, so wherever a pair has a difference, both originals have a reading.
+proof fn sightings_need_readings(
+  network: Network,
+  ledger: Ledger,
+  levels: [List<Int?>],
+  pairs: [Pair],
+  sightings: [Sighting],
+) {
+  require levels.size == network.stations.size
+  require every at, station in network.stations {
+    is_corrected(levels[at], station.levels, ledger.entries, at)
+  }
+
+  require every pair in pairs { is_made_from(pair, levels) }
+  require every seen in sightings { is_seen_in(pairs, seen) }
+  claim every seen in sightings { lies_between_readings(network, seen) }
+
+  prove every pair in pairs {
+    every month in 0..pair.difference.size {
+      if pair.difference[month] is not none {
+        has_reading(network, pair.first, month) and has_reading(network, pair.second, month)
+      }
+    }
+  }
 }

@@ -1,6 +1,6 @@
 // Works out which station the steps of several pairs have in common.
 import ./network { Network }
-import ./pairs { Pair, Sighting, agree, coincide, sightings_in }
+import ./pairs { Pair, Sighting, agree, coincide, is_seen_in, sightings_in }
 import ./series { median }
 import ./steps { Step, can_judge }
 
@@ -12,12 +12,36 @@ pub data Blame { station: Size, step: Step, witnesses: List<Sighting>, echoes: L
 pub data Verdicts { blames: List<Blame>, unexplained: List<Sighting> }
 
 // The rule: at least two neighbors saw the step, and they and the station are all independent.
-spec fn is_justified(network: Network, sightings: [Sighting], blame: Blame) -> Bool {
+pub spec fn is_justified(network: Network, pairs: [Pair], blame: Blame) -> Bool {
+  is_agreed(network, blame) and every witness in blame.witnesses { is_seen_in(pairs, witness) }
+}
+
+spec fn is_agreed(network: Network, blame: Blame) -> Bool {
   blame.witnesses.size >= 2
-    and blame.witnesses.all(
-      it => sightings.has(it) and it.station == blame.station and agree(it.step, blame.step)
-    )
+    and every witness in blame.witnesses {
+      witness.station == blame.station and is_alike(witness.step, blame.step)
+    }
     and are_all_independent(network, blame.witnesses)
+}
+
+// The months in which each may have come are at most six apart, they go the same way, and neither
+// is more than twice the other.
+spec fn is_alike(seen: Step, step: Step) -> Bool {
+  seen.earliest - step.month <= 6
+    and step.earliest - seen.month <= 6
+    and if step.millimeters > 0 {
+      step.millimeters <= 2 * seen.millimeters <= 4 * step.millimeters
+    } else {
+      4 * step.millimeters <= 2 * seen.millimeters <= step.millimeters
+    }
+}
+
+// A blame takes its month from one of its own station's steps, and is no vaguer than that step.
+pub spec fn is_dated_by(seen: Sighting, blame: Blame) -> Bool {
+  seen.station == blame.station
+    and seen.step.month == blame.step.month
+    and blame.step.earliest <= blame.step.month
+    and if seen.step.earliest <= seen.step.month { seen.step.earliest <= blame.step.earliest }
 }
 
 spec fn are_all_independent(network: Network, witnesses: [Sighting]) -> Bool {
@@ -30,7 +54,10 @@ spec fn are_all_independent(network: Network, witnesses: [Sighting]) -> Bool {
 }
 
 pub fn assign_blame(network: Network, pairs: [Pair]) -> Verdicts {
-  claim every blame in result.blames { is_justified(network, sightings_in(pairs), blame) }
+  claim every blame in result.blames { is_justified(network, pairs, blame) }
+  claim every blame in result.blames {
+    any seen: Sighting { is_seen_in(pairs, seen) and is_dated_by(seen, blame) }
+  }
 
   // No station is ever blamed on the word of one neighbor, or on its own.
   claim every blame in result.blames {
@@ -74,7 +101,11 @@ fn has_majority(network: Network, pairs: [Pair], blame: Blame) -> Bool {
 
 // Gathers the sightings that agree with `lead`. It's none unless two of them are independent.
 fn make_case(network: Network, sightings: [Sighting], spent: [Sighting], lead: Sighting) -> Blame? {
-  claim if result is some(blame) { is_justified(network, sightings, blame) }
+  claim if result is some(blame) {
+    is_agreed(network, blame)
+      and every witness in blame.witnesses { sightings.has(witness) }
+      and any seen in sightings { is_dated_by(seen, blame) }
+  }
 
   unspent = sightings.filter(it => it.station == lead.station and not spent.has(it))
   backers = independent_among(network, unspent.filter(it => agree(it.step, lead.step)))

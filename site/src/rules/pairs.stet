@@ -77,8 +77,26 @@ pub fn Sighting.reversed(self) -> Sighting {
   Sighting { station: @neighbor, neighbor: @station, step: reversed(@step) }
 }
 
+// A sighting is a step of the pair of its own two stations, with the sign that suits its end.
+pub spec fn is_seen_in(pairs: [Pair], seen: Sighting) -> Bool {
+  any pair in pairs {
+    any step in pair.steps { reports(seen, pair, step) }
+  }
+}
+
+pub spec fn reports(seen: Sighting, pair: Pair, step: Step) -> Bool {
+  from_first = seen.station == pair.first and seen.neighbor == pair.second
+  from_second = seen.station == pair.second and seen.neighbor == pair.first
+  seen.step.earliest == step.earliest
+    and seen.step.month == step.month
+    and ((from_first and seen.step.millimeters == step.millimeters)
+      or (from_second and seen.step.millimeters == -step.millimeters))
+}
+
 // Every step, once from each end of its pair.
 pub fn sightings_in(pairs: [Pair]) -> List<Sighting> {
+  claim every seen in result { is_seen_in(pairs, seen) }
+
   var sightings = List<Sighting>()
   for pair in pairs {
     for step in pair.steps {

@@ -1,8 +1,8 @@
 // Everything that follows from a network and its corrections. It's worked out afresh from the
 // original levels whenever either changes.
-import ./blame { Verdicts, assign_blame, is_justified }
+import ./blame { Verdicts, assign_blame, is_justified, is_outvoted }
 import ./corrections { Ledger, is_corrected }
-import ./network { Network }
+import ./network { Network, is_exact_copy }
 import ./pairs { Pair, Sighting, is_made_from, is_seen_in }
 
 // `levels` has each station's corrected record.
@@ -17,6 +17,19 @@ pub fn analyze(network: Network, ledger: Ledger) -> Analysis {
   claim every pair in result.pairs { is_made_from(pair, result.levels) }
 
   claim every blame in result.verdicts.blames { is_justified(network, result.pairs, blame) }
+  claim every blame in result.verdicts.blames { is_outvoted(network, result.pairs, blame) }
+
+  // Loading a record twice never makes two witnesses of it.
+  claim every blame in result.verdicts.blames {
+    every later in 0..blame.witnesses.size {
+      every earlier in 0..later {
+        not is_exact_copy(
+          network.stations[blame.witnesses[earlier].neighbor].levels,
+          network.stations[blame.witnesses[later].neighbor].levels,
+        )
+      }
+    }
+  }
 
   // No blame is dated at a month that its station is missing, or is vaguer than four years.
   claim every blame in result.verdicts.blames {

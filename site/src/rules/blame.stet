@@ -1,8 +1,8 @@
 // Works out which station the steps of several pairs have in common.
-import ./network { Network }
+import ./network { Network, has_no_copies }
 import ./pairs { Pair, Sighting, agree, coincide, is_seen_in, sightings_in }
 import ./series { median }
-import ./steps { Step, can_judge }
+import ./steps { Step, can_judge, has_readings_round }
 
 // `witnesses` are the independent neighbors that agree. `echoes` agree too, but aren't independent
 // of the station or of one of the witnesses, so they don't count.
@@ -53,8 +53,30 @@ spec fn are_all_independent(network: Network, witnesses: [Sighting]) -> Bool {
   }
 }
 
+// The majority rule: the witnesses outnumber the station and the neighbors that kept level with it.
+// If some of those are copies, at least one of them counts.
+pub spec fn is_outvoted(network: Network, pairs: [Pair], blame: Blame) -> Bool {
+  level = pairs.filter(pair => kept_level(network, pair, blame.station, blame.step))
+  neighbors =
+    level.map(pair => if pair.second == blame.station { Int(pair.first) } else { Int(pair.second) })
+  blame.witnesses.size > 1 + min(1, level.size)
+    and if has_no_copies(network, neighbors) { blame.witnesses.size > 1 + level.size }
+}
+
+// An independent neighbor had the readings to see a step of this size, and saw no sign of one.
+spec fn kept_level(network: Network, pair: Pair, station: Int, step: Step) -> Bool {
+  (pair.first == station or pair.second == station)
+    and every seen in pair.steps + pair.doubtful {
+      seen.earliest - step.month > 6 or step.earliest - seen.month > 6
+    }
+    and has_readings_round(pair.difference, step.month)
+    and pair.smallest_step <= step.millimeters.abs()
+    and network.are_independent(pair.first, pair.second)
+}
+
 pub fn assign_blame(network: Network, pairs: [Pair]) -> Verdicts {
   claim every blame in result.blames { is_justified(network, pairs, blame) }
+  claim every blame in result.blames { is_outvoted(network, pairs, blame) }
   claim every blame in result.blames {
     any seen: Sighting { is_seen_in(pairs, seen) and is_dated_by(seen, blame) }
   }
@@ -95,6 +117,8 @@ fn rank(network: Network, sightings: [Sighting], lead: Sighting) -> (Int, Int) {
 // A station and the neighbors that kept level with it are one camp, and the witnesses are another.
 // Either might be the one that moved, so the witnesses have to be the larger.
 fn has_majority(network: Network, pairs: [Pair], blame: Blame) -> Bool {
+  claim if result { is_outvoted(network, pairs, blame) }
+
   against = pairs.filter(pair => speaks_against(network, pair, blame.station, blame.step))
   blame.witnesses.size > 1 + network.count_records(against.map(it => it.other_than(blame.station)))
 }
@@ -149,6 +173,8 @@ pub fn months_outside(step: Step, month: Int) -> Int {
 
 // Whether an independent neighbor was placed to see a station's step, and saw none.
 pub fn speaks_against(network: Network, pair: Pair, station: Int, step: Step) -> Bool {
+  claim result == kept_level(network, pair, station, step)
+
   pair.has(station)
     and not pair.steps.any(seen => coincide(seen, step))
     and not pair.doubtful.any(seen => coincide(seen, step))

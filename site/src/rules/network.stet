@@ -42,6 +42,10 @@ pub fn Network.are_independent(self, one: Int, other: Int) -> Bool {
     @stations[one].benchmark != @stations[other].benchmark
   }
 
+  claim if result {
+    not is_exact_copy(@stations[one].levels, @stations[other].levels)
+  }
+
   one != other and not @share_benchmark(one, other) and not @share_record(one, other)
 }
 
@@ -49,12 +53,44 @@ pub fn Network.share_benchmark(self, one: Int, other: Int) -> Bool {
   @stations[one].benchmark != "" and @stations[one].benchmark == @stations[other].benchmark
 }
 
+// Two records share two years of readings, and differ by the same amount in all that they share.
+pub spec fn is_exact_copy(ours: [Int?], theirs: [Int?]) -> Bool {
+  count_shared(ours, theirs, ours.size) >= 24 and every one in 0..ours.size {
+    every other in 0..ours.size {
+      if ours[one] is some(a)
+          and theirs[one] is some(b)
+          and ours[other] is some(c)
+          and theirs[other] is some(d) {
+        a - b == c - d
+      }
+    }
+  }
+}
+
+spec fn count_shared(ours: [Int?], theirs: [Int?], months: Int) -> Int {
+  claim 0 <= result <= max(0, months)
+
+  if months <= 0 { return 0 }
+  count_shared(ours, theirs, months - 1)
+    + Int(ours.get(months - 1) is some(some(_)) and theirs.get(months - 1) is some(some(_)))
+}
+
 // Two real gauges never keep exactly in step. If they do nine months in ten, one is a copy of the
 // other, perhaps from a different zero.
 pub fn Network.share_record(self, one: Int, other: Int) -> Bool {
+  claim if is_exact_copy(@stations[one].levels, @stations[other].levels) { result }
+
   (ours, theirs) = (@stations[one].levels[..], @stations[other].levels[..])
   var shared = 0, changes = 0, last_gap: Int? = none
   for month in 0..@months {
+    invariant shared == count_shared(ours, theirs, month)
+    invariant if is_exact_copy(ours, theirs) { changes == Int(last_gap is not none) }
+    invariant if last_gap is some(last) {
+      any earlier in 0..month {
+        ours[earlier] is some(a) and theirs[earlier] is some(b) and last == a - b
+      }
+    }
+
     gap = (ours[month] else continue) - (theirs[month] else continue)
     shared += 1
     if last_gap != gap { changes += 1 }
@@ -65,8 +101,17 @@ pub fn Network.share_record(self, one: Int, other: Int) -> Bool {
   shared >= least_shared_months and 10 * changes <= shared
 }
 
+pub spec fn has_no_copies(network: Network, stations: [Int]) -> Bool {
+  every later in 0..stations.size {
+    every earlier in 0..later { not network.share_record(stations[earlier], stations[later]) }
+  }
+}
+
 // How many different records some stations have between them.
 pub fn Network.count_records(self, stations: [Int]) -> Int {
+  claim min(1, stations.size) <= result <= stations.size
+  claim if has_no_copies(self, stations) { result == stations.size }
+
   var count = 0
   for at, station in stations {
     if not stations[..at].any(earlier => @share_record(earlier, station)) { count += 1 }

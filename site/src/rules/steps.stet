@@ -57,9 +57,12 @@ pub spec fn rests_on_readings(series: [Int?], step: Step) -> Bool {
     and series[step.month] is not none
     and max(0, step.month - 48) < step.earliest <= step.month
     and series[step.earliest - 1] is not none
-    and series[max(0, step.month - 48)..step.month].count(level => level is not none) >= 12
-    and series[step.month..min(series.size, step.month + 48)].count(level => level is not none)
-      >= 12
+    and has_readings_round(series, step.month)
+}
+
+pub spec fn has_readings_round(series: [Int?], month: Int) -> Bool {
+  series[max(0, month - 48)..month].count(level => level is not none) >= 12
+    and series[month..min(series.size, month + 48)].count(level => level is not none) >= 12
 }
 
 // Whether there are enough readings round a month to tell if the series steps there.

@@ -1,3 +1,4 @@
+import random
 import ./analysis { analyze }
 import ./fixtures { coast, network_of, shift, silence }
 
@@ -24,4 +25,29 @@ test "each neighbor's testimony says why it counts or doesn't" {
   heard = testimonies(network, results.pairs, list_findings(results.verdicts, Ledger())[0], 4)
   expect heard.map(it => (it.neighbor, it.stance, it.millimeters))
     == [(1, :witness, 40), (3, :witness, 40), (2, :echo, 40), (0, :silent, none)]
+}
+
+test "a neighbor that moved too sees no step, and one that's noisy can't tell" {
+  var stations = coast(5), rng = random.new(3)
+  shift(edit stations[0], 100, 40)
+  shift(edit stations[1], 100, 40)
+  for edit level in stations[2].levels {
+    wobble = rng.between(-90, 90)
+    level = level.map(it => it + wobble)
+  }
+
+  network = network_of(stations)
+  step = Step { earliest: 100, month: 100, millimeters: 40 }
+  finding = Finding.unresolved(Sighting { station: 0, neighbor: 3, step })
+  heard = testimonies(network, analyze(network, Ledger()).pairs, finding, 0)
+  expect heard.map(it => (it.neighbor, it.stance))
+    == [(3, :stepped), (4, :stepped), (1, :steady), (2, :noisy)]
+}
+
+test "a neighbor whose step could be noise speaks neither for a station nor against it" {
+  network = network_of(coast(2))
+  step = Step { earliest: 100, month: 100, millimeters: 40 }
+  pair = analyze(network, Ledger()).pairs[0]
+  expect why_unseen(network, pair, step) == :steady
+  expect why_unseen(network, Pair { ..pair, doubtful: [step] }, step) == :noisy
 }

@@ -38,3 +38,18 @@ test "a shared benchmark or a copied record isn't independent" {
   expect not network.are_independent(0, 1)
   expect not network.are_independent(3, 4) and not network.are_independent(4, 3)
 }
+
+test "a record is a copy if it keeps in step nine months in ten" {
+  (last_change, is_copy) = each((23, true), (24, false))
+  var stations = coast(2)
+  stations[1].levels = stations[0].levels
+  for month in 1..=last_change { shift(edit stations[1], month, 1) }
+  expect network_of(stations).share_record(0, 1) == is_copy
+}
+
+test "a copy takes no place among the four nearest" {
+  var stations = coast(8)
+  stations[1].levels = stations[0].levels
+  stations[3].levels = stations[2].levels
+  expect network_of(stations).nearest_to(0) == [1, 2, 3, 4, 5, 6]
+}

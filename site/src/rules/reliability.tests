@@ -2,8 +2,7 @@
 // its neighbors will agree about any step that's made out of it.
 import random
 import time { YearMonth }
-import ./analysis { analyze }
-import ./blame { Verdicts }
+import ./analysis { Analysis, analyze }
 import ./corrections { Ledger }
 import ./fixtures { shift }
 import ./network { Network, Station }
@@ -51,14 +50,14 @@ fn steady_stations(seed: Int, noise: Noise, gaps: Gaps) -> List<Station> {
   })
 }
 
-fn verdicts_on(take stations: List<Station>) -> Verdicts {
+fn analysis_of(take stations: List<Station>) -> Analysis {
   start = YearMonth { year: 1975, month: 1 }
-  analyze(Network { start, months, stations }, Ledger()).verdicts
+  analyze(Network { start, months, stations }, Ledger())
 }
 
 // The blames and the unresolved steps in 24 networks where nothing has shifted.
 fn false_alarms(noise: Noise, gaps: Gaps) -> (Int, Int) {
-  all = List.filled_by(24, seed => verdicts_on(steady_stations(100 + seed, noise, gaps)))
+  all = List.filled_by(24, seed => analysis_of(steady_stations(100 + seed, noise, gaps)).verdicts)
   (all.sum(it => it.blames.size), all.sum(it => it.unexplained.size))
 }
 
@@ -69,7 +68,7 @@ fn shifts_caught(noise: Noise, gaps: Gaps, millimeters: Int) -> Int {
     var stations = steady_stations(100 + seed, noise, gaps)
     planted = List.filled_by(4, at => ((seed + 5 * at) % 12, 90 + 130 * at + seed))
     for (station, month) in planted { shift(edit stations[station], month, millimeters) }
-    rises = verdicts_on(stations).blames.filter(it => it.step.millimeters > 0)
+    rises = analysis_of(stations).verdicts.blames.filter(it => it.step.millimeters > 0)
     caught += planted.count(
       ((station, month)) => rises.any(
         it => it.station == station and it.step.earliest - 6 <= month <= it.step.month + 6
@@ -116,4 +115,22 @@ test "real shifts are still caught through noise and missing months" {
   (_, _, least_small, least_large) = limits(noise, gaps)
   expect shifts_caught(noise, gaps, 30) >= least_small
   expect shifts_caught(noise, gaps, 50) >= least_large
+}
+
+test "every step of every pair backs just one blame, or else is listed as unresolved" (
+  seed: u8,
+  shifts: List<(u8, u8, i8)>,
+) {
+  var stations = steady_stations(seed, :mild, :outages)
+  for (station, month, millimeters) in shifts {
+    shift(edit stations[station % 12], month, millimeters)
+  }
+
+  results = analysis_of(stations)
+  listed =
+    results.verdicts.blames.flat_map(it => it.witnesses + it.echoes) + results.verdicts.unexplained
+  for pair in results.pairs {
+    ours = listed.filter(it => pair.has(it.station) and pair.has(it.neighbor))
+    expect ours.map(it => it.step.month).sorted() == pair.steps.map(it => it.month)
+  }
 }

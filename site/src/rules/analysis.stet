@@ -91,12 +91,4 @@ proof fn sightings_need_readings(
   require every pair in pairs { is_made_from(pair, levels) }
   require every seen in sightings { is_seen_in(pairs, seen) }
   claim every seen in sightings { lies_between_readings(network, seen) }
-
-  prove every pair in pairs {
-    every month in 0..pair.difference.size {
-      if pair.difference[month] is not none {
-        has_reading(network, pair.first, month) and has_reading(network, pair.second, month)
-      }
-    }
-  }
 }

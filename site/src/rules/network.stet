@@ -83,7 +83,6 @@ pub fn Network.share_record(self, one: Int, other: Int) -> Bool {
   (ours, theirs) = (@stations[one].levels[..], @stations[other].levels[..])
   var shared = 0, changes = 0, last_gap: Int? = none
   for month in 0..@months {
-    invariant shared == count_shared(ours, theirs, month)
     invariant if is_exact_copy(ours, theirs) { changes == Int(last_gap is not none) }
     invariant if last_gap is some(last) {
       any earlier in 0..month {

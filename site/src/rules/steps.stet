@@ -61,7 +61,8 @@ pub spec fn rests_on_readings(series: [Int?], step: Step) -> Bool {
 }
 
 pub spec fn has_readings_round(series: [Int?], month: Int) -> Bool {
-  series[max(0, month - 48)..month].count(level => level is not none) >= 12
+  0 <= month <= series.size
+    and series[max(0, month - 48)..month].count(level => level is not none) >= 12
     and series[month..min(series.size, month + 48)].count(level => level is not none) >= 12
 }
 

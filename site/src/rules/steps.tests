@@ -112,3 +112,18 @@ test "a staircase of real steps isn't taken for drift" {
   expect steps.map(it => (Int(it.month), it.millimeters))
     == List.filled_by(600 / spacing - 1, at => ((at + 1) * spacing, 50))
 }
+
+test "a gauge that sinks steadily has no step, though it's only read every other year" {
+  expect find_steps(series_of(600, month => if month % 24 < 12 { month } else { none })) == []
+}
+
+test "blank decades round a record don't change a step's size" {
+  per_month = each(1, -1)
+  series = series_of(600, month => if 200 <= month < 400 {
+    per_month * month + from(300, month, 40)
+  } else {
+    none
+  })
+
+  expect find_steps(series) == [Step { earliest: 300, month: 300, millimeters: 40 }]
+}

@@ -6,7 +6,9 @@ import ./series { is_steady, median, spread }
 // The change from each month to the same month some years later, where both have a reading.
 fn changes_over(series: [Int?], from: Int, to: Int, years: Int) -> List<Int> {
   require years > 0
-  claim if is_steady(series) { result.all(change => change == 0) }
+  claim every per_year: Int {
+    if is_steady(series, per_year) { result.all(change => change == per_year * years) }
+  }
 
   var changes = List<Int>()
   for month in from..to - 12 * years {
@@ -37,11 +39,15 @@ pub fn rough_drift(series: [Int?]) -> Int {
 
 // A closer one, from the stretches between the months at which there may be a step.
 pub fn drift_between(series: [Int?], bounds: [Int]) -> Int {
-  claim if is_steady(series) { result == 0 }
+  claim every per_year: Int {
+    if is_steady(series, per_year) { result == 10 * per_year }
+  }
 
   var rates = List<Int>()
   for at in 1..bounds.size {
-    invariant if is_steady(series) { rates.all(rate => rate == 0) }
+    invariant every per_year: Int {
+      if is_steady(series, per_year) { rates.all(rate => rate == 10 * per_year) }
+    }
 
     (from, to) = (bounds[at - 1], bounds[at])
     years = max(1, (to - from) / 24)

@@ -21,3 +21,16 @@ pub fn shift(edit station: Station, from: Int, millimeters: Int) {
 }
 
 pub fn silence(edit station: Station, from: Int, to: Int) { station.levels[from..to].fill(none) }
+
+// Whether a gauge is read in each month. It's on and off by turns, for months or for many years.
+pub fn spells(edit rng: random.Rng, months: Int) -> List<Bool> {
+  (longest_on, longest_off) = (rng.between(1, 120), rng.between(1, 120))
+  var is_read = List.filled(rng.below(longest_off), false)
+  while is_read.size < months {
+    is_read.grow_by(rng.between(1, longest_on), true)
+    is_read.grow_by(rng.between(1, longest_off), false)
+  }
+
+  is_read.truncate(months)
+  is_read
+}

@@ -23,7 +23,9 @@ pub spec fn is_made_from(pair: Pair, levels: [List<Int?>]) -> Bool {
     and every step in pair.steps {
       rests_on_readings(pair.difference, step) and step.millimeters.abs() >= 10
     }
-    and if series.is_steady(pair.difference) { pair.steps.is_empty() }
+    and every per_year: Int {
+      if series.is_steady(pair.difference, per_year) { pair.steps.is_empty() }
+    }
 }
 
 pub fn Pair.new(first: Size, second: Size, levels: [List<Int?>]) -> Pair {

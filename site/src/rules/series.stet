@@ -25,18 +25,21 @@ pub fn readings(series: [Int?]) -> List<Int> { series.filter_map(level => level)
 
 pub fn count_readings(series: [Int?]) -> Int { series.count(level => level is not none) }
 
-// Whether the readings repeat exactly from year to year. Any of the months may be missing.
-pub spec fn is_steady(series: [Int?]) -> Bool {
+// Whether the readings repeat from year to year, but for a drift of `per_year` millimeters. Any of
+// the months may be missing.
+pub spec fn is_steady(series: [Int?], per_year: Int) -> Bool {
   every one in 0..series.size {
     every other in 0..series.size {
-      if one % 12 == other % 12 and series[one] is some(a) and series[other] is some(b) { a == b }
+      if one % 12 == other % 12 and series[one] is some(a) and series[other] is some(b) {
+        b - a == per_year * (other / 12 - one / 12)
+      }
     }
   }
 }
 
 // The middle value, or halfway between the middle two. It's 0 if there are no values.
 pub fn median(values: [Int]) -> Int {
-  claim if values.all(value => value == 0) { result == 0 }
+  claim if values.all(value => value == values[0]) { result == (values.first() else 0) }
 
   if values.is_empty() { return 0 }
   sorted = values.sorted()

@@ -26,8 +26,10 @@ pub fn search(series: [Int?]) -> Found {
   claim every step in result.steps { rests_on_readings(series, step) }
   claim every step in result.steps { step.millimeters.abs() >= 10 }
 
-  // However its months go missing, a series that only follows the seasons never has a step.
-  claim if is_steady(series) { result.steps.is_empty() }
+  // However its months go missing, a series that only drifts and follows the seasons has no step.
+  claim every per_year: Int {
+    if is_steady(series, per_year) { result.steps.is_empty() }
+  }
 
   noise = Noise(series)
   bounds = [0] + cuts.propose(series, noise.scatter) + [series.size]
@@ -96,7 +98,11 @@ fn measure(series: [Int?], before: Stretch, after: Stretch, comparisons: [Compar
 // Compares each reading in reach before a cut with each one after it from the same time of year,
 // and leaves out what drift accounts for.
 fn compare(series: [Int?], before: Stretch, after: Stretch, per_decade: Int) -> List<Comparison> {
-  claim if is_steady(series) and per_decade == 0 { result.all(it => it.change == 0) }
+  claim every per_year: Int {
+    if is_steady(series, per_year) and per_decade == 10 * per_year {
+      result.all(it => it.change == 0)
+    }
+  }
 
   end = min(after.to, after.from + reach)
   var comparisons = List<Comparison>()

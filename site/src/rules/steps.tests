@@ -1,4 +1,5 @@
 import random
+import ./fixtures { spells }
 
 fn find_steps(series: [Int?]) -> List<Step> { search(series).steps }
 
@@ -126,4 +127,17 @@ test "blank decades round a record don't change a step's size" {
   })
 
   expect find_steps(series) == [Step { earliest: 300, month: 300, millimeters: 40 }]
+}
+
+test "however long the gaps, drift is never a step, nor part of one" (seed: u16) {
+  var rng = random.new(seed)
+  (per_year, millimeters) = (rng.between(-15, 15), each(0, 200))
+  is_read = spells(edit rng, 600)
+  series = series_of(600, month => if is_read[month] {
+    seasons[month % 12] + per_year * (month / 12) + from(300, month, millimeters)
+  } else {
+    none
+  })
+
+  expect find_steps(series).all(step => step.millimeters == millimeters)
 }

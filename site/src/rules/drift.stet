@@ -1,7 +1,10 @@
 // Land rises or sinks at different rates under two gauges, so their difference drifts even when
 // neither has been disturbed. These estimates use medians, which a step or a wild month barely
 // moves, and compare whole years, so that the seasons cancel.
-import ./series { is_steady, median, spread }
+import ./series { count_readings, is_steady, median, spread }
+
+// A drift that's drawn from fewer changes than this could be far out.
+const least_rates = 12
 
 // The change from each month to the same month some years later, where both have a reading.
 fn changes_over(series: [Int?], from: Int, to: Int, years: Int) -> List<Int> {
@@ -37,10 +40,11 @@ pub fn rough_drift(series: [Int?]) -> Int {
   median(yearly + longer).clamp(usual - doubt, usual + doubt)
 }
 
-// A closer one, from the stretches between the months at which there may be a step.
-pub fn drift_between(series: [Int?], bounds: [Int]) -> Int {
+// A closer one, from the stretches between the months at which there may be a step. It's none if
+// the readings are too sparse to tell.
+pub fn drift_between(series: [Int?], bounds: [Int]) -> Int? {
   claim every per_year: Int {
-    if is_steady(series, per_year) { result == 10 * per_year }
+    if is_steady(series, per_year) and result is some(rate) { rate == 10 * per_year }
   }
 
   var rates = List<Int>()
@@ -50,11 +54,18 @@ pub fn drift_between(series: [Int?], bounds: [Int]) -> Int {
     }
 
     (from, to) = (bounds[at - 1], bounds[at])
-    years = max(1, (to - from) / 24)
-    rates += rates_over(series, from, to, years)
+    rates += rates_over(series, from, to, years_to_compare(series, from, to))
   }
 
-  median(rates)
+  if rates.size < least_rates { none } else { median(rates) }
+}
+
+// Half of a stretch's length suits it best, unless gaps leave few of its readings that far apart.
+fn years_to_compare(series: [Int?], from: Int, to: Int) -> Int {
+  count = count_readings(series[from..to])
+  var years = max(1, (to - from) / 24)
+  while years > 1 and 8 * changes_over(series, from, to, years).size < count { years -= 1 }
+  years
 }
 
 // How far a month typically strays, in millimeters. It's close to the standard deviation.

@@ -33,9 +33,9 @@ pub fn search(series: [Int?]) -> Found {
 
   noise = Noise(series)
   bounds = [0] + cuts.propose(series, noise.scatter) + [series.size]
-  per_decade = drift_between(series, bounds)
   levels = lasting_levels(series, bounds)
   var found = Found { smallest_step: max(least_millimeters, noise.scatter * 3 / 2) }
+  per_decade = drift_between(series, bounds) else return found
   for at in 1..levels.size {
     (before, after) = (levels[at - 1], levels[at])
     comparisons = compare(series, before, after, per_decade)

@@ -51,3 +51,23 @@ test "a neighbor whose step could be noise speaks neither for a station nor agai
   expect why_unseen(network, pair, step) == :steady
   expect why_unseen(network, Pair { ..pair, doubtful: [step] }, step) == :noisy
 }
+
+// What D says of A's shift, if D is missing these runs of months, and the stations that are blamed.
+fn hearing_with_gaps(gaps: [(Int, Int)]) -> (Stance, List<Size>) {
+  var stations = coast(4)
+  shift(edit stations[0], 100, 40)
+  for (from, to) in gaps { silence(edit stations[3], from, to) }
+  network = network_of(stations)
+  results = analyze(network, Ledger())
+  heard = testimonies(network, results.pairs, list_findings(results.verdicts, Ledger())[0], 0)
+  stance = heard.first_where(it => it.neighbor == 3)?.stance else :silent
+  (stance, results.verdicts.blames.map(it => it.station))
+}
+
+test "a neighbor whose long gap hides a step doesn't speak against it" {
+  expect hearing_with_gaps([(80, 120)]) == (:silent, [0])
+}
+
+test "a neighbor whose record is too short to show a step doesn't speak against it" {
+  expect hearing_with_gaps([(0, 82), (118, 240)]) == (:silent, [0])
+}

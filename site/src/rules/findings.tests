@@ -1,6 +1,6 @@
 import random
 import ./analysis { analyze }
-import ./fixtures { coast, network_of, shift, silence }
+import ./fixtures { coast, network_of, shift, silence, spells }
 
 test "nearby notes are within a year of the gap, at the station and then at its neighbors" {
   var stations = coast(9)
@@ -70,4 +70,14 @@ test "a neighbor whose long gap hides a step doesn't speak against it" {
 
 test "a neighbor whose record is too short to show a step doesn't speak against it" {
   expect hearing_with_gaps([(0, 82), (118, 240)]) == (:silent, [0])
+}
+
+test "whichever of its months are missing, a steady neighbor never denies a shift" (seed: u16) {
+  var rng = random.new(seed), gaps = List<(Int, Int)>()
+  for month, is_read in spells(edit rng, 240) {
+    if not is_read { gaps.push((month, month + 1)) }
+  }
+
+  (stance, blamed) = hearing_with_gaps(gaps)
+  expect stance != :steady and blamed == [0]
 }

@@ -63,6 +63,14 @@ test "a steady station isn't blamed when two of its neighbors move together" {
   expect blamed(stations) == [(1, 100, 40), (3, 100, 40)]
 }
 
+test "a neighbor that comes back from a long gap at the same level still counts against a blame" {
+  var stations = coast(4)
+  shift(edit stations[1], 100, 40)
+  shift(edit stations[2], 100, 40)
+  silence(edit stations[3], 80, 120)
+  expect blamed(stations).all(blame => blame.0 != 0)
+}
+
 test "nobody is blamed when half of the stations move and half don't" {
   var stations = coast(4)
   shift(edit stations[2], 100, 40)

@@ -72,6 +72,7 @@ spec fn kept_level(network: Network, pair: Pair, station: Int, step: Step) -> Bo
     and has_readings_round(pair.difference, step.month)
     and pair.smallest_step <= step.millimeters.abs()
     and network.are_independent(pair.first, pair.second)
+    and pair.falls_short_of(step)
 }
 
 pub fn assign_blame(network: Network, pairs: [Pair]) -> Verdicts {
@@ -181,4 +182,5 @@ pub fn speaks_against(network: Network, pair: Pair, station: Int, step: Step) ->
     and can_judge(pair.difference, step.month)
     and pair.smallest_step <= step.millimeters.abs()
     and network.are_independent(pair.first, pair.second)
+    and pair.falls_short_of(step)
 }

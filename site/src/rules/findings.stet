@@ -3,7 +3,8 @@ import ./blame { Blame, Verdicts, months_outside, speaks_against }
 import ./corrections { Correction, Ledger }
 import ./network { Network, Note }
 import ./pairs { Pair, Sighting, coincide }
-import ./steps { Step, can_judge }
+import ./series { count_readings }
+import ./steps { Step, can_judge, reach }
 
 const nearby_months = 12
 
@@ -95,7 +96,13 @@ fn testify(network: Network, pair: Pair, finding: Finding) -> Testimony {
 fn why_unseen(network: Network, pair: Pair, step: Step) -> Stance {
   if speaks_against(network, pair, pair.first, step) { return :steady }
   if not network.are_independent(pair.first, pair.second) { return :related }
-  if can_judge(pair.difference, step.month) { :noisy } else { :silent }
+  if is_well_read(pair.difference, step.month) { :noisy } else { :silent }
+}
+
+// With over a third of the months in reach missing, the gaps are the likelier reason.
+fn is_well_read(series: [Int?], month: Int) -> Bool {
+  nearby = series[max(0, month - reach)..min(series.size, month + reach)]
+  can_judge(series, month) and 3 * count_readings(nearby) >= 2 * nearby.size
 }
 
 // The finding that one step of one pair belongs to.

@@ -1,6 +1,6 @@
 // Two neighbors compared, and their steps as each of them sees them.
 import ./series
-import ./steps { Found, Step, rests_on_readings, search }
+import ./steps { Found, Step, change_at, rests_on_readings, search }
 
 // Noise can move the date of one shift by this many months from pair to pair.
 const month_tolerance = 6
@@ -40,6 +40,13 @@ pub fn Pair.has(self, station: Int) -> Bool { @first == station or @second == st
 
 pub fn Pair.other_than(self, station: Int) -> Int {
   if @first == station { @second } else { @first }
+}
+
+// A gap or a short record can hide a step from the search, so finding none isn't enough. The
+// readings on either side have to be compared, and fall clearly short of it.
+pub fn Pair.falls_short_of(self, step: Step) -> Bool {
+  change = change_at(@difference, @steps, step.month) else return false
+  5 * change.abs() < 4 * step.millimeters.abs()
 }
 
 // The same pair with `station` first, so that a rise at that station is a rise in the difference.

@@ -76,6 +76,16 @@ pub fn can_judge(series: [Int?], month: Int) -> Bool {
     and count_readings(series[month..min(series.size, month + reach)]) >= least_readings
 }
 
+// How far a series moves at a month between its `steps`. It's none if the readings can't tell.
+pub fn change_at(series: [Int?], steps: [Step], month: Int) -> Int? {
+  earlier = [0] + steps.map(step => Int(step.month)).filter(it => it < month)
+  later = steps.map(step => Int(step.month)).filter(it => it > month) + [series.size]
+  per_decade = try drift_between(series, earlier + [month] + later)
+  before = Stretch { from: earlier[earlier.size - 1], to: month }
+  comparisons = compare(series, before, Stretch { from: month, to: later[0] }, per_decade)
+  if comparisons.size < least_readings { none } else { median(comparisons.map(it => it.change)) }
+}
+
 // The months from `from` up to, but not including, `to`.
 data Stretch { from: Int, to: Int }
 

@@ -1,4 +1,4 @@
-import ./fixtures { coast, network_of, shift, silence }
+import ./fixtures { coast, fill_in, network_of, shift, silence }
 import ./network { Station }
 
 fn verdicts_on(stations: List<Station>) -> Verdicts {
@@ -170,4 +170,29 @@ test "a copied record has no more say in a step's size" {
   expect blamed(stations) == [(0, 100, 44)]
   stations.push(copy stations[2])
   expect blamed(stations) == [(0, 100, 44)]
+}
+
+test "a copy of a gauge and the gauge's twin on its benchmark are one witness" {
+  var stations = coast(3)
+  shift(edit stations[1], 100, 40)
+  shift(edit stations[2], 100, 40)
+  stations.push(copy stations[1])
+  stations[2].benchmark = "Town hall"
+  stations[3].benchmark = "Town hall"
+  expect blamed(stations) == []
+}
+
+test "a copy in which one month in fifteen was edited isn't a second witness" {
+  var stations = coast(3)
+  shift(edit stations[1], 100, 40)
+  stations[2].levels = stations[1].levels
+  for month in 5..240 by 15 { stations[2].levels[month] = 7000 }
+  expect blamed(stations) == []
+}
+
+test "a record that was filled in from a neighbor's isn't a second witness to its shift" {
+  var stations = coast(3)
+  shift(edit stations[1], 100, 40)
+  fill_in(edit stations, 2, 1, 60, 240)
+  expect blamed(stations) == []
 }

@@ -34,3 +34,11 @@ pub fn spells(edit rng: random.Rng, months: Int) -> List<Bool> {
   is_read.truncate(months)
   is_read
 }
+
+// Replaces some of a station's months with another's readings, moved to its own zero.
+pub fn fill_in(edit stations: List<Station>, station: Int, source: Int, from: Int, to: Int) {
+  for month in from..to {
+    level = stations[source].levels[month].map(it => it + 100 * (station - source))
+    stations[station].levels[month] = level
+  }
+}

@@ -2,8 +2,9 @@
 // original levels whenever either changes.
 import ./blame { Verdicts, assign_blame, is_justified, is_outvoted }
 import ./corrections { Ledger, is_corrected }
-import ./network { Network, is_exact_copy }
+import ./network { Network, is_copied_near, is_exact_copy, rest_on_one_benchmark }
 import ./pairs { Pair, Sighting, is_made_from, is_seen_in }
+import ./steps { Step }
 
 // `levels` has each station's corrected record.
 pub data Analysis { levels: List<List<Int?>>, pairs: List<Pair>, verdicts: Verdicts }
@@ -19,15 +20,13 @@ pub fn analyze(network: Network, ledger: Ledger) -> Analysis {
   claim every blame in result.verdicts.blames { is_justified(network, result.pairs, blame) }
   claim every blame in result.verdicts.blames { is_outvoted(network, result.pairs, blame) }
 
-  // Loading a record twice never makes two witnesses of it.
+  // One gauge or one benchmark never makes two witnesses, however its readings were copied.
   claim every blame in result.verdicts.blames {
-    every later in 0..blame.witnesses.size {
-      every earlier in 0..later {
-        not is_exact_copy(
-          network.stations[blame.witnesses[earlier].neighbor].levels,
-          network.stations[blame.witnesses[later].neighbor].levels,
-        )
-      }
+    every later, witness in blame.witnesses {
+      have_separate_sources(network, blame.station, witness.neighbor, blame.step)
+        and every other in blame.witnesses[..later] {
+          have_separate_sources(network, other.neighbor, witness.neighbor, blame.step)
+        }
     }
   }
 
@@ -58,6 +57,13 @@ pub fn analyze(network: Network, ledger: Ledger) -> Analysis {
   }
 
   Analysis { levels, pairs, verdicts }
+}
+
+spec fn have_separate_sources(network: Network, one: Int, other: Int, step: Step) -> Bool {
+  (ours, theirs) = (network.stations[one].levels[..], network.stations[other].levels[..])
+  not is_exact_copy(ours, theirs)
+    and not is_copied_near(ours, theirs, step)
+    and not rest_on_one_benchmark(network.stations, one, other)
 }
 
 spec fn has_reading(network: Network, station: Int, month: Int) -> Bool {

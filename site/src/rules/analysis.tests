@@ -1,3 +1,4 @@
+import random
 import ./fixtures { coast, fill_in, network_of, shift, silence }
 import ./network { Station }
 
@@ -195,4 +196,17 @@ test "a record that was filled in from a neighbor's isn't a second witness to it
   shift(edit stations[1], 100, 40)
   fill_in(edit stations, 2, 1, 60, 240)
   expect blamed(stations) == []
+}
+
+test "a sound gauge isn't blamed for one neighbor's shift, however that was copied" (seed: u16) {
+  var stations = coast(3), rng = random.new(seed)
+  shift(edit stations[1], 100, 40)
+  if each(true, false) {
+    fill_in(edit stations, 2, 1, rng.between(0, 100), rng.between(112, 240))
+  } else {
+    fill_in(edit stations, 2, 1, 0, 240)
+    for _ in 0..rng.between(0, 20) { stations[2].levels[rng.below(240)] = rng.between(6800, 7400) }
+  }
+
+  expect blamed(stations).all(blame => blame.0 != 0 or blame.1 != 100)
 }

@@ -3,6 +3,7 @@
 import json { Json }
 import time { YearMonth }
 import ./series { count_readings, difference }
+import ./steps { Step }
 
 const neighbors_each = 4
 const least_shared_months = 24
@@ -64,6 +65,33 @@ pub spec fn is_exact_copy(ours: [Int?], theirs: [Int?]) -> Bool {
         a - b == c - d
       }
     }
+  }
+}
+
+// Two stations are leveled from one benchmark, or are exact copies of two that are.
+pub spec fn rest_on_one_benchmark(stations: [Station], one: Int, other: Int) -> Bool {
+  any ours, first in stations {
+    any theirs, second in stations {
+      first.benchmark != ""
+        and first.benchmark == second.benchmark
+        and (one == ours or is_exact_copy(stations[one].levels, first.levels))
+        and (other == theirs or is_exact_copy(stations[other].levels, second.levels))
+    }
+  }
+}
+
+// For a whole year within two years of a step, two records differ by the same amount every month.
+pub spec fn is_copied_near(ours: [Int?], theirs: [Int?], step: Step) -> Bool {
+  any start in step.earliest - 24..=step.month + 12 { is_copied_year(ours, theirs, start) }
+}
+
+spec fn is_copied_year(ours: [Int?], theirs: [Int?], start: Int) -> Bool {
+  0 <= start <= min(ours.size, theirs.size) - 12 and every month in start..start + 12 {
+    ours[month] is some(a)
+      and theirs[month] is some(b)
+      and ours[start] is some(c)
+      and theirs[start] is some(d)
+      and a - b == c - d
   }
 }
 

@@ -1,10 +1,9 @@
 // Everything that follows from a network and its corrections. It's worked out afresh from the
 // original levels whenever either changes.
-import ./blame { Verdicts, assign_blame, is_justified, is_outvoted }
+import ./blame { Blame, Verdicts, assign_blame, is_justified, is_outvoted }
 import ./corrections { Ledger, is_corrected }
-import ./network { Network, is_copied_near, is_exact_copy, rest_on_one_benchmark }
+import ./network { Network, have_separate_sources }
 import ./pairs { Pair, Sighting, is_made_from, is_seen_in }
-import ./steps { Step }
 
 // `levels` has each station's corrected record.
 pub data Analysis { levels: List<List<Int?>>, pairs: List<Pair>, verdicts: Verdicts }
@@ -21,14 +20,7 @@ pub fn analyze(network: Network, ledger: Ledger) -> Analysis {
   claim every blame in result.verdicts.blames { is_outvoted(network, result.pairs, blame) }
 
   // One gauge or one benchmark never makes two witnesses, however its readings were copied.
-  claim every blame in result.verdicts.blames {
-    every later, witness in blame.witnesses {
-      have_separate_sources(network, blame.station, witness.neighbor, blame.step)
-        and every other in blame.witnesses[..later] {
-          have_separate_sources(network, other.neighbor, witness.neighbor, blame.step)
-        }
-    }
-  }
+  claim every blame in result.verdicts.blames { counts_no_source_twice(network, blame) }
 
   // No blame is dated at a month that its station is missing, or is vaguer than four years.
   claim every blame in result.verdicts.blames {
@@ -56,14 +48,25 @@ pub fn analyze(network: Network, ledger: Ledger) -> Analysis {
     sightings_need_readings(network, ledger, levels, pairs, blame.witnesses)
   }
 
+  prove every blame in verdicts.blames { counts_no_source_twice(network, blame) } by {
+    independence_separates_sources(network, pairs, blame)
+  }
+
   Analysis { levels, pairs, verdicts }
 }
 
-spec fn have_separate_sources(network: Network, one: Int, other: Int, step: Step) -> Bool {
-  (ours, theirs) = (network.stations[one].levels[..], network.stations[other].levels[..])
-  not is_exact_copy(ours, theirs)
-    and not is_copied_near(ours, theirs, step)
-    and not rest_on_one_benchmark(network.stations, one, other)
+spec fn counts_no_source_twice(network: Network, blame: Blame) -> Bool {
+  every later, witness in blame.witnesses {
+    have_separate_sources(network.stations, blame.station, witness.neighbor, blame.step)
+      and every other in blame.witnesses[..later] {
+        have_separate_sources(network.stations, other.neighbor, witness.neighbor, blame.step)
+      }
+  }
+}
+
+proof fn independence_separates_sources(network: Network, pairs: [Pair], blame: Blame) {
+  require is_justified(network, pairs, blame)
+  claim counts_no_source_twice(network, blame)
 }
 
 spec fn has_reading(network: Network, station: Int, month: Int) -> Bool {

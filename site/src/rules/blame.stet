@@ -21,7 +21,7 @@ spec fn is_agreed(network: Network, blame: Blame) -> Bool {
     and every witness in blame.witnesses {
       witness.station == blame.station and is_alike(witness.step, blame.step)
     }
-    and are_all_independent(network, blame.witnesses)
+    and are_all_independent(network, blame.witnesses, blame.step)
 }
 
 // The months in which each may have come are at most six apart, they go the same way, and neither
@@ -44,11 +44,11 @@ pub spec fn is_dated_by(seen: Sighting, blame: Blame) -> Bool {
     and if seen.step.earliest <= seen.step.month { seen.step.earliest <= blame.step.earliest }
 }
 
-spec fn are_all_independent(network: Network, witnesses: [Sighting]) -> Bool {
+spec fn are_all_independent(network: Network, witnesses: [Sighting], step: Step) -> Bool {
   every later in 0..witnesses.size {
-    network.are_independent(witnesses[later].station, witnesses[later].neighbor)
+    network.are_independent(witnesses[later].station, witnesses[later].neighbor, step)
       and every earlier in 0..later {
-        network.are_independent(witnesses[earlier].neighbor, witnesses[later].neighbor)
+        network.are_independent(witnesses[earlier].neighbor, witnesses[later].neighbor, step)
       }
   }
 }
@@ -71,7 +71,7 @@ spec fn kept_level(network: Network, pair: Pair, station: Int, step: Step) -> Bo
     }
     and has_readings_round(pair.difference, step.month)
     and pair.smallest_step <= step.millimeters.abs()
-    and network.are_independent(pair.first, pair.second)
+    and network.are_independent(pair.first, pair.second, step)
     and pair.falls_short_of(step)
 }
 
@@ -121,6 +121,7 @@ fn has_majority(network: Network, pairs: [Pair], blame: Blame) -> Bool {
   claim if result { is_outvoted(network, pairs, blame) }
 
   against = pairs.filter(pair => speaks_against(network, pair, blame.station, blame.step))
+  prove against == pairs.filter(pair => kept_level(network, pair, blame.station, blame.step))
   blame.witnesses.size > 1 + network.count_records(against.map(it => it.other_than(blame.station)))
 }
 
@@ -133,23 +134,23 @@ fn make_case(network: Network, sightings: [Sighting], spent: [Sighting], lead: S
   }
 
   unspent = sightings.filter(it => it.station == lead.station and not spent.has(it))
-  backers = independent_among(network, unspent.filter(it => agree(it.step, lead.step)))
+  backers = independent_among(network, unspent.filter(it => agree(it.step, lead.step)), lead.step)
   step = try consensus(backers.map(it => it.step))
   agreeing = unspent.filter(it => agree(it.step, step))
-  witnesses = independent_among(network, agreeing)
+  witnesses = independent_among(network, agreeing, step)
   if witnesses.size < 2 { return none }
   echoes = agreeing.filter(it => not witnesses.has(it))
   Blame { station: lead.station, step, witnesses, echoes }
 }
 
-fn independent_among(network: Network, sightings: [Sighting]) -> List<Sighting> {
+fn independent_among(network: Network, sightings: [Sighting], step: Step) -> List<Sighting> {
   claim result.all(it => sightings.has(it))
-  claim are_all_independent(network, result)
+  claim are_all_independent(network, result, step)
 
   var chosen = List<Sighting>()
   for sighting in sightings {
-    if network.are_independent(sighting.station, sighting.neighbor)
-        and chosen.all(other => network.are_independent(other.neighbor, sighting.neighbor)) {
+    if network.are_independent(sighting.station, sighting.neighbor, step)
+        and chosen.all(other => network.are_independent(other.neighbor, sighting.neighbor, step)) {
       chosen.push(sighting)
     }
   }
@@ -181,6 +182,6 @@ pub fn speaks_against(network: Network, pair: Pair, station: Int, step: Step) ->
     and not pair.doubtful.any(seen => coincide(seen, step))
     and can_judge(pair.difference, step.month)
     and pair.smallest_step <= step.millimeters.abs()
-    and network.are_independent(pair.first, pair.second)
+    and network.are_independent(pair.first, pair.second, step)
     and pair.falls_short_of(step)
 }

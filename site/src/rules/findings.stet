@@ -95,7 +95,7 @@ fn testify(network: Network, pair: Pair, finding: Finding) -> Testimony {
 
 fn why_unseen(network: Network, pair: Pair, step: Step) -> Stance {
   if speaks_against(network, pair, pair.first, step) { return :steady }
-  if not network.are_independent(pair.first, pair.second) { return :related }
+  if not network.are_independent(pair.first, pair.second, step) { return :related }
   if is_well_read(pair.difference, step.month) { :noisy } else { :silent }
 }
 

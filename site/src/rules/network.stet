@@ -9,6 +9,9 @@ const neighbors_each = 4
 const least_shared_months = 24
 const earth_radius_km = 6371.0
 
+// A year that was copied within this many months of a step may have brought the step with it.
+const copy_reach = 24
+
 pub data Position { latitude: F64, longitude: F64 }
 
 // Stations with the same `benchmark` are leveled from one mark, so their zeros can move together.
@@ -37,25 +40,47 @@ pub fn Network.date(self, month: Int) -> YearMonth {
 }
 
 // Whether a step in one station's record can be told without relying on the other's.
-pub fn Network.are_independent(self, one: Int, other: Int) -> Bool {
-  claim if result { one != other }
-  claim if result and @stations[one].benchmark != "" {
-    @stations[one].benchmark != @stations[other].benchmark
-  }
-
+pub fn Network.are_independent(self, one: Int, other: Int, step: Step) -> Bool {
   claim if result {
-    not is_exact_copy(@stations[one].levels, @stations[other].levels)
+    one != other and have_separate_sources(@stations, one, other, step)
   }
 
-  one != other and not @share_benchmark(one, other) and not @share_record(one, other)
+  one != other
+    and not @share_record(one, other)
+    and not @share_year(one, other, step.earliest - copy_reach, step.month + copy_reach)
+    and not @share_benchmark(one, other)
 }
 
+pub spec fn have_separate_sources(stations: [Station], one: Int, other: Int, step: Step) -> Bool {
+  opaque
+
+  stations.get(one) is some(ours)
+    and stations.get(other) is some(theirs)
+    and not is_exact_copy(ours.levels, theirs.levels)
+    and not is_copied_near(ours.levels, theirs.levels, step)
+    and not rest_on_one_benchmark(stations, one, other)
+}
+
+// A copy of a record rests on the original's benchmark, whichever is listed for it.
 pub fn Network.share_benchmark(self, one: Int, other: Int) -> Bool {
-  @stations[one].benchmark != "" and @stations[one].benchmark == @stations[other].benchmark
+  claim if rest_on_one_benchmark(@stations, one, other) { result }
+
+  for ours, first in @stations {
+    if first.benchmark == "" or not @is_same_gauge(one, ours) { continue }
+    for theirs, second in @stations {
+      if second.benchmark == first.benchmark and @is_same_gauge(other, theirs) { return true }
+    }
+  }
+
+  false
+}
+
+fn Network.is_same_gauge(self, one: Int, other: Int) -> Bool {
+  one == other or @share_record(one, other)
 }
 
 // Two records share two years of readings, and differ by the same amount in all that they share.
-pub spec fn is_exact_copy(ours: [Int?], theirs: [Int?]) -> Bool {
+spec fn is_exact_copy(ours: [Int?], theirs: [Int?]) -> Bool {
   count_shared(ours, theirs, ours.size) >= 24 and every one in 0..ours.size {
     every other in 0..ours.size {
       if ours[one] is some(a)
@@ -69,8 +94,8 @@ pub spec fn is_exact_copy(ours: [Int?], theirs: [Int?]) -> Bool {
 }
 
 // Two stations are leveled from one benchmark, or are exact copies of two that are.
-pub spec fn rest_on_one_benchmark(stations: [Station], one: Int, other: Int) -> Bool {
-  any ours, first in stations {
+spec fn rest_on_one_benchmark(stations: [Station], one: Int, other: Int) -> Bool {
+  0 <= one < stations.size and 0 <= other < stations.size and any ours, first in stations {
     any theirs, second in stations {
       first.benchmark != ""
         and first.benchmark == second.benchmark
@@ -81,7 +106,7 @@ pub spec fn rest_on_one_benchmark(stations: [Station], one: Int, other: Int) -> 
 }
 
 // For a whole year within two years of a step, two records differ by the same amount every month.
-pub spec fn is_copied_near(ours: [Int?], theirs: [Int?], step: Step) -> Bool {
+spec fn is_copied_near(ours: [Int?], theirs: [Int?], step: Step) -> Bool {
   any start in step.earliest - 24..=step.month + 12 { is_copied_year(ours, theirs, start) }
 }
 
@@ -109,7 +134,7 @@ pub fn Network.share_record(self, one: Int, other: Int) -> Bool {
   claim if is_exact_copy(@stations[one].levels, @stations[other].levels) { result }
 
   (ours, theirs) = (@stations[one].levels[..], @stations[other].levels[..])
-  var shared = 0, changes = 0, last_gap: Int? = none
+  var shared = 0, changes = 0, last_gap: Int? = none, settled_gap: Int? = none
   for month in 0..@months {
     invariant if is_exact_copy(ours, theirs) { changes == Int(last_gap is not none) }
     invariant if last_gap is some(last) {
@@ -120,12 +145,45 @@ pub fn Network.share_record(self, one: Int, other: Int) -> Bool {
 
     gap = (ours[month] else continue) - (theirs[month] else continue)
     shared += 1
-    if last_gap != gap { changes += 1 }
+
+    // Coming back into step after an edited month isn't another change.
+    if last_gap == gap { settled_gap = gap }
+    if last_gap != gap and settled_gap != gap { changes += 1 }
     last_gap = gap
     if 10 * changes > @months { return false }
   }
 
   shared >= least_shared_months and 10 * changes <= shared
+}
+
+// Whether two records keep exactly in step for twelve readings running, between two months. They do
+// where a gap in one was filled from the other.
+fn Network.share_year(self, one: Int, other: Int, from: Int, to: Int) -> Bool {
+  claim every start in from..=to - 12 {
+    if is_copied_year(@stations[one].levels, @stations[other].levels, start) { result }
+  }
+
+  (ours, theirs) = (@stations[one].levels[..], @stations[other].levels[..])
+  var run = 0, last_gap: Int? = none
+  for month in max(0, from)..min(@months, to) {
+    invariant 0 <= run < 12
+    invariant every start in from..month {
+      if is_copied_year(ours, theirs, start) {
+        run >= month - start
+          and ours[start] is some(a)
+          and theirs[start] is some(b)
+          and last_gap is some(last)
+          and last == a - b
+      }
+    }
+
+    gap = (ours[month] else continue) - (theirs[month] else continue)
+    run = if last_gap == gap { run + 1 } else { 1 }
+    last_gap = gap
+    if run == 12 { return true }
+  }
+
+  false
 }
 
 pub spec fn has_no_copies(network: Network, stations: [Int]) -> Bool {

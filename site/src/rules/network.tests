@@ -1,4 +1,4 @@
-import ./fixtures { coast, network_of, shift, silence }
+import ./fixtures { coast, fill_in, network_of, shift, silence }
 
 test "without positions, neighbors are the nearest in the list" {
   network = network_of(coast(7))
@@ -33,10 +33,11 @@ test "a shared benchmark or a copied record isn't independent" {
   shift(edit stations[4], 0, 500)
   shift(edit stations[4], 90, 20)
   network = network_of(stations)
-  expect network.are_independent(0, 2) and network.are_independent(2, 3)
-  expect not network.are_independent(2, 2)
-  expect not network.are_independent(0, 1)
-  expect not network.are_independent(3, 4) and not network.are_independent(4, 3)
+  step = Step { earliest: 100, month: 100, millimeters: 40 }
+  expect network.are_independent(0, 2, step) and network.are_independent(2, 3, step)
+  expect not network.are_independent(2, 2, step)
+  expect not network.are_independent(0, 1, step)
+  expect not network.are_independent(3, 4, step) and not network.are_independent(4, 3, step)
 }
 
 test "a record is a copy if it keeps in step nine months in ten" {
@@ -52,4 +53,23 @@ test "a copy takes no place among the four nearest" {
   stations[1].levels = stations[0].levels
   stations[3].levels = stations[2].levels
   expect network_of(stations).nearest_to(0) == [1, 2, 3, 4, 5, 6]
+}
+
+test "an edited month counts once toward the one in ten" {
+  (edits, is_copy) = each((23, true), (24, false))
+  var stations = coast(2)
+  stations[1].levels = stations[0].levels
+  for at in 0..edits { stations[1].levels[5 + 10 * at] = 0 }
+  expect network_of(stations).share_record(0, 1) == is_copy
+}
+
+test "a year that's filled in from a neighbor only matters to a step within two years" {
+  (from, to, is_independent) =
+    each((76, 88, false), (112, 124, false), (75, 87, true), (113, 125, true), (95, 106, true))
+  var stations = coast(2)
+  fill_in(edit stations, 1, 0, from, to)
+  shift(edit stations[1], from, 5)
+  shift(edit stations[1], to, -5)
+  step = Step { earliest: 100, month: 100, millimeters: 40 }
+  expect network_of(stations).are_independent(0, 1, step) == is_independent
 }

@@ -76,3 +76,8 @@ test "a mistake is refused, with its place" {
   expect refusal("station,month,note\nOz,2000-01,Hi")
     == "x.csv, line 2: there are no levels for “Oz”."
 }
+
+test "stations whose benchmark is NA don't share one" {
+  network = load(["month,A,B\n2000-01,1,2\n2000-02,3,5", "station,benchmark\nA,NA\nB,NA"])
+  expect not network.share_benchmark(0, 1)
+}

@@ -81,3 +81,12 @@ test "stations whose benchmark is NA don't share one" {
   network = load(["month,A,B\n2000-01,1,2\n2000-02,3,5", "station,benchmark\nA,NA\nB,NA"])
   expect not network.share_benchmark(0, 1)
 }
+
+test "each way of leaving a cell blank means the same in every column" {
+  blank = each("", "NA", "n/a", "NaN")
+  network = load([
+    "month,A,B\n2000-01,{blank},2\n2000-02,3,5",
+    "station,latitude,longitude,benchmark\nA,{blank},{blank},{blank}",
+  ])
+  expect network.stations[0] == Station { name: "A", levels: [none, 3] }
+}

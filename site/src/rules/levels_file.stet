@@ -4,7 +4,7 @@ import unicode
 import ./corrections { most_millimeters }
 import ./network { Network, Station }
 import ./series { readings }
-import ./sheet { Row, Sheet }
+import ./sheet { Row, Sheet, is_unknown }
 
 // The numbers that archives write in place of a missing month.
 const markers = [-99999, -32768, -32767, -9999, -999, 9999, 99999]
@@ -49,7 +49,7 @@ fn station_names(sheet: Sheet) -> List<Text> {
 }
 
 fn read_level(row: Row, cell: Str) -> Int? {
-  if cell.lower_ascii() is "" | "na" | "n/a" | "nan" { return none }
+  if is_unknown(cell) { return none }
   level = (cell.strip_suffix(".0") else cell).to_int()
     else fail row.problem("“{cell}” isn't a whole number of millimeters.")
   if not (-most_millimeters <= level <= most_millimeters) {

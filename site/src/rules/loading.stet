@@ -2,7 +2,7 @@
 import unicode
 import ./levels_file { read_levels }
 import ./network { Network, Note, Position, Station }
-import ./sheet { Row, Sheet }
+import ./sheet { Row, Sheet, is_unknown }
 
 pub type Kind = levels | stations | notes
 
@@ -40,7 +40,8 @@ fn read_stations(sheet: Sheet, network: Network) -> List<Station> {
     edit station = stations[find_station(sheet, row, network)]
     if sheet.column("latitude") is not none { station.position = read_position(sheet, row) }
     if sheet.column("benchmark") is not none {
-      station.benchmark = unicode.name_key(sheet.cell(row, "benchmark"))
+      name = sheet.cell(row, "benchmark")
+      station.benchmark = if is_unknown(name) { "" } else { unicode.name_key(name) }
     }
   }
 
@@ -49,7 +50,7 @@ fn read_stations(sheet: Sheet, network: Network) -> List<Station> {
 
 fn read_position(sheet: Sheet, row: Row) -> Position? {
   (north, east) = (sheet.cell(row, "latitude"), sheet.cell(row, "longitude"))
-  if north == "" and east == "" { return none }
+  if is_unknown(north) and is_unknown(east) { return none }
   if north.to_float() is some(latitude)
       and latitude.abs() <= 90.0
       and east.to_float() is some(longitude)

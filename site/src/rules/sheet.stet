@@ -34,6 +34,8 @@ pub fn Sheet.cell(self, row: Row, name: Str) -> Text {
   row.cells.get(@column(name) else return "") else ""
 }
 
+pub fn is_unknown(cell: Str) -> Bool { cell.lower_ascii() is "" | "na" | "n/a" | "nan" }
+
 pub fn Row.problem(self, detail: Str) -> Problem {
   Problem { message: "{@file}, line {@line}: {detail}" }
 }

@@ -53,6 +53,17 @@ test "adding notes keeps the corrections, and other levels discard them after a 
   expect tab.is_visible("7 to review, 0 corrected")
 }
 
+test "loading the levels again warns that their benchmarks and notes will go" {
+  tab = open_tab("/")
+  load(tab, "levels.csv", levels_csv(40))
+  load(tab, "stations.csv", "station,benchmark\nA,Town hall\nC,Town hall")
+  load(tab, "notes.csv", "station,month,note\nB,2008-04,New pier")
+  tab.click("Load data")
+  drop_file(tab, "again.csv", levels_csv(40))
+  expect tab.texts(css(".alert.warning"))
+    == ["This leaves out what you loaded before: 2 benchmarks, 1 note."]
+}
+
 test "a bad file can be replaced, and canceling changes nothing" {
   tab = open_tab("/")
   tab.click("Load data")

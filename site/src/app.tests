@@ -64,6 +64,25 @@ test "loading the levels again warns that their benchmarks and notes will go" {
     == ["This leaves out what you loaded before: 2 benchmarks, 1 note."]
 }
 
+test "whichever files are chosen, there's a warning just if something saved would be lost" {
+  set_time_limit(120s)
+  stations = "station,latitude,longitude,benchmark\nA,57,-8,Town hall"
+  notes = "station,month,note\nB,2008-04,New pier"
+  chosen = [
+    each("", levels_csv(0)),
+    each("", stations, "station,benchmark\nA,", "station,latitude,longitude\nA,,"),
+    each("", notes, "station,month,note\nC,1999-01,Painted"),
+  ]
+  tab = open_tab("/")
+  for text in [levels_csv(40), stations, notes] { load(tab, "first.csv", text) }
+  tab.click("Load data")
+  for text in chosen.filter(text => text != "") { drop_file(tab, "next.csv", text) }
+  is_warned = tab.count(css(".alert.warning")) > 0
+  tab.click(if tab.is_disabled("Open") { "Cancel" } else { "Open" })
+  saved = tab.stored(:local, "study") else ""
+  expect is_warned == not ["latitude", "town hall", "New pier"].all(part => saved.contains(part))
+}
+
 test "a bad file can be replaced, and canceling changes nothing" {
   tab = open_tab("/")
   tab.click("Load data")

@@ -74,7 +74,9 @@ test "whichever files are chosen, there's a warning just if something saved woul
     each("", notes, "station,month,note\nC,1999-01,Painted"),
   ]
   tab = open_tab("/")
-  for text in [levels_csv(40), stations, notes] { load(tab, "first.csv", text) }
+  tab.click("Load data")
+  for text in [levels_csv(40), stations, notes] { drop_file(tab, "first.csv", text) }
+  tab.click("Open")
   tab.click("Load data")
   for text in chosen.filter(text => text != "") { drop_file(tab, "next.csv", text) }
   is_warned = tab.count(css(".alert.warning")) > 0

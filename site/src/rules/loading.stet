@@ -76,3 +76,25 @@ fn find_station(sheet: Sheet, row: Row, network: Network) -> Int {
   network.stations.find_where(station => unicode.name_key(station.name) == unicode.name_key(name))
     else fail row.problem("there are no levels for “{name}”.")
 }
+
+// How many of a network's positions, benchmarks and notes another goes without.
+pub data Losses { positions: Int, benchmarks: Int, notes: Int }
+
+pub fn losses(current: Network, next: Network) -> Losses {
+  var positions = 0, benchmarks = 0
+  for station in current.stations {
+    name = unicode.name_key(station.name)
+    after = next.stations.first_where(other => unicode.name_key(other.name) == name)
+    if station.position is not none and after?.position is none { positions += 1 }
+    if station.benchmark != "" and (after?.benchmark else "") == "" { benchmarks += 1 }
+  }
+
+  kept = Set.of(next.notes.map(note => spelled_out(next, note)))
+  notes = current.notes.count(note => not kept.has(spelled_out(current, note)))
+  Losses { positions, benchmarks, notes }
+}
+
+// A note's station and month are numbered within its own network, so they can't be compared.
+fn spelled_out(network: Network, note: Note) -> Text {
+  "{unicode.name_key(network.name(note.station))} {network.date(note.month)} {note.text}"
+}

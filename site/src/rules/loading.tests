@@ -90,3 +90,13 @@ test "each way of leaving a cell blank means the same in every column" {
   ])
   expect network.stations[0] == Station { name: "A", levels: [none, 3] }
 }
+
+test "nothing counts as lost when the same details come with other columns and dates" {
+  stations = "station,latitude,longitude,benchmark\nB,57,-8,Town hall"
+  notes = "station,month,note\nB,2000-02,New pier"
+  current = load(["month,A,B\n2000-01,1,2\n2000-02,3,5", stations, notes])
+  levels = "month,b,A\n1999-12,1,2\n2000-02,3,5"
+  expect losses(current, load([levels, stations, notes]))
+    == Losses { positions: 0, benchmarks: 0, notes: 0 }
+  expect losses(current, load([levels])) == Losses { positions: 1, benchmarks: 1, notes: 1 }
+}

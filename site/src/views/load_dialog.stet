@@ -1,12 +1,12 @@
 // Takes the analyst's own files, and shows what they hold before anything is replaced.
 import uploads
 import widgets/dialog
-import ../rules/loading { assemble, kind_of }
+import ../rules/loading { assemble, kind_of, losses }
 import ../rules/network { Network }
 import ../rules/sheet { Problem, Sheet, read_sheet }
 import ../state/selection
 import ../state/study
-import ./wording { describe_network }
+import ./wording { describe_losses, describe_network }
 
 type Outcome = waiting | ready(Network) | refused(Text)
 
@@ -97,6 +97,10 @@ view Preview(outcome: Outcome) {
 
   if outcome is :ready(network) {
     <p class="alert success" role="status">{describe_network(network)}</p>
+    lost = describe_losses(losses(study.network, network))
+    if lost != "" and not study.is_sample {
+      <p class="alert warning">"This leaves out what you loaded before: {lost}."</p>
+    }
   }
   if outcome is :refused(message) { <p class="alert danger" role="alert">{message}</p> }
   if count > 0 {

@@ -1,5 +1,6 @@
 // How findings, months and millimeters are written on the page.
 import ../rules/findings { Finding }
+import ../rules/loading { Losses }
 import ../rules/network { Network }
 
 const month_names = [
@@ -14,6 +15,14 @@ pub fn month_label(network: Network, month: Int) -> Text {
 pub fn describe_network(network: Network) -> Text {
   dates = "{month_label(network, 0)} to {month_label(network, network.months - 1)}"
   "{network.stations.size} stations · {dates} · {network.notes.size.with_noun("note", "notes")}"
+}
+
+// It's blank if nothing is lost.
+pub fn describe_losses(lost: Losses) -> Text {
+  [(lost.positions, "position"), (lost.benchmarks, "benchmark"), (lost.notes, "note")]
+    .filter(((count, _)) => count > 0)
+    .map(((count, noun)) => count.with_noun(noun, "{noun}s"))
+    .join(", ")
 }
 
 pub fn finding_title(network: Network, finding: Finding) -> Text {

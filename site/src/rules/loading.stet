@@ -84,7 +84,7 @@ pub fn losses(current: Network, next: Network) -> Losses {
   var positions = 0, benchmarks = 0
   for station in current.stations {
     name = unicode.name_key(station.name)
-    after = next.stations.first_where(other => unicode.name_key(other.name) == name)
+    after: read Station? = next.stations.first_where(other => unicode.name_key(other.name) == name)
     if station.position is not none and after?.position is none { positions += 1 }
     if station.benchmark != "" and (after?.benchmark else "") == "" { benchmarks += 1 }
   }

@@ -12,6 +12,9 @@ import ./views/rise { RiseSummary, RiseTable }
 claim never uses Storage.set except [study.accept, study.remove, study.load]
 claim never uses Work.load except [LoadDialog]
 
+// Nor can any of those wipe the work by saving a new one in its place.
+claim never uses Work.new except [study.first_visit]
+
 view Page() {
   <div class="app">
     <Masthead/>

@@ -28,8 +28,21 @@ pub fn Work.remove(edit self, id: Int) {
 
 // Corrections belong to the levels that they were made for, so new notes or positions keep them.
 pub fn Work.load(edit self, next: Network, sample: Network) {
+  claim if @loaded is some(network) { identical(network, next) } else { next == sample }
+  claim if has_readings_of(next, old @loaded else sample) {
+    @ledger.entries == old @ledger.entries
+  } else {
+    @ledger.entries.is_empty()
+  }
+
   if not have_same_levels(next, @loaded else sample) { @ledger = Ledger() }
   @loaded = if next == sample { none } else { next }
+}
+
+spec fn has_readings_of(next: Network, current: Network) -> Bool {
+  next.start == current.start
+    and next.stations.size == current.stations.size
+    and every at, station in next.stations { station.levels == current.stations[at].levels }
 }
 
 fn have_same_levels(one: Network, other: Network) -> Bool {

@@ -8,7 +8,9 @@ import ../rules/network { Network }
 import ../rules/sample { sample_network }
 import ../rules/work { Work }
 
-live store = storage.slot("study", Work())
+live store = storage.slot("study", first_visit())
+
+pub fn first_visit() -> Work { Work() }
 
 pub live sample = sample_network()
 pub live is_sample = @store.value.loaded is none

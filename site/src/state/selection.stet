@@ -44,13 +44,6 @@ pub fn choose_station(station: Size) { @choice = :station(station) }
 
 pub fn show_all_pairs(shows_all: Bool) { @shows_all_pairs = shows_all }
 
-// Goes `places` down the list of findings, or up it, and round the ends.
-pub fn move_by(places: Int) {
-  if study.findings.is_empty() { return }
-  at = study.findings.find_where(it => @finding == it) else (if places > 0 { -1 } else { 0 })
-  choose_finding(study.findings[(at + places).floor_mod(study.findings.size)])
-}
-
 // A blame that's already been corrected is gone from the list, so it can't be corrected twice.
 pub fn accept(blame: Blame, millimeters: Amount) {
   if not study.findings.has(:blamed(blame)) { return }

@@ -56,11 +56,15 @@ spec fn are_all_independent(network: Network, witnesses: [Sighting], step: Step)
 // The majority rule: the witnesses outnumber the station and the neighbors that kept level with it.
 // If some of those are copies, at least one of them counts.
 pub spec fn is_outvoted(network: Network, pairs: [Pair], blame: Blame) -> Bool {
-  level = pairs.filter(pair => kept_level(network, pair, blame.station, blame.step))
-  neighbors =
-    level.map(pair => if pair.second == blame.station { Int(pair.first) } else { Int(pair.second) })
+  level = level_neighbors(network, pairs, blame)
   blame.witnesses.size > 1 + min(1, level.size)
-    and if has_no_copies(network, neighbors) { blame.witnesses.size > 1 + level.size }
+    and if has_no_copies(network, level) { blame.witnesses.size > 1 + level.size }
+}
+
+spec fn level_neighbors(network: Network, pairs: [Pair], blame: Blame) -> [Int] {
+  pairs
+    .filter(pair => kept_level(network, pair, blame.station, blame.step))
+    .map(pair => if pair.second == blame.station { Int(pair.first) } else { Int(pair.second) })
 }
 
 // An independent neighbor had the readings to see a step of this size, and saw no sign of one.
@@ -120,9 +124,22 @@ fn rank(network: Network, sightings: [Sighting], lead: Sighting) -> (Int, Int) {
 fn has_majority(network: Network, pairs: [Pair], blame: Blame) -> Bool {
   claim if result { is_outvoted(network, pairs, blame) }
 
-  against = pairs.filter(pair => speaks_against(network, pair, blame.station, blame.step))
-  prove against == pairs.filter(pair => kept_level(network, pair, blame.station, blame.step))
-  blame.witnesses.size > 1 + network.count_records(against.map(it => it.other_than(blame.station)))
+  blame.witnesses.size > 1 + network.count_records(dissenters(network, pairs, blame))
+}
+
+fn dissenters(network: Network, pairs: [Pair], blame: Blame) -> List<Int> {
+  claim result == level_neighbors(network, pairs, blame)
+
+  var neighbors = List<Int>()
+  for at, pair in pairs {
+    invariant neighbors == level_neighbors(network, pairs[..at], blame)
+
+    if speaks_against(network, pair, blame.station, blame.step) {
+      neighbors.push(pair.other_than(blame.station))
+    }
+  }
+
+  neighbors
 }
 
 // Gathers the sightings that agree with `lead`. It's none unless two of them are independent.

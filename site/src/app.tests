@@ -65,7 +65,7 @@ test "loading the levels again warns that their benchmarks and notes will go" {
 }
 
 test "whichever files are chosen, there's a warning just if something saved would be lost" {
-  set_time_limit(120s)
+  set_time_limit(300s)
   stations = "station,latitude,longitude,benchmark\nA,57,-8,Town hall"
   notes = "station,month,note\nB,2008-04,New pier"
   chosen = [

@@ -16,6 +16,30 @@ pub fn network_of(take stations: List<Station>) -> Network {
   Network { start: YearMonth { year: 2000, month: 1 }, months: 240, stations }
 }
 
+// Stations S0, S1 and so on, which share their weather, rise at different rates, and each have
+// `noise` millimeters of their own.
+pub fn gauges(count: Int, seed: Int = 1, years: Int = 30, noise: F64 = 3.0) -> List<Station> {
+  var rng = random.new(seed)
+  weather = List.filled_by(12 * years, month => rng.between(-90, 90) + 12 * (month % 12 - 6).abs())
+  List.filled_by(count, at => {
+    (zero, per_decade) = (rng.between(6900, 7100), rng.between(10, 40))
+    levels = List.filled_by(weather.size, month => {
+      own = F64(per_decade * month) / 120.0 + noise * rng.normal()
+      some(zero + weather[month] + own.round().to_int_clamped())
+    })
+
+    Station { name: "S{at}", levels }
+  })
+}
+
+pub fn since_1970(take stations: List<Station>) -> Network {
+  months = stations[0].levels.size
+  Network { start: YearMonth { year: 1970, month: 1 }, months, stations }
+}
+
+// The month's number in a network that starts in 1970.
+pub fn january(year: Int) -> Int { 12 * (year - 1970) }
+
 pub fn shift(edit station: Station, from: Int, millimeters: Int) {
   for edit level in station.levels[from..] { level = level.map(it => it + millimeters) }
 }

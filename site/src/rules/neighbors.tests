@@ -1,8 +1,9 @@
 // Which stations are compared, judged by the shifts that get listed.
+import random
 import ./analysis { analyze }
 import ./blame { Blame }
 import ./corrections { Ledger }
-import ./fixtures { gauges, january, shift, silence, since_1970 }
+import ./fixtures { gauges, january, shift, silence, since_1970, spells }
 import ./network { Station }
 
 // The only entry, which has to blame S5 for about 80 mm.
@@ -28,4 +29,35 @@ test "a shift is blamed though the four nearest share the benchmark, and they ar
   expect blame.step.month == january(1980)
   expect blame.witnesses.all(it => not (3 <= it.neighbor <= 7))
   expect blame.echoes.map(it => it.neighbor) == [3, 4, 6, 7]
+}
+
+// Ways in which a neighbor may be no use as a witness.
+type Flaw = comes_and_goes | recorded_briefly | lost_other_seasons | shares_benchmark | is_copied
+
+test "whatever is wrong with the nearer stations, far ones get a shift blamed" (seed: u16) {
+  var rng = random.new(seed), stations = gauges(12, seed: seed)
+  month = rng.between(24, 336)
+  shift(edit stations[5], month, 80)
+  stations[5].benchmark = "Town hall"
+  flaws = List.filled_by(2, _ => Flaw.all[rng.below(Flaw.all.size)])
+  for near in [1, 2, 3, 4, 6, 7, 8, 9] {
+    match flaws[rng.below(2)] {
+      :comes_and_goes => for at, is_read in spells(edit rng, 360) {
+        if not is_read { stations[near].levels[at] = none }
+      }
+      :recorded_briefly => {
+        silence(edit stations[near], 0, month - rng.between(6, 24))
+        silence(edit stations[near], month + rng.between(6, 24), 360)
+      }
+      :lost_other_seasons => for at in 0..360 {
+        if (at < month) == (at % 12 < 6) { stations[near].levels[at] = none }
+      }
+      :shares_benchmark => stations[near].benchmark = "Town hall"
+      :is_copied => stations[near].levels = stations[0].levels
+    }
+  }
+
+  blames = analyze(since_1970(stations), Ledger()).verdicts.blames
+  expect blames.map(it => it.station) == [5]
+  expect blames[0].step.earliest <= month <= blames[0].step.month
 }

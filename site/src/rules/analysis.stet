@@ -2,11 +2,13 @@
 // original levels whenever either changes.
 import ./blame { Blame, Verdicts, assign_blame, is_justified, is_outvoted }
 import ./corrections { Ledger, is_corrected }
-import ./network { Network, have_separate_sources }
+import ./neighbors { neighboring_pairs }
+import ./network { Network }
 import ./pairs { Pair, Sighting, is_made_from, is_seen_in }
+import ./ties { Ties, have_separate_sources }
 
 // `levels` has each station's corrected record.
-pub data Analysis { levels: List<List<Int?>>, pairs: List<Pair>, verdicts: Verdicts }
+pub data Analysis { levels: List<List<Int?>>, ties: Ties, pairs: List<Pair>, verdicts: Verdicts }
 
 pub fn analyze(network: Network, ledger: Ledger) -> Analysis {
   claim result.levels.size == network.stations.size
@@ -16,8 +18,9 @@ pub fn analyze(network: Network, ledger: Ledger) -> Analysis {
 
   claim every pair in result.pairs { is_made_from(pair, result.levels) }
 
-  claim every blame in result.verdicts.blames { is_justified(network, result.pairs, blame) }
-  claim every blame in result.verdicts.blames { is_outvoted(network, result.pairs, blame) }
+  claim identical(result.ties.stations, network.stations)
+  claim every blame in result.verdicts.blames { is_justified(result.ties, result.pairs, blame) }
+  claim every blame in result.verdicts.blames { is_outvoted(result.ties, result.pairs, blame) }
 
   // One gauge or one benchmark never makes two witnesses, however its readings were copied.
   claim every blame in result.verdicts.blames { counts_no_source_twice(network, blame) }
@@ -40,8 +43,9 @@ pub fn analyze(network: Network, ledger: Ledger) -> Analysis {
 
   levels =
     List.filled_by(network.stations.size, at => ledger.apply(at, network.stations[at].levels))
-  pairs = network.neighboring_pairs().map(((first, second)) => Pair(first, second, levels))
-  verdicts = assign_blame(network, pairs)
+  ties = Ties(network)
+  pairs = neighboring_pairs(network, ties).map(((first, second)) => Pair(first, second, levels))
+  verdicts = assign_blame(ties, pairs)
   prove every blame in verdicts.blames {
     every witness in blame.witnesses { lies_between_readings(network, witness) }
   } by {
@@ -49,10 +53,10 @@ pub fn analyze(network: Network, ledger: Ledger) -> Analysis {
   }
 
   prove every blame in verdicts.blames { counts_no_source_twice(network, blame) } by {
-    independence_separates_sources(network, pairs, blame)
+    independence_separates_sources(network, ties, pairs, blame)
   }
 
-  Analysis { levels, pairs, verdicts }
+  Analysis { levels, ties, pairs, verdicts }
 }
 
 spec fn counts_no_source_twice(network: Network, blame: Blame) -> Bool {
@@ -64,8 +68,8 @@ spec fn counts_no_source_twice(network: Network, blame: Blame) -> Bool {
   }
 }
 
-proof fn independence_separates_sources(network: Network, pairs: [Pair], blame: Blame) {
-  require is_justified(network, pairs, blame)
+proof fn independence_separates_sources(network: Network, ties: Ties, pairs: [Pair], blame: Blame) {
+  require identical(ties.stations, network.stations) and is_justified(ties, pairs, blame)
   claim counts_no_source_twice(network, blame)
 }
 

@@ -1,8 +1,8 @@
 // Works out which station the steps of several pairs have in common.
-import ./network { Network, has_no_copies }
 import ./pairs { Pair, Sighting, agree, coincide, is_seen_in, sightings_in }
 import ./series { median }
 import ./steps { Step, can_judge, has_readings_round }
+import ./ties { Ties, has_no_copies }
 
 // `witnesses` are the independent neighbors that agree. `echoes` agree too, but aren't independent
 // of the station or of one of the witnesses, so they don't count.
@@ -12,16 +12,16 @@ pub data Blame { station: Size, step: Step, witnesses: List<Sighting>, echoes: L
 pub data Verdicts { blames: List<Blame>, unexplained: List<Sighting> }
 
 // The rule: at least two neighbors saw the step, and they and the station are all independent.
-pub spec fn is_justified(network: Network, pairs: [Pair], blame: Blame) -> Bool {
-  is_agreed(network, blame) and every witness in blame.witnesses { is_seen_in(pairs, witness) }
+pub spec fn is_justified(ties: Ties, pairs: [Pair], blame: Blame) -> Bool {
+  is_agreed(ties, blame) and every witness in blame.witnesses { is_seen_in(pairs, witness) }
 }
 
-spec fn is_agreed(network: Network, blame: Blame) -> Bool {
+spec fn is_agreed(ties: Ties, blame: Blame) -> Bool {
   blame.witnesses.size >= 2
     and every witness in blame.witnesses {
       witness.station == blame.station and is_alike(witness.step, blame.step)
     }
-    and are_all_independent(network, blame.witnesses, blame.step)
+    and are_all_independent(ties, blame.witnesses, blame.step)
 }
 
 // The months in which each may have come are at most six apart, they go the same way, and neither
@@ -44,44 +44,44 @@ pub spec fn is_dated_by(seen: Sighting, blame: Blame) -> Bool {
     and if seen.step.earliest <= seen.step.month { seen.step.earliest <= blame.step.earliest }
 }
 
-spec fn are_all_independent(network: Network, witnesses: [Sighting], step: Step) -> Bool {
+spec fn are_all_independent(ties: Ties, witnesses: [Sighting], step: Step) -> Bool {
   every later in 0..witnesses.size {
-    network.are_independent(witnesses[later].station, witnesses[later].neighbor, step)
+    ties.are_independent(witnesses[later].station, witnesses[later].neighbor, step)
       and every earlier in 0..later {
-        network.are_independent(witnesses[earlier].neighbor, witnesses[later].neighbor, step)
+        ties.are_independent(witnesses[earlier].neighbor, witnesses[later].neighbor, step)
       }
   }
 }
 
 // The majority rule: the witnesses outnumber the station and the neighbors that kept level with it.
 // If some of those are copies, at least one of them counts.
-pub spec fn is_outvoted(network: Network, pairs: [Pair], blame: Blame) -> Bool {
-  level = level_neighbors(network, pairs, blame)
+pub spec fn is_outvoted(ties: Ties, pairs: [Pair], blame: Blame) -> Bool {
+  level = level_neighbors(ties, pairs, blame)
   blame.witnesses.size > 1 + min(1, level.size)
-    and if has_no_copies(network, level) { blame.witnesses.size > 1 + level.size }
+    and if has_no_copies(ties, level) { blame.witnesses.size > 1 + level.size }
 }
 
-spec fn level_neighbors(network: Network, pairs: [Pair], blame: Blame) -> [Int] {
+spec fn level_neighbors(ties: Ties, pairs: [Pair], blame: Blame) -> [Int] {
   pairs
-    .filter(pair => kept_level(network, pair, blame.station, blame.step))
+    .filter(pair => kept_level(ties, pair, blame.station, blame.step))
     .map(pair => if pair.second == blame.station { Int(pair.first) } else { Int(pair.second) })
 }
 
 // An independent neighbor had the readings to see a step of this size, and saw no sign of one.
-spec fn kept_level(network: Network, pair: Pair, station: Int, step: Step) -> Bool {
+spec fn kept_level(ties: Ties, pair: Pair, station: Int, step: Step) -> Bool {
   (pair.first == station or pair.second == station)
     and every seen in pair.steps + pair.doubtful {
       seen.earliest - step.month > 6 or step.earliest - seen.month > 6
     }
     and has_readings_round(pair.difference, step.month)
     and pair.smallest_step <= step.millimeters.abs()
-    and network.are_independent(pair.first, pair.second, step)
+    and ties.are_independent(pair.first, pair.second, step)
     and pair.falls_short_of(step)
 }
 
-pub fn assign_blame(network: Network, pairs: [Pair]) -> Verdicts {
-  claim every blame in result.blames { is_justified(network, pairs, blame) }
-  claim every blame in result.blames { is_outvoted(network, pairs, blame) }
+pub fn assign_blame(ties: Ties, pairs: [Pair]) -> Verdicts {
+  claim every blame in result.blames { is_justified(ties, pairs, blame) }
+  claim every blame in result.blames { is_outvoted(ties, pairs, blame) }
   claim every blame in result.blames {
     any seen: Sighting { is_seen_in(pairs, seen) and is_dated_by(seen, blame) }
   }
@@ -98,10 +98,10 @@ pub fn assign_blame(network: Network, pairs: [Pair]) -> Verdicts {
   var blames = List<Blame>(), spent = List<Sighting>()
 
   // The strongest case goes first, so that its steps can't also be held against its neighbors.
-  for lead in sightings.sorted_by(lead => rank(network, sightings, lead)) {
+  for lead in sightings.sorted_by(lead => rank(ties, sightings, lead)) {
     if spent.has(lead) { continue }
-    blame = make_case(network, sightings, spent, lead) else continue
-    if not has_majority(network, pairs, blame) { continue }
+    blame = make_case(ties, sightings, spent, lead) else continue
+    if not has_majority(ties, pairs, blame) { continue }
     for sighting in blame.witnesses + blame.echoes { spent += [sighting, sighting.reversed()] }
     blames.push(blame)
   }
@@ -114,27 +114,27 @@ pub fn assign_blame(network: Network, pairs: [Pair]) -> Verdicts {
 
 // The most witnesses come first, and then the sharpest date, since a station's own gap makes its
 // neighbors' separate shifts look like one.
-fn rank(network: Network, sightings: [Sighting], lead: Sighting) -> (Int, Int) {
-  blame = make_case(network, sightings, [], lead) else return (0, 0)
+fn rank(ties: Ties, sightings: [Sighting], lead: Sighting) -> (Int, Int) {
+  blame = make_case(ties, sightings, [], lead) else return (0, 0)
   (-blame.witnesses.size, Int(blame.step.month) - blame.step.earliest)
 }
 
 // A station and the neighbors that kept level with it are one camp, and the witnesses are another.
 // Either might be the one that moved, so the witnesses have to be the larger.
-fn has_majority(network: Network, pairs: [Pair], blame: Blame) -> Bool {
-  claim if result { is_outvoted(network, pairs, blame) }
+fn has_majority(ties: Ties, pairs: [Pair], blame: Blame) -> Bool {
+  claim if result { is_outvoted(ties, pairs, blame) }
 
-  blame.witnesses.size > 1 + network.count_records(dissenters(network, pairs, blame))
+  blame.witnesses.size > 1 + ties.count_records(dissenters(ties, pairs, blame))
 }
 
-fn dissenters(network: Network, pairs: [Pair], blame: Blame) -> List<Int> {
-  claim result == level_neighbors(network, pairs, blame)
+fn dissenters(ties: Ties, pairs: [Pair], blame: Blame) -> List<Int> {
+  claim result == level_neighbors(ties, pairs, blame)
 
   var neighbors = List<Int>()
   for at, pair in pairs {
-    invariant neighbors == level_neighbors(network, pairs[..at], blame)
+    invariant neighbors == level_neighbors(ties, pairs[..at], blame)
 
-    if speaks_against(network, pair, blame.station, blame.step) {
+    if speaks_against(ties, pair, blame.station, blame.step) {
       neighbors.push(pair.other_than(blame.station))
     }
   }
@@ -143,31 +143,31 @@ fn dissenters(network: Network, pairs: [Pair], blame: Blame) -> List<Int> {
 }
 
 // Gathers the sightings that agree with `lead`. It's none unless two of them are independent.
-fn make_case(network: Network, sightings: [Sighting], spent: [Sighting], lead: Sighting) -> Blame? {
+fn make_case(ties: Ties, sightings: [Sighting], spent: [Sighting], lead: Sighting) -> Blame? {
   claim if result is some(blame) {
-    is_agreed(network, blame)
+    is_agreed(ties, blame)
       and every witness in blame.witnesses { sightings.has(witness) }
       and any seen in sightings { is_dated_by(seen, blame) }
   }
 
   unspent = sightings.filter(it => it.station == lead.station and not spent.has(it))
-  backers = independent_among(network, unspent.filter(it => agree(it.step, lead.step)), lead.step)
+  backers = independent_among(ties, unspent.filter(it => agree(it.step, lead.step)), lead.step)
   step = try consensus(backers.map(it => it.step))
   agreeing = unspent.filter(it => agree(it.step, step))
-  witnesses = independent_among(network, agreeing, step)
+  witnesses = independent_among(ties, agreeing, step)
   if witnesses.size < 2 { return none }
   echoes = agreeing.filter(it => not witnesses.has(it))
   Blame { station: lead.station, step, witnesses, echoes }
 }
 
-fn independent_among(network: Network, sightings: [Sighting], step: Step) -> List<Sighting> {
+fn independent_among(ties: Ties, sightings: [Sighting], step: Step) -> List<Sighting> {
   claim result.all(it => sightings.has(it))
-  claim are_all_independent(network, result, step)
+  claim are_all_independent(ties, result, step)
 
   var chosen = List<Sighting>()
   for sighting in sightings {
-    if network.are_independent(sighting.station, sighting.neighbor, step)
-        and chosen.all(other => network.are_independent(other.neighbor, sighting.neighbor, step)) {
+    if ties.are_independent(sighting.station, sighting.neighbor, step)
+        and chosen.all(other => ties.are_independent(other.neighbor, sighting.neighbor, step)) {
       chosen.push(sighting)
     }
   }
@@ -191,14 +191,14 @@ pub fn months_outside(step: Step, month: Int) -> Int {
 }
 
 // Whether an independent neighbor was placed to see a station's step, and saw none.
-pub fn speaks_against(network: Network, pair: Pair, station: Int, step: Step) -> Bool {
-  claim result == kept_level(network, pair, station, step)
+pub fn speaks_against(ties: Ties, pair: Pair, station: Int, step: Step) -> Bool {
+  claim result == kept_level(ties, pair, station, step)
 
   pair.has(station)
     and not pair.steps.any(seen => coincide(seen, step))
     and not pair.doubtful.any(seen => coincide(seen, step))
     and can_judge(pair.difference, step.month)
     and pair.smallest_step <= step.millimeters.abs()
-    and network.are_independent(pair.first, pair.second, step)
+    and ties.are_independent(pair.first, pair.second, step)
     and pair.falls_short_of(step)
 }

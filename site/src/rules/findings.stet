@@ -5,6 +5,7 @@ import ./network { Network, Note }
 import ./pairs { Pair, Sighting, coincide }
 import ./series { count_readings }
 import ./steps { Step, can_judge, reach }
+import ./ties { Ties }
 
 const nearby_months = 12
 
@@ -64,19 +65,14 @@ pub table Stance | label: Str {
 pub data Testimony { key neighbor: Int, stance: Stance, millimeters: Int? }
 
 // What each of a station's neighbors has to say about a finding.
-pub fn testimonies(
-  network: Network,
-  pairs: [Pair],
-  finding: Finding,
-  station: Int,
-) -> List<Testimony> {
+pub fn testimonies(ties: Ties, pairs: [Pair], finding: Finding, station: Int) -> List<Testimony> {
   pairs
     .filter(pair => pair.has(station))
-    .map(pair => testify(network, pair.seen_from(station), finding))
+    .map(pair => testify(ties, pair.seen_from(station), finding))
     .sorted_by(it => Int(it.stance))
 }
 
-fn testify(network: Network, pair: Pair, finding: Finding) -> Testimony {
+fn testify(ties: Ties, pair: Pair, finding: Finding) -> Testimony {
   neighbor = pair.second
   if finding is :blamed(blame)
       and (blame.witnesses + blame.echoes).first_where(it => it.neighbor == neighbor)
@@ -90,12 +86,12 @@ fn testify(network: Network, pair: Pair, finding: Finding) -> Testimony {
     return Testimony { neighbor, stance: :stepped, millimeters: seen.millimeters }
   }
 
-  Testimony { neighbor, stance: why_unseen(network, pair, step), millimeters: none }
+  Testimony { neighbor, stance: why_unseen(ties, pair, step), millimeters: none }
 }
 
-fn why_unseen(network: Network, pair: Pair, step: Step) -> Stance {
-  if speaks_against(network, pair, pair.first, step) { return :steady }
-  if not network.are_independent(pair.first, pair.second, step) { return :related }
+fn why_unseen(ties: Ties, pair: Pair, step: Step) -> Stance {
+  if speaks_against(ties, pair, pair.first, step) { return :steady }
+  if not ties.are_independent(pair.first, pair.second, step) { return :related }
   if is_well_read(pair.difference, step.month) { :noisy } else { :silent }
 }
 

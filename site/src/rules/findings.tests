@@ -22,7 +22,7 @@ test "each neighbor's testimony says why it counts or doesn't" {
   stations[2].benchmark = "Town hall"
   network = network_of(stations)
   results = analyze(network, Ledger())
-  heard = testimonies(network, results.pairs, list_findings(results.verdicts, Ledger())[0], 4)
+  heard = testimonies(results.ties, results.pairs, list_findings(results.verdicts, Ledger())[0], 4)
   expect heard.map(it => (it.neighbor, it.stance, it.millimeters))
     == [(1, :witness, 40), (3, :witness, 40), (2, :echo, 40), (0, :silent, none)]
 }
@@ -39,7 +39,7 @@ test "a neighbor that moved too sees no step, and one that's noisy can't tell" {
   network = network_of(stations)
   step = Step { earliest: 100, month: 100, millimeters: 40 }
   finding = Finding.unresolved(Sighting { station: 0, neighbor: 3, step })
-  heard = testimonies(network, analyze(network, Ledger()).pairs, finding, 0)
+  heard = testimonies(Ties(network), analyze(network, Ledger()).pairs, finding, 0)
   expect heard.map(it => (it.neighbor, it.stance))
     == [(3, :stepped), (4, :stepped), (1, :steady), (2, :noisy)]
 }
@@ -48,8 +48,8 @@ test "a neighbor whose step could be noise speaks neither for a station nor agai
   network = network_of(coast(2))
   step = Step { earliest: 100, month: 100, millimeters: 40 }
   pair = analyze(network, Ledger()).pairs[0]
-  expect why_unseen(network, pair, step) == :steady
-  expect why_unseen(network, Pair { ..pair, doubtful: [step] }, step) == :noisy
+  expect why_unseen(Ties(network), pair, step) == :steady
+  expect why_unseen(Ties(network), Pair { ..pair, doubtful: [step] }, step) == :noisy
 }
 
 // What D says of A's shift, if D is missing these runs of months, and the stations that are blamed.
@@ -59,7 +59,7 @@ fn hearing_with_gaps(gaps: [(Int, Int)]) -> (Stance, List<Size>) {
   for (from, to) in gaps { silence(edit stations[3], from, to) }
   network = network_of(stations)
   results = analyze(network, Ledger())
-  heard = testimonies(network, results.pairs, list_findings(results.verdicts, Ledger())[0], 0)
+  heard = testimonies(results.ties, results.pairs, list_findings(results.verdicts, Ledger())[0], 0)
   stance = heard.first_where(it => it.neighbor == 3)?.stance else :silent
   (stance, results.verdicts.blames.map(it => it.station))
 }

@@ -1,6 +1,7 @@
 import ./levels_file { write_levels }
 import ./sample { sample_network }
 import ./sheet { read_sheet }
+import ./ties { Ties }
 
 fn load(texts: [Str]) -> Network {
   assemble(texts.map(text => read_sheet("x.csv", text)), sample_network())
@@ -50,7 +51,7 @@ test "stations and notes are matched by name, whichever file comes first" {
   ])
   expect network.notes == [Note { station: 1, month: -1, text: "New pier, new staff" }]
   expect network.stations[1].position == Position { latitude: 57.5, longitude: -4.0 }
-  expect network.share_benchmark(0, 1)
+  expect Ties(network).share_benchmark(0, 1)
 }
 
 test "levels that are written read back the same" {
@@ -79,7 +80,7 @@ test "a mistake is refused, with its place" {
 
 test "stations whose benchmark is NA don't share one" {
   network = load(["month,A,B\n2000-01,1,2\n2000-02,3,5", "station,benchmark\nA,NA\nB,NA"])
-  expect not network.share_benchmark(0, 1)
+  expect not Ties(network).share_benchmark(0, 1)
 }
 
 test "each way of leaving a cell blank means the same in every column" {

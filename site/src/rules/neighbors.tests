@@ -1,10 +1,47 @@
-// Which stations are compared, judged by the shifts that get listed.
 import random
 import ./analysis { analyze }
 import ./blame { Blame }
 import ./corrections { Ledger }
-import ./fixtures { gauges, january, shift, silence, since_1970, spells }
-import ./network { Station }
+import ./fixtures { coast, gauges, january, network_of, shift, silence, since_1970, spells }
+import ./network { Position, Station }
+
+fn nearest(network: Network, station: Int) -> List<Int> {
+  nearest_to(network, Ties(network), station)
+}
+
+fn pairs_in(network: Network) -> List<(Size, Size)> { neighboring_pairs(network, Ties(network)) }
+
+test "without positions, neighbors are the nearest in the list" {
+  network = network_of(coast(7))
+  expect nearest(network, 0) == [1, 2, 3, 4]
+  expect nearest(network, 3) == [2, 4, 1, 5]
+  expect pairs_in(network).filter(pair => pair.0 == 2) == [(2, 3), (2, 4), (2, 5), (2, 6)]
+}
+
+test "with positions, neighbors are the nearest on the globe, even across the date line" {
+  var stations = coast(6)
+  for at, longitude in [179.0, 170.0, 175.0, -179.0, 178.0, -178.0] {
+    stations[at].position = Position { latitude: 60.0, longitude }
+  }
+
+  network = network_of(stations)
+  expect nearest(network, 0) == [4, 3, 5, 2]
+  expect network.kilometers_between(0, 3)?.round() == 111.0
+}
+
+test "stations that share less than two years aren't neighbors" {
+  var stations = coast(3)
+  silence(edit stations[0], 123, 240)
+  silence(edit stations[1], 0, 100)
+  expect pairs_in(network_of(stations)) == [(0, 2), (1, 2)]
+}
+
+test "a copy takes no place among the four nearest" {
+  var stations = coast(8)
+  stations[1].levels = stations[0].levels
+  stations[3].levels = stations[2].levels
+  expect nearest(network_of(stations), 0) == [1, 2, 3, 4, 5, 6]
+}
 
 // The only entry, which has to blame S5 for about 80 mm.
 fn blame_of_s5(stations: List<Station>) -> Blame {

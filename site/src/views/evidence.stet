@@ -105,7 +105,7 @@ view Witnesses(finding: Finding, station: Int) {
   <section>
     <h3>"{study.network.name(station)}, compared with"</h3>
     <ul class="witnesses">
-      for heard in testimonies(study.network, study.results.pairs, finding, station) {
+      for heard in testimonies(study.results.ties, study.results.pairs, finding, station) {
         <li class.counts={heard.stance is :witness | :stepped}>
           <span>"{study.network.name(heard.neighbor)} "</span>
           <small>{heard.stance.label}</small>

@@ -1,75 +1,0 @@
-import ./fixtures { coast, fill_in, network_of, shift, silence }
-
-test "without positions, neighbors are the nearest in the list" {
-  network = network_of(coast(7))
-  expect network.nearest_to(0) == [1, 2, 3, 4]
-  expect network.nearest_to(3) == [2, 4, 1, 5]
-  expect network.neighboring_pairs().filter(pair => pair.0 == 2) == [(2, 3), (2, 4), (2, 5), (2, 6)]
-}
-
-test "with positions, neighbors are the nearest on the globe, even across the date line" {
-  var stations = coast(6)
-  for at, longitude in [179.0, 170.0, 175.0, -179.0, 178.0, -178.0] {
-    stations[at].position = Position { latitude: 60.0, longitude }
-  }
-
-  network = network_of(stations)
-  expect network.nearest_to(0) == [4, 3, 5, 2]
-  expect network.kilometers_between(0, 3)?.round() == 111.0
-}
-
-test "stations that share less than two years aren't neighbors" {
-  var stations = coast(3)
-  silence(edit stations[0], 123, 240)
-  silence(edit stations[1], 0, 100)
-  expect network_of(stations).neighboring_pairs() == [(0, 2), (1, 2)]
-}
-
-test "a shared benchmark or a copied record isn't independent" {
-  var stations = coast(5)
-  stations[0].benchmark = "Town hall"
-  stations[1].benchmark = "Town hall"
-  stations[4].levels = stations[3].levels
-  shift(edit stations[4], 0, 500)
-  shift(edit stations[4], 90, 20)
-  network = network_of(stations)
-  step = Step { earliest: 100, month: 100, millimeters: 40 }
-  expect network.are_independent(0, 2, step) and network.are_independent(2, 3, step)
-  expect not network.are_independent(2, 2, step)
-  expect not network.are_independent(0, 1, step)
-  expect not network.are_independent(3, 4, step) and not network.are_independent(4, 3, step)
-}
-
-test "a record is a copy if it keeps in step nine months in ten" {
-  (last_change, is_copy) = each((23, true), (24, false))
-  var stations = coast(2)
-  stations[1].levels = stations[0].levels
-  for month in 1..=last_change { shift(edit stations[1], month, 1) }
-  expect network_of(stations).share_record(0, 1) == is_copy
-}
-
-test "a copy takes no place among the four nearest" {
-  var stations = coast(8)
-  stations[1].levels = stations[0].levels
-  stations[3].levels = stations[2].levels
-  expect network_of(stations).nearest_to(0) == [1, 2, 3, 4, 5, 6]
-}
-
-test "an edited month counts once toward the one in ten" {
-  (edits, is_copy) = each((23, true), (24, false))
-  var stations = coast(2)
-  stations[1].levels = stations[0].levels
-  for at in 0..edits { stations[1].levels[5 + 10 * at] = 0 }
-  expect network_of(stations).share_record(0, 1) == is_copy
-}
-
-test "a year that's filled in from a neighbor only matters to a step within two years" {
-  (from, to, is_independent) =
-    each((76, 88, false), (112, 124, false), (75, 87, true), (113, 125, true), (95, 106, true))
-  var stations = coast(2)
-  fill_in(edit stations, 1, 0, from, to)
-  shift(edit stations[1], from, 5)
-  shift(edit stations[1], to, -5)
-  step = Step { earliest: 100, month: 100, millimeters: 40 }
-  expect network_of(stations).are_independent(0, 1, step) == is_independent
-}

@@ -1,0 +1,43 @@
+import ./fixtures { coast, fill_in, network_of, shift }
+
+test "a shared benchmark or a copied record isn't independent" {
+  var stations = coast(5)
+  stations[0].benchmark = "Town hall"
+  stations[1].benchmark = "Town hall"
+  stations[4].levels = stations[3].levels
+  shift(edit stations[4], 0, 500)
+  shift(edit stations[4], 90, 20)
+  ties = Ties(network_of(stations))
+  step = Step { earliest: 100, month: 100, millimeters: 40 }
+  expect ties.are_independent(0, 2, step) and ties.are_independent(2, 3, step)
+  expect not ties.are_independent(2, 2, step)
+  expect not ties.are_independent(0, 1, step)
+  expect not ties.are_independent(3, 4, step) and not ties.are_independent(4, 3, step)
+}
+
+test "a record is a copy if it keeps in step nine months in ten" {
+  (last_change, is_copy) = each((23, true), (24, false))
+  var stations = coast(2)
+  stations[1].levels = stations[0].levels
+  for month in 1..=last_change { shift(edit stations[1], month, 1) }
+  expect Ties(network_of(stations)).share_record(0, 1) == is_copy
+}
+
+test "an edited month counts once toward the one in ten" {
+  (edits, is_copy) = each((23, true), (24, false))
+  var stations = coast(2)
+  stations[1].levels = stations[0].levels
+  for at in 0..edits { stations[1].levels[5 + 10 * at] = 0 }
+  expect Ties(network_of(stations)).share_record(0, 1) == is_copy
+}
+
+test "a year that's filled in from a neighbor only matters to a step within two years" {
+  (from, to, is_independent) =
+    each((76, 88, false), (112, 124, false), (75, 87, true), (113, 125, true), (95, 106, true))
+  var stations = coast(2)
+  fill_in(edit stations, 1, 0, from, to)
+  shift(edit stations[1], from, 5)
+  shift(edit stations[1], to, -5)
+  step = Step { earliest: 100, month: 100, millimeters: 40 }
+  expect Ties(network_of(stations)).are_independent(0, 1, step) == is_independent
+}

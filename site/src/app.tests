@@ -1,4 +1,5 @@
-import test_tabs { BrowserTab, css, open_tab }
+import test_tabs { css, open_tab }
+import ./browsing { drop_file, exported, load }
 import ./rules/fixtures { coast, network_of, shift, silence }
 import ./rules/levels_file { write_levels }
 
@@ -10,23 +11,6 @@ fn levels_csv(millimeters: Int) -> Text {
   shift(edit stations[1], 100, millimeters)
   silence(edit stations[1], 180, 190)
   write_levels(network_of(stations), stations.map(station => station.levels))
-}
-
-fn drop_file(tab: BrowserTab, name: Str, text: Str) {
-  tab.add_file(name, "text/csv", text.bytes)
-  tab.drop_files(css(".formats"), [name])
-}
-
-fn load(tab: BrowserTab, name: Str, text: Str) {
-  tab.click("Load data")
-  drop_file(tab, name, text)
-  tab.click("Open")
-}
-
-fn exported(tab: BrowserTab, item: Str) -> Text {
-  tab.click("Export")
-  tab.click(item)
-  tab.downloads().last()?.body.utf8_lossy() else ""
 }
 
 test "loaded levels are corrected and exported, and come back exactly after a reload" {
@@ -50,7 +34,7 @@ test "adding notes keeps the corrections, and other levels discard them after a 
   tab.click("Load data")
   expect tab.is_visible("Opening other levels discards your 1 correction.")
   tab.click("Back to the sample")
-  expect tab.is_visible("7 to review, 0 corrected")
+  expect tab.is_visible("8 to review, 0 corrected")
 }
 
 test "loading the levels again warns that their benchmarks and notes will go" {
@@ -103,7 +87,7 @@ test "two tabs share corrections, and one survives the other loading a smaller n
   other.press_in("Last cursor", "left")
   one.click("Accept correction")
   other.click("Accept correction")
-  expect one.is_visible("5 to review, 2 corrected")
+  expect one.is_visible("6 to review, 2 corrected")
   load(one, "levels.csv", levels_csv(0))
   expect other.texts(css(".cursor")) == ["Jan 2000", "Dec 2019"]
   expect other.is_visible("No pair of neighbors shows a step.")

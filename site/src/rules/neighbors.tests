@@ -68,16 +68,31 @@ test "a shift is blamed though the four nearest share the benchmark, and they ar
   expect blame.echoes.map(it => it.neighbor) == [3, 4, 6, 7]
 }
 
+// Of sixteen stations, these leave six far ones, which have each other and have no need of S5.
+const nearer = [0, 1, 2, 3, 4, 6, 7, 8, 9]
+
+test "a shift is blamed though the nearest only recorded for a few years round it" {
+  (before, after) = (each(12, 14, 18, 24, 36), each(12, 14, 18, 24, 36))
+  var stations = gauges(16)
+  shift(edit stations[5], 120, 80)
+  for brief in nearer {
+    silence(edit stations[brief], 0, 120 - before)
+    silence(edit stations[brief], 120 + after, 360)
+  }
+
+  expect blame_of_s5(stations).step.month == 120
+}
+
 // Ways in which a neighbor may be no use as a witness.
 type Flaw = comes_and_goes | recorded_briefly | lost_other_seasons | shares_benchmark | is_copied
 
 test "whatever is wrong with the nearer stations, far ones get a shift blamed" (seed: u16) {
-  var rng = random.new(seed), stations = gauges(12, seed: seed)
+  var rng = random.new(seed), stations = gauges(16, seed: seed)
   month = rng.between(24, 336)
   shift(edit stations[5], month, 80)
   stations[5].benchmark = "Town hall"
   flaws = List.filled_by(2, _ => Flaw.all[rng.below(Flaw.all.size)])
-  for near in [1, 2, 3, 4, 6, 7, 8, 9] {
+  for near in nearer {
     match flaws[rng.below(2)] {
       :comes_and_goes => for at, is_read in spells(edit rng, 360) {
         if not is_read { stations[near].levels[at] = none }
@@ -90,11 +105,25 @@ test "whatever is wrong with the nearer stations, far ones get a shift blamed" (
         if (at < month) == (at % 12 < 6) { stations[near].levels[at] = none }
       }
       :shares_benchmark => stations[near].benchmark = "Town hall"
-      :is_copied => stations[near].levels = stations[0].levels
+      :is_copied => stations[near].levels = stations[15].levels
     }
   }
 
   blames = analyze(since_1970(stations), Ledger()).verdicts.blames
   expect blames.map(it => it.station) == [5]
   expect blames[0].step.earliest <= month <= blames[0].step.month
+}
+
+test "farther stations are only added for the dates that the nearest can't cover" {
+  var stations = coast(12)
+  silence(edit stations[1], 0, 100)
+  silence(edit stations[5], 0, 100)
+  silence(edit stations[6], 140, 240)
+  expect nearest(network_of(stations), 0) == [1, 2, 3, 4, 6]
+}
+
+test "a neighbor on the station's benchmark, or on a nearer neighbor's, takes no place" {
+  var stations = coast(9)
+  for at, benchmark in ["Pier", "Pier", "Church", "Church"] { stations[at].benchmark = benchmark }
+  expect nearest(network_of(stations), 0) == [1, 2, 3, 4, 5, 6]
 }

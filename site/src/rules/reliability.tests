@@ -83,21 +83,21 @@ fn shifts_caught(noise: Noise, gaps: Gaps, millimeters: Int) -> Int {
 // are the counts that were measured, with no slack, so tighten them whenever the search improves.
 table limits(noise: Noise, gaps: Gaps) -> (Int, Int, Int, Int) {
   :plain     | :no_gaps   => (0, 4, 48, 48)
-  :plain     | :scattered => (0, 6, 37, 48)
+  :plain     | :scattered => (0, 10, 44, 48)
   :plain     | :outages   => (0, 0, 46, 47)
-  :plain     | :winters   => (0, 1, 47, 48)
+  :plain     | :winters   => (0, 4, 48, 48)
   :mild      | :no_gaps   => (0, 19, 47, 48)
-  :mild      | :scattered => (0, 10, 35, 48)
-  :mild      | :outages   => (0, 19, 40, 47)
-  :mild      | :winters   => (0, 14, 43, 48)
+  :mild      | :scattered => (0, 18, 41, 48)
+  :mild      | :outages   => (0, 24, 44, 47)
+  :mild      | :winters   => (0, 20, 44, 48)
   :lingering | :no_gaps   => (0, 21, 6, 37)
-  :lingering | :scattered => (0, 32, 2, 33)
-  :lingering | :outages   => (0, 30, 6, 27)
-  :lingering | :winters   => (0, 23, 7, 36)
+  :lingering | :scattered => (0, 69, 6, 45)
+  :lingering | :outages   => (0, 47, 6, 31)
+  :lingering | :winters   => (0, 37, 8, 39)
   :changing  | :no_gaps   => (3, 36, 36, 47)
-  :changing  | :scattered => (0, 19, 13, 38)
-  :changing  | :outages   => (2, 34, 19, 44)
-  :changing  | :winters   => (5, 37, 31, 47)
+  :changing  | :scattered => (0, 54, 26, 45)
+  :changing  | :outages   => (1, 60, 28, 45)
+  :changing  | :winters   => (3, 58, 37, 47)
 }
 
 test "noise and missing months seldom make a step, and hardly ever a blame" {

@@ -36,8 +36,8 @@ const shifts = [
   (Site.saltness, month_of(2016, 10), -27),
 ]
 
-// Each has the first month that's missing, and the first that isn't. Gannet Head has just one
-// neighbor in its early years, so its shift can't be pinned on it.
+// Each has the first month that's missing, and the first that isn't. Only one of Gannet Head's four
+// nearest was recording when it shifted, so it takes farther ones to pin that on it.
 const outages = [
   (Site.kelda, 0, month_of(1981, 3)),
   (Site.ansel, 0, month_of(1979, 1)),

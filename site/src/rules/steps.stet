@@ -76,6 +76,29 @@ pub fn can_judge(series: [Int?], month: Int) -> Bool {
     and count_readings(series[month..min(series.size, month + reach)]) >= least_readings
 }
 
+// Whether a step in a month would have the readings that `measure` asks for. If the month is
+// missing, the step would show at the next one that isn't.
+pub fn can_show_step(series: [Int?], month: Int) -> Bool {
+  ahead = series[month..].first_items(reach)
+  cut = month + (ahead.find_where(level => level is not none) else return false)
+  end = min(series.size, cut + reach)
+  var before = 0, after = 0, comparisons = 0
+  for distance in 0..reach {
+    if cut + distance < end and series[cut + distance] is not none { after += 1 }
+    earlier = cut - 1 - distance
+    if earlier >= 0 and series[earlier] is not none {
+      before += 1
+      for later in cut + 11 - distance % 12..end by 12 {
+        if series[later] is not none { comparisons += 1 }
+      }
+    }
+
+    if min(min(before, after), comparisons) >= least_readings { return true }
+  }
+
+  false
+}
+
 // How far a series moves at a month between its `steps`. It's none if the readings can't tell.
 pub fn change_at(series: [Int?], steps: [Step], month: Int) -> Int? {
   earlier = [0] + steps.map(step => Int(step.month)).filter(it => it < month)

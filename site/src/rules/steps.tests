@@ -141,3 +141,15 @@ test "however long the gaps, drift is never a step, nor part of one" (seed: u16)
 
   expect find_steps(series).all(step => step.millimeters == millimeters)
 }
+
+test "a step can show just where there are the readings to measure it" (seed: u16) {
+  var rng = random.new(seed)
+  series =
+    spells(edit rng, 240).map(is_read => if is_read and rng.chance(0.7) { some(0) } else { none })
+  for month in 0..240 {
+    cut = month + (series[month..].find_where(level => level is not none) else break)
+    (before, after) = (Stretch { from: 0, to: cut }, Stretch { from: cut, to: 240 })
+    step = measure(series, before, after, compare(series, before, after, 0))
+    expect can_show_step(series, month) == (step is not none)
+  }
+}

@@ -45,10 +45,13 @@ pub fn Ties.are_independent(self, one: Int, other: Int, step: Step) -> Bool {
     one != other and have_separate_sources(@stations, one, other, step)
   }
 
-  one != other
-    and not @share_record(one, other)
+  not @are_tied(one, other)
     and not @share_year(one, other, step.earliest - copy_reach, step.month + copy_reach)
-    and not @share_benchmark(one, other)
+}
+
+// Whether two stations depend on each other at every date.
+pub fn Ties.are_tied(self, one: Int, other: Int) -> Bool {
+  one == other or @share_record(one, other) or @share_benchmark(one, other)
 }
 
 pub spec fn have_separate_sources(stations: [Station], one: Int, other: Int, step: Step) -> Bool {

@@ -36,5 +36,5 @@ test "dragging pans the charts, and dragging a cursor moves just that" {
   expect tab.texts(css(".cursor")) == ["Jan 1985", "Dec 2024"]
   expect tab.texts(css(".axis span"))[0] == "1975"
   tab.click(css(".findings li:last-child button"))
-  expect tab.count(css(".step.chosen")) == 4
+  expect tab.count(css(".step.chosen")) == 10
 }

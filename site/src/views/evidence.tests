@@ -1,4 +1,6 @@
 import test_tabs { BrowserTab, css, open_tab }
+import ../browsing { open_on }
+import ../rules/fixtures { gauges, january, shift, silence }
 
 with test_tabs
 
@@ -11,7 +13,7 @@ test "the page opens on the largest step, with its witnesses and notes" {
   tab = open_tab("/")
   expect tab.is_visible("Port Ansel moved")
   expect tab.texts(css(".verdict")) == [
-    "Its readings jumped by 67 mm between Sep 1993 and Jun 1994. 5 independent neighbors agree.",
+    "Its readings jumped by 67 mm between Sep 1993 and Jun 1994. 7 independent neighbors agree.",
   ]
   expect tab.texts(css(".witnesses li")) == [
     "Gannet Head Agrees +67 mm",
@@ -19,22 +21,23 @@ test "the page opens on the largest step, with its witnesses and notes" {
     "Kelda Bay Agrees +67 mm",
     "Tarn Ferry Agrees +69 mm",
     "Marrow Dock Agrees +69 mm",
+    "Eider Quay Agrees +70 mm",
+    "Holm Pier Agrees +67 mm",
+    "Marrow Bar Agrees, but isn't independent +69 mm",
   ]
-  expect tab.texts(css(".step.chosen")) == ["+67 mm", "+67 mm", "+67 mm", "+69 mm", "+69 mm"]
+  expect tab.texts(css(".step.chosen"))
+    == ["+67 mm", "+67 mm", "+67 mm", "+69 mm", "+69 mm", "+69 mm", "+70 mm", "+67 mm"]
   expect tab.texts(css(".notes small"))
     == ["Port Ansel · Sep 1993", "Port Ansel · Jun 1994", "Kelda Bay · Feb 1994"]
-  expect tab.texts(css(".findings small"))[..3] == [
-    "Sep 1978 · 44 mm · unresolved",
-    "Nov 1987 · −34 mm · 5 agree",
-    "Jun 1994 · +67 mm · 5 agree",
-  ]
+  expect tab.texts(css(".findings small"))[..3]
+    == ["Sep 1978 · +44 mm · 4 agree", "Nov 1987 · −33 mm · 8 agree", "Jun 1994 · +67 mm · 7 agree"]
 }
 
 test "accepting redraws every pair, and removing puts each back exactly" {
   tab = open_tab("/")
   original = lines(tab)
   tab.click("Accept correction")
-  expect tab.texts(css(".tally")) == ["6 to review, 1 corrected"]
+  expect tab.texts(css(".tally")) == ["7 to review, 1 corrected"]
   expect tab.is_visible("Jun 1994 · corrected by −67 mm") and tab.count(css(".step.chosen")) == 0
   for at, line in lines(tab) { expect line != original[at] }
   expect tab.attribute(css(".record .original"), "d") == original[0]
@@ -47,7 +50,7 @@ test "a correction has to be whole millimeters" {
   for entry in ["-62.5", "", "0", "lots"] {
     tab.type("Correction in millimeters", entry)
     tab.press("enter")
-    expect tab.is_disabled("Accept correction") and tab.is_visible("7 to review, 0 corrected")
+    expect tab.is_disabled("Accept correction") and tab.is_visible("8 to review, 0 corrected")
   }
 }
 
@@ -56,21 +59,34 @@ test "a correction that's too small leaves the rest of the step to review" {
   tab.type("Correction in millimeters", "-20")
   tab.double_click("Accept correction")
   expect tab.texts(css(".findings small"))[2..4]
-    == ["Jun 1994 · corrected by −20 mm", "Jun 1994 · +47 mm · 5 agree"]
+    == ["Jun 1994 · corrected by −20 mm", "Jun 1994 · +47 mm · 7 agree"]
 }
 
 test "an amount that's typed for one step isn't offered for the next" {
   tab = open_tab("/")
   tab.type("Correction in millimeters", "-5")
   tab.click(css(".findings b", text: "Holm Pier"))
-  expect tab.value("Correction in millimeters") == "34"
+  expect tab.value("Correction in millimeters") == "33"
 }
 
 test "a step with one witness blames nobody, and can't be corrected" {
-  tab = open_tab("/")
+  var stations = gauges(3)
+  shift(edit stations[0], january(1980), 45)
+  silence(edit stations[2], 0, january(1985))
+  tab = open_on(stations)
   tab.click(css(".findings .unresolved"))
-  expect tab.is_visible("Gannet Head or Saltness?") and not tab.is_visible("Accept correction")
-  expect tab.texts(css(".witnesses li")).has("Kelda Bay Too many months missing")
+  expect tab.is_visible("S0 or S1?") and not tab.is_visible("Accept correction")
+  expect tab.texts(css(".witnesses li")).has("S2 Too many months missing")
+}
+
+test "every witness's pair is drawn, however far away it is" {
+  tab = open_tab("/")
+  tab.click(css(".findings b", text: "Gannet Head"))
+  witnesses = tab.texts(css(".witnesses .counts span")).map(name => "{name.trim()}")
+  expect witnesses == ["Saltness", "Marrow Dock", "Holm Pier", "Brannock"]
+  for name in witnesses {
+    expect tab.texts(css(".pair figcaption b")).has("Gannet Head − {name}")
+  }
 }
 
 test "a station on the same benchmark isn't a witness either way" {

@@ -44,6 +44,13 @@ pub fn shift(edit station: Station, from: Int, millimeters: Int) {
   for edit level in station.levels[from..] { level = level.map(it => it + millimeters) }
 }
 
+// Rounds each reading to a multiple of `unit`, and then to the nearest millimeter.
+pub fn round_off(edit station: Station, unit: F64) {
+  for edit level in station.levels {
+    level = level.map(it => ((F64(it) / unit).round() * unit).round().to_int_clamped())
+  }
+}
+
 pub fn silence(edit station: Station, from: Int, to: Int) { station.levels[from..to].fill(none) }
 
 // Whether a gauge is read in each month. It's on and off by turns, for months or for many years.

@@ -5,6 +5,7 @@ import ./corrections { Ledger, is_corrected }
 import ./neighbors { neighboring_pairs }
 import ./network { Network }
 import ./pairs { Pair, Sighting, is_made_from, is_seen_in }
+import ./rounding { outgrows_rounding }
 import ./ties { Ties, have_separate_sources }
 
 // `levels` has each station's corrected record.
@@ -17,6 +18,14 @@ pub fn analyze(network: Network, ledger: Ledger) -> Analysis {
   }
 
   claim every pair in result.pairs { is_made_from(pair, result.levels) }
+
+  // Rounding alone can move a difference by a whole unit, so that's never a step.
+  claim every pair in result.pairs {
+    every step in pair.steps {
+      outgrows_rounding(network.stations[pair.first].levels, step)
+        and outgrows_rounding(network.stations[pair.second].levels, step)
+    }
+  }
 
   claim identical(result.ties.stations, network.stations)
   claim every blame in result.verdicts.blames { is_justified(result.ties, result.pairs, blame) }

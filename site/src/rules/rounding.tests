@@ -1,3 +1,4 @@
+import random
 import ./analysis { analyze }
 import ./blame { Verdicts }
 import ./corrections { Ledger }
@@ -29,4 +30,18 @@ test "a shift in whole centimeters is blamed, and an odd correction doesn't hide
   _ = ledger.accept(5, blames[0].step.month, -47)
   verdicts = analyze(network, ledger).verdicts
   expect verdicts.blames.size == 0 and lists_nothing_small(verdicts)
+}
+
+test "whichever stations are rounded, in whichever years, sound ones get no step" (seed: u16) {
+  var rng = random.new(seed)
+  var stations = gauges(5, seed: seed, years: 50, noise: F64(rng.between(1, 3)))
+  (unit, until) = (each(10.0, 25.4), rng.between(120, 1000))
+  for edit station in stations {
+    if rng.chance(0.2) { continue }
+    exact = copy station.levels
+    round_off(edit station, unit)
+    for month in min(600, until)..600 { station.levels[month] = exact[month] }
+  }
+
+  expect analyze(since_1970(stations), Ledger()).pairs.flat_map(pair => pair.steps) == []
 }

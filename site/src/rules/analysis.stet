@@ -53,7 +53,8 @@ pub fn analyze(network: Network, ledger: Ledger) -> Analysis {
   levels =
     List.filled_by(network.stations.size, at => ledger.apply(at, network.stations[at].levels))
   ties = Ties(network)
-  pairs = neighboring_pairs(network, ties).map(((first, second)) => Pair(first, second, levels))
+  pairs = neighboring_pairs(network, ties)
+    .map(((first, second)) => Pair(first, second, levels, network.stations))
   verdicts = assign_blame(ties, pairs)
   prove every blame in verdicts.blames {
     every witness in blame.witnesses { lies_between_readings(network, witness) }

@@ -14,16 +14,18 @@ const shortest_stretch = 3
 data Reading { month: Int, level: Int }
 
 // Returns the months in order. Each is the first reading of a new level.
-pub fn propose(series: [Int?], noise: Int) -> List<Int> {
-  readings = without_seasons(without_drift(series))
+pub fn propose(series: [Int?], scatter: Int, grain: Int) -> List<Int> {
+  // A rounded series can be the same most months, and its scatter then misses the rounding.
+  noise = max(scatter, grain / 2)
+  readings = without_seasons(without_drift(series, grain))
   totals = Totals(without_spikes(readings.map(reading => reading.level), noise))
   least_contrast = 4.0 * F64(noise)
   cuts = totals.cuts_in(0, readings.size, least_contrast)
   totals.sharpen(totals.prune(cuts, least_contrast)).map(cut => readings[cut].month)
 }
 
-fn without_drift(series: [Int?]) -> List<Reading> {
-  per_decade = rough_drift(series)
+fn without_drift(series: [Int?], grain: Int) -> List<Reading> {
+  per_decade = rough_drift(series, grain)
   var readings = List<Reading>()
   for month, entry in series {
     if entry is some(level) {

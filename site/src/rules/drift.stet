@@ -31,11 +31,19 @@ fn rates_over(series: [Int?], from: Int, to: Int, years: Int) -> List<Int> {
 // A rough drift in millimeters a decade, for when the steps haven't been found yet. Changes over
 // one year seldom cross a step, but once months go missing they're vague, and the drift that they
 // miss gets cut into a staircase. So longer changes decide, within the doubt that those leave.
-pub fn rough_drift(series: [Int?]) -> Int {
+pub fn rough_drift(series: [Int?], grain: Int) -> Int {
   yearly = rates_over(series, 0, series.size, 1)
   if yearly.is_empty() { return 0 }
-  doubt = (5.0 * F64(spread(yearly)) / F64(yearly.size).sqrt()).to_int_clamped()
   usual = median(yearly)
+
+  // Readings that were rounded to `grain` millimeters change by whole units, so any median may be
+  // half a unit out. A mean isn't, and it leaves out the changes that are too large for rounding.
+  if grain > 1 {
+    near = yearly.filter(rate => (rate - usual).abs() <= 25 * grain)
+    return if near.is_empty() { usual } else { near.sum() / near.size }
+  }
+
+  doubt = (5.0 * F64(spread(yearly)) / F64(yearly.size).sqrt()).to_int_clamped()
   longer = [2, 3, 4].flat_map(years => rates_over(series, 0, series.size, years))
   median(yearly + longer).clamp(usual - doubt, usual + doubt)
 }
@@ -73,7 +81,7 @@ pub fn scatter(series: [Int?]) -> Int { spread(changes_over(series, 0, series.si
 
 test "drift and scatter see past a step" {
   series = List.filled_by(240, month => some(month / 4 + if month < 100 { 0 } else { 500 }))
-  expect rough_drift(series) == 30
+  expect rough_drift(series, 1) == 30
   expect drift_between(series, [0, 100, 240]) == 30
   expect scatter(series) == 1
 }

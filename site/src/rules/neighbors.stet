@@ -1,7 +1,7 @@
 // Chooses the stations that are compared.
 import ./network { Network }
 import ./series { count_readings, difference }
-import ./steps { can_show_step }
+import ./steps { Step, can_show_step }
 import ./ties { Ties, least_shared_months }
 
 const neighbors_each = 4
@@ -23,32 +23,34 @@ pub fn neighboring_pairs(network: Network, ties: Ties) -> List<(Size, Size)> {
 // What a station needs neighbors for: its record as a whole, or a step in one of its months.
 type Need = whole_record | step_in(Int)
 
-// The four places for one need, and the neighbors that have taken them.
-data Places { need: Need, taken: List<Int> = [] }
+// The places for one need. The station has the first, and there are four more for its neighbors.
+data Places { need: Need, taken: List<Int> }
 
 fn nearest_to(network: Network, ties: Ties, station: Int) -> List<Int> {
   levels = network.stations[station].levels[..]
-  var open = needs_of(levels).map(need => Places { need }), nearest = List<Int>()
+  var open = needs_of(levels).map(need => Places { need, taken: [station] })
+  var compared: List<Int> = [station]
   for other in by_distance_from(network, station) {
     if open.is_empty() { break }
     series = difference(levels, network.stations[other].levels)
     if count_readings(series) < least_shared_months { continue }
 
-    // One that may add no witness is compared too, but takes nobody's place.
-    is_tied = ties.are_tied(station, other)
-    twins = nearest.filter(it => ties.are_tied(it, other))
+    // One that would add no witness is compared too, but takes nobody's place.
+    relatives = compared.filter(it => ties.are_ever_related(it, other))
     var is_needed = false
     for edit places in open {
       if not meets(series, places.need) { continue }
       is_needed = true
-      if not (is_tied or places.taken.any(it => twins.has(it))) { places.taken.push(other) }
+      is_repeat =
+        places.taken.any(it => relatives.has(it) and are_one_witness(ties, it, other, places.need))
+      if not is_repeat { places.taken.push(other) }
     }
 
-    if is_needed { nearest.push(other) }
-    open.retain(places => places.taken.size < neighbors_each)
+    if is_needed { compared.push(other) }
+    open.retain(places => places.taken.size <= neighbors_each)
   }
 
-  nearest
+  compared[1..].list()
 }
 
 fn needs_of(levels: [Int?]) -> List<Need> {
@@ -64,6 +66,14 @@ fn meets(series: [Int?], need: Need) -> Bool {
   match need {
     :whole_record => true
     :step_in(month) => can_show_step(series, month)
+  }
+}
+
+fn are_one_witness(ties: Ties, one: Int, other: Int, need: Need) -> Bool {
+  match need {
+    :whole_record => ties.are_tied(one, other)
+    :step_in(month) =>
+      not ties.are_independent(one, other, Step { earliest: month, month, millimeters: 0 })
   }
 }
 

@@ -2,7 +2,9 @@ import random
 import ./analysis { analyze }
 import ./blame { Blame }
 import ./corrections { Ledger }
-import ./fixtures { coast, gauges, january, network_of, shift, silence, since_1970, spells }
+import ./fixtures {
+  coast, fill_in, gauges, january, network_of, shift, silence, since_1970, spells,
+}
 import ./network { Position, Station }
 
 fn nearest(network: Network, station: Int) -> List<Int> {
@@ -126,4 +128,10 @@ test "a neighbor on the station's benchmark, or on a nearer neighbor's, takes no
   var stations = coast(9)
   for at, benchmark in ["Pier", "Pier", "Church", "Church"] { stations[at].benchmark = benchmark }
   expect nearest(network_of(stations), 0) == [1, 2, 3, 4, 5, 6]
+}
+
+test "a neighbor takes no place in the years that were filled in from the station" {
+  var stations = coast(9)
+  fill_in(edit stations, 1, 0, 100, 130)
+  expect nearest(network_of(stations), 0) == [1, 2, 3, 4, 5]
 }

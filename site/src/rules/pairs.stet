@@ -1,11 +1,14 @@
 // Two neighbors compared, and their steps as each of them sees them.
+import ./network { Station }
+import ./rounding { exceeds_rounding, grain_of, outgrows_rounding }
 import ./series
 import ./steps { Found, Step, change_at, rests_on_readings, search }
 
 // Noise can move the date of one shift by this many months from pair to pair.
 const month_tolerance = 6
 
-// `difference` is the first station's level less the second's.
+// `difference` is the first station's level less the second's. A step that rounding could account
+// for is `doubtful`, like one that noise could.
 pub data Pair {
   first: Size,
   second: Size,
@@ -28,12 +31,24 @@ pub spec fn is_made_from(pair: Pair, levels: [List<Int?>]) -> Bool {
     }
 }
 
-pub fn Pair.new(first: Size, second: Size, levels: [List<Int?>]) -> Pair {
+// `levels` has the corrected records, and `stations` has them as they were loaded.
+pub fn Pair.new(first: Size, second: Size, levels: [List<Int?>], stations: [Station]) -> Pair {
+  require first < stations.size and second < stations.size
   claim result.first == first and result.second == second and is_made_from(result, levels)
+  claim every step in result.steps {
+    outgrows_rounding(stations[first].levels, step)
+      and outgrows_rounding(stations[second].levels, step)
+  }
 
   difference = series.difference(levels[first], levels[second])
-  Found { steps, doubtful, smallest_step } = search(difference)
-  Pair { first, second, difference, steps, doubtful, smallest_step }
+  grain = max(grain_of(stations[first].levels), grain_of(stations[second].levels))
+  Found { steps, doubtful, smallest_step } = search(difference, grain: grain)
+  clear = steps.filter(
+    step => exceeds_rounding(stations[first].levels, step)
+      and exceeds_rounding(stations[second].levels, step)
+  )
+  rounded = steps.filter(step => not clear.has(step))
+  Pair { first, second, difference, steps: clear, doubtful: doubtful + rounded, smallest_step }
 }
 
 pub fn Pair.has(self, station: Int) -> Bool { @first == station or @second == station }

@@ -1,5 +1,41 @@
 // Some records were kept in centimeters or inches, and only later written as millimeters.
+import ./series { readings }
 import ./steps { Step }
+
+table Unit   | tenths: Int {
+  inch       | 254
+  centimeter | 100
+  millimeter | 10
+}
+
+// Whether a level is a whole number of this unit, to the nearest millimeter.
+fn Unit.fits(self, level: Int) -> Bool {
+  match self {
+    :inch => (10 * level + 5).floor_mod(254) <= 10
+    :centimeter => level % 10 == 0
+    :millimeter => true
+  }
+}
+
+// The coarsest unit that fits all of the levels.
+fn unit_of(levels: [Int]) -> Unit {
+  if levels.all(level => Unit.inch.fits(level)) { return :inch }
+  if levels.all(level => Unit.centimeter.fits(level)) { :centimeter } else { :millimeter }
+}
+
+// The most millimeters that a record was rounded to, for two years of readings running.
+pub fn grain_of(levels: [Int?]) -> Int {
+  units = readings(levels).chunks(24).filter(run => run.size == 24).map(run => unit_of(run))
+  units.map(unit => unit.tenths / 10).max() else 1
+}
+
+// `levels` are as they were loaded, since a correction would hide their rounding.
+pub fn exceeds_rounding(levels: [Int?], step: Step) -> Bool {
+  claim if result { outgrows_rounding(levels, step) }
+
+  nearby = levels[max(0, step.earliest - 12)..min(levels.size, step.month + 12)]
+  20 * step.millimeters.abs() >= 3 * unit_of(readings(nearby)).tenths
+}
 
 // The rule: where the readings for a year on each side of a step are all whole centimeters, or
 // whole inches to the nearest millimeter, the step is at least one and a half of that unit.

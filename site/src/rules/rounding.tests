@@ -3,6 +3,7 @@ import ./analysis { analyze }
 import ./blame { Verdicts }
 import ./corrections { Ledger }
 import ./fixtures { gauges, january, round_off, shift, since_1970 }
+import ./pairs { Pair }
 import ./network { Station }
 
 // Twelve quiet stations in whole centimeters, of which S5 may rise in January 1980.
@@ -23,7 +24,8 @@ test "sound stations in whole centimeters get no blame, and no small step" {
 }
 
 test "a shift in whole centimeters is blamed, and an odd correction doesn't hide the rounding" {
-  network = since_1970(in_centimeters(each(0..10), 50))
+  // In the last two, the four nearest keep in step with each other for a year, by chance.
+  network = since_1970(in_centimeters(each(0, 1, 2, 3, 4, 5, 6, 7, 8, 9, 32, 61), 50))
   var ledger = Ledger()
   blames = analyze(network, ledger).verdicts.blames
   expect blames.map(it => it.station) == [5] and (blames[0].step.month - january(1980)).abs() <= 6
@@ -32,16 +34,57 @@ test "a shift in whole centimeters is blamed, and an odd correction doesn't hide
   expect verdicts.blames.size == 0 and lists_nothing_small(verdicts)
 }
 
-test "whichever stations are rounded, in whichever years, sound ones get no step" (seed: u16) {
+test "whichever stations are rounded, in whichever years, rounding makes no step" (seed: u16) {
   var rng = random.new(seed)
   var stations = gauges(5, seed: seed, years: 50, noise: F64(rng.between(1, 3)))
   (unit, until) = (each(10.0, 25.4), rng.between(120, 1000))
   for edit station in stations {
+    sinking = rng.between(0, 100)
+    for month, edit level in station.levels { level = level.map(it => it + sinking * month / 120) }
     if rng.chance(0.2) { continue }
     exact = copy station.levels
     round_off(edit station, unit)
     for month in min(600, until)..600 { station.levels[month] = exact[month] }
   }
 
-  expect analyze(since_1970(stations), Ledger()).pairs.flat_map(pair => pair.steps) == []
+  verdicts = analyze(since_1970(stations), Ledger()).verdicts
+  expect verdicts.blames == [] and lists_nothing_small(verdicts)
+}
+
+// The steps between a station that's rounded until some month, and one that isn't. They differ by
+// nothing but a shift at month 120.
+fn steps_beside_rounded(unit: F64, until: Int, millimeters: Int) -> List<Int> {
+  var stations = gauges(2)
+  round_off(edit stations[0], unit)
+  shift(edit stations[0], until, 3)
+  stations[1].levels = stations[0].levels
+  shift(edit stations[1], 0, 1)
+  shift(edit stations[1], 120, millimeters)
+  levels = stations.map(it => it.levels)
+  (first, second) = each((0, 1), (1, 0))
+  Pair(first, second, levels, stations).steps.map(it => it.millimeters.abs())
+}
+
+test "a step has to be one and a half of the unit that either station is in around then" {
+  (unit, until, millimeters, steps) = each(
+    (10.0, 360, 14, 0),
+    (10.0, 360, 15, 1),
+    (25.4, 360, 38, 0),
+    (25.4, 360, 39, 1),
+    (10.0, 132, 14, 0),
+    (10.0, 131, 14, 1),
+    (10.0, 60, 12, 1),
+  )
+  expect steps_beside_rounded(unit, until, millimeters) == List.filled(steps, millimeters)
+}
+
+test "a steady drift isn't cut into steps by rounding, however fast it is" {
+  (unit, per_decade) = (each(10.0, 25.4), each(0, 25, 45, 70, 130, 330))
+  var stations = gauges(2, years: 50, noise: 1.0)
+  for month, edit level in stations[0].levels {
+    level = level.map(it => it + per_decade * month / 120)
+  }
+
+  for edit station in stations { round_off(edit station, unit) }
+  expect analyze(since_1970(stations), Ledger()).pairs[0].steps == []
 }

@@ -22,7 +22,8 @@ pub data Step { earliest: Size, month: Size, millimeters: Int }
 // station moved, nor that it didn't. Nothing under `smallest_step` is either kind.
 pub data Found { steps: List<Step> = [], doubtful: List<Step> = [], smallest_step: Int }
 
-pub fn search(series: [Int?]) -> Found {
+// `grain` is the most millimeters that the readings were rounded to.
+pub fn search(series: [Int?], grain: Int = 1) -> Found {
   claim every step in result.steps { rests_on_readings(series, step) }
   claim every step in result.steps { step.millimeters.abs() >= 10 }
 
@@ -32,7 +33,7 @@ pub fn search(series: [Int?]) -> Found {
   }
 
   noise = Noise(series)
-  bounds = [0] + cuts.propose(series, noise.scatter) + [series.size]
+  bounds = [0] + cuts.propose(series, noise.scatter, grain) + [series.size]
   levels = lasting_levels(series, bounds)
   var found = Found { smallest_step: max(least_millimeters, noise.scatter * 3 / 2) }
   per_decade = drift_between(series, bounds) else return found

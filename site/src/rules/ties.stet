@@ -54,6 +54,10 @@ pub fn Ties.are_tied(self, one: Int, other: Int) -> Bool {
   one == other or @share_record(one, other) or @share_benchmark(one, other)
 }
 
+pub fn Ties.are_ever_related(self, one: Int, other: Int) -> Bool {
+  @are_tied(one, other) or @share_year(one, other, 0, @stations[one].levels.size)
+}
+
 pub spec fn have_separate_sources(stations: [Station], one: Int, other: Int, step: Step) -> Bool {
   opaque
 

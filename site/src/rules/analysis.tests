@@ -1,5 +1,7 @@
 import random
-import ./fixtures { coast, fill_in, network_of, shift, silence }
+import ./fixtures {
+  coast, fill_in, gauges, january, network_of, round_off, shift, silence, since_1970,
+}
 import ./network { Station }
 
 fn verdicts_on(stations: List<Station>) -> Verdicts {
@@ -209,4 +211,20 @@ test "a sound gauge isn't blamed for one neighbor's shift, however that was copi
   }
 
   expect blamed(stations).all(blame => blame.0 != 0 or blame.1 != 100)
+}
+
+test "a copy in centimeters, or one that's a millimeter out, isn't a second witness" {
+  var stations = gauges(3), rng = random.new(1)
+  shift(edit stations[1], january(1980), 50)
+  stations[2].levels = stations[1].levels
+  if each(true, false) {
+    round_off(edit stations[2], 10.0)
+  } else {
+    for edit level in stations[2].levels { level = level.map(it => it + 100 + rng.between(-1, 1)) }
+  }
+
+  verdicts = analyze(since_1970(stations), Ledger()).verdicts
+  expect verdicts.blames.map(it => it.station) == []
+  expect verdicts.unexplained.map(it => (it.station, it.neighbor, it.step.month))
+    == [(0, 1, 120), (0, 2, 120)]
 }

@@ -228,3 +228,31 @@ test "a copy in centimeters, or one that's a millimeter out, isn't a second witn
   expect verdicts.unexplained.map(it => (it.station, it.neighbor, it.step.month))
     == [(0, 1, 120), (0, 2, 120)]
 }
+
+// Turns a record into a copy that's rounded or a millimeter out, from another zero and with gaps.
+fn blur(edit station: Station, edit rng: random.Rng) {
+  shift(edit station, 0, rng.between(-9000, 500))
+  match rng.below(3) {
+    0 => round_off(edit station, 10.0)
+    1 => round_off(edit station, 25.4)
+    else => for edit level in station.levels { level = level.map(it => it + rng.between(-1, 1)) }
+  }
+
+  shift(edit station, 0, rng.between(-500, 500))
+  silence(edit station, 0, rng.between(0, 60))
+}
+
+test "a sound gauge isn't blamed for one neighbor's shift, however its copies were rounded" (
+  seed: u16,
+) {
+  var stations = gauges(2, seed: seed), rng = random.new(seed)
+  shift(edit stations[1], january(1980), 80)
+  original = copy stations[1]
+  for _ in 0..rng.between(1, 3) {
+    at = rng.between(1, stations.size)
+    stations.insert(at, original)
+    blur(edit stations[at], edit rng)
+  }
+
+  expect analyze(since_1970(stations), Ledger()).verdicts.blames.map(it => it.station) == []
+}

@@ -14,7 +14,7 @@ pub type Ties { pub readonly stations: List<Station>, records: List<List<Int>> }
   claim @records.size == @stations.size
   claim every one, ours in @stations {
     every other, theirs in @stations {
-      if one == other or is_exact_copy(ours.levels, theirs.levels) { @records[one].has(other) }
+      if one == other or is_close_copy(ours.levels, theirs.levels) { @records[one].has(other) }
     }
   }
 
@@ -28,7 +28,7 @@ pub fn Ties.new(network: Network) -> Ties {
 fn records_like(stations: [Station], one: Int) -> List<Int> {
   require 0 <= one < stations.size
   claim every other, theirs in stations {
-    if one == other or is_exact_copy(stations[one].levels, theirs.levels) { result.has(other) }
+    if one == other or is_close_copy(stations[one].levels, theirs.levels) { result.has(other) }
   }
 
   var found = List<Int>()
@@ -63,7 +63,7 @@ pub spec fn have_separate_sources(stations: [Station], one: Int, other: Int, ste
 
   stations.get(one) is some(ours)
     and stations.get(other) is some(theirs)
-    and not is_exact_copy(ours.levels, theirs.levels)
+    and not is_close_copy(ours.levels, theirs.levels)
     and not is_copied_near(ours.levels, theirs.levels, step)
     and not rest_on_one_benchmark(stations, one, other)
 }
@@ -80,8 +80,9 @@ pub fn Ties.share_benchmark(self, one: Int, other: Int) -> Bool {
 
 pub fn Ties.share_record(self, one: Int, other: Int) -> Bool { @records[one].has(other) }
 
-// Two records share two years of readings, and differ by the same amount in all that they share.
-spec fn is_exact_copy(ours: [Int?], theirs: [Int?]) -> Bool {
+// Two records share two years of readings, and in all that they share, one is at most a millimeter
+// from the other, once it's moved to the same zero.
+spec fn is_close_copy(ours: [Int?], theirs: [Int?]) -> Bool {
   ours.size == theirs.size
     and count_shared(ours, theirs, ours.size) >= 24
     and every one in 0..ours.size {
@@ -90,20 +91,20 @@ spec fn is_exact_copy(ours: [Int?], theirs: [Int?]) -> Bool {
             and theirs[one] is some(b)
             and ours[other] is some(c)
             and theirs[other] is some(d) {
-          a - b == c - d
+          (a - b) - (c - d) <= 2
         }
       }
     }
 }
 
-// Two stations are leveled from one benchmark, or are exact copies of two that are.
+// Two stations are leveled from one benchmark, or are close copies of two that are.
 spec fn rest_on_one_benchmark(stations: [Station], one: Int, other: Int) -> Bool {
   0 <= one < stations.size and 0 <= other < stations.size and any ours, first in stations {
     any theirs, second in stations {
       first.benchmark != ""
         and first.benchmark == second.benchmark
-        and (one == ours or is_exact_copy(stations[one].levels, first.levels))
-        and (other == theirs or is_exact_copy(stations[other].levels, second.levels))
+        and (one == ours or is_close_copy(stations[one].levels, first.levels))
+        and (other == theirs or is_close_copy(stations[other].levels, second.levels))
     }
   }
 }
@@ -135,11 +136,11 @@ spec fn count_shared(ours: [Int?], theirs: [Int?], months: Int) -> Int {
 // other, perhaps from a different zero.
 fn keep_in_step(ours: [Int?], theirs: [Int?]) -> Bool {
   require ours.size == theirs.size
-  claim if is_exact_copy(ours, theirs) { result }
+  claim if is_close_copy(ours, theirs) { result }
 
   var shared = 0, changes = 0, last_gap: Int? = none, settled_gap: Int? = none
   for month in 0..ours.size {
-    invariant if is_exact_copy(ours, theirs) { changes == Int(last_gap is not none) }
+    invariant if is_close_copy(ours, theirs) { changes == Int(last_gap is not none) }
     invariant if last_gap is some(last) {
       any earlier in 0..month {
         ours[earlier] is some(a) and theirs[earlier] is some(b) and last == a - b

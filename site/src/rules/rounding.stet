@@ -23,6 +23,32 @@ fn unit_of(levels: [Int]) -> Unit {
   if levels.all(level => Unit.centimeter.fits(level)) { :centimeter } else { :millimeter }
 }
 
+// Rounding to inches and then to millimeters moves a level by up to 13 mm, either way.
+pub const widest_rounding = 26
+
+// Whether one record could be another rounded, from any zero, given how wide a range their
+// difference has. Two quiet gauges in the same unit can stay as close, so they don't count.
+pub fn is_rounded_from(ours: [Int?], theirs: [Int?], width: Int) -> Bool {
+  [Unit.centimeter, Unit.inch].any(
+    unit => width <= unit.tenths.ceil_div(10)
+      and unit.spaces(shared_with(ours, theirs))
+      and not unit.spaces(shared_with(theirs, ours))
+  )
+}
+
+fn shared_with(ours: [Int?], theirs: [Int?]) -> List<Int> {
+  readings(List.filled_by(ours.size, month => if theirs[month] is none {
+    none
+  } else {
+    ours[month]
+  }))
+}
+
+// Whether levels are whole units apart, but for the 0.4 mm by which an inch's may each be out.
+fn Unit.spaces(self, levels: [Int]) -> Bool {
+  levels.all(level => (10 * (level - levels[0]) + 8).floor_mod(@tenths) <= 16)
+}
+
 // The most millimeters that a record was rounded to, for two years of readings running.
 pub fn grain_of(levels: [Int?]) -> Int {
   units = readings(levels).chunks(24).filter(run => run.size == 24).map(run => unit_of(run))

@@ -1,6 +1,7 @@
 // Which stations aren't independent, because one's readings were copied from the other's, or both
 // are leveled from one benchmark.
 import ./network { Network, Station }
+import ./rounding { is_rounded_from, widest_rounding }
 import ./steps { Step }
 
 pub const least_shared_months = 24
@@ -9,7 +10,7 @@ pub const least_shared_months = 24
 const copy_reach = 24
 
 // Telling a copy takes a pass over two whole records, so it's done once. For each station,
-// `records` lists the station itself and its copies.
+// `records` lists the station itself and the others that have the same record.
 pub type Ties { pub readonly stations: List<Station>, records: List<List<Int>> }
   claim @records.size == @stations.size
   claim every one, ours in @stations {
@@ -22,10 +23,12 @@ pub fn Ties.new(network: Network) -> Ties {
   claim identical(result.stations, network.stations)
 
   stations = network.stations
-  Ties { stations, records: List.filled_by(stations.size, one => records_like(stations, one)) }
+  sources = List.filled_by(stations.size, one => sources_of(stations, one))
+  Ties { stations, records: List.filled_by(stations.size, one => with_common_source(sources, one)) }
 }
 
-fn records_like(stations: [Station], one: Int) -> List<Int> {
+// The station itself, and those that its record may have been copied from.
+fn sources_of(stations: [Station], one: Int) -> List<Int> {
   require 0 <= one < stations.size
   claim every other, theirs in stations {
     if one == other or is_close_copy(stations[one].levels, theirs.levels) { result.has(other) }
@@ -33,7 +36,22 @@ fn records_like(stations: [Station], one: Int) -> List<Int> {
 
   var found = List<Int>()
   for other, theirs in stations {
-    if one == other or keep_in_step(stations[one].levels, theirs.levels) { found.push(other) }
+    if one == other or is_copy_of(stations[one].levels, theirs.levels) { found.push(other) }
+  }
+
+  found
+}
+
+// Two copies that were rounded in different ways are only told by the record that they came from.
+fn with_common_source(sources: [List<Int>], one: Int) -> List<Int> {
+  require 0 <= one < sources.size
+  claim every other, theirs in sources {
+    if sources[one].has(other) and theirs.has(other) { result.has(other) }
+  }
+
+  var found = List<Int>()
+  for other, theirs in sources {
+    if theirs.any(source => sources[one].has(source)) { found.push(other) }
   }
 
   found
@@ -132,21 +150,45 @@ spec fn count_shared(ours: [Int?], theirs: [Int?], months: Int) -> Int {
     + Int(ours.get(months - 1) is some(some(_)) and theirs.get(months - 1) is some(some(_)))
 }
 
-// Two real gauges never keep exactly in step. If they do nine months in ten, one is a copy of the
-// other, perhaps from a different zero.
-fn keep_in_step(ours: [Int?], theirs: [Int?]) -> Bool {
+fn is_copy_of(ours: [Int?], theirs: [Int?]) -> Bool {
   require ours.size == theirs.size
   claim if is_close_copy(ours, theirs) { result }
 
+  keep_in_step(ours, theirs)
+    or (wander(ours, theirs) is some(width)
+      and (width <= 2 or is_rounded_from(ours, theirs, width)))
+}
+
+// How far the difference between two records ranges. It's none if that's further than any rounding
+// could make it, or if they share too few months.
+fn wander(ours: [Int?], theirs: [Int?]) -> Int? {
+  require ours.size == theirs.size
+  claim if is_close_copy(ours, theirs) { result is some(width) and width <= 2 }
+
+  var shared = 0, low = 0, high = 0
+  for month in 0..ours.size {
+    invariant if shared > 0 { has_gap(ours, theirs, low) and has_gap(ours, theirs, high) }
+
+    gap = (ours[month] else continue) - (theirs[month] else continue)
+    (low, high) = if shared == 0 { (gap, gap) } else { (min(low, gap), max(high, gap)) }
+    shared += 1
+    if high - low > widest_rounding { return none }
+  }
+
+  if shared < least_shared_months { none } else { high - low }
+}
+
+spec fn has_gap(ours: [Int?], theirs: [Int?], gap: Int) -> Bool {
+  any month in 0..min(ours.size, theirs.size) {
+    ours[month] is some(a) and theirs[month] is some(b) and gap == a - b
+  }
+}
+
+// Two real gauges never keep exactly in step. If they do nine months in ten, one is a copy of the
+// other, perhaps from a different zero.
+fn keep_in_step(ours: [Int?], theirs: [Int?]) -> Bool {
   var shared = 0, changes = 0, last_gap: Int? = none, settled_gap: Int? = none
   for month in 0..ours.size {
-    invariant if is_close_copy(ours, theirs) { changes == Int(last_gap is not none) }
-    invariant if last_gap is some(last) {
-      any earlier in 0..month {
-        ours[earlier] is some(a) and theirs[earlier] is some(b) and last == a - b
-      }
-    }
-
     gap = (ours[month] else continue) - (theirs[month] else continue)
     shared += 1
 

@@ -1,4 +1,4 @@
-import ./fixtures { coast, fill_in, network_of, shift }
+import ./fixtures { coast, fill_in, gauges, network_of, round_off, shift, since_1970 }
 
 test "a shared benchmark or a copied record isn't independent" {
   var stations = coast(5)
@@ -40,4 +40,32 @@ test "a year that's filled in from a neighbor only matters to a step within two 
   shift(edit stations[1], to, -5)
   step = Step { earliest: 100, month: 100, millimeters: 40 }
   expect Ties(network_of(stations)).are_independent(0, 1, step) == is_independent
+}
+
+test "a record is a copy if it's a millimeter out either way, and not if it's any further" {
+  (last, is_copy) = each((1, true), (2, false))
+  var stations = coast(2)
+  for month in 0..240 {
+    stations[1].levels[month] = stations[0].levels[month].map(it => it + [-1, 0, last][month % 3])
+  }
+
+  expect Ties(network_of(stations)).share_record(0, 1) == is_copy
+}
+
+test "separate gauges aren't copies, whichever units they're in" (seed: u16) {
+  var stations = gauges(6, seed: seed)
+  for at, unit in [10.0, 10.0, 25.4, 25.4] { round_off(edit stations[at], unit) }
+  expect Ties(since_1970(stations)).count_records([0, 1, 2, 3, 4, 5]) == 6
+}
+
+test "two gauges aren't one because a third could be either of them rounded" {
+  var stations = coast(3)
+  round_off(edit stations[2], 25.4)
+  for month, level in copy stations[2].levels {
+    stations[0].levels[month] = level.map(it => it + 3 * (month % 3))
+    stations[1].levels[month] = level.map(it => it + 2 * (month % 5))
+  }
+
+  ties = Ties(network_of(stations))
+  expect ties.share_record(0, 2) and ties.share_record(1, 2) and not ties.share_record(0, 1)
 }

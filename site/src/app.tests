@@ -1,6 +1,6 @@
 import test_tabs { css, open_tab }
-import ./browsing { drop_file, exported, load }
-import ./rules/fixtures { coast, network_of, shift, silence }
+import ./browsing { drop_file, exported, load, open_on }
+import ./rules/fixtures { coast, gauges, january, network_of, shift, silence }
 import ./rules/levels_file { write_levels }
 
 with test_tabs
@@ -67,6 +67,19 @@ test "whichever files are chosen, there's a warning just if something saved woul
   tab.click(if tab.is_disabled("Open") { "Cancel" } else { "Open" })
   saved = tab.stored(:local, "study") else ""
   expect is_warned == not ["latitude", "town hall", "New pier"].all(part => saved.contains(part))
+}
+
+test "three months of 0, −99 or 32767 give the same rise and export as three blank ones" {
+  var stations = gauges(5), seen = List<(List<Text>, Text)>()
+  for entry in [none, some(each(0, -99, 32767))] {
+    stations[2].levels[january(1995)..january(1995) + 3].fill(entry)
+    tab = open_on(stations)
+    tab.click("Show S2")
+    seen.push((tab.texts(css(".rise dd")), exported(tab, "Corrected levels")))
+  }
+
+  expect seen[1].0 == seen[0].0
+  expect seen[1].1 == seen[0].1
 }
 
 test "a bad file can be replaced, and canceling changes nothing" {

@@ -1,3 +1,4 @@
+import random
 import ./levels_file { write_levels }
 import ./sample { sample_network }
 import ./sheet { read_sheet }
@@ -41,6 +42,37 @@ test "a marker that's close to real levels is still a gap, if it runs on or is t
 
 test "a level that just happens to equal a marker is kept" {
   expect levels_with_markers(month => month is 7 | 8 | 90).count(it => it == -999) == 3
+}
+
+// A's levels as they're read back from a file.
+fn loaded(levels: [Int]) -> List<Int?> {
+  rows =
+    List.filled_by(levels.size, at => "{2000 + at / 12}-{(at % 12 + 1).zero_pad(2)},{levels[at]},1")
+  load(["month,A,B\n{rows.join("\n")}"]).stations[0].levels
+}
+
+test "0, −99 and 32767 are missing just if no ordinary reading is within half a meter" (seed: u16) {
+  var rng = random.new(seed)
+  middle = each(0, -700, 700, 7000, 33400) + rng.between(-100, 100)
+  ordinary = List
+    .filled_by(40, _ => middle + rng.between(-100, 100))
+    .filter(level => level is not 0 | -99 | 32767)
+  var written = copy ordinary
+  for _ in 0..rng.between(1, 60) {
+    written.insert(rng.below(written.size), [0, -99, 32767][rng.below(3)])
+  }
+
+  expect loaded(written) == written.map(level => if ordinary.any(it => (it - level).abs() <= 500) {
+    some(level)
+  } else {
+    none
+  })
+}
+
+test "half a meter is near enough, and other markers don't count as ordinary readings" {
+  expect loaded([500, 0, -99]) == [500, 0, none] and loaded([501, 0]) == [501, none]
+  expect loaded([7000, 0, -99, -999, 32767]) == [7000, none, none, none, none]
+  expect loaded([-150, 0, 0, 0, 150, -99, -99, -99]) == [-150, 0, 0, 0, 150, -99, -99, -99]
 }
 
 test "stations and notes are matched by name, whichever file comes first" {

@@ -1,3 +1,4 @@
+import json
 import test_tabs { css, open_tab }
 import ./browsing { drop_file, exported, load, open_on }
 import ./rules/fixtures { coast, gauges, january, network_of, shift, silence }
@@ -80,6 +81,22 @@ test "three months of 0, −99 or 32767 give the same rise and export as three b
 
   expect seen[1].0 == seen[0].0
   expect seen[1].1 == seen[0].1
+}
+
+test "work that was saved with a 0 opens without it, and keeps its corrections through a load" {
+  var stations = coast(4)
+  shift(edit stations[1], 100, 40)
+  stations[1].levels[180..190].fill(0)
+  var work = Work()
+  work.load(network_of(stations), network_of(coast(2)))
+  _ = work.accept(1, 100, -40)
+  tab = open_tab("/")
+  tab.store(:local, "study", json.encode(work))
+  tab.reload()
+  expect exported(tab, "Corrected levels") == levels_csv(0)
+  same_levels = write_levels(network_of(stations), stations.map(station => station.levels))
+  load(tab, "again.csv", each(same_levels, "station,month,note\nB,2008-04,New pier"))
+  expect tab.texts(css(".findings small")) == ["May 2008 · corrected by −40 mm"]
 }
 
 test "a bad file can be replaced, and canceling changes nothing" {

@@ -2,12 +2,9 @@
 import csv
 import unicode
 import ./corrections { most_millimeters }
+import ./markers { without_markers, without_stand_ins }
 import ./network { Network, Station }
-import ./series { readings }
 import ./sheet { Row, Sheet, is_unknown }
-
-// The numbers that archives write in place of a missing month.
-const markers = [-99999, -32768, -32767, -9999, -999, 9999, 99999]
 
 pub fn read_levels(sheet: Sheet) -> Network {
   names = station_names(sheet)
@@ -29,7 +26,7 @@ pub fn read_levels(sheet: Sheet) -> Network {
 
   stations = List.filled_by(names.size, at => Station {
     name: names[at],
-    levels: without_markers(columns[at]),
+    levels: without_markers(without_stand_ins(columns[at])),
   })
 
   Network { start, months, stations }
@@ -57,21 +54,6 @@ fn read_level(row: Row, cell: Str) -> Int? {
   }
 
   level
-}
-
-fn without_markers(levels: [Int?]) -> List<Int?> {
-  real = readings(levels).filter(level => not markers.has(level))
-  in_use = markers.filter(marker => levels.has(marker) and not could_be_real(marker, levels, real))
-  levels.map(entry => if entry is some(level) and in_use.has(level) { none } else { entry })
-}
-
-// A marker is kept as a real level only if it looks like one. It's within half a meter of the
-// station's other readings, is no commoner than they are, and never holds for three months running.
-fn could_be_real(marker: Int, levels: [Int?], real: [Int]) -> Bool {
-  commonest = real.sorted().chunks_by(level => level).map(run => run.size).max() else 0
-  real.any(level => (level - marker).abs() <= 500)
-    and levels.count(level => level == marker) <= commonest
-    and not levels.chunks_by(level => level).any(run => run[0] == marker and run.size >= 3)
 }
 
 pub fn write_levels(network: Network, levels: [List<Int?>]) -> Text {

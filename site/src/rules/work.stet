@@ -1,7 +1,8 @@
 // The analyst's work, as it's kept in the browser. Only this file can change its parts.
 import json { Json }
 import ./corrections { Amount, Correction, Ledger }
-import ./network { Network }
+import ./markers { without_stand_ins }
+import ./network { Network, Station }
 
 // `loaded` is none for the sample.
 pub type Work { pub readonly loaded: Network? = none, pub readonly ledger: Ledger }
@@ -11,6 +12,13 @@ pub type Work { pub readonly loaded: Network? = none, pub readonly ledger: Ledge
 pub Work is Json
 
 pub fn Work.new() -> Work { Work { ledger: Ledger() } }
+
+// Work that an older page saved may still have 0, −99 or 32767 for a missing month.
+pub fn Work.network(self, sample: Network) -> Network {
+  saved = @loaded else return sample
+  stations = saved.stations.map(it => Station { ..it, levels: without_stand_ins(it.levels) })
+  Network { ..saved, stations }
+}
 
 // Returns the new correction's id.
 pub fn Work.accept(edit self, station: Size, month: Size, millimeters: Amount) -> Int {
@@ -29,13 +37,13 @@ pub fn Work.remove(edit self, id: Int) {
 // Corrections belong to the levels that they were made for, so new notes or positions keep them.
 pub fn Work.load(edit self, next: Network, sample: Network) {
   claim if @loaded is some(network) { identical(network, next) } else { next == sample }
-  claim if has_readings_of(next, old @loaded else sample) {
+  claim if has_readings_of(next, (old self).network(sample)) {
     @ledger.entries == old @ledger.entries
   } else {
     @ledger.entries.is_empty()
   }
 
-  if not have_same_levels(next, @loaded else sample) { @ledger = Ledger() }
+  if not have_same_levels(next, @network(sample)) { @ledger = Ledger() }
   @loaded = if next == sample { none } else { next }
 }
 

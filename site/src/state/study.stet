@@ -14,7 +14,7 @@ pub fn first_visit() -> Work { Work() }
 
 pub live sample = sample_network()
 pub live is_sample = @store.value.loaded is none
-pub live network = @store.value.loaded else @sample
+pub live network = @store.value.network(@sample)
 pub live ledger = @store.value.ledger
 
 pub live results = analyze(@network, @ledger)

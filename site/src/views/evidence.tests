@@ -1,6 +1,7 @@
 import test_tabs { BrowserTab, css, open_tab }
 import ../browsing { open_on }
 import ../rules/fixtures { gauges, january, shift, silence }
+import ../rules/network { Station }
 
 with test_tabs
 
@@ -93,4 +94,27 @@ test "a station on the same benchmark isn't a witness either way" {
   tab = open_tab("/")
   tab.click(css(".findings b", text: "Marrow Dock"))
   expect tab.texts(css(".witnesses li")).has("Marrow Bar Isn't independent")
+}
+
+// Five stations, of which S2 is out from January 1980 and comes back higher.
+fn back_in(year: Int, millimeters: Int) -> List<Station> {
+  var stations = gauges(5)
+  silence(edit stations[2], january(1980), january(year))
+  shift(edit stations[2], january(year), millimeters)
+  stations
+}
+
+test "a change across a long outage is a warning, with nothing to review or correct" {
+  tab = open_on(back_in(1985, 200))
+  expect tab.texts(css(".findings b")) == ["S2"]
+  expect tab.texts(css(".findings small")) == ["Jan 1985 · +200 mm · across a gap"]
+  expect tab.is_visible("0 to review, 0 corrected") and not tab.is_visible("Accept correction")
+  expect open_on(back_in(1985, 0)).is_visible("No pair of neighbors shows a step.")
+}
+
+test "a change across three years is a blame, and one more missing month makes it a warning" {
+  var stations = back_in(1983, 200)
+  expect open_on(stations).texts(css(".findings small")) == ["Jan 1983 · +200 mm · 4 agree"]
+  stations[2].levels[january(1979) + 5] = none
+  expect open_on(stations).texts(css(".findings small")) == ["Jan 1983 · +200 mm · across a gap"]
 }

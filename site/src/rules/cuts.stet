@@ -15,8 +15,8 @@ data Reading { month: Int, level: Int }
 
 // Returns the months in order. Each is the first reading of a new level.
 pub fn propose(series: [Int?], scatter: Int, grain: Int) -> List<Int> {
-  // A rounded series can be the same most months, and its scatter then misses the rounding.
-  noise = max(scatter, grain / 2)
+  // The scatter is a median, so in rounded readings it may be half a unit short.
+  noise = scatter + grain / 2
   readings = without_seasons(without_drift(series, grain))
   totals = Totals(without_spikes(readings.map(reading => reading.level), noise))
   least_contrast = 4.0 * F64(noise)

@@ -37,10 +37,12 @@ pub fn rough_drift(series: [Int?], grain: Int) -> Int {
   usual = median(yearly)
 
   // Readings that were rounded to `grain` millimeters change by whole units, so any median may be
-  // half a unit out. A mean isn't, and it leaves out the changes that are too large for rounding.
+  // half a unit out. A mean isn't, and it leaves out the changes that are too large for rounding
+  // and noise.
   if grain > 1 {
-    near = yearly.filter(rate => (rate - usual).abs() <= 25 * grain)
-    return if near.is_empty() { usual } else { near.sum() / near.size }
+    widest = 25 * grain + 5 * spread(yearly)
+    near = yearly.filter(rate => (rate - usual).abs() <= widest)
+    return near.sum() / near.size
   }
 
   doubt = (5.0 * F64(spread(yearly)) / F64(yearly.size).sqrt()).to_int_clamped()

@@ -88,3 +88,19 @@ test "a steady drift isn't cut into steps by rounding, however fast it is" {
   for edit station in stations { round_off(edit station, unit) }
   expect analyze(since_1970(stations), Ledger()).pairs[0].steps == []
 }
+
+test "nor is it where the noise is about one unit, and a median of it is furthest out" {
+  unit = each(10.0, 25.4)
+  var steps = 0
+  for seed in 0..40 {
+    var stations = gauges(2, seed: seed, years: 80, noise: unit)
+    for month, edit level in stations[0].levels {
+      level = level.map(it => it + 5 * seed * month / 120)
+    }
+
+    for edit station in stations { round_off(edit station, unit) }
+    steps += analyze(since_1970(stations), Ledger()).pairs[0].steps.size
+  }
+
+  expect steps == 0
+}

@@ -7,9 +7,16 @@ import ./network { Network }
 import ./pairs { Pair, Sighting, is_made_from, is_seen_in }
 import ./rounding { outgrows_rounding }
 import ./ties { Ties, have_separate_sources }
+import ./warnings { Warning, find_warnings, is_warranted }
 
 // `levels` has each station's corrected record.
-pub data Analysis { levels: List<List<Int?>>, ties: Ties, pairs: List<Pair>, verdicts: Verdicts }
+pub data Analysis {
+  levels: List<List<Int?>>,
+  ties: Ties,
+  pairs: List<Pair>,
+  verdicts: Verdicts,
+  warnings: List<Warning>,
+}
 
 pub fn analyze(network: Network, ledger: Ledger) -> Analysis {
   claim result.levels.size == network.stations.size
@@ -45,6 +52,8 @@ pub fn analyze(network: Network, ledger: Ledger) -> Analysis {
     every witness in blame.witnesses { lies_between_readings(network, witness) }
   }
 
+  claim every warning in result.warnings { is_warranted(result.ties, result.pairs, warning) }
+
   // A station that has no corrections left is back to its original record.
   claim every at, station in network.stations {
     if ledger.entries.all(entry => entry.station != at) { result.levels[at] == station.levels }
@@ -66,7 +75,8 @@ pub fn analyze(network: Network, ledger: Ledger) -> Analysis {
     independence_separates_sources(network, ties, pairs, blame)
   }
 
-  Analysis { levels, ties, pairs, verdicts }
+  warnings = find_warnings(ties, pairs, verdicts.blames)
+  Analysis { levels, ties, pairs, verdicts, warnings }
 }
 
 spec fn counts_no_source_twice(network: Network, blame: Blame) -> Bool {

@@ -44,7 +44,7 @@ pub spec fn is_dated_by(seen: Sighting, blame: Blame) -> Bool {
     and if seen.step.earliest <= seen.step.month { seen.step.earliest <= blame.step.earliest }
 }
 
-spec fn are_all_independent(ties: Ties, witnesses: [Sighting], step: Step) -> Bool {
+pub spec fn are_all_independent(ties: Ties, witnesses: [Sighting], step: Step) -> Bool {
   every later in 0..witnesses.size {
     ties.are_independent(witnesses[later].station, witnesses[later].neighbor, step)
       and every earlier in 0..later {
@@ -160,7 +160,7 @@ fn make_case(ties: Ties, sightings: [Sighting], spent: [Sighting], lead: Sightin
   Blame { station: lead.station, step, witnesses, echoes }
 }
 
-fn independent_among(ties: Ties, sightings: [Sighting], step: Step) -> List<Sighting> {
+pub fn independent_among(ties: Ties, sightings: [Sighting], step: Step) -> List<Sighting> {
   claim result.all(it => sightings.has(it))
   claim are_all_independent(ties, result, step)
 

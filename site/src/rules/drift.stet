@@ -70,6 +70,21 @@ pub fn drift_between(series: [Int?], bounds: [Int]) -> Int? {
   if rates.size < least_rates { none } else { median(rates) }
 }
 
+// How many changes `drift_between` draws on, and how many years long they are on average.
+pub data Span { changes: Int, years: F64 }
+
+pub fn drift_span(series: [Int?], bounds: [Int]) -> Span {
+  var changes = 0, total_years = 0
+  for at in 1..bounds.size {
+    years = years_to_compare(series, bounds[at - 1], bounds[at])
+    count = changes_over(series, bounds[at - 1], bounds[at], years).size
+    changes += count
+    total_years += count * years
+  }
+
+  Span { changes, years: F64(total_years) / F64(changes) }
+}
+
 // Half of a stretch's length suits it best, unless gaps leave few of its readings that far apart.
 fn years_to_compare(series: [Int?], from: Int, to: Int) -> Int {
   count = count_readings(series[from..to])

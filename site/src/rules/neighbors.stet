@@ -1,4 +1,5 @@
 // Chooses the stations that are compared.
+import ./gaps { Gap, can_bridge, long_gaps }
 import ./network { Network }
 import ./series { count_readings, difference }
 import ./steps { Step, can_show_step }
@@ -20,8 +21,9 @@ pub fn neighboring_pairs(network: Network, ties: Ties) -> List<(Size, Size)> {
   pairs
 }
 
-// What a station needs neighbors for: its record as a whole, or a step in one of its months.
-type Need = whole_record | step_in(Int)
+// What a station needs neighbors for: its record as a whole, a step in one of its months, or a
+// change across one of its long gaps.
+type Need = whole_record | step_in(Int) | change_across(Gap)
 
 // The places for one need. The station has the first, and there are four more for its neighbors.
 data Places { need: Need, taken: List<Int> }
@@ -59,22 +61,25 @@ fn needs_of(levels: [Int?]) -> List<Need> {
     if level is not none and can_show_step(levels, month) { needs.push(:step_in(month)) }
   }
 
-  needs
+  needs + long_gaps(levels).map(gap => Need.change_across(gap))
 }
 
 fn meets(series: [Int?], need: Need) -> Bool {
   match need {
     :whole_record => true
     :step_in(month) => can_show_step(series, month)
+    :change_across(gap) => can_bridge(series, gap)
   }
 }
 
 fn are_one_witness(ties: Ties, one: Int, other: Int, need: Need) -> Bool {
-  match need {
-    :whole_record => ties.are_tied(one, other)
-    :step_in(month) =>
-      not ties.are_independent(one, other, Step { earliest: month, month, millimeters: 0 })
+  (earliest, month) = match need {
+    :whole_record => return ties.are_tied(one, other)
+    :step_in(at) => (at, at)
+    :change_across(gap) => (Int(gap.from), Int(gap.back))
   }
+
+  not ties.are_independent(one, other, Step { earliest, month, millimeters: 0 })
 }
 
 // Without positions, the stations are taken to be listed in their order along the coast.

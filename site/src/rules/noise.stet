@@ -60,6 +60,13 @@ pub fn Noise.error_of(self, series: [Int?], month: Int, comparisons: [Comparison
   variance.sqrt() / F64(comparisons.size)
 }
 
+// The standard error of the median of this many changes, each between two readings. A median's
+// variance is about 1.57 times a mean's.
+pub fn Noise.error_of_median(self, changes: Int) -> F64 {
+  variance = @variance_of_sum(List.filled_by(changes, month => month))
+  F64(@scatter) * (2.0 * 1.57 * variance).sqrt() / F64(changes)
+}
+
 // The variance of the sum of these months' noise, if each month's is 1.
 fn Noise.variance_of_sum(self, months: [Int]) -> F64 {
   // `shared` is how much a month's noise has in common with all of those before it.

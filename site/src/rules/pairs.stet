@@ -16,6 +16,8 @@ pub data Pair {
   steps: List<Step>,
   doubtful: List<Step>,
   smallest_step: Int,
+  cuts: List<Int>,
+  grain: Int,
 }
 
 // A pair has its own two stations' difference, and its steps rest on that.
@@ -42,13 +44,22 @@ pub fn Pair.new(first: Size, second: Size, levels: [List<Int?>], stations: [Stat
 
   difference = series.difference(levels[first], levels[second])
   grain = max(grain_of(stations[first].levels), grain_of(stations[second].levels))
-  Found { steps, doubtful, smallest_step } = search(difference, grain: grain)
+  Found { steps, doubtful, smallest_step, cuts } = search(difference, grain: grain)
   clear = steps.filter(
     step => exceeds_rounding(stations[first].levels, step)
       and exceeds_rounding(stations[second].levels, step)
   )
   rounded = steps.filter(step => not clear.has(step))
-  Pair { first, second, difference, steps: clear, doubtful: doubtful + rounded, smallest_step }
+  Pair {
+    first,
+    second,
+    difference,
+    steps: clear,
+    doubtful: doubtful + rounded,
+    smallest_step,
+    cuts,
+    grain,
+  }
 }
 
 pub fn Pair.has(self, station: Int) -> Bool { @first == station or @second == station }
@@ -89,6 +100,8 @@ pub fn Pair.seen_from(self, station: Int) -> Pair {
     steps: @steps.map(step => reversed(step)),
     doubtful: @doubtful.map(step => reversed(step)),
     smallest_step: @smallest_step,
+    cuts: @cuts,
+    grain: @grain,
   }
 }
 

@@ -1,6 +1,6 @@
 // Decides where the difference between two stations steps. All of the evidence is comparisons of
 // two real readings from the same time of year, so a missing month can't be any of it.
-import ./cuts
+import ./cuts { propose }
 import ./drift { drift_between, scatter }
 import ./noise { Comparison, Noise }
 import ./series { count_readings, is_steady, median }
@@ -12,15 +12,21 @@ pub const reach = 48
 pub const least_millimeters = 10
 
 // A step also has to be this many times its standard error.
-const least_errors = 4.5
+pub const least_errors = 4.5
 
 // `month` has the first reading at the new level. If the months before it are missing or
 // unsettled, the shift may have come as soon as `earliest`.
 pub data Step { earliest: Size, month: Size, millimeters: Int }
 
 // `doubtful` steps are large enough, but noise could account for them. They're no evidence that a
-// station moved, nor that it didn't. Nothing under `smallest_step` is either kind.
-pub data Found { steps: List<Step> = [], doubtful: List<Step> = [], smallest_step: Int }
+// station moved, nor that it didn't. Nothing under `smallest_step` is either kind. `cuts` has every
+// month that was tried.
+pub data Found {
+  steps: List<Step> = [],
+  doubtful: List<Step> = [],
+  smallest_step: Int,
+  cuts: List<Int>,
+}
 
 // `grain` is the most millimeters that the readings were rounded to.
 pub fn search(series: [Int?], grain: Int = 1) -> Found {
@@ -33,13 +39,14 @@ pub fn search(series: [Int?], grain: Int = 1) -> Found {
   }
 
   noise = Noise(series)
-  bounds = [0] + cuts.propose(series, noise.scatter, grain) + [series.size]
+  cuts = propose(series, noise.scatter, grain)
+  bounds = [0] + cuts + [series.size]
   levels = lasting_levels(series, bounds)
-  var found = Found { smallest_step: max(least_millimeters, noise.scatter * 3 / 2) }
+  var found = Found { smallest_step: max(least_millimeters, noise.scatter * 3 / 2), cuts }
   per_decade = drift_between(series, bounds) else return found
   for at in 1..levels.size {
     (before, after) = (levels[at - 1], levels[at])
-    comparisons = compare(series, before, after, per_decade)
+    comparisons = compare_at_cut(series, before, after, per_decade)
     step = measure(series, before, after, comparisons) else continue
     size = step.millimeters.abs()
     if size < found.smallest_step { continue }
@@ -106,15 +113,15 @@ pub fn change_at(series: [Int?], steps: [Step], month: Int) -> Int? {
   later = steps.map(step => Int(step.month)).filter(it => it > month) + [series.size]
   per_decade = try drift_between(series, earlier + [month] + later)
   before = Stretch { from: earlier[earlier.size - 1], to: month }
-  comparisons = compare(series, before, Stretch { from: month, to: later[0] }, per_decade)
+  comparisons = compare_at_cut(series, before, Stretch { from: month, to: later[0] }, per_decade)
   if comparisons.size < least_readings { none } else { median(comparisons.map(it => it.change)) }
 }
 
 // The months from `from` up to, but not including, `to`.
-data Stretch { from: Int, to: Int }
+pub data Stretch { from: Int, to: Int }
 
 // A level that's held only briefly is passed over, so a step is measured between lasting ones.
-fn lasting_levels(series: [Int?], bounds: [Int]) -> List<Stretch> {
+pub fn lasting_levels(series: [Int?], bounds: [Int]) -> List<Stretch> {
   stretches =
     List.filled_by(bounds.size - 1, at => Stretch { from: bounds[at], to: bounds[at + 1] })
   stretches.filter(stretch => count_readings(series[stretch.from..stretch.to]) >= least_readings)
@@ -129,20 +136,36 @@ fn measure(series: [Int?], before: Stretch, after: Stretch, comparisons: [Compar
   Step { earliest: last_before + 1, month, millimeters: median(comparisons.map(it => it.change)) }
 }
 
-// Compares each reading in reach before a cut with each one after it from the same time of year,
-// and leaves out what drift accounts for.
-fn compare(series: [Int?], before: Stretch, after: Stretch, per_decade: Int) -> List<Comparison> {
+// Compares the readings that are in reach of a cut.
+fn compare_at_cut(
+  series: [Int?],
+  before: Stretch,
+  after: Stretch,
+  per_decade: Int,
+) -> List<Comparison> {
+  from = max(before.from, after.from - reach)
+  to = min(after.to, after.from + reach)
+  compare(series, Stretch { ..before, from }, Stretch { ..after, to }, per_decade)
+}
+
+// Compares each reading in one stretch with each one in a later stretch that's from the same time
+// of year, and leaves out what drift accounts for.
+pub fn compare(
+  series: [Int?],
+  before: Stretch,
+  after: Stretch,
+  per_decade: Int,
+) -> List<Comparison> {
   claim every per_year: Int {
     if is_steady(series, per_year) and per_decade == 10 * per_year {
       result.all(it => it.change == 0)
     }
   }
 
-  end = min(after.to, after.from + reach)
   var comparisons = List<Comparison>()
-  for earlier in max(before.from, after.from - reach)..before.to {
+  for earlier in before.from..before.to {
     old_level = series[earlier] else continue
-    for years in 1..=(end - 1 - earlier) / 12 {
+    for years in 1..=(after.to - 1 - earlier) / 12 {
       later = earlier + 12 * years
       if later >= after.from and series[later] is some(new_level) {
         change = new_level - old_level - per_decade * years / 10

@@ -149,7 +149,7 @@ test "a step can show just where there are the readings to measure it" (seed: u1
   for month in 0..240 {
     cut = month + (series[month..].find_where(level => level is not none) else break)
     (before, after) = (Stretch { from: 0, to: cut }, Stretch { from: cut, to: 240 })
-    step = measure(series, before, after, compare(series, before, after, 0))
+    step = measure(series, before, after, compare_at_cut(series, before, after, 0))
     expect can_show_step(series, month) == (step is not none)
   }
 }

@@ -1,0 +1,112 @@
+// Warns of a station that came back from a long gap at another level. Its pairs' drift has to be
+// carried over years without a reading, so a warning is never a blame.
+import ./blame { Blame, are_all_independent, independent_among }
+import ./gaps { Gap, change_across, long_gaps }
+import ./pairs { Pair, Sighting, coincide }
+import ./series { is_steady, median }
+import ./steps { Step, can_show_step }
+import ./ties { Ties }
+
+const least_millimeters = 50
+
+// `step` runs over the gap, to the first month back. `sightings` has the change against each
+// neighbor that could be compared. Those that are `agreeing` go the same way as the step, and are
+// large and clear enough. The `witnesses` are the independent ones among them.
+pub data Warning {
+  station: Size,
+  step: Step,
+  sightings: List<Sighting>,
+  agreeing: List<Sighting>,
+  witnesses: List<Sighting>,
+}
+
+// The rule: the station moved 50 mm or more, the same way, against two independent neighbors.
+pub spec fn is_warranted(ties: Ties, pairs: [Pair], warning: Warning) -> Bool {
+  warning.witnesses.size >= 2
+    and are_all_independent(ties, warning.witnesses, warning.step)
+    and every witness in warning.witnesses {
+      witness.station == warning.station
+        and witness.step.millimeters.abs() >= 50
+        and (witness.step.millimeters > 0) == (warning.step.millimeters > 0)
+        and is_unsteady_in(pairs, witness)
+    }
+}
+
+// A sighting's own two stations do more than drift apart and follow the seasons.
+pub spec fn is_unsteady_in(pairs: [Pair], seen: Sighting) -> Bool {
+  any pair in pairs {
+    pair.has(seen.station)
+      and seen.neighbor == pair.other_than(seen.station)
+      and every per_year: Int { not is_steady(pair.difference, per_year) }
+  }
+}
+
+pub fn find_warnings(ties: Ties, pairs: [Pair], blames: [Blame]) -> List<Warning> {
+  claim every warning in result { is_warranted(ties, pairs, warning) }
+
+  var warnings = List<Warning>()
+  for station in 0..ties.stations.size {
+    for gap in long_gaps(ties.stations[station].levels) {
+      span = span_of(gap, 0)
+      if blames.any(it => it.station == station and coincide(it.step, span)) { continue }
+      if not is_too_long(ties, pairs, station, gap) { continue }
+      warnings.push(weigh(ties, pairs, station, gap) else continue)
+    }
+  }
+
+  warnings
+}
+
+fn span_of(gap: Gap, millimeters: Int) -> Step {
+  Step { earliest: gap.from, month: gap.back, millimeters }
+}
+
+// A blame takes two neighbors, and their own missing months shorten the gap that they can see over.
+fn is_too_long(ties: Ties, pairs: [Pair], station: Int, gap: Gap) -> Bool {
+  2 > pairs.count(
+    pair => pair.has(station)
+      and can_show_step(pair.difference, gap.back)
+      and ties.are_independent(pair.first, pair.second, span_of(gap, 0))
+  )
+}
+
+fn weigh(ties: Ties, pairs: [Pair], station: Size, gap: Gap) -> Warning? {
+  claim if result is some(warning) { is_warranted(ties, pairs, warning) }
+
+  var sightings = List<Sighting>(), clear = List<Sighting>()
+  for pair in pairs {
+    if not pair.has(station) { continue }
+    change = change_across(pair.difference, gap, pair.cuts, pair.grain) else continue
+    millimeters = if pair.first == station { change.millimeters } else { -change.millimeters }
+    sighting = Sighting {
+      station,
+      neighbor: pair.other_than(station),
+      step: span_of(gap, millimeters),
+    }
+
+    sightings.push(sighting)
+    if F64(millimeters.abs()) >= change.doubt { clear.push(sighting) }
+  }
+
+  for rose in [true, false] {
+    agreeing = clear.filter(it => has_moved(it.step, rose))
+    witnesses = independent_among(ties, agreeing, span_of(gap, 0))
+    step = span_of(gap, median(witnesses.map(it => it.step.millimeters)))
+
+    // A change that's large enough, but might be noise, counts for neither side.
+    against = sightings
+      .filter(
+        it => not has_moved(it.step, rose) and ties.are_independent(station, it.neighbor, step)
+      )
+      .map(it => Int(it.neighbor))
+    if witnesses.size >= 2 and witnesses.size > ties.count_records(against) {
+      return Warning { station, step, sightings, agreeing, witnesses }
+    }
+  }
+
+  none
+}
+
+fn has_moved(step: Step, rose: Bool) -> Bool {
+  if rose { step.millimeters >= least_millimeters } else { step.millimeters <= -least_millimeters }
+}

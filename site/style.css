@@ -12,6 +12,7 @@
   --sea: light-dark(#16698c, #69b8dc);
   --blamed: light-dark(#c2410c, #ff9466);
   --unresolved: light-dark(#7652b5, #bda2f0);
+  --warned: light-dark(#8a6400, #e6c15a);
   --corrected: light-dark(#0b7a5c, #52d1a8);
   --ghost: light-dark(#b9b2a3, #566672);
 }
@@ -66,6 +67,7 @@ h3 { color: var(--muted-foreground); font-size: 0.8rem; font-weight: 600; }
 
 .blamed { --tone: var(--blamed); }
 .unresolved { --tone: var(--unresolved); }
+.warned { --tone: var(--warned); }
 .corrected { --tone: var(--corrected); }
 
 @media (max-width: 1199px) {

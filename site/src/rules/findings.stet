@@ -1,22 +1,34 @@
 // The analyst's list of steps, and the evidence for each.
-import ./blame { Blame, Verdicts, months_outside, speaks_against }
+import ./analysis { Analysis }
+import ./blame { Blame, months_outside, speaks_against }
 import ./corrections { Correction, Ledger }
 import ./network { Network, Note }
-import ./pairs { Pair, Sighting, coincide }
+import ./pairs { Pair, Sighting, agree, coincide }
 import ./series { count_readings }
 import ./steps { Step, can_judge, reach }
 import ./ties { Ties }
+import ./warnings { Warning, has_moved }
 
 const nearby_months = 12
 
-pub type Finding = blamed(Blame) | unresolved(Sighting) | corrected(Correction)
+pub type Finding = blamed(Blame) | unresolved(Sighting) | warned(Warning) | corrected(Correction)
 
 // In order of time, so that a step keeps its place in the list when it's corrected.
-pub fn list_findings(verdicts: Verdicts, ledger: Ledger) -> List<Finding> {
-  blamed = verdicts.blames.map(it => Finding.blamed(it))
-  unresolved = verdicts.unexplained.map(it => Finding.unresolved(it))
+pub fn list_findings(results: Analysis, ledger: Ledger) -> List<Finding> {
+  blamed = results.verdicts.blames.map(it => Finding.blamed(it))
+  unresolved = results.verdicts.unexplained
+    .filter(it => not results.warnings.any(warning => accounts_for(warning, it)))
+    .map(it => Finding.unresolved(it))
+  warned = results.warnings.map(it => Finding.warned(it))
   corrected = ledger.entries.map(it => Finding.corrected(it))
-  (corrected + blamed + unresolved).sorted_by(it => (it.step().month, it.station()))
+  (corrected + blamed + unresolved + warned).sorted_by(it => (it.step().month, it.station()))
+}
+
+// One neighbor may have just enough readings to see a warning's change as a step.
+fn accounts_for(warning: Warning, sighting: Sighting) -> Bool {
+  [sighting, sighting.reversed()].any(
+    it => it.station == warning.station and agree(it.step, warning.step)
+  )
 }
 
 // For a step that's unresolved, this is just the first station of its pair.
@@ -24,6 +36,7 @@ pub fn Finding.station(self) -> Size {
   match self {
     :blamed(blame) => blame.station
     :unresolved(sighting) => sighting.station
+    :warned(warning) => warning.station
     :corrected(correction) => correction.station
   }
 }
@@ -33,6 +46,7 @@ pub fn Finding.step(self) -> Step {
   match self {
     :blamed(blame) => blame.step
     :unresolved(sighting) => sighting.step
+    :warned(warning) => warning.step
     :corrected(it) => Step { earliest: it.month, month: it.month, millimeters: -it.millimeters }
   }
 }
@@ -56,6 +70,7 @@ pub table Stance | label: Str {
   echo           | "Agrees, but isn't independent"
   stepped        | "Sees a step"
   related        | "Isn't independent"
+  differs        | "Doesn't agree"
   steady         | "Sees no step"
   silent         | "Too many months missing"
   noisy          | "Too noisy to tell"
@@ -74,6 +89,16 @@ pub fn testimonies(ties: Ties, pairs: [Pair], finding: Finding, station: Int) ->
 
 fn testify(ties: Ties, pair: Pair, finding: Finding) -> Testimony {
   neighbor = pair.second
+  if finding is :warned(warning) {
+    seen = warning.sightings.first_where(it => it.neighbor == neighbor)
+      else return Testimony { neighbor, stance: :silent, millimeters: none }
+    return Testimony {
+      neighbor,
+      stance: stance_across(ties, warning, seen),
+      millimeters: seen.step.millimeters,
+    }
+  }
+
   if finding is :blamed(blame)
       and (blame.witnesses + blame.echoes).first_where(it => it.neighbor == neighbor)
         is some(seen) {
@@ -89,6 +114,13 @@ fn testify(ties: Ties, pair: Pair, finding: Finding) -> Testimony {
   Testimony { neighbor, stance: why_unseen(ties, pair, step), millimeters: none }
 }
 
+fn stance_across(ties: Ties, warning: Warning, seen: Sighting) -> Stance {
+  if warning.witnesses.has(seen) { return :witness }
+  if warning.agreeing.has(seen) { return :echo }
+  if not ties.are_independent(seen.station, seen.neighbor, warning.step) { return :related }
+  if has_moved(seen.step, warning.step.millimeters > 0) { :noisy } else { :differs }
+}
+
 fn why_unseen(ties: Ties, pair: Pair, step: Step) -> Stance {
   if speaks_against(ties, pair, pair.first, step) { return :steady }
   if not ties.are_independent(pair.first, pair.second, step) { return :related }
@@ -101,18 +133,18 @@ fn is_well_read(series: [Int?], month: Int) -> Bool {
   can_judge(series, month) and 3 * count_readings(nearby) >= 2 * nearby.size
 }
 
-// The finding that one step of one pair belongs to.
-pub fn finding_of(findings: [Finding], pair: Pair, step: Step) -> Finding? {
-  seen = Sighting { station: pair.first, neighbor: pair.second, step }
-  findings.first_where(
-    finding => finding.sightings().any(it => it == seen or it == seen.reversed())
-  )
+// What a finding saw in a pair's difference.
+pub fn Finding.steps_in(self, pair: Pair) -> List<Step> {
+  @sightings()
+    .filter(it => pair.has(it.station) and pair.has(it.neighbor))
+    .map(it => if it.station == pair.first { it.step } else { it.reversed().step })
 }
 
-pub fn Finding.sightings(self) -> List<Sighting> {
+fn Finding.sightings(self) -> List<Sighting> {
   match self {
     :blamed(blame) => blame.witnesses + blame.echoes
     :unresolved(sighting) => [sighting]
+    :warned(warning) => warning.sightings
     :corrected(_) => []
   }
 }

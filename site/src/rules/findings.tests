@@ -10,7 +10,7 @@ test "nearby notes are within a year of the gap, at the station and then at its 
   notes = entries.map(((station, month)) => Note { station, month, text: "" })
   network = Network { ..network_of(stations), notes }
   results = analyze(network, Ledger())
-  near = notes_near(network, results.pairs, list_findings(results.verdicts, Ledger())[0])
+  near = notes_near(network, results.pairs, list_findings(results, Ledger())[0])
   expect near.map(note => (note.station, note.month)) == [(0, 78), (0, 112), (1, 95)]
 }
 
@@ -22,7 +22,7 @@ test "each neighbor's testimony says why it counts or doesn't" {
   stations[2].benchmark = "Town hall"
   network = network_of(stations)
   results = analyze(network, Ledger())
-  heard = testimonies(results.ties, results.pairs, list_findings(results.verdicts, Ledger())[0], 4)
+  heard = testimonies(results.ties, results.pairs, list_findings(results, Ledger())[0], 4)
   expect heard.map(it => (it.neighbor, it.stance, it.millimeters))
     == [(1, :witness, 40), (3, :witness, 40), (2, :echo, 40), (0, :silent, none)]
 }
@@ -59,7 +59,7 @@ fn hearing_with_gaps(gaps: [(Int, Int)]) -> (Stance, List<Size>) {
   for (from, to) in gaps { silence(edit stations[3], from, to) }
   network = network_of(stations)
   results = analyze(network, Ledger())
-  heard = testimonies(results.ties, results.pairs, list_findings(results.verdicts, Ledger())[0], 0)
+  heard = testimonies(results.ties, results.pairs, list_findings(results, Ledger())[0], 0)
   stance = heard.first_where(it => it.neighbor == 3)?.stance else :silent
   (stance, results.verdicts.blames.map(it => it.station))
 }

@@ -107,6 +107,6 @@ fn weigh(ties: Ties, pairs: [Pair], station: Size, gap: Gap) -> Warning? {
   none
 }
 
-fn has_moved(step: Step, rose: Bool) -> Bool {
+pub fn has_moved(step: Step, rose: Bool) -> Bool {
   if rose { step.millimeters >= least_millimeters } else { step.millimeters <= -least_millimeters }
 }

@@ -6,7 +6,7 @@ import ./fixtures { gauges, round_off, shift, silence, since_1970, spells }
 import ./network { Station }
 
 fn listed(stations: List<Station>) -> List<Finding> {
-  list_findings(analyze(since_1970(stations), Ledger()).verdicts, Ledger())
+  list_findings(analyze(since_1970(stations), Ledger()), Ledger())
 }
 
 test "a large shift in a station's gap is listed once, however long the gap is" (seed: u16) {
@@ -132,4 +132,12 @@ test "drift, seasons, noise and rounding make no warning, whichever months are m
   from = rng.between(0, 400)
   silence(edit stations[0], from, from + rng.between(0, 550))
   expect warnings_on(stations) == []
+}
+
+test "a change is listed once if the neighbors' missing months hide it from all but one" {
+  var stations = gauges(5)
+  silence(edit stations[2], 120, 156)
+  shift(edit stations[2], 156, 200)
+  for other in [0, 3, 4] { stations[other].levels[113] = none }
+  expect listed(stations).map(it => (it is :warned(_), it.station())) == [(true, 2)]
 }

@@ -18,7 +18,7 @@ pub live network = @store.value.network(@sample)
 pub live ledger = @store.value.ledger
 
 pub live results = analyze(@network, @ledger)
-pub live findings = list_findings(@results.verdicts, @ledger)
+pub live findings = list_findings(@results, @ledger)
 
 // Returns the new correction's id.
 pub fn accept(station: Size, month: Size, millimeters: Amount) -> Int {

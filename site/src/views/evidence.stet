@@ -4,6 +4,7 @@ import ../rules/corrections { Amount, Correction }
 import ../rules/findings { Finding, notes_near, testimonies }
 import ../rules/pairs { Sighting }
 import ../rules/steps { Step }
+import ../rules/warnings { Warning }
 import ../state/selection
 import ../state/study
 import ./wording { finding_title, month_label, signed_mm, tone }
@@ -15,6 +16,7 @@ pub view Evidence() {
         match finding {
           :blamed(blame) => <Blamed blame={blame}/>
           :unresolved(sighting) => <Unresolved sighting={sighting}/>
+          :warned(warning) => <Warned warning={warning}/>
           :corrected(correction) => <Corrected correction={correction}/>
         }
         <Notes finding={finding}/>
@@ -82,6 +84,19 @@ view Unresolved(sighting: Sighting) {
   </p>
   <Witnesses finding={finding} station={sighting.station}/>
   <Witnesses finding={finding} station={sighting.neighbor}/>
+}
+
+view Warned(warning: Warning) {
+  step = warning.step
+  direction = if step.millimeters > 0 { "higher" } else { "lower" }
+
+  <h2>"{study.network.name(warning.station)} changed across a gap"</h2>
+  <p class="verdict">
+    "It went out in {month_label(study.network, step.earliest)}, and came back "
+    "{step.millimeters.abs()} mm {direction} in {month_label(study.network, step.month)}. "
+    "That's too long a gap to be sure that its zero shifted, so this is only a warning."
+  </p>
+  <Witnesses finding={:warned(warning)} station={warning.station}/>
 }
 
 view Corrected(correction: Correction) {

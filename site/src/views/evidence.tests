@@ -1,5 +1,5 @@
 import test_tabs { BrowserTab, css, open_tab }
-import ../browsing { open_on }
+import ../browsing { load, open_on }
 import ../rules/fixtures { gauges, january, shift, silence }
 import ../rules/network { Station }
 
@@ -107,7 +107,7 @@ fn back_in(year: Int, millimeters: Int) -> List<Station> {
 test "a change across a long outage is a warning, with nothing to review or correct" {
   tab = open_on(back_in(1985, 200))
   expect tab.texts(css(".findings b")) == ["S2"]
-  expect tab.texts(css(".findings small")) == ["Jan 1985 · +200 mm · across a gap"]
+  expect tab.texts(css(".findings small")) == ["Jan 1985 · +201 mm · across a gap"]
   expect tab.is_visible("0 to review, 0 corrected") and not tab.is_visible("Accept correction")
   expect open_on(back_in(1985, 0)).is_visible("No pair of neighbors shows a step.")
 }
@@ -116,5 +116,26 @@ test "a change across three years is a blame, and one more missing month makes i
   var stations = back_in(1983, 200)
   expect open_on(stations).texts(css(".findings small")) == ["Jan 1983 · +200 mm · 4 agree"]
   stations[2].levels[january(1979) + 5] = none
-  expect open_on(stations).texts(css(".findings small")) == ["Jan 1983 · +200 mm · across a gap"]
+  expect open_on(stations).texts(css(".findings small")) == ["Jan 1983 · +201 mm · across a gap"]
+}
+
+test "a warning shows its pairs, each neighbor's size, and the notes within a year of the gap" {
+  var stations = back_in(1985, 200)
+  shift(edit stations[3], january(1982), 170)
+  silence(edit stations[4], 0, january(1983))
+  tab = open_on(stations)
+  notes = ["1978-12", "1979-01", "1982-06", "1986-01", "1986-02"].map(month => "S2,{month},Work")
+  load(tab, "notes.csv", "station,month,note\n{notes.join("\n")}")
+  tab.click(css(".findings .warned"))
+  expect tab.texts(css(".verdict"))[0]
+    .starts_with("It went out in Jan 1980, and came back 200 mm higher in Jan 1985.")
+  expect tab.texts(css(".witnesses li")) == [
+    "S0 Agrees +203 mm",
+    "S1 Agrees +198 mm",
+    "S3 Doesn't agree +31 mm",
+    "S4 Too many months missing",
+  ]
+  expect tab.texts(css(".pair figcaption b")) == ["S2 − S0", "S2 − S1", "S2 − S3", "S2 − S4"]
+  expect tab.texts(css(".step.chosen")) == ["+203 mm", "+198 mm", "+31 mm"]
+  expect tab.texts(css(".notes small")) == ["S2 · Jan 1979", "S2 · Jun 1982", "S2 · Jan 1986"]
 }

@@ -30,6 +30,7 @@ view Row(finding: Finding) {
       :blamed(blame) if blame.step.millimeters > 0 => <Icon name={icons.arrow_up}/>
       :blamed(_) => <Icon name={icons.arrow_down}/>
       :unresolved(_) => <Icon name={icons.scale}/>
+      :warned(_) => <Icon name={icons.triangle_alert}/>
       :corrected(_) => <Icon name={icons.check}/>
     }
     <b>{finding_title(study.network, finding)}</b>
@@ -41,6 +42,7 @@ fn summary(finding: Finding) -> Text {
   match finding {
     :blamed(blame) => "{signed_mm(blame.step.millimeters)} · {blame.witnesses.size} agree"
     :unresolved(sighting) => "{sighting.step.millimeters.abs()} mm · unresolved"
+    :warned(warning) => "{signed_mm(warning.step.millimeters)} · across a gap"
     :corrected(correction) => "corrected by {signed_mm(correction.millimeters)}"
   }
 }

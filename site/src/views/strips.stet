@@ -1,6 +1,5 @@
 // The charts that share the time axis: one station's record, and a strip for each pair.
 import icons { Icon }
-import ../rules/findings { finding_of }
 import ../rules/pairs { Pair }
 import ../rules/series { difference }
 import ../rules/trend { Trend }
@@ -95,17 +94,20 @@ pub fn pair_extent(pair: Pair) -> Extent {
 }
 
 view StepMarks(pair: Pair) {
-  for step in pair.steps key step.month {
-    if not timeline.visible.shows(F64(step.month)) { continue }
-    finding = finding_of(study.findings, pair, step) else continue
-    <span
-      class="step {tone(finding)}"
-      class.chosen={selection.finding == finding}
-      class.falls={step.millimeters < 0}
-      style.left="{timeline.visible.percent(F64(step.month))}%"
-    >
-      <b>{signed_mm(step.millimeters)}</b>
-    </span>
+  live seen = study.findings.filter(finding => not finding.steps_in(pair).is_empty())
+
+  for at, finding in @seen key at {
+    for step in finding.steps_in(pair) key step.month {
+      if not timeline.visible.shows(F64(step.month)) { continue }
+      <span
+        class="step {tone(finding)}"
+        class.chosen={selection.finding == finding}
+        class.falls={step.millimeters < 0}
+        style.left="{timeline.visible.percent(F64(step.month))}%"
+      >
+        <b>{signed_mm(step.millimeters)}</b>
+      </span>
+    }
   }
 }
 

@@ -39,6 +39,7 @@ pub fn tone(finding: Finding) -> Literal {
   match finding {
     :blamed(_) => "blamed"
     :unresolved(_) => "unresolved"
+    :warned(_) => "warned"
     :corrected(_) => "corrected"
   }
 }

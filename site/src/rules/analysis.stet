@@ -53,6 +53,9 @@ pub fn analyze(network: Network, ledger: Ledger) -> Analysis {
   }
 
   claim every warning in result.warnings { is_warranted(result.ties, result.pairs, warning) }
+  claim every warning in result.warnings {
+    has_reading(network, warning.station, warning.step.month)
+  }
 
   // A station that has no corrections left is back to its original record.
   claim every at, station in network.stations {

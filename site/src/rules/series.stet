@@ -40,6 +40,8 @@ pub spec fn is_steady(series: [Int?], per_year: Int) -> Bool {
 // The middle value, or halfway between the middle two. It's 0 if there are no values.
 pub fn median(values: [Int]) -> Int {
   claim if values.all(value => value == values[0]) { result == (values.first() else 0) }
+  claim values.is_empty()
+    or (values.any(value => value <= result) and values.any(value => value >= result))
 
   if values.is_empty() { return 0 }
   sorted = values.sorted()

@@ -43,6 +43,10 @@ pub spec fn is_unsteady_in(pairs: [Pair], seen: Sighting) -> Bool {
 
 pub fn find_warnings(ties: Ties, pairs: [Pair], blames: [Blame]) -> List<Warning> {
   claim every warning in result { is_warranted(ties, pairs, warning) }
+  claim every warning in result {
+    ties.stations.get(warning.station) is some(station)
+      and station.levels.get(warning.step.month) is some(some(_))
+  }
 
   var warnings = List<Warning>()
   for station in 0..ties.stations.size {
@@ -72,9 +76,16 @@ fn is_too_long(ties: Ties, pairs: [Pair], station: Int, gap: Gap) -> Bool {
 
 fn weigh(ties: Ties, pairs: [Pair], station: Size, gap: Gap) -> Warning? {
   claim if result is some(warning) { is_warranted(ties, pairs, warning) }
+  claim if result is some(warning) {
+    warning.station == station and warning.step.month == gap.back
+  }
 
   var sightings = List<Sighting>(), clear = List<Sighting>()
   for pair in pairs {
+    invariant every seen in clear {
+      seen.station == station and (seen.step.millimeters == 0 or is_unsteady_in(pairs, seen))
+    }
+
     if not pair.has(station) { continue }
     change = change_across(pair.difference, gap, pair.cuts, pair.grain) else continue
     millimeters = if pair.first == station { change.millimeters } else { -change.millimeters }

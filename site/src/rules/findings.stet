@@ -76,8 +76,9 @@ pub table Stance | label: Str {
   noisy          | "Too noisy to tell"
 }
 
-// `millimeters` is the step in the station's level less this neighbor's, if there is one.
-pub data Testimony { key neighbor: Int, stance: Stance, millimeters: Int? }
+// `millimeters` is the step in the station's level less this neighbor's, if there is one. If the
+// step fell in the neighbor's gap, `between` has the months of the readings on either side of it.
+pub data Testimony { key neighbor: Int, stance: Stance, millimeters: Int?, between: (Int, Int)? = none }
 
 // What each of a station's neighbors has to say about a finding.
 pub fn testimonies(ties: Ties, pairs: [Pair], finding: Finding, station: Int) -> List<Testimony> {
@@ -103,15 +104,21 @@ fn testify(ties: Ties, pair: Pair, finding: Finding) -> Testimony {
       and (blame.witnesses + blame.echoes).first_where(it => it.neighbor == neighbor)
         is some(seen) {
     stance = if blame.witnesses.has(seen) { Stance.witness } else { Stance.echo }
-    return Testimony { neighbor, stance, millimeters: seen.step.millimeters }
+    return report(ties, neighbor, stance, seen.step)
   }
 
   step = finding.step()
   if pair.steps.first_where(it => coincide(it, step)) is some(seen) {
-    return Testimony { neighbor, stance: :stepped, millimeters: seen.millimeters }
+    return report(ties, neighbor, :stepped, seen)
   }
 
   Testimony { neighbor, stance: why_unseen(ties, pair, step), millimeters: none }
+}
+
+fn report(ties: Ties, neighbor: Int, stance: Stance, seen: Step) -> Testimony {
+  was_out = ties.stations[neighbor].levels[seen.earliest..seen.month].any(level => level is none)
+  between = if was_out { some((seen.earliest - 1, Int(seen.month))) } else { none }
+  Testimony { neighbor, stance, millimeters: seen.millimeters, between }
 }
 
 fn stance_across(ties: Ties, warning: Warning, seen: Sighting) -> Stance {

@@ -18,6 +18,8 @@ small { color: var(--muted-foreground); }
 .witnesses li::before { content: ""; flex: none; width: 0.55rem; height: 0.55rem; border: 1.5px solid var(--ghost); border-radius: 50%; }
 .witnesses .counts::before { border-color: var(--tone); background: var(--tone); }
 .witnesses small { margin-left: auto; text-align: end; }
+.witnesses li:has(.between) { flex-wrap: wrap; row-gap: 0; }
+.witnesses .between { flex-basis: 100%; }
 .witnesses b { font-variant-numeric: tabular-nums; white-space: nowrap; }
 
 form {

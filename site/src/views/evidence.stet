@@ -125,6 +125,12 @@ view Witnesses(finding: Finding, station: Int) {
           <span>"{study.network.name(heard.neighbor)} "</span>
           <small>{heard.stance.label}</small>
           if heard.millimeters is some(millimeters) { <b>" {signed_mm(millimeters)}"</b> }
+          if heard.between is some((before, after)) {
+            <small class="between">
+              " Saw the step between {month_label(study.network, before)} and "
+              {month_label(study.network, after)}
+            </small>
+          }
         </li>
       }
     </ul>

@@ -139,3 +139,13 @@ test "a warning shows its pairs, each neighbor's size, and the notes within a ye
   expect tab.texts(css(".step.chosen")) == ["+203 mm", "+198 mm", "+31 mm"]
   expect tab.texts(css(".notes small")) == ["S2 · Jan 1979", "S2 · Jun 1982", "S2 · Jan 1986"]
 }
+
+test "a witness that was out at the time counts, and says between which months it saw the step" {
+  var stations = gauges(5)
+  shift(edit stations[2], january(1980), 60)
+  silence(edit stations[3], january(1979) + 9, january(1982) + 3)
+  tab = open_on(stations)
+  expect tab.texts(css(".findings small")) == ["Jan 1980 · +59 mm · 4 agree"]
+  expect tab.texts(css(".witnesses li:has(.between)"))
+    == ["S3 Agrees +61 mm Saw the step between Sep 1979 and Apr 1982"]
+}

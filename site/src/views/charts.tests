@@ -38,3 +38,21 @@ test "dragging pans the charts, and dragging a cursor moves just that" {
   tab.click(css(".findings li:last-child button"))
   expect tab.count(css(".step.chosen")) == 10
 }
+
+test "each pair's scale is in the millimeters that its line is drawn in" {
+  tab = open_tab("/")
+  for title in tab.texts(css(".pair figcaption b")) {
+    strip = ".pair:has(svg[aria-label='{title}'])"
+    frame = (tab.attribute(css("{strip} svg"), "viewBox") else "").words()
+      .list()
+      .filter_map(it => it.to_float())
+    levels = tab.texts(css("{strip} .rule"))
+    expect levels.size >= 2 and tab.has_text(css("{strip} figcaption"), "difference, mm")
+    for row, level in levels {
+      percent = 100.0 * (-(level.to_float() else panic("it's a number")) - frame[1]) / frame[3]
+      style = tab.attribute(css("{strip} .rule:nth-of-type({row + 1})"), "style") else ""
+      top = style.cut(':').1?.cut('%').0.trim().to_float() else panic("it has a top")
+      expect (top - percent).abs() < 0.01
+    }
+  }
+}

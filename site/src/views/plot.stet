@@ -51,8 +51,18 @@ pub fn Extent.around(series: [Int?]) -> Extent {
 }
 
 // Round levels at which to rule the chart, of which there are at most five.
-pub fn Extent.rules(self) -> List<Int> {
-  spacing = round_up(@height().ceil_div(4))
+pub fn Extent.rules(self) -> List<Int> { @multiples_of(round_up(@height().ceil_div(4))) }
+
+// The same for a low strip, which needs at least two for a scale, and has room for few more. They
+// keep clear of its edges, where their labels would run into the captions.
+pub fn Extent.few_rules(self) -> List<Int> {
+  inner = @with_height(@height() * 5 / 6)
+  var spacing = 1
+  while inner.multiples_of(round_up(spacing + 1)).size >= 2 { spacing = round_up(spacing + 1) }
+  inner.multiples_of(spacing)
+}
+
+fn Extent.multiples_of(self, spacing: Int) -> List<Int> {
   first = @low.ceil_div(spacing)
   List.filled_by(@high.floor_div(spacing) - first + 1, at => (first + at) * spacing)
 }
@@ -83,3 +93,9 @@ expect Extent { low: -130, high: 220 }.rules() == [-100, 0, 100, 200]
 
 expect year_ticks(YearMonth { year: 1999, month: 7 }, Viewport.whole(24))
   == [YearTick { year: 2000, percent: 25.0 }, YearTick { year: 2001, percent: 75.0 }]
+
+test "a strip's scale has from two to five levels, all inside it" (low: i16, extra: u16) {
+  extent = Extent { low, high: 20 + Int(low) + extra }
+  levels = extent.few_rules()
+  expect 2 <= levels.size <= 5 and levels.all(level => extent.low <= level <= extent.high)
+}

@@ -11,6 +11,7 @@ figcaption {
   white-space: nowrap;
 }
 
+.distance { margin-left: auto; }
 .plot { position: relative; height: 4.3rem; }
 .record .plot { height: 9.5rem; }
 .plot > svg { position: absolute; inset: 0; width: 100%; height: 100%; }

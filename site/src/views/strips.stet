@@ -19,11 +19,7 @@ pub view RecordStrip() {
   <figure class="strip record">
     <figcaption><b>{@name}</b><span class="muted">"monthly level, mm"</span></figcaption>
     <div class="plot">
-      for level in @extent.rules() {
-        <span class="rule" style.top="{100.0 * F64(@extent.high - level) / F64(@extent.height())}%">
-          "{level}"
-        </span>
-      }
+      <Scale extent={@extent} levels={@extent.rules()}/>
       <Lines series={@corrected} original={@original} extent={@extent} label="Levels at {@name}">
         if trends.chosen.before is some(trend) {
           <path class="trend before" d={trend_path(trend)}/>
@@ -35,6 +31,14 @@ pub view RecordStrip() {
       <NotePins/>
     </div>
   </figure>
+}
+
+view Scale(extent: Extent, levels: [Int]) {
+  for level in levels {
+    <span class="rule" style.top="{100.0 * F64(extent.high - level) / F64(extent.height())}%">
+      "{level}"
+    </span>
+  }
 }
 
 fn trend_path(trend: Trend) -> Text {
@@ -68,11 +72,13 @@ pub view PairStrip(pair: Pair, height: Int) {
   <figure class="strip pair">
     <figcaption>
       <b>{@title}</b>
+      <span class="muted">"difference, mm"</span>
       if study.network.kilometers_between(pair.first, pair.second) is some(distance) {
-        <span class="muted">"{distance.to_fixed(0)} km"</span>
+        <span class="muted distance">"{distance.to_fixed(0)} km"</span>
       }
     </figcaption>
     <div class="plot">
+      <Scale extent={@extent} levels={@extent.few_rules()}/>
       <Lines
         series={pair.difference}
         original={original_difference(pair)}

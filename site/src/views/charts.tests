@@ -1,4 +1,4 @@
-import test_tabs { css, open_tab }
+import test_tabs { BrowserTab, css, open_tab }
 import ../rules/sample { sample_network }
 
 with test_tabs
@@ -55,4 +55,29 @@ test "each pair's scale is in the millimeters that its line is drawn in" {
       expect (top - percent).abs() < 0.01
     }
   }
+}
+
+fn has_pins_apart(tab: BrowserTab, count: Int) -> Bool {
+  plot = tab.bounding_box(css(".record .plot"))
+  pins = List.filled_by(count, at => tab.bounding_box(css(".pin:nth-child({at + 1} of .pin)")))
+  tab.count(css(".pin")) == count
+    and pins.all(
+      pin => pin.y >= plot.y
+        and pins.count(it => (it.x - pin.x).abs() < pin.width and (it.y - pin.y).abs() < pin.height)
+          == 1
+    )
+}
+
+test "Port Ansel's two note markers don't cover each other" {
+  tab = open_tab("/")
+  tab.resize(each(1440, 320), 900)
+  expect has_pins_apart(tab, 2)
+}
+
+test "zooming in keeps the sample's first step in view" {
+  tab = open_tab("/")
+  tab.click(css(".findings b", text: "Gannet Head"))
+  marks = tab.count(css(".step.chosen"))
+  tab.click("Zoom in")
+  expect marks > 0 and tab.count(css(".step.chosen")) == marks
 }

@@ -1,4 +1,7 @@
+import random
 import test_tabs { BrowserTab, css, open_tab }
+import ../browsing { load, open_on }
+import ../rules/fixtures { gauges }
 import ../rules/sample { sample_network }
 
 with test_tabs
@@ -80,4 +83,26 @@ test "zooming in keeps the sample's first step in view" {
   marks = tab.count(css(".step.chosen"))
   tab.click("Zoom in")
   expect marks > 0 and tab.count(css(".step.chosen")) == marks
+}
+
+test "however a station's notes crowd together, each marker is seen" {
+  set_time_limit(120s)
+  var rng = random.new(each(1, 2))
+  tab = open_on(gauges(2))
+  notes = List.filled_by(20, _ => "S0,{rng.between(1980, 1984)}-0{rng.between(1, 2)},Work")
+  load(tab, "notes.csv", "station,month,note\n{notes.join("\n")}")
+  tab.resize(each(1440, 320), 900)
+  expect has_pins_apart(tab, 20)
+}
+
+test "whichever step is chosen, it stays in view all the way in and out" {
+  set_time_limit(120s)
+  tab = open_tab("/")
+  tab.click(css(".findings li:nth-child({each(1..=8)}) button"))
+  for button in ["Zoom in", "Zoom out"] {
+    for _ in 0..5 {
+      tab.click(button)
+      expect tab.count(css(".step.chosen")) > 0
+    }
+  }
 }

@@ -72,6 +72,22 @@ pub fn round_up(least: Int) -> Int {
   [1, 2, 5].first_where(number => number >= least) else (10 * round_up(least.ceil_div(10)))
 }
 
+// A note's marker takes up to this much of a chart's width, on the narrowest phone.
+const pin_width = 0.075
+
+// The row of each note's marker, from the bottom, so that none covers another. The months are in
+// order. Panning doesn't change the rows.
+pub fn pin_rows(months: [Int], visible: Viewport) -> List<Int> {
+  var rows = List<Int>(), latest = List<Int>()
+  for month in months {
+    row = latest.find_where(other => F64(month - other) >= pin_width * visible.width) else latest.size
+    if row == latest.size { latest.push(month) } else { latest[row] = month }
+    rows.push(row)
+  }
+
+  rows
+}
+
 pub data YearTick { key year: Int, percent: F64 }
 
 pub fn year_ticks(start: YearMonth, visible: Viewport) -> List<YearTick> {
@@ -87,6 +103,7 @@ pub fn year_ticks(start: YearMonth, visible: Viewport) -> List<YearTick> {
   ticks
 }
 
+expect pin_rows([10, 10, 20, 25, 35], Viewport.whole(200)) == [0, 1, 2, 0, 1]
 expect line_path([5, -7, none, 9]) == "M0.5 -5h0L1.5 7M3.5 -9h0"
 expect gaps_path([5, none, none, 9], Extent { low: 0, high: 10 }) == "M1 -10h2v10h-2z"
 expect Extent { low: -130, high: 220 }.rules() == [-100, 0, 100, 200]

@@ -1,5 +1,6 @@
 // The charts that share the time axis: one station's record, and a strip for each pair.
 import icons { Icon }
+import ../rules/network { Note }
 import ../rules/pairs { Pair }
 import ../rules/series { difference }
 import ../rules/trend { Trend }
@@ -7,18 +8,25 @@ import ../state/selection
 import ../state/study
 import ../state/timeline
 import ../state/trends
-import ./plot { Extent, gaps_path, line_path }
+import ./plot { Extent, gaps_path, line_path, pin_rows }
 import ./wording { month_label, signed_mm, tone }
+
+// The height of a row of note markers.
+const pin_rem = 1.5
 
 pub view RecordStrip() {
   live name = "{study.network.name(selection.station)}"
   live original = study.network.stations[selection.station].levels
   live corrected = study.results.levels[selection.station]
   live extent = Extent.around(@original + @corrected)
+  live notes = study.network.notes
+    .filter(note => note.station == selection.station and 0 <= note.month < study.network.months)
+    .sorted_by(note => note.month)
+  live rows = pin_rows(@notes.map(note => note.month), timeline.visible)
 
   <figure class="strip record">
     <figcaption><b>{@name}</b><span class="muted">"monthly level, mm"</span></figcaption>
-    <div class="plot">
+    <div class="plot" style.min-height="{pin_rem * F64((@rows.max() else 0) + 1)}rem">
       <Scale extent={@extent} levels={@extent.rules()}/>
       <Lines series={@corrected} original={@original} extent={@extent} label="Levels at {@name}">
         if trends.chosen.before is some(trend) {
@@ -28,7 +36,7 @@ pub view RecordStrip() {
           <path class="trend corrected" d={trend_path(trend)}/>
         }
       </Lines>
-      <NotePins/>
+      <NotePins notes={@notes} rows={@rows}/>
     </div>
   </figure>
 }
@@ -46,10 +54,10 @@ fn trend_path(trend: Trend) -> Text {
   "M" + ends.map(month => "{month}.5 {(-trend.level_at(month)).to_fixed(1)}").join("L")
 }
 
-view NotePins() {
-  for at, note in study.network.notes key at {
+view NotePins(notes: [Note], rows: [Int]) {
+  for at, note in notes key at {
     position = F64(note.month) + 0.5
-    if note.station != selection.station or not timeline.visible.shows(position) { continue }
+    if not timeline.visible.shows(position) { continue }
     words = "{month_label(study.network, note.month)}: {note.text}"
     <span
       class="pin"
@@ -58,6 +66,7 @@ view NotePins() {
       aria-label={words}
       data-tip={words}
       style.left="{timeline.visible.percent(position)}%"
+      style.margin-bottom="{pin_rem * F64(rows[at])}rem"
     >
       <Icon name={icons.wrench}/>
     </span>

@@ -38,6 +38,15 @@ pub fn move(shift: F64, scale: F64 = 1.0, across: F64 = 0.5) {
   @viewport = @visible.moved(shift, scale: scale, across: across)
 }
 
+// Zooms about the middle, but keeps the chosen step in view if it was.
+pub fn zoom(scale: F64) {
+  zoomed = @visible.moved(0.0, scale: scale)
+  @viewport = match selection.finding?.step().month {
+    some(month) if @visible.shows(F64(month)) => zoomed.revealing(month)
+    else => zoomed
+  }
+}
+
 pub fn show_everything() { @viewport = none }
 
 pub type Cursor = first | last

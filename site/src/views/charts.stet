@@ -77,7 +77,7 @@ fn press_key(event: KeyEvent) {
   motion = gestures.key(event, 100.0, 100.0) else return
   if motion.dy != 0.0 { return }
   event.prevent_default()
-  follow(motion, 100.0)
+  if motion.scale == 1.0 { follow(motion, 100.0) } else { timeline.zoom(motion.scale) }
 }
 
 view Toolbar() {
@@ -98,7 +98,7 @@ view Toolbar() {
       class="ghost icon"
       aria-label="Zoom in"
       data-tip="Zoom in"
-      on.click={timeline.move(0.0, scale: 2.0)}
+      on.click={timeline.zoom(2.0)}
     >
       <Icon name={icons.zoom_in}/>
     </button>
@@ -106,7 +106,7 @@ view Toolbar() {
       class="ghost icon"
       aria-label="Zoom out"
       data-tip="Zoom out"
-      on.click={timeline.move(0.0, scale: 0.5)}
+      on.click={timeline.zoom(0.5)}
     >
       <Icon name={icons.zoom_out}/>
     </button>

@@ -106,3 +106,14 @@ test "whichever step is chosen, it stays in view all the way in and out" {
     }
   }
 }
+
+test "the keys keep the step in view too, and zooming doesn't go back to one that was left" {
+  tab = open_tab("/")
+  tab.click(css(".findings b", text: "Gannet Head"))
+  for _ in 0..8 { tab.press_in("Timeline", "+") }
+  expect tab.count(css(".step.chosen")) > 0 and not tab.texts(css(".axis span")).has("2000")
+  for _ in 0..30 { tab.press_in("Timeline", "right") }
+  expect tab.count(css(".step.chosen")) == 0
+  tab.click("Zoom in")
+  expect tab.count(css(".step.chosen")) == 0
+}

@@ -78,7 +78,12 @@ pub table Stance | label: Str {
 
 // `millimeters` is the step in the station's level less this neighbor's, if there is one. If the
 // step fell in the neighbor's gap, `between` has the months of the readings on either side of it.
-pub data Testimony { key neighbor: Int, stance: Stance, millimeters: Int?, between: (Int, Int)? = none }
+pub data Testimony {
+  key neighbor: Int,
+  stance: Stance,
+  millimeters: Int?,
+  between: (Int, Int)? = none,
+}
 
 // What each of a station's neighbors has to say about a finding.
 pub fn testimonies(ties: Ties, pairs: [Pair], finding: Finding, station: Int) -> List<Testimony> {

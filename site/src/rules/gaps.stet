@@ -1,8 +1,8 @@
 // Compares the readings on either side of a station's outage, where no step could be found.
-import ./drift { drift_between, drift_span }
+import ./drift { drift_between }
 import ./noise { Comparison, Noise }
 import ./series { count_readings, is_steady, median }
-import ./steps { Stretch, compare, lasting_levels, least_errors, least_readings, reach }
+import ./steps { Stretch, compare, doubt_of, lasting_levels, least_readings, reach }
 
 // `from` is the first month that's missing, and `back` is the first that isn't.
 pub data Gap { from: Size, back: Size }
@@ -82,18 +82,6 @@ pub fn change_across(series: [Int?], gap: Gap, cuts: [Int], grain: Int) -> Chang
   comparisons = try compare_across(series, gap, before, after, try drift_between(series, bounds))
   Change {
     millimeters: median(comparisons.map(it => it.change)),
-    doubt: doubt_of(series, gap, bounds, grain, comparisons),
+    doubt: doubt_of(series, Noise(series), bounds, grain, gap.back, comparisons),
   }
-}
-
-fn doubt_of(series: [Int?], gap: Gap, bounds: [Int], grain: Int, comparisons: [Comparison]) -> F64 {
-  measured = Noise(series)
-  noise = Noise { ..measured, scatter: measured.scatter + grain / 2 }
-  span = drift_span(series, bounds)
-
-  // Whatever the drift's own changes are out by grows with the time that it's carried over.
-  leverage = F64(median(comparisons.map(it => it.later - it.earlier))) / (12.0 * span.years)
-  of_drift = leverage * noise.error_of_median(span.changes)
-  of_levels = noise.error_of(series, gap.back, comparisons)
-  least_errors * of_drift.hypot(of_levels) + leverage * F64(grain) / 2.0
 }

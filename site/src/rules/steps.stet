@@ -1,7 +1,7 @@
 // Decides where the difference between two stations steps. All of the evidence is comparisons of
 // two real readings from the same time of year, so a missing month can't be any of it.
 import ./cuts { propose }
-import ./drift { drift_between, scatter }
+import ./drift { drift_between, drift_span, scatter }
 import ./noise { Comparison, Noise }
 import ./series { count_readings, is_steady, median }
 
@@ -12,7 +12,7 @@ pub const reach = 48
 pub const least_millimeters = 10
 
 // A step also has to be this many times its standard error.
-pub const least_errors = 4.5
+const least_errors = 4.5
 
 // `month` has the first reading at the new level. If the months before it are missing or
 // unsettled, the shift may have come as soon as `earliest`.
@@ -50,14 +50,37 @@ pub fn search(series: [Int?], grain: Int = 1) -> Found {
     step = measure(series, before, after, comparisons) else continue
     size = step.millimeters.abs()
     if size < found.smallest_step { continue }
-    if F64(size) >= least_errors * noise.error_of(series, step.month, comparisons) {
-      found.steps.push(step)
+
+    // Over the few years of a step, only rounding can put the drift far enough out to matter.
+    doubt = if grain > 1 {
+      doubt_of(series, noise, bounds, grain, step.month, comparisons)
     } else {
-      found.doubtful.push(step)
+      least_errors * noise.error_of(series, step.month, comparisons)
     }
+
+    if F64(size) >= doubt { found.steps.push(step) } else { found.doubtful.push(step) }
   }
 
   found
+}
+
+// How large a change at `month` could come of noise, rounding, and the drift being misjudged.
+pub fn doubt_of(
+  series: [Int?],
+  measured: Noise,
+  bounds: [Int],
+  grain: Int,
+  month: Int,
+  comparisons: [Comparison],
+) -> F64 {
+  noise = Noise { ..measured, scatter: max(measured.scatter, grain / 2) }
+  span = drift_span(series, bounds)
+
+  // Whatever the drift's own changes are out by grows with the time that it's carried over.
+  leverage = F64(median(comparisons.map(it => it.later - it.earlier))) / (12.0 * span.years)
+  of_drift = leverage * noise.error_of_median(span.changes)
+  of_levels = noise.error_of(series, month, comparisons)
+  least_errors * of_drift.hypot(of_levels) + leverage * F64(grain) / 2.0
 }
 
 // A step lies between two real readings that are at most four years apart, and there are twelve in

@@ -110,12 +110,9 @@ test "each of two gaps has its own change" {
   expect warned(stations) == [(0, 180, 200), (0, 280, -100)]
 }
 
-test "drift, seasons, noise and rounding make no warning, whichever months are missing" (
-  seed: u16,
-) {
-  var rng = random.new(seed)
-  var stations = gauges(5, seed: seed, years: 80, noise: each(0.0, 3.0, 10.0))
-  unit = [1.0, 1.0, 10.0, 25.4][rng.below(4)]
+// Five sound stations over eighty years, with fast drift, wide seasons and gaps of any length.
+fn sound_but_patchy(seed: Int, noise: F64, unit: F64) -> List<Station> {
+  var rng = random.new(seed), stations = gauges(5, seed: seed, years: 80, noise: noise)
   for at, edit station in stations {
     (sinking, swing) = (rng.between(-150, 150), rng.between(0, 20))
     for month, edit level in station.levels {
@@ -131,7 +128,22 @@ test "drift, seasons, noise and rounding make no warning, whichever months are m
 
   from = rng.between(0, 400)
   silence(edit stations[0], from, from + rng.between(0, 550))
-  expect warnings_on(stations) == []
+  stations
+}
+
+test "drift, seasons, noise and rounding make no warning, whichever months are missing" (
+  seed: u16,
+) {
+  expect warnings_on(sound_but_patchy(seed, each(0.0, 3.0, 10.0), each(1.0, 10.0, 25.4))) == []
+}
+
+test "without noise, they make no step either" (seed: u16) {
+  expect listed(sound_but_patchy(seed, 0.0, 1.0)) == []
+}
+
+test "nor do they where rounding and gaps put the drift far out" {
+  (seed, unit) = each((20, 10.0), (281, 10.0), (797, 10.0), (227, 25.4), (374, 25.4))
+  expect listed(sound_but_patchy(seed, 0.0, unit)) == []
 }
 
 test "a change is listed once if the neighbors' missing months hide it from all but one" {

@@ -80,7 +80,8 @@ const pin_width = 0.075
 pub fn pin_rows(months: [Int], visible: Viewport) -> List<Int> {
   var rows = List<Int>(), latest = List<Int>()
   for month in months {
-    row = latest.find_where(other => F64(month - other) >= pin_width * visible.width) else latest.size
+    row = latest.find_where(other => F64(month - other) >= pin_width * visible.width)
+      else latest.size
     if row == latest.size { latest.push(month) } else { latest[row] = month }
     rows.push(row)
   }

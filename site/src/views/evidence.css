@@ -38,5 +38,5 @@ form small { color: var(--blamed); }
 .notes .own { background: var(--paper); color: inherit; }
 
 @media (min-width: 1200px) and (min-height: 800px) {
-  .evidence { position: sticky; top: 0.85rem; }
+  .evidence { position: sticky; top: 0.85rem; max-height: calc(100vh - 1.7rem); overflow-y: auto; }
 }

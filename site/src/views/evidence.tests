@@ -149,3 +149,16 @@ test "a witness that was out at the time counts, and says between which months i
   expect tab.texts(css(".witnesses li:has(.between)"))
     == ["S3 Agrees +61 mm Saw the step between Sep 1979 and Apr 1982"]
 }
+
+test "a correction can be reached below a long list of neighbors" {
+  set_time_limit(120s)
+  var stations = gauges(36, years: 10)
+  shift(edit stations[0], 60, 80)
+  tab = open_on(stations)
+  twins = List.filled_by(30, at => "S{at},Town hall")
+  load(tab, "stations.csv", "station,benchmark\n{twins.join("\n")}")
+  tab.resize(1440, 900)
+  expect tab.count(css(".witnesses li")) > 30 and tab.bounding_box(css(".evidence")).height < 900.0
+  tab.click("Accept correction")
+  expect tab.is_visible("0 to review, 1 corrected")
+}

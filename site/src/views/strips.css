@@ -31,7 +31,8 @@ path { fill: none; stroke-linecap: round; stroke-linejoin: round; vector-effect:
   color: var(--muted-foreground);
   font-size: 0.68rem;
   line-height: 0;
-  text-shadow: 0 0 2px var(--panel), 0 0 2px var(--panel), 0 0 4px var(--panel);
+  -webkit-text-stroke: 4px var(--panel);
+  paint-order: stroke;
 }
 
 .pin {

@@ -8,7 +8,8 @@ import ./steps { Found, Step, change_at, rests_on_readings, search }
 const month_tolerance = 6
 
 // `difference` is the first station's level less the second's. A step that rounding could account
-// for is `doubtful`, like one that noise could.
+// for is `doubtful`, like one that noise could. `cuts` has every month that the search tried, and
+// `grain` is the most millimeters that either station's readings were rounded to.
 pub data Pair {
   first: Size,
   second: Size,

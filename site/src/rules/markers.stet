@@ -10,6 +10,9 @@ const stand_ins = [0, -99, 32767]
 // A stand-in is a real level if it's within half a meter of one of the ordinary readings.
 pub fn without_stand_ins(levels: [Int?]) -> List<Int?> {
   claim result.size == levels.size
+  claim every month, entry in levels {
+    result[month] == entry or (result[month] is none and entry is some(0 | -99 | 32767))
+  }
 
   ordinary = readings(levels).filter(level => not stand_ins.has(level) and not markers.has(level))
   without(levels, stand_ins.filter(number => not is_near(number, ordinary)))

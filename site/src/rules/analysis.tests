@@ -2,7 +2,7 @@ import random
 import ./fixtures {
   coast, fill_in, gauges, january, network_of, round_off, shift, silence, since_1970,
 }
-import ./network { Station }
+import ./network { Position, Station }
 
 fn verdicts_on(stations: List<Station>) -> Verdicts {
   analyze(network_of(stations), Ledger()).verdicts
@@ -255,4 +255,55 @@ test "a sound gauge isn't blamed for one neighbor's shift, however its copies we
   }
 
   expect analyze(since_1970(stations), Ledger()).verdicts.blames.map(it => it.station) == []
+}
+
+// A and B each move by 7 mm, which is too little to be a step against anyone else.
+fn parting(count: Int) -> List<Station> {
+  var stations = coast(count)
+  shift(edit stations[0], 100, 7)
+  shift(edit stations[1], 100, -7)
+  stations
+}
+
+test "a step in one pair alone is refuted by two other neighbors, but not by one or its copy" {
+  verdicts = verdicts_on(parting(4))
+  expect verdicts.unexplained == []
+  expect verdicts.refuted.map(it => (it.station, it.neighbor)) == [(0, 1)]
+  var stations = parting(3)
+  if each(false, true) { stations.push(copy stations[2]) }
+  expect verdicts_on(stations).unexplained.map(it => (it.station, it.neighbor)) == [(0, 1)]
+}
+
+test "a step between two halves of a coast is never refuted" {
+  count = each(4..=12)
+  var stations = coast(count)
+  for at in 0..each(1..count) { shift(edit stations[at], 100, 40) }
+  verdicts = verdicts_on(stations)
+  expect verdicts.refuted == [] and verdicts.blames.size + verdicts.unexplained.size > 0
+}
+
+test "a step in the only pair that links two groups isn't refuted" {
+  var stations = coast(11)
+  for at, longitude in [0.0, 0.1, 0.2, 0.3, 0.4, 2.18, 4.2, 4.3, 4.4, 4.5, 4.6] {
+    stations[at].position = Position { latitude: 0.0, longitude }
+    if at > 5 { shift(edit stations[at], 100, 40) }
+  }
+
+  // F is midway, and just one of its four nearest is in the second group.
+  expect verdicts_on(stations).unexplained.map(it => (it.station, it.neighbor)) == [(5, 6)]
+}
+
+test "neighbors that are too noisy to see a shift don't refute it" (seed: u16) {
+  var stations = gauges(5, seed: seed), rng = random.new(seed)
+  shift(edit stations[0], 120, 40)
+  for edit station in stations[2..] {
+    for month in 0..360 {
+      wobble = rng.between(-150, 150)
+      station.levels[month] = station.levels[month].map(it => it + wobble)
+    }
+  }
+
+  verdicts = analyze(since_1970(stations), Ledger()).verdicts
+  listed = verdicts.unexplained + verdicts.blames.flat_map(it => it.witnesses)
+  expect listed.any(it => (it.station, it.neighbor, it.step.month) == (0, 1, 120))
 }

@@ -1,15 +1,16 @@
 // Works out which station the steps of several pairs have in common.
 import ./pairs { Pair, Sighting, agree, coincide, is_seen_in, sightings_in }
 import ./series { median }
-import ./steps { Step, can_judge, has_readings_round }
+import ./steps { Step, can_judge, change_at, has_readings_round }
 import ./ties { Ties, has_no_copies }
 
 // `witnesses` are the independent neighbors that agree. `echoes` agree too, but aren't independent
 // of the station or of one of the witnesses, so they don't count.
 pub data Blame { station: Size, step: Step, witnesses: List<Sighting>, echoes: List<Sighting> }
 
-// Each step of a pair backs one blame, or else is `unexplained`.
-pub data Verdicts { blames: List<Blame>, unexplained: List<Sighting> }
+// Each step of a pair backs one blame, is `refuted` by both of its stations' other neighbors, or
+// else is `unexplained`.
+pub data Verdicts { blames: List<Blame>, unexplained: List<Sighting>, refuted: List<Sighting> }
 
 // The rule: at least two neighbors saw the step, and they and the station are all independent.
 pub spec fn is_justified(ties: Ties, pairs: [Pair], blame: Blame) -> Bool {
@@ -56,15 +57,15 @@ pub spec fn are_all_independent(ties: Ties, witnesses: [Sighting], step: Step) -
 // The majority rule: the witnesses outnumber the station and the neighbors that kept level with it.
 // If some of those are copies, at least one of them counts.
 pub spec fn is_outvoted(ties: Ties, pairs: [Pair], blame: Blame) -> Bool {
-  level = level_neighbors(ties, pairs, blame)
+  level = level_neighbors(ties, pairs, blame.station, blame.step)
   blame.witnesses.size > 1 + min(1, level.size)
     and if has_no_copies(ties, level) { blame.witnesses.size > 1 + level.size }
 }
 
-spec fn level_neighbors(ties: Ties, pairs: [Pair], blame: Blame) -> [Int] {
+spec fn level_neighbors(ties: Ties, pairs: [Pair], station: Int, step: Step) -> [Int] {
   pairs
-    .filter(pair => kept_level(ties, pair, blame.station, blame.step))
-    .map(pair => if pair.second == blame.station { Int(pair.first) } else { Int(pair.second) })
+    .filter(pair => kept_level(ties, pair, station, step))
+    .map(pair => if pair.second == station { Int(pair.first) } else { Int(pair.second) })
 }
 
 // An independent neighbor had the readings to see a step of this size, and saw no sign of one.
@@ -94,6 +95,8 @@ pub fn assign_blame(ties: Ties, pairs: [Pair]) -> Verdicts {
       and other.neighbor != blame.station
   }
 
+  claim every seen in result.refuted { is_denied_at_both_ends(ties, pairs, seen) }
+
   sightings = sightings_in(pairs)
   var blames = List<Blame>(), spent = List<Sighting>()
 
@@ -106,10 +109,51 @@ pub fn assign_blame(ties: Ties, pairs: [Pair]) -> Verdicts {
     blames.push(blame)
   }
 
-  Verdicts {
-    blames,
-    unexplained: sightings.filter(it => it.station < it.neighbor and not spent.has(it)),
-  }
+  left = sightings.filter(it => it.station < it.neighbor and not spent.has(it))
+  refuted = left.filter(it => is_refuted(ties, pairs, it))
+  Verdicts { blames, unexplained: left.filter(it => not refuted.has(it)), refuted }
+}
+
+// A step is only left off the list if two neighbors kept level with each of its stations.
+pub spec fn is_denied_at_both_ends(ties: Ties, pairs: [Pair], seen: Sighting) -> Bool {
+  level_neighbors(ties, pairs, seen.station, seen.step).size >= 2
+    and level_neighbors(ties, pairs, seen.neighbor, seen.reversed().step).size >= 2
+}
+
+// A shift shows in all of its station's pairs. Two stations' noise can add up to a step in theirs
+// alone, and the more pairs there are, the more often it does.
+fn is_refuted(ties: Ties, pairs: [Pair], seen: Sighting) -> Bool {
+  claim if result { is_denied_at_both_ends(ties, pairs, seen) }
+
+  is_cleared(ties, pairs, seen)
+    and is_cleared(ties, pairs, seen.reversed())
+    and has_go_between(pairs, seen)
+}
+
+// Whether a station's other neighbors say that it didn't move. None of them sees the step, and at
+// least two kept level with it, as did no fewer than have a doubtful one.
+fn is_cleared(ties: Ties, pairs: [Pair], seen: Sighting) -> Bool {
+  claim if result { level_neighbors(ties, pairs, seen.station, seen.step).size >= 2 }
+
+  others = pairs
+    .filter(pair => pair.has(seen.station) and not pair.has(seen.neighbor))
+    .map(pair => pair.seen_from(seen.station))
+  if others.any(pair => pair.steps.any(step => agree(step, seen.step))) { return false }
+  unsure = others.count(pair => pair.doubtful.any(step => agree(step, seen.step)))
+  ties.count_records(dissenters(ties, pairs, seen.station, seen.step)) >= max(2, unsure)
+}
+
+// Without a third station that can be compared with both, each may have moved along with its own
+// neighbors.
+fn has_go_between(pairs: [Pair], seen: Sighting) -> Bool {
+  theirs = compared_with(pairs, seen.neighbor, seen.step.month)
+  compared_with(pairs, seen.station, seen.step.month).any(it => theirs.has(it))
+}
+
+fn compared_with(pairs: [Pair], station: Int, month: Int) -> List<Int> {
+  pairs
+    .filter(pair => pair.has(station) and change_at(pair.difference, pair.steps, month) is not none)
+    .map(pair => pair.other_than(station))
 }
 
 // The most witnesses come first, and then the sharpest date, since a station's own gap makes its
@@ -124,19 +168,17 @@ fn rank(ties: Ties, sightings: [Sighting], lead: Sighting) -> (Int, Int) {
 fn has_majority(ties: Ties, pairs: [Pair], blame: Blame) -> Bool {
   claim if result { is_outvoted(ties, pairs, blame) }
 
-  blame.witnesses.size > 1 + ties.count_records(dissenters(ties, pairs, blame))
+  blame.witnesses.size > 1 + ties.count_records(dissenters(ties, pairs, blame.station, blame.step))
 }
 
-fn dissenters(ties: Ties, pairs: [Pair], blame: Blame) -> List<Int> {
-  claim result == level_neighbors(ties, pairs, blame)
+fn dissenters(ties: Ties, pairs: [Pair], station: Int, step: Step) -> List<Int> {
+  claim result == level_neighbors(ties, pairs, station, step)
 
   var neighbors = List<Int>()
   for at, pair in pairs {
-    invariant neighbors == level_neighbors(ties, pairs[..at], blame)
+    invariant neighbors == level_neighbors(ties, pairs[..at], station, step)
 
-    if speaks_against(ties, pair, blame.station, blame.step) {
-      neighbors.push(pair.other_than(blame.station))
-    }
+    if speaks_against(ties, pair, station, step) { neighbors.push(pair.other_than(station)) }
   }
 
   neighbors

@@ -3,6 +3,7 @@
 import random
 import time { YearMonth }
 import ./analysis { Analysis, analyze }
+import ./blame { Verdicts }
 import ./corrections { Ledger }
 import ./fixtures { shift }
 import ./network { Network, Station }
@@ -82,22 +83,22 @@ fn shifts_caught(noise: Noise, gaps: Gaps, millimeters: Int) -> Int {
 // The most false blames and unresolved steps, and the fewest shifts of 30 and 50 mm to catch. These
 // are the counts that were measured, with no slack, so tighten them whenever the search improves.
 table limits(noise: Noise, gaps: Gaps) -> (Int, Int, Int, Int) {
-  :plain     | :no_gaps   => (0, 4, 48, 48)
-  :plain     | :scattered => (0, 10, 44, 48)
+  :plain     | :no_gaps   => (0, 2, 48, 48)
+  :plain     | :scattered => (0, 1, 44, 48)
   :plain     | :outages   => (0, 0, 46, 47)
-  :plain     | :winters   => (0, 4, 48, 48)
-  :mild      | :no_gaps   => (0, 19, 47, 48)
-  :mild      | :scattered => (0, 18, 41, 48)
-  :mild      | :outages   => (0, 24, 44, 47)
-  :mild      | :winters   => (0, 20, 44, 48)
-  :lingering | :no_gaps   => (0, 21, 6, 37)
-  :lingering | :scattered => (0, 69, 6, 45)
-  :lingering | :outages   => (0, 47, 6, 31)
-  :lingering | :winters   => (0, 37, 8, 39)
-  :changing  | :no_gaps   => (3, 36, 36, 47)
-  :changing  | :scattered => (0, 54, 26, 45)
-  :changing  | :outages   => (1, 60, 28, 45)
-  :changing  | :winters   => (3, 58, 37, 47)
+  :plain     | :winters   => (0, 1, 48, 48)
+  :mild      | :no_gaps   => (0, 4, 47, 48)
+  :mild      | :scattered => (0, 3, 41, 48)
+  :mild      | :outages   => (0, 4, 44, 47)
+  :mild      | :winters   => (0, 6, 44, 48)
+  :lingering | :no_gaps   => (0, 10, 6, 37)
+  :lingering | :scattered => (0, 10, 6, 45)
+  :lingering | :outages   => (0, 14, 6, 31)
+  :lingering | :winters   => (0, 14, 8, 39)
+  :changing  | :no_gaps   => (3, 17, 36, 47)
+  :changing  | :scattered => (0, 19, 26, 45)
+  :changing  | :outages   => (1, 17, 28, 45)
+  :changing  | :winters   => (3, 36, 37, 47)
 }
 
 test "noise and missing months seldom make a step, and hardly ever a blame" {
@@ -117,7 +118,7 @@ test "real shifts are still caught through noise and missing months" {
   expect shifts_caught(noise, gaps, 50) >= least_large
 }
 
-test "every step of every pair backs just one blame, or else is listed as unresolved" (
+test "every step of every pair backs just one blame, is refuted, or is listed as unresolved" (
   seed: u8,
   shifts: List<(u8, u8, i8)>,
 ) {
@@ -127,8 +128,8 @@ test "every step of every pair backs just one blame, or else is listed as unreso
   }
 
   results = analysis_of(stations)
-  listed =
-    results.verdicts.blames.flat_map(it => it.witnesses + it.echoes) + results.verdicts.unexplained
+  Verdicts { blames, unexplained, refuted } = results.verdicts
+  listed = blames.flat_map(it => it.witnesses + it.echoes) + unexplained + refuted
   for pair in results.pairs {
     ours = listed.filter(it => pair.has(it.station) and pair.has(it.neighbor))
     expect ours.map(it => it.step.month).sorted() == pair.steps.map(it => it.month)

@@ -1,15 +1,18 @@
 import widgets/tooltips
 import ./rules/work { Work }
+import ./state/deciding
 import ./state/study
 import ./views/load_dialog { LoadDialog }
 import ./views/charts { Charts }
+import ./views/decision_dialog { DecisionDialog }
 import ./views/evidence { Evidence }
 import ./views/finding_list { FindingList }
 import ./views/masthead { Masthead }
 import ./views/rise { RiseSummary, RiseTable }
 
-// What's saved only changes by accepting, removing or loading, and only the dialog loads.
-claim never uses Storage.set except [study.accept, study.remove, study.load]
+// What's saved only changes by a decision, by removing one or by loading, and only the dialog
+// loads.
+claim never uses Storage.set except [study.accept, study.correct, study.remove, study.load]
 claim never uses Work.load except [LoadDialog]
 
 // Nor can any of those wipe the work by saving a new one in its place.
@@ -23,6 +26,7 @@ view Page() {
       <div class="middle"><RiseSummary/><Charts/><RiseTable/></div>
       <Evidence/>
     </main>
+    if deciding.form is some(form) { <DecisionDialog form={form}/> }
     <tooltips.Tooltips/>
   </div>
 }

@@ -20,7 +20,7 @@ test "loaded levels are corrected and exported, and come back exactly after a re
   expect tab.texts(css(".findings small")) == ["May 2008 · +40 mm · 3 agree"]
   tab.click("Accept correction")
   expect exported(tab, "Corrected levels") == levels_csv(0)
-  expect exported(tab, "List of corrections").lines()[1] == `"B","2008-05","-40"`
+  expect exported(tab, "List of corrections").lines()[1] == `"B","2008-05","-40","blame",""`
   tab.reload()
   tab.click("Remove correction")
   expect exported(tab, "Corrected levels") == levels_csv(40)

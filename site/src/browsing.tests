@@ -1,4 +1,5 @@
 // Steps that the page's tests share.
+import csv
 import test_tabs { BrowserTab, css, open_tab }
 import ./rules/fixtures { since_1970 }
 import ./rules/levels_file { write_levels }
@@ -24,6 +25,36 @@ pub fn exported(tab: BrowserTab, item: Str) -> Text {
 // Opens the page, and loads these stations' levels as from January 1970.
 pub fn open_on(stations: List<Station>) -> BrowserTab {
   tab = open_tab("/")
-  load(tab, "levels.csv", write_levels(since_1970(stations), stations.map(it => it.levels)))
+  load(tab, "levels.csv", levels_file(stations))
   tab
+}
+
+pub fn levels_file(stations: List<Station>) -> Text {
+  write_levels(since_1970(stations), stations.map(it => it.levels))
+}
+
+// An export as a CSV reader sees it, with its header.
+pub fn exported_rows(tab: BrowserTab, item: Str) -> List<List<Text>> {
+  text = exported(tab, item)
+  var reader = csv.reader(text, ','), rows = List<List<Text>>()
+  while reader.next() { rows.push(reader.row.map(cell => "{cell}")) }
+  rows
+}
+
+// The second line of each entry in the list of steps.
+pub fn entries(tab: BrowserTab) -> List<Text> { tab.texts(css(".findings small")) }
+
+pub fn correct(
+  tab: BrowserTab,
+  station: Str,
+  month: Str,
+  amount: Str,
+  reason: Str = "From the log",
+) {
+  tab.click("Correct by hand")
+  tab.type("Station", station)
+  tab.type("From month", month)
+  tab.type("Millimeters to add", amount)
+  tab.type("Reason", reason)
+  tab.click("Add correction")
 }

@@ -133,7 +133,9 @@ fn is_refuted(ties: Ties, pairs: [Pair], seen: Sighting) -> Bool {
 // Whether a station's other neighbors say that it didn't move. None of them sees the step, and at
 // least two kept level with it, as did no fewer than have a doubtful one.
 fn is_cleared(ties: Ties, pairs: [Pair], seen: Sighting) -> Bool {
-  claim if result { level_neighbors(ties, pairs, seen.station, seen.step).size >= 2 }
+  claim if result {
+    level_neighbors(ties, pairs, seen.station, seen.step).size >= 2
+  }
 
   others = pairs
     .filter(pair => pair.has(seen.station) and not pair.has(seen.neighbor))

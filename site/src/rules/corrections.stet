@@ -9,8 +9,18 @@ pub type Amount = Int
   where it != 0 and -most_millimeters <= it <= most_millimeters,
     "Enter a whole number of millimeters, other than 0."
 
+// Whether neighbors agreed on a correction's station and month, or the analyst chose them.
+pub type Basis = blame | hand
+
 // Adds `millimeters` to each of a station's readings, from `month` on.
-pub data Correction { key id: Int, station: Size, month: Size, millimeters: Amount }
+pub data Correction {
+  key id: Int,
+  station: Size,
+  month: Size,
+  millimeters: Amount,
+  basis: Basis = :blame,
+  reason: Text = "",
+} where basis == :blame or not reason.is_blank()
 
 pub type Ledger { pub readonly entries: List<Correction>, next_id: Int }
   claim every entry in @entries { entry.id < @next_id }
@@ -24,12 +34,21 @@ pub Ledger is Json
 pub fn Ledger.new() -> Ledger { Ledger { entries: [], next_id: 1 } }
 
 // Returns the new correction's id.
-pub fn Ledger.accept(edit self, station: Size, month: Size, millimeters: Amount) -> Int {
-  claim @entries == old @entries + [Correction { id: result, station, month, millimeters }]
+pub fn Ledger.accept(
+  edit self,
+  station: Size,
+  month: Size,
+  millimeters: Amount,
+  basis: Basis = :blame,
+  reason: Str = "",
+) -> Int {
+  require basis == :blame or not reason.is_blank()
+  claim @entries
+    == old @entries + [Correction { id: result, station, month, millimeters, basis, reason }]
 
   id = @next_id
   @next_id += 1
-  @entries.push(Correction { id, station, month, millimeters })
+  @entries.push(Correction { id, station, month, millimeters, basis, reason })
   id
 }
 
@@ -91,7 +110,13 @@ pub fn accepting_moves_only_its_own(
   claim result
 
   before = ledger.apply(station, levels)
-  _ = ledger.accept(correction.station, correction.month, correction.millimeters)
+  _ = ledger.accept(
+    correction.station,
+    correction.month,
+    correction.millimeters,
+    basis: correction.basis,
+    reason: correction.reason,
+  )
   after = ledger.apply(station, levels)
   proof_only(differ_by(after, before, station, correction))
 }

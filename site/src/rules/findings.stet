@@ -61,7 +61,7 @@ pub fn notes_near(network: Network, pairs: [Pair], finding: Finding) -> List<Not
   around = pairs.filter(pair => finding.suspects(pair.first) or finding.suspects(pair.second))
   network.notes
     .filter(note => months_outside(step, note.month) <= nearby_months)
-    .filter(note => around.any(pair => pair.has(note.station)))
+    .filter(note => finding.suspects(note.station) or around.any(pair => pair.has(note.station)))
     .sorted_by(note => (not finding.suspects(note.station), note.month))
 }
 

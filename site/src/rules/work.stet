@@ -1,6 +1,7 @@
 // The analyst's work, as it's kept in the browser. Only this file can change its parts.
 import json { Json }
 import ./corrections { Amount, Correction, Ledger }
+import ./forms { check_reason, check_start, divides_readings }
 import ./markers { without_stand_ins }
 import ./network { Network, Station }
 
@@ -26,6 +27,30 @@ pub fn Work.accept(edit self, station: Size, month: Size, millimeters: Amount) -
     == old @ledger.entries + [Correction { id: result, station, month, millimeters }]
 
   @ledger.accept(station, month, millimeters)
+}
+
+// Adds a correction by hand, and returns its id.
+pub fn Work.correct(
+  edit self,
+  sample: Network,
+  station: Size,
+  month: Int,
+  millimeters: Amount,
+  reason: Str,
+) -> Int {
+  spec levels = (old self).network(sample).stations[station].levels
+  claim succeeds == (divides_readings(levels, month) and not reason.is_blank())
+  claim if fails {
+    identical(self, old self)
+  } else {
+    @ledger.entries
+      == old @ledger.entries
+        + [Correction { id: result, station, month, millimeters, basis: :hand, reason }]
+  }
+
+  check_start(@network(sample).stations[station].levels, month)
+  check_reason(reason)
+  @ledger.accept(station, month, millimeters, basis: :hand, reason: reason)
 }
 
 pub fn Work.remove(edit self, id: Int) {

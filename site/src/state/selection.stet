@@ -31,9 +31,9 @@ pub live shown_pairs: List<Pair> = study.results.pairs
 // Every correction changes the findings, so the choice follows a step by its station and its date.
 fn what_became_of(chosen: Finding, findings: [Finding]) -> Finding? {
   if findings.has(chosen) { return chosen }
-  findings.first_where(
-    it => it.station() == chosen.station() and coincide(it.step(), chosen.step())
-  )
+  findings
+    .filter(it => it.suspects(chosen.station()) and coincide(it.step(), chosen.step()))
+    .min_by(it => it.station() != chosen.station())
 }
 
 pub fn start_over() { @choice = :largest_step }
@@ -47,9 +47,17 @@ pub fn show_all_pairs(shows_all: Bool) { @shows_all_pairs = shows_all }
 // A blame that's already been corrected is gone from the list, so it can't be corrected twice.
 pub fn accept(blame: Blame, millimeters: Amount) {
   if not study.findings.has(:blamed(blame)) { return }
-  month = blame.step.month
-  id = study.accept(blame.station, month, millimeters)
-  @choice = :finding(:corrected(Correction { id, station: blame.station, month, millimeters }))
+  choose_correction(study.accept(blame.station, blame.step.month, millimeters))
+}
+
+pub fn correct(station: Size, month: Int, millimeters: Amount, reason: Str) {
+  choose_correction(study.correct(station, month, millimeters, reason))
+}
+
+fn choose_correction(id: Int) {
+  if study.ledger.entries.first_where(it => it.id == id) is some(correction) {
+    @choice = :finding(:corrected(correction))
+  }
 }
 
 pub fn remove(correction: Correction) {

@@ -25,6 +25,12 @@ pub fn accept(station: Size, month: Size, millimeters: Amount) -> Int {
   @store.change(work => work.accept(station, month, millimeters))
 }
 
+// Returns the new correction's id.
+pub fn correct(station: Size, month: Int, millimeters: Amount, reason: Str) -> Int {
+  built_in = @sample
+  @store.change(work => work.correct(built_in, station, month, millimeters, reason))
+}
+
 pub fn remove(id: Int) { @store.change(work => work.remove(id)) }
 
 pub fn load(next: Network) {

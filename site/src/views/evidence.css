@@ -22,6 +22,9 @@ small { color: var(--muted-foreground); }
 .witnesses .between { flex-basis: 100%; }
 .witnesses b { font-variant-numeric: tabular-nums; white-space: nowrap; }
 
+.row { --gap: 0.5rem; }
+.row button { flex: 1 1 auto; height: auto; white-space: normal; }
+
 form {
   display: grid;
   gap: 0.6rem;

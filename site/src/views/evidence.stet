@@ -5,12 +5,13 @@ import ../rules/findings { Finding, notes_near, testimonies }
 import ../rules/pairs { Sighting }
 import ../rules/steps { Step }
 import ../rules/warnings { Warning }
+import ../state/deciding
 import ../state/selection
 import ../state/study
 import ./wording { finding_title, month_label, signed_mm, tone }
 
 pub view Evidence() {
-  <aside class="panel evidence" aria-label="Evidence" tabindex="-1">
+  <aside id="evidence" class="panel evidence" aria-label="Evidence" tabindex="-1">
     if selection.finding is some(finding) {
       <div class="case {tone(finding)}">
         match finding {
@@ -84,6 +85,10 @@ view Unresolved(sighting: Sighting) {
   </p>
   <Witnesses finding={finding} station={sighting.station}/>
   <Witnesses finding={finding} station={sighting.neighbor}/>
+  <div class="row">
+    <CorrectButton station={sighting.station} step={sighting.step}/>
+    <CorrectButton station={sighting.neighbor} step={sighting.reversed().step}/>
+  </div>
 }
 
 view Warned(warning: Warning) {
@@ -97,17 +102,34 @@ view Warned(warning: Warning) {
     "That's too long a gap to be sure that its zero shifted, so this is only a warning."
   </p>
   <Witnesses finding={:warned(warning)} station={warning.station}/>
+  <div class="row"><CorrectButton station={warning.station} step={step}/></div>
+}
+
+view CorrectButton(station: Size, step: Step) {
+  <button on.click={deciding.open(:correct(station, step))}>
+    "Correct {study.network.name(station)} by hand"
+  </button>
 }
 
 view Corrected(correction: Correction) {
-  <h2>"{study.network.name(correction.station)} is corrected"</h2>
+  <h2>
+    "{study.network.name(correction.station)} is corrected"
+    if correction.basis == :hand { " by hand" }
+  </h2>
   <p class="verdict">
     "{signed_mm(correction.millimeters)} is added to every reading from "
     "{month_label(study.network, correction.month)} on. The original is drawn in gray."
   </p>
+  <Reason reason={correction.reason}/>
   <button on.click={if not is_repeat(event) { selection.remove(correction) }}>
     "Remove correction"
   </button>
+}
+
+view Reason(reason: Str) {
+  if reason != "" {
+    <section><h3>"Reason"</h3><p class="reason">{reason}</p></section>
+  }
 }
 
 fn when(step: Step) -> Text {

@@ -2,8 +2,9 @@ header { display: flex; align-items: baseline; justify-content: space-between; m
 .tally { font-size: 0.8rem; }
 ol { max-height: 32rem; margin: 0 -0.6rem; padding: 2px; overflow-y: auto; list-style: none; }
 li { margin: 0; }
+.decide { --gap: 0.4rem; margin-top: 0.6rem; padding-top: 0.7rem; border-top: 1px solid var(--edge); }
 
-button {
+.plain {
   display: grid;
   grid-template-columns: auto minmax(0, 1fr);
   align-items: center;
@@ -16,11 +17,11 @@ button {
   overflow-wrap: anywhere;
 }
 
-button:hover { background: color-mix(in srgb, var(--tone) 6%, transparent); }
-button[aria-current="true"] { background: color-mix(in srgb, var(--tone) 13%, transparent); }
+.plain:hover { background: color-mix(in srgb, var(--tone) 6%, transparent); }
+.plain[aria-current="true"] { background: color-mix(in srgb, var(--tone) 13%, transparent); }
 small { color: var(--muted-foreground); }
 
-button :global(svg) {
+.plain :global(svg) {
   grid-row: span 2;
   box-sizing: content-box;
   padding: 0.3rem;

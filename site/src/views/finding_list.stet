@@ -1,6 +1,7 @@
 // Every step in the network, in order of time.
 import icons { Icon }
 import ../rules/findings { Finding }
+import ../state/deciding
 import ../state/selection
 import ../state/study
 import ./wording { finding_title, month_label, signed_mm, tone }
@@ -17,6 +18,11 @@ pub view FindingList() {
     <ol class="findings">
       for at, finding in study.findings key at { <li><Row finding={finding}/></li> }
     </ol>
+    <div class="row decide">
+      <button class="small" on.click={deciding.open(:correct(selection.station, none))}>
+        <Icon name={icons.pencil}/>"Correct by hand"
+      </button>
+    </div>
   </section>
 }
 
@@ -31,6 +37,7 @@ view Row(finding: Finding) {
       :blamed(_) => <Icon name={icons.arrow_down}/>
       :unresolved(_) => <Icon name={icons.scale}/>
       :warned(_) => <Icon name={icons.triangle_alert}/>
+      :corrected(correction) if correction.basis == :hand => <Icon name={icons.pencil}/>
       :corrected(_) => <Icon name={icons.check}/>
     }
     <b>{finding_title(study.network, finding)}</b>
@@ -44,5 +51,6 @@ fn summary(finding: Finding) -> Text {
     :unresolved(sighting) => "{sighting.step.millimeters.abs()} mm · unresolved"
     :warned(warning) => "{signed_mm(warning.step.millimeters)} · across a gap"
     :corrected(correction) => "corrected by {signed_mm(correction.millimeters)}"
+      + if correction.basis == :hand { " · by hand" } else { "" }
   }
 }

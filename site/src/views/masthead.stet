@@ -1,8 +1,8 @@
 // The bar along the top, which names the network, and loads and exports files.
 import browser
-import csv
 import icons { Icon }
 import widgets/menus
+import ../rules/decisions_file { write_corrections }
 import ../rules/levels_file { write_levels }
 import ../state/study
 import ./load_dialog { LoadDialog }
@@ -34,15 +34,5 @@ fn export_levels() {
 }
 
 fn export_corrections() {
-  var out = csv.Writer.for_people(',')
-  out.write_row(["station", "from", "millimeters_added"])
-  for entry in study.ledger.entries {
-    out.write_row([
-      "{study.network.name(entry.station)}",
-      "{study.network.date(entry.month)}",
-      "{entry.millimeters}",
-    ])
-  }
-
-  Files.download(File([out.take_text()], "corrections.csv"))
+  Files.download(File([write_corrections(study.network, study.ledger.entries)], "corrections.csv"))
 }

@@ -1,0 +1,88 @@
+// The form for each of the analyst's own decisions.
+import widgets/dialog
+import ../rules/forms { Refusal, read_amount, read_month }
+import ../state/deciding { Form }
+import ../state/selection
+import ../state/study
+
+// What's in the form's fields.
+data Draft { station: Size, month: Text = "", amount: Text = "", reason: Text = "" }
+
+fn first_draft(form: Form) -> Draft {
+  match form {
+    :correct(station, some(step)) => Draft {
+      station,
+      month: "{study.network.date(step.month)}",
+      amount: "{-step.millimeters}",
+    }
+    :correct(station, none) => Draft { station }
+  }
+}
+
+fn decide(form: Form, draft: Draft) {
+  match form {
+    :correct(_, _) => selection.correct(
+      draft.station,
+      read_month(study.network, draft.month),
+      read_amount(draft.amount),
+      draft.reason.trim(),
+    )
+  }
+}
+
+// The form's title, and the words on its button.
+fn labels(form: Form) -> (Text, Text) {
+  match form {
+    :correct(_, _) => ("Correct a station by hand", "Add correction")
+  }
+}
+
+pub view DecisionDialog(form: Form) {
+  var draft = first_draft(form)
+  var refusal: Refusal? = none
+
+  fn submit() {
+    decide(form, @draft) catch problem {
+      @refusal = problem
+      return
+    }
+
+    deciding.close()
+    Window.focus("evidence")
+  }
+
+  (title, verb) = labels(form)
+
+  <dialog.Dialog aria-label={title} on.close={deciding.close()}>
+    <form class="stack" on.submit={submit()} on.input={@refusal = none}>
+      <h2>{title}</h2>
+      <StationField station={edit @draft.station}/>
+      <div class="fields">
+        <MonthField label="From month" month={edit @draft.month}/>
+        <label>"Millimeters to add" <input autocomplete="off" value={edit @draft.amount}/></label>
+      </div>
+      <label>"Reason" <input autocomplete="off" value={edit @draft.reason}/></label>
+      if @refusal is some(refusal) { <p class="alert danger" role="alert">{refusal.message}</p> }
+      <footer>
+        <button type="button" on.click={deciding.close()}>"Cancel"</button>
+        <button class="primary">{verb}</button>
+      </footer>
+    </form>
+  </dialog.Dialog>
+}
+
+view StationField(edit station: Size) {
+  <label>
+    "Station"
+    <select value={edit @station}>
+      for at, choice in study.network.stations key at {
+        <option value="{at}">{choice.name}</option>
+      }
+    </select>
+  </label>
+}
+
+// Not every browser has a picker for months, so they're typed as they are in the files.
+view MonthField(label: Str, edit month: Text) {
+  <label>{label} <input autocomplete="off" placeholder="YYYY-MM" value={edit @month}/></label>
+}

@@ -1,0 +1,91 @@
+import test_tabs { BrowserTab, css, open_tab, role }
+import ../browsing { correct, entries, exported, exported_rows, levels_file, load, open_on }
+import ../rules/fixtures { gauges, january, shift, silence }
+
+with test_tabs
+
+// The station's place, the month and the amount that are in the form.
+fn filled_in(tab: BrowserTab) -> List<Text> {
+  ["Station", "From month", "Millimeters to add"].map(field => tab.value(field))
+}
+
+test "a warning fills in a correction by hand, and comes back when that's removed" {
+  var stations = gauges(5)
+  silence(edit stations[2], january(1980), january(1985))
+  unshifted = levels_file(stations)
+  shift(edit stations[2], january(1985), 200)
+  tab = open_on(stations)
+  tab.click("Correct S2 by hand")
+  expect filled_in(tab) == ["2", "1985-01", "-201"]
+  tab.type("Reason", "   ")
+  tab.click("Add correction")
+  expect tab.texts(role(:alert)) == ["Give a reason."]
+  expect entries(tab) == ["Jan 1985 · +201 mm · across a gap"]
+
+  reason = `Pier rebuilt, see "log 7"`
+  tab.type("Millimeters to add", "−200")
+  tab.type("Reason", reason)
+  tab.click("Add correction")
+  expect entries(tab) == ["Jan 1985 · corrected by −200 mm · by hand"]
+  expect tab.is_visible("0 to review, 1 corrected") and tab.texts(css(".reason")) == [reason]
+  expect tab.is_visible("S2 is corrected by hand") and tab.count(css(".witnesses")) == 0
+  expect exported(tab, "Corrected levels") == unshifted
+  expect exported_rows(tab, "List of corrections") == [
+    ["station", "from", "millimeters_added", "basis", "reason"],
+    ["S2", "1985-01", "-200", "hand", reason],
+  ]
+  tab.click("Remove correction")
+  expect entries(tab) == ["Jan 1985 · +201 mm · across a gap"]
+}
+
+test "an unresolved step fills in either station, with the sign that suits it" {
+  var stations = gauges(2)
+  shift(edit stations[1], january(1980), 50)
+  tab = open_on(stations)
+  (station, amount, added) = each(("1", "-51", "−51"), ("0", "51", "+51"))
+  tab.click("Correct S{station} by hand")
+  expect filled_in(tab) == [station, "1980-01", amount]
+  tab.type("Reason", "From the log")
+  tab.press("enter")
+  expect entries(tab) == ["Jan 1980 · corrected by {added} mm · by hand"]
+  expect tab.texts(css(".findings b")) == ["S{station}"] and tab.is_focused(css(".evidence"))
+  tab.click("Remove correction")
+  expect tab.is_visible("S0 or S1?")
+}
+
+test "a correction that breaks a rule is refused, and changes nothing" {
+  set_time_limit(120s)
+  tab = open_on(gauges(5))
+  saved = tab.stored(:local, "study")
+  for (month, amount, why) in [
+    ("1980-01", "0", "Enter a whole number of millimeters, other than 0."),
+    ("1980-01", "1.5", "Enter a whole number of millimeters, other than 0."),
+    ("1970-01", "60", "The station needs a reading before that month."),
+    ("1969-12", "60", "The station needs a reading before that month."),
+    ("2000-01", "60", "The station needs a reading in or after that month."),
+    ("1980-13", "60", "Enter a month such as 1994-06."),
+  ] {
+    correct(tab, "S2", month, amount)
+    expect tab.texts(role(:alert)) == [why] and tab.stored(:local, "study") == saved
+    tab.click("Cancel")
+  }
+}
+
+test "a mistaken correction gets its station blamed, and each can be chosen" {
+  tab = open_on(gauges(5))
+  correct(tab, "S2", "1980-01", "+60")
+  expect entries(tab) == ["Jan 1980 · corrected by +60 mm · by hand", "Jan 1980 · +59 mm · 4 agree"]
+  expect tab.is_visible("1 to review, 1 corrected")
+  tab.click(css(".findings .blamed"))
+  expect tab.is_visible("S2 moved")
+  tab.click(css(".findings .corrected"))
+  expect tab.is_visible("S2 is corrected by hand")
+}
+
+test "a form closes if another tab loads other levels" {
+  (one, other) = (open_tab("/"), open_tab("/"))
+  other.click("Correct by hand")
+  expect other.is_visible("Add correction")
+  load(one, "levels.csv", levels_file(gauges(2)))
+  expect not other.is_visible("Add correction") and other.is_visible("0 to review, 0 corrected")
+}

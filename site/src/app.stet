@@ -12,7 +12,14 @@ import ./views/rise { RiseSummary, RiseTable }
 
 // What's saved only changes by a decision, by removing one or by loading, and only the dialog
 // loads.
-claim never uses Storage.set except [study.accept, study.correct, study.remove, study.load]
+claim never uses Storage.set except [
+  study.accept,
+  study.correct,
+  study.revise,
+  study.remove,
+  study.load,
+]
+
 claim never uses Work.load except [LoadDialog]
 
 // Nor can any of those wipe the work by saving a new one in its place.

@@ -52,6 +52,14 @@ pub fn Ledger.accept(
   id
 }
 
+// Puts a correction in the place of the one that has its id.
+pub fn Ledger.revise(edit self, revised: Correction) {
+  claim @entries
+    == (old @entries).map(entry => if entry.id == revised.id { revised } else { entry })
+
+  @entries = @entries.map(entry => if entry.id == revised.id { revised } else { entry })
+}
+
 pub fn Ledger.remove(edit self, id: Int) {
   claim @entries == (old @entries).filter(entry => entry.id != id)
 

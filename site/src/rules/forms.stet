@@ -10,6 +10,8 @@ pub table Refusal   | message: Str {
   no_reading_before | "The station needs a reading before that month."
   no_reading_after  | "The station needs a reading in or after that month."
   no_reason         | "Give a reason."
+  moved_blame       | "Give a reason, since another month makes this a correction by hand."
+  gone              | "Another tab has changed this, and it's no longer listed."
 }
 
 // The month may be outside the network's dates.

@@ -1,7 +1,7 @@
 // The analyst's work, as it's kept in the browser. Only this file can change its parts.
 import json { Json }
-import ./corrections { Amount, Correction, Ledger }
-import ./forms { check_reason, check_start, divides_readings }
+import ./corrections { Amount, Basis, Correction, Ledger }
+import ./forms { Refusal, check_reason, check_start, divides_readings }
 import ./markers { without_stand_ins }
 import ./network { Network, Station }
 
@@ -51,6 +51,44 @@ pub fn Work.correct(
   check_start(@network(sample).stations[station].levels, month)
   check_reason(reason)
   @ledger.accept(station, month, millimeters, basis: :hand, reason: reason)
+}
+
+// Edits a correction. Neighbors only agreed on a blame's own month, so any other is by hand.
+pub fn Work.revise(
+  edit self,
+  sample: Network,
+  id: Int,
+  month: Int,
+  millimeters: Amount,
+  reason: Str,
+) {
+  spec stations = (old self).network(sample).stations
+  claim succeeds == any it in old @ledger.entries {
+    it.id == id
+      and divides_readings(stations[it.station].levels, month)
+      and ((it.basis == :blame and it.month == month) or not reason.is_blank())
+  }
+
+  claim if fails { identical(self, old self) }
+  claim @ledger.entries.size == old @ledger.entries.size
+  claim every at, was in old @ledger.entries {
+    now = @ledger.entries[at]
+    if succeeds and was.id == id {
+      (now.id, now.station, now.millimeters) == (id, was.station, millimeters)
+        and now.month == month
+        and now.reason == reason
+        and (now.basis == :blame) == (was.basis == :blame and was.month == month)
+    } else {
+      now == was
+    }
+  }
+
+  current = @ledger.entries.first_where(it => it.id == id) else fail Refusal.gone
+  check_start(@network(sample).stations[current.station].levels, month)
+  if current.basis == :hand { check_reason(reason) }
+  if month != current.month and reason.is_blank() { fail Refusal.moved_blame }
+  basis = if month == current.month { current.basis } else { Basis.hand }
+  @ledger.revise(Correction { id, station: current.station, month, millimeters, basis, reason })
 }
 
 pub fn Work.remove(edit self, id: Int) {

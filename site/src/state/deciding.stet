@@ -1,10 +1,11 @@
 // The form that the analyst has open, if any.
+import ../rules/corrections { Correction }
 import ../rules/network { Station }
 import ../rules/steps { Step }
 import ./study
 
 // A correction by hand may start from a step to take out.
-pub type Form = correct(station: Size, step: Step?)
+pub type Form = correct(station: Size, step: Step?) | revise(Correction)
 
 data Opened { form: Form, stations: List<Station> }
 

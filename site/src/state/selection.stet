@@ -54,6 +54,11 @@ pub fn correct(station: Size, month: Int, millimeters: Amount, reason: Str) {
   choose_correction(study.correct(station, month, millimeters, reason))
 }
 
+pub fn revise(id: Int, month: Int, millimeters: Amount, reason: Str) {
+  study.revise(id, month, millimeters, reason)
+  choose_correction(id)
+}
+
 fn choose_correction(id: Int) {
   if study.ledger.entries.first_where(it => it.id == id) is some(correction) {
     @choice = :finding(:corrected(correction))

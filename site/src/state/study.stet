@@ -31,6 +31,11 @@ pub fn correct(station: Size, month: Int, millimeters: Amount, reason: Str) -> I
   @store.change(work => work.correct(built_in, station, month, millimeters, reason))
 }
 
+pub fn revise(id: Int, month: Int, millimeters: Amount, reason: Str) {
+  built_in = @sample
+  @store.change(work => work.revise(built_in, id, month, millimeters, reason))
+}
+
 pub fn remove(id: Int) { @store.change(work => work.remove(id)) }
 
 pub fn load(next: Network) {

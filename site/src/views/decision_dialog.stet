@@ -16,6 +16,12 @@ fn first_draft(form: Form) -> Draft {
       amount: "{-step.millimeters}",
     }
     :correct(station, none) => Draft { station }
+    :revise(it) => Draft {
+      station: it.station,
+      month: "{study.network.date(it.month)}",
+      amount: "{it.millimeters}",
+      reason: it.reason,
+    }
   }
 }
 
@@ -27,6 +33,12 @@ fn decide(form: Form, draft: Draft) {
       read_amount(draft.amount),
       draft.reason.trim(),
     )
+    :revise(correction) => selection.revise(
+      correction.id,
+      read_month(study.network, draft.month),
+      read_amount(draft.amount),
+      draft.reason.trim(),
+    )
   }
 }
 
@@ -34,6 +46,7 @@ fn decide(form: Form, draft: Draft) {
 fn labels(form: Form) -> (Text, Text) {
   match form {
     :correct(_, _) => ("Correct a station by hand", "Add correction")
+    :revise(it) => ("Edit the correction at {study.network.name(it.station)}", "Save correction")
   }
 }
 
@@ -56,12 +69,17 @@ pub view DecisionDialog(form: Form) {
   <dialog.Dialog aria-label={title} on.close={deciding.close()}>
     <form class="stack" on.submit={submit()} on.input={@refusal = none}>
       <h2>{title}</h2>
-      <StationField station={edit @draft.station}/>
+      if form is :correct(_, _) { <StationField station={edit @draft.station}/> }
       <div class="fields">
         <MonthField label="From month" month={edit @draft.month}/>
         <label>"Millimeters to add" <input autocomplete="off" value={edit @draft.amount}/></label>
       </div>
       <label>"Reason" <input autocomplete="off" value={edit @draft.reason}/></label>
+      if form is :revise(correction) and correction.basis == :blame {
+        <small class="muted">
+          "An accepted blame needs no reason, unless its month changes. It's then by hand for good."
+        </small>
+      }
       if @refusal is some(refusal) { <p class="alert danger" role="alert">{refusal.message}</p> }
       <footer>
         <button type="button" on.click={deciding.close()}>"Cancel"</button>

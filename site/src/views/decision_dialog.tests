@@ -89,3 +89,57 @@ test "a form closes if another tab loads other levels" {
   load(one, "levels.csv", levels_file(gauges(2)))
   expect not other.is_visible("Add correction") and other.is_visible("0 to review, 0 corrected")
 }
+
+fn edit_field(tab: BrowserTab, field: Str, text: Str) {
+  tab.click("Edit correction")
+  tab.type(field, text)
+  tab.click("Save correction")
+}
+
+// Saltness's exported levels for September and October 2016.
+fn autumn_levels(tab: BrowserTab) -> List<Text> {
+  exported_rows(tab, "Corrected levels")
+    .filter(row => row[0] is "2016-09" | "2016-10")
+    .map(row => row[2])
+}
+
+test "an accepted blame's amount can be edited, and another month makes it by hand for good" {
+  set_time_limit(120s)
+  tab = open_tab("/")
+  tab.click(css(".findings b", text: "Saltness"))
+  tab.click("Accept correction")
+  expect autumn_levels(tab) == ["7238", "7225"]
+  edit_field(tab, "Millimeters to add", "+27")
+  expect exported_rows(tab, "List of corrections")[1..]
+    == [["Saltness", "2016-09", "27", "blame", ""]]
+
+  edit_field(tab, "From month", "2016-10")
+  expect tab.texts(role(:alert))
+    == ["Give a reason, since another month makes this a correction by hand."]
+  tab.type("Reason", "The log's date")
+  tab.click("Save correction")
+  expect autumn_levels(tab) == ["7208", "7222"] and tab.is_visible("7 to review, 1 corrected")
+  expect exported_rows(tab, "List of corrections")[1..]
+    == [["Saltness", "2016-10", "27", "hand", "The log's date"]]
+
+  edit_field(tab, "From month", "2016-09")
+  expect entries(tab).last() == "Sep 2016 · corrected by +27 mm · by hand"
+  edit_field(tab, "Reason", " ")
+  expect tab.texts(role(:alert)) == ["Give a reason."]
+  tab.click("Cancel")
+  tab.click("Remove correction")
+  expect autumn_levels(tab) == ["7208", "7195"]
+}
+
+test "an edit has the same checks, and doesn't bring back a correction that another tab removed" {
+  (one, other) = (open_tab("/"), open_tab("/"))
+  one.click("Accept correction")
+  edit_field(one, "From month", "1979-01")
+  expect one.texts(role(:alert)) == ["The station needs a reading before that month."]
+  other.click(css(".findings .corrected"))
+  other.click("Remove correction")
+  one.type("From month", "1994-06")
+  one.click("Save correction")
+  expect one.texts(role(:alert)) == ["Another tab has changed this, and it's no longer listed."]
+  expect other.is_visible("8 to review, 0 corrected")
+}

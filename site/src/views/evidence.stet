@@ -121,9 +121,14 @@ view Corrected(correction: Correction) {
     "{month_label(study.network, correction.month)} on. The original is drawn in gray."
   </p>
   <Reason reason={correction.reason}/>
-  <button on.click={if not is_repeat(event) { selection.remove(correction) }}>
-    "Remove correction"
-  </button>
+  <div class="row">
+    <button on.click={if not is_repeat(event) { deciding.open(:revise(correction)) }}>
+      "Edit correction"
+    </button>
+    <button on.click={if not is_repeat(event) { selection.remove(correction) }}>
+      "Remove correction"
+    </button>
+  </div>
 }
 
 view Reason(reason: Str) {

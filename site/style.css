@@ -69,6 +69,7 @@ h3 { color: var(--muted-foreground); font-size: 0.8rem; font-weight: 600; }
 .unresolved { --tone: var(--unresolved); }
 .warned { --tone: var(--warned); }
 .corrected { --tone: var(--corrected); }
+.set-aside { --tone: var(--sea); }
 
 @media (max-width: 1199px) {
   main { grid-template-columns: repeat(2, minmax(0, 1fr)); grid-template-areas: "middle middle" "left right"; }

@@ -17,6 +17,8 @@ claim never uses Storage.set except [
   study.correct,
   study.revise,
   study.remove,
+  study.set_aside,
+  study.remove_span,
   study.load,
 ]
 

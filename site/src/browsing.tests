@@ -58,3 +58,18 @@ pub fn correct(
   tab.type("Reason", reason)
   tab.click("Add correction")
 }
+
+pub fn set_aside(
+  tab: BrowserTab,
+  station: Str,
+  first: Str,
+  last: Str,
+  reason: Str = "Float stuck",
+) {
+  tab.click("Set months aside")
+  tab.type("Station", station)
+  tab.type("First month", first)
+  tab.type("Last month", last)
+  tab.type("Reason", reason)
+  tab.click("Set aside")
+}

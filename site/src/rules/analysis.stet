@@ -6,6 +6,7 @@ import ./neighbors { neighboring_pairs }
 import ./network { Network }
 import ./pairs { Pair, Sighting, is_made_from, is_seen_in }
 import ./rounding { outgrows_rounding }
+import ./spans { Span, is_set_aside, without_spans }
 import ./ties { Ties, have_separate_sources }
 import ./warnings { Warning, find_warnings, is_warranted }
 
@@ -16,6 +17,35 @@ pub data Analysis {
   pairs: List<Pair>,
   verdicts: Verdicts,
   warnings: List<Warning>,
+}
+
+// What the page draws from. The months that are set aside are gone before anything is compared.
+pub fn analyze_without(network: Network, ledger: Ledger, spans: [Span]) -> Analysis {
+  claim every pair in result.pairs {
+    every month, gap in pair.difference {
+      if is_set_aside(spans, pair.first, month) or is_set_aside(spans, pair.second, month) {
+        gap is none
+      }
+    }
+  }
+
+  claim every blame in result.verdicts.blames {
+    not is_set_aside(spans, blame.station, blame.step.month)
+  }
+
+  claim every warning in result.warnings {
+    not is_set_aside(spans, warning.station, warning.step.month)
+  }
+
+  // Whatever has been decided, a blame takes two independent neighbors.
+  claim every blame in result.verdicts.blames { is_justified(result.ties, result.pairs, blame) }
+
+  // With no decisions left, the levels are the ones that were loaded.
+  claim if ledger.entries.is_empty() and spans.is_empty() {
+    result.levels == network.stations.map(station => station.levels)
+  }
+
+  analyze(without_spans(network, spans), ledger)
 }
 
 pub fn analyze(network: Network, ledger: Ledger) -> Analysis {

@@ -5,23 +5,30 @@ import ./corrections { Correction, Ledger }
 import ./network { Network, Note }
 import ./pairs { Pair, Sighting, agree, coincide }
 import ./series { count_readings }
+import ./spans { Span }
 import ./steps { Step, can_judge, reach }
 import ./ties { Ties }
 import ./warnings { Warning, has_moved }
 
 const nearby_months = 12
 
-pub type Finding = blamed(Blame) | unresolved(Sighting) | warned(Warning) | corrected(Correction)
+pub type Finding =
+  | blamed(Blame)
+  | unresolved(Sighting)
+  | warned(Warning)
+  | corrected(Correction)
+  | set_aside(Span)
 
 // In order of time, so that a step keeps its place in the list when it's corrected.
-pub fn list_findings(results: Analysis, ledger: Ledger) -> List<Finding> {
+pub fn list_findings(results: Analysis, ledger: Ledger, spans: [Span] = []) -> List<Finding> {
   blamed = results.verdicts.blames.map(it => Finding.blamed(it))
   unresolved = results.verdicts.unexplained
     .filter(it => not results.warnings.any(warning => accounts_for(warning, it)))
     .map(it => Finding.unresolved(it))
   warned = results.warnings.map(it => Finding.warned(it))
   corrected = ledger.entries.map(it => Finding.corrected(it))
-  (corrected + blamed + unresolved + warned).sorted_by(it => (it.step().month, it.station()))
+  set_aside = spans.map(it => Finding.set_aside(it))
+  (corrected + set_aside + blamed + unresolved + warned).sorted_by(it => (it.month(), it.station()))
 }
 
 // One neighbor may have just enough readings to see a warning's change as a step.
@@ -38,17 +45,24 @@ pub fn Finding.station(self) -> Size {
     :unresolved(sighting) => sighting.station
     :warned(warning) => warning.station
     :corrected(correction) => correction.station
+    :set_aside(span) => span.station
   }
 }
 
-// For a correction, this is the step that it takes out.
+// For a correction, this is the step that it takes out, and for a span, just its months.
 pub fn Finding.step(self) -> Step {
   match self {
     :blamed(blame) => blame.step
     :unresolved(sighting) => sighting.step
     :warned(warning) => warning.step
     :corrected(it) => Step { earliest: it.month, month: it.month, millimeters: -it.millimeters }
+    :set_aside(span) => Step { earliest: span.first, month: span.last, millimeters: 0 }
   }
+}
+
+// The month that it's listed under.
+pub fn Finding.month(self) -> Size {
+  if self is :set_aside(span) { span.first } else { @step().month }
 }
 
 pub fn Finding.suspects(self, station: Int) -> Bool {
@@ -157,6 +171,6 @@ fn Finding.sightings(self) -> List<Sighting> {
     :blamed(blame) => blame.witnesses + blame.echoes
     :unresolved(sighting) => [sighting]
     :warned(warning) => warning.sightings
-    :corrected(_) => []
+    :corrected(_) | :set_aside(_) => []
   }
 }

@@ -9,6 +9,9 @@ pub table Refusal   | message: Str {
   too_large         | "A correction can't be more than ten kilometers."
   no_reading_before | "The station needs a reading before that month."
   no_reading_after  | "The station needs a reading in or after that month."
+  backward          | "The last month can't be before the first."
+  outside_dates     | "The months have to lie within the network's dates."
+  no_reading_within | "The station has no reading in those months."
   no_reason         | "Give a reason."
   moved_blame       | "Give a reason, since another month makes this a correction by hand."
   gone              | "Another tab has changed this, and it's no longer listed."
@@ -45,6 +48,19 @@ pub fn check_start(levels: [Int?], month: Int) {
   last = levels.find_last_where(level => level is not none) else fail Refusal.no_reading_after
   if month <= first { fail Refusal.no_reading_before }
   if month > last { fail Refusal.no_reading_after }
+}
+
+// The rule: a span lies within the record, and holds one of its readings.
+pub spec fn holds_reading(levels: [Int?], first: Int, last: Int) -> Bool {
+  0 <= first <= last < levels.size and any month in first..=last { levels[month] is not none }
+}
+
+pub fn check_span(levels: [Int?], first: Int, last: Int) {
+  claim succeeds == holds_reading(levels, first, last)
+
+  if last < first { fail Refusal.backward }
+  if first < 0 or last >= levels.size { fail Refusal.outside_dates }
+  if levels[first..last + 1].all(level => level is none) { fail Refusal.no_reading_within }
 }
 
 expect [read_amount("−200"), read_amount(" +27 "), read_amount("-1")] == [-200, 27, -1]

@@ -7,6 +7,20 @@ const markers = [-99999, -32768, -32767, -9999, -999, 9999, 99999]
 // These are written for a missing month too, but a gauge may well read 0 for months running.
 const stand_ins = [0, -99, 32767]
 
+pub spec fn is_missing_sign(entry: Int?) -> Bool {
+  entry is some(0 | -99 | 32767 | -99999 | -32768 | -32767 | -9999 | -999 | 9999 | 99999)
+}
+
+// A station's column in a file, without the numbers that stand for a missing month.
+pub fn without_missing_signs(levels: [Int?]) -> List<Int?> {
+  claim result.size == levels.size
+  claim every month, entry in levels {
+    result[month] == entry or (result[month] is none and is_missing_sign(entry))
+  }
+
+  without_markers(without_stand_ins(levels))
+}
+
 // A stand-in is a real level if it's within half a meter of one of the ordinary readings.
 pub fn without_stand_ins(levels: [Int?]) -> List<Int?> {
   claim result.size == levels.size

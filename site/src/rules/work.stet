@@ -1,14 +1,27 @@
 // The analyst's work, as it's kept in the browser. Only this file can change its parts.
 import json { Json }
 import ./corrections { Amount, Basis, Correction, Ledger }
-import ./forms { Refusal, check_reason, check_start, divides_readings }
+import ./forms { Refusal, check_reason, check_span, check_start, divides_readings, holds_reading }
 import ./markers { without_stand_ins }
 import ./network { Network, Station }
+import ./spans { Span }
 
-// `loaded` is none for the sample.
-pub type Work { pub readonly loaded: Network? = none, pub readonly ledger: Ledger }
+// `loaded` is none for the sample. The ledger numbers its own corrections, and `next_id` is for the
+// other decisions.
+pub type Work {
+  pub readonly loaded: Network? = none,
+  pub readonly ledger: Ledger,
+  pub readonly spans: List<Span> = [],
+  next_id: Int = 1,
+}
   // Nothing but loading ever touches the levels that were loaded.
   claim every method except [load] { identical(@loaded, old @loaded) }
+  // A decision of one kind leaves those of the others alone.
+  claim every method except [load, accept, correct, revise, remove] {
+    identical(@ledger, old @ledger)
+  }
+  claim every method except [load, set_aside, remove_span] { identical(@spans, old @spans) }
+  claim every span in @spans { span.id < @next_id }
 
 pub Work is Json
 
@@ -97,16 +110,53 @@ pub fn Work.remove(edit self, id: Int) {
   @ledger.remove(id)
 }
 
-// Corrections belong to the levels that they were made for, so new notes or positions keep them.
+// Returns the new span.
+pub fn Work.set_aside(
+  edit self,
+  sample: Network,
+  station: Size,
+  first: Int,
+  last: Int,
+  reason: Str,
+) -> Span {
+  spec levels = (old self).network(sample).stations[station].levels
+  claim succeeds == (holds_reading(levels, first, last) and not reason.is_blank())
+  claim if fails {
+    identical(self, old self)
+  } else {
+    @spans == old @spans + [result]
+      and result == Span { id: result.id, station, first, last, reason }
+      and every other in old @spans { other.id != result.id }
+  }
+
+  check_span(@network(sample).stations[station].levels, first, last)
+  check_reason(reason)
+  span = Span { id: @next_id, station, first, last, reason }
+  @next_id += 1
+  @spans.push(span)
+  span
+}
+
+pub fn Work.remove_span(edit self, id: Int) {
+  claim @spans == (old @spans).filter(span => span.id != id)
+
+  @spans = @spans.filter(span => span.id != id)
+}
+
+// Decisions belong to the levels that they were made for, so new notes or positions keep them.
 pub fn Work.load(edit self, next: Network, sample: Network) {
   claim if @loaded is some(network) { identical(network, next) } else { next == sample }
   claim if has_readings_of(next, (old self).network(sample)) {
-    @ledger.entries == old @ledger.entries
+    @ledger.entries == old @ledger.entries and @spans == old @spans
   } else {
-    @ledger.entries.is_empty()
+    @ledger.entries.is_empty() and @spans.is_empty()
   }
 
-  if not have_same_levels(next, @network(sample)) { @ledger = Ledger() }
+  if not have_same_levels(next, @network(sample)) {
+    @ledger = Ledger()
+    @spans = []
+  }
+
   @loaded = if next == sample { none } else { next }
 }
 

@@ -5,7 +5,7 @@ import ../rules/steps { Step }
 import ./study
 
 // A correction by hand may start from a step to take out.
-pub type Form = correct(station: Size, step: Step?) | revise(Correction)
+pub type Form = correct(station: Size, step: Step?) | revise(Correction) | set_aside(station: Size)
 
 data Opened { form: Form, stations: List<Station> }
 

@@ -3,6 +3,7 @@ import ../rules/blame { Blame }
 import ../rules/corrections { Amount, Correction }
 import ../rules/findings { Finding }
 import ../rules/pairs { Pair, coincide }
+import ../rules/spans { Span }
 import ./study
 
 type Choice = largest_step | finding(Finding) | station(Size)
@@ -68,4 +69,13 @@ fn choose_correction(id: Int) {
 pub fn remove(correction: Correction) {
   @choice = :finding(:corrected(correction))
   study.remove(correction.id)
+}
+
+pub fn set_aside(station: Size, first: Int, last: Int, reason: Str) {
+  @choice = :finding(:set_aside(study.set_aside(station, first, last, reason)))
+}
+
+pub fn remove_span(span: Span) {
+  @choice = :finding(:set_aside(span))
+  study.remove_span(span.id)
 }

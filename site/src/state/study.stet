@@ -1,11 +1,12 @@
-// The network that's being studied and its corrections, which are saved in the browser, and what
-// follows from them.
+// The network that's being studied and the analyst's decisions, which are saved in the browser, and
+// what follows from them.
 import storage
-import ../rules/analysis { analyze }
+import ../rules/analysis { analyze_without }
 import ../rules/corrections { Amount }
 import ../rules/findings { list_findings }
 import ../rules/network { Network }
 import ../rules/sample { sample_network }
+import ../rules/spans { Span }
 import ../rules/work { Work }
 
 live store = storage.slot("study", first_visit())
@@ -16,9 +17,10 @@ pub live sample = sample_network()
 pub live is_sample = @store.value.loaded is none
 pub live network = @store.value.network(@sample)
 pub live ledger = @store.value.ledger
+pub live spans = @store.value.spans
 
-pub live results = analyze(@network, @ledger)
-pub live findings = list_findings(@results, @ledger)
+pub live results = analyze_without(@network, @ledger, @spans)
+pub live findings = list_findings(@results, @ledger, spans: @spans)
 
 // Returns the new correction's id.
 pub fn accept(station: Size, month: Size, millimeters: Amount) -> Int {
@@ -37,6 +39,13 @@ pub fn revise(id: Int, month: Int, millimeters: Amount, reason: Str) {
 }
 
 pub fn remove(id: Int) { @store.change(work => work.remove(id)) }
+
+pub fn set_aside(station: Size, first: Int, last: Int, reason: Str) -> Span {
+  built_in = @sample
+  @store.change(work => work.set_aside(built_in, station, first, last, reason))
+}
+
+pub fn remove_span(id: Int) { @store.change(work => work.remove_span(id)) }
 
 pub fn load(next: Network) {
   built_in = @sample

@@ -30,7 +30,7 @@ task reveal_chosen_step {
   restart on selection.finding
 
   if selection.finding is some(finding) and @viewport is some(shown) {
-    @viewport = shown.revealing(finding.step().month)
+    @viewport = shown.revealing(finding.month())
   }
 }
 
@@ -41,7 +41,7 @@ pub fn move(shift: F64, scale: F64 = 1.0, across: F64 = 0.5) {
 // Zooms about the middle, but keeps the chosen step in view if it was.
 pub fn zoom(scale: F64) {
   zoomed = @visible.moved(0.0, scale: scale)
-  @viewport = match selection.finding?.step().month {
+  @viewport = match selection.finding?.month() {
     some(month) if @visible.shows(F64(month)) => zoomed.revealing(month)
     else => zoomed
   }

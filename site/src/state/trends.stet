@@ -1,4 +1,4 @@
-// Each station's rise between the cursors, before and after its corrections.
+// Each station's rise between the cursors, before and after the analyst's decisions.
 import ../rules/trend { Trend, fit_trend }
 import ./selection
 import ./study

@@ -6,7 +6,13 @@ import ../state/selection
 import ../state/study
 
 // What's in the form's fields.
-data Draft { station: Size, month: Text = "", amount: Text = "", reason: Text = "" }
+data Draft {
+  station: Size,
+  month: Text = "",
+  last_month: Text = "",
+  amount: Text = "",
+  reason: Text = "",
+}
 
 fn first_draft(form: Form) -> Draft {
   match form {
@@ -15,7 +21,7 @@ fn first_draft(form: Form) -> Draft {
       month: "{study.network.date(step.month)}",
       amount: "{-step.millimeters}",
     }
-    :correct(station, none) => Draft { station }
+    :correct(station, none) | :set_aside(station) => Draft { station }
     :revise(it) => Draft {
       station: it.station,
       month: "{study.network.date(it.month)}",
@@ -39,6 +45,12 @@ fn decide(form: Form, draft: Draft) {
       read_amount(draft.amount),
       draft.reason.trim(),
     )
+    :set_aside(_) => selection.set_aside(
+      draft.station,
+      read_month(study.network, draft.month),
+      read_month(study.network, draft.last_month),
+      draft.reason.trim(),
+    )
   }
 }
 
@@ -47,6 +59,7 @@ fn labels(form: Form) -> (Text, Text) {
   match form {
     :correct(_, _) => ("Correct a station by hand", "Add correction")
     :revise(it) => ("Edit the correction at {study.network.name(it.station)}", "Save correction")
+    :set_aside(_) => ("Set a station's months aside", "Set aside")
   }
 }
 
@@ -69,10 +82,15 @@ pub view DecisionDialog(form: Form) {
   <dialog.Dialog aria-label={title} on.close={deciding.close()}>
     <form class="stack" on.submit={submit()} on.input={@refusal = none}>
       <h2>{title}</h2>
-      if form is :correct(_, _) { <StationField station={edit @draft.station}/> }
+      if form is :correct(_, _) | :set_aside(_) { <StationField station={edit @draft.station}/> }
       <div class="fields">
-        <MonthField label="From month" month={edit @draft.month}/>
-        <label>"Millimeters to add" <input autocomplete="off" value={edit @draft.amount}/></label>
+        if form is :set_aside(_) {
+          <MonthField label="First month" month={edit @draft.month}/>
+          <MonthField label="Last month" month={edit @draft.last_month}/>
+        } else {
+          <MonthField label="From month" month={edit @draft.month}/>
+          <label>"Millimeters to add" <input autocomplete="off" value={edit @draft.amount}/></label>
+        }
       </div>
       <label>"Reason" <input autocomplete="off" value={edit @draft.reason}/></label>
       if form is :revise(correction) and correction.basis == :blame {

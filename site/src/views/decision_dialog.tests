@@ -1,6 +1,9 @@
 import test_tabs { BrowserTab, css, open_tab, role }
-import ../browsing { correct, entries, exported, exported_rows, levels_file, load, open_on }
+import ../browsing {
+  correct, entries, exported, exported_rows, levels_file, load, open_on, set_aside,
+}
 import ../rules/fixtures { gauges, january, shift, silence }
+import ../rules/network { Station }
 
 with test_tabs
 
@@ -142,4 +145,84 @@ test "an edit has the same checks, and doesn't bring back a correction that anot
   one.click("Save correction")
   expect one.texts(role(:alert)) == ["Another tab has changed this, and it's no longer listed."]
   expect other.is_visible("8 to review, 0 corrected")
+}
+
+// Five stations, of which S2 reads 300 mm too high from March to December 1995.
+fn bad_spell() -> List<Station> {
+  var stations = gauges(5)
+  shift(edit stations[2], january(1995) + 2, 300)
+  shift(edit stations[2], january(1996), -300)
+  stations
+}
+
+// The same, with S2 blank from one month of 1995 up to another, counting January as 0.
+fn blank_spell(from: Int, to: Int) -> List<Station> {
+  var stations = bad_spell()
+  silence(edit stations[2], january(1995) + from, january(1995) + to)
+  stations
+}
+
+// Everything that's drawn in the pairs' strips.
+fn pair_drawings(tab: BrowserTab) -> List<Text?> {
+  tab.texts(css(".pair figcaption b")).flat_map(title => {
+    svg = "svg[aria-label='{title}']"
+    [tab.attribute(css(svg), "viewBox"), tab.attribute(css("{svg} .line"), "d")]
+  })
+}
+
+test "months that are set aside are as if blank, but for the rise before and the gray line" {
+  set_time_limit(120s)
+  tab = open_on(blank_spell(2, 12))
+  tab.click("Show S2")
+  (rise_if_blank, pairs_if_blank) = (tab.texts(css(".rise dd"))[1], pair_drawings(tab))
+  load(tab, "levels.csv", levels_file(bad_spell()))
+  tab.click("Show S2")
+  expect entries(tab) == [] and tab.texts(css(".rise dd")) == ["+34.5 mm", "+34.5 mm"]
+  loaded_line = tab.attribute(css(".record .line"), "d")
+
+  set_aside(tab, "S2", "1995-03", "1995-12")
+  expect entries(tab) == ["Mar 1995 to Dec 1995 · set aside"]
+  expect tab.texts(css(".reason")) == ["Float stuck"] and tab.is_visible("0 to review, 0 corrected")
+  expect tab.texts(css(".rise dd")) == ["+34.5 mm", "+22.6 mm"] and rise_if_blank == "+22.6 mm"
+  expect tab.texts(css(".rise p")) == ["Jan 1970 to Dec 1999 · 350 readings · 10 set aside"]
+  expect tab.attribute(css(".record .original"), "d") == loaded_line
+  expect pair_drawings(tab) == pairs_if_blank and tab.count(css(".pair .original")) == 0
+  expect exported(tab, "Corrected levels") == levels_file(blank_spell(2, 12))
+}
+
+test "a month is out while any span covers it" {
+  set_time_limit(120s)
+  tab = open_on(bad_spell())
+  set_aside(tab, "S2", "1995-03", "1995-12")
+  set_aside(tab, "S2", "1995-10", "1996-02", reason: "Under repair")
+  expect exported(tab, "Corrected levels") == levels_file(blank_spell(2, 14))
+  tab.click(css(".findings small", text: "Mar 1995 to Dec 1995 · set aside"))
+  tab.press_in("Remove span", "enter")
+  tab.press("enter")
+  expect exported(tab, "Corrected levels") == levels_file(blank_spell(9, 14))
+}
+
+test "a span that breaks a rule is refused, and changes nothing" {
+  set_time_limit(120s)
+  tab = open_on(blank_spell(2, 12))
+  saved = tab.stored(:local, "study")
+  for (first, last, reason, why) in [
+    ("1990-02", "1990-01", "Bad", "The last month can't be before the first."),
+    ("1969-12", "1970-05", "Bad", "The months have to lie within the network's dates."),
+    ("1999-05", "2000-01", "Bad", "The months have to lie within the network's dates."),
+    ("1995-03", "1995-12", "Bad", "The station has no reading in those months."),
+    ("1995-03", "1996-01", " ", "Give a reason."),
+  ] {
+    set_aside(tab, "S2", first, last, reason: reason)
+    expect tab.texts(role(:alert)) == [why] and tab.stored(:local, "study") == saved
+    tab.click("Cancel")
+  }
+}
+
+test "a station's whole record can be set aside, and still be corrected" {
+  tab = open_on(gauges(2))
+  set_aside(tab, "S1", "1970-01", "1999-12")
+  expect tab.texts(css(".rise dd"))[1] == "–" and tab.count(css(".pair")) == 0
+  correct(tab, "S1", "1999-12", "5")
+  expect tab.is_visible("0 to review, 1 corrected")
 }

@@ -3,12 +3,13 @@ import ../rules/blame { Blame }
 import ../rules/corrections { Amount, Correction }
 import ../rules/findings { Finding, notes_near, testimonies }
 import ../rules/pairs { Sighting }
+import ../rules/spans { Span }
 import ../rules/steps { Step }
 import ../rules/warnings { Warning }
 import ../state/deciding
 import ../state/selection
 import ../state/study
-import ./wording { finding_title, month_label, signed_mm, tone }
+import ./wording { finding_title, month_label, months_label, signed_mm, tone }
 
 pub view Evidence() {
   <aside id="evidence" class="panel evidence" aria-label="Evidence" tabindex="-1">
@@ -19,6 +20,7 @@ pub view Evidence() {
           :unresolved(sighting) => <Unresolved sighting={sighting}/>
           :warned(warning) => <Warned warning={warning}/>
           :corrected(correction) => <Corrected correction={correction}/>
+          :set_aside(span) => <SetAside span={span}/>
         }
         <Notes finding={finding}/>
       </div>
@@ -125,10 +127,32 @@ view Corrected(correction: Correction) {
     <button on.click={if not is_repeat(event) { deciding.open(:revise(correction)) }}>
       "Edit correction"
     </button>
-    <button on.click={if not is_repeat(event) { selection.remove(correction) }}>
-      "Remove correction"
-    </button>
+    <RemoveButton label="Remove correction" on.remove={selection.remove(correction)}/>
   </div>
+}
+
+view SetAside(span: Span) {
+  <h2>"{study.network.name(span.station)} has months set aside"</h2>
+  <p class="verdict">
+    "Its readings for {months_label(study.network, span.first, span.last)} are left out of the "
+    "pairs, the rise after corrections and the exported levels. They're drawn in gray."
+  </p>
+  <Reason reason={span.reason}/>
+  <div class="row"><RemoveButton label="Remove span" on.remove={selection.remove_span(span)}/></div>
+}
+
+// Another decision may be shown next, so the focus leaves the button, or a held key would remove
+// that one too.
+view RemoveButton(label: Str, on.remove) {
+  <button
+    on.click={
+      if is_repeat(event) { return }
+      on.remove()
+      Window.focus("evidence")
+    }
+  >
+    {label}
+  </button>
 }
 
 view Reason(reason: Str) {

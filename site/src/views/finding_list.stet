@@ -4,7 +4,7 @@ import ../rules/findings { Finding }
 import ../state/deciding
 import ../state/selection
 import ../state/study
-import ./wording { finding_title, month_label, signed_mm, tone }
+import ./wording { finding_title, month_label, months_label, signed_mm, tone }
 
 pub view FindingList() {
   <section class="panel" aria-label="Steps">
@@ -21,6 +21,9 @@ pub view FindingList() {
     <div class="row decide">
       <button class="small" on.click={deciding.open(:correct(selection.station, none))}>
         <Icon name={icons.pencil}/>"Correct by hand"
+      </button>
+      <button class="small" on.click={deciding.open(:set_aside(selection.station))}>
+        <Icon name={icons.calendar_off}/>"Set months aside"
       </button>
     </div>
   </section>
@@ -39,10 +42,16 @@ view Row(finding: Finding) {
       :warned(_) => <Icon name={icons.triangle_alert}/>
       :corrected(correction) if correction.basis == :hand => <Icon name={icons.pencil}/>
       :corrected(_) => <Icon name={icons.check}/>
+      :set_aside(_) => <Icon name={icons.calendar_off}/>
     }
     <b>{finding_title(study.network, finding)}</b>
-    <small>"{month_label(study.network, finding.step().month)} · {summary(finding)}"</small>
+    <small>"{date(finding)} · {summary(finding)}"</small>
   </button>
+}
+
+fn date(finding: Finding) -> Text {
+  if finding is :set_aside(span) { return months_label(study.network, span.first, span.last) }
+  month_label(study.network, finding.month())
 }
 
 fn summary(finding: Finding) -> Text {
@@ -52,5 +61,6 @@ fn summary(finding: Finding) -> Text {
     :warned(warning) => "{signed_mm(warning.step.millimeters)} · across a gap"
     :corrected(correction) => "corrected by {signed_mm(correction.millimeters)}"
       + if correction.basis == :hand { " · by hand" } else { "" }
+    :set_aside(_) => "set aside"
   }
 }

@@ -6,7 +6,7 @@ import ../rules/network { Network }
 import ../rules/sheet { Problem, Sheet, read_sheet }
 import ../state/selection
 import ../state/study
-import ./wording { describe_losses, describe_network }
+import ./wording { describe_decisions, describe_losses, describe_network }
 
 type Outcome = waiting | ready(Network) | refused(Text)
 
@@ -93,7 +93,7 @@ pub view LoadDialog(on.close) {
 }
 
 view Preview(outcome: Outcome) {
-  count = study.ledger.entries.size
+  (corrections, others) = (study.ledger.entries.size, study.spans.size)
 
   if outcome is :ready(network) {
     <p class="alert success" role="status">{describe_network(network)}</p>
@@ -103,9 +103,9 @@ view Preview(outcome: Outcome) {
     }
   }
   if outcome is :refused(message) { <p class="alert danger" role="alert">{message}</p> }
-  if count > 0 {
+  if corrections + others > 0 {
     <p class="alert warning">
-      "Opening other levels discards your {count.with_noun("correction", "corrections")}."
+      "Opening other levels discards your {describe_decisions(corrections, others)}."
     </p>
   }
 }

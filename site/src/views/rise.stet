@@ -11,6 +11,8 @@ import ./wording { month_label, rate_label }
 pub view RiseSummary() {
   live span = timeline.cursors
   live readings = count_readings(study.results.levels[selection.station][@span.low..@span.high + 1])
+  live loaded = study.network.stations[selection.station].levels
+  live set_aside = count_readings(@loaded[@span.low..@span.high + 1]) - @readings
   live corrections = study.ledger.entries.count(entry => entry.station == selection.station)
 
   <section class="panel rise" aria-label="Rise per decade">
@@ -19,12 +21,13 @@ pub view RiseSummary() {
       <p class="muted">
         "{month_label(study.network, @span.low)} to {month_label(study.network, @span.high)} · "
         {@readings.with_noun("reading", "readings")}
-        if trends.chosen.before is none { ", too few for a trend" }
+        if trends.chosen.after is none { ", too few for a trend" }
+        if @set_aside > 0 { " · {@set_aside} set aside" }
       </p>
     </div>
     <dl>
       <div><dt>"Before"</dt><dd>{rate_label(trends.chosen.before?.per_decade)}</dd></div>
-      <div class="after" class.corrected={@corrections > 0}>
+      <div class="after" class.corrected={@corrections + @set_aside > 0}>
         <dt>"After {@corrections.with_noun("correction", "corrections")}"</dt>
         <dd>{rate_label(trends.chosen.after?.per_decade)}</dd>
       </div>

@@ -99,8 +99,10 @@ pub view PairStrip(pair: Pair, height: Int) {
   </figure>
 }
 
+// It's without the corrections, but a month that's set aside is in no pair.
 fn original_difference(pair: Pair) -> List<Int?> {
-  difference(study.network.stations[pair.first].levels, study.network.stations[pair.second].levels)
+  kept = study.results.ties.stations
+  difference(kept[pair.first].levels, kept[pair.second].levels)
 }
 
 // It takes in the original too, so that a correction is seen to move the line and not the scale.

@@ -12,9 +12,19 @@ pub fn month_label(network: Network, month: Int) -> Text {
   "{month_names[date.month - 1]} {date.year}"
 }
 
+pub fn months_label(network: Network, first: Int, last: Int) -> Text {
+  from = month_label(network, first)
+  if first == last { from } else { "{from} to {month_label(network, last)}" }
+}
+
 pub fn describe_network(network: Network) -> Text {
   dates = "{month_label(network, 0)} to {month_label(network, network.months - 1)}"
   "{network.stations.size} stations · {dates} · {network.notes.size.with_noun("note", "notes")}"
+}
+
+pub fn describe_decisions(corrections: Int, others: Int) -> Text {
+  noun = if others == 0 { "correction" } else { "decision" }
+  (corrections + others).with_noun(noun, "{noun}s")
 }
 
 // It's blank if nothing is lost.
@@ -41,6 +51,7 @@ pub fn tone(finding: Finding) -> Literal {
     :unresolved(_) => "unresolved"
     :warned(_) => "warned"
     :corrected(_) => "corrected"
+    :set_aside(_) => "set-aside"
   }
 }
 

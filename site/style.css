@@ -70,6 +70,7 @@ h3 { color: var(--muted-foreground); font-size: 0.8rem; font-weight: 600; }
 .warned { --tone: var(--warned); }
 .corrected { --tone: var(--corrected); }
 .set-aside { --tone: var(--sea); }
+.dismissed { --tone: var(--muted-foreground); }
 
 @media (max-width: 1199px) {
   main { grid-template-columns: repeat(2, minmax(0, 1fr)); grid-template-areas: "middle middle" "left right"; }

@@ -19,6 +19,8 @@ claim never uses Storage.set except [
   study.remove,
   study.set_aside,
   study.remove_span,
+  study.dismiss,
+  study.remove_dismissal,
   study.load,
 ]
 

@@ -73,3 +73,10 @@ pub fn set_aside(
   tab.type("Reason", reason)
   tab.click("Set aside")
 }
+
+// Dismisses the step that's chosen.
+pub fn dismiss(tab: BrowserTab, reason: Str) {
+  tab.click("Dismiss this step")
+  tab.type("Reason", reason)
+  tab.click("Dismiss")
+}

@@ -2,6 +2,7 @@
 import ./analysis { Analysis }
 import ./blame { Blame, months_outside, speaks_against }
 import ./corrections { Correction, Ledger }
+import ./dismissals { Dismissal, Subject }
 import ./network { Network, Note }
 import ./pairs { Pair, Sighting, agree, coincide }
 import ./series { count_readings }
@@ -12,15 +13,24 @@ import ./warnings { Warning, has_moved }
 
 const nearby_months = 12
 
+// A step that's `dismissed` holds the entry that it would otherwise be. A dismissal that covers
+// nothing now has `lapsed`.
 pub type Finding =
   | blamed(Blame)
   | unresolved(Sighting)
   | warned(Warning)
   | corrected(Correction)
   | set_aside(Span)
+  | dismissed(Dismissal, Finding)
+  | lapsed(Dismissal)
 
 // In order of time, so that a step keeps its place in the list when it's corrected.
-pub fn list_findings(results: Analysis, ledger: Ledger, spans: [Span] = []) -> List<Finding> {
+pub fn list_findings(
+  results: Analysis,
+  ledger: Ledger,
+  spans: [Span] = [],
+  dismissals: [Dismissal] = [],
+) -> List<Finding> {
   blamed = results.verdicts.blames.map(it => Finding.blamed(it))
   unresolved = results.verdicts.unexplained
     .filter(it => not results.warnings.any(warning => accounts_for(warning, it)))
@@ -28,7 +38,52 @@ pub fn list_findings(results: Analysis, ledger: Ledger, spans: [Span] = []) -> L
   warned = results.warnings.map(it => Finding.warned(it))
   corrected = ledger.entries.map(it => Finding.corrected(it))
   set_aside = spans.map(it => Finding.set_aside(it))
-  (corrected + set_aside + blamed + unresolved + warned).sorted_by(it => (it.month(), it.station()))
+  found = with_dismissals(blamed + unresolved + warned, dismissals)
+  (corrected + set_aside + found).sorted_by(it => (it.month(), it.station()))
+}
+
+// An entry is listed once for each dismissal that covers it, so that each can be removed.
+fn with_dismissals(found: [Finding], dismissals: [Dismissal]) -> List<Finding> {
+  // No step leaves the list, and one that no dismissal covers is listed as it was.
+  claim every entry in found {
+    if dismissals.all(it => not entry.is_covered_by(it)) { result.has(entry) }
+  }
+
+  claim every dismissal in dismissals {
+    every entry in found {
+      if entry.is_covered_by(dismissal) { result.has(:dismissed(dismissal, entry)) }
+    }
+  }
+
+  claim every dismissal in dismissals {
+    if found.all(it => not it.is_covered_by(dismissal)) { result.has(:lapsed(dismissal)) }
+  }
+
+  lapsed = dismissals.filter(dismissal => found.all(it => not it.is_covered_by(dismissal)))
+  found.flat_map(entry => rows_for(entry, dismissals)) + lapsed.map(it => Finding.lapsed(it))
+}
+
+fn rows_for(entry: Finding, dismissals: [Dismissal]) -> List<Finding> {
+  covering = dismissals.filter(it => entry.is_covered_by(it))
+  if covering.is_empty() { [entry] } else { covering.map(it => Finding.dismissed(it, entry)) }
+}
+
+fn Finding.is_covered_by(self, dismissal: Dismissal) -> Bool {
+  @subject() is some(subject) and dismissal.covers(subject)
+}
+
+// It's none for a decision, which can't be dismissed.
+pub fn Finding.subject(self) -> Subject? {
+  match self {
+    :blamed(it) => Subject { kind: :blame, station: it.station, step: it.step }
+    :unresolved(it) => Subject {
+      kind: :unresolved(it.neighbor),
+      station: it.station,
+      step: it.step,
+    }
+    :warned(it) => Subject { kind: :warning, station: it.station, step: it.step }
+    :corrected(_) | :set_aside(_) | :dismissed(_, _) | :lapsed(_) => none
+  }
 }
 
 // One neighbor may have just enough readings to see a warning's change as a step.
@@ -46,6 +101,7 @@ pub fn Finding.station(self) -> Size {
     :warned(warning) => warning.station
     :corrected(correction) => correction.station
     :set_aside(span) => span.station
+    :dismissed(dismissal, _) | :lapsed(dismissal) => dismissal.subject.station
   }
 }
 
@@ -57,6 +113,8 @@ pub fn Finding.step(self) -> Step {
     :warned(warning) => warning.step
     :corrected(it) => Step { earliest: it.month, month: it.month, millimeters: -it.millimeters }
     :set_aside(span) => Step { earliest: span.first, month: span.last, millimeters: 0 }
+    :dismissed(_, entry) => entry.step()
+    :lapsed(dismissal) => dismissal.subject.step
   }
 }
 
@@ -65,8 +123,17 @@ pub fn Finding.month(self) -> Size {
   if self is :set_aside(span) { span.first } else { @step().month }
 }
 
+// The second station of a step that's unresolved.
+pub fn Finding.other_station(self) -> Size? {
+  match self {
+    :unresolved(sighting) => sighting.neighbor
+    :dismissed(dismissal, _) | :lapsed(dismissal) => dismissal.subject.other_station()
+    else => none
+  }
+}
+
 pub fn Finding.suspects(self, station: Int) -> Bool {
-  @station() == station or (self is :unresolved(sighting) and sighting.neighbor == station)
+  @station() == station or (@other_station() is some(other) and other == station)
 }
 
 // The notes within a year of a step. The suspects' own come first, and then their neighbors'.
@@ -171,6 +238,7 @@ fn Finding.sightings(self) -> List<Sighting> {
     :blamed(blame) => blame.witnesses + blame.echoes
     :unresolved(sighting) => [sighting]
     :warned(warning) => warning.sightings
-    :corrected(_) | :set_aside(_) => []
+    :dismissed(_, entry) => entry.sightings()
+    :corrected(_) | :set_aside(_) | :lapsed(_) => []
   }
 }

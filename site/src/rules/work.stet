@@ -1,6 +1,7 @@
 // The analyst's work, as it's kept in the browser. Only this file can change its parts.
 import json { Json }
 import ./corrections { Amount, Basis, Correction, Ledger }
+import ./dismissals { Dismissal, Subject }
 import ./forms { Refusal, check_reason, check_span, check_start, divides_readings, holds_reading }
 import ./markers { without_stand_ins }
 import ./network { Network, Station }
@@ -12,6 +13,7 @@ pub type Work {
   pub readonly loaded: Network? = none,
   pub readonly ledger: Ledger,
   pub readonly spans: List<Span> = [],
+  pub readonly dismissals: List<Dismissal> = [],
   next_id: Int = 1,
 }
   // Nothing but loading ever touches the levels that were loaded.
@@ -21,7 +23,11 @@ pub type Work {
     identical(@ledger, old @ledger)
   }
   claim every method except [load, set_aside, remove_span] { identical(@spans, old @spans) }
+  claim every method except [load, dismiss, remove_dismissal] {
+    identical(@dismissals, old @dismissals)
+  }
   claim every span in @spans { span.id < @next_id }
+  claim every dismissal in @dismissals { dismissal.id < @next_id }
 
 pub Work is Json
 
@@ -143,18 +149,45 @@ pub fn Work.remove_span(edit self, id: Int) {
   @spans = @spans.filter(span => span.id != id)
 }
 
+// Returns the new dismissal.
+pub fn Work.dismiss(edit self, subject: Subject, reason: Str) -> Dismissal {
+  claim fails == reason.is_blank()
+  claim if fails {
+    identical(self, old self)
+  } else {
+    @dismissals == old @dismissals + [result]
+      and result == Dismissal { id: result.id, subject, reason }
+      and every other in old @dismissals { other.id != result.id }
+  }
+
+  check_reason(reason)
+  dismissal = Dismissal { id: @next_id, subject, reason }
+  @next_id += 1
+  @dismissals.push(dismissal)
+  dismissal
+}
+
+pub fn Work.remove_dismissal(edit self, id: Int) {
+  claim @dismissals == (old @dismissals).filter(dismissal => dismissal.id != id)
+
+  @dismissals = @dismissals.filter(dismissal => dismissal.id != id)
+}
+
 // Decisions belong to the levels that they were made for, so new notes or positions keep them.
 pub fn Work.load(edit self, next: Network, sample: Network) {
   claim if @loaded is some(network) { identical(network, next) } else { next == sample }
   claim if has_readings_of(next, (old self).network(sample)) {
-    @ledger.entries == old @ledger.entries and @spans == old @spans
+    @ledger.entries == old @ledger.entries
+      and @spans == old @spans
+      and @dismissals == old @dismissals
   } else {
-    @ledger.entries.is_empty() and @spans.is_empty()
+    @ledger.entries.is_empty() and @spans.is_empty() and @dismissals.is_empty()
   }
 
   if not have_same_levels(next, @network(sample)) {
     @ledger = Ledger()
     @spans = []
+    @dismissals = []
   }
 
   @loaded = if next == sample { none } else { next }

@@ -1,11 +1,16 @@
 // The form that the analyst has open, if any.
 import ../rules/corrections { Correction }
+import ../rules/findings { Finding }
 import ../rules/network { Station }
 import ../rules/steps { Step }
 import ./study
 
 // A correction by hand may start from a step to take out.
-pub type Form = correct(station: Size, step: Step?) | revise(Correction) | set_aside(station: Size)
+pub type Form =
+  | correct(station: Size, step: Step?)
+  | revise(Correction)
+  | set_aside(station: Size)
+  | dismiss(Finding)
 
 data Opened { form: Form, stations: List<Station> }
 

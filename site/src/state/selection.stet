@@ -1,7 +1,9 @@
 // What the analyst is looking at.
 import ../rules/blame { Blame }
 import ../rules/corrections { Amount, Correction }
+import ../rules/dismissals { Dismissal }
 import ../rules/findings { Finding }
+import ../rules/forms { Refusal }
 import ../rules/pairs { Pair, coincide }
 import ../rules/spans { Span }
 import ./study
@@ -12,7 +14,9 @@ var choice = Choice.largest_step
 pub var shows_all_pairs = false
 
 pub live finding: Finding? = match @choice {
-  :largest_step => study.findings.max_by(it => (it is :blamed(_), it.step().millimeters.abs()))
+  :largest_step => study.findings.max_by(
+    it => (it is :blamed(_), it is not :dismissed(_, _) | :lapsed(_), it.step().millimeters.abs())
+  )
   :finding(chosen) => what_became_of(chosen, study.findings)
   :station(_) => none
 }
@@ -78,4 +82,16 @@ pub fn set_aside(station: Size, first: Int, last: Int, reason: Str) {
 pub fn remove_span(span: Span) {
   @choice = :finding(:set_aside(span))
   study.remove_span(span.id)
+}
+
+pub fn dismiss(entry: Finding, reason: Str) {
+  if not study.findings.has(entry) { fail Refusal.gone }
+  subject = entry.subject() else panic("only a step has a button to dismiss it")
+  @choice = :finding(:dismissed(study.dismiss(subject, reason), entry))
+}
+
+// `next` is the entry that's chosen afterward.
+pub fn remove_dismissal(dismissal: Dismissal, next: Finding) {
+  @choice = :finding(next)
+  study.remove_dismissal(dismissal.id)
 }

@@ -3,6 +3,7 @@
 import storage
 import ../rules/analysis { analyze_without }
 import ../rules/corrections { Amount }
+import ../rules/dismissals { Dismissal, Subject }
 import ../rules/findings { list_findings }
 import ../rules/network { Network }
 import ../rules/sample { sample_network }
@@ -18,9 +19,10 @@ pub live is_sample = @store.value.loaded is none
 pub live network = @store.value.network(@sample)
 pub live ledger = @store.value.ledger
 pub live spans = @store.value.spans
+pub live dismissals = @store.value.dismissals
 
 pub live results = analyze_without(@network, @ledger, @spans)
-pub live findings = list_findings(@results, @ledger, spans: @spans)
+pub live findings = list_findings(@results, @ledger, spans: @spans, dismissals: @dismissals)
 
 // Returns the new correction's id.
 pub fn accept(station: Size, month: Size, millimeters: Amount) -> Int {
@@ -46,6 +48,12 @@ pub fn set_aside(station: Size, first: Int, last: Int, reason: Str) -> Span {
 }
 
 pub fn remove_span(id: Int) { @store.change(work => work.remove_span(id)) }
+
+pub fn dismiss(subject: Subject, reason: Str) -> Dismissal {
+  @store.change(work => work.dismiss(subject, reason))
+}
+
+pub fn remove_dismissal(id: Int) { @store.change(work => work.remove_dismissal(id)) }
 
 pub fn load(next: Network) {
   built_in = @sample

@@ -4,6 +4,7 @@ import ../rules/forms { Refusal, read_amount, read_month }
 import ../state/deciding { Form }
 import ../state/selection
 import ../state/study
+import ./wording { finding_title, month_label }
 
 // What's in the form's fields.
 data Draft {
@@ -28,6 +29,7 @@ fn first_draft(form: Form) -> Draft {
       amount: "{it.millimeters}",
       reason: it.reason,
     }
+    :dismiss(entry) => Draft { station: entry.station() }
   }
 }
 
@@ -51,6 +53,7 @@ fn decide(form: Form, draft: Draft) {
       read_month(study.network, draft.last_month),
       draft.reason.trim(),
     )
+    :dismiss(entry) => selection.dismiss(entry, draft.reason.trim())
   }
 }
 
@@ -60,6 +63,10 @@ fn labels(form: Form) -> (Text, Text) {
     :correct(_, _) => ("Correct a station by hand", "Add correction")
     :revise(it) => ("Edit the correction at {study.network.name(it.station)}", "Save correction")
     :set_aside(_) => ("Set a station's months aside", "Set aside")
+    :dismiss(entry) => {
+      month = month_label(study.network, entry.month())
+      ("Dismiss the step of {month} at {finding_title(study.network, entry)}", "Dismiss")
+    }
   }
 }
 
@@ -82,16 +89,21 @@ pub view DecisionDialog(form: Form) {
   <dialog.Dialog aria-label={title} on.close={deciding.close()}>
     <form class="stack" on.submit={submit()} on.input={@refusal = none}>
       <h2>{title}</h2>
-      if form is :correct(_, _) | :set_aside(_) { <StationField station={edit @draft.station}/> }
-      <div class="fields">
-        if form is :set_aside(_) {
-          <MonthField label="First month" month={edit @draft.month}/>
-          <MonthField label="Last month" month={edit @draft.last_month}/>
-        } else {
-          <MonthField label="From month" month={edit @draft.month}/>
-          <label>"Millimeters to add" <input autocomplete="off" value={edit @draft.amount}/></label>
+      match form {
+        :correct(_, _) => {
+          <StationField station={edit @draft.station}/>
+          <CorrectionFields draft={edit @draft}/>
         }
-      </div>
+        :revise(_) => <CorrectionFields draft={edit @draft}/>
+        :set_aside(_) => {
+          <StationField station={edit @draft.station}/>
+          <div class="fields">
+            <MonthField label="First month" month={edit @draft.month}/>
+            <MonthField label="Last month" month={edit @draft.last_month}/>
+          </div>
+        }
+        :dismiss(_) => <p class="muted">"It stays in the list, dimmed, and no level changes."</p>
+      }
       <label>"Reason" <input autocomplete="off" value={edit @draft.reason}/></label>
       if form is :revise(correction) and correction.basis == :blame {
         <small class="muted">
@@ -116,6 +128,13 @@ view StationField(edit station: Size) {
       }
     </select>
   </label>
+}
+
+view CorrectionFields(edit draft: Draft) {
+  <div class="fields">
+    <MonthField label="From month" month={edit @draft.month}/>
+    <label>"Millimeters to add" <input autocomplete="off" value={edit @draft.amount}/></label>
+  </div>
 }
 
 // Not every browser has a picker for months, so they're typed as they are in the files.

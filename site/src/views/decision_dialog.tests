@@ -1,6 +1,6 @@
 import test_tabs { BrowserTab, css, open_tab, role }
 import ../browsing {
-  correct, entries, exported, exported_rows, levels_file, load, open_on, set_aside,
+  correct, dismiss, entries, exported, exported_rows, levels_file, load, open_on, set_aside,
 }
 import ../rules/fixtures { gauges, january, shift, silence }
 import ../rules/network { Station }
@@ -225,4 +225,91 @@ test "a station's whole record can be set aside, and still be corrected" {
   expect tab.texts(css(".rise dd"))[1] == "–" and tab.count(css(".pair")) == 0
   correct(tab, "S1", "1999-12", "5")
   expect tab.is_visible("0 to review, 1 corrected")
+}
+
+test "dismissing a blame changes nothing else, and outlasts another correction and a reload" {
+  set_time_limit(120s)
+  tab = open_tab("/")
+  var listed = entries(tab)
+  (rises, levels) = (tab.texts(css(".stations td")), exported(tab, "Corrected levels"))
+  tab.click(css(".findings b", text: "Holm Pier"))
+  dismiss(tab, " ")
+  expect tab.texts(role(:alert)) == ["Give a reason."] and entries(tab) == listed
+  tab.type("Reason", "Leveled after all")
+  tab.click("Dismiss")
+  listed[1] = "Nov 1987 · −33 mm · 8 agree · dismissed"
+  expect entries(tab) == listed and tab.is_visible("7 to review, 0 corrected")
+  expect tab.texts(css(".stations td")) == rises and exported(tab, "Corrected levels") == levels
+  expect not tab.is_visible("Accept correction")
+
+  tab.click(css(".findings b", text: "Port Ansel"))
+  tab.click("Accept correction")
+  tab.reload()
+  tab.click(css(".findings .dismissed"))
+  expect tab.is_visible("Holm Pier: dismissed") and tab.is_visible("6 to review, 1 corrected")
+  expect tab.texts(css(".reason")) == ["Leveled after all"]
+  tab.click("Remove dismissal")
+  expect tab.is_visible("7 to review, 1 corrected") and tab.is_visible("Holm Pier moved")
+}
+
+test "a dismissal covers nothing while its step is much larger, and then covers it again" {
+  set_time_limit(120s)
+  var stations = gauges(5)
+  shift(edit stations[2], january(1980), 40)
+  tab = open_on(stations)
+  dismiss(tab, "Real")
+  correct(tab, "S2", "1980-01", "100")
+  expect entries(tab) == [
+    "Jan 1980 · corrected by +100 mm · by hand",
+    "Jan 1980 · +139 mm · 4 agree",
+    "Jan 1980 · dismissal · covers nothing now",
+  ]
+  tab.click(css(".findings .dismissed"))
+  expect tab.texts(css(".reason")) == ["Real"] and tab.is_visible("1 to review, 1 corrected")
+  tab.click(css(".findings .corrected"))
+  tab.click("Remove correction")
+  expect entries(tab) == ["Jan 1980 · +39 mm · 4 agree · dismissed"]
+  expect tab.is_visible("0 to review, 0 corrected")
+}
+
+test "a dismissed step that becomes a blame is listed afresh, and loading keeps or discards all" {
+  set_time_limit(120s)
+  var stations = gauges(3)
+  shift(edit stations[1], january(1980), 60)
+  tab = open_on(stations)
+  expect entries(tab) == ["Jan 1980 · +60 mm · 2 agree"]
+  set_aside(tab, "S0", "1975-01", "1984-12")
+  expect tab.texts(css(".findings b")) == ["S0", "S1 or S2"]
+  tab.click(css(".findings .unresolved"))
+  dismiss(tab, "Can't tell")
+  tab.click("Load data")
+  expect tab.is_visible("Opening other levels discards your 2 decisions.")
+  tab.click("Cancel")
+  load(tab, "again.csv", levels_file(stations))
+  expect entries(tab)
+    == ["Jan 1975 to Dec 1984 · set aside", "Jan 1980 · 60 mm · unresolved · dismissed"]
+
+  tab.click(css(".findings .set-aside"))
+  tab.click("Remove span")
+  expect entries(tab)
+    == ["Jan 1980 · +60 mm · 2 agree", "Jan 1980 · dismissal · covers nothing now"]
+  expect tab.is_visible("1 to review, 0 corrected")
+  tab.click("Load data")
+  expect tab.is_visible("Opening other levels discards your 1 decision.")
+  tab.click("Cancel")
+  load(tab, "other.csv", levels_file(gauges(3)))
+  expect entries(tab) == []
+}
+
+test "a warning can be dismissed, but not by a second tab that had its form open too" {
+  var stations = gauges(5)
+  silence(edit stations[2], january(1980), january(1985))
+  shift(edit stations[2], january(1985), 200)
+  (one, other) = (open_on(stations), open_tab("/"))
+  other.click("Dismiss this step")
+  dismiss(one, "New site")
+  other.type("Reason", "Moved")
+  other.click("Dismiss")
+  expect other.texts(role(:alert)) == ["Another tab has changed this, and it's no longer listed."]
+  expect entries(other) == ["Jan 1985 · +201 mm · across a gap · dismissed"]
 }

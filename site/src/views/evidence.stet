@@ -1,6 +1,7 @@
 // The case for the chosen step, and the correction that would take it out.
 import ../rules/blame { Blame }
 import ../rules/corrections { Amount, Correction }
+import ../rules/dismissals { Dismissal }
 import ../rules/findings { Finding, notes_near, testimonies }
 import ../rules/pairs { Sighting }
 import ../rules/spans { Span }
@@ -9,7 +10,7 @@ import ../rules/warnings { Warning }
 import ../state/deciding
 import ../state/selection
 import ../state/study
-import ./wording { finding_title, month_label, months_label, signed_mm, tone }
+import ./wording { describe_subject, finding_title, month_label, months_label, signed_mm, tone }
 
 pub view Evidence() {
   <aside id="evidence" class="panel evidence" aria-label="Evidence" tabindex="-1">
@@ -21,6 +22,15 @@ pub view Evidence() {
           :warned(warning) => <Warned warning={warning}/>
           :corrected(correction) => <Corrected correction={correction}/>
           :set_aside(span) => <SetAside span={span}/>
+          :dismissed(dismissal, entry) => <Dismissed dismissal={dismissal} entry={entry}/>
+          :lapsed(dismissal) => <Lapsed dismissal={dismissal}/>
+        }
+        if finding.subject() is not none {
+          <div class="row">
+            <button on.click={if not is_repeat(event) { deciding.open(:dismiss(finding)) }}>
+              "Dismiss this step"
+            </button>
+          </div>
         }
         <Notes finding={finding}/>
       </div>
@@ -139,6 +149,42 @@ view SetAside(span: Span) {
   </p>
   <Reason reason={span.reason}/>
   <div class="row"><RemoveButton label="Remove span" on.remove={selection.remove_span(span)}/></div>
+}
+
+view Dismissed(dismissal: Dismissal, entry: Finding) {
+  subject = entry.subject() else return
+
+  <h2>"{finding_title(study.network, entry)}: dismissed"</h2>
+  <p class="verdict">
+    "The search finds {describe_subject(study.network, subject)}, which has been dismissed. "
+    "No level is changed by that."
+  </p>
+  <Reason reason={dismissal.reason}/>
+  <Witnesses finding={entry} station={entry.station()}/>
+  if entry.other_station() is some(other) { <Witnesses finding={entry} station={other}/> }
+  <div class="row">
+    <RemoveButton
+      label="Remove dismissal"
+      on.remove={selection.remove_dismissal(dismissal, entry)}
+    />
+  </div>
+}
+
+view Lapsed(dismissal: Dismissal) {
+  finding = Finding.lapsed(dismissal)
+
+  <h2>"{finding_title(study.network, finding)}: dismissed"</h2>
+  <p class="verdict">
+    "This dismissal covers nothing now. It was for "
+    "{describe_subject(study.network, dismissal.subject)}, and would cover one like that again."
+  </p>
+  <Reason reason={dismissal.reason}/>
+  <div class="row">
+    <RemoveButton
+      label="Remove dismissal"
+      on.remove={selection.remove_dismissal(dismissal, finding)}
+    />
+  </div>
 }
 
 // Another decision may be shown next, so the focus leaves the button, or a held key would remove

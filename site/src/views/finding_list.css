@@ -19,6 +19,8 @@ li { margin: 0; }
 
 .plain:hover { background: color-mix(in srgb, var(--tone) 6%, transparent); }
 .plain[aria-current="true"] { background: color-mix(in srgb, var(--tone) 13%, transparent); }
+.dismissed b { color: var(--muted-foreground); font-weight: 400; }
+.dismissed :global(svg) { opacity: 0.45; }
 small { color: var(--muted-foreground); }
 
 .plain :global(svg) {

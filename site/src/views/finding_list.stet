@@ -11,7 +11,7 @@ pub view FindingList() {
     <header>
       <h2>"Steps"</h2>
       <span class="muted tally" role="status">
-        "{study.results.verdicts.blames.size} to review, {study.ledger.entries.size} corrected"
+        "{study.findings.count(it => it is :blamed(_))} to review, {study.ledger.entries.size} corrected"
       </span>
     </header>
     if study.findings.is_empty() { <p class="muted">"No pair of neighbors shows a step."</p> }
@@ -43,6 +43,7 @@ view Row(finding: Finding) {
       :corrected(correction) if correction.basis == :hand => <Icon name={icons.pencil}/>
       :corrected(_) => <Icon name={icons.check}/>
       :set_aside(_) => <Icon name={icons.calendar_off}/>
+      :dismissed(_, _) | :lapsed(_) => <Icon name={icons.x}/>
     }
     <b>{finding_title(study.network, finding)}</b>
     <small>"{date(finding)} · {summary(finding)}"</small>
@@ -62,5 +63,7 @@ fn summary(finding: Finding) -> Text {
     :corrected(correction) => "corrected by {signed_mm(correction.millimeters)}"
       + if correction.basis == :hand { " · by hand" } else { "" }
     :set_aside(_) => "set aside"
+    :dismissed(_, entry) => "{summary(entry)} · dismissed"
+    :lapsed(_) => "dismissal · covers nothing now"
   }
 }

@@ -93,7 +93,7 @@ pub view LoadDialog(on.close) {
 }
 
 view Preview(outcome: Outcome) {
-  (corrections, others) = (study.ledger.entries.size, study.spans.size)
+  (corrections, others) = (study.ledger.entries.size, study.spans.size + study.dismissals.size)
 
   if outcome is :ready(network) {
     <p class="alert success" role="status">{describe_network(network)}</p>

@@ -1,4 +1,5 @@
 // How findings, months and millimeters are written on the page.
+import ../rules/dismissals { Subject }
 import ../rules/findings { Finding }
 import ../rules/loading { Losses }
 import ../rules/network { Network }
@@ -37,11 +38,19 @@ pub fn describe_losses(lost: Losses) -> Text {
 
 pub fn finding_title(network: Network, finding: Finding) -> Text {
   name = network.name(finding.station())
-  if finding is :unresolved(sighting) {
-    "{name} or {network.name(sighting.neighbor)}"
-  } else {
-    "{name}"
+  if finding.other_station() is some(other) { "{name} or {network.name(other)}" } else { "{name}" }
+}
+
+// Such as "a blame of +40 mm in Jan 1980".
+pub fn describe_subject(network: Network, subject: Subject) -> Text {
+  size = subject.step.millimeters
+  what = match subject.kind {
+    :blame => "a blame of {signed_mm(size)}"
+    :warning => "a warning of {signed_mm(size)}"
+    :unresolved(_) => "an unresolved step of {size.abs()} mm"
   }
+
+  "{what} in {month_label(network, subject.step.month)}"
 }
 
 // The class that gives a finding its color.
@@ -52,6 +61,7 @@ pub fn tone(finding: Finding) -> Literal {
     :warned(_) => "warned"
     :corrected(_) => "corrected"
     :set_aside(_) => "set-aside"
+    :dismissed(_, _) | :lapsed(_) => "dismissed"
   }
 }
 

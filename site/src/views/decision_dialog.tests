@@ -200,6 +200,10 @@ test "a month is out while any span covers it" {
   tab.press_in("Remove span", "enter")
   tab.press("enter")
   expect exported(tab, "Corrected levels") == levels_file(blank_spell(9, 14))
+  expect exported_rows(tab, "Other decisions") == [
+    ["decision", "station", "other_station", "from", "to", "reason"],
+    ["set aside", "S2", "", "1995-10", "1996-02", "Under repair"],
+  ]
 }
 
 test "a span that breaks a rule is refused, and changes nothing" {
@@ -312,4 +316,22 @@ test "a warning can be dismissed, but not by a second tab that had its form open
   other.click("Dismiss")
   expect other.texts(role(:alert)) == ["Another tab has changed this, and it's no longer listed."]
   expect entries(other) == ["Jan 1985 · +201 mm · across a gap · dismissed"]
+}
+
+test "the other decisions are exported in order of time, and a dismissal has its step's span" {
+  set_time_limit(120s)
+  var stations = gauges(2)
+  silence(edit stations[1], january(1979) + 9, january(1980))
+  shift(edit stations[1], january(1980), 50)
+  tab = open_on(stations)
+  dismiss(tab, "Can't tell, yet")
+  set_aside(tab, "S0", "1995-01", "1995-01", reason: "=Later")
+  set_aside(tab, "S1", "1971-01", "1971-06", reason: "Earlier")
+  expect exported_rows(tab, "Other decisions")[1..] == [
+    ["set aside", "S1", "", "1971-01", "1971-06", "Earlier"],
+    ["dismissed", "S0", "S1", "1979-10", "1980-01", "Can't tell, yet"],
+    ["set aside", "S0", "", "1995-01", "1995-01", "'=Later"],
+  ]
+  expect entries(tab).map(entry => "{entry.cut_text(" · ").0}")
+    == ["Jan 1971 to Jun 1971", "Jan 1980", "Jan 1995"]
 }

@@ -2,7 +2,7 @@
 import browser
 import icons { Icon }
 import widgets/menus
-import ../rules/decisions_file { write_corrections }
+import ../rules/decisions_file { write_corrections, write_other_decisions }
 import ../rules/levels_file { write_levels }
 import ../state/study
 import ./load_dialog { LoadDialog }
@@ -23,6 +23,7 @@ pub view Masthead() {
         view label() { <Icon name={icons.download}/>"Export" }
         <menus.MenuItem on.click={export_levels()}>"Corrected levels"</menus.MenuItem>
         <menus.MenuItem on.click={export_corrections()}>"List of corrections"</menus.MenuItem>
+        <menus.MenuItem on.click={export_other_decisions()}>"Other decisions"</menus.MenuItem>
       </menus.Menu>
     </div>
   </header>
@@ -35,4 +36,9 @@ fn export_levels() {
 
 fn export_corrections() {
   Files.download(File([write_corrections(study.network, study.ledger.entries)], "corrections.csv"))
+}
+
+fn export_other_decisions() {
+  text = write_other_decisions(study.network, study.spans, study.dismissals)
+  Files.download(File([text], "other-decisions.csv"))
 }

@@ -6,7 +6,7 @@ import ./neighbors { neighboring_pairs }
 import ./network { Network }
 import ./pairs { Pair, Sighting, is_made_from, is_seen_in }
 import ./rounding { outgrows_rounding }
-import ./spans { Span, is_set_aside, without_spans }
+import ./spans { Span, is_kept_from, is_set_aside, without_spans }
 import ./ties { Ties, have_separate_sources }
 import ./warnings { Warning, find_warnings, is_warranted }
 
@@ -21,6 +21,12 @@ pub data Analysis {
 
 // What the page draws from. The months that are set aside are gone before anything is compared.
 pub fn analyze_without(network: Network, ledger: Ledger, spans: [Span]) -> Analysis {
+  claim every at, station in network.stations {
+    kept = result.ties.stations[at].levels
+    is_kept_from(kept, station.levels, spans, at)
+      and is_corrected(result.levels[at], kept, ledger.entries, at)
+  }
+
   claim every pair in result.pairs {
     every month, gap in pair.difference {
       if is_set_aside(spans, pair.first, month) or is_set_aside(spans, pair.second, month) {

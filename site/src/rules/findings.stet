@@ -59,11 +59,26 @@ fn with_dismissals(found: [Finding], dismissals: [Dismissal]) -> List<Finding> {
     if found.all(it => not it.is_covered_by(dismissal)) { result.has(:lapsed(dismissal)) }
   }
 
+  var rows = List<Finding>()
+  for at, entry in found {
+    invariant every dismissal in dismissals {
+      every done in found[..at] {
+        if done.is_covered_by(dismissal) { rows.has(:dismissed(dismissal, done)) }
+      }
+    }
+
+    rows += rows_for(entry, dismissals)
+  }
+
   lapsed = dismissals.filter(dismissal => found.all(it => not it.is_covered_by(dismissal)))
-  found.flat_map(entry => rows_for(entry, dismissals)) + lapsed.map(it => Finding.lapsed(it))
+  rows + lapsed.map(it => Finding.lapsed(it))
 }
 
 fn rows_for(entry: Finding, dismissals: [Dismissal]) -> List<Finding> {
+  claim every dismissal in dismissals {
+    if entry.is_covered_by(dismissal) { result.has(:dismissed(dismissal, entry)) }
+  }
+
   covering = dismissals.filter(it => entry.is_covered_by(it))
   if covering.is_empty() { [entry] } else { covering.map(it => Finding.dismissed(it, entry)) }
 }

@@ -1,6 +1,6 @@
 import json
 import test_tabs { css, open_tab }
-import ./browsing { drop_file, exported, load, open_on }
+import ./browsing { drop_file, entries, exported, load, open_on }
 import ./rules/fixtures { coast, gauges, january, network_of, shift, silence }
 import ./rules/levels_file { write_levels }
 
@@ -97,6 +97,20 @@ test "work that was saved with a 0 opens without it, and keeps its corrections t
   same_levels = write_levels(network_of(stations), stations.map(station => station.levels))
   load(tab, "again.csv", each(same_levels, "station,month,note\nB,2008-04,New pier"))
   expect tab.texts(css(".findings small")) == ["May 2008 · corrected by −40 mm"]
+}
+
+test "work that was saved before corrections had a basis opens with them as accepted blames" {
+  tab = open_tab("/")
+  tab.store(
+    :local,
+    "study",
+    `{"ledger":{"entries":[{"id":1,"station":3,"month":233,"millimeters":-67}],"next_id":2}}`,
+  )
+  tab.reload()
+  expect entries(tab)[2] == "Jun 1994 · corrected by −67 mm"
+    and tab.is_visible("7 to review, 1 corrected")
+  expect exported(tab, "List of corrections").lines()[1]
+    == `"Port Ansel","1994-06","-67","blame",""`
 }
 
 test "a bad file can be replaced, and canceling changes nothing" {

@@ -335,3 +335,32 @@ test "the other decisions are exported in order of time, and a dismissal has its
   expect entries(tab).map(entry => "{entry.cut_text(" · ").0}")
     == ["Jan 1971 to Jun 1971", "Jan 1980", "Jan 1995"]
 }
+
+test "a form can be filled in, left and sent by keyboard, and fits a phone" {
+  set_time_limit(120s)
+  tab = open_tab("/")
+  tab.resize(320, 640)
+  tab.press_in("Set months aside", "enter")
+  tab.press("escape")
+  expect tab.is_focused("Set months aside") and tab.count(css("dialog")) == 0
+  tab.press("enter")
+  for (field, text) in [
+    ("First month", "2000-01"),
+    ("Last month", "2000-03"),
+    ("Reason", "x".repeat(200)),
+  ] {
+    tab.press("tab")
+    expect tab.is_focused(field)
+    tab.type(field, text)
+  }
+
+  form = tab.bounding_box(css("dialog"))
+  expect form.x >= 0.0
+    and form.x + form.width <= 320.0
+    and not tab.overflows_horizontally(css("dialog"))
+  tab.press("enter")
+  expect entries(tab).has("Jan 2000 to Mar 2000 · set aside")
+  expect not tab.overflows_horizontally(css("html"))
+  tab.press("tab")
+  expect tab.is_focused("Remove span")
+}

@@ -20,6 +20,7 @@ path { fill: none; stroke-linecap: round; stroke-linejoin: round; vector-effect:
 .line { stroke: var(--sea); stroke-width: 1.2; }
 .record .line { stroke-width: 1; opacity: 0.6; }
 .original { stroke: var(--ghost); opacity: 0.75; }
+.record .original { stroke: color-mix(in srgb, var(--ghost), var(--muted-foreground)); }
 .gaps { fill: var(--ghost); opacity: 0.22; }
 
 .rule {

@@ -70,7 +70,7 @@ test "an amount that's typed for one step isn't offered for the next" {
   expect tab.value("Correction in millimeters") == "33"
 }
 
-test "a step with one witness blames nobody, and can't be corrected" {
+test "a step with one witness blames nobody, and has no correction to accept" {
   var stations = gauges(3)
   shift(edit stations[0], january(1980), 45)
   silence(edit stations[2], 0, january(1985))
@@ -104,7 +104,7 @@ fn back_in(year: Int, millimeters: Int) -> List<Station> {
   stations
 }
 
-test "a change across a long outage is a warning, with nothing to review or correct" {
+test "a change across a long outage is a warning, with nothing to review or accept" {
   tab = open_on(back_in(1985, 200))
   expect tab.texts(css(".findings b")) == ["S2"]
   expect tab.texts(css(".findings small")) == ["Jan 1985 · +201 mm · across a gap"]

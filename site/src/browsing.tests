@@ -80,3 +80,8 @@ pub fn dismiss(tab: BrowserTab, reason: Str) {
   tab.type("Reason", reason)
   tab.click("Dismiss")
 }
+
+// Loads a stations file that marks these as steady.
+pub fn mark(tab: BrowserTab, stations: [Str]) {
+  load(tab, "marks.csv", "station,steady\n{stations.map(name => "{name},yes").join("\n")}")
+}

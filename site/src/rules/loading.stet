@@ -31,8 +31,10 @@ pub fn assemble(sheets: [Sheet], current: Network) -> Network {
 }
 
 fn read_stations(sheet: Sheet, network: Network) -> List<Station> {
-  if sheet.column("latitude") is none and sheet.column("benchmark") is none {
-    fail sheet.problem("has a “station” column, but no “latitude”, “benchmark” or “note”.")
+  if ["latitude", "benchmark", "steady"].all(name => sheet.column(name) is none) {
+    fail sheet.problem(
+      "has a “station” column, but no “latitude”, “benchmark”, “steady” or “note”."
+    )
   }
 
   var stations = network.stations
@@ -43,6 +45,8 @@ fn read_stations(sheet: Sheet, network: Network) -> List<Station> {
       name = sheet.cell(row, "benchmark")
       station.benchmark = if is_unknown(name) { "" } else { unicode.name_key(name) }
     }
+
+    if sheet.column("steady") is not none { station.is_steady = read_mark(sheet, row) }
   }
 
   stations
@@ -61,6 +65,13 @@ fn read_position(sheet: Sheet, row: Row) -> Position? {
   fail row.problem("“{north}, {east}” isn't a position in decimal degrees.")
 }
 
+fn read_mark(sheet: Sheet, row: Row) -> Bool {
+  cell = sheet.cell(row, "steady")
+  if cell.lower_ascii() == "yes" { return true }
+  if cell.lower_ascii() == "no" or is_unknown(cell) { return false }
+  fail row.problem("“steady” takes yes or no, and not “{cell}”.")
+}
+
 fn read_note(sheet: Sheet, row: Row, network: Network) -> Note {
   date =
     row.read_month(sheet.cell(row, if sheet.column("month") is none { "date" } else { "month" }))
@@ -77,21 +88,22 @@ fn find_station(sheet: Sheet, row: Row, network: Network) -> Int {
     else fail row.problem("there are no levels for “{name}”.")
 }
 
-// How many of a network's positions, benchmarks and notes another goes without.
-pub data Losses { positions: Int, benchmarks: Int, notes: Int }
+// How many of a network's positions, benchmarks, steady marks and notes another goes without.
+pub data Losses { positions: Int, benchmarks: Int, marks: Int, notes: Int }
 
 pub fn losses(current: Network, next: Network) -> Losses {
-  var positions = 0, benchmarks = 0
+  var positions = 0, benchmarks = 0, marks = 0
   for station in current.stations {
     name = unicode.name_key(station.name)
     after: read Station? = next.stations.first_where(other => unicode.name_key(other.name) == name)
     if station.position is not none and after?.position is none { positions += 1 }
     if station.benchmark != "" and (after?.benchmark else "") == "" { benchmarks += 1 }
+    if station.is_steady and not (after?.is_steady else false) { marks += 1 }
   }
 
   kept = Set.of(next.notes.map(note => spelled_out(next, note)))
   notes = current.notes.count(note => not kept.has(spelled_out(current, note)))
-  Losses { positions, benchmarks, notes }
+  Losses { positions, benchmarks, marks, notes }
 }
 
 // A note's station and month are numbered within its own network, so they can't be compared.

@@ -119,17 +119,37 @@ test "each way of leaving a cell blank means the same in every column" {
   blank = each("", "NA", "n/a", "NaN")
   network = load([
     "month,A,B\n2000-01,{blank},2\n2000-02,3,5",
-    "station,latitude,longitude,benchmark\nA,{blank},{blank},{blank}",
+    "station,latitude,longitude,benchmark,steady\nA,{blank},{blank},{blank},{blank}",
   ])
   expect network.stations[0] == Station { name: "A", levels: [none, 3] }
 }
 
 test "nothing counts as lost when the same details come with other columns and dates" {
-  stations = "station,latitude,longitude,benchmark\nB,57,-8,Town hall"
+  stations = "station,latitude,longitude,benchmark,steady\nB,57,-8,Town hall,yes"
   notes = "station,month,note\nB,2000-02,New pier"
   current = load(["month,A,B\n2000-01,1,2\n2000-02,3,5", stations, notes])
   levels = "month,b,A\n1999-12,1,2\n2000-02,3,5"
   expect losses(current, load([levels, stations, notes]))
-    == Losses { positions: 0, benchmarks: 0, notes: 0 }
-  expect losses(current, load([levels])) == Losses { positions: 1, benchmarks: 1, notes: 1 }
+    == Losses { positions: 0, benchmarks: 0, marks: 0, notes: 0 }
+  expect losses(current, load([levels]))
+    == Losses { positions: 1, benchmarks: 1, marks: 1, notes: 1 }
+}
+
+test "a mark is yes or no in either case, and a later file changes just the stations in it" {
+  (cell, is_steady) =
+    each(("yes", true), ("YES", true), (" Yes ", true), ("no", false), ("NO", false), ("", false))
+  network = load([
+    "month,A,B,C\n2000-01,1,2,3\n2000-02,3,5,8",
+    "station,steady\nA,yes\nB,{each("yes", "no")}",
+    "Station,Steady\nb,{cell}",
+  ])
+  expect network.stations.map(it => it.is_steady) == [true, is_steady, false]
+}
+
+test "any other mark is refused, and so is a stations file with nothing to say" {
+  cell = each("maybe", "y", "true", "1", "0")
+  expect refusal("station,steady\nSaltness,yes\nKelda Bay,{cell}")
+    == "x.csv, line 3: “steady” takes yes or no, and not “{cell}”."
+  expect refusal("station,stable\nSaltness,yes")
+    == "x.csv has a “station” column, but no “latitude”, “benchmark”, “steady” or “note”."
 }

@@ -8,11 +8,13 @@ const earth_radius_km = 6371.0
 pub data Position { latitude: F64, longitude: F64 }
 
 // Stations with the same `benchmark` are leveled from one mark, so their zeros can move together.
+// One that `is_steady` has been marked by the analyst, who knows that its zero has held.
 pub data Station {
   name: Text,
   levels: List<Int?>,
   position: Position? = none,
   benchmark: Text = "",
+  is_steady: Bool = false,
 }
 
 // A note may date from before or after the levels.

@@ -219,7 +219,12 @@ view Witnesses(finding: Finding, station: Int) {
     <ul class="witnesses">
       for heard in testimonies(study.results.ties, study.results.pairs, finding, station) {
         <li class.counts={heard.stance is :witness | :stepped}>
-          <span>"{study.network.name(heard.neighbor)} "</span>
+          <span>
+            "{study.network.name(heard.neighbor)} "
+            if study.network.stations[heard.neighbor].is_steady {
+              <span class="badge">"steady"</span>" "
+            }
+          </span>
           <small>{heard.stance.label}</small>
           if heard.millimeters is some(millimeters) { <b>" {signed_mm(millimeters)}"</b> }
           if heard.between is some((before, after)) {

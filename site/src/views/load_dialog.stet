@@ -120,10 +120,11 @@ view Formats() {
     <div>
       <b>"Stations (optional)"</b>
       <p>
-        "Gauges on one benchmark count as one witness. Unless all have positions, neighbors go by column order."
+        "Gauges on one benchmark count as one witness. Unless all have positions, neighbors go by column order. "
+        "Steady is yes for a gauge whose zero is known to have held, and otherwise no or blank."
       </p>
     </div>
-    <pre>"station,latitude,longitude,benchmark\nAnsel,57.74,-8.12,Town hall"</pre>
+    <pre>"station,latitude,longitude,benchmark,steady\nAnsel,57.74,-8.12,Town hall,yes"</pre>
     <div><b>"Notes (optional)"</b><p>"The maintenance log."</p></div>
     <pre>"station,month,note\nAnsel,1994-06,Pier rebuilt"</pre>
   </div>

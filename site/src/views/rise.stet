@@ -35,12 +35,13 @@ pub view RiseSummary() {
   </section>
 }
 
-pub data Row { station: Int, name: Text, corrections: Int, before: F64?, after: F64? }
+pub data Row { station: Int, name: Text, is_steady: Bool, corrections: Int, before: F64?, after: F64? }
 pub Row is fields.Fields
 
 live rows = List.filled_by(study.network.stations.size, station => Row {
   station,
   name: study.network.name(station),
+  is_steady: study.network.stations[station].is_steady,
   corrections: study.ledger.entries.count(entry => entry.station == station),
   before: trends.all[station].before?.per_decade,
   after: trends.all[station].after?.per_decade,
@@ -60,13 +61,16 @@ pub view RiseTable() {
     <data_table.Table table={@table} label="Stations">
       view cell(row, field) {
         match field {
-          "name" => <button
-            class="link"
-            aria-label="Show {row.name}"
-            on.click={selection.choose_station(row.station)}
-          >
-            {row.name}
-          </button>
+          "name" => {
+            <button
+              class="link"
+              aria-label="Show {row.name}"
+              on.click={selection.choose_station(row.station)}
+            >
+              {row.name}
+            </button>
+            if row.is_steady { " " <span class="badge">"steady"</span> }
+          }
           "before" => "{rate_label(row.before)}"
           "after" => "{rate_label(row.after)}"
           else => "{@table.cell_text(row, field)}"

@@ -30,7 +30,13 @@ pub fn describe_decisions(corrections: Int, others: Int) -> Text {
 
 // It's blank if nothing is lost.
 pub fn describe_losses(lost: Losses) -> Text {
-  [(lost.positions, "position"), (lost.benchmarks, "benchmark"), (lost.notes, "note")]
+  counts = [
+    (lost.positions, "position"),
+    (lost.benchmarks, "benchmark"),
+    (lost.marks, "steady mark"),
+    (lost.notes, "note"),
+  ]
+  counts
     .filter(((count, _)) => count > 0)
     .map(((count, noun)) => count.with_noun(noun, "{noun}s"))
     .join(", ")

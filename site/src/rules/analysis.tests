@@ -59,7 +59,7 @@ test "neighbors have to agree on the direction, the size and the date" {
   expect blamed(stations).all(blame => blame.0 != 0)
 }
 
-test "a steady station isn't blamed when two of its neighbors move together" {
+test "a sound station isn't blamed when two of its neighbors move together" {
   var stations = coast(5)
   shift(edit stations[1], 100, 40)
   shift(edit stations[3], 100, 40)

@@ -167,7 +167,7 @@ pub table Stance | label: Str {
   stepped        | "Sees a step"
   related        | "Isn't independent"
   differs        | "Doesn't agree"
-  steady         | "Sees no step"
+  level          | "Sees no step"
   silent         | "Too many months missing"
   noisy          | "Too noisy to tell"
 }
@@ -230,7 +230,7 @@ fn stance_across(ties: Ties, warning: Warning, seen: Sighting) -> Stance {
 }
 
 fn why_unseen(ties: Ties, pair: Pair, step: Step) -> Stance {
-  if speaks_against(ties, pair, pair.first, step) { return :steady }
+  if speaks_against(ties, pair, pair.first, step) { return :level }
   if not ties.are_independent(pair.first, pair.second, step) { return :related }
   if is_well_read(pair.difference, step.month) { :noisy } else { :silent }
 }

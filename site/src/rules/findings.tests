@@ -41,14 +41,14 @@ test "a neighbor that moved too sees no step, and one that's noisy can't tell" {
   finding = Finding.unresolved(Sighting { station: 0, neighbor: 3, step })
   heard = testimonies(Ties(network), analyze(network, Ledger()).pairs, finding, 0)
   expect heard.map(it => (it.neighbor, it.stance))
-    == [(3, :stepped), (4, :stepped), (1, :steady), (2, :noisy)]
+    == [(3, :stepped), (4, :stepped), (1, :level), (2, :noisy)]
 }
 
 test "a neighbor whose step could be noise speaks neither for a station nor against it" {
   network = network_of(coast(2))
   step = Step { earliest: 100, month: 100, millimeters: 40 }
   pair = analyze(network, Ledger()).pairs[0]
-  expect why_unseen(Ties(network), pair, step) == :steady
+  expect why_unseen(Ties(network), pair, step) == :level
   expect why_unseen(Ties(network), Pair { ..pair, doubtful: [step] }, step) == :noisy
 }
 
@@ -72,12 +72,12 @@ test "a neighbor whose record is too short to show a step doesn't speak against 
   expect hearing_with_gaps([(0, 82), (118, 240)]) == (:silent, [0])
 }
 
-test "whichever of its months are missing, a steady neighbor never denies a shift" (seed: u16) {
+test "whichever of its months are missing, a sound neighbor never denies a shift" (seed: u16) {
   var rng = random.new(seed), gaps = List<(Int, Int)>()
   for month, is_read in spells(edit rng, 240) {
     if not is_read { gaps.push((month, month + 1)) }
   }
 
   (stance, blamed) = hearing_with_gaps(gaps)
-  expect stance != :steady and blamed == [0]
+  expect stance != :level and blamed == [0]
 }

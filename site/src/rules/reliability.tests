@@ -33,7 +33,7 @@ fn is_missing(gaps: Gaps, station: Int, month: Int, luck: F64) -> Bool {
 
 // Twelve stations over fifty years, none of which has shifted. Each strays by 10 mm, and has
 // seasons and drift of its own. The gaps only blank readings, and leave the others as they were.
-fn steady_stations(seed: Int, noise: Noise, gaps: Gaps) -> List<Station> {
+fn sound_stations(seed: Int, noise: Noise, gaps: Gaps) -> List<Station> {
   var rng = random.new(seed)
   weather = List.filled_by(months, _ => rng.between(-150, 150))
   List.filled_by(12, at => {
@@ -58,7 +58,7 @@ fn analysis_of(take stations: List<Station>) -> Analysis {
 
 // The blames and the unresolved steps in 24 networks where nothing has shifted.
 fn false_alarms(noise: Noise, gaps: Gaps) -> (Int, Int) {
-  all = List.filled_by(24, seed => analysis_of(steady_stations(100 + seed, noise, gaps)).verdicts)
+  all = List.filled_by(24, seed => analysis_of(sound_stations(100 + seed, noise, gaps)).verdicts)
   (all.sum(it => it.blames.size), all.sum(it => it.unexplained.size))
 }
 
@@ -66,7 +66,7 @@ fn false_alarms(noise: Noise, gaps: Gaps) -> (Int, Int) {
 fn shifts_caught(noise: Noise, gaps: Gaps, millimeters: Int) -> Int {
   var caught = 0
   for seed in 0..12 {
-    var stations = steady_stations(100 + seed, noise, gaps)
+    var stations = sound_stations(100 + seed, noise, gaps)
     planted = List.filled_by(4, at => ((seed + 5 * at) % 12, 90 + 130 * at + seed))
     for (station, month) in planted { shift(edit stations[station], month, millimeters) }
     rises = analysis_of(stations).verdicts.blames.filter(it => it.step.millimeters > 0)
@@ -122,7 +122,7 @@ test "every step of every pair backs just one blame, is refuted, or is listed as
   seed: u8,
   shifts: List<(u8, u8, i8)>,
 ) {
-  var stations = steady_stations(seed, :mild, :outages)
+  var stations = sound_stations(seed, :mild, :outages)
   for (station, month, millimeters) in shifts {
     shift(edit stations[station % 12], month, millimeters)
   }

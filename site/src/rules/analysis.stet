@@ -1,6 +1,6 @@
 // Everything that follows from a network and its corrections. It's worked out afresh from the
 // original levels whenever either changes.
-import ./blame { Blame, Verdicts, assign_blame, is_justified, is_outvoted }
+import ./blame { Blame, Verdicts, assign_blame, heeds_marks, is_justified, is_outvoted }
 import ./corrections { Ledger, is_corrected }
 import ./neighbors { neighboring_pairs }
 import ./network { Network }
@@ -10,12 +10,14 @@ import ./spans { Span, is_kept_from, is_set_aside, without_spans }
 import ./ties { Ties, have_separate_sources }
 import ./warnings { Warning, find_warnings, is_warranted }
 
-// `levels` has each station's corrected record.
+// `levels` has each station's corrected record. `voted` has the blames that there would be if no
+// station were marked steady.
 pub data Analysis {
   levels: List<List<Int?>>,
   ties: Ties,
   pairs: List<Pair>,
   verdicts: Verdicts,
+  voted: List<Blame>,
   warnings: List<Warning>,
 }
 
@@ -46,6 +48,9 @@ pub fn analyze_without(network: Network, ledger: Ledger, spans: [Span]) -> Analy
   // Whatever has been decided, a blame takes two independent neighbors.
   claim every blame in result.verdicts.blames { is_justified(result.ties, result.pairs, blame) }
 
+  // Nor is a station that's marked steady ever blamed.
+  claim every blame in result.verdicts.blames { not network.stations[blame.station].is_steady }
+
   // With no decisions left, the levels are the ones that were loaded.
   claim if ledger.entries.is_empty() and spans.is_empty() {
     result.levels == network.stations.map(station => station.levels)
@@ -72,7 +77,13 @@ pub fn analyze(network: Network, ledger: Ledger) -> Analysis {
 
   claim identical(result.ties.stations, network.stations)
   claim every blame in result.verdicts.blames { is_justified(result.ties, result.pairs, blame) }
-  claim every blame in result.verdicts.blames { is_outvoted(result.ties, result.pairs, blame) }
+  claim every blame in result.verdicts.blames {
+    heeds_marks(result.ties, result.pairs, network.steady_stations(), blame)
+  }
+
+  claim every blame in result.verdicts.blames { not network.stations[blame.station].is_steady }
+  claim every blame in result.voted { is_outvoted(result.ties, result.pairs, blame) }
+  claim if network.stations.all(it => not it.is_steady) { result.verdicts.blames == result.voted }
 
   // One gauge or one benchmark never makes two witnesses, however its readings were copied.
   claim every blame in result.verdicts.blames { counts_no_source_twice(network, blame) }
@@ -103,7 +114,9 @@ pub fn analyze(network: Network, ledger: Ledger) -> Analysis {
   ties = Ties(network)
   pairs = neighboring_pairs(network, ties)
     .map(((first, second)) => Pair(first, second, levels, network.stations))
-  verdicts = assign_blame(ties, pairs)
+  steady = network.steady_stations()
+  by_vote = assign_blame(ties, pairs, [])
+  verdicts = if steady.is_empty() { by_vote } else { assign_blame(ties, pairs, steady) }
   prove every blame in verdicts.blames {
     every witness in blame.witnesses { lies_between_readings(network, witness) }
   } by {
@@ -114,8 +127,9 @@ pub fn analyze(network: Network, ledger: Ledger) -> Analysis {
     independence_separates_sources(network, ties, pairs, blame)
   }
 
-  warnings = find_warnings(ties, pairs, verdicts.blames)
-  Analysis { levels, ties, pairs, verdicts, warnings }
+  // A blame takes a warning's place, and the marks mustn't add a warning or remove one.
+  warnings = find_warnings(ties, pairs, by_vote.blames)
+  Analysis { levels, ties, pairs, verdicts, voted: by_vote.blames, warnings }
 }
 
 spec fn counts_no_source_twice(network: Network, blame: Blame) -> Bool {

@@ -147,6 +147,40 @@ test "in every network of up to five, just the smaller camp is blamed" {
   expect blamed(acted(parts)) == outvoted(parts)
 }
 
+// The same with some stations marked steady, from the ticket's words.
+fn blamed_given(parts: [Part], steady: [Int]) -> List<Int> {
+  List.filled_by(parts.size, at => at).filter(at => {
+    if steady.has(at) or parts[at] == :is_out { return false }
+    other_camp = if parts[at] == :rises { Part.stays } else { Part.rises }
+    one_sees_it = steady.any(it => parts[it] == other_camp)
+    one_kept_level = steady.any(it => parts[it] == parts[at])
+    if one_sees_it and not one_kept_level { return parts.count(it => it == other_camp) >= 2 }
+    if one_kept_level and not one_sees_it { return false }
+    outvoted(parts).any(blame => blame.0 == at)
+  })
+}
+
+test "in every network of up to five, every choice of marks blames just whom it should" {
+  set_time_limit(120s)
+  count = each(2..=5)
+  parts = cast(count, each(0..3.pow(count)))
+  results = analyze(network_of(acted(parts)), Ledger())
+  for bits in 0..2.pow(count) {
+    steady = List.filled_by(count, at => at).filter(at => bits / 2.pow(at) % 2 == 1)
+    verdicts = assign_blame(results.ties, results.pairs, steady)
+    expected = blamed_given(parts, steady)
+    expect verdicts.blames.map(it => (Int(it.station), it.step.millimeters)).sorted()
+      == expected.map(at => (at, if parts[at] == :rises { 40 } else { -40 }))
+
+    // A step between the camps is unresolved just if neither of its stations is blamed.
+    left = results.pairs
+      .map(pair => (pair.first, pair.second))
+      .filter(((one, other)) => (parts[one], parts[other]) is (:rises, :stays) | (:stays, :rises))
+      .filter(((one, other)) => not expected.has(one) and not expected.has(other))
+    expect verdicts.unexplained.map(it => (it.station, it.neighbor)) == left
+  }
+}
+
 test "in every network of up to five, copies of a record change no other station's verdict" {
   set_time_limit(120s)
   count = each(2..=5)

@@ -1,7 +1,8 @@
 // Works out which station the steps of several pairs have in common.
+import ./marks { Ruling, ruling_on }
 import ./pairs { Pair, Sighting, agree, coincide, is_seen_in, sightings_in }
 import ./series { median }
-import ./steps { Step, can_judge, change_at, has_readings_round }
+import ./steps { Step, change_at, has_readings_round }
 import ./ties { Ties, has_no_copies }
 
 // `witnesses` are the independent neighbors that agree. `echoes` agree too, but aren't independent
@@ -68,21 +69,41 @@ spec fn level_neighbors(ties: Ties, pairs: [Pair], station: Int, step: Step) -> 
     .map(pair => if pair.second == station { Int(pair.first) } else { Int(pair.second) })
 }
 
-// An independent neighbor had the readings to see a step of this size, and saw no sign of one.
+// Only an independent neighbor has a vote.
 spec fn kept_level(ties: Ties, pair: Pair, station: Int, step: Step) -> Bool {
   (pair.first == station or pair.second == station)
-    and every seen in pair.steps + pair.doubtful {
-      seen.earliest - step.month > 6 or step.earliest - seen.month > 6
-    }
+    and ties.are_independent(pair.first, pair.second, step)
+    and shows_no_sign_of(pair, step)
+}
+
+// A pair had the readings to show a step of this size, and has no sign of one.
+spec fn shows_no_sign_of(pair: Pair, step: Step) -> Bool {
+  every seen in pair.steps + pair.doubtful {
+    seen.earliest - step.month > 6 or step.earliest - seen.month > 6
+  }
     and has_readings_round(pair.difference, step.month)
     and pair.smallest_step <= step.millimeters.abs()
-    and ties.are_independent(pair.first, pair.second, step)
     and pair.falls_short_of(step)
 }
 
-pub fn assign_blame(ties: Ties, pairs: [Pair]) -> Verdicts {
+// The rule for marks: a steady station isn't blamed, nor is one that only kept level with its steady
+// neighbors. Unless they only saw the step, a blame takes the majority.
+pub spec fn heeds_marks(ties: Ties, pairs: [Pair], steady: [Int], blame: Blame) -> Bool {
+  one_saw_it = any seen in blame.witnesses + blame.echoes { steady.has(seen.neighbor) }
+  one_kept_level = any pair in pairs {
+    ((pair.first == blame.station and steady.has(pair.second))
+      or (pair.second == blame.station and steady.has(pair.first)))
+      and shows_no_sign_of(pair, blame.step)
+  }
+
+  not steady.has(blame.station)
+    and if one_saw_it == one_kept_level { is_outvoted(ties, pairs, blame) } else { one_saw_it }
+}
+
+// `steady` lists the stations that are marked. With none, the vote alone decides.
+pub fn assign_blame(ties: Ties, pairs: [Pair], steady: [Int]) -> Verdicts {
   claim every blame in result.blames { is_justified(ties, pairs, blame) }
-  claim every blame in result.blames { is_outvoted(ties, pairs, blame) }
+  claim every blame in result.blames { heeds_marks(ties, pairs, steady, blame) }
   claim every blame in result.blames {
     any seen: Sighting { is_seen_in(pairs, seen) and is_dated_by(seen, blame) }
   }
@@ -101,10 +122,10 @@ pub fn assign_blame(ties: Ties, pairs: [Pair]) -> Verdicts {
   var blames = List<Blame>(), spent = List<Sighting>()
 
   // The strongest case goes first, so that its steps can't also be held against its neighbors.
-  for lead in sightings.sorted_by(lead => rank(ties, sightings, lead)) {
+  for lead in sightings.sorted_by(lead => rank(ties, pairs, steady, sightings, lead)) {
     if spent.has(lead) { continue }
     blame = make_case(ties, sightings, spent, lead) else continue
-    if not has_majority(ties, pairs, blame) { continue }
+    if not is_upheld(ties, pairs, steady, blame) { continue }
     for sighting in blame.witnesses + blame.echoes { spent += [sighting, sighting.reversed()] }
     blames.push(blame)
   }
@@ -158,11 +179,32 @@ fn compared_with(pairs: [Pair], station: Int, month: Int) -> List<Int> {
     .map(pair => pair.other_than(station))
 }
 
-// The most witnesses come first, and then the sharpest date, since a station's own gap makes its
-// neighbors' separate shifts look like one.
-fn rank(ties: Ties, sightings: [Sighting], lead: Sighting) -> (Int, Int) {
-  blame = make_case(ties, sightings, [], lead) else return (0, 0)
-  (-blame.witnesses.size, Int(blame.step.month) - blame.step.earliest)
+// What a mark pins comes first, then the most witnesses, and then the sharpest date, since a
+// station's own gap makes its neighbors' separate shifts look like one.
+fn rank(
+  ties: Ties,
+  pairs: [Pair],
+  steady: [Int],
+  sightings: [Sighting],
+  lead: Sighting,
+) -> (Bool, Int, Int) {
+  blame = make_case(ties, sightings, [], lead) else return (true, 0, 0)
+  is_pinned = blame.ruling(steady, pairs) is :moved(_)
+  (not is_pinned, -blame.witnesses.size, Int(blame.step.month) - blame.step.earliest)
+}
+
+pub fn Blame.ruling(self, steady: [Int], pairs: [Pair]) -> Ruling {
+  ruling_on(steady, pairs, @station, @step, @witnesses + @echoes)
+}
+
+fn is_upheld(ties: Ties, pairs: [Pair], steady: [Int], blame: Blame) -> Bool {
+  claim if result { heeds_marks(ties, pairs, steady, blame) }
+
+  match blame.ruling(steady, pairs) {
+    :moved(_) => true
+    :held(_) => false
+    :open => has_majority(ties, pairs, blame)
+  }
 }
 
 // A station and the neighbors that kept level with it are one camp, and the witnesses are another.
@@ -239,10 +281,6 @@ pub fn speaks_against(ties: Ties, pair: Pair, station: Int, step: Step) -> Bool 
   claim result == kept_level(ties, pair, station, step)
 
   pair.has(station)
-    and not pair.steps.any(seen => coincide(seen, step))
-    and not pair.doubtful.any(seen => coincide(seen, step))
-    and can_judge(pair.difference, step.month)
-    and pair.smallest_step <= step.millimeters.abs()
     and ties.are_independent(pair.first, pair.second, step)
-    and pair.falls_short_of(step)
+    and pair.stays_level_at(step)
 }

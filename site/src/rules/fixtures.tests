@@ -73,3 +73,10 @@ pub fn fill_in(edit stations: List<Station>, station: Int, source: Int, from: In
     stations[station].levels[month] = level
   }
 }
+
+// These stations rise by 50 mm in January 1980.
+pub fn rising(count: Int, risers: [Int]) -> List<Station> {
+  var stations = gauges(count)
+  for at in risers { shift(edit stations[at], january(1980), 50) }
+  stations
+}

@@ -34,6 +34,10 @@ pub fn Network.date(self, month: Int) -> YearMonth {
   @start.plus_months(month) else panic("every month that's loaded has a date")
 }
 
+pub fn Network.steady_stations(self) -> List<Int> {
+  List.filled_by(@stations.size, at => at).filter(at => @stations[at].is_steady)
+}
+
 pub fn Network.has_positions(self) -> Bool {
   @stations.all(station => station.position is not none)
 }

@@ -2,7 +2,7 @@
 import ./network { Station }
 import ./rounding { exceeds_rounding, grain_of, outgrows_rounding }
 import ./series
-import ./steps { Found, Step, change_at, rests_on_readings, search }
+import ./steps { Found, Step, can_judge, change_at, rests_on_readings, search }
 
 // Noise can move the date of one shift by this many months from pair to pair.
 const month_tolerance = 6
@@ -67,6 +67,15 @@ pub fn Pair.has(self, station: Int) -> Bool { @first == station or @second == st
 
 pub fn Pair.other_than(self, station: Int) -> Int {
   if @first == station { @second } else { @first }
+}
+
+// Whether the pair was placed to show a step, and shows none.
+pub fn Pair.stays_level_at(self, step: Step) -> Bool {
+  not @steps.any(seen => coincide(seen, step))
+    and not @doubtful.any(seen => coincide(seen, step))
+    and can_judge(@difference, step.month)
+    and @smallest_step <= step.millimeters.abs()
+    and @falls_short_of(step)
 }
 
 // A gap or a short record can hide a step from the search, so finding none isn't enough. The

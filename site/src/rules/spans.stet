@@ -16,6 +16,7 @@ pub fn without_spans(network: Network, spans: [Span]) -> Network {
   claim every at, station in network.stations {
     is_kept_from(result.stations[at].levels, station.levels, spans, at)
       and result.stations[at].benchmark == station.benchmark
+      and result.stations[at].is_steady == station.is_steady
   }
 
   claim if spans.is_empty() {

@@ -1,0 +1,111 @@
+import random
+import ./analysis { Analysis, analyze, analyze_without }
+import ./corrections { Ledger }
+import ./fixtures { gauges, january, rising, shift, silence, since_1970 }
+import ./network { Station }
+import ./spans { Span }
+
+fn with_marks(take stations: List<Station>, steady: [Int]) -> Analysis {
+  for at in steady { stations[at].is_steady = true }
+  analyze(since_1970(stations), Ledger())
+}
+
+fn blamed(results: Analysis) -> List<Size> {
+  results.verdicts.blames.map(it => it.station).sorted()
+}
+
+fn unresolved(results: Analysis) -> List<(Size, Size)> {
+  results.verdicts.unexplained.map(it => (it.station, it.neighbor))
+}
+
+test "a steady station isn't enough for a blame by itself, or with its twin" {
+  results = with_marks(rising(2, [0]), [1])
+  expect blamed(results) == [] and unresolved(results) == [(0, 1)]
+  var stations = rising(3, [0])
+  for twin in [1, 2] { stations[twin].benchmark = "Town hall" }
+  expect blamed(with_marks(stations, [1, 2])) == []
+}
+
+test "a steady neighbor pins a step though its twin is the witness" {
+  var stations = rising(5, [0, 1])
+  for twin in [3, 4] { stations[twin].benchmark = "Town hall" }
+  expect blamed(with_marks(stations, [])) == []
+  expect blamed(with_marks(stations, [4])) == [0, 1]
+}
+
+test "a station that kept level with its steady twin isn't blamed" {
+  var stations = rising(5, [0, 1, 2])
+  for twin in [3, 4] { stations[twin].benchmark = "Town hall" }
+  expect blamed(with_marks(stations, [])) == [3, 4]
+  expect blamed(with_marks(stations, [4])) == []
+}
+
+test "a steady neighbor that was out, or is set aside, says nothing either way" {
+  var stations = rising(5, [0])
+  stations[4].is_steady = true
+  span = Span { id: 1, station: 4, first: january(1975), last: january(1985), reason: "Silted" }
+  shift(edit stations[4], january(1980), each(0, 50))
+  expect blamed(analyze_without(since_1970(stations), Ledger(), [span])) == [0]
+  silence(edit stations[4], january(1975), january(1985))
+  expect blamed(with_marks(stations, [])) == [0]
+}
+
+test "a mistaken correction of a steady station moves its levels, and gets nobody blamed" {
+  var stations = gauges(5), ledger = Ledger()
+  stations[2].is_steady = true
+  _ = ledger.accept(2, january(1980), 50, basis: :hand, reason: "A slip")
+  results = analyze(since_1970(stations), ledger)
+  expect results.levels == rising(5, [2]).map(it => it.levels)
+  expect blamed(results) == [] and unresolved(results) == [(0, 2), (1, 2), (2, 3), (2, 4)]
+}
+
+// A coast with shifts at about one date, outages round it, and twins.
+fn troubled(edit rng: random.Rng) -> List<Station> {
+  var stations = gauges(rng.between(4, 10), seed: rng.below(1000), years: 16)
+  for edit station in stations {
+    (month, out) = (96 + [0, 0, 0, 4, 20][rng.below(5)], rng.between(50, 100))
+    if rng.chance(0.45) {
+      shift(edit station, month, [60, 60, 60, 100, -60, 12][rng.below(6)])
+    }
+
+    if rng.chance(0.25) { silence(edit station, out, out + rng.between(1, 50)) }
+    if rng.chance(0.15) { station.benchmark = "Town hall" }
+  }
+
+  stations
+}
+
+fn some_of(count: Int, edit rng: random.Rng) -> List<Int> {
+  List.filled_by(rng.between(1, 3), _ => rng.below(count))
+}
+
+test "marks change no level, pair, warning or refuted step, and lose no step" (seed: u16) {
+  set_time_limit(120s)
+  var rng = random.new(seed)
+  stations = troubled(edit rng)
+  steady = some_of(stations.size, edit rng)
+  (before, after) = (with_marks(stations, []), with_marks(stations, steady))
+  expect after.levels == before.levels and after.pairs == before.pairs
+  expect after.warnings == before.warnings and after.verdicts.refuted == before.verdicts.refuted
+  expect after.voted == before.verdicts.blames
+  expect blamed(after).all(it => not steady.has(it))
+  backing = after.verdicts.blames.sum(it => it.witnesses.size + it.echoes.size)
+  expect backing + after.verdicts.unexplained.size + after.verdicts.refuted.size
+    == after.pairs.sum(pair => pair.steps.size)
+}
+
+test "along a coast, a station that rose is blamed if a steady neighbor and another saw it" (
+  bits: u8,
+) {
+  set_time_limit(120s)
+  risers = List.filled_by(8, at => at).filter(at => (bits >> at) & 1 == 1)
+  var rng = random.new(bits)
+  steady = some_of(9, edit rng).filter(at => not risers.has(at))
+  results = with_marks(rising(9, risers), steady)
+  for station in 0..9 {
+    neighbors = results.pairs.filter(it => it.has(station)).map(it => it.other_than(station))
+    if not neighbors.any(it => steady.has(it)) { continue }
+    expect blamed(results).has(station)
+      == (risers.has(station) and neighbors.count(it => not risers.has(it)) >= 2)
+  }
+}

@@ -10,11 +10,12 @@ import ./spans { Span, is_kept_from, is_set_aside, without_spans }
 import ./ties { Ties, have_separate_sources }
 import ./warnings { Warning, find_warnings, is_warranted }
 
-// `levels` has each station's corrected record. `voted` has the blames that there would be if no
-// station were marked steady.
+// `levels` has each station's corrected record. `steady` lists the stations that are marked, and
+// `voted` has the blames that there would be if none were.
 pub data Analysis {
   levels: List<List<Int?>>,
   ties: Ties,
+  steady: List<Int>,
   pairs: List<Pair>,
   verdicts: Verdicts,
   voted: List<Blame>,
@@ -129,7 +130,7 @@ pub fn analyze(network: Network, ledger: Ledger) -> Analysis {
 
   // A blame takes a warning's place, and the marks mustn't add a warning or remove one.
   warnings = find_warnings(ties, pairs, by_vote.blames)
-  Analysis { levels, ties, pairs, verdicts, voted: by_vote.blames, warnings }
+  Analysis { levels, ties, steady, pairs, verdicts, voted: by_vote.blames, warnings }
 }
 
 spec fn counts_no_source_twice(network: Network, blame: Blame) -> Bool {

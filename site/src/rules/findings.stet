@@ -3,6 +3,7 @@ import ./analysis { Analysis }
 import ./blame { Blame, months_outside, speaks_against }
 import ./corrections { Correction, Ledger }
 import ./dismissals { Dismissal, Subject }
+import ./marks { ruling_on }
 import ./network { Network, Note }
 import ./pairs { Pair, Sighting, agree, coincide }
 import ./series { count_readings }
@@ -159,6 +160,51 @@ pub fn notes_near(network: Network, pairs: [Pair], finding: Finding) -> List<Not
     .filter(note => months_outside(step, note.month) <= nearby_months)
     .filter(note => finding.suspects(note.station) or around.any(pair => pair.has(note.station)))
     .sorted_by(note => (not finding.suspects(note.station), note.month))
+}
+
+// The steady stations that decided a blame. There are none if the vote alone would give it.
+pub fn deciding_marks(results: Analysis, blame: Blame) -> List<Int> {
+  claim result.all(it => results.steady.has(it))
+  claim if not results.steady.is_empty() {
+    result.is_empty()
+      == any it in results.voted { it.station == blame.station and agree(it.step, blame.step) }
+  }
+
+  if results.voted.any(it => it.station == blame.station and agree(it.step, blame.step)) {
+    return []
+  }
+
+  // A mark may have had no say on this station, and only freed a step that another blame had taken.
+  // So the search spreads through the blames that the marks have added or removed.
+  (voted, given) = (results.voted[..], results.verdicts.blames[..])
+  changed = voted.filter(it => not given.has(it)) + given.filter(it => not voted.has(it))
+  var reached: List<Blame> = [blame]
+  loop {
+    marks = reached.flat_map(it => it.ruling(results.steady, results.pairs).marks())
+    named = results.steady.filter(it => marks.has(it))
+    if not named.is_empty() { return named }
+    rivals = changed.filter(it => not reached.has(it) and reached.any(one => takes_from(it, one)))
+
+    // If no one mark can be traced, it's still true that they decided it between them.
+    if rivals.is_empty() { return results.steady }
+    reached += rivals
+  }
+}
+
+// Whether one blame rests on a step of another's station, at that one's date.
+fn takes_from(rival: Blame, blame: Blame) -> Bool {
+  (rival.witnesses + rival.echoes).any(
+    it => (it.neighbor == blame.station or it.station == blame.station)
+      and coincide(it.step, blame.step)
+  )
+}
+
+// Whether the marks clear the station at this end of an unresolved step.
+pub fn is_ruled_out(results: Analysis, end: Sighting) -> Bool {
+  agreeing = results.verdicts.unexplained
+    .flat_map(it => [it, it.reversed()].list())
+    .filter(it => it.station == end.station and agree(it.step, end.step))
+  ruling_on(results.steady, results.pairs, end.station, end.step, agreeing) is :held(_)
 }
 
 pub table Stance | label: Str {

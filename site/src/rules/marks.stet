@@ -6,6 +6,13 @@ import ./steps { Step }
 // to the vote.
 pub type Ruling = moved(List<Int>) | held(List<Int>) | open
 
+pub fn Ruling.marks(self) -> List<Int> {
+  match self {
+    :moved(marks) | :held(marks) => marks
+    :open => []
+  }
+}
+
 // `agreeing` has the sightings of the step from the station's end. A mark speaks for its own
 // gauge's zero, so it doesn't matter here whether a neighbor is independent.
 pub fn ruling_on(

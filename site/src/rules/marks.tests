@@ -1,6 +1,7 @@
 import random
 import ./analysis { Analysis, analyze, analyze_without }
 import ./corrections { Ledger }
+import ./findings { deciding_marks, is_ruled_out }
 import ./fixtures { gauges, january, rising, shift, silence, since_1970 }
 import ./network { Station }
 import ./spans { Span }
@@ -37,7 +38,11 @@ test "a station that kept level with its steady twin isn't blamed" {
   var stations = rising(5, [0, 1, 2])
   for twin in [3, 4] { stations[twin].benchmark = "Town hall" }
   expect blamed(with_marks(stations, [])) == [3, 4]
-  expect blamed(with_marks(stations, [4])) == []
+  results = with_marks(stations, [4])
+  expect blamed(results) == [] and unresolved(results).size == 6
+  for step in results.verdicts.unexplained {
+    expect not is_ruled_out(results, step) and is_ruled_out(results, step.reversed())
+  }
 }
 
 test "a steady neighbor that was out, or is set aside, says nothing either way" {
@@ -57,6 +62,15 @@ test "a mistaken correction of a steady station moves its levels, and gets nobod
   results = analyze(since_1970(stations), ledger)
   expect results.levels == rising(5, [2]).map(it => it.levels)
   expect blamed(results) == [] and unresolved(results) == [(0, 2), (1, 2), (2, 3), (2, 4)]
+}
+
+test "a blame names the mark that freed its step, though that's no neighbor, and no other mark" {
+  stations = rising(14, [0, 1, 2, 5, 6])
+  expect not blamed(with_marks(stations, [])).has(6)
+  results = with_marks(stations, [3, 13])
+  blame = results.verdicts.blames.first_where(it => it.station == 6) else panic("S6 is blamed")
+  expect not results.pairs.any(pair => pair.has(3) and pair.has(6))
+  expect deciding_marks(results, blame) == [3]
 }
 
 // A coast with shifts at about one date, outages round it, and twins.

@@ -2,6 +2,7 @@
 .case { display: grid; gap: 1rem; }
 .case h2 { color: var(--tone, inherit); font-size: 1.5rem; line-height: 1.2; }
 .verdict { margin-top: -0.5rem; }
+.marks { padding-inline-start: 0.7rem; border-inline-start: 3px solid var(--tone); }
 ul { margin: 0; padding: 0; list-style: none; }
 h3 { margin-bottom: 0.4rem; }
 small { color: var(--muted-foreground); }

@@ -2,7 +2,7 @@
 import ../rules/blame { Blame }
 import ../rules/corrections { Amount, Correction }
 import ../rules/dismissals { Dismissal }
-import ../rules/findings { Finding, notes_near, testimonies }
+import ../rules/findings { Finding, deciding_marks, is_ruled_out, notes_near, testimonies }
 import ../rules/pairs { Sighting }
 import ../rules/spans { Span }
 import ../rules/steps { Step }
@@ -10,7 +10,9 @@ import ../rules/warnings { Warning }
 import ../state/deciding
 import ../state/selection
 import ../state/study
-import ./wording { describe_subject, finding_title, month_label, months_label, signed_mm, tone }
+import ./wording {
+  describe_marks, describe_subject, finding_title, month_label, months_label, signed_mm, tone,
+}
 
 pub view Evidence() {
   <aside id="evidence" class="panel evidence" aria-label="Evidence" tabindex="-1">
@@ -56,8 +58,20 @@ view Blamed(blame: Blame) {
     "Its readings {direction} by {step.millimeters.abs()} mm {when(step)}. "
     "{blame.witnesses.size} independent neighbors agree."
   </p>
+  <DecidingMarks blame={blame}/>
   <Witnesses finding={:blamed(blame)} station={blame.station}/>
   <CorrectionForm key="{blame.station} {step.month} {step.millimeters}" blame={blame}/>
+}
+
+view DecidingMarks(blame: Blame) {
+  live marks = deciding_marks(study.results, blame)
+
+  if not @marks.is_empty() {
+    <p class="marks">
+      "{describe_marks(study.network, @marks)}, which decides this. "
+      "The neighbors' vote alone wouldn't give this blame."
+    </p>
+  }
 }
 
 view CorrectionForm(blame: Blame) {
@@ -93,7 +107,7 @@ view Unresolved(sighting: Sighting) {
   <h2>"{finding_title(study.network, finding)}?"</h2>
   <p class="verdict">
     "Their difference stepped by {sighting.step.millimeters.abs()} mm {when(sighting.step)}. "
-    "Too few independent neighbors agree on which one moved, so neither is blamed."
+    "{why_unresolved(sighting)}, so neither is blamed."
   </p>
   <Witnesses finding={finding} station={sighting.station}/>
   <Witnesses finding={finding} station={sighting.neighbor}/>
@@ -101,6 +115,15 @@ view Unresolved(sighting: Sighting) {
     <CorrectButton station={sighting.station} step={sighting.step}/>
     <CorrectButton station={sighting.neighbor} step={sighting.reversed().step}/>
   </div>
+}
+
+fn why_unresolved(sighting: Sighting) -> Text {
+  match [sighting, sighting.reversed()].filter(end => is_ruled_out(study.results, end)) {
+    [] => "Too few independent neighbors agree on which one moved"
+    [end] => "A steady mark rules out {study.network.name(end.station)}, but too few independent "
+      + "neighbors agree that {study.network.name(end.neighbor)} moved"
+    else => "Steady marks rule out both"
+  }
 }
 
 view Warned(warning: Warning) {
@@ -160,6 +183,7 @@ view Dismissed(dismissal: Dismissal, entry: Finding) {
     "No level is changed by that."
   </p>
   <Reason reason={dismissal.reason}/>
+  if entry is :blamed(blame) { <DecidingMarks blame={blame}/> }
   <Witnesses finding={entry} station={entry.station()}/>
   if entry.other_station() is some(other) { <Witnesses finding={entry} station={other}/> }
   <div class="row">

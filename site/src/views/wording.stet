@@ -47,6 +47,13 @@ pub fn finding_title(network: Network, finding: Finding) -> Text {
   if finding.other_station() is some(other) { "{name} or {network.name(other)}" } else { "{name}" }
 }
 
+// Such as "Ansel is steady", or "Ansel, Kelda and Tarn are steady".
+pub fn describe_marks(network: Network, stations: [Int]) -> Text {
+  names = stations.map(it => "{network.name(it)}")
+  (others, last) = (names[..names.size - 1], names[names.size - 1])
+  if others.is_empty() { "{last} is steady" } else { "{others.join(", ")} and {last} are steady" }
+}
+
 // Such as "a blame of +40 mm in Jan 1980".
 pub fn describe_subject(network: Network, subject: Subject) -> Text {
   size = subject.step.millimeters

@@ -13,6 +13,11 @@ pub fn kind_of(sheet: Sheet) -> Kind {
 
 // If none of the sheets has levels, the others describe the `current` network.
 pub fn assemble(sheets: [Sheet], current: Network) -> Network {
+  // So marks, positions, benchmarks and notes change no level, and `Work.load` keeps the decisions.
+  claim if succeeds and sheets.all(it => kind_of(it) != :levels) {
+    result.start == current.start and have_levels_of(result.stations, current)
+  }
+
   var network = if sheets.last_where(it => kind_of(it) == :levels) is some(sheet) {
     read_levels(sheet)
   } else {
@@ -30,7 +35,14 @@ pub fn assemble(sheets: [Sheet], current: Network) -> Network {
   network
 }
 
+spec fn have_levels_of(stations: [Station], network: Network) -> Bool {
+  stations.size == network.stations.size
+    and every at, station in stations { station.levels == network.stations[at].levels }
+}
+
 fn read_stations(sheet: Sheet, network: Network) -> List<Station> {
+  claim if succeeds { have_levels_of(result, network) }
+
   if ["latitude", "benchmark", "steady"].all(name => sheet.column(name) is none) {
     fail sheet.problem(
       "has a “station” column, but no “latitude”, “benchmark”, “steady” or “note”."

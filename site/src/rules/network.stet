@@ -35,6 +35,10 @@ pub fn Network.date(self, month: Int) -> YearMonth {
 }
 
 pub fn Network.steady_stations(self) -> List<Int> {
+  claim every at: Int {
+    result.has(at) == (0 <= at < @stations.size and @stations[at].is_steady)
+  }
+
   List.filled_by(@stations.size, at => at).filter(at => @stations[at].is_steady)
 }
 

@@ -35,7 +35,15 @@ pub view RiseSummary() {
   </section>
 }
 
-pub data Row { station: Int, name: Text, is_steady: Bool, corrections: Int, before: F64?, after: F64? }
+pub data Row {
+  station: Int,
+  name: Text,
+  is_steady: Bool,
+  corrections: Int,
+  before: F64?,
+  after: F64?,
+}
+
 pub Row is fields.Fields
 
 live rows = List.filled_by(study.network.stations.size, station => Row {

@@ -86,8 +86,8 @@ spec fn shows_no_sign_of(pair: Pair, step: Step) -> Bool {
     and pair.falls_short_of(step)
 }
 
-// The rule for marks: a steady station isn't blamed, nor is one that only kept level with its
-// steady neighbors. Unless they only saw the step, a blame takes the majority.
+// The rule for marks: a steady station isn't blamed. For any other, a steady neighbor that saw the
+// step allows the blame, and one that kept level forbids it. With both or neither, it's the vote.
 pub spec fn heeds_marks(ties: Ties, pairs: [Pair], steady: [Int], blame: Blame) -> Bool {
   one_saw_it = any seen in blame.witnesses + blame.echoes { steady.has(seen.neighbor) }
   one_kept_level = any pair in pairs {

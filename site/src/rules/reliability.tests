@@ -110,6 +110,19 @@ test "noise and missing months seldom make a step, and hardly ever a blame" {
   expect unresolved <= most_unresolved
 }
 
+// Marks let two witnesses overrule the rest, so they could turn noise into blames.
+test "marking three sound stations as steady adds no false blames" {
+  set_time_limit(120s)
+  (noise, gaps) = (each(Noise.all), each(Gaps.all))
+  counts = List.filled_by(24, seed => {
+    var stations = sound_stations(100 + seed, noise, gaps)
+    for at in [1, 6, 10] { stations[at].is_steady = true }
+    analysis_of(stations).verdicts.blames.size
+  })
+
+  expect counts.sum() <= limits(noise, gaps).0
+}
+
 test "real shifts are still caught through noise and missing months" {
   set_time_limit(120s)
   (noise, gaps) = (each(Noise.all), each(Gaps.all))

@@ -44,6 +44,14 @@ pub fn shift(edit station: Station, from: Int, millimeters: Int) {
   for edit level in station.levels[from..] { level = level.map(it => it + millimeters) }
 }
 
+// Adds to each reading an amount that depends on its month.
+pub fn disturb(edit station: Station, millimeters_in: fn(Int) -> Int) {
+  for month, edit level in station.levels {
+    millimeters = millimeters_in(month)
+    level = level.map(it => it + millimeters)
+  }
+}
+
 // Rounds each reading to a multiple of `unit`, and then to the nearest millimeter.
 pub fn round_off(edit station: Station, unit: F64) {
   for edit level in station.levels {

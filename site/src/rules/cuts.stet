@@ -2,6 +2,7 @@
 // proposal against the readings themselves, and decides.
 import ./drift { rough_drift }
 import ./series { median }
+import ./steps { least_readings }
 
 // A cut is weighed with each of these numbers of readings on either side, so that both a small
 // lasting step and a large brief one stand out.
@@ -11,6 +12,9 @@ const longest_reach = 48
 // Anything briefer than this is a spike, and has been smoothed away.
 const shortest_stretch = 3
 
+// Unrest that lasts this many readings is too long to pass over, and has to be given levels.
+const longest_spell = 24
+
 data Reading { month: Int, level: Int }
 
 // Returns the months in order. Each is the first reading of a new level.
@@ -18,10 +22,12 @@ pub fn propose(series: [Int?], scatter: Int, grain: Int) -> List<Int> {
   // The scatter is a median, so in rounded readings it may be half a unit short.
   noise = scatter + grain / 2
   readings = without_seasons(without_drift(series, grain))
-  totals = Totals(without_spikes(readings.map(reading => reading.level), noise))
+  levels = without_spikes(readings.map(reading => reading.level), noise)
+  totals = Totals(levels)
   least_contrast = 4.0 * F64(noise)
-  cuts = totals.cuts_in(0, readings.size, least_contrast)
-  totals.sharpen(totals.prune(cuts, least_contrast)).map(cut => readings[cut].month)
+  first_cuts = totals.cuts_in(0, readings.size, least_contrast)
+  cuts = totals.sharpen(totals.prune(first_cuts, _ => least_contrast))
+  without_unrest(totals, levels, cuts).map(cut => readings[cut].month)
 }
 
 fn without_drift(series: [Int?], grain: Int) -> List<Reading> {
@@ -53,6 +59,43 @@ fn without_spikes(levels: [Int], noise: Int) -> List<Int> {
     usual = median(levels[max(0, at - 2)..min(levels.size, at + 3)])
     if (levels[at] - usual).abs() > 4 * noise { usual } else { levels[at] }
   })
+}
+
+// An unsettled spell is cut into levels that are each too brief to count, so a jump among them
+// would be misdated or lost. The cuts that a jump dwarfs are dropped, and then, if the spell is
+// still a long one, so are those that don't stand out from its own unrest.
+fn without_unrest(totals: Totals, levels: [Int], cuts: List<Int>) -> List<Int> {
+  undwarfed = totals.calm(cuts, spell => spell.map(cut => clearance(levels, cut)).max() else 0)
+  totals.calm(undwarfed, spell => if spell[spell.size - 1] - spell[0] < longest_spell {
+    0
+  } else {
+    4 * median(spell.map(cut => roughness(levels, cut)))
+  })
+}
+
+// The runs of cuts that have no lasting level between them.
+fn spells_in(cuts: [Int]) -> List<List<Int>> {
+  var spells = List<List<Int>>()
+  for index, cut in cuts {
+    if index == 0 or cut - cuts[index - 1] >= least_readings { spells.push([]) }
+    spells[spells.size - 1].push(cut)
+  }
+
+  spells
+}
+
+// How far all of a year's readings after a cut lie beyond all of a year's before it.
+fn clearance(levels: [Int], cut: Int) -> Int {
+  before = levels.slice(cut - least_readings, cut) else return 0
+  after = levels.slice(cut, cut + least_readings) else return 0
+  (lows, highs) = (before.sorted(), after.sorted())
+  max(0, max(highs[0] - lows[least_readings - 1], lows[0] - highs[least_readings - 1]))
+}
+
+// How far the level moves between the few readings on either side of a cut.
+fn roughness(levels: [Int], cut: Int) -> Int {
+  before = median(levels[..cut].last_items(shortest_stretch))
+  (median(levels[cut..].first_items(shortest_stretch)) - before).abs()
 }
 
 // Running totals, from which the mean of any stretch of readings takes one subtraction.
@@ -96,16 +139,32 @@ fn Totals.around(self, cuts: [Int], index: Int) -> (Int, Int) {
 }
 
 // An early cut may owe its contrast to a step that was found later, and then it's dropped.
-fn Totals.prune(self, take cuts: List<Int>, least_contrast: F64) -> List<Int> {
+fn Totals.prune(self, take cuts: List<Int>, least_contrast: fn(Int) -> F64) -> List<Int> {
   loop {
-    contrasts = List.filled_by(cuts.size, index => {
+    splits = List.filled_by(cuts.size, index => {
       (from, to) = @around(cuts, index)
-      @split(from, cuts[index], to).contrast
+      @split(from, cuts[index], to)
     })
 
-    weakest = contrasts.find_min_by(contrast => contrast) else return cuts
-    if contrasts[weakest] >= least_contrast { return cuts }
-    _ = cuts.remove(weakest)
+    weak = splits.filter(split => split.contrast < least_contrast(split.at))
+    weakest = weak.min_by(split => split.contrast) else return cuts
+    cuts.retain(cut => cut != weakest.at)
+  }
+}
+
+// Prunes the cuts by a contrast that depends on their spell. Moving those that are left may make
+// another level brief, so it takes several rounds.
+fn Totals.calm(self, take cuts: List<Int>, least_contrast: fn([Int]) -> Int) -> List<Int> {
+  loop {
+    var least_at = Map<Int, F64>()
+    for spell in spells_in(cuts) {
+      least = F64(least_contrast(spell))
+      for cut in spell { least_at[cut] = least }
+    }
+
+    kept = @prune(cuts, cut => least_at[cut])
+    if kept.size == cuts.size { return kept }
+    cuts = @sharpen(kept)
   }
 }
 

@@ -53,8 +53,10 @@ pub data Comparison { earlier: Int, later: Int, change: Int }
 // The standard error, in millimeters, of a step at `month` that's measured by these comparisons.
 // They share readings, so each reading's noise counts as often as it's used.
 pub fn Noise.error_of(self, series: [Int?], month: Int, comparisons: [Comparison]) -> F64 {
-  before = max(@scatter, scatter(series[max(0, month - nearby_months)..month]))
-  after = max(@scatter, scatter(series[month..min(series.size, month + nearby_months)]))
+  // A short spell of unrest hardly shows in the years round it, but does in its own comparisons.
+  least = max(@scatter, spread(comparisons.map(it => it.change)) * 3 / 4)
+  before = max(least, scatter(series[max(0, month - nearby_months)..month]))
+  after = max(least, scatter(series[month..min(series.size, month + nearby_months)]))
   variance = F64(before * before) * @variance_of_sum(comparisons.map(it => it.earlier))
     + F64(after * after) * @variance_of_sum(comparisons.map(it => it.later))
   variance.sqrt() / F64(comparisons.size)

@@ -12,7 +12,8 @@ pub fn findings_on(stations: List<Station>) -> List<Finding> {
 
 // In order of time, and then of station.
 pub fn blames_on(stations: List<Station>) -> List<Blame> {
-  analyze(since_1970(stations), Ledger()).verdicts.blames.sorted_by(it => (it.step.month, it.station))
+  analyze(since_1970(stations), Ledger()).verdicts.blames
+    .sorted_by(it => (it.step.month, it.station))
 }
 
 // The rows in a blame's evidence.
@@ -24,5 +25,7 @@ pub fn rows_of(stations: List<Station>, blame: Blame) -> List<Testimony> {
 // Expects just these blames, each with its station, its month and its size to within `margin`.
 pub fn expect_blames(blames: [Blame], expected: [(Int, Int, Int)], margin: Int = 10) {
   expect blames.map(it => (Int(it.station), Int(it.step.month))) == expected.map(it => (it.0, it.1))
-  for at, blame in blames { expect (blame.step.millimeters - expected[at].2).abs() <= margin }
+  for at, blame in blames {
+    expect (blame.step.millimeters - expected[at].2).abs() <= margin
+  }
 }

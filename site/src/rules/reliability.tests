@@ -95,10 +95,10 @@ table limits(noise: Noise, gaps: Gaps) -> (Int, Int, Int, Int) {
   :lingering | :scattered => (0, 10, 6, 45)
   :lingering | :outages   => (0, 14, 6, 31)
   :lingering | :winters   => (0, 14, 8, 39)
-  :changing  | :no_gaps   => (3, 17, 36, 47)
-  :changing  | :scattered => (0, 19, 26, 45)
-  :changing  | :outages   => (1, 17, 28, 45)
-  :changing  | :winters   => (3, 36, 37, 47)
+  :changing  | :no_gaps   => (3, 17, 37, 46)
+  :changing  | :scattered => (0, 9, 26, 45)
+  :changing  | :outages   => (1, 16, 27, 45)
+  :changing  | :winters   => (3, 33, 38, 47)
 }
 
 test "noise and missing months seldom make a step, and hardly ever a blame" {

@@ -175,7 +175,7 @@ fn has_go_between(pairs: [Pair], seen: Sighting) -> Bool {
 
 fn compared_with(pairs: [Pair], station: Int, month: Int) -> List<Int> {
   pairs
-    .filter(pair => pair.has(station) and change_at(pair.difference, pair.steps, month) is not none)
+    .filter(pair => pair.has(station) and change_at(pair.straight, pair.steps, month) is not none)
     .map(pair => pair.other_than(station))
 }
 

@@ -1,6 +1,6 @@
 // Proposes the months at which a series may step. Nothing here is trusted: steps.stet measures each
 // proposal against the readings themselves, and decides.
-import ./drift { rough_drift }
+import ./plain { Plain }
 import ./series { median }
 import ./steps { least_readings }
 
@@ -15,50 +15,14 @@ const shortest_stretch = 3
 // Unrest that lasts this many readings is too long to pass over, and has to be given levels.
 const longest_spell = 24
 
-data Reading { month: Int, level: Int }
-
 // Returns the months in order. Each is the first reading of a new level.
-pub fn propose(series: [Int?], scatter: Int, grain: Int) -> List<Int> {
-  // The scatter is a median, so in rounded readings it may be half a unit short.
-  noise = scatter + grain / 2
-  readings = without_seasons(without_drift(series, grain))
-  levels = without_spikes(readings.map(reading => reading.level), noise)
+pub fn propose(plain: Plain) -> List<Int> {
+  (readings, levels) = (plain.readings[..], plain.readings.map(reading => reading.level))
   totals = Totals(levels)
-  least_contrast = 4.0 * F64(noise)
+  least_contrast = 4.0 * F64(plain.stray)
   first_cuts = totals.cuts_in(0, readings.size, least_contrast)
   cuts = totals.sharpen(totals.prune(first_cuts, _ => least_contrast))
   without_unrest(totals, levels, cuts).map(cut => readings[cut].month)
-}
-
-fn without_drift(series: [Int?], grain: Int) -> List<Reading> {
-  per_decade = rough_drift(series, grain)
-  var readings = List<Reading>()
-  for month, entry in series {
-    if entry is some(level) {
-      readings.push(Reading { month, level: level - per_decade * month / 120 })
-    }
-  }
-
-  readings
-}
-
-fn without_seasons(readings: [Reading]) -> List<Reading> {
-  var departures = List.filled(12, List<Int>())
-  for year in readings.chunks_by(reading => reading.month / 12) {
-    usual = median(year.map(reading => reading.level))
-    for reading in year { departures[reading.month % 12].push(reading.level - usual) }
-  }
-
-  seasons = departures.map(values => median(values))
-  readings.map(reading => Reading { ..reading, level: reading.level - seasons[reading.month % 12] })
-}
-
-// A running median keeps a step's edge sharp, which a running mean wouldn't.
-fn without_spikes(levels: [Int], noise: Int) -> List<Int> {
-  List.filled_by(levels.size, at => {
-    usual = median(levels[max(0, at - 2)..min(levels.size, at + 3)])
-    if (levels[at] - usual).abs() > 4 * noise { usual } else { levels[at] }
-  })
 }
 
 // An unsettled spell is cut into levels that are each too brief to count, so a jump among them

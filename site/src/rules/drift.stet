@@ -23,6 +23,19 @@ fn changes_over(series: [Int?], from: Int, to: Int, years: Int) -> List<Int> {
   changes
 }
 
+// How much the changes over a year differ, as their variance times the square of their number. One
+// that's far out, as across a step, counts as being just `most` from the middle.
+pub fn unevenness(series: [Int?], most: Size) -> Int {
+  claim every per_year: Int {
+    if is_steady(series, per_year) { result == 0 }
+  }
+
+  changes = changes_over(series, 0, series.size, 1)
+  usual = median(changes)
+  strays = changes.map(change => (change - usual).clamp(-most, most))
+  strays.size * strays.sum(it => it * it) - strays.sum() * strays.sum()
+}
+
 // The same changes, in millimeters a decade.
 fn rates_over(series: [Int?], from: Int, to: Int, years: Int) -> List<Int> {
   changes_over(series, from, to, years).map(change => 10 * change / years)

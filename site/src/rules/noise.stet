@@ -14,6 +14,10 @@ pub fn Noise.new(series: [Int?]) -> Noise {
   Noise { scatter: usual, memory: memory_of(series, usual) }
 }
 
+// How much of one month's noise is left some months later. It's never quite all, or a reading would
+// have nothing new to say.
+pub fn Noise.left_after(self, months: Int) -> F64 { min(0.9, @memory).powi(months) }
+
 // Changes over a year are free of seasons and drift. The more the noise lingers, the less each
 // differs from the next. If the readings are too sparse to tell, it's taken to linger.
 fn memory_of(series: [Int?], usual: Int) -> F64 {

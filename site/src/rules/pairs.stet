@@ -7,13 +7,15 @@ import ./steps { Found, Step, can_judge, change_at, rests_on_readings, search }
 // Noise can move the date of one shift by this many months from pair to pair.
 const month_tolerance = 6
 
-// `difference` is the first station's level less the second's. A step that rounding could account
-// for is `doubtful`, like one that noise could. `cuts` has every month that the search tried, and
-// `grain` is the most millimeters that either station's readings were rounded to.
+// `difference` is the first station's level less the second's, and changes are measured in
+// `straight`, which is that without its bends. A step that rounding could account for is
+// `doubtful`, like one that noise could. `cuts` has every month that the search tried, and `grain`
+// is the most millimeters that either station's readings were rounded to.
 pub data Pair {
   first: Size,
   second: Size,
   difference: List<Int?>,
+  straight: List<Int?>,
   steps: List<Step>,
   doubtful: List<Step>,
   smallest_step: Int,
@@ -32,6 +34,14 @@ pub spec fn is_made_from(pair: Pair, levels: [List<Int?>]) -> Bool {
     and every per_year: Int {
       if series.is_steady(pair.difference, per_year) { pair.steps.is_empty() }
     }
+    and has_no_false_bends(pair)
+}
+
+// A difference that only drifts and follows the seasons is measured as it is.
+pub spec fn has_no_false_bends(pair: Pair) -> Bool {
+  every per_year: Int {
+    if series.is_steady(pair.difference, per_year) { pair.straight == pair.difference }
+  }
 }
 
 // `levels` has the corrected records, and `stations` has them as they were loaded.
@@ -45,7 +55,7 @@ pub fn Pair.new(first: Size, second: Size, levels: [List<Int?>], stations: [Stat
 
   difference = series.difference(levels[first], levels[second])
   grain = max(grain_of(stations[first].levels), grain_of(stations[second].levels))
-  Found { steps, doubtful, smallest_step, cuts } = search(difference, grain: grain)
+  Found { steps, doubtful, smallest_step, cuts, straight } = search(difference, grain: grain)
   clear = steps.filter(
     step => exceeds_rounding(stations[first].levels, step)
       and exceeds_rounding(stations[second].levels, step)
@@ -55,6 +65,7 @@ pub fn Pair.new(first: Size, second: Size, levels: [List<Int?>], stations: [Stat
     first,
     second,
     difference,
+    straight,
     steps: clear,
     doubtful: doubtful + rounded,
     smallest_step,
@@ -81,7 +92,7 @@ pub fn Pair.stays_level_at(self, step: Step) -> Bool {
 // A gap or a short record can hide a step from the search, so finding none isn't enough. The
 // readings on either side have to be compared, and fall clearly short of it.
 pub fn Pair.falls_short_of(self, step: Step) -> Bool {
-  change = change_at(@difference, @steps, step.month) else return false
+  change = change_at(@straight, @steps, step.month) else return false
   5 * change.abs() < 4 * step.millimeters.abs()
 }
 
@@ -107,6 +118,7 @@ pub fn Pair.seen_from(self, station: Int) -> Pair {
     first: @second,
     second: @first,
     difference: @difference.map(gap => gap.map(it => -it)),
+    straight: @straight.map(gap => gap.map(it => -it)),
     steps: @steps.map(step => reversed(step)),
     doubtful: @doubtful.map(step => reversed(step)),
     smallest_step: @smallest_step,

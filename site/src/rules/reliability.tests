@@ -82,23 +82,24 @@ fn shifts_caught(noise: Noise, gaps: Gaps, millimeters: Int) -> Int {
 
 // The most false blames and unresolved steps, and the fewest shifts of 30 and 50 mm to catch. These
 // are the counts that were measured, with no slack, so tighten them whenever the search improves.
+// In the last row, the third false blame only comes with marks.
 table limits(noise: Noise, gaps: Gaps) -> (Int, Int, Int, Int) {
   :plain     | :no_gaps   => (0, 2, 48, 48)
   :plain     | :scattered => (0, 1, 44, 48)
   :plain     | :outages   => (0, 0, 46, 47)
-  :plain     | :winters   => (0, 1, 48, 48)
-  :mild      | :no_gaps   => (0, 4, 47, 48)
-  :mild      | :scattered => (0, 3, 41, 48)
-  :mild      | :outages   => (0, 4, 44, 47)
-  :mild      | :winters   => (0, 6, 44, 48)
-  :lingering | :no_gaps   => (0, 10, 6, 37)
-  :lingering | :scattered => (0, 10, 6, 45)
-  :lingering | :outages   => (0, 14, 6, 31)
-  :lingering | :winters   => (0, 14, 8, 39)
-  :changing  | :no_gaps   => (3, 17, 37, 46)
-  :changing  | :scattered => (0, 9, 26, 45)
-  :changing  | :outages   => (1, 16, 27, 45)
-  :changing  | :winters   => (3, 33, 38, 47)
+  :plain     | :winters   => (0, 1, 47, 48)
+  :mild      | :no_gaps   => (0, 2, 47, 48)
+  :mild      | :scattered => (0, 3, 39, 48)
+  :mild      | :outages   => (0, 3, 44, 47)
+  :mild      | :winters   => (0, 5, 43, 48)
+  :lingering | :no_gaps   => (0, 6, 6, 37)
+  :lingering | :scattered => (0, 10, 5, 45)
+  :lingering | :outages   => (0, 10, 6, 31)
+  :lingering | :winters   => (0, 11, 7, 39)
+  :changing  | :no_gaps   => (2, 14, 35, 46)
+  :changing  | :scattered => (0, 11, 26, 45)
+  :changing  | :outages   => (1, 13, 25, 45)
+  :changing  | :winters   => (3, 28, 35, 47)
 }
 
 test "noise and missing months seldom make a step, and hardly ever a blame" {

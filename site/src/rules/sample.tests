@@ -7,6 +7,7 @@ test "each planted shift is pinned on its station" {
   planted = shifts.map(((site, month, _)) => (month, Int(site))).sorted()
   expect found.map(it => Int(it.station)) == planted.map(it => it.1)
   for at, blame in found { expect (blame.step.month - planted[at].0).abs() <= 1 }
+  expect found.map(it => it.step.month) == [44, 154, 233, 339, 339, 397, 438, 500]
   expect verdicts.unexplained == []
 
   // A station's own noise is in all of its pairs, so it stays in the size. Port Ansel's shift is

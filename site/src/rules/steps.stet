@@ -1,8 +1,11 @@
 // Decides where the difference between two stations steps. All of the evidence is comparisons of
 // two real readings from the same time of year, so a missing month can't be any of it.
+import ./bends { straightened }
 import ./cuts { propose }
 import ./drift { drift_between, drift_span, scatter }
 import ./noise { Comparison, Noise }
+import ./plain { Plain }
+import ./ramps { is_sudden }
 import ./series { count_readings, is_steady, median }
 
 // A step needs this many readings on each side, within `reach` months of it.
@@ -18,14 +21,15 @@ const least_errors = 4.5
 // unsettled, the shift may have come as soon as `earliest`.
 pub data Step { earliest: Size, month: Size, millimeters: Int }
 
-// `doubtful` steps are large enough, but noise could account for them. They're no evidence that a
-// station moved, nor that it didn't. Nothing under `smallest_step` is either kind. `cuts` has every
-// month that was tried.
+// `doubtful` steps are large enough, but noise or a gradual change could account for them. They're
+// no evidence that a station moved, nor that it didn't. Nothing under `smallest_step` is either
+// kind. `cuts` has every month that was tried, and `straight` is the series without its bends.
 pub data Found {
   steps: List<Step> = [],
   doubtful: List<Step> = [],
   smallest_step: Int,
   cuts: List<Int>,
+  straight: List<Int?>,
 }
 
 // `grain` is the most millimeters that the readings were rounded to.
@@ -35,30 +39,41 @@ pub fn search(series: [Int?], grain: Int = 1) -> Found {
 
   // However its months go missing, a series that only drifts and follows the seasons has no step.
   claim every per_year: Int {
-    if is_steady(series, per_year) { result.steps.is_empty() }
+    if is_steady(series, per_year) { result.steps.is_empty() and result.straight == series }
   }
 
-  noise = Noise(series)
-  cuts = propose(series, noise.scatter, grain)
+  var plain = Plain(series, grain), cuts = propose(plain)
+  straight = if cuts.is_empty() { series.list() } else { straightened(series, plain, grain) }
+  if straight != series {
+    plain = Plain(straight, grain)
+    cuts = propose(plain)
+  }
+
+  noise = plain.noise
   bounds = [0] + cuts + [series.size]
   levels = lasting_levels(series, bounds)
-  var found = Found { smallest_step: max(least_millimeters, noise.scatter * 3 / 2), cuts }
-  per_decade = drift_between(series, bounds) else return found
+  smallest_step = max(least_millimeters, noise.scatter * 3 / 2)
+  var found = Found { smallest_step, cuts, straight }
+  per_decade = drift_between(straight, bounds) else return found
   for at in 1..levels.size {
     (before, after) = (levels[at - 1], levels[at])
-    comparisons = compare_at_cut(series, before, after, per_decade)
+    comparisons = compare_at_cut(straight, before, after, per_decade)
     step = measure(series, before, after, comparisons) else continue
     size = step.millimeters.abs()
-    if size < found.smallest_step { continue }
+    if size < smallest_step { continue }
 
     // Over the few years of a step, only rounding can put the drift far enough out to matter.
     doubt = if grain > 1 {
-      doubt_of(series, noise, bounds, grain, step.month, comparisons)
+      doubt_of(straight, noise, bounds, grain, step.month, comparisons)
     } else {
-      least_errors * noise.error_of(series, step.month, comparisons)
+      least_errors * noise.error_of(straight, step.month, comparisons)
     }
 
-    if F64(size) >= doubt { found.steps.push(step) } else { found.doubtful.push(step) }
+    if F64(size) >= doubt and is_sudden(plain, before, after) {
+      found.steps.push(step)
+    } else {
+      found.doubtful.push(step)
+    }
   }
 
   found

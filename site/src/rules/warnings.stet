@@ -2,7 +2,7 @@
 // carried over years without a reading, so a warning is never a blame.
 import ./blame { Blame, are_all_independent, independent_among }
 import ./gaps { Gap, change_across, long_gaps }
-import ./pairs { Pair, Sighting, coincide }
+import ./pairs { Pair, Sighting, coincide, has_no_false_bends }
 import ./series { is_steady, median }
 import ./steps { Step, can_show_step }
 import ./ties { Ties }
@@ -42,6 +42,7 @@ pub spec fn is_unsteady_in(pairs: [Pair], seen: Sighting) -> Bool {
 }
 
 pub fn find_warnings(ties: Ties, pairs: [Pair], blames: [Blame]) -> List<Warning> {
+  proved require every pair in pairs { has_no_false_bends(pair) }
   claim every warning in result { is_warranted(ties, pairs, warning) }
   claim every warning in result {
     ties.stations.get(warning.station) is some(station)
@@ -75,6 +76,7 @@ fn is_too_long(ties: Ties, pairs: [Pair], station: Int, gap: Gap) -> Bool {
 }
 
 fn weigh(ties: Ties, pairs: [Pair], station: Size, gap: Gap) -> Warning? {
+  proved require every pair in pairs { has_no_false_bends(pair) }
   claim if result is some(warning) { is_warranted(ties, pairs, warning) }
   claim if result is some(warning) {
     warning.station == station and warning.step.month == gap.back
@@ -87,7 +89,7 @@ fn weigh(ties: Ties, pairs: [Pair], station: Size, gap: Gap) -> Warning? {
     }
 
     if not pair.has(station) { continue }
-    change = change_across(pair.difference, gap, pair.cuts, pair.grain) else continue
+    change = change_across(pair.straight, gap, pair.cuts, pair.grain) else continue
     millimeters = if pair.first == station { change.millimeters } else { -change.millimeters }
     sighting = Sighting {
       station,

@@ -1,0 +1,169 @@
+// A pair's drift can change, as when the land under one gauge starts to sink. That's a bend in
+// their difference, and no step, but measured against a single drift it looks like a staircase of
+// them. So the readings are fitted with a line that may both jump and bend, and the bends are taken
+// out.
+import ./drift { unevenness }
+import ./lines { Line, News }
+import ./plain { Plain, Reading }
+import ./series { is_steady, spread }
+import ./steps { least_readings }
+
+// What a turn adds to a story's cost, where a reading that's one deviation out adds 1. Cheaper
+// bends hide small shifts, and cheaper jumps cut ramps into steps, so try any change on both
+// reliability.tests and bends.tests.
+const jump_cost = 15.0
+const bend_cost = 11.0
+
+// The size of a likely bend, in millimeters a month.
+const usual_bend = 1.5
+
+const most_rivals = 16
+
+// The series as it would be if its first drift had held.
+pub fn straightened(series: [Int?], plain: Plain, grain: Int) -> List<Int?> {
+  claim every per_year: Int {
+    if is_steady(series, per_year) { result == series }
+  }
+
+  // The seasons are only roughly known where many months are missing, and what's left of them can
+  // pass for bends. So those have to show in the changes over whole years too.
+  uneven = unevenness(series, 4 * plain.stray)
+  if uneven != 0
+      and without_bends(series, plain, grain) is some(straight)
+      and unevenness(straight, 4 * plain.stray) < uneven {
+    return straight
+  }
+
+  series.list()
+}
+
+fn without_bends(series: [Int?], plain: Plain, grain: Int) -> List<Int?>? {
+  // A bend that gains less than the noise in three years can't pass for a step, but may hide one.
+  bends = bends_in(plain.readings, plain)
+  if bends.all(it => 36.0 * it.per_month.abs() < F64(plain.stray)) { return none }
+
+  // Bends make the noise look larger than it is, so it's measured again without them.
+  var straight = without(series, bends), stray = Int.max_value()
+  loop {
+    plainer = Plain(straight, grain)
+    if plainer.stray >= stray { return straight }
+    stray = plainer.stray
+    straight = without(series, bends_in(plain.readings, plainer))
+  }
+}
+
+// From `month` on, the series gains another `per_month` millimeters a month.
+data Bend { month: Int, per_month: F64 }
+
+fn without(series: [Int?], bends: [Bend]) -> List<Int?> {
+  List.filled_by(series.size, month => {
+    gained = bends.sum(bend => bend.per_month * F64(max(0, month - bend.month)))
+    series[month].map(level => level - gained.round().to_int_clamped())
+  })
+}
+
+// `before` is the line as it was known just before it jumped or bent.
+data Turn { is_bend: Bool, month: Int, before: Line }
+
+// One account of the readings so far. The likeliest has the lowest cost. Two bends that were close
+// together could stand in for a jump, so it can't bend until the reading numbered `may_bend_at`.
+data Story { line: Line, turns: List<Turn> = [], cost: F64 = 0.0, may_bend_at: Int }
+
+// Goes through the months, and branches the likeliest story wherever it could jump or bend.
+// The noise is taken to be that of `like`.
+fn bends_in(readings: [Reading], like: Plain) -> List<Bend> {
+  variances = variances_of(like)
+  first = Story { line: Line(readings[0], variances[0]), may_bend_at: least_readings }
+  var stories: List<Story> = [first]
+  for at in 1..readings.size {
+    (earlier, later) = (readings[at - 1], readings[at])
+    for month in earlier.month + 1..=later.month {
+      for edit story in stories { story.line.advance() }
+      parent = stories.min_by(it => (it.may_bend_at > at, it.cost)) else panic("there's a story")
+      if parent.may_bend_at <= at { stories.push(parent.bent(month, at)) }
+    }
+
+    news = News(earlier, later, like.noise.left_after(later.month - earlier.month), variances[at])
+    var branch = copy likeliest(stories)
+    branch.jump(later.month, news)
+    for edit story in stories { story.hear(later.month, news) }
+    stories.push(branch)
+    if at % least_readings == 0 { stories = worth_keeping(stories, at) }
+  }
+
+  likeliest(stories).bends(readings[readings.size - 1].month)
+}
+
+fn likeliest(stories: [Story]) -> read Story {
+  stories.min_by(story => story.cost) else panic("there's a story")
+}
+
+// A bend takes far more readings to prove itself than a jump does. So the stories that end in one
+// are ranked apart, and are all kept for the first year.
+fn worth_keeping(take stories: List<Story>, at: Int) -> List<Story> {
+  var kept = List<Story>(), bent = 0, others = 0
+  for story in take stories.sorted_by(story => story.cost) {
+    edit rivals = if story.turns.last() is some(turn) and turn.is_bend { bent } else { others }
+    rivals += 1
+    if rivals <= most_rivals or story.may_bend_at > at { kept.push(story) }
+  }
+
+  kept
+}
+
+// Each reading's variance, which is larger in unsettled years. Those are told by the changes over
+// three readings, since an offset that lasts a season hardly shows from one to the next.
+fn variances_of(plain: Plain) -> List<F64> {
+  levels = plain.readings.map(reading => reading.level)
+  changes = List.filled_by(levels.size, at => levels[at] - levels[max(0, at - 3)])
+  usual = F64(spread(changes))
+  var variances = List<F64>()
+  for from in 0..changes.size by 12 {
+    nearby = F64(spread(changes[max(0, from - 18)..min(changes.size, from + 30)]))
+    variances.grow_by(12, (F64(plain.stray) * max(1.0, nearby / usual)).powi(2))
+  }
+
+  variances
+}
+
+// Every story takes a jump that's beyond doubt, so that a bend just before it can still win.
+fn Story.hear(edit self, month: Int, news: News) {
+  if @line.surprise(news).powi(2) > 49.0 * news.variance + 25.0 * @line.of_level {
+    @jump(month, news)
+  } else {
+    @cost += @line.hear(news)
+  }
+}
+
+fn Story.jump(edit self, month: Int, news: News) {
+  @turns.push(Turn { is_bend: false, month, before: @line })
+  of_jump = @line.surprise(news).powi(2) + 4.0 * news.variance
+  @cost += jump_cost + @line.hear(news, of_jump: of_jump)
+}
+
+fn Story.bent(self, month: Int, at: Int) -> Story {
+  Story {
+    line: Line { ..@line, of_slope: @line.of_slope + usual_bend * usual_bend },
+    turns: @turns + [Turn { is_bend: true, month, before: @line }],
+    cost: @cost + bend_cost,
+    may_bend_at: at + least_readings,
+  }
+}
+
+// Follows the line back from its last month. A bend keeps the level, and a jump keeps the slope.
+fn Story.bends(self, last: Int) -> List<Bend> {
+  var bends = List<Bend>(), month = last, level = @line.level, slope = @line.slope
+  for turn in reverse @turns {
+    level -= slope * F64(month - turn.month)
+    month = turn.month
+    if turn.is_bend {
+      earlier = turn.before.slope_given(level)
+      bends.push(Bend { month, per_month: slope - earlier })
+      slope = earlier
+    } else {
+      level = turn.before.level_given(slope)
+    }
+  }
+
+  bends
+}

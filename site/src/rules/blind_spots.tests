@@ -1,4 +1,5 @@
 // A neighbor that was out between two of a station's steps.
+import random
 import ./analysis { analyze_without }
 import ./corrections { Ledger }
 import ./findings { Stance }
@@ -49,4 +50,48 @@ test "a steady neighbor that sees two shifts as one is a witness to neither" {
   silence(edit stations[3], january(1980), january(1982))
   expect_blames(blames_on(stations), [(2, january(1980), 50), (2, january(1982), 50)])
   expect stances_of_s3(stations) == [:silent, :silent] and findings_on(stations).size == 2
+}
+
+test "whichever readings a neighbor loses between a station's steps, its blames are the same" (
+  seed: u16,
+) {
+  var rng = random.new(seed), stations = gauges(rng.between(4, 5), seed: seed)
+  var planted = List<(Int, Int, Int)>(), month = rng.between(48, 150)
+  for _ in 0..rng.between(2, 3) {
+    // Half of the shifts put the station back where it began.
+    (total, size) = (planted.sum(it => it.2), rng.between(40, 150) * (2 * rng.below(2) - 1))
+    planted.push((2, month, if total.abs() >= 40 and rng.chance(0.5) { -total } else { size }))
+    month += rng.between(14, 40)
+  }
+
+  for (_, from, millimeters) in planted { shift(edit stations[2], from, millimeters) }
+  for out in 3..stations.size {
+    stations[out].is_steady = rng.chance(0.5)
+    for at in 1..planted.size {
+      var months = List.filled_by(planted[at].1 - planted[at - 1].1, it => planted[at - 1].1 + it)
+      rng.shuffle(edit months)
+      for lost in months[rng.between(0, 14) * rng.below(2)..] { stations[out].levels[lost] = none }
+    }
+  }
+
+  blames = blames_on(stations)
+  expect_blames(blames, planted)
+  expect blames.all(blame => rows_of(stations, blame).all(row => row.stance != :level))
+}
+
+test "neighbors that were out don't refute a temporary shift that just one other saw" {
+  var stations = moving_twice(5, each(1..=5), 80, january(1982), -80)
+  for out in [1, 3, 4] { silence(edit stations[out], january(1980), january(1982)) }
+  expect findings_on(stations).map(it => (it is :unresolved(_), Int(it.month())))
+    == [(true, january(1980)), (true, january(1982))]
+}
+
+test "nor do they count against a warning, if they missed the level that it came back at" {
+  var stations = gauges(5, seed: each(1..=5))
+  silence(edit stations[2], january(1980), january(1985))
+  shift(edit stations[2], january(1985), 200)
+  shift(edit stations[2], january(1987), -200)
+  for out in [3, 4] { silence(edit stations[out], january(1985), january(1987)) }
+  expect findings_on(stations).map(it => (it is :warned(_), it is :blamed(_), Int(it.month())))
+    == [(true, false, january(1985)), (false, true, january(1987))]
 }

@@ -4,6 +4,7 @@ import ./blame { Blame, Verdicts, assign_blame, heeds_marks, is_justified, is_ou
 import ./corrections { Ledger, is_corrected }
 import ./neighbors { neighboring_pairs }
 import ./network { Network }
+import ./own_steps { with_own_steps }
 import ./pairs { Pair, Sighting, is_made_from, is_seen_in }
 import ./rounding { outgrows_rounding }
 import ./spans { Span, is_kept_from, is_set_aside, without_spans }
@@ -113,8 +114,9 @@ pub fn analyze(network: Network, ledger: Ledger) -> Analysis {
   levels =
     List.filled_by(network.stations.size, at => ledger.apply(at, network.stations[at].levels))
   ties = Ties(network)
-  pairs = neighboring_pairs(network, ties)
+  searched = neighboring_pairs(network, ties)
     .map(((first, second)) => Pair(first, second, levels, network.stations))
+  pairs = with_own_steps(ties, searched)
   steady = network.steady_stations()
   by_vote = assign_blame(ties, pairs, [])
   verdicts = if steady.is_empty() { by_vote } else { assign_blame(ties, pairs, steady) }

@@ -1,8 +1,8 @@
 // Works out which station the steps of several pairs have in common.
 import ./marks { Ruling, ruling_on }
-import ./pairs { Pair, Sighting, agree, coincide, is_seen_in, sightings_in }
+import ./pairs { Pair, Sighting, agree, coincide, is_seen_in, sightings_in, testimony_in }
 import ./series { median }
-import ./steps { Step, change_at, has_readings_round }
+import ./steps { Step, has_readings_round }
 import ./ties { Ties, has_no_copies }
 
 // `witnesses` are the independent neighbors that agree. `echoes` agree too, but aren't independent
@@ -73,17 +73,18 @@ spec fn level_neighbors(ties: Ties, pairs: [Pair], station: Int, step: Step) -> 
 spec fn kept_level(ties: Ties, pair: Pair, station: Int, step: Step) -> Bool {
   (pair.first == station or pair.second == station)
     and ties.are_independent(pair.first, pair.second, step)
-    and shows_no_sign_of(pair, step)
+    and shows_no_sign_of(pair, station, step)
 }
 
 // A pair had the readings to show a step of this size, and has no sign of one.
-spec fn shows_no_sign_of(pair: Pair, step: Step) -> Bool {
+spec fn shows_no_sign_of(pair: Pair, station: Int, step: Step) -> Bool {
   every seen in pair.steps + pair.doubtful {
     seen.earliest - step.month > 6 or step.earliest - seen.month > 6
   }
     and has_readings_round(pair.difference, step.month)
     and pair.smallest_step <= step.millimeters.abs()
-    and pair.falls_short_of(step)
+    and not pair.is_blind_to(station, step)
+    and pair.falls_short_of(station, step)
 }
 
 // The rule for marks: a steady station isn't blamed. For any other, a steady neighbor that saw the
@@ -93,7 +94,7 @@ pub spec fn heeds_marks(ties: Ties, pairs: [Pair], steady: [Int], blame: Blame) 
   one_kept_level = any pair in pairs {
     ((pair.first == blame.station and steady.has(pair.second))
         or (pair.second == blame.station and steady.has(pair.first)))
-      and shows_no_sign_of(pair, blame.step)
+      and shows_no_sign_of(pair, blame.station, blame.step)
   }
 
   not steady.has(blame.station)
@@ -118,7 +119,7 @@ pub fn assign_blame(ties: Ties, pairs: [Pair], steady: [Int]) -> Verdicts {
 
   claim every seen in result.refuted { is_denied_at_both_ends(ties, pairs, seen) }
 
-  sightings = sightings_in(pairs)
+  sightings = testimony_in(pairs)
   var blames = List<Blame>(), spent = List<Sighting>()
 
   // The strongest case goes first, so that its steps can't also be held against its neighbors.
@@ -130,7 +131,7 @@ pub fn assign_blame(ties: Ties, pairs: [Pair], steady: [Int]) -> Verdicts {
     blames.push(blame)
   }
 
-  left = sightings.filter(it => it.station < it.neighbor and not spent.has(it))
+  left = sightings_in(pairs).filter(it => it.station < it.neighbor and not spent.has(it))
   refuted = left.filter(it => is_refuted(ties, pairs, it))
   Verdicts { blames, unexplained: left.filter(it => not refuted.has(it)), refuted }
 }
@@ -169,13 +170,13 @@ fn is_cleared(ties: Ties, pairs: [Pair], seen: Sighting) -> Bool {
 // Without a third station that can be compared with both, each may have moved along with its own
 // neighbors.
 fn has_go_between(pairs: [Pair], seen: Sighting) -> Bool {
-  theirs = compared_with(pairs, seen.neighbor, seen.step.month)
-  compared_with(pairs, seen.station, seen.step.month).any(it => theirs.has(it))
+  theirs = compared_with(pairs, seen.neighbor, seen.step)
+  compared_with(pairs, seen.station, seen.step).any(it => theirs.has(it))
 }
 
-fn compared_with(pairs: [Pair], station: Int, month: Int) -> List<Int> {
+fn compared_with(pairs: [Pair], station: Int, step: Step) -> List<Int> {
   pairs
-    .filter(pair => pair.has(station) and change_at(pair.straight, pair.steps, month) is not none)
+    .filter(pair => pair.has(station) and pair.change_at(station, step) is not none)
     .map(pair => pair.other_than(station))
 }
 
@@ -282,5 +283,5 @@ pub fn speaks_against(ties: Ties, pair: Pair, station: Int, step: Step) -> Bool 
 
   pair.has(station)
     and ties.are_independent(pair.first, pair.second, step)
-    and pair.stays_level_at(step)
+    and pair.stays_level_at(station, step)
 }

@@ -35,6 +35,7 @@ pub fn list_findings(
   blamed = results.verdicts.blames.map(it => Finding.blamed(it))
   unresolved = results.verdicts.unexplained
     .filter(it => not results.warnings.any(warning => accounts_for(warning, it)))
+    .filter(it => not is_sum_of_blames(results, it))
     .map(it => Finding.unresolved(it))
   warned = results.warnings.map(it => Finding.warned(it))
   corrected = ledger.entries.map(it => Finding.corrected(it))
@@ -106,6 +107,18 @@ pub fn Finding.subject(self) -> Subject? {
 fn accounts_for(warning: Warning, sighting: Sighting) -> Bool {
   [sighting, sighting.reversed()].any(
     it => it.station == warning.station and agree(it.step, warning.step)
+  )
+}
+
+// A neighbor that was out between a station's steps sees them as one, which backs none of them.
+fn is_sum_of_blames(results: Analysis, sighting: Sighting) -> Bool {
+  [sighting, sighting.reversed()].any(
+    end => results.verdicts.blames.any(
+      it => it.station == end.station and coincide(it.step, end.step)
+    )
+      and results.pairs.any(
+        it => it.has(end.station) and it.has(end.neighbor) and it.is_blind_to(end.station, end.step)
+      )
   )
 }
 
@@ -255,6 +268,10 @@ fn testify(ties: Ties, pair: Pair, finding: Finding) -> Testimony {
   }
 
   step = finding.step()
+  if finding is :blamed(_) and pair.is_blind_to(pair.first, step) {
+    return Testimony { neighbor, stance: :silent, millimeters: none }
+  }
+
   if pair.steps.first_where(it => coincide(it, step)) is some(seen) {
     return report(ties, neighbor, :stepped, seen)
   }
@@ -278,6 +295,7 @@ fn stance_across(ties: Ties, warning: Warning, seen: Sighting) -> Stance {
 fn why_unseen(ties: Ties, pair: Pair, step: Step) -> Stance {
   if speaks_against(ties, pair, pair.first, step) { return :level }
   if not ties.are_independent(pair.first, pair.second, step) { return :related }
+  if pair.is_blind_to(pair.first, step) { return :silent }
   if is_well_read(pair.difference, step.month) { :noisy } else { :silent }
 }
 

@@ -26,7 +26,9 @@ pub fn ruling_on(
   seeing = agreeing.map(it => Int(it.neighbor)).filter(it => steady.has(it))
   level = pairs
     .filter(
-      it => it.has(station) and steady.has(it.other_than(station)) and it.stays_level_at(step)
+      it => it.has(station)
+        and steady.has(it.other_than(station))
+        and it.stays_level_at(station, step)
     )
     .map(it => it.other_than(station))
   if seeing.is_empty() == level.is_empty() { return :open }

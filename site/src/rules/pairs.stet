@@ -2,7 +2,9 @@
 import ./network { Station }
 import ./rounding { exceeds_rounding, grain_of, outgrows_rounding }
 import ./series
-import ./steps { Found, Step, can_judge, change_at, rests_on_readings, search }
+import ./steps {
+  Found, Step, can_judge, change_across_step, least_readings, rests_on_readings, search,
+}
 
 // Noise can move the date of one shift by this many months from pair to pair.
 const month_tolerance = 6
@@ -10,7 +12,8 @@ const month_tolerance = 6
 // `difference` is the first station's level less the second's, and changes are measured in
 // `straight`, which is that without its bends. A step that rounding could account for is
 // `doubtful`, like one that noise could. `cuts` has every month that the search tried, and `grain`
-// is the most millimeters that either station's readings were rounded to.
+// is the most millimeters that either station's readings were rounded to. `own_steps` has the
+// steps, from all of their pairs, that may be either station's own.
 pub data Pair {
   first: Size,
   second: Size,
@@ -21,6 +24,7 @@ pub data Pair {
   smallest_step: Int,
   cuts: List<Int>,
   grain: Int,
+  own_steps: List<Sighting> = [],
 }
 
 // A pair has its own two stations' difference, and its steps rest on that.
@@ -80,20 +84,68 @@ pub fn Pair.other_than(self, station: Int) -> Int {
   if @first == station { @second } else { @first }
 }
 
-// Whether the pair was placed to show a step, and shows none.
-pub fn Pair.stays_level_at(self, step: Step) -> Bool {
+// Whether the pair was placed to show a station's step, and shows none.
+pub fn Pair.stays_level_at(self, station: Int, step: Step) -> Bool {
   not @steps.any(seen => coincide(seen, step))
     and not @doubtful.any(seen => coincide(seen, step))
     and can_judge(@difference, step.month)
     and @smallest_step <= step.millimeters.abs()
-    and @falls_short_of(step)
+    and @falls_short_of(station, step)
 }
 
 // A gap or a short record can hide a step from the search, so finding none isn't enough. The
 // readings on either side have to be compared, and fall clearly short of it.
-pub fn Pair.falls_short_of(self, step: Step) -> Bool {
-  change = change_at(@straight, @steps, step.month) else return false
+pub fn Pair.falls_short_of(self, station: Int, step: Step) -> Bool {
+  change = @change_at(station, step) else return false
   5 * change.abs() < 4 * step.millimeters.abs()
+}
+
+// How far the difference moves at a station's step, between the pair's own steps and those of the
+// station's that two neighbors saw. It's none if the readings can't tell.
+pub fn Pair.change_at(self, station: Int, step: Step) -> Int? {
+  if @is_blind_to(station, step) { return none }
+  others = @steps_with(station, step).map(((_, other)) => other)
+  agreed = others.filter(one => others.count(other => agree(one, other)) >= 2)
+  change_across_step(@straight, (@steps + agreed).map(it => Int(it.month)).sorted(), step)
+}
+
+// Whether the pair has too few readings between a station's step and another of them, to tell the
+// two apart. It then has no say in either.
+pub fn Pair.is_blind_to(self, station: Int, step: Step) -> Bool {
+  @steps_with(station, step).any(((one, other)) => @runs_together(one, other))
+}
+
+// Whether it has too few between the span of a station's gap and one of the station's steps.
+pub fn Pair.is_blind_beside(self, station: Int, gap: Step) -> Bool {
+  @own_steps.any(
+    it => it.station == station and not coincide(it.step, gap) and @runs_together(it.step, gap)
+  )
+}
+
+// A station's step as each neighbor saw it, with each other step of the station's that the same
+// neighbor saw. So there was time between the two for a lasting level.
+fn Pair.steps_with(self, station: Int, step: Step) -> List<(Step, Step)> {
+  @own_steps
+    .filter(one => one.station == station and coincide(one.step, step))
+    .flat_map(
+      one => @own_steps
+        .filter(
+          other => other.station == station and other.neighbor == one.neighbor and other != one
+        )
+        .map(other => (one.step, other.step))
+    )
+}
+
+// Noise moves a step's date from pair to pair, so the pair's own dates count too.
+fn Pair.runs_together(self, one: Step, other: Step) -> Bool {
+  var from = min(one.earliest, other.earliest), to = max(one.month, other.month)
+  for step in @steps {
+    if coincide(step, one) or coincide(step, other) {
+      (from, to) = (min(from, step.earliest), max(to, step.month))
+    }
+  }
+
+  series.count_readings(@difference[from..to]) < least_readings
 }
 
 // The same pair with `station` first, so that a rise at that station is a rise in the difference.
@@ -124,6 +176,7 @@ pub fn Pair.seen_from(self, station: Int) -> Pair {
     smallest_step: @smallest_step,
     cuts: @cuts,
     grain: @grain,
+    own_steps: @own_steps,
   }
 }
 
@@ -153,15 +206,29 @@ pub spec fn reports(seen: Sighting, pair: Pair, step: Step) -> Bool {
 }
 
 // Every step, once from each end of its pair.
-pub fn sightings_in(pairs: [Pair]) -> List<Sighting> {
+pub fn sightings_in(pairs: [Pair]) -> List<Sighting> { pairs.flat_map(pair => pair.sightings()) }
+
+// Those that may back a blame.
+pub fn testimony_in(pairs: [Pair]) -> List<Sighting> {
   claim every seen in result { is_seen_in(pairs, seen) }
 
-  var sightings = List<Sighting>()
+  var heard = List<Sighting>()
   for pair in pairs {
-    for step in pair.steps {
-      sighting = Sighting { station: pair.first, neighbor: pair.second, step }
-      sightings += [sighting, sighting.reversed()]
-    }
+    heard += pair.sightings().filter(it => not pair.is_blind_to(it.station, it.step))
+  }
+
+  heard
+}
+
+fn Pair.sightings(self) -> List<Sighting> {
+  claim every seen in result {
+    any step in @steps { reports(seen, self, step) }
+  }
+
+  var sightings = List<Sighting>()
+  for step in @steps {
+    sighting = Sighting { station: @first, neighbor: @second, step }
+    sightings += [sighting, sighting.reversed()]
   }
 
   sightings

@@ -145,13 +145,15 @@ pub fn can_show_step(series: [Int?], month: Int) -> Bool {
   false
 }
 
-// How far a series moves at a month between its `steps`. It's none if the readings can't tell.
-pub fn change_at(series: [Int?], steps: [Step], month: Int) -> Int? {
-  earlier = [0] + steps.map(step => Int(step.month)).filter(it => it < month)
-  later = steps.map(step => Int(step.month)).filter(it => it > month) + [series.size]
-  per_decade = try drift_between(series, earlier + [month] + later)
-  before = Stretch { from: earlier[earlier.size - 1], to: month }
-  comparisons = compare_at_cut(series, before, Stretch { from: month, to: later[0] }, per_decade)
+// How far a series moves over the months in which a step may have come, given the months of its
+// `others`, in order. It's none if the readings can't tell.
+pub fn change_across_step(series: [Int?], others: [Int], step: Step) -> Int? {
+  earlier = [0] + others.filter(it => it < step.earliest)
+  later = others.filter(it => it > step.month) + [series.size]
+  per_decade = try drift_between(series, earlier + [step.earliest, step.month] + later)
+  before = Stretch { from: earlier[earlier.size - 1], to: step.earliest }
+  comparisons =
+    compare_at_cut(series, before, Stretch { from: step.month, to: later[0] }, per_decade)
   if comparisons.size < least_readings { none } else { median(comparisons.map(it => it.change)) }
 }
 

@@ -88,7 +88,7 @@ fn weigh(ties: Ties, pairs: [Pair], station: Size, gap: Gap) -> Warning? {
       seen.station == station and (seen.step.millimeters == 0 or is_unsteady_in(pairs, seen))
     }
 
-    if not pair.has(station) { continue }
+    if not pair.has(station) or pair.is_blind_beside(station, span_of(gap, 0)) { continue }
     change = change_across(pair.straight, gap, pair.cuts, pair.grain) else continue
     millimeters = if pair.first == station { change.millimeters } else { -change.millimeters }
     sighting = Sighting {

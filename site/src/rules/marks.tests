@@ -4,6 +4,7 @@ import ./corrections { Ledger }
 import ./findings { deciding_marks, is_ruled_out }
 import ./fixtures { gauges, january, rising, shift, silence, since_1970 }
 import ./network { Station }
+import ./outcomes { blames_on, expect_blames, rows_of }
 import ./spans { Span }
 
 fn with_marks(take stations: List<Station>, steady: [Int]) -> Analysis {
@@ -122,4 +123,35 @@ test "along a coast, a station that rose is blamed if a steady neighbor and anot
     expect blamed(results).has(station)
       == (risers.has(station) and neighbors.count(it => not risers.has(it)) >= 2)
   }
+}
+
+// Five stations, which each rise by their amount in January 1980.
+fn rising_by(amounts: [Int], steady: [Int], seed: Int) -> List<Station> {
+  var stations = gauges(amounts.size, seed: seed)
+  for at, millimeters in amounts { shift(edit stations[at], january(1980), millimeters) }
+  for at in steady { stations[at].is_steady = true }
+  stations
+}
+
+test "a station isn't blamed for a drop where its steady neighbor saw it rise" {
+  seed = each(1..=20)
+  results = with_marks(rising_by([0, 60, 100, 100, 100], [0], seed), [])
+  expect blamed(results) == []
+  expect unresolved(results) == [(0, 1), (0, 2), (0, 3), (0, 4), (1, 2), (1, 3), (1, 4)]
+  expect_blames(blames_on(rising_by([0, 60, 100, 100, 0], [0, 4], seed)), [
+    (1, january(1980), 60), (2, january(1980), 100), (3, january(1980), 100),
+  ])
+}
+
+test "a blame has the size that its steady neighbor saw, and says that the mark decided it" {
+  var stations = rising_by([0, 100, 40, 40, 40], [0], each(1..=20))
+  blames = blames_on(stations)
+  expect_blames(blames, [(1, january(1980), 100)])
+  row = rows_of(stations, blames[0]).first_where(it => it.neighbor == 0)
+  expect row?.millimeters is some(seen) and (seen - blames[0].step.millimeters).abs() <= 10
+  expect deciding_marks(with_marks(stations, []), blames[0]) == [0]
+  shift(edit stations[1], january(1980), -100)
+  rest = blames_on(stations)
+  expect_blames(rest, [2, 3, 4].map(at => (at, january(1980), 40)))
+  expect rest.all(it => it.witnesses.size == 2)
 }

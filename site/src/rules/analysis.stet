@@ -1,6 +1,6 @@
 // Everything that follows from a network and its corrections. It's worked out afresh from the
 // original levels whenever either changes.
-import ./blame { Blame, Verdicts, assign_blame, heeds_marks, is_justified, is_outvoted }
+import ./blame { Blame, Verdicts, assign_blame, heeds_marks, is_justified, is_outvoted, is_sized_by_marks }
 import ./corrections { Ledger, is_corrected }
 import ./neighbors { neighboring_pairs }
 import ./network { Network }
@@ -53,6 +53,11 @@ pub fn analyze_without(network: Network, ledger: Ledger, spans: [Span]) -> Analy
   // Nor is a station that's marked steady ever blamed.
   claim every blame in result.verdicts.blames { not network.stations[blame.station].is_steady }
 
+  // Nor does a blame contradict all the steady neighbors that saw a step then.
+  claim every blame in result.verdicts.blames {
+    is_sized_by_marks(result.pairs, network.steady_stations(), blame)
+  }
+
   // With no decisions left, the levels are the ones that were loaded.
   claim if ledger.entries.is_empty() and spans.is_empty() {
     result.levels == network.stations.map(station => station.levels)
@@ -81,6 +86,10 @@ pub fn analyze(network: Network, ledger: Ledger) -> Analysis {
   claim every blame in result.verdicts.blames { is_justified(result.ties, result.pairs, blame) }
   claim every blame in result.verdicts.blames {
     heeds_marks(result.ties, result.pairs, network.steady_stations(), blame)
+  }
+
+  claim every blame in result.verdicts.blames {
+    is_sized_by_marks(result.pairs, network.steady_stations(), blame)
   }
 
   claim every blame in result.verdicts.blames { not network.stations[blame.station].is_steady }

@@ -91,20 +91,48 @@ spec fn shows_no_sign_of(pair: Pair, station: Int, step: Step) -> Bool {
 // step allows the blame, and one that kept level forbids it. With both or neither, it's the vote.
 pub spec fn heeds_marks(ties: Ties, pairs: [Pair], steady: [Int], blame: Blame) -> Bool {
   one_saw_it = any seen in blame.witnesses + blame.echoes { steady.has(seen.neighbor) }
-  one_kept_level = any pair in pairs {
-    ((pair.first == blame.station and steady.has(pair.second))
-        or (pair.second == blame.station and steady.has(pair.first)))
-      and shows_no_sign_of(pair, blame.station, blame.step)
-  }
-
+  one_kept_level = any pair in pairs { is_steady_and_level(pair, steady, blame) }
   not steady.has(blame.station)
     and if one_saw_it == one_kept_level { is_outvoted(ties, pairs, blame) } else { one_saw_it }
+}
+
+spec fn is_steady_and_level(pair: Pair, steady: [Int], blame: Blame) -> Bool {
+  ((pair.first == blame.station and steady.has(pair.second))
+      or (pair.second == blame.station and steady.has(pair.first)))
+    and shows_no_sign_of(pair, blame.station, blame.step)
+}
+
+// Where steady neighbors see a step of any size or direction at a blame's date, and none kept level,
+// the blame is within 10 mm of what one of them saw.
+pub spec fn is_sized_by_marks(pairs: [Pair], steady: [Int], blame: Blame) -> Bool {
+  one_saw_a_step = any pair in pairs {
+    any step in pair.steps { is_steady_and_sees(pair, step, steady, blame) }
+  }
+
+  one_kept_level = any pair in pairs { is_steady_and_level(pair, steady, blame) }
+  if one_saw_a_step and not one_kept_level {
+    any pair in pairs {
+      any step in pair.steps {
+        rise = if pair.first == blame.station { step.millimeters } else { -step.millimeters }
+        is_steady_and_sees(pair, step, steady, blame) and (rise - blame.step.millimeters).abs() <= 10
+      }
+    }
+  }
+}
+
+spec fn is_steady_and_sees(pair: Pair, step: Step, steady: [Int], blame: Blame) -> Bool {
+  ((pair.first == blame.station and steady.has(pair.second))
+      or (pair.second == blame.station and steady.has(pair.first)))
+    and step.earliest - blame.step.month <= 6
+    and blame.step.earliest - step.month <= 6
+    and not pair.is_blind_to(blame.station, step)
 }
 
 // `steady` lists the stations that are marked. With none, the vote alone decides.
 pub fn assign_blame(ties: Ties, pairs: [Pair], steady: [Int]) -> Verdicts {
   claim every blame in result.blames { is_justified(ties, pairs, blame) }
   claim every blame in result.blames { heeds_marks(ties, pairs, steady, blame) }
+  claim every blame in result.blames { is_sized_by_marks(pairs, steady, blame) }
   claim every blame in result.blames {
     any seen: Sighting { is_seen_in(pairs, seen) and is_dated_by(seen, blame) }
   }

@@ -155,3 +155,14 @@ test "a blame has the size that its steady neighbor saw, and says that the mark 
   expect_blames(rest, [2, 3, 4].map(at => (at, january(1980), 40)))
   expect rest.all(it => it.witnesses.size == 2)
 }
+
+test "whatever each station did, with a sound one marked, a blame is of its station's own shift" (
+  seed: u16,
+) {
+  var rng = random.new(seed)
+  amounts =
+    [0] + List.filled_by(rng.between(2, 4), _ => [0, -60, 40, 60, 100, 100, 170][rng.below(7)])
+  for blame in blames_on(rising_by(amounts, [0], seed)) {
+    expect (blame.step.millimeters - amounts[blame.station]).abs() <= 15
+  }
+}

@@ -52,6 +52,16 @@ test "a steady neighbor that sees two shifts as one is a witness to neither" {
   expect stances_of_s3(stations) == [:silent, :silent] and findings_on(stations).size == 2
 }
 
+test "nor is one that has thirteen readings from among three shifts, but few from each level" {
+  var stations = moving_twice(5, 1, 108, 149, -78)
+  shift(edit stations[2], 165, 118)
+  stations[3].is_steady = true
+  silence(edit stations[3], 124, 149)
+  silence(edit stations[3], 158, 165)
+  expect_blames(blames_on(stations), [(2, 120, 108), (2, 149, -78), (2, 165, 118)])
+  expect stances_of_s3(stations) == [:silent, :silent, :silent]
+}
+
 test "whichever readings a neighbor loses between a station's steps, its blames are the same" (
   seed: u16,
 ) {

@@ -141,7 +141,7 @@ fn Pair.runs_together(self, one: Step, other: Step) -> Bool {
   var from = min(one.earliest, other.earliest), to = max(one.month, other.month)
   for step in @steps {
     if coincide(step, one) or coincide(step, other) {
-      (from, to) = (min(from, step.earliest), max(to, step.month))
+      (from, to) = (min(from, step.month), max(to, step.earliest))
     }
   }
 

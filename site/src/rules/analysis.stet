@@ -1,6 +1,8 @@
 // Everything that follows from a network and its corrections. It's worked out afresh from the
 // original levels whenever either changes.
-import ./blame { Blame, Verdicts, assign_blame, heeds_marks, is_justified, is_outvoted, is_sized_by_marks }
+import ./blame {
+  Blame, Verdicts, assign_blame, heeds_marks, is_justified, is_outvoted, is_sized_by_marks,
+}
 import ./corrections { Ledger, is_corrected }
 import ./neighbors { neighboring_pairs }
 import ./network { Network }

@@ -102,8 +102,8 @@ spec fn is_steady_and_level(pair: Pair, steady: [Int], blame: Blame) -> Bool {
     and shows_no_sign_of(pair, blame.station, blame.step)
 }
 
-// Where steady neighbors see a step of any size or direction at a blame's date, and none kept level,
-// the blame is within 10 mm of what one of them saw.
+// Where steady neighbors see a step of any size or direction at a blame's date, and none kept
+// level, the blame is within 10 mm of what one of them saw.
 pub spec fn is_sized_by_marks(pairs: [Pair], steady: [Int], blame: Blame) -> Bool {
   one_saw_a_step = any pair in pairs {
     any step in pair.steps { is_steady_and_sees(pair, step, steady, blame) }
@@ -114,7 +114,8 @@ pub spec fn is_sized_by_marks(pairs: [Pair], steady: [Int], blame: Blame) -> Boo
     any pair in pairs {
       any step in pair.steps {
         rise = if pair.first == blame.station { step.millimeters } else { -step.millimeters }
-        is_steady_and_sees(pair, step, steady, blame) and (rise - blame.step.millimeters).abs() <= 10
+        is_steady_and_sees(pair, step, steady, blame)
+          and (rise - blame.step.millimeters).abs() <= 10
       }
     }
   }
@@ -153,7 +154,7 @@ pub fn assign_blame(ties: Ties, pairs: [Pair], steady: [Int]) -> Verdicts {
   // The strongest case goes first, so that its steps can't also be held against its neighbors.
   for lead in sightings.sorted_by(lead => rank(ties, pairs, steady, sightings, lead)) {
     if spent.has(lead) { continue }
-    blame = make_case(ties, sightings, spent, lead) else continue
+    blame = make_case(ties, pairs, steady, sightings, spent, lead) else continue
     if not is_upheld(ties, pairs, steady, blame) { continue }
     for sighting in blame.witnesses + blame.echoes { spent += [sighting, sighting.reversed()] }
     blames.push(blame)
@@ -217,7 +218,7 @@ fn rank(
   sightings: [Sighting],
   lead: Sighting,
 ) -> (Bool, Int, Int) {
-  blame = make_case(ties, sightings, [], lead) else return (true, 0, 0)
+  blame = make_case(ties, pairs, steady, sightings, [], lead) else return (true, 0, 0)
   is_pinned = blame.ruling(steady, pairs) is :moved(_)
   (not is_pinned, -blame.witnesses.size, Int(blame.step.month) - blame.step.earliest)
 }
@@ -228,10 +229,11 @@ pub fn Blame.ruling(self, steady: [Int], pairs: [Pair]) -> Ruling {
 
 fn is_upheld(ties: Ties, pairs: [Pair], steady: [Int], blame: Blame) -> Bool {
   claim if result { heeds_marks(ties, pairs, steady, blame) }
+  claim if result { is_sized_by_marks(pairs, steady, blame) }
 
   match blame.ruling(steady, pairs) {
     :moved(_) => true
-    :held(_) => false
+    :held(_) | :differs(_) => false
     :open => has_majority(ties, pairs, blame)
   }
 }
@@ -258,7 +260,14 @@ fn dissenters(ties: Ties, pairs: [Pair], station: Int, step: Step) -> List<Int> 
 }
 
 // Gathers the sightings that agree with `lead`. It's none unless two of them are independent.
-fn make_case(ties: Ties, sightings: [Sighting], spent: [Sighting], lead: Sighting) -> Blame? {
+fn make_case(
+  ties: Ties,
+  pairs: [Pair],
+  steady: [Int],
+  sightings: [Sighting],
+  spent: [Sighting],
+  lead: Sighting,
+) -> Blame? {
   claim if result is some(blame) {
     is_agreed(ties, blame)
       and every witness in blame.witnesses { sightings.has(witness) }
@@ -267,8 +276,17 @@ fn make_case(ties: Ties, sightings: [Sighting], spent: [Sighting], lead: Sightin
 
   unspent = sightings.filter(it => it.station == lead.station and not spent.has(it))
   backers = independent_among(ties, unspent.filter(it => agree(it.step, lead.step)), lead.step)
-  step = try consensus(backers.map(it => it.step))
-  agreeing = unspent.filter(it => agree(it.step, step))
+  var step = try consensus(backers.map(it => it.step))
+  var agreeing = unspent.filter(it => agree(it.step, step))
+
+  // The other neighbors may have moved too, so where a steady one differs from them, it's believed.
+  marked = agreeing.filter(it => steady.has(it.neighbor)).map(it => it.step.millimeters)
+  if marked.min_by(it => (it - step.millimeters).abs()) is some(millimeters)
+      and ruling_on(steady, pairs, lead.station, step, agreeing) is :differs(_) {
+    step.millimeters = millimeters
+    agreeing = unspent.filter(it => agree(it.step, step))
+  }
+
   witnesses = independent_among(ties, agreeing, step)
   if witnesses.size < 2 { return none }
   echoes = agreeing.filter(it => not witnesses.has(it))

@@ -3,7 +3,7 @@ import ./analysis { Analysis }
 import ./blame { Blame, months_outside, speaks_against }
 import ./corrections { Correction, Ledger }
 import ./dismissals { Dismissal, Subject }
-import ./marks { ruling_on }
+import ./marks { ruling_on, size_tolerance }
 import ./network { Network, Note }
 import ./pairs { Pair, Sighting, agree, coincide }
 import ./series { count_readings }
@@ -179,13 +179,14 @@ pub fn notes_near(network: Network, pairs: [Pair], finding: Finding) -> List<Not
 pub fn deciding_marks(results: Analysis, blame: Blame) -> List<Int> {
   claim result.all(it => results.steady.has(it))
   claim if not results.steady.is_empty() {
-    result.is_empty()
-      == any it in results.voted { it.station == blame.station and agree(it.step, blame.step) }
+    result.is_empty() == any it in results.voted {
+      it.station == blame.station
+        and agree(it.step, blame.step)
+        and (it.step.millimeters - blame.step.millimeters).abs() <= 10
+    }
   }
 
-  if results.voted.any(it => it.station == blame.station and agree(it.step, blame.step)) {
-    return []
-  }
+  if results.voted.any(it => is_much_like(it, blame)) { return [] }
 
   // A mark may have had no say on this station, and only freed a step that another blame had taken.
   // So the search spreads through the blames that the marks have added or removed.
@@ -202,6 +203,12 @@ pub fn deciding_marks(results: Analysis, blame: Blame) -> List<Int> {
     if rivals.is_empty() { return results.steady }
     reached += rivals
   }
+}
+
+fn is_much_like(one: Blame, other: Blame) -> Bool {
+  one.station == other.station
+    and agree(one.step, other.step)
+    and (one.step.millimeters - other.step.millimeters).abs() <= size_tolerance
 }
 
 // Whether one blame rests on a step of another's station, at that one's date.

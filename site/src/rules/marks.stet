@@ -1,14 +1,17 @@
 // What the stations that are marked steady say about a step. `steady` lists them.
-import ./pairs { Pair, Sighting }
+import ./pairs { Pair, Sighting, coincide }
 import ./steps { Step }
 
-// The first two have the steady stations that say so. If none speaks, or they disagree, it's `open`
-// to the vote.
-pub type Ruling = moved(List<Int>) | held(List<Int>) | open
+// A blame may be this many millimeters from what a steady neighbor saw.
+pub const size_tolerance = 10
+
+// Each case but the last has the steady stations that say so. With `differs`, they saw the station
+// move, but not by that much. If none speaks, or they disagree, it's `open` to the vote.
+pub type Ruling = moved(List<Int>) | held(List<Int>) | differs(List<Int>) | open
 
 pub fn Ruling.marks(self) -> List<Int> {
   match self {
-    :moved(marks) | :held(marks) => marks
+    :moved(marks) | :held(marks) | :differs(marks) => marks
     :open => []
   }
 }
@@ -25,12 +28,33 @@ pub fn ruling_on(
   if steady.has(station) { return :held([station]) }
   seeing = agreeing.map(it => Int(it.neighbor)).filter(it => steady.has(it))
   level = pairs
-    .filter(
-      it => it.has(station)
-        and steady.has(it.other_than(station))
-        and it.stays_level_at(station, step)
-    )
+    .filter(it => is_marked(it, steady, station) and it.stays_level_at(station, step))
     .map(it => it.other_than(station))
-  if seeing.is_empty() == level.is_empty() { return :open }
-  if level.is_empty() { :moved(seeing) } else { :held(level) }
+  if not level.is_empty() {
+    return if seeing.is_empty() { :held(level) } else { :open }
+  }
+
+  stepped = pairs
+    .filter(it => is_marked(it, steady, station) and sees(it, station, step, _ => true))
+    .map(it => it.other_than(station))
+  is_borne_out = pairs.any(
+    it => is_marked(it, steady, station)
+      and sees(it, station, step, rise => (rise - step.millimeters).abs() <= size_tolerance)
+  )
+  if not stepped.is_empty() and not is_borne_out { return :differs(stepped) }
+  if seeing.is_empty() { :open } else { :moved(seeing) }
+}
+
+// Whether a pair compares the station with a steady one.
+fn is_marked(pair: Pair, steady: [Int], station: Int) -> Bool {
+  pair.has(station) and steady.has(pair.other_than(station))
+}
+
+// Whether a pair shows the station moving at a step's date, by an amount that `suits`.
+fn sees(pair: Pair, station: Int, step: Step, suits: fn(Int) -> Bool) -> Bool {
+  pair.steps.any(
+    seen => coincide(seen, step)
+      and not pair.is_blind_to(station, seen)
+      and suits(if pair.first == station { seen.millimeters } else { -seen.millimeters })
+  )
 }

@@ -153,3 +153,20 @@ test "any other mark is refused, and so is a stations file with nothing to say" 
   expect refusal("station,stable\nSaltness,yes")
     == "x.csv has a “station” column, but no “latitude”, “benchmark”, “steady” or “note”."
 }
+
+test "a second row for a station is refused, with its line" {
+  last = each("Kelda Bay,Church", "Kelda Bay,Pier")
+  expect refusal("station,benchmark\nSaltness,Pier\nKelda Bay,Pier\n{last}")
+    == "x.csv, line 4: Kelda Bay already has a row."
+}
+
+test "notes can't share a file with marks, but a station may have many" {
+  text = each(
+    "station,steady,note\nSaltness,yes,Leveled",
+    "station,steady,date,note\nSaltness,yes,1990-01,Leveled",
+  )
+  expect refusal(text)
+    == "x.csv has both a “note” and a “steady” column. Notes need a file of their own."
+  expect load(["station,month,note\nSaltness,1990-01,Leveled\nSaltness,1990-01,Painted"]).notes.size
+    == 2
+}

@@ -170,3 +170,39 @@ test "notes can't share a file with marks, but a station may have many" {
   expect load(["station,month,note\nSaltness,1990-01,Leveled\nSaltness,1990-01,Painted"]).notes.size
     == 2
 }
+
+type Detail = position | benchmark | steady | note
+
+// Each station has three spellings, and each row has other values than the rest.
+test "whatever a file says of the stations is either loaded or refused" (
+  details: List<Detail>,
+  picks: List<u8>,
+) {
+  (columns, rows) =
+    (Detail.all.filter(it => details.has(it)), picks.first_items(3).map(it => Int(it)))
+  header = columns.map(it => ["latitude,longitude", "benchmark", "steady", "date,note"][Int(it)])
+  lines = List.filled_by(rows.size, at => {
+    name = ["A", "B", "C", "a", "b", "c", " A", " B", " C"][rows[at] % 9]
+    cells = ["{at},{at}", "mark {at}", if at == 0 { "yes" } else { "no" }, "2000-01,note {at}"]
+    "{name},{columns.map(it => cells[Int(it)]).join(",")}"
+  })
+
+  file = "station,{header.join(",")}\n{lines.join("\n")}"
+  network = load(["month,A,B,C\n2000-01,1,2,3\n2000-02,3,5,8", file]) catch _ {
+    has_repeat = Set.of(rows.map(it => it % 3)).size < rows.size
+    expect columns.is_empty() or if columns.has(:note) { columns.size > 1 } else { has_repeat }
+    return
+  }
+
+  for at, pick in rows {
+    station = network.stations[pick % 3]
+    for column in columns {
+      expect match column {
+        :position => station.position == Position { latitude: F64(at), longitude: F64(at) }
+        :benchmark => station.benchmark == "mark {at}"
+        :steady => station.is_steady == (at == 0)
+        :note => network.notes.has(Note { station: pick % 3, month: 0, text: "note {at}" })
+      }
+    }
+  }
+}

@@ -1,7 +1,7 @@
 import json
 import test_tabs { css, open_tab }
 import ./browsing { drop_file, entries, exported, load, open_on }
-import ./rules/fixtures { coast, gauges, january, network_of, shift, silence }
+import ./rules/fixtures { coast, gauges, january, network_of, rising, shift, silence }
 import ./rules/levels_file { write_levels }
 
 with test_tabs
@@ -140,4 +140,21 @@ test "two tabs share corrections, and one survives the other loading a smaller n
 test "random use doesn't break the page" {
   set_time_limit(120s)
   open_tab("/").run_random_steps(60)
+}
+
+test "a stations file that would lose a row or a mark can't be opened until it's mended" {
+  tab = open_on(rising(3, [0, 1]))
+  tab.click("Load data")
+  drop_file(tab, "piers.csv", "station,benchmark\nS0,Pier\nS1,Pier\nS1,Church")
+  expect tab.is_visible("piers.csv, line 4: S1 already has a row.") and tab.is_disabled("Open")
+  drop_file(tab, "mixed.csv", "station,steady,date,note\nS2,yes,1980-01,Leveled")
+  drop_file(tab, "notes.csv", "station,month,note\nS1,1980-01,New pier\nS1,1980-02,Painted")
+  expect tab.is_disabled("Open")
+    and tab.is_visible(
+      "mixed.csv has both a “note” and a “steady” column. Notes need a file of their own."
+    )
+  drop_file(tab, "piers.csv", "station,benchmark\nS0,Pier\nS1,Pier")
+  expect tab.is_visible("3 stations · Jan 1970 to Dec 1999 · 2 notes")
+  tab.click("Open")
+  expect tab.is_visible("0 to review, 0 corrected")
 }

@@ -8,7 +8,14 @@ pub type Kind = levels | stations | notes
 
 pub fn kind_of(sheet: Sheet) -> Kind {
   if sheet.column("station") is none { return :levels }
-  if sheet.column("note") is none { :stations } else { :notes }
+  if sheet.column("note") is none or first_detail(sheet) is not none { :stations } else { :notes }
+}
+
+// A column that only a stations file has.
+fn first_detail(sheet: Sheet) -> Text? {
+  sheet.header.first_where(
+    it => it.lower_ascii() is "latitude" | "longitude" | "benchmark" | "steady"
+  )
 }
 
 // If none of the sheets has levels, the others describe the `current` network.
@@ -43,15 +50,22 @@ spec fn have_levels_of(stations: [Station], network: Network) -> Bool {
 fn read_stations(sheet: Sheet, network: Network) -> List<Station> {
   claim if succeeds { have_levels_of(result, network) }
 
+  if sheet.column("note") is not none and first_detail(sheet) is some(detail) {
+    fail sheet.problem("has both a “note” and a “{detail}” column. Notes need a file of their own.")
+  }
+
   if ["latitude", "benchmark", "steady"].all(name => sheet.column(name) is none) {
     fail sheet.problem(
       "has a “station” column, but no “latitude”, “benchmark”, “steady” or “note”."
     )
   }
 
-  var stations = network.stations
+  var stations = network.stations, described = Set<Int>()
   for row in sheet.rows {
-    edit station = stations[find_station(sheet, row, network)]
+    at = find_station(sheet, row, network)
+    if described.has(at) { fail row.problem("{network.name(at)} already has a row.") }
+    described.add(at)
+    edit station = stations[at]
     if sheet.column("latitude") is not none { station.position = read_position(sheet, row) }
     if sheet.column("benchmark") is not none {
       name = sheet.cell(row, "benchmark")

@@ -17,7 +17,8 @@ const bend_cost = 11.0
 // The size of a likely bend, in millimeters a month.
 const usual_bend = 1.5
 
-const most_rivals = 16
+const most_bent = 16
+const most_others = 6
 
 // The series as it would be if its first drift had held.
 pub fn straightened(series: [Int?], plain: Plain, grain: Int) -> List<Int?> {
@@ -77,17 +78,15 @@ fn bends_in(readings: [Reading], like: Plain) -> List<Bend> {
   var stories: List<Story> = [first]
   for at in 1..readings.size {
     (earlier, later) = (readings[at - 1], readings[at])
-    for month in earlier.month + 1..=later.month {
-      for edit story in stories { story.line.advance() }
-      parent = stories.min_by(it => (it.may_bend_at > at, it.cost)) else panic("there's a story")
-      if parent.may_bend_at <= at { stories.push(parent.bent(month, at)) }
-    }
-
+    parent = stories.min_by(it => if it.may_bend_at <= at { it.cost } else { F64.infinity() })
+      else panic("there's a story")
+    bent = parent.bent_between(earlier.month, later.month, at)
+    for edit story in stories { story.line.advance(later.month - earlier.month) }
+    stories.append(bent)
     news = News(earlier, later, like.noise.left_after(later.month - earlier.month), variances[at])
-    var branch = copy likeliest(stories)
-    branch.jump(later.month, news)
+    branch = likeliest(stories).jumped_for(later.month, news)
     for edit story in stories { story.hear(later.month, news) }
-    stories.push(branch)
+    if take branch is some(story) { stories.push(story) }
     if at % least_readings == 0 { stories = worth_keeping(stories, at) }
   }
 
@@ -101,11 +100,11 @@ fn likeliest(stories: [Story]) -> read Story {
 // A bend takes far more readings to prove itself than a jump does. So the stories that end in one
 // are ranked apart, and are all kept for the first year.
 fn worth_keeping(take stories: List<Story>, at: Int) -> List<Story> {
-  var kept = List<Story>(), bent = 0, others = 0
+  var kept = List<Story>(), bent = most_bent, others = most_others
   for story in take stories.sorted_by(story => story.cost) {
-    edit rivals = if story.turns.last() is some(turn) and turn.is_bend { bent } else { others }
-    rivals += 1
-    if rivals <= most_rivals or story.may_bend_at > at { kept.push(story) }
+    edit places = if story.turns.last() is some(turn) and turn.is_bend { bent } else { others }
+    places -= 1
+    if places >= 0 or story.may_bend_at > at { kept.push(story) }
   }
 
   kept
@@ -135,19 +134,36 @@ fn Story.hear(edit self, month: Int, news: News) {
   }
 }
 
+// It's none if the reading is too close to the line to suggest a jump.
+fn Story.jumped_for(self, month: Int, news: News) -> Story? {
+  if @line.surprise(news).powi(2) < news.variance { return none }
+  var story = copy self
+  story.jump(month, news)
+  story
+}
+
 fn Story.jump(edit self, month: Int, news: News) {
   @turns.push(Turn { is_bend: false, month, before: @line })
   of_jump = @line.surprise(news).powi(2) + 4.0 * news.variance
   @cost += jump_cost + @line.hear(news, of_jump: of_jump)
 }
 
-fn Story.bent(self, month: Int, at: Int) -> Story {
-  Story {
-    line: Line { ..@line, of_slope: @line.of_slope + usual_bend * usual_bend },
-    turns: @turns + [Turn { is_bend: true, month, before: @line }],
-    cost: @cost + bend_cost,
-    may_bend_at: at + least_readings,
-  }
+// The story as it would be by month `to`, with a bend in each of the months after `from`.
+fn Story.bent_between(self, from: Int, to: Int, at: Int) -> List<Story> {
+  if at < @may_bend_at { return [] }
+  List.filled_by(to - from, wait => {
+    var line = @line
+    line.advance(wait + 1)
+    turn = Turn { is_bend: true, month: from + wait + 1, before: line }
+    line.of_slope += usual_bend * usual_bend
+    line.advance(to - turn.month)
+    Story {
+      line,
+      turns: @turns + [turn],
+      cost: @cost + bend_cost,
+      may_bend_at: at + least_readings,
+    }
+  })
 }
 
 // Follows the line back from its last month. A bend keeps the level, and a jump keeps the slope.

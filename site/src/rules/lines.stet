@@ -24,11 +24,11 @@ pub fn News.new(earlier: Reading, later: Reading, kept: F64, variance: F64) -> N
   }
 }
 
-// Moves on a month.
-pub fn Line.advance(edit self) {
-  @level += @slope
-  @of_level += 2.0 * @shared + @of_slope
-  @shared += @of_slope
+pub fn Line.advance(edit self, months: Int) {
+  time = F64(months)
+  @level += time * @slope
+  @of_level += time * (2.0 * @shared + time * @of_slope)
+  @shared += time * @of_slope
 }
 
 pub fn Line.surprise(self, news: News) -> F64 {

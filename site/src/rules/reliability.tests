@@ -97,9 +97,9 @@ table limits(noise: Noise, gaps: Gaps) -> (Int, Int, Int, Int) {
   :lingering | :outages   => (0, 10, 6, 31)
   :lingering | :winters   => (0, 11, 7, 39)
   :changing  | :no_gaps   => (2, 14, 35, 46)
-  :changing  | :scattered => (0, 11, 26, 45)
+  :changing  | :scattered => (0, 13, 26, 45)
   :changing  | :outages   => (1, 13, 25, 45)
-  :changing  | :winters   => (3, 28, 35, 47)
+  :changing  | :winters   => (3, 28, 35, 46)
 }
 
 test "noise and missing months seldom make a step, and hardly ever a blame" {

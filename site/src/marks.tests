@@ -164,3 +164,33 @@ test "a blame that marks decided names them all, dismissed or not, and marking k
   expect tab.is_visible("2 to review, 0 corrected") and entries(tab).size == 4
   expect entries(tab)[0].ends_with("dismissed") and entries(tab)[3].ends_with("set aside")
 }
+
+test "a steady neighbor that missed a temporary shift says so, and both blames stand" {
+  var stations = gauges(5)
+  shift(edit stations[2], january(1980), 80)
+  shift(edit stations[2], january(1982), -80)
+  silence(edit stations[3], january(1980), january(1982))
+  tab = open_on(stations)
+  mark(tab, ["S3"])
+  expect entries(tab) == ["Jan 1980 · +78 mm · 3 agree", "Jan 1982 · −77 mm · 3 agree"]
+  for row in ["first", "last"] {
+    tab.click(css(".findings li:{row}-child button"))
+    expect tab.texts(css(".witnesses li"))[3] == "S3 steady Too many months missing"
+  }
+}
+
+test "a blame takes its size from a steady neighbor, and names it" {
+  var stations = gauges(5)
+  for at, millimeters in [0, 100, 40, 40, 40] {
+    shift(edit stations[at], january(1980), millimeters)
+  }
+
+  tab = open_on(stations)
+  mark(tab, ["S0"])
+  expect tab.texts(css(".findings b")) == ["S0 or S2", "S0 or S3", "S0 or S4", "S1"]
+  expect entries(tab)[3] == "Jan 1980 · +101 mm · 4 agree"
+  expect tab.texts(css(".witnesses li"))[0] == "S0 steady Agrees +101 mm"
+  expect tab.texts(css(".marks")) == because("S0 is steady")
+  tab.click("Accept correction")
+  expect entries(tab)[1..].map(it => it.ends_with("mm · 2 agree")) == [true, true, true]
+}

@@ -29,7 +29,7 @@ pub fn straightened(series: [Int?], plain: Plain, grain: Int) -> List<Int?> {
   // The seasons are only roughly known where many months are missing, and what's left of them can
   // pass for bends. So those have to show in the changes over whole years too.
   uneven = unevenness(series, 4 * plain.stray)
-  if uneven != 0
+  if uneven > 0.0
       and without_bends(series, plain, grain) is some(straight)
       and unevenness(straight, 4 * plain.stray) < uneven {
     return straight

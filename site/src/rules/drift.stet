@@ -23,17 +23,18 @@ fn changes_over(series: [Int?], from: Int, to: Int, years: Int) -> List<Int> {
   changes
 }
 
-// How much the changes over a year differ, as their variance times the square of their number. One
+// How much the changes over a year differ, as the sum of their squared distances from their mean. One
 // that's far out, as across a step, counts as being just `most` from the middle.
-pub fn unevenness(series: [Int?], most: Size) -> Int {
+pub fn unevenness(series: [Int?], most: Size) -> F64 {
   claim every per_year: Int {
-    if is_steady(series, per_year) { result == 0 }
+    if is_steady(series, per_year) { result == 0.0 }
   }
 
   changes = changes_over(series, 0, series.size, 1)
+  if changes.all(change => change == changes[0]) { return 0.0 }
   usual = median(changes)
-  strays = changes.map(change => (change - usual).clamp(-most, most))
-  strays.size * strays.sum(it => it * it) - strays.sum() * strays.sum()
+  strays = changes.map(change => F64((change - usual).clamp(-most, most)))
+  strays.sum(it => it * it) - strays.sum().powi(2) / F64(strays.size)
 }
 
 // The same changes, in millimeters a decade.

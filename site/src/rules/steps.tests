@@ -94,6 +94,16 @@ test "any series can be searched" (levels: List<i16?>) {
   _ = find_steps(levels.repeat(3).map(level => level.map(it => Int(it))))
 }
 
+test "so can one with the widest noise, jumps and bends that a file may have" (seed: u16) {
+  var rng = random.new(seed)
+  (noise, jump) = (each(0, 3, 5_000_000), each(50, 10_000_000))
+  (bend, per_month) = (rng.below(1440), rng.between(-5000, 5000) * rng.below(2))
+  _ = find_steps(series_of(1440, month => {
+    steps = jump * ((month + seed) / 300 % 2)
+    rng.between(-noise, noise) + steps + per_month * max(0, month - bend)
+  }))
+}
+
 test "in noise, a step of four deviations is always found, and nothing else is" {
   for seed in 0..40 {
     var rng = random.new(seed)

@@ -188,12 +188,17 @@ fn is_cleared(ties: Ties, pairs: [Pair], seen: Sighting) -> Bool {
     level_neighbors(ties, pairs, seen.station, seen.step).size >= 2
   }
 
-  others = pairs
-    .filter(pair => pair.has(seen.station) and not pair.has(seen.neighbor))
-    .map(pair => pair.seen_from(seen.station))
-  if others.any(pair => pair.steps.any(step => agree(step, seen.step))) { return false }
-  unsure = others.count(pair => pair.doubtful.any(step => agree(step, seen.step)))
+  if pairs.any(pair => confirms(pair, pair.steps, seen)) { return false }
+  unsure = pairs.count(pair => confirms(pair, pair.doubtful, seen))
   ties.count_records(dissenters(ties, pairs, seen.station, seen.step)) >= max(2, unsure)
+}
+
+// Whether a pair is another of the station's, and one of these steps of it agrees with the
+// sighting.
+fn confirms(pair: Pair, steps: [Step], seen: Sighting) -> Bool {
+  pair.has(seen.station)
+    and not pair.has(seen.neighbor)
+    and steps.any(step => agree(pair.step_from(seen.station, step), seen.step))
 }
 
 // Without a third station that can be compared with both, each may have moved along with its own

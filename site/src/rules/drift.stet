@@ -23,8 +23,8 @@ fn changes_over(series: [Int?], from: Int, to: Int, years: Int) -> List<Int> {
   changes
 }
 
-// How much the changes over a year differ, as the sum of their squared distances from their mean. One
-// that's far out, as across a step, counts as being just `most` from the middle.
+// How much the changes over a year differ, as the sum of their squared distances from their mean.
+// One that's far out, as across a step, counts as being just `most` from the middle.
 pub fn unevenness(series: [Int?], most: Size) -> F64 {
   claim every per_year: Int {
     if is_steady(series, per_year) { result == 0.0 }

@@ -55,6 +55,6 @@ fn sees(pair: Pair, station: Int, step: Step, suits: fn(Int) -> Bool) -> Bool {
   pair.steps.any(
     seen => coincide(seen, step)
       and not pair.is_blind_to(station, seen)
-      and suits(if pair.first == station { seen.millimeters } else { -seen.millimeters })
+      and suits(pair.step_from(station, seen).millimeters)
   )
 }

@@ -13,7 +13,7 @@ const month_tolerance = 6
 // `straight`, which is that without its bends. A step that rounding could account for is
 // `doubtful`, like one that noise could. `cuts` has every month that the search tried, and `grain`
 // is the most millimeters that either station's readings were rounded to. `own_steps` has the
-// steps, from all of their pairs, that may be either station's own.
+// steps that may be either station's own, pair by pair and in order of time.
 pub data Pair {
   first: Size,
   second: Size,
@@ -122,18 +122,21 @@ pub fn Pair.is_blind_beside(self, station: Int, gap: Step) -> Bool {
   )
 }
 
-// A station's step as each neighbor saw it, with each other step of the station's that the same
-// neighbor saw. So there was time between the two for a lasting level.
+// A station's step as each neighbor saw it, with the one before or after it that the same neighbor
+// saw. So there was time between the two for a lasting level.
 fn Pair.steps_with(self, station: Int, step: Step) -> List<(Step, Step)> {
-  @own_steps
-    .filter(one => one.station == station and coincide(one.step, step))
-    .flat_map(
-      one => @own_steps
-        .filter(
-          other => other.station == station and other.neighbor == one.neighbor and other != one
-        )
-        .map(other => (one.step, other.step))
-    )
+  var found = List<(Step, Step)>()
+  for at in 1..@own_steps.size {
+    (one, next) = (@own_steps[at - 1], @own_steps[at])
+    if one.station != station or (next.station, next.neighbor) != (one.station, one.neighbor) {
+      continue
+    }
+
+    if coincide(one.step, step) { found.push((one.step, next.step)) }
+    if coincide(next.step, step) { found.push((next.step, one.step)) }
+  }
+
+  found
 }
 
 // Noise moves a step's date from pair to pair, so the pair's own dates count too.
@@ -145,7 +148,13 @@ fn Pair.runs_together(self, one: Step, other: Step) -> Bool {
     }
   }
 
-  series.count_readings(@difference[from..to]) < least_readings
+  var count = 0
+  for level in @difference[from..to] {
+    if level is not none { count += 1 }
+    if count == least_readings { return false }
+  }
+
+  true
 }
 
 // The same pair with `station` first, so that a rise at that station is a rise in the difference.
@@ -180,6 +189,11 @@ pub fn Pair.seen_from(self, station: Int) -> Pair {
   }
 }
 
+// One of the pair's steps, as a change in this station's level.
+pub fn Pair.step_from(self, station: Int, step: Step) -> Step {
+  if station == @first { step } else { reversed(step) }
+}
+
 fn reversed(step: Step) -> Step { Step { ..step, millimeters: -step.millimeters } }
 
 // A step in a station's level less a neighbor's. By itself it can't say which of the two moved.
@@ -206,7 +220,11 @@ pub spec fn reports(seen: Sighting, pair: Pair, step: Step) -> Bool {
 }
 
 // Every step, once from each end of its pair.
-pub fn sightings_in(pairs: [Pair]) -> List<Sighting> { pairs.flat_map(pair => pair.sightings()) }
+pub fn sightings_in(pairs: [Pair]) -> List<Sighting> {
+  claim every seen in result { is_seen_in(pairs, seen) }
+
+  pairs.flat_map(pair => pair.sightings())
+}
 
 // Those that may back a blame.
 pub fn testimony_in(pairs: [Pair]) -> List<Sighting> {

@@ -72,12 +72,21 @@ test "a neighbor whose record is too short to show a step doesn't speak against 
   expect hearing_with_gaps([(0, 82), (118, 240)]) == (:silent, [0])
 }
 
-test "whichever of its months are missing, a sound neighbor never denies a shift" (seed: u16) {
+// The same, if D is on and off by turns.
+fn hearing_with_spells(seed: Int) -> (Stance, List<Size>) {
   var rng = random.new(seed), gaps = List<(Int, Int)>()
   for month, is_read in spells(edit rng, 240) {
     if not is_read { gaps.push((month, month + 1)) }
   }
 
-  (stance, blamed) = hearing_with_gaps(gaps)
+  hearing_with_gaps(gaps)
+}
+
+test "whichever of its months are missing, a sound neighbor never denies a shift" (seed: u16) {
+  (stance, blamed) = hearing_with_spells(seed)
   expect stance != :level and blamed == [0]
+}
+
+test "nor does one whose gaps let the shift pass for bends" {
+  expect hearing_with_spells(each(15174, 36258, 52190, 64803)) == (:silent, [0])
 }

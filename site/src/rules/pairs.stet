@@ -106,7 +106,14 @@ pub fn Pair.change_at(self, station: Int, step: Step) -> Int? {
   if @is_blind_to(station, step) { return none }
   others = @steps_with(station, step).map(((_, other)) => other)
   agreed = others.filter(one => others.count(other => agree(one, other)) >= 2)
-  change_across_step(@straight, (@steps + agreed).map(it => Int(it.month)).sorted(), step)
+  months = (@steps + agreed).map(it => Int(it.month)).sorted()
+  change = try change_across_step(@straight, months, step)
+
+  // A step in a gap can be taken for bends at its two ends, so there the larger change counts.
+  nearby = @difference[max(0, step.month - 12)..].first_items(24)
+  if @straight == @difference or 2 * series.count_readings(nearby) > nearby.size { return change }
+  as_read = try change_across_step(@difference, months, step)
+  if as_read.abs() > change.abs() { as_read } else { change }
 }
 
 // Whether the pair has too few readings between a station's step and another of them, to tell the

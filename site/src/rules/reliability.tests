@@ -93,7 +93,7 @@ table limits(noise: Noise, gaps: Gaps) -> (Int, Int, Int, Int) {
   :mild      | :outages   => (0, 3, 44, 47)
   :mild      | :winters   => (0, 5, 43, 48)
   :lingering | :no_gaps   => (0, 6, 6, 37)
-  :lingering | :scattered => (0, 10, 5, 45)
+  :lingering | :scattered => (0, 10, 6, 45)
   :lingering | :outages   => (0, 10, 6, 31)
   :lingering | :winters   => (0, 11, 7, 39)
   :changing  | :no_gaps   => (2, 14, 35, 46)

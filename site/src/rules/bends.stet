@@ -145,7 +145,10 @@ fn Story.jumped_for(self, month: Int, news: News) -> Story? {
 fn Story.jump(edit self, month: Int, news: News) {
   @turns.push(Turn { is_bend: false, month, before: @line })
   of_jump = @line.surprise(news).powi(2) + 4.0 * news.variance
-  @cost += jump_cost + @line.hear(news, of_jump: of_jump)
+
+  // The longer a gauge was out, the likelier it is to come back at another level.
+  chances = max(1.0, F64(news.months) / 4.0)
+  @cost += jump_cost - 2.0 * chances.ln() + @line.hear(news, of_jump: of_jump)
 }
 
 // The story as it would be by month `to`, with a bend in each of the months after `from`.

@@ -23,8 +23,8 @@ fn changes_over(series: [Int?], from: Int, to: Int, years: Int) -> List<Int> {
   changes
 }
 
-// How much the changes over a year differ, as the sum of their squared distances from their mean.
-// One that's far out, as across a step, counts as being just `most` from the middle.
+// How much the changes over a year differ, as the sum of their squared distances from the middle
+// one. One that's far out, as across a step, counts as being just `most` from it.
 pub fn unevenness(series: [Int?], most: Size) -> F64 {
   claim every per_year: Int {
     if is_steady(series, per_year) { result == 0.0 }
@@ -33,8 +33,7 @@ pub fn unevenness(series: [Int?], most: Size) -> F64 {
   changes = changes_over(series, 0, series.size, 1)
   if changes.all(change => change == changes[0]) { return 0.0 }
   usual = median(changes)
-  strays = changes.map(change => F64((change - usual).clamp(-most, most)))
-  strays.sum(it => it * it) - strays.sum().powi(2) / F64(strays.size)
+  changes.sum(change => F64(min(most, (change - usual).abs())).powi(2))
 }
 
 // The same changes, in millimeters a decade.

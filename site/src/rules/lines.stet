@@ -10,16 +10,19 @@ pub fn Line.new(first: Reading, variance: F64) -> Line {
   Line { level: F64(first.level), slope: 0.0, of_level: variance, of_slope: 1.0e4, shared: 0.0 }
 }
 
-// What's new in a reading, once the noise that lingers from the one before is taken away. But for
-// fresh noise of this `variance`, it's a sum of the line's level and slope with these weights.
-pub data News { value: F64, by_level: F64, by_slope: F64, variance: F64 }
+// What's new in a reading, once the noise that lingers from the one `months` before is taken away.
+// But for fresh noise of this `variance`, it's a sum of the line's level and slope with these
+// weights.
+pub data News { months: Int, value: F64, by_level: F64, by_slope: F64, variance: F64 }
 
 // `kept` is how much of the earlier reading's noise is left in the later one.
 pub fn News.new(earlier: Reading, later: Reading, kept: F64, variance: F64) -> News {
+  months = later.month - earlier.month
   News {
+    months,
     value: F64(later.level) - kept * F64(earlier.level),
     by_level: 1.0 - kept,
-    by_slope: kept * F64(later.month - earlier.month),
+    by_slope: kept * F64(months),
     variance: variance * (1.0 - kept * kept),
   }
 }

@@ -139,9 +139,10 @@ test "blank decades round a record don't change a step's size" {
   expect find_steps(series) == [Step { earliest: 300, month: 300, millimeters: 40 }]
 }
 
-test "however long the gaps, drift is never a step, nor part of one" (seed: u16) {
+// The sizes that are found in a series that drifts, shifts once, and is read by spells.
+fn sizes_through_gaps(seed: Int, millimeters: Int) -> List<Int> {
   var rng = random.new(seed)
-  (per_year, millimeters) = (rng.between(-15, 15), each(0, 200))
+  per_year = rng.between(-15, 15)
   is_read = spells(edit rng, 600)
   series = series_of(600, month => if is_read[month] {
     seasons[month % 12] + per_year * (month / 12) + from(300, month, millimeters)
@@ -149,7 +150,16 @@ test "however long the gaps, drift is never a step, nor part of one" (seed: u16)
     none
   })
 
-  expect find_steps(series).all(step => step.millimeters == millimeters)
+  find_steps(series).map(step => step.millimeters)
+}
+
+test "however long the gaps, drift is never a step, nor part of one" (seed: u16) {
+  millimeters = each(0, 200)
+  expect sizes_through_gaps(seed, millimeters).all(size => size == millimeters)
+}
+
+test "nor where the gaps let the seasons pass for bends" {
+  expect sizes_through_gaps(each(5372, 29098), 200).all(size => size == 200)
 }
 
 test "a step can show just where there are the readings to measure it" (seed: u16) {

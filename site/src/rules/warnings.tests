@@ -9,10 +9,11 @@ fn listed(stations: List<Station>) -> List<Finding> {
   list_findings(analyze(since_1970(stations), Ledger()), Ledger())
 }
 
-test "a large shift in a station's gap is listed once, however long the gap is" (seed: u16) {
+// S2 shifts during a gap of up to `longest` months.
+fn expect_listed_once(seed: Int, millimeters: Int, longest: Int) {
   var rng = random.new(seed), stations = gauges(5, seed: seed, years: 40)
-  (from, millimeters) = (rng.between(96, 200), each(-200, 200))
-  back = from + rng.between(1, each(48, 180))
+  from = rng.between(96, 200)
+  back = from + rng.between(1, longest)
   for edit station in stations {
     for _ in 0..rng.between(0, 30) { station.levels[rng.below(480)] = none }
   }
@@ -23,6 +24,14 @@ test "a large shift in a station's gap is listed once, however long the gap is" 
   expect findings.map(it => it.station()) == [2]
   step = findings[0].step()
   expect step.earliest <= back <= step.month and (step.millimeters - millimeters).abs() <= 15
+}
+
+test "a large shift in a station's gap is listed once, however long the gap is" (seed: u16) {
+  expect_listed_once(seed, each(-200, 200), each(48, 180))
+}
+
+test "and though its noise suggests a bend at each end of the gap" {
+  expect_listed_once(1023, -200, 180)
 }
 
 fn warnings_on(stations: List<Station>) -> List<Warning> {

@@ -144,7 +144,7 @@ test "a station isn't blamed for a drop where its steady neighbor saw it rise" {
 }
 
 test "a blame has the size that its steady neighbor saw, and says that the mark decided it" {
-  var stations = rising_by([0, 100, 40, 40, 40], [0], each(1..=20))
+  var stations = rising_by([0, 100, 40, 40, 40], [0], each(1..=100))
   blames = blames_on(stations)
   expect_blames(blames, [(1, january(1980), 100)])
   row = rows_of(stations, blames[0]).first_where(it => it.neighbor == 0)

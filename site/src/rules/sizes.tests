@@ -1,0 +1,60 @@
+// A blame's size, where its witnesses saw different ones.
+import ./analysis { analyze }
+import ./blame { Blame }
+import ./corrections { Ledger }
+import ./findings { deciding_marks }
+import ./fixtures { gauges, january, shift, silence, since_1970 }
+import ./network { Station }
+import ./outcomes { blames_on, expect_blames, rows_of }
+
+// S1 rises by 60 mm in January 1980, and S3 drops by as much. Their own pair steps by twice that.
+fn parting(seed: Int, dropped_in: Int) -> List<Station> {
+  var stations = gauges(5, seed: seed)
+  shift(edit stations[1], january(1980), 60)
+  shift(edit stations[3], dropped_in, -60)
+  stations
+}
+
+// The sizes in the rows that say "Agrees", in order.
+fn witnessed(stations: List<Station>, blame: Blame) -> List<Int> {
+  rows_of(stations, blame)
+    .filter(it => it.stance == :witness)
+    .filter_map(it => it.millimeters)
+    .sorted()
+}
+
+test "a neighbor that moved the other way doesn't swell a blame" {
+  dropped_in = january(1980) + each(0, 3)
+  expect_blames(blames_on(parting(each(1..=100), dropped_in)), [
+    (1, january(1980), 60),
+    (3, dropped_in, -60),
+  ])
+}
+
+test "nor is a mark then said to decide what the vote gives too" {
+  var stations = parting(each(1..=100), january(1980))
+  stations[0].is_steady = true
+  expect_blames(blames_on(stations), [(1, january(1980), 60), (3, january(1980), -60)])
+  results = analyze(since_1970(stations), Ledger())
+  expect results.verdicts.blames.all(it => deciding_marks(results, it) == [])
+}
+
+test "nor does a neighbor swell it that moved the other way in an outage soon after" {
+  var stations = gauges(6, seed: each(1..=100))
+  back = january(1981) + 6
+  silence(edit stations[2], january(1980), back)
+  shift(edit stations[2], back, 150)
+  shift(edit stations[3], january(1979) + 4, -150)
+  expect_blames(blames_on(stations), [(3, january(1979) + 4, -150), (2, back, 150)])
+}
+
+test "a blame is halfway between two witnesses, and a half is rounded toward zero" {
+  var stations = gauges(3, seed: each(1..=100))
+  sign = each(1, -1)
+  shift(edit stations[0], january(1980), 100 * sign)
+  shift(edit stations[2], january(1980), 20 * sign)
+  blames = blames_on(stations)
+  expect_blames(blames, [(0, january(1980), 90 * sign)])
+  sizes = witnessed(stations, blames[0])
+  expect sizes.size == 2 and sizes.sum().abs() - 2 * blames[0].step.millimeters.abs() is 0 | 1
+}

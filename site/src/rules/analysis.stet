@@ -2,6 +2,7 @@
 // original levels whenever either changes.
 import ./blame {
   Blame, Verdicts, assign_blame, heeds_marks, is_justified, is_outvoted, is_sized_by_marks,
+  is_sized_by_witnesses,
 }
 import ./corrections { Ledger, is_corrected }
 import ./neighbors { neighboring_pairs }
@@ -60,6 +61,11 @@ pub fn analyze_without(network: Network, ledger: Ledger, spans: [Span]) -> Analy
     is_sized_by_marks(result.pairs, network.steady_stations(), blame)
   }
 
+  // Nor does its size go against its own witnesses, unless a steady one sets it.
+  claim every blame in result.verdicts.blames {
+    is_sized_by_witnesses(network.steady_stations(), blame)
+  }
+
   // With no decisions left, the levels are the ones that were loaded.
   claim if ledger.entries.is_empty() and spans.is_empty() {
     result.levels == network.stations.map(station => station.levels)
@@ -92,6 +98,10 @@ pub fn analyze(network: Network, ledger: Ledger) -> Analysis {
 
   claim every blame in result.verdicts.blames {
     is_sized_by_marks(result.pairs, network.steady_stations(), blame)
+  }
+
+  claim every blame in result.verdicts.blames {
+    is_sized_by_witnesses(network.steady_stations(), blame)
   }
 
   claim every blame in result.verdicts.blames { not network.stations[blame.station].is_steady }

@@ -38,6 +38,16 @@ spec fn is_alike(seen: Step, step: Step) -> Bool {
     }
 }
 
+// A blame's size is the middle one of its witnesses'. It's only another if a steady neighbor gives
+// that size, and every steady one that agrees is over 10 mm from the middle.
+pub spec fn is_sized_by_witnesses(steady: [Int], blame: Blame) -> Bool {
+  middle = median(blame.witnesses.map(it => it.step.millimeters))
+  marked = (blame.witnesses + blame.echoes).filter(it => steady.has(it.neighbor))
+  blame.step.millimeters == middle
+    or (marked.any(it => it.step.millimeters == blame.step.millimeters)
+      and marked.all(it => (it.step.millimeters - middle).abs() > 10))
+}
+
 // A blame takes its month from one of its own station's steps, and is no vaguer than that step.
 pub spec fn is_dated_by(seen: Sighting, blame: Blame) -> Bool {
   seen.station == blame.station
@@ -134,6 +144,7 @@ pub fn assign_blame(ties: Ties, pairs: [Pair], steady: [Int]) -> Verdicts {
   claim every blame in result.blames { is_justified(ties, pairs, blame) }
   claim every blame in result.blames { heeds_marks(ties, pairs, steady, blame) }
   claim every blame in result.blames { is_sized_by_marks(pairs, steady, blame) }
+  claim every blame in result.blames { is_sized_by_witnesses(steady, blame) }
   claim every blame in result.blames {
     any seen: Sighting { is_seen_in(pairs, seen) and is_dated_by(seen, blame) }
   }
@@ -275,6 +286,7 @@ fn make_case(
 ) -> Blame? {
   claim if result is some(blame) {
     is_agreed(ties, blame)
+      and is_sized_by_witnesses(steady, blame)
       and every witness in blame.witnesses { sightings.has(witness) }
       and any seen in sightings { is_dated_by(seen, blame) }
   }

@@ -42,6 +42,8 @@ pub fn median(values: [Int]) -> Int {
   claim if values.all(value => value == values[0]) { result == (values.first() else 0) }
   claim values.is_empty()
     or (values.any(value => value <= result) and values.any(value => value >= result))
+  claim 2 * values.count(value => value < result) <= values.size
+  claim 2 * values.count(value => value > result) <= values.size
 
   if values.is_empty() { return 0 }
   sorted = values.sorted()

@@ -1,4 +1,5 @@
 // A blame's size, where its witnesses saw different ones.
+import random
 import ./analysis { analyze }
 import ./blame { Blame }
 import ./corrections { Ledger }
@@ -57,4 +58,33 @@ test "a blame is halfway between two witnesses, and a half is rounded toward zer
   expect_blames(blames, [(0, january(1980), 90 * sign)])
   sizes = witnessed(stations, blames[0])
   expect sizes.size == 2 and sizes.sum().abs() - 2 * blames[0].step.millimeters.abs() is 0 | 1
+}
+
+// Neighbors that move at about one date, by unequal amounts. Some are twins, and some are marked.
+fn jostling(seed: Int) -> List<Station> {
+  var rng = random.new(seed), stations = gauges(rng.between(3, 8), seed: seed, years: 16)
+  for edit station in stations {
+    if rng.chance(0.55) {
+      shift(edit station, 96 + rng.below(2) * rng.below(9), rng.between(-120, 120))
+    }
+
+    if rng.chance(0.15) { station.benchmark = "Town hall" }
+    station.is_steady = rng.chance(0.1)
+  }
+
+  stations
+}
+
+test "whatever the neighbors did, a blame's size is its rows' middle one, or a steady row's" (
+  seed: u16,
+) {
+  stations = jostling(seed)
+  for blame in blames_on(stations) {
+    (size, sizes) = (blame.step.millimeters, witnessed(stations, blame))
+    middle = (sizes[(sizes.size - 1) / 2] + sizes[sizes.size / 2]) / 2
+    marked = rows_of(stations, blame)
+      .filter(it => it.stance is :witness | :echo and stations[it.neighbor].is_steady)
+      .filter_map(it => it.millimeters)
+    expect size == middle or (marked.has(size) and marked.all(it => (it - middle).abs() > 10))
+  }
 }

@@ -274,7 +274,8 @@ fn testify(ties: Ties, pair: Pair, finding: Finding) -> Testimony {
     return report(ties, neighbor, stance, seen.step)
   }
 
-  step = finding.step()
+  // The second station of an unresolved step sees it go the other way.
+  step = pair.step_from(finding.station(), finding.step())
   if finding is :blamed(_) and pair.is_blind_to(pair.first, step) {
     return Testimony { neighbor, stance: :silent, millimeters: none }
   }

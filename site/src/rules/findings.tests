@@ -52,6 +52,27 @@ test "a neighbor whose step could be noise speaks neither for a station nor agai
   expect why_unseen(Ties(network), Pair { ..pair, doubtful: [step] }, step) == :noisy
 }
 
+test "nor does one whose readings moved as far as those of a neighbor that agrees" {
+  var stations = coast(4)
+  shift(edit stations[0], 100, 40)
+  (against_c, stance) = each((25, Stance.noisy), (27, Stance.level))
+  shift(edit stations[2], 100, 40 - against_c)
+  shift(edit stations[3], 100, 40 - 26)
+  network = network_of(stations)
+
+  // The search is made to miss A's step against D, as it could in noise.
+  var pairs = analyze(network, Ledger()).pairs
+  for edit pair in pairs {
+    if pair.has(3) { pair.steps = [] }
+    pair.own_steps.retain(it => it.neighbor != 3)
+  }
+
+  step = Step { earliest: 100, month: 100, millimeters: 40 }
+  seen = Sighting { station: 0, neighbor: 1, step }
+  heard = testimonies(Ties(network), pairs, :unresolved(each(seen, seen.reversed())), 0)
+  expect heard.first_where(it => it.neighbor == 3)?.stance == stance
+}
+
 // What D says of A's shift, if D is missing these runs of months, and the stations that are blamed.
 fn hearing_with_gaps(gaps: [(Int, Int)]) -> (Stance, List<Size>) {
   var stations = coast(4)

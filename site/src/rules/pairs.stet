@@ -94,10 +94,13 @@ pub fn Pair.stays_level_at(self, station: Int, step: Step) -> Bool {
 }
 
 // A gap or a short record can hide a step from the search, so finding none isn't enough. The
-// readings on either side have to be compared, and fall clearly short of it.
+// readings on either side have to be compared, and fall clearly short of it. Nor may they move as
+// far as those of a neighbor that agrees with it. `step` is a change in this station's level.
 pub fn Pair.falls_short_of(self, station: Int, step: Step) -> Bool {
   change = @change_at(station, step) else return false
+  agreeing = @own_steps.filter(it => it.station == station and agree(it.step, step))
   5 * change.abs() < 4 * step.millimeters.abs()
+    and agreeing.all(it => change.abs() < it.step.millimeters.abs())
 }
 
 // How far the difference moves at a station's step, between the pair's own steps and those of the

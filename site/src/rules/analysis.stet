@@ -1,8 +1,8 @@
 // Everything that follows from a network and its corrections. It's worked out afresh from the
 // original levels whenever either changes.
 import ./blame {
-  Blame, Verdicts, assign_blame, heeds_marks, is_justified, is_outvoted, is_sized_by_marks,
-  is_sized_by_witnesses,
+  Blame, Verdicts, assign_blame, heeds_marks, is_dated_by, is_justified, is_outvoted,
+  is_sized_by_marks, is_sized_by_witnesses,
 }
 import ./corrections { Ledger, is_corrected }
 import ./neighbors { neighboring_pairs }
@@ -112,10 +112,7 @@ pub fn analyze(network: Network, ledger: Ledger) -> Analysis {
   claim every blame in result.verdicts.blames { counts_no_source_twice(network, blame) }
 
   // No blame is dated at a month that its station is missing, or is vaguer than four years.
-  claim every blame in result.verdicts.blames {
-    has_reading(network, blame.station, blame.step.month)
-      and blame.step.month - 48 < blame.step.earliest <= blame.step.month
-  }
+  claim every blame in result.verdicts.blames { is_dated_at_a_reading(network, blame) }
 
   // A witness was recording, along with the station, at both ends of the step that it saw.
   claim every blame in result.verdicts.blames {
@@ -147,6 +144,10 @@ pub fn analyze(network: Network, ledger: Ledger) -> Analysis {
     sightings_need_readings(network, ledger, levels, pairs, blame.witnesses)
   }
 
+  prove every blame in verdicts.blames { is_dated_at_a_reading(network, blame) } by {
+    dates_need_readings(network, ledger, levels, pairs, blame)
+  }
+
   prove every blame in verdicts.blames { counts_no_source_twice(network, blame) } by {
     independence_separates_sources(network, ties, pairs, blame)
   }
@@ -176,6 +177,11 @@ spec fn has_reading(network: Network, station: Int, month: Int) -> Bool {
     and network.stations[station].levels[month] is not none
 }
 
+spec fn is_dated_at_a_reading(network: Network, blame: Blame) -> Bool {
+  has_reading(network, blame.station, blame.step.month)
+    and blame.step.month - 48 < blame.step.earliest <= blame.step.month
+}
+
 spec fn lies_between_readings(network: Network, seen: Sighting) -> Bool {
   (before, after) = (seen.step.earliest - 1, seen.step.month)
   before < after <= before + 48
@@ -201,4 +207,29 @@ proof fn sightings_need_readings(
   require every pair in pairs { is_made_from(pair, levels) }
   require every seen in sightings { is_seen_in(pairs, seen) }
   claim every seen in sightings { lies_between_readings(network, seen) }
+}
+
+proof fn dates_need_readings(
+  network: Network,
+  ledger: Ledger,
+  levels: [List<Int?>],
+  pairs: [Pair],
+  blame: Blame,
+) {
+  require levels.size == network.stations.size
+  require every at, station in network.stations {
+    is_corrected(levels[at], station.levels, ledger.entries, at)
+  }
+
+  require every pair in pairs { is_made_from(pair, levels) }
+  require any seen: Sighting { is_seen_in(pairs, seen) and is_dated_by(seen, blame) }
+  claim is_dated_at_a_reading(network, blame)
+
+  prove every seen: Sighting {
+    if is_seen_in(pairs, seen) { lies_between_readings(network, seen) }
+  } by {
+    if is_seen_in(pairs, seen) {
+      sightings_need_readings(network, ledger, levels, pairs, [seen])
+    }
+  }
 }

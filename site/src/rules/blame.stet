@@ -1,5 +1,5 @@
 // Works out which station the steps of several pairs have in common.
-import ./marks { Ruling, ruling_on }
+import ./marks { Ruling, ruling_on, size_tolerance }
 import ./pairs { Pair, Sighting, agree, coincide, is_seen_in, sightings_in, testimony_in }
 import ./series { median }
 import ./steps { Step, has_readings_round }
@@ -293,21 +293,61 @@ fn make_case(
 
   unspent = sightings.filter(it => it.station == lead.station and not spent.has(it))
   backers = independent_among(ties, unspent.filter(it => agree(it.step, lead.step)), lead.step)
-  var step = try consensus(backers.map(it => it.step))
-  var agreeing = unspent.filter(it => agree(it.step, step))
+  settle(ties, pairs, steady, lead.station, unspent, try consensus(backers.map(it => it.step)))
+}
 
-  // The other neighbors may have moved too, so where a steady one differs from them, it's believed.
-  marked = agreeing.filter(it => steady.has(it.neighbor)).map(it => it.step.millimeters)
-  if marked.min_by(it => (it - step.millimeters).abs()) is some(millimeters)
-      and ruling_on(steady, pairs, lead.station, step, agreeing) is :differs(_) {
-    step.millimeters = millimeters
-    agreeing = unspent.filter(it => agree(it.step, step))
+// A step decides who its witnesses are, and they decide its size. So the two are worked out by
+// turns, from a `guess`, until neither changes.
+fn settle(
+  ties: Ties,
+  pairs: [Pair],
+  steady: [Int],
+  station: Size,
+  sightings: [Sighting],
+  guess: Step,
+) -> Blame? {
+  proved require every seen in sightings { seen.station == station }
+  claim if result is some(blame) {
+    is_agreed(ties, blame)
+      and is_sized_by_witnesses(steady, blame)
+      and every witness in blame.witnesses { sightings.has(witness) }
+      and blame.station == station
+      and blame.step.earliest == guess.earliest
+      and blame.step.month == guess.month
   }
 
-  witnesses = independent_among(ties, agreeing, step)
-  if witnesses.size < 2 { return none }
-  echoes = agreeing.filter(it => not witnesses.has(it))
-  Blame { station: lead.station, step, witnesses, echoes }
+  var step = guess, candidates = sightings.list()
+  loop {
+    invariant step.earliest == guess.earliest and step.month == guess.month
+    invariant every seen in candidates { sightings.has(seen) }
+
+    agreeing = candidates.filter(it => agree(it.step, step))
+    witnesses = independent_among(ties, agreeing, step)
+    echoes = agreeing.filter(it => not witnesses.has(it))
+    blame = Blame { station, step, witnesses, echoes }
+    millimeters = size_of(pairs, steady, blame)
+    if millimeters == step.millimeters {
+      return if witnesses.size < 2 { none } else { blame }
+    }
+
+    step.millimeters = millimeters
+
+    // One that has stopped agreeing stays out, or two sizes could take turns for ever.
+    candidates.retain(it => agree(it.step, step) or not agreeing.has(it))
+  }
+}
+
+// The other neighbors may have moved too, so where a steady one differs from them, it's believed.
+fn size_of(pairs: [Pair], steady: [Int], blame: Blame) -> Int {
+  claim if result == blame.step.millimeters { is_sized_by_witnesses(steady, blame) }
+
+  middle = median(blame.witnesses.map(it => it.step.millimeters))
+  marked = (blame.witnesses + blame.echoes).filter(it => steady.has(it.neighbor))
+  nearest = marked.min_by(it => (it.step.millimeters - middle).abs()) else return middle
+  step = Step { ..blame.step, millimeters: middle }
+  is_overruled = (nearest.step.millimeters - middle).abs() > size_tolerance
+    and ruling_on(steady, pairs, blame.station, step, marked) is :differs(_)
+  if is_overruled { nearest.step.millimeters } else { middle }
 }
 
 pub fn independent_among(ties: Ties, sightings: [Sighting], step: Step) -> List<Sighting> {

@@ -1,5 +1,5 @@
 import test_tabs { BrowserTab, css, open_tab }
-import ../browsing { load, open_on }
+import ../browsing { exported_rows, load, open_on }
 import ../rules/fixtures { gauges, january, shift, silence }
 import ../rules/network { Station }
 
@@ -148,6 +148,28 @@ test "a witness that was out at the time counts, and says between which months i
   expect tab.texts(css(".findings small")) == ["Jan 1980 · +59 mm · 4 agree"]
   expect tab.texts(css(".witnesses li:has(.between)"))
     == ["S3 Agrees +61 mm Saw the step between Sep 1979 and Apr 1982"]
+}
+
+test "a rebuilt gauge is blamed across its outage, with its note, and corrected from its return" {
+  var stations = back_in(1982, 100)
+  shift(edit stations[3], january(1980) - 1, -100)
+  shift(edit stations[3], january(1980), 100)
+  tab = open_on(stations)
+  load(tab, "notes.csv", "station,month,note\nS2,1982-01,Gauge remounted on the new pier")
+  expect tab.texts(css(".findings b")) == ["S2"]
+  expect tab.texts(css(".verdict")) == [
+    "Its readings jumped by 101 mm between Jan 1980 and Jan 1982. 4 independent neighbors agree.",
+  ]
+  expect tab.texts(css(".notes p")) == ["Gauge remounted on the new pier"]
+  loaded = exported_rows(tab, "Corrected levels")
+  tab.click("Accept correction")
+  corrected = exported_rows(tab, "Corrected levels")
+
+  // The first row is the header.
+  back = 1 + january(1982)
+  expect corrected[..back] == loaded[..back]
+  expect corrected[back][3].to_int() == stations[2].levels[january(1982)].map(it => it - 101)
+  expect tab.is_visible("0 to review, 1 corrected")
 }
 
 test "a correction can be reached below a long list of neighbors" {

@@ -1,7 +1,7 @@
 // Everything that follows from a network and its corrections. It's worked out afresh from the
 // original levels whenever either changes.
 import ./blame {
-  Blame, Verdicts, assign_blame, heeds_marks, is_dated_by, is_justified, is_outvoted,
+  Blame, Verdicts, assign_blame, heeds_marks, heeds_outages, is_dated_by, is_justified, is_outvoted,
   is_sized_by_marks, is_sized_by_witnesses,
 }
 import ./corrections { Ledger, is_corrected }
@@ -66,6 +66,11 @@ pub fn analyze_without(network: Network, ledger: Ledger, spans: [Span]) -> Analy
     is_sized_by_witnesses(network.steady_stations(), blame)
   }
 
+  // A step that most of them see across the station's outage is dated there, and never before it.
+  claim every blame in result.verdicts.blames {
+    heeds_outages(result.ties.stations[blame.station].levels, blame)
+  }
+
   // With no decisions left, the levels are the ones that were loaded.
   claim if ledger.entries.is_empty() and spans.is_empty() {
     result.levels == network.stations.map(station => station.levels)
@@ -102,6 +107,10 @@ pub fn analyze(network: Network, ledger: Ledger) -> Analysis {
 
   claim every blame in result.verdicts.blames {
     is_sized_by_witnesses(network.steady_stations(), blame)
+  }
+
+  claim every blame in result.verdicts.blames {
+    heeds_outages(network.stations[blame.station].levels, blame)
   }
 
   claim every blame in result.verdicts.blames { not network.stations[blame.station].is_steady }

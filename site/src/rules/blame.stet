@@ -56,6 +56,19 @@ pub spec fn is_dated_by(seen: Sighting, blame: Blame) -> Bool {
     and if seen.step.earliest <= seen.step.month { seen.step.earliest <= blame.step.earliest }
 }
 
+// Where most of the witnesses see the step across one outage of the station's, from its last
+// reading before to its first month back, that's the blame's date. `levels` is its record.
+pub spec fn heeds_outages(levels: [Int?], blame: Blame) -> Bool {
+  every from in 0..levels.size {
+    every back in from + 1..levels.size {
+      across = blame.witnesses.count(it => it.step.earliest == from and it.step.month == back)
+      if levels[from..back].all(level => level is none) and 2 * across > blame.witnesses.size {
+        blame.step.earliest == from and blame.step.month == back
+      }
+    }
+  }
+}
+
 pub spec fn are_all_independent(ties: Ties, witnesses: [Sighting], step: Step) -> Bool {
   every later in 0..witnesses.size {
     ties.are_independent(witnesses[later].station, witnesses[later].neighbor, step)
@@ -145,6 +158,7 @@ pub fn assign_blame(ties: Ties, pairs: [Pair], steady: [Int]) -> Verdicts {
   claim every blame in result.blames { heeds_marks(ties, pairs, steady, blame) }
   claim every blame in result.blames { is_sized_by_marks(pairs, steady, blame) }
   claim every blame in result.blames { is_sized_by_witnesses(steady, blame) }
+  claim every blame in result.blames { heeds_outages(ties.stations[blame.station].levels, blame) }
   claim every blame in result.blames {
     any seen: Sighting { is_seen_in(pairs, seen) and is_dated_by(seen, blame) }
   }
@@ -287,6 +301,7 @@ fn make_case(
   claim if result is some(blame) {
     is_agreed(ties, blame)
       and is_sized_by_witnesses(steady, blame)
+      and heeds_outages(ties.stations[blame.station].levels, blame)
       and every witness in blame.witnesses { sightings.has(witness) }
       and any seen in sightings { is_dated_by(seen, blame) }
   }
@@ -310,6 +325,7 @@ fn settle(
   claim if result is some(blame) {
     is_agreed(ties, blame)
       and is_sized_by_witnesses(steady, blame)
+      and heeds_outages(ties.stations[blame.station].levels, blame)
       and every witness in blame.witnesses { sightings.has(witness) }
       and blame.station == station
       and blame.step.earliest == guess.earliest

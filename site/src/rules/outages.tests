@@ -1,7 +1,11 @@
 // A blame's date, where its station was out at about that time.
-import ./fixtures { gauges, january, shift, silence }
+import random
+import ./analysis { analyze_without }
+import ./corrections { Ledger }
+import ./fixtures { gauges, january, shift, silence, since_1970 }
 import ./network { Station }
 import ./outcomes { blames_on, expect_blames }
+import ./spans { Span }
 
 // S2 is out for 1980 and 1981, and comes back 100 mm higher.
 fn rebuilt(seed: Int) -> List<Station> {
@@ -11,9 +15,9 @@ fn rebuilt(seed: Int) -> List<Station> {
   stations
 }
 
-fn read_low(edit station: Station, from: Int, to: Int) {
-  shift(edit station, from, -100)
-  shift(edit station, to, 100)
+fn read_low(edit station: Station, from: Int, to: Int, millimeters: Int = 100) {
+  shift(edit station, from, -millimeters)
+  shift(edit station, to, millimeters)
 }
 
 test "one neighbor's low reading doesn't date a rebuilt gauge's step before its outage" {
@@ -59,4 +63,36 @@ test "most neighbors' outage doesn't delay a date, even if the station misses a 
 
   if each(false, true) { stations[2].levels[january(1981) + 7] = none }
   expect_blames(blames_on(stations), [(2, january(1980), 100)])
+}
+
+test "whatever the neighbors did, a step that most witnesses see across an outage is dated there" (
+  seed: u16,
+) {
+  var rng = random.new(seed)
+  var stations = gauges(rng.between(3, 8), seed: seed, years: 18, noise: [3.0, 10.0][rng.below(2)])
+  (from, back, size) = (96, 96 + rng.between(1, 30), rng.between(50, 150))
+  shift(edit stations[0], back, size)
+  for edit neighbor in stations[1..] {
+    (start, end) = (from - rng.between(1, 8), back + rng.between(1, 8))
+    match rng.below(8) {
+      0 | 1 => read_low(edit neighbor, start, from, millimeters: size)
+      2 => read_low(edit neighbor, back, end, millimeters: -size)
+      3 => silence(edit neighbor, start, end)
+      else => neighbor.is_steady = rng.chance(0.2)
+    }
+  }
+
+  // Months that are set aside make an outage too.
+  var spans = [Span { id: 1, station: 0, first: from, last: back - 1, reason: "Rebuilding" }].list()
+  if rng.chance(0.7) {
+    spans.clear()
+    silence(edit stations[0], from, back)
+  }
+
+  for blame in analyze_without(since_1970(stations), Ledger(), spans).verdicts.blames {
+    across = blame.witnesses.count(it => it.step.earliest == from and it.step.month == back)
+    if blame.station == 0 and 2 * across > blame.witnesses.size {
+      expect blame.step.earliest == from and blame.step.month == back
+    }
+  }
 }

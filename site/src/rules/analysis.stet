@@ -67,9 +67,7 @@ pub fn analyze_without(network: Network, ledger: Ledger, spans: [Span]) -> Analy
   }
 
   // A step that most of them see across the station's outage is dated there, and never before it.
-  claim every blame in result.verdicts.blames {
-    heeds_outages(result.ties.stations[blame.station].levels, blame)
-  }
+  claim every blame in result.verdicts.blames { heeds_outages(result.ties, blame) }
 
   // With no decisions left, the levels are the ones that were loaded.
   claim if ledger.entries.is_empty() and spans.is_empty() {
@@ -109,9 +107,7 @@ pub fn analyze(network: Network, ledger: Ledger) -> Analysis {
     is_sized_by_witnesses(network.steady_stations(), blame)
   }
 
-  claim every blame in result.verdicts.blames {
-    heeds_outages(network.stations[blame.station].levels, blame)
-  }
+  claim every blame in result.verdicts.blames { heeds_outages(result.ties, blame) }
 
   claim every blame in result.verdicts.blames { not network.stations[blame.station].is_steady }
   claim every blame in result.voted { is_outvoted(result.ties, result.pairs, blame) }

@@ -57,8 +57,9 @@ pub spec fn is_dated_by(seen: Sighting, blame: Blame) -> Bool {
 }
 
 // Where most of the witnesses see the step across one outage of the station's, from its last
-// reading before to its first month back, that's the blame's date. `levels` is its record.
-pub spec fn heeds_outages(levels: [Int?], blame: Blame) -> Bool {
+// reading before to its first month back, that's the blame's date.
+pub spec fn heeds_outages(ties: Ties, blame: Blame) -> Bool {
+  levels = ties.stations.get(blame.station)?.levels else return false
   every from in 0..levels.size {
     every back in from + 1..levels.size {
       across = blame.witnesses.count(it => it.step.earliest == from and it.step.month == back)
@@ -158,7 +159,7 @@ pub fn assign_blame(ties: Ties, pairs: [Pair], steady: [Int]) -> Verdicts {
   claim every blame in result.blames { heeds_marks(ties, pairs, steady, blame) }
   claim every blame in result.blames { is_sized_by_marks(pairs, steady, blame) }
   claim every blame in result.blames { is_sized_by_witnesses(steady, blame) }
-  claim every blame in result.blames { heeds_outages(ties.stations[blame.station].levels, blame) }
+  claim every blame in result.blames { heeds_outages(ties, blame) }
   claim every blame in result.blames {
     any seen: Sighting { is_seen_in(pairs, seen) and is_dated_by(seen, blame) }
   }
@@ -301,7 +302,7 @@ fn make_case(
   claim if result is some(blame) {
     is_agreed(ties, blame)
       and is_sized_by_witnesses(steady, blame)
-      and heeds_outages(ties.stations[blame.station].levels, blame)
+      and heeds_outages(ties, blame)
       and every witness in blame.witnesses { sightings.has(witness) }
       and any seen in sightings { is_dated_by(seen, blame) }
   }
@@ -311,8 +312,8 @@ fn make_case(
   settle(ties, pairs, steady, lead.station, unspent, try consensus(backers.map(it => it.step)))
 }
 
-// A step decides who its witnesses are, and they decide its size. So the two are worked out by
-// turns, from a `guess`, until neither changes.
+// A step decides who its witnesses are, and they decide its size, and whether it's dated across an
+// outage. So these are worked out by turns, from a `guess`, until none of them changes.
 fn settle(
   ties: Ties,
   pairs: [Pair],
@@ -323,18 +324,17 @@ fn settle(
 ) -> Blame? {
   proved require every seen in sightings { seen.station == station }
   claim if result is some(blame) {
-    is_agreed(ties, blame)
+    blame.station == station
+      and is_agreed(ties, blame)
       and is_sized_by_witnesses(steady, blame)
-      and heeds_outages(ties.stations[blame.station].levels, blame)
+      and heeds_outages(ties, blame)
       and every witness in blame.witnesses { sightings.has(witness) }
-      and blame.station == station
-      and blame.step.earliest == guess.earliest
-      and blame.step.month == guess.month
+      and is_dated_from(guess, sightings, blame.step)
   }
 
-  var step = guess, candidates = sightings.list()
+  var step = guess, candidates = sightings.list(), outages_tried = List<Size>()
   loop {
-    invariant step.earliest == guess.earliest and step.month == guess.month
+    invariant is_dated_from(guess, sightings, step)
     invariant every seen in candidates { sightings.has(seen) }
 
     agreeing = candidates.filter(it => agree(it.step, step))
@@ -342,15 +342,49 @@ fn settle(
     echoes = agreeing.filter(it => not witnesses.has(it))
     blame = Blame { station, step, witnesses, echoes }
     millimeters = size_of(pairs, steady, blame)
-    if millimeters == step.millimeters {
-      return if witnesses.size < 2 { none } else { blame }
+    if millimeters != step.millimeters {
+      step.millimeters = millimeters
+    } else {
+      if witnesses.size < 2 { return none }
+      outage = overruled_outage(ties, blame) else return blame
+      if outages_tried.has(outage.month) { return none }
+      outages_tried.push(outage.month)
+      step = Step { ..outage, millimeters }
     }
-
-    step.millimeters = millimeters
 
     // One that has stopped agreeing stays out, or two sizes could take turns for ever.
     candidates.retain(it => agree(it.step, step) or not agreeing.has(it))
   }
+}
+
+spec fn is_dated_from(guess: Step, sightings: [Sighting], step: Step) -> Bool {
+  have_one_date(guess, step) or any seen in sightings {
+    have_one_date(seen.step, step) and step.earliest < step.month
+  }
+}
+
+// A step that most of a blame's witnesses see across one outage of its station's, if the blame has
+// another date.
+fn overruled_outage(ties: Ties, blame: Blame) -> Step? {
+  claim if result is some(step) {
+    step.earliest < step.month and blame.witnesses.any(it => it.step == step)
+  } else {
+    heeds_outages(ties, blame)
+  }
+
+  levels = ties.stations[blame.station].levels[..]
+  blame.witnesses
+    .map(it => it.step)
+    .first_where(
+      step => not have_one_date(step, blame.step)
+        and step.earliest < step.month
+        and levels[step.earliest..step.month].all(level => level is none)
+        and 2 * blame.witnesses.count(it => have_one_date(it.step, step)) > blame.witnesses.size
+    )
+}
+
+fn have_one_date(one: Step, other: Step) -> Bool {
+  one.earliest == other.earliest and one.month == other.month
 }
 
 // The other neighbors may have moved too, so where a steady one differs from them, it's believed.

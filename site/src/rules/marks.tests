@@ -156,6 +156,13 @@ test "a blame has the size that its steady neighbor saw, and says that the mark 
   expect rest.all(it => it.witnesses.size == 2)
 }
 
+// At 100 mm the witness of 48 drops out, which gives 92. That lets it back in, which gives 84, and
+// the mark makes that 100 again.
+test "a mark and a borderline witness that pull a size to and fro still leave a blame" {
+  blames = blames_on(rising_by([0, 100, 16, 52], [0], each(1..=20)))
+  expect_blames(blames.filter(it => it.station == 1), [(1, january(1980), 96)])
+}
+
 test "whatever each station did, with a sound one marked, a blame is of its station's own shift" (
   seed: u16,
 ) {

@@ -86,16 +86,16 @@ fn shifts_caught(noise: Noise, gaps: Gaps, millimeters: Int) -> Int {
 table limits(noise: Noise, gaps: Gaps) -> (Int, Int, Int, Int) {
   :plain     | :no_gaps   => (0, 2, 48, 48)
   :plain     | :scattered => (0, 1, 44, 48)
-  :plain     | :outages   => (0, 0, 46, 47)
+  :plain     | :outages   => (0, 0, 47, 47)
   :plain     | :winters   => (0, 1, 47, 48)
   :mild      | :no_gaps   => (0, 2, 47, 48)
-  :mild      | :scattered => (0, 3, 39, 48)
-  :mild      | :outages   => (0, 3, 44, 47)
+  :mild      | :scattered => (0, 3, 40, 48)
+  :mild      | :outages   => (0, 3, 45, 48)
   :mild      | :winters   => (0, 5, 43, 48)
   :lingering | :no_gaps   => (0, 6, 6, 37)
   :lingering | :scattered => (0, 10, 6, 45)
   :lingering | :outages   => (0, 10, 6, 31)
-  :lingering | :winters   => (0, 11, 7, 39)
+  :lingering | :winters   => (0, 11, 8, 39)
   :changing  | :no_gaps   => (2, 14, 35, 46)
   :changing  | :scattered => (0, 13, 26, 45)
   :changing  | :outages   => (1, 13, 25, 45)

@@ -229,12 +229,4 @@ proof fn dates_need_readings(
   require every pair in pairs { is_made_from(pair, levels) }
   require any seen: Sighting { is_seen_in(pairs, seen) and is_dated_by(seen, blame) }
   claim is_dated_at_a_reading(network, blame)
-
-  prove every seen: Sighting {
-    if is_seen_in(pairs, seen) { lies_between_readings(network, seen) }
-  } by {
-    if is_seen_in(pairs, seen) {
-      sightings_need_readings(network, ledger, levels, pairs, [seen])
-    }
-  }
 }

@@ -327,7 +327,8 @@ test "a step in the only pair that links two groups isn't refuted" {
   expect verdicts_on(stations).unexplained.map(it => (it.station, it.neighbor)) == [(5, 6)]
 }
 
-test "neighbors that are too noisy to see a shift don't refute it" (seed: u16) {
+// Whether S0's shift is listed against S1, when its other neighbors are very noisy.
+fn is_listed_beside_noise(seed: Int) -> Bool {
   var stations = gauges(5, seed: seed), rng = random.new(seed)
   shift(edit stations[0], 120, 40)
   for edit station in stations[2..] {
@@ -339,5 +340,16 @@ test "neighbors that are too noisy to see a shift don't refute it" (seed: u16) {
 
   verdicts = analyze(since_1970(stations), Ledger()).verdicts
   listed = verdicts.unexplained + verdicts.blames.flat_map(it => it.witnesses)
-  expect listed.any(it => (it.station, it.neighbor, it.step.month) == (0, 1, 120))
+  listed.any(
+    it => (it.station, it.neighbor) == (0, 1)
+      and (it.step.month == 120 or (it.step.earliest == 120 and it.step.month <= 126))
+  )
+}
+
+test "neighbors that are too noisy to see a shift don't refute it" (seed: u16) {
+  expect is_listed_beside_noise(seed)
+}
+
+test "nor do they where noise makes its first months unsettled" {
+  expect is_listed_beside_noise(each(2822, 44880))
 }

@@ -158,3 +158,31 @@ test "a stations file that would lose a row or a mark can't be opened until it's
   tab.click("Open")
   expect tab.is_visible("0 to review, 0 corrected")
 }
+
+test "a stations file with a bad position can be left out, and the levels still open" {
+  tab = open_tab("/")
+  tab.click("Load data")
+  drop_file(tab, "levels.csv", "month,A,B\n1970-01,7000,7010\n1970-02,7001,7011")
+  drop_file(tab, "stations.csv", "station,latitude,longitude\nA,91,-8")
+  expect tab.is_visible("stations.csv, line 2: “91, -8” isn't a position in decimal degrees.")
+  expect tab.is_disabled("Open")
+  tab.click("Leave out stations.csv")
+  expect tab.texts(css("dialog .alert")) == ["2 stations · Jan 1970 to Feb 1970 · 0 notes"]
+  tab.click("Open")
+  expect tab.texts(css(".stations tbody button")) == ["A", "B"]
+}
+
+test "a level may be ten kilometers and no more, and a file has to be UTF-8" {
+  tab = open_tab("/")
+  tab.click("Load data")
+  top = "month,A,B\n1970-01,7000,7010\n1970-02,7001"
+  drop_file(tab, "levels.csv", "{top},10000001")
+  expect tab.is_visible("levels.csv, line 3: 10000001 mm is more than ten kilometers.")
+  expect tab.is_disabled("Open")
+  drop_file(tab, "levels.csv", "{top},10000000")
+  expect tab.is_visible("2 stations · Jan 1970 to Feb 1970 · 0 notes")
+  expect not tab.is_disabled("Open")
+  tab.add_file("levels.csv", "text/csv", [0xFF, 0xFE, 0x6D, 0x00])
+  tab.drop_files(css(".formats"), ["levels.csv"])
+  expect tab.is_visible("levels.csv isn't UTF-8 text.") and tab.is_disabled("Open")
+}

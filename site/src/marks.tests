@@ -117,6 +117,14 @@ test "a mark at the end of a coast pins the three stations that rose" {
   expect listed(tab, 50) == ["S1: 2 agree", "S2: 2 agree", "S3: 3 agree"]
 }
 
+test "where every other station is steady, each blame names just its own steady neighbors" {
+  tab = open_on(rising(7, [0, 2, 4, 6]))
+  mark(tab, ["S1", "S3", "S5"])
+  expect listed(tab, 50) == ["S0: 2 agree", "S2: 3 agree", "S4: 3 agree", "S6: 2 agree"]
+  expect decided(tab, "S2") == because("S1, S3 and S5 are steady")
+  expect decided(tab, "S0") == because("S1 and S3 are steady")
+}
+
 test "steps between steady stations stay unresolved" {
   tab = open_on(rising(5, [2]))
   mark(tab, ["S0", "S1", "S2", "S3", "S4"])

@@ -1,6 +1,6 @@
 import random
 import test_tabs { BrowserTab, css, open_tab }
-import ../browsing { load, open_on }
+import ../browsing { levels_file, load, open_on }
 import ../rules/fixtures { gauges }
 import ../rules/sample { sample_network }
 
@@ -116,4 +116,40 @@ test "the keys keep the step in view too, and zooming doesn't go back to one tha
   expect tab.count(css(".step.chosen")) == 0
   tab.click("Zoom in")
   expect tab.count(css(".step.chosen")) == 0
+}
+
+test "the sample opens on Port Ansel's pairs and all years, and the buttons bring each back" {
+  set_time_limit(120s)
+  tab = open_tab("/")
+  (pairs, years) = (tab.texts(css(".pair figcaption b")), tab.texts(css(".axis span")))
+  expect pairs.size == 8 and pairs.all(title => title.starts_with("Port Ansel − "))
+  expect years == List.filled_by(10, at => "{1975 + 5 * at}")
+  for button in ["Zoom in", "Zoom in", "All pairs"] { tab.click(button) }
+  expect tab.count(css(".pair")) == 51
+  expect tab.texts(css(".axis span")) == ["1990", "1992", "1994", "1996", "1998", "2000"]
+  tab.click("All years")
+  expect tab.texts(css(".axis span")) == years and tab.count(css(".pair")) == 51
+  tab.click("Its neighbors")
+  expect tab.texts(css(".pair figcaption b")) == pairs
+}
+
+test "a pair's caption has the distance once its stations have positions" {
+  tab = open_on(gauges(2))
+  expect tab.texts(css(".pair figcaption > *")) == ["S0 − S1", "difference, mm"]
+  load(tab, "stations.csv", "station,latitude,longitude\nS0,57,-8\nS1,58,-8")
+  expect tab.texts(css(".pair figcaption > *")) == ["S0 − S1", "difference, mm", "111 km"]
+}
+
+test "a pair and a rise take 24 months, and with 23 the page says that there are too few" {
+  nothing = "There's nothing to compare. Stations have to share two years of readings."
+  var stations = gauges(2, years: 2)
+  tab = open_on(stations)
+  expect tab.count(css(".pair")) == 1 and not tab.is_visible(nothing)
+  expect tab.texts(css(".rise p")) == ["Jan 1970 to Dec 1971 · 24 readings"]
+  expect tab.texts(css(".rise dd")) == ["−155.0 mm", "−155.0 mm"]
+  for edit station in stations { station.levels.truncate(23) }
+  load(tab, "levels.csv", levels_file(stations))
+  expect tab.count(css(".pair")) == 0 and tab.is_visible(nothing)
+  expect tab.texts(css(".rise p")) == ["Jan 1970 to Nov 1971 · 23 readings, too few for a trend"]
+  expect tab.texts(css(".rise dd")) == ["–", "–"]
 }

@@ -276,6 +276,20 @@ test "a dismissal covers nothing while its step is much larger, and then covers 
   expect tab.is_visible("0 to review, 0 corrected")
 }
 
+test "a dismissal whose step has been corrected says what it was for" {
+  var stations = gauges(5)
+  shift(edit stations[2], january(1980), 40)
+  tab = open_on(stations)
+  expect entries(tab) == ["Jan 1980 · +39 mm · 4 agree"]
+  dismiss(tab, "Real")
+  correct(tab, "S2", "1980-01", "−40")
+  tab.click(css(".findings .dismissed"))
+  expect tab.texts(css(".verdict")) == [
+    "This dismissal covers nothing now. It was for a blame of +39 mm in Jan 1980, "
+      + "and would cover one like that again.",
+  ]
+}
+
 test "a dismissed step that becomes a blame is listed afresh, and loading keeps or discards all" {
   set_time_limit(120s)
   var stations = gauges(3)

@@ -112,6 +112,14 @@ test "a change across a long outage is a warning, with nothing to review or acce
   expect open_on(back_in(1985, 0)).is_visible("No pair of neighbors shows a step.")
 }
 
+test "a warning says when a gauge came back lower, and that nothing was logged" {
+  tab = open_on(back_in(1985, -200))
+  expect tab.texts(css(".findings small")) == ["Jan 1985 · −199 mm · across a gap"]
+  expect tab.texts(css(".verdict"))[0]
+    .starts_with("It went out in Jan 1980, and came back 199 mm lower in Jan 1985.")
+  expect tab.is_visible("Nothing was logged here or at a neighbor.")
+}
+
 test "a change across three years is a blame, and one more missing month makes it a warning" {
   var stations = back_in(1983, 200)
   expect open_on(stations).texts(css(".findings small")) == ["Jan 1983 · +200 mm · 4 agree"]

@@ -1,37 +1,36 @@
 import json
 import test_tabs { css, open_tab }
-import ./browsing { drop_file, entries, exported, load, open_on }
-import ./rules/fixtures { coast, gauges, january, network_of, rising, shift, silence }
-import ./rules/levels_file { write_levels }
+import ./browsing { drop_file, entries, exported, levels_file, load, open_on }
+import ./rules/fixtures { exact_gauges, gauges, january, rising, shift, silence, since_1970 }
 
 with test_tabs
 
-// Four stations, of which B is off by `millimeters` from May 2008, and has a later gap.
-fn levels_csv(millimeters: Int) -> Text {
-  var stations = coast(4)
+// Four stations, of which S1 is off by `millimeters` from May 1978, and has a later gap.
+fn shifted_levels(millimeters: Int) -> Text {
+  var stations = exact_gauges(4)
   shift(edit stations[1], 100, millimeters)
   silence(edit stations[1], 180, 190)
-  write_levels(network_of(stations), stations.map(station => station.levels))
+  levels_file(stations)
 }
 
 test "loaded levels are corrected and exported, and come back exactly after a reload" {
   tab = open_tab("/")
-  load(tab, "levels.csv", levels_csv(40))
-  expect tab.texts(css(".findings small")) == ["May 2008 · +40 mm · 3 agree"]
+  load(tab, "levels.csv", shifted_levels(40))
+  expect tab.texts(css(".findings small")) == ["May 1978 · +40 mm · 3 agree"]
   tab.click("Accept correction")
-  expect exported(tab, "Corrected levels") == levels_csv(0)
-  expect exported(tab, "List of corrections").lines()[1] == `"B","2008-05","-40","blame",""`
+  expect exported(tab, "Corrected levels") == shifted_levels(0)
+  expect exported(tab, "List of corrections").lines()[1] == `"S1","1978-05","-40","blame",""`
   tab.reload()
   tab.click("Remove correction")
-  expect exported(tab, "Corrected levels") == levels_csv(40)
+  expect exported(tab, "Corrected levels") == shifted_levels(40)
 }
 
 test "adding notes keeps the corrections, and other levels discard them after a warning" {
   tab = open_tab("/")
-  load(tab, "levels.csv", levels_csv(40))
+  load(tab, "levels.csv", shifted_levels(40))
   tab.click("Accept correction")
-  load(tab, "notes.csv", "station,month,note\nB,2008-04,New pier")
-  expect tab.is_visible("B is corrected") and tab.texts(css(".notes p")) == ["New pier"]
+  load(tab, "notes.csv", "station,month,note\nS1,1978-04,New pier")
+  expect tab.is_visible("S1 is corrected") and tab.texts(css(".notes p")) == ["New pier"]
   tab.click("Load data")
   expect tab.is_visible("Opening other levels discards your 1 correction.")
   tab.click("Back to the sample")
@@ -40,27 +39,27 @@ test "adding notes keeps the corrections, and other levels discard them after a 
 
 test "loading the levels again warns that their benchmarks and notes will go" {
   tab = open_tab("/")
-  load(tab, "levels.csv", levels_csv(40))
-  load(tab, "stations.csv", "station,benchmark\nA,Town hall\nC,Town hall")
-  load(tab, "notes.csv", "station,month,note\nB,2008-04,New pier")
+  load(tab, "levels.csv", shifted_levels(40))
+  load(tab, "stations.csv", "station,benchmark\nS0,Town hall\nS2,Town hall")
+  load(tab, "notes.csv", "station,month,note\nS1,1978-04,New pier")
   tab.click("Load data")
-  drop_file(tab, "again.csv", levels_csv(40))
+  drop_file(tab, "again.csv", shifted_levels(40))
   expect tab.texts(css(".alert.warning"))
     == ["This leaves out what you loaded before: 2 benchmarks, 1 note."]
 }
 
 test "whichever files are chosen, there's a warning just if something saved would be lost" {
   set_time_limit(300s)
-  stations = "station,latitude,longitude,benchmark\nA,57,-8,Town hall"
-  notes = "station,month,note\nB,2008-04,New pier"
+  stations = "station,latitude,longitude,benchmark\nS0,57,-8,Town hall"
+  notes = "station,month,note\nS1,1978-04,New pier"
   chosen = [
-    each("", levels_csv(0)),
-    each("", stations, "station,benchmark\nA,", "station,latitude,longitude\nA,,"),
-    each("", notes, "station,month,note\nC,1999-01,Painted"),
+    each("", shifted_levels(0)),
+    each("", stations, "station,benchmark\nS0,", "station,latitude,longitude\nS0,,"),
+    each("", notes, "station,month,note\nS2,1969-01,Painted"),
   ]
   tab = open_tab("/")
   tab.click("Load data")
-  for text in [levels_csv(40), stations, notes] { drop_file(tab, "first.csv", text) }
+  for text in [shifted_levels(40), stations, notes] { drop_file(tab, "first.csv", text) }
   tab.click("Open")
   tab.click("Load data")
   for text in chosen.filter(text => text != "") { drop_file(tab, "next.csv", text) }
@@ -84,19 +83,19 @@ test "three months of 0, −99 or 32767 give the same rise and export as three b
 }
 
 test "work that was saved with a 0 opens without it, and keeps its corrections through a load" {
-  var stations = coast(4)
+  var stations = exact_gauges(4)
   shift(edit stations[1], 100, 40)
   stations[1].levels[180..190].fill(0)
   var work = Work()
-  work.load(network_of(stations), network_of(coast(2)))
+  work.load(since_1970(stations), since_1970(exact_gauges(2)))
   _ = work.accept(1, 100, -40)
   tab = open_tab("/")
   tab.store(:local, "study", json.encode(work))
   tab.reload()
-  expect exported(tab, "Corrected levels") == levels_csv(0)
-  same_levels = write_levels(network_of(stations), stations.map(station => station.levels))
-  load(tab, "again.csv", each(same_levels, "station,month,note\nB,2008-04,New pier"))
-  expect tab.texts(css(".findings small")) == ["May 2008 · corrected by −40 mm"]
+  expect exported(tab, "Corrected levels") == shifted_levels(0)
+  same_levels = levels_file(stations)
+  load(tab, "again.csv", each(same_levels, "station,month,note\nS1,1978-04,New pier"))
+  expect tab.texts(css(".findings small")) == ["May 1978 · corrected by −40 mm"]
 }
 
 test "work that was saved before corrections had a basis opens with them as accepted blames" {
@@ -119,21 +118,22 @@ test "a bad file can be replaced, and canceling changes nothing" {
   drop_file(tab, "bad.csv", "month,A,B\n2000-01,1,2\n2000-02,x,2")
   expect tab.is_visible("bad.csv, line 3: “x” isn't a whole number of millimeters.")
   expect tab.is_disabled("Open")
-  drop_file(tab, "good.csv", levels_csv(0))
-  expect tab.is_visible("4 stations · Jan 2000 to Dec 2019 · 0 notes")
+  drop_file(tab, "good.csv", shifted_levels(0))
+  expect tab.is_visible("4 stations · Jan 1970 to Dec 1989 · 0 notes")
   tab.click("Cancel")
   expect tab.is_visible("Port Ansel moved")
 }
 
 test "two tabs share corrections, and one survives the other loading a smaller network" {
+  set_time_limit(120s)
   (one, other) = (open_tab("/"), open_tab("/"))
   other.click(css(".findings b", text: "Holm Pier"))
   other.press_in("Last cursor", "left")
   one.click("Accept correction")
   other.click("Accept correction")
   expect one.is_visible("6 to review, 2 corrected")
-  load(one, "levels.csv", levels_csv(0))
-  expect other.texts(css(".cursor")) == ["Jan 2000", "Dec 2019"]
+  load(one, "levels.csv", shifted_levels(0))
+  expect other.texts(css(".cursor")) == ["Jan 1970", "Dec 1989"]
   expect other.is_visible("No pair of neighbors shows a step.")
 }
 

@@ -64,7 +64,7 @@ test "work that was saved before there were marks opens with none" {
 }
 
 // Each entry, without its size, once that's found to be within 10 mm of `size` in January 1980.
-fn listed(tab: BrowserTab, size: Int) -> List<Text> {
+fn entries_of_size(tab: BrowserTab, size: Int) -> List<Text> {
   (titles, details) = (tab.texts(css(".findings b")), entries(tab))
   List.filled_by(titles.size, at => {
     parts = details[at].split_text(" · ").list()
@@ -86,10 +86,10 @@ fn because(marks: Str) -> List<Text> {
 
 test "a mark breaks a tie between two camps, and its blames are accepted as usual" {
   tab = open_on(rising(4, [0, 1]))
-  expect listed(tab, 50)
+  expect entries_of_size(tab, 50)
     == ["S0 or S2", "S0 or S3", "S1 or S2", "S1 or S3"].map(pair => "{pair}: unresolved")
   load(tab, "stations.csv", "station,steady\nS3,yes")
-  expect listed(tab, 50) == ["S0: 2 agree", "S1: 2 agree"]
+  expect entries_of_size(tab, 50) == ["S0: 2 agree", "S1: 2 agree"]
   for station in ["S0", "S1"] { expect decided(tab, station) == because("S3 is steady") }
   for station in ["S0", "S1"] {
     tab.click(css(".findings b", text: station))
@@ -102,25 +102,25 @@ test "a mark breaks a tie between two camps, and its blames are accepted as usua
 
 test "a mark overturns the majority, through a reload, until it's taken off" {
   tab = open_on(rising(5, [0, 1, 2]))
-  expect listed(tab, -50) == ["S3: 3 agree", "S4: 3 agree"]
+  expect entries_of_size(tab, -50) == ["S3: 3 agree", "S4: 3 agree"]
   load(tab, "stations.csv", "station,steady\nS4,YES")
-  expect listed(tab, 50) == ["S0: 2 agree", "S1: 2 agree", "S2: 2 agree"]
+  expect entries_of_size(tab, 50) == ["S0: 2 agree", "S1: 2 agree", "S2: 2 agree"]
   tab.reload()
-  expect listed(tab, 50) == ["S0: 2 agree", "S1: 2 agree", "S2: 2 agree"]
+  expect entries_of_size(tab, 50) == ["S0: 2 agree", "S1: 2 agree", "S2: 2 agree"]
   load(tab, "stations.csv", "station,steady\nS4,no")
-  expect listed(tab, -50) == ["S3: 3 agree", "S4: 3 agree"]
+  expect entries_of_size(tab, -50) == ["S3: 3 agree", "S4: 3 agree"]
 }
 
 test "a mark at the end of a coast pins the three stations that rose" {
   tab = open_on(rising(12, [1, 2, 3]))
   mark(tab, ["S0"])
-  expect listed(tab, 50) == ["S1: 2 agree", "S2: 2 agree", "S3: 3 agree"]
+  expect entries_of_size(tab, 50) == ["S1: 2 agree", "S2: 2 agree", "S3: 3 agree"]
 }
 
 test "where every other station is steady, each blame names just its own steady neighbors" {
   tab = open_on(rising(7, [0, 2, 4, 6]))
   mark(tab, ["S1", "S3", "S5"])
-  expect listed(tab, 50) == ["S0: 2 agree", "S2: 3 agree", "S4: 3 agree", "S6: 2 agree"]
+  expect entries_of_size(tab, 50) == ["S0: 2 agree", "S2: 3 agree", "S4: 3 agree", "S6: 2 agree"]
   expect decided(tab, "S2") == because("S1, S3 and S5 are steady")
   expect decided(tab, "S0") == because("S1 and S3 are steady")
 }
@@ -128,7 +128,7 @@ test "where every other station is steady, each blame names just its own steady 
 test "steps between steady stations stay unresolved" {
   tab = open_on(rising(5, [2]))
   mark(tab, ["S0", "S1", "S2", "S3", "S4"])
-  expect listed(tab, 50)
+  expect entries_of_size(tab, 50)
     == ["S0 or S2", "S1 or S2", "S2 or S3", "S2 or S4"].map(pair => "{pair}: unresolved")
   expect tab.texts(css(".verdict"))[0]
     .ends_with("Steady marks rule out both, so neither is blamed.")
@@ -137,7 +137,7 @@ test "steps between steady stations stay unresolved" {
 test "steady neighbors that disagree leave it to the vote" {
   tab = open_on(rising(5, [0, 1]))
   mark(tab, ["S1", "S4"])
-  expect listed(tab, 50)
+  expect entries_of_size(tab, 50)
     == ["S0: 3 agree", "S1 or S2: unresolved", "S1 or S3: unresolved", "S1 or S4: unresolved"]
   expect decided(tab, "S0") == []
   tab.click(css(".findings b", text: "S1 or S2"))

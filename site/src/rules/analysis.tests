@@ -1,114 +1,110 @@
 import random
-import ./fixtures {
-  coast, fill_in, gauges, january, network_of, round_off, shift, silence, since_1970,
-}
+import ./fixtures { exact_gauges, fill_in, gauges, january, round_off, shift, silence }
 import ./network { Position, Station }
-
-fn verdicts_on(stations: List<Station>) -> Verdicts {
-  analyze(network_of(stations), Ledger()).verdicts
-}
+import ./outcomes { analysis_of, unexplained_pairs }
 
 // The station, the month and the size of each blame.
-fn blamed(stations: List<Station>) -> List<(Int, Int, Int)> {
-  verdicts_on(stations).blames
+fn blame_summaries(stations: List<Station>) -> List<(Int, Int, Int)> {
+  analysis_of(stations).verdicts.blames
     .map(it => (Int(it.station), Int(it.step.month), it.step.millimeters))
     .sorted()
 }
 
 test "the station that moved is blamed, wherever it is in the list" {
   moved = each(0..6)
-  var stations = coast(6)
+  var stations = exact_gauges(6)
   shift(edit stations[moved], 100, -35)
-  expect blamed(stations) == [(moved, 100, -35)]
-  expect verdicts_on(stations).unexplained == []
+  expect blame_summaries(stations) == [(moved, 100, -35)]
+  expect analysis_of(stations).verdicts.unexplained == []
 }
 
 test "two neighbors are enough, and one isn't" {
-  var stations = coast(3)
+  var stations = exact_gauges(3)
   shift(edit stations[0], 100, 40)
-  expect blamed(stations) == [(0, 100, 40)]
+  expect blame_summaries(stations) == [(0, 100, 40)]
   _ = stations.pop()
-  expect blamed(stations) == []
-  expect verdicts_on(stations).unexplained.map(it => (it.station, it.neighbor)) == [(0, 1)]
+  expect blame_summaries(stations) == []
+  expect unexplained_pairs(analysis_of(stations)) == [(0, 1)]
 }
 
 test "two neighbors on one benchmark count once, and are blamed when it moves" {
-  var stations = coast(4)
+  var stations = exact_gauges(4)
   for twin in [1, 2] {
     stations[twin].benchmark = "Town hall"
     shift(edit stations[twin], 100, 40)
   }
 
-  expect blamed(stations) == [(1, 100, 40), (2, 100, 40)]
+  expect blame_summaries(stations) == [(1, 100, 40), (2, 100, 40)]
   _ = stations.pop()
-  expect blamed(stations) == []
+  expect blame_summaries(stations) == []
 }
 
 test "a neighbor that's loaded twice counts once" {
-  var stations = coast(3)
+  var stations = exact_gauges(3)
   shift(edit stations[1], 100, 40)
   stations[2].levels = stations[1].levels
-  expect blamed(stations) == []
+  expect blame_summaries(stations) == []
 }
 
 test "neighbors have to agree on the direction, the size and the date" {
   (month, millimeters) = each((100, -40), (100, 81), (107, 40))
-  var stations = coast(3)
+  var stations = exact_gauges(3)
   shift(edit stations[1], 100, 40)
   shift(edit stations[2], month, millimeters)
-  expect blamed(stations).all(blame => blame.0 != 0)
+  expect blame_summaries(stations).all(blame => blame.0 != 0)
 }
 
 test "a sound station isn't blamed when two of its neighbors move together" {
-  var stations = coast(5)
+  var stations = exact_gauges(5)
   shift(edit stations[1], 100, 40)
   shift(edit stations[3], 100, 40)
-  expect blamed(stations) == [(1, 100, 40), (3, 100, 40)]
+  expect blame_summaries(stations) == [(1, 100, 40), (3, 100, 40)]
 }
 
 test "a neighbor that comes back from a long gap at the same level still counts against a blame" {
-  var stations = coast(4)
+  var stations = exact_gauges(4)
   shift(edit stations[1], 100, 40)
   shift(edit stations[2], 100, 40)
   silence(edit stations[3], 80, 120)
-  expect blamed(stations).all(blame => blame.0 != 0)
+  expect blame_summaries(stations).all(blame => blame.0 != 0)
 }
 
 test "nobody is blamed when half of the stations move and half don't" {
-  var stations = coast(4)
+  var stations = exact_gauges(4)
   shift(edit stations[2], 100, 40)
   shift(edit stations[3], 100, 40)
-  expect blamed(stations) == []
+  expect blame_summaries(stations) == []
 }
 
 test "a neighbor that wasn't recording isn't a witness" {
-  var stations = coast(3)
+  var stations = exact_gauges(3)
   shift(edit stations[0], 100, 40)
   silence(edit stations[2], 50, 100)
-  expect blamed(stations) == []
+  expect blame_summaries(stations) == []
 }
 
 test "neighbors' gaps don't delay the date" {
-  var stations = coast(4)
+  var stations = exact_gauges(4)
   shift(edit stations[0], 100, 40)
   silence(edit stations[1], 95, 115)
   silence(edit stations[2], 95, 115)
-  expect verdicts_on(stations).blames.map(it => (it.step.earliest, it.step.month)) == [(100, 100)]
+  expect analysis_of(stations).verdicts.blames.map(it => (it.step.earliest, it.step.month))
+    == [(100, 100)]
 }
 
 test "a correction clears its step from every pair" {
-  var stations = coast(5), ledger = Ledger()
+  var stations = exact_gauges(5), ledger = Ledger()
   shift(edit stations[2], 100, 40)
   _ = ledger.accept(2, 100, -40)
-  expect analyze(network_of(stations), ledger).pairs.all(pair => pair.steps.is_empty())
+  expect analysis_of(stations, ledger: ledger).pairs.all(pair => pair.steps.is_empty())
 }
 
 test "a station's gap doesn't join two neighbors' own shifts into one of its own" {
-  var stations = coast(3)
+  var stations = exact_gauges(3)
   silence(edit stations[0], 98, 132)
   shift(edit stations[1], 100, 40)
   shift(edit stations[2], 130, 40)
-  expect blamed(stations) == [(1, 100, 40), (2, 130, 40)]
+  expect blame_summaries(stations) == [(1, 100, 40), (2, 130, 40)]
 }
 
 // What a station does at month 100.
@@ -120,7 +116,7 @@ fn cast(count: Int, number: Int) -> List<Part> {
 }
 
 fn acted(parts: [Part]) -> List<Station> {
-  var stations = coast(parts.size)
+  var stations = exact_gauges(parts.size)
   for at, part in parts {
     if part == :rises { shift(edit stations[at], 100, 40) }
     if part == :is_out { silence(edit stations[at], 50, 150) }
@@ -144,7 +140,7 @@ fn outvoted(parts: [Part]) -> List<(Int, Int, Int)> {
 test "in every network of up to five, just the smaller camp is blamed" {
   count = each(2..=5)
   parts = cast(count, each(0..3.pow(count)))
-  expect blamed(acted(parts)) == outvoted(parts)
+  expect blame_summaries(acted(parts)) == outvoted(parts)
 }
 
 // The same with some stations marked steady, from the ticket's words.
@@ -164,7 +160,7 @@ test "in every network of up to five, every choice of marks blames just whom it 
   set_time_limit(120s)
   count = each(2..=5)
   parts = cast(count, each(0..3.pow(count)))
-  results = analyze(network_of(acted(parts)), Ledger())
+  results = analysis_of(acted(parts))
   for bits in 0..2.pow(count) {
     steady = List.filled_by(count, at => at).filter(at => bits / 2.pow(at) % 2 == 1)
     verdicts = assign_blame(results.ties, results.pairs, steady)
@@ -194,48 +190,48 @@ test "in every network of up to five, copies of a record change no other station
     shift(edit stations[2], 0, 500 * number)
   }
 
-  originals = blamed(stations)
+  originals = blame_summaries(stations)
     .filter(it => not (2 <= it.0 < 2 + copies))
     .map(((at, month, size)) => (if at < 2 { at } else { at - copies }, month, size))
   expect originals == outvoted(parts)
 }
 
 test "a copied record has no more say in a step's size" {
-  var stations = coast(3)
+  var stations = exact_gauges(3)
   shift(edit stations[0], 100, 40)
   shift(edit stations[2], 100, -8)
-  expect blamed(stations) == [(0, 100, 44)]
+  expect blame_summaries(stations) == [(0, 100, 44)]
   stations.push(copy stations[2])
-  expect blamed(stations) == [(0, 100, 44)]
+  expect blame_summaries(stations) == [(0, 100, 44)]
 }
 
 test "a copy of a gauge and the gauge's twin on its benchmark are one witness" {
-  var stations = coast(3)
+  var stations = exact_gauges(3)
   shift(edit stations[1], 100, 40)
   shift(edit stations[2], 100, 40)
   stations.push(copy stations[1])
   stations[2].benchmark = "Town hall"
   stations[3].benchmark = "Town hall"
-  expect blamed(stations) == []
+  expect blame_summaries(stations) == []
 }
 
 test "a copy in which one month in fifteen was edited isn't a second witness" {
-  var stations = coast(3)
+  var stations = exact_gauges(3)
   shift(edit stations[1], 100, 40)
   stations[2].levels = stations[1].levels
   for month in 5..240 by 15 { stations[2].levels[month] = 7000 }
-  expect blamed(stations) == []
+  expect blame_summaries(stations) == []
 }
 
 test "a record that was filled in from a neighbor's isn't a second witness to its shift" {
-  var stations = coast(3)
+  var stations = exact_gauges(3)
   shift(edit stations[1], 100, 40)
   fill_in(edit stations, 2, 1, 60, 240)
-  expect blamed(stations) == []
+  expect blame_summaries(stations) == []
 }
 
 test "a sound gauge isn't blamed for one neighbor's shift, however that was copied" (seed: u16) {
-  var stations = coast(3), rng = random.new(seed)
+  var stations = exact_gauges(3), rng = random.new(seed)
   shift(edit stations[1], 100, 40)
   if each(true, false) {
     fill_in(edit stations, 2, 1, rng.between(0, 100), rng.between(112, 240))
@@ -244,7 +240,7 @@ test "a sound gauge isn't blamed for one neighbor's shift, however that was copi
     for _ in 0..rng.between(0, 20) { stations[2].levels[rng.below(240)] = rng.between(6800, 7400) }
   }
 
-  expect blamed(stations).all(blame => blame.0 != 0 or blame.1 != 100)
+  expect blame_summaries(stations).all(blame => blame.0 != 0 or blame.1 != 100)
 }
 
 test "a copy in centimeters, or one that's a millimeter out, isn't a second witness" {
@@ -257,7 +253,7 @@ test "a copy in centimeters, or one that's a millimeter out, isn't a second witn
     for edit level in stations[2].levels { level = level.map(it => it + 100 + rng.between(-1, 1)) }
   }
 
-  verdicts = analyze(since_1970(stations), Ledger()).verdicts
+  verdicts = analysis_of(stations).verdicts
   expect verdicts.blames.map(it => it.station) == []
   expect verdicts.unexplained.map(it => (it.station, it.neighbor, it.step.month))
     == [(0, 1, 120), (0, 2, 120)]
@@ -288,43 +284,43 @@ test "a sound gauge isn't blamed for one neighbor's shift, however its copies we
     blur(edit stations[at], edit rng)
   }
 
-  expect analyze(since_1970(stations), Ledger()).verdicts.blames.map(it => it.station) == []
+  expect analysis_of(stations).verdicts.blames.map(it => it.station) == []
 }
 
-// A and B each move by 7 mm, which is too little to be a step against anyone else.
-fn parting(count: Int) -> List<Station> {
-  var stations = coast(count)
+// S0 and S1 each move by 7 mm, which is too little to be a step against anyone else.
+fn barely_apart(count: Int) -> List<Station> {
+  var stations = exact_gauges(count)
   shift(edit stations[0], 100, 7)
   shift(edit stations[1], 100, -7)
   stations
 }
 
 test "a step in one pair alone is refuted by two other neighbors, but not by one or its copy" {
-  verdicts = verdicts_on(parting(4))
+  verdicts = analysis_of(barely_apart(4)).verdicts
   expect verdicts.unexplained == []
   expect verdicts.refuted.map(it => (it.station, it.neighbor)) == [(0, 1)]
-  var stations = parting(3)
+  var stations = barely_apart(3)
   if each(false, true) { stations.push(copy stations[2]) }
-  expect verdicts_on(stations).unexplained.map(it => (it.station, it.neighbor)) == [(0, 1)]
+  expect unexplained_pairs(analysis_of(stations)) == [(0, 1)]
 }
 
 test "a step between two halves of a coast is never refuted" {
   count = each(4..=12)
-  var stations = coast(count)
+  var stations = exact_gauges(count)
   for at in 0..each(1..count) { shift(edit stations[at], 100, 40) }
-  verdicts = verdicts_on(stations)
+  verdicts = analysis_of(stations).verdicts
   expect verdicts.refuted == [] and verdicts.blames.size + verdicts.unexplained.size > 0
 }
 
 test "a step in the only pair that links two groups isn't refuted" {
-  var stations = coast(11)
+  var stations = exact_gauges(11)
   for at, longitude in [0.0, 0.1, 0.2, 0.3, 0.4, 2.18, 4.2, 4.3, 4.4, 4.5, 4.6] {
     stations[at].position = Position { latitude: 0.0, longitude }
     if at > 5 { shift(edit stations[at], 100, 40) }
   }
 
-  // F is midway, and just one of its four nearest is in the second group.
-  expect verdicts_on(stations).unexplained.map(it => (it.station, it.neighbor)) == [(5, 6)]
+  // S5 is midway, and just one of its four nearest is in the second group.
+  expect unexplained_pairs(analysis_of(stations)) == [(5, 6)]
 }
 
 // Whether S0's shift is listed against S1, when its other neighbors are very noisy.
@@ -338,7 +334,7 @@ fn is_listed_beside_noise(seed: Int) -> Bool {
     }
   }
 
-  verdicts = analyze(since_1970(stations), Ledger()).verdicts
+  verdicts = analysis_of(stations).verdicts
   listed = verdicts.unexplained + verdicts.blames.flat_map(it => it.witnesses)
   listed.any(
     it => (it.station, it.neighbor) == (0, 1)

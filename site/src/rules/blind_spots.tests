@@ -1,11 +1,9 @@
 // A neighbor that was out between two of a station's steps.
 import random
-import ./analysis { analyze_without }
-import ./corrections { Ledger }
 import ./findings { Stance }
-import ./fixtures { gauges, january, shift, silence, since_1970 }
+import ./fixtures { gauges, january, shift, silence }
 import ./network { Station }
-import ./outcomes { blames_on, expect_blames, findings_on, rows_of }
+import ./outcomes { analysis_of, blames_on, expect_blames, findings_on, rows_of }
 import ./spans { Span }
 
 // S2 moves by one amount in January 1980, and by another in a later month.
@@ -27,7 +25,7 @@ test "a neighbor that missed a temporary shift doesn't deny it, marked or not" {
   var stations = moving_twice(count, each(1..=20), 80, january(1982), -80)
   stations[3].is_steady = each(false, true)
   span = Span { id: 1, station: 3, first: january(1980), last: january(1982) - 1, reason: "Silted" }
-  with_span = analyze_without(since_1970(stations), Ledger(), [span]).verdicts
+  with_span = analysis_of(stations, spans: [span]).verdicts
   silence(edit stations[3], january(1980), january(1982))
   blames = blames_on(stations)
   expect_blames(blames, [(2, january(1980), 80), (2, january(1982), -80)])

@@ -1,34 +1,33 @@
 import random
-import ./analysis { analyze }
-import ./fixtures { coast, network_of, shift, silence, spells }
+import ./fixtures { exact_gauges, shift, silence, since_1970, spells }
+import ./outcomes { analysis_of }
 
 test "nearby notes are within a year of the gap, at the station and then at its neighbors" {
-  var stations = coast(9)
+  var stations = exact_gauges(9)
   shift(edit stations[0], 100, 40)
   silence(edit stations[0], 90, 100)
   entries = [(1, 95), (0, 113), (0, 112), (0, 77), (0, 78), (8, 100)]
   notes = entries.map(((station, month)) => Note { station, month, text: "" })
-  network = Network { ..network_of(stations), notes }
-  results = analyze(network, Ledger())
+  network = Network { ..since_1970(stations), notes }
+  results = analysis_of(stations)
   near = notes_near(network, results.pairs, list_findings(results, Ledger())[0])
   expect near.map(note => (note.station, note.month)) == [(0, 78), (0, 112), (1, 95)]
 }
 
 test "each neighbor's testimony says why it counts or doesn't" {
-  var stations = coast(5)
+  var stations = exact_gauges(5)
   shift(edit stations[4], 100, 40)
   silence(edit stations[0], 50, 150)
   stations[1].benchmark = "Town hall"
   stations[2].benchmark = "Town hall"
-  network = network_of(stations)
-  results = analyze(network, Ledger())
+  results = analysis_of(stations)
   heard = testimonies(results.ties, results.pairs, list_findings(results, Ledger())[0], 4)
   expect heard.map(it => (it.neighbor, it.stance, it.millimeters))
     == [(1, :witness, 40), (3, :witness, 40), (2, :echo, 40), (0, :silent, none)]
 }
 
 test "a neighbor that moved too sees no step, and one that's noisy can't tell" {
-  var stations = coast(5), rng = random.new(3)
+  var stations = exact_gauges(5), rng = random.new(3)
   shift(edit stations[0], 100, 40)
   shift(edit stations[1], 100, 40)
   for edit level in stations[2].levels {
@@ -36,32 +35,32 @@ test "a neighbor that moved too sees no step, and one that's noisy can't tell" {
     level = level.map(it => it + wobble)
   }
 
-  network = network_of(stations)
+  results = analysis_of(stations)
   step = Step { earliest: 100, month: 100, millimeters: 40 }
   finding = Finding.unresolved(Sighting { station: 0, neighbor: 3, step })
-  heard = testimonies(Ties(network), analyze(network, Ledger()).pairs, finding, 0)
+  heard = testimonies(results.ties, results.pairs, finding, 0)
   expect heard.map(it => (it.neighbor, it.stance))
     == [(3, :stepped), (4, :stepped), (1, :level), (2, :noisy)]
 }
 
 test "a neighbor whose step could be noise speaks neither for a station nor against it" {
-  network = network_of(coast(2))
+  results = analysis_of(exact_gauges(2))
   step = Step { earliest: 100, month: 100, millimeters: 40 }
-  pair = analyze(network, Ledger()).pairs[0]
-  expect why_unseen(Ties(network), pair, step) == :level
-  expect why_unseen(Ties(network), Pair { ..pair, doubtful: [step] }, step) == :noisy
+  pair = results.pairs[0]
+  expect why_unseen(results.ties, pair, step) == :level
+  expect why_unseen(results.ties, Pair { ..pair, doubtful: [step] }, step) == :noisy
 }
 
 test "nor does one whose readings moved as far as those of a neighbor that agrees" {
-  var stations = coast(4)
+  var stations = exact_gauges(4)
   shift(edit stations[0], 100, 40)
-  (against_c, stance) = each((25, Stance.noisy), (27, Stance.level))
-  shift(edit stations[2], 100, 40 - against_c)
+  (against_s2, stance) = each((25, Stance.noisy), (27, Stance.level))
+  shift(edit stations[2], 100, 40 - against_s2)
   shift(edit stations[3], 100, 40 - 26)
-  network = network_of(stations)
+  results = analysis_of(stations)
 
-  // The search is made to miss A's step against D, as it could in noise.
-  var pairs = analyze(network, Ledger()).pairs
+  // The search is made to miss S0's step against S3, as it could in noise.
+  var pairs = results.pairs
   for edit pair in pairs {
     if pair.has(3) { pair.steps = [] }
     pair.own_steps.retain(it => it.neighbor != 3)
@@ -69,17 +68,17 @@ test "nor does one whose readings moved as far as those of a neighbor that agree
 
   step = Step { earliest: 100, month: 100, millimeters: 40 }
   seen = Sighting { station: 0, neighbor: 1, step }
-  heard = testimonies(Ties(network), pairs, :unresolved(each(seen, seen.reversed())), 0)
+  heard = testimonies(results.ties, pairs, :unresolved(each(seen, seen.reversed())), 0)
   expect heard.first_where(it => it.neighbor == 3)?.stance == stance
 }
 
-// What D says of A's shift, if D is missing these runs of months, and the stations that are blamed.
+// What S3 says of S0's shift, if S3 is missing these runs of months, and the stations that are
+// blamed.
 fn hearing_with_gaps(gaps: [(Int, Int)]) -> (Stance, List<Size>) {
-  var stations = coast(4)
+  var stations = exact_gauges(4)
   shift(edit stations[0], 100, 40)
   for (from, to) in gaps { silence(edit stations[3], from, to) }
-  network = network_of(stations)
-  results = analyze(network, Ledger())
+  results = analysis_of(stations)
   heard = testimonies(results.ties, results.pairs, list_findings(results, Ledger())[0], 0)
   stance = heard.first_where(it => it.neighbor == 3)?.stance else :silent
   (stance, results.verdicts.blames.map(it => it.station))
@@ -93,7 +92,7 @@ test "a neighbor whose record is too short to show a step doesn't speak against 
   expect hearing_with_gaps([(0, 82), (118, 240)]) == (:silent, [0])
 }
 
-// The same, if D is on and off by turns.
+// The same, if S3 is on and off by turns.
 fn hearing_with_spells(seed: Int) -> (Stance, List<Size>) {
   var rng = random.new(seed), gaps = List<(Int, Int)>()
   for month, is_read in spells(edit rng, 240) {

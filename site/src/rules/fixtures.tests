@@ -2,20 +2,6 @@ import random
 import time { YearMonth }
 import ./network { Network, Station }
 
-// Twenty years at stations A, B, C and so on, with loud shared weather and a little noise each.
-pub fn coast(count: Int) -> List<Station> {
-  var rng = random.new(7)
-  weather = List.filled_by(240, _ => rng.between(-150, 150))
-  List.filled_by(count, at => Station {
-    name: "{Char(u8(65 + at))}",
-    levels: weather.map(level => some(7000 + 100 * at + level + rng.between(-1, 1))),
-  })
-}
-
-pub fn network_of(take stations: List<Station>) -> Network {
-  Network { start: YearMonth { year: 2000, month: 1 }, months: 240, stations }
-}
-
 // Stations S0, S1 and so on, which share their weather, rise at different rates, and each have
 // `noise` millimeters of their own.
 pub fn gauges(count: Int, seed: Int = 1, years: Int = 30, noise: F64 = 3.0) -> List<Station> {
@@ -29,6 +15,17 @@ pub fn gauges(count: Int, seed: Int = 1, years: Int = 30, noise: F64 = 3.0) -> L
     })
 
     Station { name: "S{at}", levels }
+  })
+}
+
+// Twenty years at stations that don't drift, and stray by a millimeter at most. So a shift is
+// measured at exactly its size, which it seldom is among `gauges`.
+pub fn exact_gauges(count: Int) -> List<Station> {
+  var rng = random.new(7)
+  weather = List.filled_by(240, _ => rng.between(-150, 150))
+  List.filled_by(count, at => Station {
+    name: "S{at}",
+    levels: weather.map(level => some(7000 + 100 * at + level + rng.between(-1, 1))),
   })
 }
 

@@ -45,7 +45,7 @@ test "a level that just happens to equal a marker is kept" {
 }
 
 // A's levels as they're read back from a file.
-fn loaded(levels: [Int]) -> List<Int?> {
+fn read_back(levels: [Int]) -> List<Int?> {
   rows =
     List.filled_by(levels.size, at => "{2000 + at / 12}-{(at % 12 + 1).zero_pad(2)},{levels[at]},1")
   load(["month,A,B\n{rows.join("\n")}"]).stations[0].levels
@@ -62,17 +62,18 @@ test "0, −99 and 32767 are missing just if no ordinary reading is within half 
     written.insert(rng.below(written.size), [0, -99, 32767][rng.below(3)])
   }
 
-  expect loaded(written) == written.map(level => if ordinary.any(it => (it - level).abs() <= 500) {
-    some(level)
-  } else {
-    none
-  })
+  expect read_back(written)
+    == written.map(level => if ordinary.any(it => (it - level).abs() <= 500) {
+      some(level)
+    } else {
+      none
+    })
 }
 
 test "half a meter is near enough, and other markers don't count as ordinary readings" {
-  expect loaded([500, 0, -99]) == [500, 0, none] and loaded([501, 0]) == [501, none]
-  expect loaded([7000, 0, -99, -999, 32767]) == [7000, none, none, none, none]
-  expect loaded([-150, 0, 0, 0, 150, -99, -99, -99]) == [-150, 0, 0, 0, 150, -99, -99, -99]
+  expect read_back([500, 0, -99]) == [500, 0, none] and read_back([501, 0]) == [501, none]
+  expect read_back([7000, 0, -99, -999, 32767]) == [7000, none, none, none, none]
+  expect read_back([-150, 0, 0, 0, 150, -99, -99, -99]) == [-150, 0, 0, 0, 150, -99, -99, -99]
 }
 
 test "stations and notes are matched by name, whichever file comes first" {

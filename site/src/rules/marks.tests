@@ -1,46 +1,37 @@
 import random
-import ./analysis { Analysis, analyze, analyze_without }
+import ./analysis { Analysis }
 import ./corrections { Ledger }
 import ./findings { deciding_marks, is_ruled_out }
-import ./fixtures { gauges, january, rising, shift, silence, since_1970 }
+import ./fixtures { gauges, january, rising, shift, silence }
 import ./network { Station }
-import ./outcomes { blames_on, expect_blames, rows_of }
+import ./outcomes { analysis_of, blames_on, expect_blames, rows_of, unexplained_pairs }
 import ./spans { Span }
 
-fn with_marks(take stations: List<Station>, steady: [Int]) -> Analysis {
-  for at in steady { stations[at].is_steady = true }
-  analyze(since_1970(stations), Ledger())
-}
-
-fn blamed(results: Analysis) -> List<Size> {
+fn blamed_stations(results: Analysis) -> List<Size> {
   results.verdicts.blames.map(it => it.station).sorted()
 }
 
-fn unresolved(results: Analysis) -> List<(Size, Size)> {
-  results.verdicts.unexplained.map(it => (it.station, it.neighbor))
-}
-
 test "a steady station isn't enough for a blame by itself, or with its twin" {
-  results = with_marks(rising(2, [0]), [1])
-  expect blamed(results) == [] and unresolved(results) == [(0, 1)]
+  results = analysis_of(rising(2, [0]), steady: [1])
+  expect blamed_stations(results) == [] and unexplained_pairs(results) == [(0, 1)]
   var stations = rising(3, [0])
   for twin in [1, 2] { stations[twin].benchmark = "Town hall" }
-  expect blamed(with_marks(stations, [1, 2])) == []
+  expect blamed_stations(analysis_of(stations, steady: [1, 2])) == []
 }
 
 test "a steady neighbor pins a step though its twin is the witness" {
   var stations = rising(5, [0, 1])
   for twin in [3, 4] { stations[twin].benchmark = "Town hall" }
-  expect blamed(with_marks(stations, [])) == []
-  expect blamed(with_marks(stations, [4])) == [0, 1]
+  expect blamed_stations(analysis_of(stations)) == []
+  expect blamed_stations(analysis_of(stations, steady: [4])) == [0, 1]
 }
 
 test "a station that kept level with its steady twin isn't blamed" {
   var stations = rising(5, [0, 1, 2])
   for twin in [3, 4] { stations[twin].benchmark = "Town hall" }
-  expect blamed(with_marks(stations, [])) == [3, 4]
-  results = with_marks(stations, [4])
-  expect blamed(results) == [] and unresolved(results).size == 6
+  expect blamed_stations(analysis_of(stations)) == [3, 4]
+  results = analysis_of(stations, steady: [4])
+  expect blamed_stations(results) == [] and unexplained_pairs(results).size == 6
   for step in results.verdicts.unexplained {
     expect not is_ruled_out(results, step) and is_ruled_out(results, step.reversed())
   }
@@ -51,24 +42,25 @@ test "a steady neighbor that was out, or is set aside, says nothing either way" 
   stations[4].is_steady = true
   span = Span { id: 1, station: 4, first: january(1975), last: january(1985), reason: "Silted" }
   shift(edit stations[4], january(1980), each(0, 50))
-  expect blamed(analyze_without(since_1970(stations), Ledger(), [span])) == [0]
+  expect blamed_stations(analysis_of(stations, spans: [span])) == [0]
   silence(edit stations[4], january(1975), january(1985))
-  expect blamed(with_marks(stations, [])) == [0]
+  expect blamed_stations(analysis_of(stations)) == [0]
 }
 
 test "a mistaken correction of a steady station moves its levels, and gets nobody blamed" {
   var stations = gauges(5), ledger = Ledger()
   stations[2].is_steady = true
   _ = ledger.accept(2, january(1980), 50, basis: :hand, reason: "A slip")
-  results = analyze(since_1970(stations), ledger)
+  results = analysis_of(stations, ledger: ledger)
   expect results.levels == rising(5, [2]).map(it => it.levels)
-  expect blamed(results) == [] and unresolved(results) == [(0, 2), (1, 2), (2, 3), (2, 4)]
+  expect blamed_stations(results) == []
+    and unexplained_pairs(results) == [(0, 2), (1, 2), (2, 3), (2, 4)]
 }
 
 test "a blame names the mark that freed its step, though that's no neighbor, and no other mark" {
   stations = rising(14, [0, 1, 2, 5, 6])
-  expect not blamed(with_marks(stations, [])).has(6)
-  results = with_marks(stations, [3, 13])
+  expect not blamed_stations(analysis_of(stations)).has(6)
+  results = analysis_of(stations, steady: [3, 13])
   blame = results.verdicts.blames.first_where(it => it.station == 6) else panic("S6 is blamed")
   expect not results.pairs.any(pair => pair.has(3) and pair.has(6))
   expect deciding_marks(results, blame) == [3]
@@ -99,11 +91,11 @@ test "marks change no level, pair, warning or refuted step, and lose no step" (s
   var rng = random.new(seed)
   stations = troubled(edit rng)
   steady = some_of(stations.size, edit rng)
-  (before, after) = (with_marks(stations, []), with_marks(stations, steady))
+  (before, after) = (analysis_of(stations), analysis_of(stations, steady: steady))
   expect after.levels == before.levels and after.pairs == before.pairs
   expect after.warnings == before.warnings and after.verdicts.refuted == before.verdicts.refuted
   expect after.voted == before.verdicts.blames
-  expect blamed(after).all(it => not steady.has(it))
+  expect blamed_stations(after).all(it => not steady.has(it))
   backing = after.verdicts.blames.sum(it => it.witnesses.size + it.echoes.size)
   expect backing + after.verdicts.unexplained.size + after.verdicts.refuted.size
     == after.pairs.sum(pair => pair.steps.size)
@@ -116,11 +108,11 @@ test "along a coast, a station that rose is blamed if a steady neighbor and anot
   risers = List.filled_by(8, at => at).filter(at => (bits >> at) & 1 == 1)
   var rng = random.new(bits)
   steady = some_of(9, edit rng).filter(at => not risers.has(at))
-  results = with_marks(rising(9, risers), steady)
+  results = analysis_of(rising(9, risers), steady: steady)
   for station in 0..9 {
     neighbors = results.pairs.filter(it => it.has(station)).map(it => it.other_than(station))
     if not neighbors.any(it => steady.has(it)) { continue }
-    expect blamed(results).has(station)
+    expect blamed_stations(results).has(station)
       == (risers.has(station) and neighbors.count(it => not risers.has(it)) >= 2)
   }
 }
@@ -135,9 +127,9 @@ fn rising_by(amounts: [Int], steady: [Int], seed: Int) -> List<Station> {
 
 test "a station isn't blamed for a drop where its steady neighbor saw it rise" {
   seed = each(1..=20)
-  results = with_marks(rising_by([0, 60, 100, 100, 100], [0], seed), [])
-  expect blamed(results) == []
-  expect unresolved(results) == [(0, 1), (0, 2), (0, 3), (0, 4), (1, 2), (1, 3), (1, 4)]
+  results = analysis_of(rising_by([0, 60, 100, 100, 100], [0], seed))
+  expect blamed_stations(results) == []
+  expect unexplained_pairs(results) == [(0, 1), (0, 2), (0, 3), (0, 4), (1, 2), (1, 3), (1, 4)]
   expect_blames(blames_on(rising_by([0, 60, 100, 100, 0], [0, 4], seed)), [
     (1, january(1980), 60), (2, january(1980), 100), (3, january(1980), 100),
   ])
@@ -149,7 +141,7 @@ test "a blame has the size that its steady neighbor saw, and says that the mark 
   expect_blames(blames, [(1, january(1980), 100)])
   row = rows_of(stations, blames[0]).first_where(it => it.neighbor == 0)
   expect row?.millimeters is some(seen) and (seen - blames[0].step.millimeters).abs() <= 10
-  expect deciding_marks(with_marks(stations, []), blames[0]) == [0]
+  expect deciding_marks(analysis_of(stations), blames[0]) == [0]
   shift(edit stations[1], january(1980), -100)
   rest = blames_on(stations)
   expect_blames(rest, [2, 3, 4].map(at => (at, january(1980), 40)))

@@ -1,11 +1,8 @@
 import random
-import ./analysis { analyze }
 import ./blame { Blame }
-import ./corrections { Ledger }
-import ./fixtures {
-  coast, fill_in, gauges, january, network_of, shift, silence, since_1970, spells,
-}
+import ./fixtures { exact_gauges, fill_in, gauges, january, shift, silence, since_1970, spells }
 import ./network { Position, Station }
+import ./outcomes { analysis_of }
 
 fn nearest(network: Network, station: Int) -> List<Int> {
   nearest_to(network, Ties(network), station)
@@ -14,40 +11,40 @@ fn nearest(network: Network, station: Int) -> List<Int> {
 fn pairs_in(network: Network) -> List<(Size, Size)> { neighboring_pairs(network, Ties(network)) }
 
 test "without positions, neighbors are the nearest in the list" {
-  network = network_of(coast(7))
+  network = since_1970(exact_gauges(7))
   expect nearest(network, 0) == [1, 2, 3, 4]
   expect nearest(network, 3) == [2, 4, 1, 5]
   expect pairs_in(network).filter(pair => pair.0 == 2) == [(2, 3), (2, 4), (2, 5), (2, 6)]
 }
 
 test "with positions, neighbors are the nearest on the globe, even across the date line" {
-  var stations = coast(6)
+  var stations = exact_gauges(6)
   for at, longitude in [179.0, 170.0, 175.0, -179.0, 178.0, -178.0] {
     stations[at].position = Position { latitude: 60.0, longitude }
   }
 
-  network = network_of(stations)
+  network = since_1970(stations)
   expect nearest(network, 0) == [4, 3, 5, 2]
   expect network.kilometers_between(0, 3)?.round() == 111.0
 }
 
 test "stations that share less than two years aren't neighbors" {
-  var stations = coast(3)
+  var stations = exact_gauges(3)
   silence(edit stations[0], 123, 240)
   silence(edit stations[1], 0, 100)
-  expect pairs_in(network_of(stations)) == [(0, 2), (1, 2)]
+  expect pairs_in(since_1970(stations)) == [(0, 2), (1, 2)]
 }
 
 test "a copy takes no place among the four nearest" {
-  var stations = coast(8)
+  var stations = exact_gauges(8)
   stations[1].levels = stations[0].levels
   stations[3].levels = stations[2].levels
-  expect nearest(network_of(stations), 0) == [1, 2, 3, 4, 5, 6]
+  expect nearest(since_1970(stations), 0) == [1, 2, 3, 4, 5, 6]
 }
 
 // The only entry, which has to blame S5 for about 80 mm.
 fn blame_of_s5(stations: List<Station>) -> Blame {
-  verdicts = analyze(since_1970(stations), Ledger()).verdicts
+  verdicts = analysis_of(stations).verdicts
   expect verdicts.unexplained == [] and verdicts.blames.map(it => it.station) == [5]
   expect (verdicts.blames[0].step.millimeters - 80).abs() <= 10
   verdicts.blames[0]
@@ -111,27 +108,27 @@ test "whatever is wrong with the nearer stations, far ones get a shift blamed" (
     }
   }
 
-  blames = analyze(since_1970(stations), Ledger()).verdicts.blames
+  blames = analysis_of(stations).verdicts.blames
   expect blames.map(it => it.station) == [5]
   expect blames[0].step.earliest <= month <= blames[0].step.month
 }
 
 test "farther stations are only added for the dates that the nearest can't cover" {
-  var stations = coast(12)
+  var stations = exact_gauges(12)
   silence(edit stations[1], 0, 100)
   silence(edit stations[5], 0, 100)
   silence(edit stations[6], 140, 240)
-  expect nearest(network_of(stations), 0) == [1, 2, 3, 4, 6]
+  expect nearest(since_1970(stations), 0) == [1, 2, 3, 4, 6]
 }
 
 test "a neighbor on the station's benchmark, or on a nearer neighbor's, takes no place" {
-  var stations = coast(9)
+  var stations = exact_gauges(9)
   for at, benchmark in ["Pier", "Pier", "Church", "Church"] { stations[at].benchmark = benchmark }
-  expect nearest(network_of(stations), 0) == [1, 2, 3, 4, 5, 6]
+  expect nearest(since_1970(stations), 0) == [1, 2, 3, 4, 5, 6]
 }
 
 test "a neighbor takes no place in the years that were filled in from the station" {
-  var stations = coast(9)
+  var stations = exact_gauges(9)
   fill_in(edit stations, 1, 0, 100, 130)
-  expect nearest(network_of(stations), 0) == [1, 2, 3, 4, 5]
+  expect nearest(since_1970(stations), 0) == [1, 2, 3, 4, 5]
 }

@@ -1,10 +1,8 @@
 // A blame's date, where its station was out at about that time.
 import random
-import ./analysis { analyze_without }
-import ./corrections { Ledger }
-import ./fixtures { gauges, january, shift, silence, since_1970 }
+import ./fixtures { gauges, january, shift, silence }
 import ./network { Station }
-import ./outcomes { blames_on, expect_blames }
+import ./outcomes { analysis_of, blames_on, expect_blames }
 import ./spans { Span }
 
 // S2 is out for 1980 and 1981, and comes back 100 mm higher.
@@ -89,7 +87,7 @@ test "whatever the neighbors did, a step that most witnesses see across an outag
     silence(edit stations[0], from, back)
   }
 
-  for blame in analyze_without(since_1970(stations), Ledger(), spans).verdicts.blames {
+  for blame in analysis_of(stations, spans: spans).verdicts.blames {
     across = blame.witnesses.count(it => it.step.earliest == from and it.step.month == back)
     if blame.station == 0 and 2 * across > blame.witnesses.size {
       expect blame.step.earliest == from and blame.step.month == back

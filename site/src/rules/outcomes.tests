@@ -1,24 +1,40 @@
 // What the page would list for some stations, as from January 1970.
-import ./analysis { analyze }
+import ./analysis { Analysis, analyze_without }
 import ./blame { Blame }
 import ./corrections { Ledger }
 import ./findings { Finding, Testimony, list_findings, testimonies }
 import ./fixtures { since_1970 }
 import ./network { Station }
+import ./spans { Span }
+
+// `steady` lists more stations to mark.
+pub fn analysis_of(
+  take stations: List<Station>,
+  steady: [Int] = [],
+  ledger: Ledger = Ledger(),
+  spans: [Span] = [],
+) -> Analysis {
+  for at in steady { stations[at].is_steady = true }
+  analyze_without(since_1970(stations), ledger, spans)
+}
 
 pub fn findings_on(stations: List<Station>) -> List<Finding> {
-  list_findings(analyze(since_1970(stations), Ledger()), Ledger())
+  list_findings(analysis_of(stations), Ledger())
 }
 
 // In order of time, and then of station.
 pub fn blames_on(stations: List<Station>) -> List<Blame> {
-  analyze(since_1970(stations), Ledger()).verdicts.blames
-    .sorted_by(it => (it.step.month, it.station))
+  analysis_of(stations).verdicts.blames.sorted_by(it => (it.step.month, it.station))
+}
+
+// The two stations of each step that's left unexplained.
+pub fn unexplained_pairs(results: Analysis) -> List<(Size, Size)> {
+  results.verdicts.unexplained.map(it => (it.station, it.neighbor))
 }
 
 // The rows in a blame's evidence.
 pub fn rows_of(stations: List<Station>, blame: Blame) -> List<Testimony> {
-  results = analyze(since_1970(stations), Ledger())
+  results = analysis_of(stations)
   testimonies(results.ties, results.pairs, :blamed(blame), blame.station)
 }
 

@@ -1,12 +1,10 @@
 // Whole networks with noise like a real gauge's. A station's own noise is in all of its pairs, so
 // its neighbors will agree about any step that's made out of it.
 import random
-import time { YearMonth }
-import ./analysis { Analysis, analyze }
 import ./blame { Verdicts }
-import ./corrections { Ledger }
 import ./fixtures { shift }
-import ./network { Network, Station }
+import ./network { Station }
+import ./outcomes { analysis_of }
 
 const months = 600
 const seasons = [9, 7, 2, -3, -6, -8, -7, -4, 0, 3, 6, 8]
@@ -49,11 +47,6 @@ fn sound_stations(seed: Int, noise: Noise, gaps: Gaps) -> List<Station> {
 
     Station { name: "{at}", levels }
   })
-}
-
-fn analysis_of(take stations: List<Station>) -> Analysis {
-  start = YearMonth { year: 1975, month: 1 }
-  analyze(Network { start, months, stations }, Ledger())
 }
 
 // The blames and the unresolved steps in 24 networks where nothing has shifted.
@@ -116,9 +109,8 @@ test "marking three sound stations as steady adds no false blames" {
   set_time_limit(120s)
   (noise, gaps) = (each(Noise.all), each(Gaps.all))
   counts = List.filled_by(24, seed => {
-    var stations = sound_stations(100 + seed, noise, gaps)
-    for at in [1, 6, 10] { stations[at].is_steady = true }
-    analysis_of(stations).verdicts.blames.size
+    stations = sound_stations(100 + seed, noise, gaps)
+    analysis_of(stations, steady: [1, 6, 10]).verdicts.blames.size
   })
 
   expect counts.sum() <= limits(noise, gaps).0

@@ -1,10 +1,10 @@
 import random
-import ./analysis { analyze }
 import ./blame { Verdicts }
 import ./corrections { Ledger }
-import ./fixtures { gauges, january, round_off, shift, since_1970 }
-import ./pairs { Pair }
+import ./fixtures { gauges, january, round_off, shift }
 import ./network { Station }
+import ./outcomes { analysis_of }
+import ./pairs { Pair }
 
 // Twelve quiet stations in whole centimeters, of which S5 may rise in January 1980.
 fn in_centimeters(seed: Int, rise: Int) -> List<Station> {
@@ -19,18 +19,18 @@ fn lists_nothing_small(verdicts: Verdicts) -> Bool {
 }
 
 test "sound stations in whole centimeters get no blame, and no small step" {
-  verdicts = analyze(since_1970(in_centimeters(each(0..10), 0)), Ledger()).verdicts
+  verdicts = analysis_of(in_centimeters(each(0..10), 0)).verdicts
   expect verdicts.blames.size == 0 and lists_nothing_small(verdicts)
 }
 
 test "a shift in whole centimeters is blamed, and an odd correction doesn't hide the rounding" {
   // In the last two, the four nearest keep in step with each other for a year, by chance.
-  network = since_1970(in_centimeters(each(0, 1, 2, 3, 4, 5, 6, 7, 8, 9, 32, 61), 50))
+  stations = in_centimeters(each(0, 1, 2, 3, 4, 5, 6, 7, 8, 9, 32, 61), 50)
   var ledger = Ledger()
-  blames = analyze(network, ledger).verdicts.blames
+  blames = analysis_of(stations, ledger: ledger).verdicts.blames
   expect blames.map(it => it.station) == [5] and (blames[0].step.month - january(1980)).abs() <= 6
   _ = ledger.accept(5, blames[0].step.month, -47)
-  verdicts = analyze(network, ledger).verdicts
+  verdicts = analysis_of(stations, ledger: ledger).verdicts
   expect verdicts.blames.size == 0 and lists_nothing_small(verdicts)
 }
 
@@ -47,7 +47,7 @@ test "whichever stations are rounded, in whichever years, rounding makes no step
     for month in min(600, until)..600 { station.levels[month] = exact[month] }
   }
 
-  verdicts = analyze(since_1970(stations), Ledger()).verdicts
+  verdicts = analysis_of(stations).verdicts
   expect verdicts.blames == [] and lists_nothing_small(verdicts)
 }
 
@@ -86,7 +86,7 @@ test "a steady drift isn't cut into steps by rounding, however fast it is" {
   }
 
   for edit station in stations { round_off(edit station, unit) }
-  expect analyze(since_1970(stations), Ledger()).pairs[0].steps == []
+  expect analysis_of(stations).pairs[0].steps == []
 }
 
 test "nor is it where the noise is about one unit, and a median of it is furthest out" {
@@ -99,7 +99,7 @@ test "nor is it where the noise is about one unit, and a median of it is furthes
     }
 
     for edit station in stations { round_off(edit station, unit) }
-    steps += analyze(since_1970(stations), Ledger()).pairs[0].steps.size
+    steps += analysis_of(stations).pairs[0].steps.size
   }
 
   expect steps == 0

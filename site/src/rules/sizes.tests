@@ -1,15 +1,13 @@
 // A blame's size, where its witnesses saw different ones.
 import random
-import ./analysis { analyze }
 import ./blame { Blame }
-import ./corrections { Ledger }
 import ./findings { deciding_marks }
-import ./fixtures { gauges, january, shift, silence, since_1970 }
+import ./fixtures { gauges, january, shift, silence }
 import ./network { Station }
-import ./outcomes { blames_on, expect_blames, rows_of }
+import ./outcomes { analysis_of, blames_on, expect_blames, rows_of }
 
 // S1 rises by 60 mm in January 1980, and S3 drops by as much. Their own pair steps by twice that.
-fn parting(seed: Int, dropped_in: Int) -> List<Station> {
+fn moving_opposite_ways(seed: Int, dropped_in: Int) -> List<Station> {
   var stations = gauges(5, seed: seed)
   shift(edit stations[1], january(1980), 60)
   shift(edit stations[3], dropped_in, -60)
@@ -26,17 +24,17 @@ fn witnessed(stations: List<Station>, blame: Blame) -> List<Int> {
 
 test "a neighbor that moved the other way doesn't swell a blame" {
   dropped_in = january(1980) + each(0, 3)
-  expect_blames(blames_on(parting(each(1..=100), dropped_in)), [
+  expect_blames(blames_on(moving_opposite_ways(each(1..=100), dropped_in)), [
     (1, january(1980), 60),
     (3, dropped_in, -60),
   ])
 }
 
 test "nor is a mark then said to decide what the vote gives too" {
-  var stations = parting(each(1..=100), january(1980))
+  var stations = moving_opposite_ways(each(1..=100), january(1980))
   stations[0].is_steady = true
   expect_blames(blames_on(stations), [(1, january(1980), 60), (3, january(1980), -60)])
-  results = analyze(since_1970(stations), Ledger())
+  results = analysis_of(stations)
   expect results.verdicts.blames.all(it => deciding_marks(results, it) == [])
 }
 

@@ -5,7 +5,7 @@ import ./fixtures { gauges, shift, since_1970, silence }
 import ./levels_file { read_levels, write_levels }
 import ./sheet { read_sheet }
 
-fn loaded(stations: List<Station>) -> Network {
+fn through_a_file(stations: List<Station>) -> Network {
   text = write_levels(since_1970(stations), stations.map(it => it.levels))
   read_levels(read_sheet("levels.csv", text))
 }
@@ -31,8 +31,10 @@ test "spans give just what a file with those months blank gives" (seed: u16) {
   stations[rng.below(4)].levels[rng.below(144)] = 0
   var blank = copy stations
   for span in spans { silence(edit blank[span.station], span.first, span.last + 1) }
-  (ours, theirs) =
-    (analyze_without(loaded(stations), ledger, spans), analyze(loaded(blank), ledger))
+  (ours, theirs) = (
+    analyze_without(through_a_file(stations), ledger, spans),
+    analyze(through_a_file(blank), ledger),
+  )
   expect ours.levels == theirs.levels and ours.pairs == theirs.pairs
   expect ours.verdicts == theirs.verdicts and ours.warnings == theirs.warnings
 }

@@ -1,13 +1,7 @@
 import random
-import ./analysis { analyze }
-import ./corrections { Ledger }
-import ./findings { Finding, list_findings }
-import ./fixtures { gauges, round_off, shift, silence, since_1970, spells }
+import ./fixtures { gauges, round_off, shift, silence, spells }
 import ./network { Station }
-
-fn listed(stations: List<Station>) -> List<Finding> {
-  list_findings(analyze(since_1970(stations), Ledger()), Ledger())
-}
+import ./outcomes { analysis_of, findings_on }
 
 // S2 shifts during a gap of up to `longest` months.
 fn expect_listed_once(seed: Int, millimeters: Int, longest: Int) {
@@ -20,7 +14,7 @@ fn expect_listed_once(seed: Int, millimeters: Int, longest: Int) {
 
   silence(edit stations[2], from, back)
   shift(edit stations[2], back, millimeters)
-  findings = listed(stations)
+  findings = findings_on(stations)
   expect findings.map(it => it.station()) == [2]
   step = findings[0].step()
   expect step.earliest <= back <= step.month and (step.millimeters - millimeters).abs() <= 15
@@ -34,13 +28,9 @@ test "and though its noise suggests a bend at each end of the gap" {
   expect_listed_once(1023, -200, 180)
 }
 
-fn warnings_on(stations: List<Station>) -> List<Warning> {
-  analyze(since_1970(stations), Ledger()).warnings
-}
-
 // The station, the first month back and the size of each warning, to the nearest 20 mm.
 fn warned(stations: List<Station>) -> List<(Int, Int, Int)> {
-  warnings_on(stations)
+  analysis_of(stations).warnings
     .map(it => (Int(it.station), Int(it.step.month), (it.step.millimeters + 10).floor_div(20) * 20))
 }
 
@@ -66,7 +56,7 @@ test "a warning takes 50 mm, once drift and seasons are allowed for" {
     }),
   })
 
-  expect warnings_on(stations).map(it => it.step)
+  expect analysis_of(stations).warnings.map(it => it.step)
     == List.filled(count, Step { earliest: 121, month: 186, millimeters })
 }
 
@@ -108,7 +98,8 @@ test "a shift that's found beside a gap isn't put down to the gap too" {
   var stations = after_outage([0], count: 5)
   month = each(100, 108, 192, 200)
   shift(edit stations[0], month, 200)
-  expect listed(stations).map(it => (it is :blamed(_), Int(it.step().month))) == [(true, month)]
+  expect findings_on(stations).map(it => (it is :blamed(_), Int(it.step().month)))
+    == [(true, month)]
   expect warned(stations) == []
 }
 
@@ -143,16 +134,17 @@ fn sound_but_patchy(seed: Int, noise: F64, unit: F64) -> List<Station> {
 test "drift, seasons, noise and rounding make no warning, whichever months are missing" (
   seed: u16,
 ) {
-  expect warnings_on(sound_but_patchy(seed, each(0.0, 3.0, 10.0), each(1.0, 10.0, 25.4))) == []
+  stations = sound_but_patchy(seed, each(0.0, 3.0, 10.0), each(1.0, 10.0, 25.4))
+  expect analysis_of(stations).warnings == []
 }
 
 test "without noise, they make no step either" (seed: u16) {
-  expect listed(sound_but_patchy(seed, 0.0, 1.0)) == []
+  expect findings_on(sound_but_patchy(seed, 0.0, 1.0)) == []
 }
 
 test "nor do they where rounding and gaps put the drift far out" {
   (seed, unit) = each((20, 10.0), (281, 10.0), (797, 10.0), (227, 25.4), (374, 25.4))
-  expect listed(sound_but_patchy(seed, 0.0, unit)) == []
+  expect findings_on(sound_but_patchy(seed, 0.0, unit)) == []
 }
 
 test "a change is listed once if the neighbors' missing months hide it from all but one" {
@@ -160,5 +152,5 @@ test "a change is listed once if the neighbors' missing months hide it from all 
   silence(edit stations[2], 120, 156)
   shift(edit stations[2], 156, 200)
   for other in [0, 3, 4] { stations[other].levels[113] = none }
-  expect listed(stations).map(it => (it is :warned(_), it.station())) == [(true, 2)]
+  expect findings_on(stations).map(it => (it is :warned(_), it.station())) == [(true, 2)]
 }

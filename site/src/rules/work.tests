@@ -1,19 +1,20 @@
 import random
 import time { YearMonth }
-import ./analysis { analyze, analyze_without }
+import ./analysis { analyze_without }
 import ./findings { Finding, list_findings }
-import ./fixtures { coast, gauges, network_of, shift, since_1970 }
+import ./fixtures { exact_gauges, gauges, shift, since_1970 }
+import ./outcomes { findings_on }
 
 test "corrections outlast new names, but not another reading, date or station" {
-  sample = network_of(coast(3))
-  var renamed = sample, edited = coast(3)
+  sample = since_1970(exact_gauges(3))
+  var renamed = sample, edited = exact_gauges(3)
   renamed.stations[0].name = "Z"
   shift(edit edited[2], 239, 1)
   (next, kept) = each(
     (renamed, 1),
-    (network_of(edited), 0),
-    (Network { ..sample, start: YearMonth { year: 2000, month: 2 } }, 0),
-    (network_of(coast(4)), 0),
+    (since_1970(edited), 0),
+    (Network { ..sample, start: YearMonth { year: 1970, month: 2 } }, 0),
+    (since_1970(exact_gauges(4)), 0),
   )
   var work = Work()
   _ = work.accept(0, 100, -40)
@@ -82,13 +83,13 @@ test "whichever decisions are removed, in any order, the rest give what they wou
   }
 
   expect outcome(work, network).0 == stations.map(it => it.levels)
-  expect findings_of(work, network) == list_findings(analyze(network, Ledger()), Ledger())
+  expect findings_of(work, network) == findings_on(stations)
 }
 
 test "two dismissals that cover one step are both listed, and it isn't to review" {
-  var stations = coast(4), work = Work()
+  var stations = exact_gauges(4), work = Work()
   shift(edit stations[0], 100, 40)
-  network = network_of(stations)
+  network = since_1970(stations)
   blame = findings_of(work, network)[0]
   subject = blame.subject() else panic("it's a blame")
   dismissals = ["One", "Other"].map(reason => work.dismiss(subject, reason))

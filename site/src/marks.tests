@@ -3,7 +3,7 @@ import test_tabs { BrowserTab, css, open_tab }
 import ./browsing {
   dismiss, drop_file, entries, exported, levels_file, load, mark, open_on, set_aside,
 }
-import ./rules/fixtures { gauges, january, rising, shift, silence }
+import ./rules/fixtures { gauges, january, rebuilt, rising, shift, silence }
 
 with test_tabs
 
@@ -148,10 +148,7 @@ test "steady neighbors that disagree leave it to the vote" {
 }
 
 test "a steady station keeps its warning, which fills in a correction by hand" {
-  var stations = gauges(5)
-  silence(edit stations[2], january(1980), january(1985))
-  shift(edit stations[2], january(1985), 200)
-  tab = open_on(stations)
+  tab = open_on(rebuilt(1985, 200))
   mark(tab, ["S2"])
   expect entries(tab) == ["Jan 1985 · +201 mm · across a gap"]
   tab.click("Correct S2 by hand")

@@ -1,7 +1,7 @@
 // A neighbor that was out between two of a station's steps.
 import random
 import ./findings { Stance }
-import ./fixtures { gauges, january, shift, silence }
+import ./fixtures { gauges, january, rebuilt, shift, silence }
 import ./network { Station }
 import ./outcomes { analysis_of, blames_on, expect_blames, findings_on, rows_of }
 import ./spans { Span }
@@ -95,9 +95,7 @@ test "neighbors that were out don't refute a temporary shift that just one other
 }
 
 test "nor do they count against a warning, if they missed the level that it came back at" {
-  var stations = gauges(5, seed: each(1..=5))
-  silence(edit stations[2], january(1980), january(1985))
-  shift(edit stations[2], january(1985), 200)
+  var stations = rebuilt(1985, 200, seed: each(1..=5))
   shift(edit stations[2], january(1987), -200)
   for out in [3, 4] { silence(edit stations[out], january(1985), january(1987)) }
   expect findings_on(stations).map(it => (it is :warned(_), it is :blamed(_), Int(it.month())))

@@ -58,6 +58,19 @@ pub fn round_off(edit station: Station, unit: F64) {
 
 pub fn silence(edit station: Station, from: Int, to: Int) { station.levels[from..to].fill(none) }
 
+// The station is out from one month until it's `back`, and then reads higher by some millimeters.
+pub fn rebuild(edit station: Station, from: Int, back: Int, millimeters: Int) {
+  silence(edit station, from, back)
+  shift(edit station, back, millimeters)
+}
+
+// Five stations, of which S2 goes out in January 1980, and is back in January of another year.
+pub fn rebuilt(back_in: Int, millimeters: Int, seed: Int = 1) -> List<Station> {
+  var stations = gauges(5, seed: seed)
+  rebuild(edit stations[2], january(1980), january(back_in), millimeters)
+  stations
+}
+
 // Whether a gauge is read in each month. It's on and off by turns, for months or for many years.
 pub fn spells(edit rng: random.Rng, months: Int) -> List<Bool> {
   (longest_on, longest_off) = (rng.between(1, 120), rng.between(1, 120))

@@ -1,17 +1,9 @@
 // A blame's date, where its station was out at about that time.
 import random
-import ./fixtures { gauges, january, shift, silence }
+import ./fixtures { gauges, january, rebuilt, shift, silence }
 import ./network { Station }
 import ./outcomes { analysis_of, blames_on, expect_blames }
 import ./spans { Span }
-
-// S2 is out for 1980 and 1981, and comes back 100 mm higher.
-fn rebuilt(seed: Int) -> List<Station> {
-  var stations = gauges(5, seed: seed)
-  silence(edit stations[2], january(1980), january(1982))
-  shift(edit stations[2], january(1982), 100)
-  stations
-}
 
 fn read_low(edit station: Station, from: Int, to: Int, millimeters: Int = 100) {
   shift(edit station, from, -millimeters)
@@ -19,7 +11,7 @@ fn read_low(edit station: Station, from: Int, to: Int, millimeters: Int = 100) {
 }
 
 test "one neighbor's low reading doesn't date a rebuilt gauge's step before its outage" {
-  var stations = rebuilt(each(1..=100))
+  var stations = rebuilt(1982, 100, seed: each(1..=100))
   read_low(edit stations[3], january(1980) - 1, january(1980))
   blames = blames_on(stations)
   expect_blames(blames, [(2, january(1982), 100)])
@@ -27,7 +19,7 @@ test "one neighbor's low reading doesn't date a rebuilt gauge's step before its 
 }
 
 test "nor does a neighbor's temporary shift that ends in the outage" {
-  var stations = rebuilt(each(1..=100))
+  var stations = rebuilt(1982, 100, seed: each(1..=100))
   read_low(edit stations[3], january(1979) + 8, january(1981))
   expect_blames(blames_on(stations), [
     (3, january(1979) + 8, -100),
@@ -37,7 +29,7 @@ test "nor does a neighbor's temporary shift that ends in the outage" {
 }
 
 test "two witnesses of four aren't enough to date a blame across an outage" {
-  var stations = rebuilt(each(1..=100))
+  var stations = rebuilt(1982, 100, seed: each(1..=100))
   for low in [1, 3] {
     read_low(edit stations[low], january(1980) - 1, january(1980))
   }

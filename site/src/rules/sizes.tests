@@ -2,7 +2,7 @@
 import random
 import ./blame { Blame }
 import ./findings { deciding_marks }
-import ./fixtures { gauges, january, shift, silence }
+import ./fixtures { gauges, january, rebuild, shift }
 import ./network { Station }
 import ./outcomes { analysis_of, blames_on, expect_blames, rows_of }
 
@@ -41,8 +41,7 @@ test "nor is a mark then said to decide what the vote gives too" {
 test "nor does a neighbor swell it that moved the other way in an outage soon after" {
   var stations = gauges(6, seed: each(1..=100))
   back = january(1981) + 6
-  silence(edit stations[2], january(1980), back)
-  shift(edit stations[2], back, 150)
+  rebuild(edit stations[2], january(1980), back, 150)
   shift(edit stations[3], january(1979) + 4, -150)
   expect_blames(blames_on(stations), [(3, january(1979) + 4, -150), (2, back, 150)])
 }

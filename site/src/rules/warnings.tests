@@ -1,5 +1,5 @@
 import random
-import ./fixtures { gauges, round_off, shift, silence, spells }
+import ./fixtures { gauges, rebuild, rebuilt, round_off, shift, silence, spells }
 import ./network { Station }
 import ./outcomes { analysis_of, findings_on }
 
@@ -12,8 +12,7 @@ fn expect_listed_once(seed: Int, millimeters: Int, longest: Int) {
     for _ in 0..rng.between(0, 30) { station.levels[rng.below(480)] = none }
   }
 
-  silence(edit stations[2], from, back)
-  shift(edit stations[2], back, millimeters)
+  rebuild(edit stations[2], from, back, millimeters)
   findings = findings_on(stations)
   expect findings.map(it => it.station()) == [2]
   step = findings[0].step()
@@ -105,8 +104,7 @@ test "a shift that's found beside a gap isn't put down to the gap too" {
 
 test "each of two gaps has its own change" {
   var stations = after_outage([200], count: 5)
-  silence(edit stations[0], 220, 280)
-  shift(edit stations[0], 280, -100)
+  rebuild(edit stations[0], 220, 280, -100)
   expect warned(stations) == [(0, 180, 200), (0, 280, -100)]
 }
 
@@ -148,9 +146,7 @@ test "nor do they where rounding and gaps put the drift far out" {
 }
 
 test "a change is listed once if the neighbors' missing months hide it from all but one" {
-  var stations = gauges(5)
-  silence(edit stations[2], 120, 156)
-  shift(edit stations[2], 156, 200)
+  var stations = rebuilt(1983, 200)
   for other in [0, 3, 4] { stations[other].levels[113] = none }
   expect findings_on(stations).map(it => (it is :warned(_), it.station())) == [(true, 2)]
 }

@@ -2,7 +2,7 @@ import test_tabs { BrowserTab, css, open_tab, role }
 import ../browsing {
   correct, dismiss, entries, exported, exported_rows, levels_file, load, open_on, set_aside,
 }
-import ../rules/fixtures { gauges, january, shift, silence }
+import ../rules/fixtures { gauges, january, rebuild, rebuilt, shift, silence }
 import ../rules/network { Station }
 
 with test_tabs
@@ -13,11 +13,7 @@ fn filled_in(tab: BrowserTab) -> List<Text> {
 }
 
 test "a warning fills in a correction by hand, and comes back when that's removed" {
-  var stations = gauges(5)
-  silence(edit stations[2], january(1980), january(1985))
-  unshifted = levels_file(stations)
-  shift(edit stations[2], january(1985), 200)
-  tab = open_on(stations)
+  tab = open_on(rebuilt(1985, 200))
   tab.click("Correct S2 by hand")
   expect filled_in(tab) == ["2", "1985-01", "-201"]
   tab.type("Reason", "   ")
@@ -32,7 +28,7 @@ test "a warning fills in a correction by hand, and comes back when that's remove
   expect entries(tab) == ["Jan 1985 · corrected by −200 mm · by hand"]
   expect tab.is_visible("0 to review, 1 corrected") and tab.texts(css(".reason")) == [reason]
   expect tab.is_visible("S2 is corrected by hand") and tab.count(css(".witnesses")) == 0
-  expect exported(tab, "Corrected levels") == unshifted
+  expect exported(tab, "Corrected levels") == levels_file(rebuilt(1985, 0))
   expect exported_rows(tab, "List of corrections") == [
     ["station", "from", "millimeters_added", "basis", "reason"],
     ["S2", "1985-01", "-200", "hand", reason],
@@ -320,10 +316,7 @@ test "a dismissed step that becomes a blame is listed afresh, and loading keeps 
 }
 
 test "a warning can be dismissed, but not by a second tab that had its form open too" {
-  var stations = gauges(5)
-  silence(edit stations[2], january(1980), january(1985))
-  shift(edit stations[2], january(1985), 200)
-  (one, other) = (open_on(stations), open_tab("/"))
+  (one, other) = (open_on(rebuilt(1985, 200)), open_tab("/"))
   other.click("Dismiss this step")
   dismiss(one, "New site")
   other.type("Reason", "Moved")
@@ -335,8 +328,7 @@ test "a warning can be dismissed, but not by a second tab that had its form open
 test "the other decisions are exported in order of time, and a dismissal has its step's span" {
   set_time_limit(120s)
   var stations = gauges(2)
-  silence(edit stations[1], january(1979) + 9, january(1980))
-  shift(edit stations[1], january(1980), 50)
+  rebuild(edit stations[1], january(1979) + 9, january(1980), 50)
   tab = open_on(stations)
   dismiss(tab, "Can't tell, yet")
   set_aside(tab, "S0", "1995-01", "1995-01", reason: "=Later")

@@ -1,7 +1,6 @@
 import test_tabs { BrowserTab, css, open_tab }
 import ../browsing { exported_rows, load, open_on }
-import ../rules/fixtures { gauges, january, shift, silence }
-import ../rules/network { Station }
+import ../rules/fixtures { gauges, january, rebuilt, shift, silence }
 
 with test_tabs
 
@@ -96,24 +95,16 @@ test "a station on the same benchmark isn't a witness either way" {
   expect tab.texts(css(".witnesses li")).has("Marrow Bar Isn't independent")
 }
 
-// Five stations, of which S2 is out from January 1980 and comes back higher.
-fn back_in(year: Int, millimeters: Int) -> List<Station> {
-  var stations = gauges(5)
-  silence(edit stations[2], january(1980), january(year))
-  shift(edit stations[2], january(year), millimeters)
-  stations
-}
-
 test "a change across a long outage is a warning, with nothing to review or accept" {
-  tab = open_on(back_in(1985, 200))
+  tab = open_on(rebuilt(1985, 200))
   expect tab.texts(css(".findings b")) == ["S2"]
   expect tab.texts(css(".findings small")) == ["Jan 1985 · +201 mm · across a gap"]
   expect tab.is_visible("0 to review, 0 corrected") and not tab.is_visible("Accept correction")
-  expect open_on(back_in(1985, 0)).is_visible("No pair of neighbors shows a step.")
+  expect open_on(rebuilt(1985, 0)).is_visible("No pair of neighbors shows a step.")
 }
 
 test "a warning says when a gauge came back lower, and that nothing was logged" {
-  tab = open_on(back_in(1985, -200))
+  tab = open_on(rebuilt(1985, -200))
   expect tab.texts(css(".findings small")) == ["Jan 1985 · −199 mm · across a gap"]
   expect tab.texts(css(".verdict"))[0]
     .starts_with("It went out in Jan 1980, and came back 199 mm lower in Jan 1985.")
@@ -121,14 +112,14 @@ test "a warning says when a gauge came back lower, and that nothing was logged" 
 }
 
 test "a change across three years is a blame, and one more missing month makes it a warning" {
-  var stations = back_in(1983, 200)
+  var stations = rebuilt(1983, 200)
   expect open_on(stations).texts(css(".findings small")) == ["Jan 1983 · +200 mm · 4 agree"]
   stations[2].levels[january(1979) + 5] = none
   expect open_on(stations).texts(css(".findings small")) == ["Jan 1983 · +201 mm · across a gap"]
 }
 
 test "a warning shows its pairs, each neighbor's size, and the notes within a year of the gap" {
-  var stations = back_in(1985, 200)
+  var stations = rebuilt(1985, 200)
   shift(edit stations[3], january(1982), 170)
   silence(edit stations[4], 0, january(1983))
   tab = open_on(stations)
@@ -159,7 +150,7 @@ test "a witness that was out at the time counts, and says between which months i
 }
 
 test "a rebuilt gauge is blamed across its outage, with its note, and corrected from its return" {
-  var stations = back_in(1982, 100)
+  var stations = rebuilt(1982, 100)
   shift(edit stations[3], january(1980) - 1, -100)
   shift(edit stations[3], january(1980), 100)
   tab = open_on(stations)

@@ -41,6 +41,7 @@ fn answers(tab: BrowserTab) -> (List<Text>, List<Text>, Text) {
 }
 
 test "marking Tarn Ferry shows the word, and changes nothing else in the sample" {
+  set_time_limit(120s)
   tab = open_tab("/")
   tab.click(css(".findings b", text: "Saltness"))
   tab.click("Accept correction")

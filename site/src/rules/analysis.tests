@@ -143,7 +143,7 @@ test "in every network of up to five, just the smaller camp is blamed" {
   expect blame_summaries(acted(parts)) == outvoted(parts)
 }
 
-// The same with some stations marked steady, from the ticket's words.
+// The head count with some stations marked steady, as README.md gives the rule for marks.
 fn blamed_given(parts: [Part], steady: [Int]) -> List<Int> {
   List.filled_by(parts.size, at => at).filter(at => {
     if steady.has(at) or parts[at] == :is_out { return false }
@@ -346,6 +346,6 @@ test "neighbors that are too noisy to see a shift don't refute it" (seed: u16) {
   expect is_listed_beside_noise(seed)
 }
 
-test "nor do they where noise makes its first months unsettled" {
+test "noisy neighbors don't refute a shift whose first months noise makes unsettled" {
   expect is_listed_beside_noise(each(2822, 44880))
 }

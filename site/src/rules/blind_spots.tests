@@ -34,7 +34,7 @@ test "a neighbor that missed a temporary shift doesn't deny it, marked or not" {
   expect with_span.blames.sorted_by(it => it.step.month) == blames and with_span.unexplained == []
 }
 
-test "nor does a steady one that has eleven readings from it" {
+test "a steady neighbor with eleven readings from a temporary shift doesn't deny it" {
   var stations = moving_twice(5, each(1..=20), 80, january(1981) + 6, -80)
   stations[3].is_steady = true
   silence(edit stations[3], january(1980) + 5, january(1981))
@@ -50,7 +50,7 @@ test "a steady neighbor that sees two shifts as one is a witness to neither" {
   expect stances_of_s3(stations) == [:silent, :silent] and findings_on(stations).size == 2
 }
 
-test "nor is one that has thirteen readings from among three shifts, but few from each level" {
+test "a neighbor with thirteen readings among three shifts, but few from each level, is no witness" {
   var stations = moving_twice(5, 1, 108, 149, -78)
   shift(edit stations[2], 165, 118)
   stations[3].is_steady = true
@@ -94,7 +94,7 @@ test "neighbors that were out don't refute a temporary shift that just one other
     == [(true, january(1980)), (true, january(1982))]
 }
 
-test "nor do they count against a warning, if they missed the level that it came back at" {
+test "neighbors that missed the level that a gauge came back at don't count against its warning" {
   var stations = rebuilt(1985, 200, seed: each(1..=5))
   shift(edit stations[2], january(1987), -200)
   for out in [3, 4] { silence(edit stations[out], january(1985), january(1987)) }

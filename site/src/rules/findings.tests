@@ -51,7 +51,7 @@ test "a neighbor whose step could be noise speaks neither for a station nor agai
   expect why_unseen(results.ties, Pair { ..pair, doubtful: [step] }, step) == :noisy
 }
 
-test "nor does one whose readings moved as far as those of a neighbor that agrees" {
+test "a neighbor that moved as far as one that agrees doesn't speak against the step" {
   var stations = exact_gauges(4)
   shift(edit stations[0], 100, 40)
   (against_s2, stance) = each((25, Stance.noisy), (27, Stance.level))
@@ -107,6 +107,6 @@ test "whichever of its months are missing, a sound neighbor never denies a shift
   expect stance != :level and blamed == [0]
 }
 
-test "nor does one whose gaps let the shift pass for bends" {
+test "a neighbor whose gaps let a shift pass for bends doesn't deny it" {
   expect hearing_with_spells(each(15174, 36258, 52190, 64803)) == (:silent, [0])
 }

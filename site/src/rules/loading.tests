@@ -4,17 +4,17 @@ import ./sample { sample_network }
 import ./sheet { read_sheet }
 import ./ties { Ties }
 
-fn load(texts: [Str]) -> Network {
+fn assembled(texts: [Str]) -> Network {
   assemble(texts.map(text => read_sheet("x.csv", text)), sample_network())
 }
 
 fn refusal(text: Str) -> Text {
-  _ = load([text]) catch e { return e.message }
+  _ = assembled([text]) catch e { return e.message }
   "accepted"
 }
 
 test "rows may be in any order, and every way of leaving out a month is a gap" {
-  network = load([
+  network = assembled([
     "Month;A;B\n2000-03;7003.0;-999\n1999-11-15;7000;-980\n1999-12;-999;NA\n2000-02;;-99999\n",
   ])
   expect "{network.start}" == "1999-11"
@@ -29,7 +29,7 @@ fn levels_with_markers(is_marked: fn(Int) -> Bool) -> List<Int?> {
     "{2000 + month / 12}-{(month % 12 + 1).zero_pad(2)},{level},0\n"
   })
 
-  load(["month,A,B\n{rows.join("")}"]).stations[0].levels
+  assembled(["month,A,B\n{rows.join("")}"]).stations[0].levels
 }
 
 test "a marker that's close to real levels is still a gap, if it runs on or is the commonest value" {
@@ -48,7 +48,7 @@ test "a level that just happens to equal a marker is kept" {
 fn read_back(levels: [Int]) -> List<Int?> {
   rows =
     List.filled_by(levels.size, at => "{2000 + at / 12}-{(at % 12 + 1).zero_pad(2)},{levels[at]},1")
-  load(["month,A,B\n{rows.join("\n")}"]).stations[0].levels
+  assembled(["month,A,B\n{rows.join("\n")}"]).stations[0].levels
 }
 
 test "0, −99 and 32767 are missing just if no ordinary reading is within half a meter" (seed: u16) {
@@ -77,7 +77,7 @@ test "half a meter is near enough, and other markers don't count as ordinary rea
 }
 
 test "stations and notes are matched by name, whichever file comes first" {
-  network = load([
+  network = assembled([
     "station,month,note\nb,1999-12,\"New pier, new staff\"",
     "station,latitude,longitude,benchmark\nB,57.5,-4,Town Hall\nA,,,town hall",
     "month,A,B\n2000-01,1,2\n2000-02,3,4",
@@ -91,7 +91,7 @@ test "levels that are written read back the same" {
   network = sample_network()
   levels = network.stations.map(station => station.levels)
   text = write_levels(network, levels)
-  expect load([text]).stations.map(station => station.levels) == levels
+  expect assembled([text]).stations.map(station => station.levels) == levels
 }
 
 test "a mistake is refused, with its place" {
@@ -112,13 +112,13 @@ test "a mistake is refused, with its place" {
 }
 
 test "stations whose benchmark is NA don't share one" {
-  network = load(["month,A,B\n2000-01,1,2\n2000-02,3,5", "station,benchmark\nA,NA\nB,NA"])
+  network = assembled(["month,A,B\n2000-01,1,2\n2000-02,3,5", "station,benchmark\nA,NA\nB,NA"])
   expect not Ties(network).share_benchmark(0, 1)
 }
 
 test "each way of leaving a cell blank means the same in every column" {
   blank = each("", "NA", "n/a", "NaN")
-  network = load([
+  network = assembled([
     "month,A,B\n2000-01,{blank},2\n2000-02,3,5",
     "station,latitude,longitude,benchmark,steady\nA,{blank},{blank},{blank},{blank}",
   ])
@@ -128,18 +128,18 @@ test "each way of leaving a cell blank means the same in every column" {
 test "nothing counts as lost when the same details come with other columns and dates" {
   stations = "station,latitude,longitude,benchmark,steady\nB,57,-8,Town hall,yes"
   notes = "station,month,note\nB,2000-02,New pier"
-  current = load(["month,A,B\n2000-01,1,2\n2000-02,3,5", stations, notes])
+  current = assembled(["month,A,B\n2000-01,1,2\n2000-02,3,5", stations, notes])
   levels = "month,b,A\n1999-12,1,2\n2000-02,3,5"
-  expect losses(current, load([levels, stations, notes]))
+  expect losses(current, assembled([levels, stations, notes]))
     == Losses { positions: 0, benchmarks: 0, marks: 0, notes: 0 }
-  expect losses(current, load([levels]))
+  expect losses(current, assembled([levels]))
     == Losses { positions: 1, benchmarks: 1, marks: 1, notes: 1 }
 }
 
 test "a mark is yes or no in either case, and a later file changes just the stations in it" {
   (cell, is_steady) =
     each(("yes", true), ("YES", true), (" Yes ", true), ("no", false), ("NO", false), ("", false))
-  network = load([
+  network = assembled([
     "month,A,B,C\n2000-01,1,2,3\n2000-02,3,5,8",
     "station,steady\nA,yes\nB,{each("yes", "no")}",
     "Station,Steady\nb,{cell}",
@@ -147,7 +147,7 @@ test "a mark is yes or no in either case, and a later file changes just the stat
   expect network.stations.map(it => it.is_steady) == [true, is_steady, false]
 }
 
-test "any other mark is refused, and so is a stations file with nothing to say" {
+test "a mark other than yes or no is refused, and so is a stations file with nothing to say" {
   cell = each("maybe", "y", "true", "1", "0")
   expect refusal("station,steady\nSaltness,yes\nKelda Bay,{cell}")
     == "x.csv, line 3: “steady” takes yes or no, and not “{cell}”."
@@ -168,8 +168,9 @@ test "notes can't share a file with marks, but a station may have many" {
   )
   expect refusal(text)
     == "x.csv has both a “note” and a “steady” column. Notes need a file of their own."
-  expect load(["station,month,note\nSaltness,1990-01,Leveled\nSaltness,1990-01,Painted"]).notes.size
-    == 2
+  expect assembled([
+    "station,month,note\nSaltness,1990-01,Leveled\nSaltness,1990-01,Painted",
+  ]).notes.size == 2
 }
 
 type Detail = position | benchmark | steady | note
@@ -189,7 +190,7 @@ test "whatever a file says of the stations is either loaded or refused" (
   })
 
   file = "station,{header.join(",")}\n{lines.join("\n")}"
-  network = load(["month,A,B,C\n2000-01,1,2,3\n2000-02,3,5,8", file]) catch _ {
+  network = assembled(["month,A,B,C\n2000-01,1,2,3\n2000-02,3,5,8", file]) catch _ {
     has_repeat = Set.of(rows.map(it => it % 3)).size < rows.size
     expect columns.is_empty() or if columns.has(:note) { columns.size > 1 } else { has_repeat }
     return

@@ -18,7 +18,7 @@ test "one neighbor's low reading doesn't date a rebuilt gauge's step before its 
   expect blames[0].step.earliest == january(1980) and blames[0].witnesses.size == 4
 }
 
-test "nor does a neighbor's temporary shift that ends in the outage" {
+test "a neighbor's temporary shift that ends in a rebuilt gauge's outage doesn't date its step" {
   var stations = rebuilt(1982, 100, seed: each(1..=100))
   read_low(edit stations[3], january(1979) + 8, january(1981))
   expect_blames(blames_on(stations), [

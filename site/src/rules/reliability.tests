@@ -11,11 +11,11 @@ const seasons = [9, 7, 2, -3, -6, -8, -7, -4, 0, 3, 6, 8]
 
 // Each month keeps `memory` of the one before. In its first twenty years, every third station is
 // `early` times as noisy as it is later.
-table Noise | memory: F64 | early: F64 {
-  plain     | 0.0         | 1.0
-  mild      | 0.3         | 1.0
-  lingering | 0.8         | 1.0
-  changing  | 0.3         | 3.0
+table NoiseModel | memory: F64 | early: F64 {
+  plain          | 0.0         | 1.0
+  mild           | 0.3         | 1.0
+  lingering      | 0.8         | 1.0
+  changing       | 0.3         | 3.0
 }
 
 type Gaps = no_gaps | scattered | outages | winters
@@ -31,7 +31,7 @@ fn is_missing(gaps: Gaps, station: Int, month: Int, luck: F64) -> Bool {
 
 // Twelve stations over fifty years, none of which has shifted. Each strays by 10 mm, and has
 // seasons and drift of its own. The gaps only blank readings, and leave the others as they were.
-fn sound_stations(seed: Int, noise: Noise, gaps: Gaps) -> List<Station> {
+fn sound_stations(seed: Int, noise: NoiseModel, gaps: Gaps) -> List<Station> {
   var rng = random.new(seed)
   weather = List.filled_by(months, _ => rng.between(-150, 150))
   List.filled_by(12, at => {
@@ -50,13 +50,13 @@ fn sound_stations(seed: Int, noise: Noise, gaps: Gaps) -> List<Station> {
 }
 
 // The blames and the unresolved steps in 24 networks where nothing has shifted.
-fn false_alarms(noise: Noise, gaps: Gaps) -> (Int, Int) {
+fn false_alarms(noise: NoiseModel, gaps: Gaps) -> (Int, Int) {
   all = List.filled_by(24, seed => analysis_of(sound_stations(100 + seed, noise, gaps)).verdicts)
   (all.sum(it => it.blames.size), all.sum(it => it.unexplained.size))
 }
 
 // How many of 48 shifts are pinned on their own station, within six months.
-fn shifts_caught(noise: Noise, gaps: Gaps, millimeters: Int) -> Int {
+fn shifts_caught(noise: NoiseModel, gaps: Gaps, millimeters: Int) -> Int {
   var caught = 0
   for seed in 0..12 {
     var stations = sound_stations(100 + seed, noise, gaps)
@@ -76,7 +76,7 @@ fn shifts_caught(noise: Noise, gaps: Gaps, millimeters: Int) -> Int {
 // The most false blames and unresolved steps, and the fewest shifts of 30 and 50 mm to catch. These
 // are the counts that were measured, with no slack, so tighten them whenever the search improves.
 // In the last row, the third false blame only comes with marks.
-table limits(noise: Noise, gaps: Gaps) -> (Int, Int, Int, Int) {
+table limits(noise: NoiseModel, gaps: Gaps) -> (Int, Int, Int, Int) {
   :plain     | :no_gaps   => (0, 2, 48, 48)
   :plain     | :scattered => (0, 1, 44, 48)
   :plain     | :outages   => (0, 0, 47, 47)
@@ -97,7 +97,7 @@ table limits(noise: Noise, gaps: Gaps) -> (Int, Int, Int, Int) {
 
 test "noise and missing months seldom make a step, and hardly ever a blame" {
   set_time_limit(120s)
-  (noise, gaps) = (each(Noise.all), each(Gaps.all))
+  (noise, gaps) = (each(NoiseModel.all), each(Gaps.all))
   (most_blames, most_unresolved, _, _) = limits(noise, gaps)
   (blames, unresolved) = false_alarms(noise, gaps)
   expect blames <= most_blames
@@ -105,9 +105,9 @@ test "noise and missing months seldom make a step, and hardly ever a blame" {
 }
 
 // Marks let two witnesses overrule the rest, so they could turn noise into blames.
-test "marking three sound stations as steady adds no false blames" {
+test "with three sound stations marked steady, false blames stay within their limits" {
   set_time_limit(120s)
-  (noise, gaps) = (each(Noise.all), each(Gaps.all))
+  (noise, gaps) = (each(NoiseModel.all), each(Gaps.all))
   counts = List.filled_by(24, seed => {
     stations = sound_stations(100 + seed, noise, gaps)
     analysis_of(stations, steady: [1, 6, 10]).verdicts.blames.size
@@ -118,7 +118,7 @@ test "marking three sound stations as steady adds no false blames" {
 
 test "real shifts are still caught through noise and missing months" {
   set_time_limit(120s)
-  (noise, gaps) = (each(Noise.all), each(Gaps.all))
+  (noise, gaps) = (each(NoiseModel.all), each(Gaps.all))
   (_, _, least_small, least_large) = limits(noise, gaps)
   expect shifts_caught(noise, gaps, 30) >= least_small
   expect shifts_caught(noise, gaps, 50) >= least_large

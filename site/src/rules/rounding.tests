@@ -78,7 +78,7 @@ test "a step has to be one and a half of the unit that either station is in arou
   expect steps_beside_rounded(unit, until, millimeters) == List.filled(steps, millimeters)
 }
 
-test "a steady drift isn't cut into steps by rounding, however fast it is" {
+test "a constant drift isn't cut into steps by rounding, however fast it is" {
   (unit, per_decade) = (each(10.0, 25.4), each(0, 25, 45, 70, 130, 330))
   var stations = gauges(2, years: 50, noise: 1.0)
   for month, edit level in stations[0].levels {
@@ -89,7 +89,7 @@ test "a steady drift isn't cut into steps by rounding, however fast it is" {
   expect analysis_of(stations).pairs[0].steps == []
 }
 
-test "nor is it where the noise is about one unit, and a median of it is furthest out" {
+test "rounding cuts no drift into steps where noise of one unit puts its median furthest out" {
   unit = each(10.0, 25.4)
   var steps = 0
   for seed in 0..40 {

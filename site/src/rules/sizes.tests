@@ -30,7 +30,7 @@ test "a neighbor that moved the other way doesn't swell a blame" {
   ])
 }
 
-test "nor is a mark then said to decide what the vote gives too" {
+test "where two neighbors move opposite ways, a mark isn't said to decide what the vote gives too" {
   var stations = moving_opposite_ways(each(1..=100), january(1980))
   stations[0].is_steady = true
   expect_blames(blames_on(stations), [(1, january(1980), 60), (3, january(1980), -60)])
@@ -38,7 +38,7 @@ test "nor is a mark then said to decide what the vote gives too" {
   expect results.verdicts.blames.all(it => deciding_marks(results, it) == [])
 }
 
-test "nor does a neighbor swell it that moved the other way in an outage soon after" {
+test "a neighbor that moved the other way in an outage soon after doesn't swell a blame" {
   var stations = gauges(6, seed: each(1..=100))
   back = january(1981) + 6
   rebuild(edit stations[2], january(1980), back, 150)

@@ -94,7 +94,9 @@ test "any series can be searched" (levels: List<i16?>) {
   _ = find_steps(levels.repeat(3).map(level => level.map(it => Int(it))))
 }
 
-test "so can one with the widest noise, jumps and bends that a file may have" (seed: u16) {
+test "a series with the widest noise, jumps and bends that a file may have can be searched" (
+  seed: u16,
+) {
   var rng = random.new(seed)
   (noise, jump) = (each(0, 3, 5_000_000), each(50, 10_000_000))
   (bend, per_month) = (rng.below(1440), rng.between(-5000, 5000) * rng.below(2))
@@ -158,7 +160,7 @@ test "however long the gaps, drift is never a step, nor part of one" (seed: u16)
   expect sizes_through_gaps(seed, millimeters).all(size => size == millimeters)
 }
 
-test "nor where the gaps let the seasons pass for bends" {
+test "drift isn't part of a step where the gaps let the seasons pass for bends" {
   expect sizes_through_gaps(each(5372, 29098), 200).all(size => size == 200)
 }
 

@@ -25,7 +25,7 @@ test "a jump is blamed at its own month, however many of the next autumns read h
   expect findings_on(stations).all(it => it.step().millimeters.abs() <= 40)
 }
 
-test "so is one that five noisy years follow, and no neighbor denies it" {
+test "a jump that five noisy years follow is blamed at its own month, and no neighbor denies it" {
   seed = each(1..=20)
   var stations = jumping(seed), rng = random.new(seed)
   disturb(edit stations[2], month => if january(1980) <= month < january(1985) {

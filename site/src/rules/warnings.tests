@@ -23,7 +23,7 @@ test "a large shift in a station's gap is listed once, however long the gap is" 
   expect_listed_once(seed, each(-200, 200), each(48, 180))
 }
 
-test "and though its noise suggests a bend at each end of the gap" {
+test "a large shift in a gap is listed once, though noise suggests a bend at each end of the gap" {
   expect_listed_once(1023, -200, 180)
 }
 
@@ -136,11 +136,11 @@ test "drift, seasons, noise and rounding make no warning, whichever months are m
   expect analysis_of(stations).warnings == []
 }
 
-test "without noise, they make no step either" (seed: u16) {
+test "drift and seasons without noise list nothing, whichever months are missing" (seed: u16) {
   expect findings_on(sound_but_patchy(seed, 0.0, 1.0)) == []
 }
 
-test "nor do they where rounding and gaps put the drift far out" {
+test "drift and seasons list nothing where rounding and gaps put the drift far out" {
   (seed, unit) = each((20, 10.0), (281, 10.0), (797, 10.0), (227, 25.4), (374, 25.4))
   expect findings_on(sound_but_patchy(seed, 0.0, unit)) == []
 }

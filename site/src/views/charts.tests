@@ -107,7 +107,7 @@ test "whichever step is chosen, it stays in view all the way in and out" {
   }
 }
 
-test "the keys keep the step in view too, and zooming doesn't go back to one that was left" {
+test "zooming by keys keeps the chosen step in view, but doesn't go back to one that was left" {
   tab = open_tab("/")
   tab.click(css(".findings b", text: "Gannet Head"))
   for _ in 0..8 { tab.press_in("Timeline", "+") }

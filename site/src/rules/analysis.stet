@@ -27,7 +27,7 @@ pub data Analysis {
 }
 
 // What the page draws from. The months that are set aside are gone before anything is compared.
-pub fn analyze_without(network: Network, ledger: Ledger, spans: [Span]) -> Analysis {
+pub fn analyze(network: Network, ledger: Ledger, spans: [Span]) -> Analysis {
   claim every at, station in network.stations {
     kept = result.ties.stations[at].levels
     is_kept_from(kept, station.levels, spans, at)
@@ -74,10 +74,11 @@ pub fn analyze_without(network: Network, ledger: Ledger, spans: [Span]) -> Analy
     result.levels == network.stations.map(station => station.levels)
   }
 
-  analyze(without_spans(network, spans), ledger)
+  compare_stations(without_spans(network, spans), ledger)
 }
 
-pub fn analyze(network: Network, ledger: Ledger) -> Analysis {
+// `network` has no months set aside any more.
+fn compare_stations(network: Network, ledger: Ledger) -> Analysis {
   claim result.levels.size == network.stations.size
   claim every at, station in network.stations {
     is_corrected(result.levels[at], station.levels, ledger.entries, at)

@@ -5,7 +5,7 @@
 import ./drift { unevenness }
 import ./lines { Line, News }
 import ./plain { Plain, Reading }
-import ./series { is_steady, spread }
+import ./series { only_drifts, spread }
 import ./steps { least_readings }
 
 // What a turn adds to a story's cost, where a reading that's one deviation out adds 1. Cheaper
@@ -23,7 +23,7 @@ const most_others = 6
 // The series as it would be if its first drift had held.
 pub fn straightened(series: [Int?], plain: Plain, grain: Int) -> List<Int?> {
   claim every per_year: Int {
-    if is_steady(series, per_year) { result == series }
+    if only_drifts(series, per_year) { result == series }
   }
 
   // The seasons are only roughly known where many months are missing, and what's left of them can

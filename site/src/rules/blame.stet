@@ -1,6 +1,6 @@
 // Works out which station the steps of several pairs have in common.
 import ./marks { Ruling, ruling_on, size_tolerance }
-import ./pairs { Pair, Sighting, agree, coincide, is_seen_in, sightings_in, testimony_in }
+import ./pairs { Pair, Sighting, agree, is_seen_in, sightings_in, testimony_in }
 import ./series { median }
 import ./steps { Step, has_readings_round }
 import ./ties { Ties, has_no_copies }

@@ -21,10 +21,17 @@ pub fn write_corrections(network: Network, corrections: [Correction]) -> Text {
   out.take_text()
 }
 
-data Row { decision: Text, station: Size, other: Size?, from: Size, to: Size, reason: Text }
+data OtherDecision {
+  decision: Text,
+  station: Size,
+  other: Size?,
+  from: Size,
+  to: Size,
+  reason: Text,
+}
 
 pub fn write_other_decisions(network: Network, spans: [Span], dismissals: [Dismissal]) -> Text {
-  set_aside = spans.map(it => Row {
+  set_aside = spans.map(it => OtherDecision {
     decision: "set aside",
     station: it.station,
     other: none,
@@ -33,7 +40,7 @@ pub fn write_other_decisions(network: Network, spans: [Span], dismissals: [Dismi
     reason: it.reason,
   })
 
-  dismissed = dismissals.map(it => Row {
+  dismissed = dismissals.map(it => OtherDecision {
     decision: "dismissed",
     station: it.subject.station,
     other: it.subject.other_station(),

@@ -1,7 +1,7 @@
 // Land rises or sinks at different rates under two gauges, so their difference drifts even when
 // neither has been disturbed. These estimates use medians, which a step or a wild month barely
 // moves, and compare whole years, so that the seasons cancel.
-import ./series { count_readings, is_steady, median, spread }
+import ./series { count_readings, median, only_drifts, spread }
 
 // A drift that's drawn from fewer changes than this could be far out.
 const least_rates = 12
@@ -10,7 +10,7 @@ const least_rates = 12
 fn changes_over(series: [Int?], from: Int, to: Int, years: Int) -> List<Int> {
   require years > 0
   claim every per_year: Int {
-    if is_steady(series, per_year) { result.all(change => change == per_year * years) }
+    if only_drifts(series, per_year) { result.all(change => change == per_year * years) }
   }
 
   var changes = List<Int>()
@@ -27,7 +27,7 @@ fn changes_over(series: [Int?], from: Int, to: Int, years: Int) -> List<Int> {
 // one. One that's far out, as across a step, counts as being just `most` from it.
 pub fn unevenness(series: [Int?], most: Size) -> F64 {
   claim every per_year: Int {
-    if is_steady(series, per_year) { result == 0.0 }
+    if only_drifts(series, per_year) { result == 0.0 }
   }
 
   changes = changes_over(series, 0, series.size, 1)
@@ -67,13 +67,13 @@ pub fn rough_drift(series: [Int?], grain: Int) -> Int {
 // the readings are too sparse to tell.
 pub fn drift_between(series: [Int?], bounds: [Int]) -> Int? {
   claim every per_year: Int {
-    if is_steady(series, per_year) and result is some(rate) { rate == 10 * per_year }
+    if only_drifts(series, per_year) and result is some(rate) { rate == 10 * per_year }
   }
 
   var rates = List<Int>()
   for at in 1..bounds.size {
     invariant every per_year: Int {
-      if is_steady(series, per_year) { rates.all(rate => rate == 10 * per_year) }
+      if only_drifts(series, per_year) { rates.all(rate => rate == 10 * per_year) }
     }
 
     (from, to) = (bounds[at - 1], bounds[at])
@@ -84,9 +84,9 @@ pub fn drift_between(series: [Int?], bounds: [Int]) -> Int? {
 }
 
 // How many changes `drift_between` draws on, and how many years long they are on average.
-pub data Span { changes: Int, years: F64 }
+pub data DriftBasis { changes: Int, years: F64 }
 
-pub fn drift_span(series: [Int?], bounds: [Int]) -> Span {
+pub fn drift_basis(series: [Int?], bounds: [Int]) -> DriftBasis {
   var changes = 0, total_years = 0
   for at in 1..bounds.size {
     years = years_to_compare(series, bounds[at - 1], bounds[at])
@@ -95,7 +95,7 @@ pub fn drift_span(series: [Int?], bounds: [Int]) -> Span {
     total_years += count * years
   }
 
-  Span { changes, years: F64(total_years) / F64(changes) }
+  DriftBasis { changes, years: F64(total_years) / F64(changes) }
 }
 
 // Half of a stretch's length suits it best, unless gaps leave few of its readings that far apart.

@@ -1,7 +1,7 @@
 // Compares the readings on either side of a station's outage, where no step could be found.
 import ./drift { drift_between }
 import ./noise { Comparison, Noise }
-import ./series { count_readings, is_steady, median }
+import ./series { count_readings, median, only_drifts }
 import ./steps { Stretch, compare, doubt_of, lasting_levels, least_readings, reach }
 
 // `from` is the first month that's missing, and `back` is the first that isn't.
@@ -47,7 +47,7 @@ fn compare_across(
   per_decade: Int,
 ) -> List<Comparison>? {
   claim every per_year: Int {
-    if is_steady(series, per_year) and per_decade == 10 * per_year and result is some(found) {
+    if only_drifts(series, per_year) and per_decade == 10 * per_year and result is some(found) {
       found.all(it => it.change == 0)
     }
   }
@@ -72,7 +72,7 @@ pub data Change { millimeters: Int, doubt: F64 }
 // none if the readings can't tell.
 pub fn change_across(series: [Int?], gap: Gap, cuts: [Int], grain: Int) -> Change? {
   claim every per_year: Int {
-    if is_steady(series, per_year) and result is some(change) { change.millimeters == 0 }
+    if only_drifts(series, per_year) and result is some(change) { change.millimeters == 0 }
   }
 
   bounds = [0] + (cuts + [Int(gap.from), Int(gap.back)]).sorted() + [series.size]

@@ -2,7 +2,7 @@
 import csv
 import unicode
 import ./corrections { most_millimeters }
-import ./markers { without_missing_signs }
+import ./missing_codes { without_missing_codes }
 import ./network { Network, Station }
 import ./sheet { Row, Sheet, is_unknown }
 
@@ -26,7 +26,7 @@ pub fn read_levels(sheet: Sheet) -> Network {
 
   stations = List.filled_by(names.size, at => Station {
     name: names[at],
-    levels: without_missing_signs(columns[at]),
+    levels: without_missing_codes(columns[at]),
   })
 
   Network { start, months, stations }

@@ -4,9 +4,9 @@ import ./levels_file { read_levels }
 import ./network { Network, Note, Position, Station }
 import ./sheet { Row, Sheet, is_unknown }
 
-pub type Kind = levels | stations | notes
+pub type FileKind = levels | stations | notes
 
-pub fn kind_of(sheet: Sheet) -> Kind {
+pub fn kind_of(sheet: Sheet) -> FileKind {
   if sheet.column("station") is none { return :levels }
   if sheet.column("note") is none or first_detail(sheet) is not none { :stations } else { :notes }
 }

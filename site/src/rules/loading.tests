@@ -23,25 +23,25 @@ test "rows may be in any order, and every way of leaving out a month is a gap" {
 }
 
 // A's levels, if it reads within 150 mm of −700 apart from the months that are written as −999.
-fn levels_with_markers(is_marked: fn(Int) -> Bool) -> List<Int?> {
+fn levels_with_codes(is_coded: fn(Int) -> Bool) -> List<Int?> {
   rows = List.filled_by(240, month => {
-    level = if is_marked(month) { -999 } else { -850 + 10 * (7 * month % 30) }
+    level = if is_coded(month) { -999 } else { -850 + 10 * (7 * month % 30) }
     "{2000 + month / 12}-{(month % 12 + 1).zero_pad(2)},{level},0\n"
   })
 
   assembled(["month,A,B\n{rows.join("")}"]).stations[0].levels
 }
 
-test "a marker that's close to real levels is still a gap, if it runs on or is the commonest value" {
+test "a code that's close to real levels is still a gap, if it runs on or is the commonest value" {
   (from, to, spacing) = each((100, 103, 1), (100, 140, 1), (120, 240, 2))
-  levels = levels_with_markers(month => from <= month < to and month % spacing == 0)
+  levels = levels_with_codes(month => from <= month < to and month % spacing == 0)
   for month, level in levels {
     expect (level is none) == (from <= month < to and month % spacing == 0)
   }
 }
 
-test "a level that just happens to equal a marker is kept" {
-  expect levels_with_markers(month => month is 7 | 8 | 90).count(it => it == -999) == 3
+test "a level that just happens to equal a code is kept" {
+  expect levels_with_codes(month => month is 7 | 8 | 90).count(it => it == -999) == 3
 }
 
 // A's levels as they're read back from a file.
@@ -70,7 +70,7 @@ test "0, −99 and 32767 are missing just if no ordinary reading is within half 
     })
 }
 
-test "half a meter is near enough, and other markers don't count as ordinary readings" {
+test "half a meter is near enough, and other codes don't count as ordinary readings" {
   expect read_back([500, 0, -99]) == [500, 0, none] and read_back([501, 0]) == [501, none]
   expect read_back([7000, 0, -99, -999, 32767]) == [7000, none, none, none, none]
   expect read_back([-150, 0, 0, 0, 150, -99, -99, -99]) == [-150, 0, 0, 0, 150, -99, -99, -99]

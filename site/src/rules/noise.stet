@@ -1,7 +1,7 @@
 // How far noise alone can move a series' level from one run of months to the next. It moves it
 // further where the readings are few, where they're noisier than usual, and if the noise lingers.
 import ./drift { scatter }
-import ./series { count_readings, difference, readings, spread }
+import ./series { difference, readings, spread }
 
 // The noise near a step is judged from this many months on each side.
 const nearby_months = 72

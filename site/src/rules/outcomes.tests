@@ -1,5 +1,5 @@
 // What the page would list for some stations, as from January 1970.
-import ./analysis { Analysis, analyze_without }
+import ./analysis { Analysis, analyze }
 import ./blame { Blame }
 import ./corrections { Ledger }
 import ./findings { Finding, Testimony, list_findings, testimonies }
@@ -15,7 +15,7 @@ pub fn analysis_of(
   spans: [Span] = [],
 ) -> Analysis {
   for at in steady { stations[at].is_steady = true }
-  analyze_without(since_1970(stations), ledger, spans)
+  analyze(since_1970(stations), ledger, spans)
 }
 
 pub fn findings_on(stations: List<Station>) -> List<Finding> {

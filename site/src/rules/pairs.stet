@@ -36,7 +36,7 @@ pub spec fn is_made_from(pair: Pair, levels: [List<Int?>]) -> Bool {
       rests_on_readings(pair.difference, step) and step.millimeters.abs() >= 10
     }
     and every per_year: Int {
-      if series.is_steady(pair.difference, per_year) { pair.steps.is_empty() }
+      if series.only_drifts(pair.difference, per_year) { pair.steps.is_empty() }
     }
     and has_no_false_bends(pair)
 }
@@ -44,7 +44,7 @@ pub spec fn is_made_from(pair: Pair, levels: [List<Int?>]) -> Bool {
 // A difference that only drifts and follows the seasons is measured as it is.
 pub spec fn has_no_false_bends(pair: Pair) -> Bool {
   every per_year: Int {
-    if series.is_steady(pair.difference, per_year) { pair.straight == pair.difference }
+    if series.only_drifts(pair.difference, per_year) { pair.straight == pair.difference }
   }
 }
 

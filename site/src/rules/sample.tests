@@ -2,7 +2,7 @@ import ./analysis { analyze }
 import ./corrections { Ledger }
 
 test "each planted shift is pinned on its station" {
-  verdicts = analyze(sample_network(), Ledger()).verdicts
+  verdicts = analyze(sample_network(), Ledger(), []).verdicts
   found = verdicts.blames.sorted_by(it => (it.step.month, it.station))
   planted = shifts.map(((site, month, _)) => (month, Int(site))).sorted()
   expect found.map(it => Int(it.station)) == planted.map(it => it.1)

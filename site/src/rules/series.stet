@@ -27,7 +27,7 @@ pub fn count_readings(series: [Int?]) -> Int { series.count(level => level is no
 
 // Whether the readings repeat from year to year, but for a drift of `per_year` millimeters. Any of
 // the months may be missing.
-pub spec fn is_steady(series: [Int?], per_year: Int) -> Bool {
+pub spec fn only_drifts(series: [Int?], per_year: Int) -> Bool {
   every one in 0..series.size {
     every other in 0..series.size {
       if one % 12 == other % 12 and series[one] is some(a) and series[other] is some(b) {

@@ -1,5 +1,5 @@
 // Months that the analyst has set aside. Like a correction, a span is kept beside the record.
-import ./markers { is_missing_sign, without_missing_signs }
+import ./missing_codes { is_missing_code, without_missing_codes }
 import ./network { Network, Station }
 
 // It runs from `first` to `last`, inclusive.
@@ -38,7 +38,7 @@ pub spec fn is_kept_from(kept: [Int?], levels: [Int?], spans: [Span], station: I
     if is_set_aside(spans, station, month) {
       kept[month] is none
     } else {
-      kept[month] == entry or (kept[month] is none and is_missing_sign(entry))
+      kept[month] == entry or (kept[month] is none and is_missing_code(entry))
     }
   }
 }
@@ -48,7 +48,7 @@ fn kept_levels(levels: [Int?], spans: [Span], station: Int) -> List<Int?> {
   claim if spans.all(span => span.station != station) { result == levels }
 
   if spans.all(span => span.station != station) { return levels.list() }
-  without_missing_signs(blanked(levels, spans, station))
+  without_missing_codes(blanked(levels, spans, station))
 }
 
 fn blanked(levels: [Int?], spans: [Span], station: Int) -> List<Int?> {

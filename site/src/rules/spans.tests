@@ -1,5 +1,5 @@
 import random
-import ./analysis { analyze, analyze_without }
+import ./analysis { analyze }
 import ./corrections { Ledger }
 import ./fixtures { gauges, shift, since_1970, silence }
 import ./levels_file { read_levels, write_levels }
@@ -31,10 +31,8 @@ test "spans give just what a file with those months blank gives" (seed: u16) {
   stations[rng.below(4)].levels[rng.below(144)] = 0
   var blank = copy stations
   for span in spans { silence(edit blank[span.station], span.first, span.last + 1) }
-  (ours, theirs) = (
-    analyze_without(through_a_file(stations), ledger, spans),
-    analyze(through_a_file(blank), ledger),
-  )
+  (ours, theirs) =
+    (analyze(through_a_file(stations), ledger, spans), analyze(through_a_file(blank), ledger, []))
   expect ours.levels == theirs.levels and ours.pairs == theirs.pairs
   expect ours.verdicts == theirs.verdicts and ours.warnings == theirs.warnings
 }

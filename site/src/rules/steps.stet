@@ -2,11 +2,11 @@
 // two real readings from the same time of year, so a missing month can't be any of it.
 import ./bends { straightened }
 import ./cuts { propose }
-import ./drift { drift_between, drift_span, scatter }
+import ./drift { drift_basis, drift_between }
 import ./noise { Comparison, Noise }
 import ./plain { Plain }
 import ./ramps { is_sudden }
-import ./series { count_readings, is_steady, median }
+import ./series { count_readings, median, only_drifts }
 
 // A step needs this many readings on each side, within `reach` months of it.
 pub const least_readings = 12
@@ -39,7 +39,7 @@ pub fn search(series: [Int?], grain: Int = 1) -> Found {
 
   // However its months go missing, a series that only drifts and follows the seasons has no step.
   claim every per_year: Int {
-    if is_steady(series, per_year) { result.steps.is_empty() and result.straight == series }
+    if only_drifts(series, per_year) { result.steps.is_empty() and result.straight == series }
   }
 
   var plain = Plain(series, grain), cuts = propose(plain)
@@ -89,11 +89,11 @@ pub fn doubt_of(
   comparisons: [Comparison],
 ) -> F64 {
   noise = Noise { ..measured, scatter: max(measured.scatter, grain / 2) }
-  span = drift_span(series, bounds)
+  basis = drift_basis(series, bounds)
 
   // Whatever the drift's own changes are out by grows with the time that it's carried over.
-  leverage = F64(median(comparisons.map(it => it.later - it.earlier))) / (12.0 * span.years)
-  of_drift = leverage * noise.error_of_median(span.changes)
+  leverage = F64(median(comparisons.map(it => it.later - it.earlier))) / (12.0 * basis.years)
+  of_drift = leverage * noise.error_of_median(basis.changes)
   of_levels = noise.error_of(series, month, comparisons)
   least_errors * of_drift.hypot(of_levels) + leverage * F64(grain) / 2.0
 }
@@ -197,7 +197,7 @@ pub fn compare(
   per_decade: Int,
 ) -> List<Comparison> {
   claim every per_year: Int {
-    if is_steady(series, per_year) and per_decade == 10 * per_year {
+    if only_drifts(series, per_year) and per_decade == 10 * per_year {
       result.all(it => it.change == 0)
     }
   }

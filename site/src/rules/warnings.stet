@@ -3,7 +3,7 @@
 import ./blame { Blame, are_all_independent, independent_among }
 import ./gaps { Gap, change_across, long_gaps }
 import ./pairs { Pair, Sighting, coincide, has_no_false_bends }
-import ./series { is_steady, median }
+import ./series { median, only_drifts }
 import ./steps { Step, can_show_step }
 import ./ties { Ties }
 
@@ -28,16 +28,16 @@ pub spec fn is_warranted(ties: Ties, pairs: [Pair], warning: Warning) -> Bool {
       witness.station == warning.station
         and witness.step.millimeters.abs() >= 50
         and (witness.step.millimeters > 0) == (warning.step.millimeters > 0)
-        and is_unsteady_in(pairs, witness)
+        and does_more_than_drift(pairs, witness)
     }
 }
 
 // A sighting's own two stations do more than drift apart and follow the seasons.
-pub spec fn is_unsteady_in(pairs: [Pair], seen: Sighting) -> Bool {
+pub spec fn does_more_than_drift(pairs: [Pair], seen: Sighting) -> Bool {
   any pair in pairs {
     pair.has(seen.station)
       and seen.neighbor == pair.other_than(seen.station)
-      and every per_year: Int { not is_steady(pair.difference, per_year) }
+      and every per_year: Int { not only_drifts(pair.difference, per_year) }
   }
 }
 
@@ -52,8 +52,8 @@ pub fn find_warnings(ties: Ties, pairs: [Pair], blames: [Blame]) -> List<Warning
   var warnings = List<Warning>()
   for station in 0..ties.stations.size {
     for gap in long_gaps(ties.stations[station].levels) {
-      span = span_of(gap, 0)
-      if blames.any(it => it.station == station and coincide(it.step, span)) { continue }
+      step = step_across(gap, 0)
+      if blames.any(it => it.station == station and coincide(it.step, step)) { continue }
       if not is_too_long(ties, pairs, station, gap) { continue }
       warnings.push(weigh(ties, pairs, station, gap) else continue)
     }
@@ -62,7 +62,7 @@ pub fn find_warnings(ties: Ties, pairs: [Pair], blames: [Blame]) -> List<Warning
   warnings
 }
 
-fn span_of(gap: Gap, millimeters: Int) -> Step {
+fn step_across(gap: Gap, millimeters: Int) -> Step {
   Step { earliest: gap.from, month: gap.back, millimeters }
 }
 
@@ -71,7 +71,7 @@ fn is_too_long(ties: Ties, pairs: [Pair], station: Int, gap: Gap) -> Bool {
   2 > pairs.count(
     pair => pair.has(station)
       and can_show_step(pair.difference, gap.back)
-      and ties.are_independent(pair.first, pair.second, span_of(gap, 0))
+      and ties.are_independent(pair.first, pair.second, step_across(gap, 0))
   )
 }
 
@@ -85,16 +85,16 @@ fn weigh(ties: Ties, pairs: [Pair], station: Size, gap: Gap) -> Warning? {
   var sightings = List<Sighting>(), clear = List<Sighting>()
   for pair in pairs {
     invariant every seen in clear {
-      seen.station == station and (seen.step.millimeters == 0 or is_unsteady_in(pairs, seen))
+      seen.station == station and (seen.step.millimeters == 0 or does_more_than_drift(pairs, seen))
     }
 
-    if not pair.has(station) or pair.is_blind_beside(station, span_of(gap, 0)) { continue }
+    if not pair.has(station) or pair.is_blind_beside(station, step_across(gap, 0)) { continue }
     change = change_across(pair.straight, gap, pair.cuts, pair.grain) else continue
     millimeters = if pair.first == station { change.millimeters } else { -change.millimeters }
     sighting = Sighting {
       station,
       neighbor: pair.other_than(station),
-      step: span_of(gap, millimeters),
+      step: step_across(gap, millimeters),
     }
 
     sightings.push(sighting)
@@ -103,8 +103,8 @@ fn weigh(ties: Ties, pairs: [Pair], station: Size, gap: Gap) -> Warning? {
 
   for rose in [true, false] {
     agreeing = clear.filter(it => has_moved(it.step, rose))
-    witnesses = independent_among(ties, agreeing, span_of(gap, 0))
-    step = span_of(gap, median(witnesses.map(it => it.step.millimeters)))
+    witnesses = independent_among(ties, agreeing, step_across(gap, 0))
+    step = step_across(gap, median(witnesses.map(it => it.step.millimeters)))
 
     // A change that's large enough, but might be noise, counts for neither side.
     against = sightings

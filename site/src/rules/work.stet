@@ -3,7 +3,7 @@ import json { Json }
 import ./corrections { Amount, Basis, Correction, Ledger }
 import ./dismissals { Dismissal, Subject }
 import ./forms { Refusal, check_reason, check_span, check_start, divides_readings, holds_reading }
-import ./markers { without_stand_ins }
+import ./missing_codes { without_ambiguous_codes }
 import ./network { Network, Station }
 import ./spans { Span }
 
@@ -36,7 +36,7 @@ pub fn Work.new() -> Work { Work { ledger: Ledger() } }
 // Work that an older page saved may still have 0, −99 or 32767 for a missing month.
 pub fn Work.network(self, sample: Network) -> Network {
   saved = @loaded else return sample
-  stations = saved.stations.map(it => Station { ..it, levels: without_stand_ins(it.levels) })
+  stations = saved.stations.map(it => Station { ..it, levels: without_ambiguous_codes(it.levels) })
   Network { ..saved, stations }
 }
 

@@ -1,6 +1,6 @@
 import random
 import time { YearMonth }
-import ./analysis { analyze_without }
+import ./analysis { analyze }
 import ./findings { Finding, list_findings }
 import ./fixtures { exact_gauges, gauges, shift, since_1970 }
 import ./outcomes { findings_on }
@@ -24,7 +24,7 @@ test "corrections outlast new names, but not another reading, date or station" {
 
 // The levels, and what each entry in the list says. The ids of decisions are left out.
 fn outcome(work: Work, network: Network) -> (List<List<Int?>>, List<Text>) {
-  results = analyze_without(network, work.ledger, work.spans)
+  results = analyze(network, work.ledger, work.spans)
   listed = findings_of(work, network).map(it => {
     (step, is_open) = (it.step(), it.subject() is not none)
     "{it.station()} {step.earliest} {step.month} {step.millimeters} {is_open} {it is :lapsed(_)}"
@@ -34,7 +34,7 @@ fn outcome(work: Work, network: Network) -> (List<List<Int?>>, List<Text>) {
 }
 
 fn findings_of(work: Work, network: Network) -> List<Finding> {
-  results = analyze_without(network, work.ledger, work.spans)
+  results = analyze(network, work.ledger, work.spans)
   list_findings(results, work.ledger, spans: work.spans, dismissals: work.dismissals)
 }
 

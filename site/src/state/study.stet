@@ -1,7 +1,7 @@
 // The network that's being studied and the analyst's decisions, which are saved in the browser, and
 // what follows from them.
 import storage
-import ../rules/analysis { analyze_without }
+import ../rules/analysis { analyze }
 import ../rules/corrections { Amount }
 import ../rules/dismissals { Dismissal, Subject }
 import ../rules/findings { list_findings }
@@ -21,7 +21,7 @@ pub live ledger = @store.value.ledger
 pub live spans = @store.value.spans
 pub live dismissals = @store.value.dismissals
 
-pub live results = analyze_without(@network, @ledger, @spans)
+pub live results = analyze(@network, @ledger, @spans)
 pub live findings = list_findings(@results, @ledger, spans: @spans, dismissals: @dismissals)
 
 // Returns the new correction's id.

@@ -71,7 +71,7 @@ fn has_pins_apart(tab: BrowserTab, count: Int) -> Bool {
     )
 }
 
-test "Port Ansel's two note markers don't cover each other" {
+test "Port Ansel's two note pins don't cover each other" {
   tab = open_tab("/")
   tab.resize(each(1440, 320), 900)
   expect has_pins_apart(tab, 2)
@@ -85,7 +85,7 @@ test "zooming in keeps the sample's first step in view" {
   expect marks > 0 and tab.count(css(".step.chosen")) == marks
 }
 
-test "however a station's notes crowd together, each marker is seen" {
+test "however a station's notes crowd together, each pin is seen" {
   set_time_limit(120s)
   var rng = random.new(each(1, 2))
   tab = open_on(gauges(2))

@@ -16,7 +16,7 @@ pub view FindingList() {
     </header>
     if study.findings.is_empty() { <p class="muted">"No pair of neighbors shows a step."</p> }
     <ol class="findings">
-      for at, finding in study.findings key at { <li><Row finding={finding}/></li> }
+      for at, finding in study.findings key at { <li><FindingButton finding={finding}/></li> }
     </ol>
     <div class="row decide">
       <button class="small" on.click={deciding.open(:correct(selection.station, none))}>
@@ -29,7 +29,7 @@ pub view FindingList() {
   </section>
 }
 
-view Row(finding: Finding) {
+view FindingButton(finding: Finding) {
   <button
     class="plain {tone(finding)}"
     aria-current={selection.finding == finding}

@@ -72,10 +72,10 @@ pub fn round_up(least: Int) -> Int {
   [1, 2, 5].first_where(number => number >= least) else (10 * round_up(least.ceil_div(10)))
 }
 
-// A note's marker takes up to this much of a chart's width, on the narrowest phone.
+// A note's pin takes up to this much of a chart's width, on the narrowest phone.
 const pin_width = 0.075
 
-// The row of each note's marker, from the bottom, so that none covers another. The months are in
+// The row of each note's pin, from the bottom, so that none covers another. The months are in
 // order. Panning doesn't change the rows.
 pub fn pin_rows(months: [Int], visible: Viewport) -> List<Int> {
   var rows = List<Int>(), latest = List<Int>()

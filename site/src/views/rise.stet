@@ -9,17 +9,19 @@ import ../state/trends
 import ./wording { month_label, rate_label }
 
 pub view RiseSummary() {
-  live span = timeline.cursors
-  live readings = count_readings(study.results.levels[selection.station][@span.low..@span.high + 1])
+  live cursors = timeline.cursors
+  live readings =
+    count_readings(study.results.levels[selection.station][@cursors.low..@cursors.high + 1])
   live loaded = study.network.stations[selection.station].levels
-  live set_aside = count_readings(@loaded[@span.low..@span.high + 1]) - @readings
+  live set_aside = count_readings(@loaded[@cursors.low..@cursors.high + 1]) - @readings
   live corrections = study.ledger.entries.count(entry => entry.station == selection.station)
 
   <section class="panel rise" aria-label="Rise per decade">
     <div>
       <h2>"Rise per decade at {study.network.name(selection.station)}"</h2>
       <p class="muted">
-        "{month_label(study.network, @span.low)} to {month_label(study.network, @span.high)} · "
+        "{month_label(study.network, @cursors.low)} to "
+        "{month_label(study.network, @cursors.high)} · "
         {@readings.with_noun("reading", "readings")}
         if trends.chosen.after is none { ", too few for a trend" }
         if @set_aside > 0 { " · {@set_aside} set aside" }
@@ -35,7 +37,7 @@ pub view RiseSummary() {
   </section>
 }
 
-pub data Row {
+pub data StationRise {
   station: Int,
   name: Text,
   is_steady: Bool,
@@ -44,9 +46,9 @@ pub data Row {
   after: F64?,
 }
 
-pub Row is fields.Fields
+pub StationRise is fields.Fields
 
-live rows = List.filled_by(study.network.stations.size, station => Row {
+live rows = List.filled_by(study.network.stations.size, station => StationRise {
   station,
   name: study.network.name(station),
   is_steady: study.network.stations[station].is_steady,

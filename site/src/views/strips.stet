@@ -11,7 +11,7 @@ import ../state/trends
 import ./plot { Extent, gaps_path, line_path, pin_rows }
 import ./wording { month_label, signed_mm, tone }
 
-// The height of a row of note markers.
+// The height of a row of note pins.
 const pin_rem = 1.5
 
 pub view RecordStrip() {

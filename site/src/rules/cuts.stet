@@ -1,6 +1,6 @@
 // Proposes the months at which a series may step. Nothing here is trusted: steps.stet measures each
 // proposal against the readings themselves, and decides.
-import ./plain { Plain }
+import ./detrended { Detrended }
 import ./series { median }
 import ./steps { least_readings }
 
@@ -16,10 +16,10 @@ const shortest_stretch = 3
 const longest_spell = 24
 
 // Returns the months in order. Each is the first reading of a new level.
-pub fn propose(plain: Plain) -> List<Int> {
-  (readings, levels) = (plain.readings[..], plain.readings.map(reading => reading.level))
+pub fn propose(detrended: Detrended) -> List<Int> {
+  (readings, levels) = (detrended.readings[..], detrended.readings.map(reading => reading.level))
   totals = Totals(levels)
-  least_contrast = 4.0 * F64(plain.stray)
+  least_contrast = 4.0 * F64(detrended.stray)
   first_cuts = totals.cuts_in(0, readings.size, least_contrast)
   cuts = totals.sharpen(totals.prune(first_cuts, _ => least_contrast))
   without_unrest(totals, levels, cuts).map(cut => readings[cut].month)

@@ -1,5 +1,5 @@
 // Tells a sudden change from a gradual one, where noise has hidden the bends at its ends.
-import ./plain { Plain }
+import ./detrended { Detrended }
 import ./steps { Stretch, reach }
 
 // A step is compared with ramps that last twice these numbers of readings.
@@ -12,13 +12,13 @@ const most_slip = 3
 const least_lead = 2.5
 
 // Whether a step from one level to the next fits their readings clearly better than any slow ramp.
-pub fn is_sudden(plain: Plain, before: Stretch, after: Stretch) -> Bool {
-  earlier = plain.within(before).last_items(reach).list()
-  readings = earlier + plain.within(after).first_items(reach)
+pub fn is_sudden(detrended: Detrended, before: Stretch, after: Stretch) -> Bool {
+  earlier = detrended.within(before).last_items(reach).list()
+  readings = earlier + detrended.within(after).first_items(reach)
   kept = List.filled_by(readings.size, at => if at == 0 {
     0.0
   } else {
-    plain.noise.left_after(readings[at].month - readings[at - 1].month)
+    detrended.noise.left_after(readings[at].month - readings[at - 1].month)
   })
 
   flat = fresh(kept, _ => 1.0)
@@ -32,7 +32,9 @@ pub fn is_sudden(plain: Plain, before: Stretch, after: Stretch) -> Bool {
     for offset in [-half / 2, 0, half / 2] {
       middle = F64(earlier.size + offset) - 0.5
       ramp = fresh(kept, at => ((F64(at) - middle) / F64(half)).clamp(-1.0, 1.0))
-      if step - fit(levels, flat, ramp) <= least_lead * F64(plain.stray).powi(2) { return false }
+      if step - fit(levels, flat, ramp) <= least_lead * F64(detrended.stray).powi(2) {
+        return false
+      }
     }
   }
 

@@ -4,7 +4,7 @@ import ./bends { straightened }
 import ./cuts { propose }
 import ./drift { drift_basis, drift_between }
 import ./noise { Comparison, Noise }
-import ./plain { Plain }
+import ./detrended { Detrended }
 import ./ramps { is_sudden }
 import ./series { count_readings, median, only_drifts }
 
@@ -42,14 +42,14 @@ pub fn search(series: [Int?], grain: Int = 1) -> Found {
     if only_drifts(series, per_year) { result.steps.is_empty() and result.straight == series }
   }
 
-  var plain = Plain(series, grain), cuts = propose(plain)
-  straight = if cuts.is_empty() { series.list() } else { straightened(series, plain, grain) }
+  var detrended = Detrended(series, grain), cuts = propose(detrended)
+  straight = if cuts.is_empty() { series.list() } else { straightened(series, detrended, grain) }
   if straight != series {
-    plain = Plain(straight, grain)
-    cuts = propose(plain)
+    detrended = Detrended(straight, grain)
+    cuts = propose(detrended)
   }
 
-  noise = plain.noise
+  noise = detrended.noise
   bounds = [0] + cuts + [series.size]
   levels = lasting_levels(series, bounds)
   smallest_step = max(least_millimeters, noise.scatter * 3 / 2)
@@ -69,7 +69,7 @@ pub fn search(series: [Int?], grain: Int = 1) -> Found {
       least_errors * noise.error_of(straight, step.month, comparisons)
     }
 
-    if F64(size) >= doubt and is_sudden(plain, before, after) {
+    if F64(size) >= doubt and is_sudden(detrended, before, after) {
       found.steps.push(step)
     } else {
       found.doubtful.push(step)

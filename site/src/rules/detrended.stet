@@ -7,19 +7,19 @@ import ./steps { Stretch }
 pub data Reading { month: Int, level: Int }
 
 // `stray` is how far noise and rounding together typically move a reading.
-pub data Plain { readings: List<Reading>, noise: Noise, stray: Int }
+pub data Detrended { readings: List<Reading>, noise: Noise, stray: Int }
 
 // `grain` is the most millimeters that the readings were rounded to.
-pub fn Plain.new(series: [Int?], grain: Int) -> Plain {
+pub fn Detrended.new(series: [Int?], grain: Int) -> Detrended {
   noise = Noise(series)
 
   // The scatter is a median, so in rounded readings it may be half a unit short.
   stray = noise.scatter + grain / 2
   readings = without_spikes(without_seasons(without_drift(series, grain)), stray)
-  Plain { readings, noise, stray }
+  Detrended { readings, noise, stray }
 }
 
-pub fn Plain.within(self, stretch: Stretch) -> List<Reading> {
+pub fn Detrended.within(self, stretch: Stretch) -> List<Reading> {
   @readings.filter(reading => stretch.from <= reading.month < stretch.to)
 }
 

@@ -6,7 +6,7 @@ import ./detrended { Detrended, Reading }
 import ./drift { unevenness }
 import ./lines { Line, Observation }
 import ./series { only_drifts, spread }
-import ./steps { least_readings }
+import ./stretches { least_readings }
 
 // What a turn adds to a fit's cost, where a reading that's one deviation out adds 1. Cheaper
 // bends hide small shifts, and cheaper jumps cut ramps into steps, so try any change on both

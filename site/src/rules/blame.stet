@@ -2,7 +2,8 @@
 import ./marks { Ruling, ruling_on, size_tolerance }
 import ./pairs { Pair, Sighting, agree, is_seen_in, sightings_in, testimony_in }
 import ./series { median }
-import ./steps { Step, has_readings_round }
+import ./steps { Step }
+import ./stretches { has_readings_round }
 import ./ties { Ties, has_no_copies }
 
 // `witnesses` are the independent neighbors that agree. `echoes` agree too, but aren't independent

@@ -1,8 +1,8 @@
-// Proposes the months at which a series may step. Nothing here is trusted: steps.stet measures each
-// proposal against the readings themselves, and decides.
+// Proposes the months at which a series may step. Nothing here is trusted: search.stet measures
+// each proposal against the readings themselves, and decides.
 import ./detrended { Detrended }
 import ./series { median }
-import ./steps { least_readings }
+import ./stretches { least_readings }
 
 // A cut is weighed with each of these numbers of readings on either side, so that both a small
 // lasting step and a large brief one stand out.

@@ -2,7 +2,7 @@
 import ./drift { rough_drift }
 import ./noise { Noise }
 import ./series { median }
-import ./steps { Stretch }
+import ./stretches { Stretch }
 
 pub data Reading { month: Int, level: Int }
 

@@ -8,7 +8,8 @@ import ./network { Network, Note }
 import ./pairs { Pair, Sighting, agree, coincide }
 import ./series { count_readings }
 import ./spans { Span }
-import ./steps { Step, can_judge, reach }
+import ./steps { Step }
+import ./stretches { can_judge, reach }
 import ./ties { Ties }
 import ./warnings { Warning, has_moved }
 

@@ -1,8 +1,10 @@
 // Compares the readings on either side of a station's outage, where no step could be found.
+import ./comparisons { Comparison, compare }
+import ./doubt { Doubt }
 import ./drift { drift_between }
-import ./noise { Comparison, Noise }
+import ./noise { Noise }
 import ./series { count_readings, median, only_drifts }
-import ./steps { Stretch, compare, doubt_of, lasting_levels, least_readings, reach }
+import ./stretches { Stretch, lasting_levels, least_readings, reach }
 
 // `from` is the first month that's missing, and `back` is the first that isn't.
 pub data Gap { from: Size, back: Size }
@@ -82,6 +84,6 @@ pub fn change_across(series: [Int?], gap: Gap, cuts: [Int], grain: Int) -> Chang
   comparisons = try compare_across(series, gap, before, after, try drift_between(series, bounds))
   Change {
     millimeters: median(comparisons.map(it => it.change)),
-    doubt: doubt_of(series, Noise(series), bounds, grain, gap.back, comparisons),
+    doubt: Doubt { series, bounds, noise: Noise(series), grain }.with_drift(gap.back, comparisons),
   }
 }

@@ -1,8 +1,9 @@
 // Chooses the stations that are compared.
 import ./gaps { Gap, can_bridge, long_gaps }
 import ./network { Network }
+import ./search { can_show_step }
 import ./series { count_readings, difference }
-import ./steps { Step, can_show_step }
+import ./steps { Step }
 import ./ties { Ties, least_shared_months }
 
 const neighbors_each = 4

@@ -1,5 +1,6 @@
 // How far noise alone can move a series' level from one run of months to the next. It moves it
 // further where the readings are few, where they're noisier than usual, and if the noise lingers.
+import ./comparisons { Comparison }
 import ./drift { scatter }
 import ./series { difference, readings, spread }
 
@@ -50,9 +51,6 @@ fn changes(series: [Int?], months: Int) -> List<Int?> {
     difference(series[months..], series[..series.size - months])
   }
 }
-
-// Two readings from the same time of year, and how far the level moved between them.
-pub data Comparison { earlier: Int, later: Int, change: Int }
 
 // The standard error, in millimeters, of a step at `month` that's measured by these comparisons.
 // They share readings, so each reading's noise counts as often as it's used.

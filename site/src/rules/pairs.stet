@@ -1,10 +1,10 @@
 // Two neighbors compared, and their steps as each of them sees them.
 import ./network { Station }
 import ./rounding { exceeds_rounding, grain_of, outgrows_rounding }
+import ./search { Found, change_across_step, rests_on_readings, search }
 import ./series
-import ./steps {
-  Found, Step, can_judge, change_across_step, least_readings, rests_on_readings, search,
-}
+import ./steps { Step }
+import ./stretches { can_judge, least_readings }
 
 // Noise can move the date of one shift by this many months from pair to pair.
 const month_tolerance = 6

@@ -1,6 +1,6 @@
 // Tells a sudden change from a gradual one, where noise has hidden the bends at its ends.
 import ./detrended { Detrended }
-import ./steps { Stretch, reach }
+import ./stretches { Stretch, reach }
 
 // A step is compared with ramps that last twice these numbers of readings.
 const half_lengths = [24, 36, 48]

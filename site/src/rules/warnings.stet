@@ -3,8 +3,9 @@
 import ./blame { Blame, are_all_independent, independent_among }
 import ./gaps { Gap, change_across, long_gaps }
 import ./pairs { Pair, Sighting, coincide, has_no_false_bends }
+import ./search { can_show_step }
 import ./series { median, only_drifts }
-import ./steps { Step, can_show_step }
+import ./steps { Step }
 import ./ties { Ties }
 
 const least_millimeters = 50

@@ -8,8 +8,9 @@ import ./corrections { Ledger, is_corrected }
 import ./neighbors { neighboring_pairs }
 import ./network { Network }
 import ./own_steps { with_own_steps }
-import ./pairs { Pair, Sighting, is_made_from, is_seen_in }
+import ./pairs { Pair, is_made_from }
 import ./rounding { outgrows_rounding }
+import ./sightings { Sighting, is_seen_in }
 import ./spans { Span, is_kept_from, is_set_aside, without_spans }
 import ./ties { Ties, have_separate_sources }
 import ./warnings { Warning, find_warnings, is_warranted }

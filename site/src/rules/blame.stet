@@ -1,14 +1,20 @@
 // Works out which station the steps of several pairs have in common.
 import ./marks { Ruling, ruling_on, size_tolerance }
-import ./pairs { Pair, Sighting, agree, is_seen_in, sightings_in, testimony_in }
+import ./pairs { Pair }
 import ./series { median }
-import ./steps { Step }
+import ./sightings {
+  Sighting, are_all_independent, independent_among, is_seen_in, sightings_in, testimony_in,
+}
+import ./steps { Step, agree, have_one_date, months_outside }
 import ./stretches { has_readings_round }
 import ./ties { Ties, has_no_copies }
 
 // `witnesses` are the independent neighbors that agree. `echoes` agree too, but aren't independent
 // of the station or of one of the witnesses, so they don't count.
 pub data Blame { station: Size, step: Step, witnesses: List<Sighting>, echoes: List<Sighting> }
+
+// Every neighbor that agrees, whether it counts or not.
+pub fn Blame.backers(self) -> List<Sighting> { @witnesses + @echoes }
 
 // Each step of a pair backs one blame, is `refuted` by both of its stations' other neighbors, or
 // else is `unexplained`.
@@ -68,15 +74,6 @@ pub spec fn heeds_outages(ties: Ties, blame: Blame) -> Bool {
         blame.step.earliest == from and blame.step.month == back
       }
     }
-  }
-}
-
-pub spec fn are_all_independent(ties: Ties, witnesses: [Sighting], step: Step) -> Bool {
-  every later in 0..witnesses.size {
-    ties.are_independent(witnesses[later].station, witnesses[later].neighbor, step)
-      and every earlier in 0..later {
-        ties.are_independent(witnesses[earlier].neighbor, witnesses[later].neighbor, step)
-      }
   }
 }
 
@@ -183,7 +180,7 @@ pub fn assign_blame(ties: Ties, pairs: [Pair], steady: [Int]) -> Verdicts {
     if spent.has(lead) { continue }
     blame = make_case(ties, pairs, steady, sightings, spent, lead) else continue
     if not is_upheld(ties, pairs, steady, blame) { continue }
-    for sighting in blame.witnesses + blame.echoes { spent += [sighting, sighting.reversed()] }
+    for sighting in blame.backers() { spent += sighting.both_ends() }
     blames.push(blame)
   }
 
@@ -256,7 +253,7 @@ fn rank(
 }
 
 pub fn Blame.ruling(self, steady: [Int], pairs: [Pair]) -> Ruling {
-  ruling_on(steady, pairs, @station, @step, @witnesses + @echoes)
+  ruling_on(steady, pairs, @station, @step, @backers())
 }
 
 fn is_upheld(ties: Ties, pairs: [Pair], steady: [Int], blame: Blame) -> Bool {
@@ -384,36 +381,17 @@ fn overruled_outage(ties: Ties, blame: Blame) -> Step? {
     )
 }
 
-fn have_one_date(one: Step, other: Step) -> Bool {
-  one.earliest == other.earliest and one.month == other.month
-}
-
 // The other neighbors may have moved too, so where a steady one differs from them, it's believed.
 fn size_of(pairs: [Pair], steady: [Int], blame: Blame) -> Int {
   claim if result == blame.step.millimeters { is_sized_by_witnesses(steady, blame) }
 
   middle = median(blame.witnesses.map(it => it.step.millimeters))
-  marked = (blame.witnesses + blame.echoes).filter(it => steady.has(it.neighbor))
+  marked = blame.backers().filter(it => steady.has(it.neighbor))
   nearest = marked.min_by(it => (it.step.millimeters - middle).abs()) else return middle
   step = Step { ..blame.step, millimeters: middle }
   is_overruled = (nearest.step.millimeters - middle).abs() > size_tolerance
     and ruling_on(steady, pairs, blame.station, step, marked) is :differs(_)
   if is_overruled { nearest.step.millimeters } else { middle }
-}
-
-pub fn independent_among(ties: Ties, sightings: [Sighting], step: Step) -> List<Sighting> {
-  claim result.all(it => sightings.has(it))
-  claim are_all_independent(ties, result, step)
-
-  var chosen = List<Sighting>()
-  for sighting in sightings {
-    if ties.are_independent(sighting.station, sighting.neighbor, step)
-        and chosen.all(other => ties.are_independent(other.neighbor, sighting.neighbor, step)) {
-      chosen.push(sighting)
-    }
-  }
-
-  chosen
 }
 
 // The date that suits the most steps, and their middle size. A neighbor that had a gap then only
@@ -424,11 +402,6 @@ fn consensus(steps: [Step]) -> Step? {
   )).month
   earliest = try steps.map(step => step.earliest).filter(it => it <= month).max()
   Step { earliest, month, millimeters: median(steps.map(step => step.millimeters)) }
-}
-
-// How far a month is from those in which a step may have come.
-pub fn months_outside(step: Step, month: Int) -> Int {
-  max(0, max(step.earliest - month, month - step.month))
 }
 
 // Whether an independent neighbor was placed to see a station's step, and saw none.

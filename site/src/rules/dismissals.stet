@@ -1,7 +1,6 @@
 // Steps that the analyst has dismissed. Other decisions can move a step's date and size a little,
 // so a dismissal keeps the step as it was, and covers whatever is like it.
-import ./pairs { agree }
-import ./steps { Step }
+import ./steps { Step, agree }
 
 pub type Kind = blame | warning | unresolved(other_station: Size)
 

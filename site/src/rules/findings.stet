@@ -1,14 +1,15 @@
 // The analyst's list of steps, and the evidence for each.
 import ./analysis { Analysis }
-import ./blame { Blame, months_outside, speaks_against }
+import ./blame { Blame, speaks_against }
 import ./corrections { Correction, Ledger }
 import ./dismissals { Dismissal, Subject }
 import ./marks { ruling_on, size_tolerance }
 import ./network { Network, Note }
-import ./pairs { Pair, Sighting, agree, coincide }
+import ./pairs { Pair }
 import ./series { count_readings }
+import ./sightings { Sighting }
 import ./spans { Span }
-import ./steps { Step }
+import ./steps { Step, agree, coincide, months_outside }
 import ./stretches { can_judge, reach }
 import ./ties { Ties }
 import ./warnings { Warning, has_moved }
@@ -106,14 +107,12 @@ pub fn Finding.subject(self) -> Subject? {
 
 // One neighbor may have just enough readings to see a warning's change as a step.
 fn accounts_for(warning: Warning, sighting: Sighting) -> Bool {
-  [sighting, sighting.reversed()].any(
-    it => it.station == warning.station and agree(it.step, warning.step)
-  )
+  sighting.both_ends().any(it => it.station == warning.station and agree(it.step, warning.step))
 }
 
 // A neighbor that was out between a station's steps sees them as one, which backs none of them.
 fn is_sum_of_blames(results: Analysis, sighting: Sighting) -> Bool {
-  [sighting, sighting.reversed()].any(
+  sighting.both_ends().any(
     end => results.verdicts.blames.any(
       it => it.station == end.station and coincide(it.step, end.step)
     )
@@ -214,7 +213,7 @@ fn is_much_like(one: Blame, other: Blame) -> Bool {
 
 // Whether one blame rests on a step of another's station, at that one's date.
 fn takes_from(rival: Blame, blame: Blame) -> Bool {
-  (rival.witnesses + rival.echoes).any(
+  rival.backers().any(
     it => (it.neighbor == blame.station or it.station == blame.station)
       and coincide(it.step, blame.step)
   )
@@ -223,7 +222,7 @@ fn takes_from(rival: Blame, blame: Blame) -> Bool {
 // Whether the marks clear the station at this end of an unresolved step.
 pub fn is_ruled_out(results: Analysis, end: Sighting) -> Bool {
   agreeing = results.verdicts.unexplained
-    .flat_map(it => [it, it.reversed()].list())
+    .flat_map(it => it.both_ends())
     .filter(it => it.station == end.station and agree(it.step, end.step))
   ruling_on(results.steady, results.pairs, end.station, end.step, agreeing) is :held(_)
 }
@@ -269,8 +268,7 @@ fn testify(ties: Ties, pair: Pair, finding: Finding) -> Testimony {
   }
 
   if finding is :blamed(blame)
-      and (blame.witnesses + blame.echoes).first_where(it => it.neighbor == neighbor)
-        is some(seen) {
+      and blame.backers().first_where(it => it.neighbor == neighbor) is some(seen) {
     stance = if blame.witnesses.has(seen) { Stance.witness } else { Stance.echo }
     return report(ties, neighbor, stance, seen.step)
   }
@@ -318,12 +316,12 @@ fn is_well_read(series: [Int?], month: Int) -> Bool {
 pub fn Finding.steps_in(self, pair: Pair) -> List<Step> {
   @sightings()
     .filter(it => pair.has(it.station) and pair.has(it.neighbor))
-    .map(it => if it.station == pair.first { it.step } else { it.reversed().step })
+    .map(it => if it.station == pair.first { it.step } else { it.step.reversed() })
 }
 
 fn Finding.sightings(self) -> List<Sighting> {
   match self {
-    :blamed(blame) => blame.witnesses + blame.echoes
+    :blamed(blame) => blame.backers()
     :unresolved(sighting) => [sighting]
     :warned(warning) => warning.sightings
     :dismissed(_, entry) => entry.sightings()

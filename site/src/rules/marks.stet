@@ -1,6 +1,7 @@
 // What the stations that are marked steady say about a step. `steady` lists them.
-import ./pairs { Pair, Sighting, coincide }
-import ./steps { Step }
+import ./pairs { Pair }
+import ./sightings { Sighting }
+import ./steps { Step, coincide }
 
 // A blame may be this many millimeters from what a steady neighbor saw.
 pub const size_tolerance = 10

@@ -96,7 +96,7 @@ test "marks change no level, pair, warning or refuted step, and lose no step" (s
   expect after.warnings == before.warnings and after.verdicts.refuted == before.verdicts.refuted
   expect after.voted == before.verdicts.blames
   expect blamed_stations(after).all(it => not steady.has(it))
-  backing = after.verdicts.blames.sum(it => it.witnesses.size + it.echoes.size)
+  backing = after.verdicts.blames.sum(it => it.backers().size)
   expect backing + after.verdicts.unexplained.size + after.verdicts.refuted.size
     == after.pairs.sum(pair => pair.steps.size)
 }

@@ -1,6 +1,8 @@
 // Tells each pair of the steps that its stations show against their other neighbors. A pair that
 // was out between two of those sees only their sum, and can't know that by itself.
-import ./pairs { Pair, Sighting, agree, sightings_in }
+import ./pairs { Pair }
+import ./sightings { Sighting, sightings_in }
+import ./steps { agree }
 import ./ties { Ties }
 
 pub fn with_own_steps(ties: Ties, take pairs: List<Pair>) -> List<Pair> {

@@ -3,11 +3,9 @@ import ./network { Station }
 import ./rounding { exceeds_rounding, grain_of, outgrows_rounding }
 import ./search { Found, change_across_step, rests_on_readings, search }
 import ./series
-import ./steps { Step }
+import ./sightings { Sighting }
+import ./steps { Step, agree, coincide }
 import ./stretches { can_judge, least_readings }
-
-// Noise can move the date of one shift by this many months from pair to pair.
-const month_tolerance = 6
 
 // `difference` is the first station's level less the second's, and changes are measured in
 // `straight`, which is that without its bends. A step that rounding could account for is
@@ -190,8 +188,8 @@ pub fn Pair.seen_from(self, station: Int) -> Pair {
     second: @first,
     difference: @difference.map(gap => gap.map(it => -it)),
     straight: @straight.map(gap => gap.map(it => -it)),
-    steps: @steps.map(step => reversed(step)),
-    doubtful: @doubtful.map(step => reversed(step)),
+    steps: @steps.map(step => step.reversed()),
+    doubtful: @doubtful.map(step => step.reversed()),
     smallest_step: @smallest_step,
     cuts: @cuts,
     grain: @grain,
@@ -201,80 +199,5 @@ pub fn Pair.seen_from(self, station: Int) -> Pair {
 
 // One of the pair's steps, as a change in this station's level.
 pub fn Pair.step_from(self, station: Int, step: Step) -> Step {
-  if station == @first { step } else { reversed(step) }
-}
-
-fn reversed(step: Step) -> Step { Step { ..step, millimeters: -step.millimeters } }
-
-// A step in a station's level less a neighbor's. By itself it can't say which of the two moved.
-pub data Sighting { station: Size, neighbor: Size, step: Step }
-
-pub fn Sighting.reversed(self) -> Sighting {
-  Sighting { station: @neighbor, neighbor: @station, step: reversed(@step) }
-}
-
-// A sighting is a step of the pair of its own two stations, with the sign that suits its end.
-pub spec fn is_seen_in(pairs: [Pair], seen: Sighting) -> Bool {
-  any pair in pairs {
-    any step in pair.steps { reports(seen, pair, step) }
-  }
-}
-
-pub spec fn reports(seen: Sighting, pair: Pair, step: Step) -> Bool {
-  from_first = seen.station == pair.first and seen.neighbor == pair.second
-  from_second = seen.station == pair.second and seen.neighbor == pair.first
-  seen.step.earliest == step.earliest
-    and seen.step.month == step.month
-    and ((from_first and seen.step.millimeters == step.millimeters)
-      or (from_second and seen.step.millimeters == -step.millimeters))
-}
-
-// Every step, once from each end of its pair.
-pub fn sightings_in(pairs: [Pair]) -> List<Sighting> {
-  claim every seen in result { is_seen_in(pairs, seen) }
-
-  pairs.flat_map(pair => pair.sightings())
-}
-
-// Those that may back a blame.
-pub fn testimony_in(pairs: [Pair]) -> List<Sighting> {
-  claim every seen in result { is_seen_in(pairs, seen) }
-
-  var heard = List<Sighting>()
-  for pair in pairs {
-    heard += pair.sightings().filter(it => not pair.is_blind_to(it.station, it.step))
-  }
-
-  heard
-}
-
-fn Pair.sightings(self) -> List<Sighting> {
-  claim every seen in result {
-    any step in @steps { reports(seen, self, step) }
-  }
-
-  var sightings = List<Sighting>()
-  for step in @steps {
-    sighting = Sighting { station: @first, neighbor: @second, step }
-    sightings += [sighting, sighting.reversed()]
-  }
-
-  sightings
-}
-
-pub fn coincide(one: Step, other: Step) -> Bool {
-  one.earliest <= other.month + month_tolerance and other.earliest <= one.month + month_tolerance
-}
-
-// Two steps agree if they come at about the same time, go the same way, and neither is more than
-// twice the other.
-pub fn agree(one: Step, other: Step) -> Bool {
-  claim if result {
-    one.earliest <= other.month + 6 and other.earliest <= one.month + 6
-  }
-
-  claim if result { (one.millimeters > 0) == (other.millimeters > 0) }
-
-  (a, b) = (one.millimeters, other.millimeters)
-  coincide(one, other) and (a > 0) == (b > 0) and a.abs() <= 2 * b.abs() and b.abs() <= 2 * a.abs()
+  if station == @first { step } else { step.reversed() }
 }

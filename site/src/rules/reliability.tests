@@ -135,7 +135,7 @@ test "every step of every pair backs just one blame, is refuted, or is listed as
 
   results = analysis_of(stations)
   Verdicts { blames, unexplained, refuted } = results.verdicts
-  listed = blames.flat_map(it => it.witnesses + it.echoes) + unexplained + refuted
+  listed = blames.flat_map(it => it.backers()) + unexplained + refuted
   for pair in results.pairs {
     ours = listed.filter(it => pair.has(it.station) and pair.has(it.neighbor))
     expect ours.map(it => it.step.month).sorted() == pair.steps.map(it => it.month)

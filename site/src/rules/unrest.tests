@@ -3,9 +3,8 @@ import random
 import ./fixtures { disturb, gauges, january, shift }
 import ./network { Station }
 import ./outcomes { blames_on, expect_blames, findings_on, rows_of }
-import ./pairs { coincide }
 import ./series { difference, readings }
-import ./steps { Step }
+import ./steps { Step, coincide }
 
 // Five stations, of which S2 rises by 300 mm in January 1980.
 fn jumping(seed: Int) -> List<Station> {

@@ -1,11 +1,12 @@
 // Warns of a station that came back from a long gap at another level. Its pairs' drift has to be
 // carried over years without a reading, so a warning is never a blame.
-import ./blame { Blame, are_all_independent, independent_among }
+import ./blame { Blame }
 import ./gaps { Gap, change_across, long_gaps }
-import ./pairs { Pair, Sighting, coincide, has_no_false_bends }
+import ./pairs { Pair, has_no_false_bends }
 import ./search { can_show_step }
 import ./series { median, only_drifts }
-import ./steps { Step }
+import ./sightings { Sighting, are_all_independent, independent_among }
+import ./steps { Step, coincide }
 import ./ties { Ties }
 
 const least_millimeters = 50

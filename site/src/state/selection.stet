@@ -4,8 +4,9 @@ import ../rules/corrections { Amount, Correction }
 import ../rules/dismissals { Dismissal }
 import ../rules/findings { Finding }
 import ../rules/forms { Refusal }
-import ../rules/pairs { Pair, coincide }
+import ../rules/pairs { Pair }
 import ../rules/spans { Span }
+import ../rules/steps { coincide }
 import ./study
 
 type Choice = largest_step | finding(Finding) | station(Size)

@@ -3,7 +3,7 @@ import ../rules/blame { Blame }
 import ../rules/corrections { Amount, Correction }
 import ../rules/dismissals { Dismissal }
 import ../rules/findings { Finding, deciding_marks, is_ruled_out, notes_near, testimonies }
-import ../rules/pairs { Sighting }
+import ../rules/sightings { Sighting }
 import ../rules/spans { Span }
 import ../rules/steps { Step }
 import ../rules/warnings { Warning }
@@ -113,12 +113,12 @@ view Unresolved(sighting: Sighting) {
   <Witnesses finding={finding} station={sighting.neighbor}/>
   <div class="row">
     <CorrectButton station={sighting.station} step={sighting.step}/>
-    <CorrectButton station={sighting.neighbor} step={sighting.reversed().step}/>
+    <CorrectButton station={sighting.neighbor} step={sighting.step.reversed()}/>
   </div>
 }
 
 fn why_unresolved(sighting: Sighting) -> Text {
-  match [sighting, sighting.reversed()].filter(end => is_ruled_out(study.results, end)) {
+  match sighting.both_ends().filter(end => is_ruled_out(study.results, end)) {
     [] => "Too few independent neighbors agree on which one moved"
     [end] => "A steady mark rules out {study.network.name(end.station)}, but too few independent "
       + "neighbors agree that {study.network.name(end.neighbor)} moved"

@@ -7,11 +7,11 @@ import ./blame {
 import ./corrections { Ledger, is_corrected }
 import ./neighbors { neighboring_pairs }
 import ./network { Network }
-import ./own_steps { with_own_steps }
 import ./pairs { Pair, is_made_from }
 import ./rounding { outgrows_rounding }
 import ./sightings { Sighting, is_seen_in }
 import ./spans { Span, is_kept_from, is_set_aside, without_spans }
+import ./testimony { Survey }
 import ./ties { Ties, have_separate_sources }
 import ./warnings { Warning, find_warnings, is_warranted }
 
@@ -19,9 +19,8 @@ import ./warnings { Warning, find_warnings, is_warranted }
 // `voted` has the blames that there would be if none were.
 pub data Analysis {
   levels: List<List<Int?>>,
-  ties: Ties,
+  survey: Survey,
   steady: List<Int>,
-  pairs: List<Pair>,
   verdicts: Verdicts,
   voted: List<Blame>,
   warnings: List<Warning>,
@@ -30,12 +29,12 @@ pub data Analysis {
 // What the page draws from. The months that are set aside are gone before anything is compared.
 pub fn analyze(network: Network, ledger: Ledger, spans: [Span]) -> Analysis {
   claim every at, station in network.stations {
-    kept = result.ties.stations[at].levels
+    kept = result.survey.ties.stations[at].levels
     is_kept_from(kept, station.levels, spans, at)
       and is_corrected(result.levels[at], kept, ledger.entries, at)
   }
 
-  claim every pair in result.pairs {
+  claim every pair in result.survey.pairs {
     every month, gap in pair.difference {
       if is_set_aside(spans, pair.first, month) or is_set_aside(spans, pair.second, month) {
         gap is none
@@ -52,14 +51,14 @@ pub fn analyze(network: Network, ledger: Ledger, spans: [Span]) -> Analysis {
   }
 
   // Whatever has been decided, a blame takes two independent neighbors.
-  claim every blame in result.verdicts.blames { is_justified(result.ties, result.pairs, blame) }
+  claim every blame in result.verdicts.blames { is_justified(result.survey, blame) }
 
   // Nor is a station that's marked steady ever blamed.
   claim every blame in result.verdicts.blames { not network.stations[blame.station].is_steady }
 
   // Nor does a blame contradict all the steady neighbors that saw a step then.
   claim every blame in result.verdicts.blames {
-    is_sized_by_marks(result.pairs, network.steady_stations(), blame)
+    is_sized_by_marks(result.survey, network.steady_stations(), blame)
   }
 
   // Nor does its size go against its own witnesses, unless a steady one sets it.
@@ -68,7 +67,7 @@ pub fn analyze(network: Network, ledger: Ledger, spans: [Span]) -> Analysis {
   }
 
   // A step that most of them see across the station's outage is dated there, and never before it.
-  claim every blame in result.verdicts.blames { heeds_outages(result.ties, blame) }
+  claim every blame in result.verdicts.blames { heeds_outages(result.survey.ties, blame) }
 
   // With no decisions left, the levels are the ones that were loaded.
   claim if ledger.entries.is_empty() and spans.is_empty() {
@@ -85,34 +84,34 @@ fn compare_stations(network: Network, ledger: Ledger) -> Analysis {
     is_corrected(result.levels[at], station.levels, ledger.entries, at)
   }
 
-  claim every pair in result.pairs { is_made_from(pair, result.levels) }
+  claim every pair in result.survey.pairs { is_made_from(pair, result.levels) }
 
   // Rounding alone can move a difference by a whole unit, so that's never a step.
-  claim every pair in result.pairs {
+  claim every pair in result.survey.pairs {
     every step in pair.steps {
       outgrows_rounding(network.stations[pair.first].levels, step)
         and outgrows_rounding(network.stations[pair.second].levels, step)
     }
   }
 
-  claim identical(result.ties.stations, network.stations)
-  claim every blame in result.verdicts.blames { is_justified(result.ties, result.pairs, blame) }
+  claim identical(result.survey.ties.stations, network.stations)
+  claim every blame in result.verdicts.blames { is_justified(result.survey, blame) }
   claim every blame in result.verdicts.blames {
-    heeds_marks(result.ties, result.pairs, network.steady_stations(), blame)
+    heeds_marks(result.survey, network.steady_stations(), blame)
   }
 
   claim every blame in result.verdicts.blames {
-    is_sized_by_marks(result.pairs, network.steady_stations(), blame)
+    is_sized_by_marks(result.survey, network.steady_stations(), blame)
   }
 
   claim every blame in result.verdicts.blames {
     is_sized_by_witnesses(network.steady_stations(), blame)
   }
 
-  claim every blame in result.verdicts.blames { heeds_outages(result.ties, blame) }
+  claim every blame in result.verdicts.blames { heeds_outages(result.survey.ties, blame) }
 
   claim every blame in result.verdicts.blames { not network.stations[blame.station].is_steady }
-  claim every blame in result.voted { is_outvoted(result.ties, result.pairs, blame) }
+  claim every blame in result.voted { is_outvoted(result.survey, blame) }
   claim if network.stations.all(it => not it.is_steady) { result.verdicts.blames == result.voted }
 
   // One gauge or one benchmark never makes two witnesses, however its readings were copied.
@@ -126,7 +125,7 @@ fn compare_stations(network: Network, ledger: Ledger) -> Analysis {
     every witness in blame.witnesses { lies_between_readings(network, witness) }
   }
 
-  claim every warning in result.warnings { is_warranted(result.ties, result.pairs, warning) }
+  claim every warning in result.warnings { is_warranted(result.survey, warning) }
   claim every warning in result.warnings {
     has_reading(network, warning.station, warning.step.month)
   }
@@ -139,29 +138,29 @@ fn compare_stations(network: Network, ledger: Ledger) -> Analysis {
   levels =
     List.filled_by(network.stations.size, at => ledger.apply(at, network.stations[at].levels))
   ties = Ties(network)
-  searched = neighboring_pairs(network, ties)
+  pairs = neighboring_pairs(network, ties)
     .map(((first, second)) => Pair(first, second, levels, network.stations))
-  pairs = with_own_steps(ties, searched)
+  survey = Survey(ties, pairs)
   steady = network.steady_stations()
-  by_vote = assign_blame(ties, pairs, [])
-  verdicts = if steady.is_empty() { by_vote } else { assign_blame(ties, pairs, steady) }
+  by_vote = assign_blame(survey, [])
+  verdicts = if steady.is_empty() { by_vote } else { assign_blame(survey, steady) }
   prove every blame in verdicts.blames {
     every witness in blame.witnesses { lies_between_readings(network, witness) }
   } by {
-    sightings_need_readings(network, ledger, levels, pairs, blame.witnesses)
+    sightings_need_readings(network, ledger, levels, survey.pairs, blame.witnesses)
   }
 
   prove every blame in verdicts.blames { is_dated_at_a_reading(network, blame) } by {
-    dates_need_readings(network, ledger, levels, pairs, blame)
+    dates_need_readings(network, ledger, levels, survey.pairs, blame)
   }
 
   prove every blame in verdicts.blames { counts_no_source_twice(network, blame) } by {
-    independence_separates_sources(network, ties, pairs, blame)
+    independence_separates_sources(network, survey, blame)
   }
 
   // A blame takes a warning's place, and the marks mustn't add a warning or remove one.
-  warnings = find_warnings(ties, pairs, by_vote.blames)
-  Analysis { levels, ties, steady, pairs, verdicts, voted: by_vote.blames, warnings }
+  warnings = find_warnings(survey, by_vote.blames)
+  Analysis { levels, survey, steady, verdicts, voted: by_vote.blames, warnings }
 }
 
 spec fn counts_no_source_twice(network: Network, blame: Blame) -> Bool {
@@ -173,8 +172,8 @@ spec fn counts_no_source_twice(network: Network, blame: Blame) -> Bool {
   }
 }
 
-proof fn independence_separates_sources(network: Network, ties: Ties, pairs: [Pair], blame: Blame) {
-  require identical(ties.stations, network.stations) and is_justified(ties, pairs, blame)
+proof fn independence_separates_sources(network: Network, survey: Survey, blame: Blame) {
+  require identical(survey.ties.stations, network.stations) and is_justified(survey, blame)
   claim counts_no_source_twice(network, blame)
 }
 

@@ -96,7 +96,7 @@ test "a correction clears its step from every pair" {
   var stations = exact_gauges(5), ledger = Ledger()
   shift(edit stations[2], 100, 40)
   _ = ledger.accept(2, 100, -40)
-  expect analysis_of(stations, ledger: ledger).pairs.all(pair => pair.steps.is_empty())
+  expect analysis_of(stations, ledger: ledger).survey.pairs.all(pair => pair.steps.is_empty())
 }
 
 test "a station's gap doesn't join two neighbors' own shifts into one of its own" {
@@ -163,13 +163,13 @@ test "in every network of up to five, every choice of marks blames just whom it 
   results = analysis_of(acted(parts))
   for bits in 0..2.pow(count) {
     steady = List.filled_by(count, at => at).filter(at => bits / 2.pow(at) % 2 == 1)
-    verdicts = assign_blame(results.ties, results.pairs, steady)
+    verdicts = assign_blame(results.survey, steady)
     expected = blamed_given(parts, steady)
     expect verdicts.blames.map(it => (Int(it.station), it.step.millimeters)).sorted()
       == expected.map(at => (at, if parts[at] == :rises { 40 } else { -40 }))
 
     // A step between the camps is unresolved just if neither of its stations is blamed.
-    left = results.pairs
+    left = results.survey.pairs
       .map(pair => (pair.first, pair.second))
       .filter(((one, other)) => (parts[one], parts[other]) is (:rises, :stays) | (:stays, :rises))
       .filter(((one, other)) => not expected.has(one) and not expected.has(other))

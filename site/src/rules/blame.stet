@@ -2,11 +2,9 @@
 import ./marks { Ruling, ruling_on, size_tolerance }
 import ./pairs { Pair }
 import ./series { median }
-import ./sightings {
-  Sighting, are_all_independent, independent_among, is_seen_in, sightings_in, testimony_in,
-}
+import ./sightings { Sighting, are_all_independent, independent_among, is_seen_in, sightings_in }
 import ./steps { Step, agree, have_one_date, months_outside }
-import ./stretches { has_readings_round }
+import ./testimony { Survey, confirms, level_neighbors, shows_no_sign_of }
 import ./ties { Ties, has_no_copies }
 
 // `witnesses` are the independent neighbors that agree. `echoes` agree too, but aren't independent
@@ -21,8 +19,9 @@ pub fn Blame.backers(self) -> List<Sighting> { @witnesses + @echoes }
 pub data Verdicts { blames: List<Blame>, unexplained: List<Sighting>, refuted: List<Sighting> }
 
 // The rule: at least two neighbors saw the step, and they and the station are all independent.
-pub spec fn is_justified(ties: Ties, pairs: [Pair], blame: Blame) -> Bool {
-  is_agreed(ties, blame) and every witness in blame.witnesses { is_seen_in(pairs, witness) }
+pub spec fn is_justified(survey: Survey, blame: Blame) -> Bool {
+  is_agreed(survey.ties, blame)
+    and every witness in blame.witnesses { is_seen_in(survey.pairs, witness) }
 }
 
 spec fn is_agreed(ties: Ties, blame: Blame) -> Bool {
@@ -79,87 +78,69 @@ pub spec fn heeds_outages(ties: Ties, blame: Blame) -> Bool {
 
 // The majority rule: the witnesses outnumber the station and the neighbors that kept level with it.
 // If some of those are copies, at least one of them counts.
-pub spec fn is_outvoted(ties: Ties, pairs: [Pair], blame: Blame) -> Bool {
-  level = level_neighbors(ties, pairs, blame.station, blame.step)
+pub spec fn is_outvoted(survey: Survey, blame: Blame) -> Bool {
+  level = level_neighbors(survey, survey.pairs, blame.station, blame.step)
   blame.witnesses.size > 1 + min(1, level.size)
-    and if has_no_copies(ties, level) { blame.witnesses.size > 1 + level.size }
-}
-
-spec fn level_neighbors(ties: Ties, pairs: [Pair], station: Int, step: Step) -> [Int] {
-  pairs
-    .filter(pair => kept_level(ties, pair, station, step))
-    .map(pair => if pair.second == station { Int(pair.first) } else { Int(pair.second) })
-}
-
-// Only an independent neighbor has a vote.
-spec fn kept_level(ties: Ties, pair: Pair, station: Int, step: Step) -> Bool {
-  (pair.first == station or pair.second == station)
-    and ties.are_independent(pair.first, pair.second, step)
-    and shows_no_sign_of(pair, station, step)
-}
-
-// A pair had the readings to show a step of this size, and has no sign of one.
-spec fn shows_no_sign_of(pair: Pair, station: Int, step: Step) -> Bool {
-  every seen in pair.steps + pair.doubtful {
-    seen.earliest - step.month > 6 or step.earliest - seen.month > 6
-  }
-    and has_readings_round(pair.difference, step.month)
-    and pair.smallest_step <= step.millimeters.abs()
-    and not pair.is_blind_to(station, step)
-    and pair.falls_short_of(station, step)
+    and if has_no_copies(survey.ties, level) { blame.witnesses.size > 1 + level.size }
 }
 
 // The rule for marks: a steady station isn't blamed. For any other, a steady neighbor that saw the
 // step allows the blame, and one that kept level forbids it. With both or neither, it's the vote.
-pub spec fn heeds_marks(ties: Ties, pairs: [Pair], steady: [Int], blame: Blame) -> Bool {
+pub spec fn heeds_marks(survey: Survey, steady: [Int], blame: Blame) -> Bool {
   one_saw_it = any seen in blame.witnesses + blame.echoes { steady.has(seen.neighbor) }
-  one_kept_level = any pair in pairs { is_steady_and_level(pair, steady, blame) }
+  one_kept_level = any pair in survey.pairs { is_steady_and_level(survey, pair, steady, blame) }
   not steady.has(blame.station)
-    and if one_saw_it == one_kept_level { is_outvoted(ties, pairs, blame) } else { one_saw_it }
+    and if one_saw_it == one_kept_level { is_outvoted(survey, blame) } else { one_saw_it }
 }
 
-spec fn is_steady_and_level(pair: Pair, steady: [Int], blame: Blame) -> Bool {
+spec fn is_steady_and_level(survey: Survey, pair: Pair, steady: [Int], blame: Blame) -> Bool {
   ((pair.first == blame.station and steady.has(pair.second))
       or (pair.second == blame.station and steady.has(pair.first)))
-    and shows_no_sign_of(pair, blame.station, blame.step)
+    and shows_no_sign_of(survey, pair, blame.station, blame.step)
 }
 
 // Where steady neighbors see a step of any size or direction at a blame's date, and none kept
 // level, the blame is within 10 mm of what one of them saw.
-pub spec fn is_sized_by_marks(pairs: [Pair], steady: [Int], blame: Blame) -> Bool {
-  one_saw_a_step = any pair in pairs {
-    any step in pair.steps { is_steady_and_sees(pair, step, steady, blame) }
+pub spec fn is_sized_by_marks(survey: Survey, steady: [Int], blame: Blame) -> Bool {
+  one_saw_a_step = any pair in survey.pairs {
+    any step in pair.steps { is_steady_and_sees(survey, pair, step, steady, blame) }
   }
 
-  one_kept_level = any pair in pairs { is_steady_and_level(pair, steady, blame) }
+  one_kept_level = any pair in survey.pairs { is_steady_and_level(survey, pair, steady, blame) }
   if one_saw_a_step and not one_kept_level {
-    any pair in pairs {
+    any pair in survey.pairs {
       any step in pair.steps {
         rise = if pair.first == blame.station { step.millimeters } else { -step.millimeters }
-        is_steady_and_sees(pair, step, steady, blame)
+        is_steady_and_sees(survey, pair, step, steady, blame)
           and (rise - blame.step.millimeters).abs() <= 10
       }
     }
   }
 }
 
-spec fn is_steady_and_sees(pair: Pair, step: Step, steady: [Int], blame: Blame) -> Bool {
+spec fn is_steady_and_sees(
+  survey: Survey,
+  pair: Pair,
+  step: Step,
+  steady: [Int],
+  blame: Blame,
+) -> Bool {
   ((pair.first == blame.station and steady.has(pair.second))
       or (pair.second == blame.station and steady.has(pair.first)))
     and step.earliest - blame.step.month <= 6
     and blame.step.earliest - step.month <= 6
-    and not pair.is_blind_to(blame.station, step)
+    and not survey.is_blind_to(pair, blame.station, step)
 }
 
 // `steady` lists the stations that are marked. With none, the vote alone decides.
-pub fn assign_blame(ties: Ties, pairs: [Pair], steady: [Int]) -> Verdicts {
-  claim every blame in result.blames { is_justified(ties, pairs, blame) }
-  claim every blame in result.blames { heeds_marks(ties, pairs, steady, blame) }
-  claim every blame in result.blames { is_sized_by_marks(pairs, steady, blame) }
+pub fn assign_blame(survey: Survey, steady: [Int]) -> Verdicts {
+  claim every blame in result.blames { is_justified(survey, blame) }
+  claim every blame in result.blames { heeds_marks(survey, steady, blame) }
+  claim every blame in result.blames { is_sized_by_marks(survey, steady, blame) }
   claim every blame in result.blames { is_sized_by_witnesses(steady, blame) }
-  claim every blame in result.blames { heeds_outages(ties, blame) }
+  claim every blame in result.blames { heeds_outages(survey.ties, blame) }
   claim every blame in result.blames {
-    any seen: Sighting { is_seen_in(pairs, seen) and is_dated_by(seen, blame) }
+    any seen: Sighting { is_seen_in(survey.pairs, seen) and is_dated_by(seen, blame) }
   }
 
   // No station is ever blamed on the word of one neighbor, or on its own.
@@ -170,151 +151,115 @@ pub fn assign_blame(ties: Ties, pairs: [Pair], steady: [Int]) -> Verdicts {
       and other.neighbor != blame.station
   }
 
-  claim every seen in result.refuted { is_denied_at_both_ends(ties, pairs, seen) }
+  claim every seen in result.refuted { is_denied_at_both_ends(survey, seen) }
 
-  sightings = testimony_in(pairs)
+  sightings = survey.usable_sightings()
   var blames = List<Blame>(), spent = List<Sighting>()
 
   // The strongest case goes first, so that its steps can't also be held against its neighbors.
-  for lead in sightings.sorted_by(lead => rank(ties, pairs, steady, sightings, lead)) {
+  for lead in sightings.sorted_by(lead => rank(survey, steady, sightings, lead)) {
     if spent.has(lead) { continue }
-    blame = make_case(ties, pairs, steady, sightings, spent, lead) else continue
-    if not is_upheld(ties, pairs, steady, blame) { continue }
+    blame = make_case(survey, steady, sightings, spent, lead) else continue
+    if not is_upheld(survey, steady, blame) { continue }
     for sighting in blame.backers() { spent += sighting.both_ends() }
     blames.push(blame)
   }
 
-  left = sightings_in(pairs).filter(it => it.station < it.neighbor and not spent.has(it))
-  refuted = left.filter(it => is_refuted(ties, pairs, it))
+  left = sightings_in(survey.pairs).filter(it => it.station < it.neighbor and not spent.has(it))
+  refuted = left.filter(it => is_refuted(survey, it))
   Verdicts { blames, unexplained: left.filter(it => not refuted.has(it)), refuted }
 }
 
 // A step is only left off the list if two neighbors kept level with each of its stations.
-pub spec fn is_denied_at_both_ends(ties: Ties, pairs: [Pair], seen: Sighting) -> Bool {
-  level_neighbors(ties, pairs, seen.station, seen.step).size >= 2
-    and level_neighbors(ties, pairs, seen.neighbor, seen.reversed().step).size >= 2
+pub spec fn is_denied_at_both_ends(survey: Survey, seen: Sighting) -> Bool {
+  level_neighbors(survey, survey.pairs, seen.station, seen.step).size >= 2
+    and level_neighbors(survey, survey.pairs, seen.neighbor, seen.reversed().step).size >= 2
 }
 
 // A shift shows in all of its station's pairs. Two stations' noise can add up to a step in theirs
 // alone, and the more pairs there are, the more often it does.
-fn is_refuted(ties: Ties, pairs: [Pair], seen: Sighting) -> Bool {
-  claim if result { is_denied_at_both_ends(ties, pairs, seen) }
+fn is_refuted(survey: Survey, seen: Sighting) -> Bool {
+  claim if result { is_denied_at_both_ends(survey, seen) }
 
-  is_cleared(ties, pairs, seen)
-    and is_cleared(ties, pairs, seen.reversed())
-    and has_go_between(pairs, seen)
+  is_cleared(survey, seen) and is_cleared(survey, seen.reversed()) and has_go_between(survey, seen)
 }
 
 // Whether a station's other neighbors say that it didn't move. None of them sees the step, and at
 // least two kept level with it, as did no fewer than have a doubtful one.
-fn is_cleared(ties: Ties, pairs: [Pair], seen: Sighting) -> Bool {
+fn is_cleared(survey: Survey, seen: Sighting) -> Bool {
   claim if result {
-    level_neighbors(ties, pairs, seen.station, seen.step).size >= 2
+    level_neighbors(survey, survey.pairs, seen.station, seen.step).size >= 2
   }
 
-  if pairs.any(pair => confirms(pair, pair.steps, seen)) { return false }
-  unsure = pairs.count(pair => confirms(pair, pair.doubtful, seen))
-  ties.count_records(dissenters(ties, pairs, seen.station, seen.step)) >= max(2, unsure)
-}
-
-// Whether a pair is another of the station's, and one of these steps of it agrees with the
-// sighting.
-fn confirms(pair: Pair, steps: [Step], seen: Sighting) -> Bool {
-  pair.has(seen.station)
-    and not pair.has(seen.neighbor)
-    and steps.any(step => agree(pair.step_from(seen.station, step), seen.step))
+  if survey.pairs.any(pair => confirms(pair, pair.steps, seen)) { return false }
+  unsure = survey.pairs.count(pair => confirms(pair, pair.doubtful, seen))
+  survey.ties.count_records(survey.dissenters(seen.station, seen.step)) >= max(2, unsure)
 }
 
 // Without a third station that can be compared with both, each may have moved along with its own
 // neighbors.
-fn has_go_between(pairs: [Pair], seen: Sighting) -> Bool {
-  theirs = compared_with(pairs, seen.neighbor, seen.step)
-  compared_with(pairs, seen.station, seen.step).any(it => theirs.has(it))
-}
-
-fn compared_with(pairs: [Pair], station: Int, step: Step) -> List<Int> {
-  pairs
-    .filter(pair => pair.has(station) and pair.change_at(station, step) is not none)
-    .map(pair => pair.other_than(station))
+fn has_go_between(survey: Survey, seen: Sighting) -> Bool {
+  theirs = survey.comparable_neighbors(seen.neighbor, seen.step)
+  survey.comparable_neighbors(seen.station, seen.step).any(it => theirs.has(it))
 }
 
 // What a mark pins comes first, then the most witnesses, and then the sharpest date, since a
 // station's own gap makes its neighbors' separate shifts look like one.
-fn rank(
-  ties: Ties,
-  pairs: [Pair],
-  steady: [Int],
-  sightings: [Sighting],
-  lead: Sighting,
-) -> (Bool, Int, Int) {
-  blame = make_case(ties, pairs, steady, sightings, [], lead) else return (true, 0, 0)
-  is_pinned = blame.ruling(steady, pairs) is :moved(_)
+fn rank(survey: Survey, steady: [Int], sightings: [Sighting], lead: Sighting) -> (Bool, Int, Int) {
+  blame = make_case(survey, steady, sightings, [], lead) else return (true, 0, 0)
+  is_pinned = blame.ruling(survey, steady) is :moved(_)
   (not is_pinned, -blame.witnesses.size, Int(blame.step.month) - blame.step.earliest)
 }
 
-pub fn Blame.ruling(self, steady: [Int], pairs: [Pair]) -> Ruling {
-  ruling_on(steady, pairs, @station, @step, @backers())
+pub fn Blame.ruling(self, survey: Survey, steady: [Int]) -> Ruling {
+  ruling_on(survey, steady, @station, @step, @backers())
 }
 
-fn is_upheld(ties: Ties, pairs: [Pair], steady: [Int], blame: Blame) -> Bool {
-  claim if result { heeds_marks(ties, pairs, steady, blame) }
-  claim if result { is_sized_by_marks(pairs, steady, blame) }
+fn is_upheld(survey: Survey, steady: [Int], blame: Blame) -> Bool {
+  claim if result { heeds_marks(survey, steady, blame) }
+  claim if result { is_sized_by_marks(survey, steady, blame) }
 
-  match blame.ruling(steady, pairs) {
+  match blame.ruling(survey, steady) {
     :moved(_) => true
     :held(_) | :differs(_) => false
-    :open => has_majority(ties, pairs, blame)
+    :open => has_majority(survey, blame)
   }
 }
 
 // A station and the neighbors that kept level with it are one camp, and the witnesses are another.
 // Either might be the one that moved, so the witnesses have to be the larger.
-fn has_majority(ties: Ties, pairs: [Pair], blame: Blame) -> Bool {
-  claim if result { is_outvoted(ties, pairs, blame) }
+fn has_majority(survey: Survey, blame: Blame) -> Bool {
+  claim if result { is_outvoted(survey, blame) }
 
-  blame.witnesses.size > 1 + ties.count_records(dissenters(ties, pairs, blame.station, blame.step))
-}
-
-fn dissenters(ties: Ties, pairs: [Pair], station: Int, step: Step) -> List<Int> {
-  claim result == level_neighbors(ties, pairs, station, step)
-
-  var neighbors = List<Int>()
-  for at, pair in pairs {
-    invariant neighbors == level_neighbors(ties, pairs[..at], station, step)
-
-    if speaks_against(ties, pair, station, step) { neighbors.push(pair.other_than(station)) }
-  }
-
-  neighbors
+  blame.witnesses.size > 1 + survey.ties.count_records(survey.dissenters(blame.station, blame.step))
 }
 
 // Gathers the sightings that agree with `lead`. It's none unless two of them are independent.
 fn make_case(
-  ties: Ties,
-  pairs: [Pair],
+  survey: Survey,
   steady: [Int],
   sightings: [Sighting],
   spent: [Sighting],
   lead: Sighting,
 ) -> Blame? {
   claim if result is some(blame) {
-    is_agreed(ties, blame)
+    is_agreed(survey.ties, blame)
       and is_sized_by_witnesses(steady, blame)
-      and heeds_outages(ties, blame)
+      and heeds_outages(survey.ties, blame)
       and every witness in blame.witnesses { sightings.has(witness) }
       and any seen in sightings { is_dated_by(seen, blame) }
   }
 
   unspent = sightings.filter(it => it.station == lead.station and not spent.has(it))
-  backers = independent_among(ties, unspent.filter(it => agree(it.step, lead.step)), lead.step)
-  settle(ties, pairs, steady, lead.station, unspent, try consensus(backers.map(it => it.step)))
+  backers =
+    independent_among(survey.ties, unspent.filter(it => agree(it.step, lead.step)), lead.step)
+  settle(survey, steady, lead.station, unspent, try consensus(backers.map(it => it.step)))
 }
 
 // A step decides who its witnesses are, and they decide its size, and whether it's dated across an
 // outage. So these are worked out by turns, from a `guess`, until none of them changes.
 fn settle(
-  ties: Ties,
-  pairs: [Pair],
+  survey: Survey,
   steady: [Int],
   station: Size,
   sightings: [Sighting],
@@ -323,9 +268,9 @@ fn settle(
   proved require every seen in sightings { seen.station == station }
   claim if result is some(blame) {
     blame.station == station
-      and is_agreed(ties, blame)
+      and is_agreed(survey.ties, blame)
       and is_sized_by_witnesses(steady, blame)
-      and heeds_outages(ties, blame)
+      and heeds_outages(survey.ties, blame)
       and every witness in blame.witnesses { sightings.has(witness) }
       and is_dated_from(guess, sightings, blame.step)
   }
@@ -336,15 +281,15 @@ fn settle(
     invariant every seen in candidates { sightings.has(seen) }
 
     agreeing = candidates.filter(it => agree(it.step, step))
-    witnesses = independent_among(ties, agreeing, step)
+    witnesses = independent_among(survey.ties, agreeing, step)
     echoes = agreeing.filter(it => not witnesses.has(it))
     blame = Blame { station, step, witnesses, echoes }
-    millimeters = size_of(pairs, steady, blame)
+    millimeters = size_of(survey, steady, blame)
     if millimeters != step.millimeters {
       step.millimeters = millimeters
     } else {
       if witnesses.size < 2 { return none }
-      outage = overruled_outage(ties, blame) else return blame
+      outage = overruled_outage(survey.ties, blame) else return blame
       if outages_tried.has(outage.month) { return none }
       outages_tried.push(outage.month)
       step = Step { ..outage, millimeters }
@@ -382,7 +327,7 @@ fn overruled_outage(ties: Ties, blame: Blame) -> Step? {
 }
 
 // The other neighbors may have moved too, so where a steady one differs from them, it's believed.
-fn size_of(pairs: [Pair], steady: [Int], blame: Blame) -> Int {
+fn size_of(survey: Survey, steady: [Int], blame: Blame) -> Int {
   claim if result == blame.step.millimeters { is_sized_by_witnesses(steady, blame) }
 
   middle = median(blame.witnesses.map(it => it.step.millimeters))
@@ -390,7 +335,7 @@ fn size_of(pairs: [Pair], steady: [Int], blame: Blame) -> Int {
   nearest = marked.min_by(it => (it.step.millimeters - middle).abs()) else return middle
   step = Step { ..blame.step, millimeters: middle }
   is_overruled = (nearest.step.millimeters - middle).abs() > size_tolerance
-    and ruling_on(steady, pairs, blame.station, step, marked) is :differs(_)
+    and ruling_on(survey, steady, blame.station, step, marked) is :differs(_)
   if is_overruled { nearest.step.millimeters } else { middle }
 }
 
@@ -402,13 +347,4 @@ fn consensus(steps: [Step]) -> Step? {
   )).month
   earliest = try steps.map(step => step.earliest).filter(it => it <= month).max()
   Step { earliest, month, millimeters: median(steps.map(step => step.millimeters)) }
-}
-
-// Whether an independent neighbor was placed to see a station's step, and saw none.
-pub fn speaks_against(ties: Ties, pair: Pair, station: Int, step: Step) -> Bool {
-  claim result == kept_level(ties, pair, station, step)
-
-  pair.has(station)
-    and ties.are_independent(pair.first, pair.second, step)
-    and pair.stays_level_at(station, step)
 }

@@ -1,10 +1,10 @@
 // A neighbor that was out between two of a station's steps.
 import random
-import ./findings { Stance }
 import ./fixtures { gauges, january, rebuilt, shift, silence }
 import ./network { Station }
 import ./outcomes { analysis_of, blames_on, expect_blames, findings_on, rows_of }
 import ./spans { Span }
+import ./testimony { Stance }
 
 // S2 moves by one amount in January 1980, and by another in a later month.
 fn moving_twice(count: Int, seed: Int, first: Int, later: Int, second: Int) -> List<Station> {

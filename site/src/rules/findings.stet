@@ -1,16 +1,15 @@
 // The analyst's list of steps, and the evidence for each.
 import ./analysis { Analysis }
-import ./blame { Blame, speaks_against }
+import ./blame { Blame }
 import ./corrections { Correction, Ledger }
 import ./dismissals { Dismissal, Subject }
 import ./marks { ruling_on, size_tolerance }
 import ./network { Network, Note }
 import ./pairs { Pair }
-import ./series { count_readings }
 import ./sightings { Sighting }
 import ./spans { Span }
 import ./steps { Step, agree, coincide, months_outside }
-import ./stretches { can_judge, reach }
+import ./testimony { Stance, Survey, Testimony }
 import ./ties { Ties }
 import ./warnings { Warning, has_moved }
 
@@ -116,8 +115,10 @@ fn is_sum_of_blames(results: Analysis, sighting: Sighting) -> Bool {
     end => results.verdicts.blames.any(
       it => it.station == end.station and coincide(it.step, end.step)
     )
-      and results.pairs.any(
-        it => it.has(end.station) and it.has(end.neighbor) and it.is_blind_to(end.station, end.step)
+      and results.survey.pairs.any(
+        it => it.has(end.station)
+          and it.has(end.neighbor)
+          and results.survey.is_blind_to(it, end.station, end.step)
       )
   )
 }
@@ -194,7 +195,7 @@ pub fn deciding_marks(results: Analysis, blame: Blame) -> List<Int> {
   changed = voted.filter(it => not given.has(it)) + given.filter(it => not voted.has(it))
   var reached: List<Blame> = [blame]
   loop {
-    marks = reached.flat_map(it => it.ruling(results.steady, results.pairs).marks())
+    marks = reached.flat_map(it => it.ruling(results.survey, results.steady).marks())
     named = results.steady.filter(it => marks.has(it))
     if not named.is_empty() { return named }
     rivals = changed.filter(it => not reached.has(it) and reached.any(one => takes_from(it, one)))
@@ -224,72 +225,35 @@ pub fn is_ruled_out(results: Analysis, end: Sighting) -> Bool {
   agreeing = results.verdicts.unexplained
     .flat_map(it => it.both_ends())
     .filter(it => it.station == end.station and agree(it.step, end.step))
-  ruling_on(results.steady, results.pairs, end.station, end.step, agreeing) is :held(_)
-}
-
-pub table Stance | label: Str {
-  witness        | "Agrees"
-  echo           | "Agrees, but isn't independent"
-  stepped        | "Sees a step"
-  related        | "Isn't independent"
-  differs        | "Doesn't agree"
-  level          | "Sees no step"
-  silent         | "Too many months missing"
-  noisy          | "Too noisy to tell"
-}
-
-// `millimeters` is the step in the station's level less this neighbor's, if there is one. If the
-// step fell in the neighbor's gap, `between` has the months of the readings on either side of it.
-pub data Testimony {
-  key neighbor: Int,
-  stance: Stance,
-  millimeters: Int?,
-  between: (Int, Int)? = none,
+  ruling_on(results.survey, results.steady, end.station, end.step, agreeing) is :held(_)
 }
 
 // What each of a station's neighbors has to say about a finding.
-pub fn testimonies(ties: Ties, pairs: [Pair], finding: Finding, station: Int) -> List<Testimony> {
-  pairs
+pub fn testimonies(survey: Survey, finding: Finding, station: Int) -> List<Testimony> {
+  survey.pairs
     .filter(pair => pair.has(station))
-    .map(pair => testify(ties, pair.seen_from(station), finding))
+    .map(pair => row_for(survey, pair, finding, station))
     .sorted_by(it => Int(it.stance))
 }
 
-fn testify(ties: Ties, pair: Pair, finding: Finding) -> Testimony {
-  neighbor = pair.second
+fn row_for(survey: Survey, pair: Pair, finding: Finding, station: Int) -> Testimony {
+  neighbor = pair.other_than(station)
   if finding is :warned(warning) {
     seen = warning.sightings.first_where(it => it.neighbor == neighbor)
-      else return Testimony { neighbor, stance: :silent, millimeters: none }
-    return Testimony {
-      neighbor,
-      stance: stance_across(ties, warning, seen),
-      millimeters: seen.step.millimeters,
-    }
+      else return Testimony { neighbor, stance: :silent }
+    stance = stance_across(survey.ties, warning, seen)
+    return Testimony { neighbor, stance, millimeters: seen.step.millimeters }
   }
 
   if finding is :blamed(blame)
       and blame.backers().first_where(it => it.neighbor == neighbor) is some(seen) {
     stance = if blame.witnesses.has(seen) { Stance.witness } else { Stance.echo }
-    return report(ties, neighbor, stance, seen.step)
+    return survey.report(neighbor, stance, seen.step)
   }
 
   // The second station of an unresolved step sees it go the other way.
-  step = pair.step_from(finding.station(), finding.step())
-  if finding is :blamed(_) and pair.is_blind_to(pair.first, step) {
-    return Testimony { neighbor, stance: :silent, millimeters: none }
-  }
-
-  if pair.steps.first_where(it => coincide(it, step)) is some(seen) {
-    return report(ties, neighbor, :stepped, seen)
-  }
-
-  Testimony { neighbor, stance: why_unseen(ties, pair, step), millimeters: none }
-}
-
-fn report(ties: Ties, neighbor: Int, stance: Stance, seen: Step) -> Testimony {
-  was_out = ties.stations[neighbor].levels[seen.earliest..seen.month].any(level => level is none)
-  between = if was_out { some((seen.earliest - 1, Int(seen.month))) } else { none }
-  Testimony { neighbor, stance, millimeters: seen.millimeters, between }
+  step = if station == finding.station() { finding.step() } else { finding.step().reversed() }
+  survey.testify(pair, station, step, is_blamed: finding is :blamed(_))
 }
 
 fn stance_across(ties: Ties, warning: Warning, seen: Sighting) -> Stance {
@@ -297,19 +261,6 @@ fn stance_across(ties: Ties, warning: Warning, seen: Sighting) -> Stance {
   if warning.agreeing.has(seen) { return :echo }
   if not ties.are_independent(seen.station, seen.neighbor, warning.step) { return :related }
   if has_moved(seen.step, warning.step.millimeters > 0) { :noisy } else { :differs }
-}
-
-fn why_unseen(ties: Ties, pair: Pair, step: Step) -> Stance {
-  if speaks_against(ties, pair, pair.first, step) { return :level }
-  if not ties.are_independent(pair.first, pair.second, step) { return :related }
-  if pair.is_blind_to(pair.first, step) { return :silent }
-  if is_well_read(pair.difference, step.month) { :noisy } else { :silent }
-}
-
-// With over a third of the months in reach missing, the gaps are the likelier reason.
-fn is_well_read(series: [Int?], month: Int) -> Bool {
-  nearby = series[max(0, month - reach)..min(series.size, month + reach)]
-  can_judge(series, month) and 3 * count_readings(nearby) >= 2 * nearby.size
 }
 
 // What a finding saw in a pair's difference.

@@ -10,7 +10,7 @@ test "nearby notes are within a year of the gap, at the station and then at its 
   notes = entries.map(((station, month)) => Note { station, month, text: "" })
   network = Network { ..since_1970(stations), notes }
   results = analysis_of(stations)
-  near = notes_near(network, results.pairs, list_findings(results, Ledger())[0])
+  near = notes_near(network, results.survey.pairs, list_findings(results, Ledger())[0])
   expect near.map(note => (note.station, note.month)) == [(0, 78), (0, 112), (1, 95)]
 }
 
@@ -21,7 +21,7 @@ test "each neighbor's testimony says why it counts or doesn't" {
   stations[1].benchmark = "Town hall"
   stations[2].benchmark = "Town hall"
   results = analysis_of(stations)
-  heard = testimonies(results.ties, results.pairs, list_findings(results, Ledger())[0], 4)
+  heard = testimonies(results.survey, list_findings(results, Ledger())[0], 4)
   expect heard.map(it => (it.neighbor, it.stance, it.millimeters))
     == [(1, :witness, 40), (3, :witness, 40), (2, :echo, 40), (0, :silent, none)]
 }
@@ -38,17 +38,17 @@ test "a neighbor that moved too sees no step, and one that's noisy can't tell" {
   results = analysis_of(stations)
   step = Step { earliest: 100, month: 100, millimeters: 40 }
   finding = Finding.unresolved(Sighting { station: 0, neighbor: 3, step })
-  heard = testimonies(results.ties, results.pairs, finding, 0)
+  heard = testimonies(results.survey, finding, 0)
   expect heard.map(it => (it.neighbor, it.stance))
     == [(3, :stepped), (4, :stepped), (1, :level), (2, :noisy)]
 }
 
 test "a neighbor whose step could be noise speaks neither for a station nor against it" {
-  results = analysis_of(exact_gauges(2))
+  survey = analysis_of(exact_gauges(2)).survey
   step = Step { earliest: 100, month: 100, millimeters: 40 }
-  pair = results.pairs[0]
-  expect why_unseen(results.ties, pair, step) == :level
-  expect why_unseen(results.ties, Pair { ..pair, doubtful: [step] }, step) == :noisy
+  pair = survey.pairs[0]
+  expect survey.testify(pair, 0, step).stance == :level
+  expect survey.testify(Pair { ..pair, doubtful: [step] }, 0, step).stance == :noisy
 }
 
 test "a neighbor that moved as far as one that agrees doesn't speak against the step" {
@@ -60,15 +60,15 @@ test "a neighbor that moved as far as one that agrees doesn't speak against the 
   results = analysis_of(stations)
 
   // The search is made to miss S0's step against S3, as it could in noise.
-  var pairs = results.pairs
+  var pairs = results.survey.pairs
   for edit pair in pairs {
     if pair.has(3) { pair.steps = [] }
-    pair.own_steps.retain(it => it.neighbor != 3)
   }
 
   step = Step { earliest: 100, month: 100, millimeters: 40 }
   seen = Sighting { station: 0, neighbor: 1, step }
-  heard = testimonies(results.ties, pairs, :unresolved(each(seen, seen.reversed())), 0)
+  heard =
+    testimonies(Survey(results.survey.ties, pairs), :unresolved(each(seen, seen.reversed())), 0)
   expect heard.first_where(it => it.neighbor == 3)?.stance == stance
 }
 
@@ -79,7 +79,7 @@ fn hearing_with_gaps(gaps: [(Int, Int)]) -> (Stance, List<Size>) {
   shift(edit stations[0], 100, 40)
   for (from, to) in gaps { silence(edit stations[3], from, to) }
   results = analysis_of(stations)
-  heard = testimonies(results.ties, results.pairs, list_findings(results, Ledger())[0], 0)
+  heard = testimonies(results.survey, list_findings(results, Ledger())[0], 0)
   stance = heard.first_where(it => it.neighbor == 3)?.stance else :silent
   (stance, results.verdicts.blames.map(it => it.station))
 }

@@ -1,7 +1,8 @@
 // What the stations that are marked steady say about a step. `steady` lists them.
 import ./pairs { Pair }
 import ./sightings { Sighting }
-import ./steps { Step, coincide }
+import ./steps { Step }
+import ./testimony { Survey }
 
 // A blame may be this many millimeters from what a steady neighbor saw.
 pub const size_tolerance = 10
@@ -20,27 +21,27 @@ pub fn Ruling.marks(self) -> List<Int> {
 // `agreeing` has the sightings of the step from the station's end. A mark speaks for its own
 // gauge's zero, so it doesn't matter here whether a neighbor is independent.
 pub fn ruling_on(
+  survey: Survey,
   steady: [Int],
-  pairs: [Pair],
   station: Int,
   step: Step,
   agreeing: [Sighting],
 ) -> Ruling {
   if steady.has(station) { return :held([station]) }
   seeing = agreeing.map(it => Int(it.neighbor)).filter(it => steady.has(it))
-  level = pairs
-    .filter(it => is_marked(it, steady, station) and it.stays_level_at(station, step))
+  level = survey.pairs
+    .filter(it => is_marked(it, steady, station) and survey.stays_level(it, station, step))
     .map(it => it.other_than(station))
   if not level.is_empty() {
     return if seeing.is_empty() { :held(level) } else { :open }
   }
 
-  stepped = pairs
-    .filter(it => is_marked(it, steady, station) and sees(it, station, step, _ => true))
+  stepped = survey.pairs
+    .filter(it => is_marked(it, steady, station) and survey.sees(it, station, step, _ => true))
     .map(it => it.other_than(station))
-  is_borne_out = pairs.any(
+  is_borne_out = survey.pairs.any(
     it => is_marked(it, steady, station)
-      and sees(it, station, step, rise => (rise - step.millimeters).abs() <= size_tolerance)
+      and survey.sees(it, station, step, rise => (rise - step.millimeters).abs() <= size_tolerance)
   )
   if not stepped.is_empty() and not is_borne_out { return :differs(stepped) }
   if seeing.is_empty() { :open } else { :moved(seeing) }
@@ -49,13 +50,4 @@ pub fn ruling_on(
 // Whether a pair compares the station with a steady one.
 fn is_marked(pair: Pair, steady: [Int], station: Int) -> Bool {
   pair.has(station) and steady.has(pair.other_than(station))
-}
-
-// Whether a pair shows the station moving at a step's date, by an amount that `suits`.
-fn sees(pair: Pair, station: Int, step: Step, suits: fn(Int) -> Bool) -> Bool {
-  pair.steps.any(
-    seen => coincide(seen, step)
-      and not pair.is_blind_to(station, seen)
-      and suits(pair.step_from(station, seen).millimeters)
-  )
 }

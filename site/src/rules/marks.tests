@@ -62,7 +62,7 @@ test "a blame names the mark that freed its step, though that's no neighbor, and
   expect not blamed_stations(analysis_of(stations)).has(6)
   results = analysis_of(stations, steady: [3, 13])
   blame = results.verdicts.blames.first_where(it => it.station == 6) else panic("S6 is blamed")
-  expect not results.pairs.any(pair => pair.has(3) and pair.has(6))
+  expect not results.survey.pairs.any(pair => pair.has(3) and pair.has(6))
   expect deciding_marks(results, blame) == [3]
 }
 
@@ -92,13 +92,13 @@ test "marks change no level, pair, warning or refuted step, and lose no step" (s
   stations = troubled(edit rng)
   steady = some_of(stations.size, edit rng)
   (before, after) = (analysis_of(stations), analysis_of(stations, steady: steady))
-  expect after.levels == before.levels and after.pairs == before.pairs
+  expect after.levels == before.levels and after.survey.pairs == before.survey.pairs
   expect after.warnings == before.warnings and after.verdicts.refuted == before.verdicts.refuted
   expect after.voted == before.verdicts.blames
   expect blamed_stations(after).all(it => not steady.has(it))
   backing = after.verdicts.blames.sum(it => it.backers().size)
   expect backing + after.verdicts.unexplained.size + after.verdicts.refuted.size
-    == after.pairs.sum(pair => pair.steps.size)
+    == after.survey.pairs.sum(pair => pair.steps.size)
 }
 
 test "along a coast, a station that rose is blamed if a steady neighbor and another saw it" (
@@ -110,7 +110,7 @@ test "along a coast, a station that rose is blamed if a steady neighbor and anot
   steady = some_of(9, edit rng).filter(at => not risers.has(at))
   results = analysis_of(rising(9, risers), steady: steady)
   for station in 0..9 {
-    neighbors = results.pairs.filter(it => it.has(station)).map(it => it.other_than(station))
+    neighbors = results.survey.pairs.filter(it => it.has(station)).map(it => it.other_than(station))
     if not neighbors.any(it => steady.has(it)) { continue }
     expect blamed_stations(results).has(station)
       == (risers.has(station) and neighbors.count(it => not risers.has(it)) >= 2)

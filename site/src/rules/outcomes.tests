@@ -2,10 +2,11 @@
 import ./analysis { Analysis, analyze }
 import ./blame { Blame }
 import ./corrections { Ledger }
-import ./findings { Finding, Testimony, list_findings, testimonies }
+import ./findings { Finding, list_findings, testimonies }
 import ./fixtures { since_1970 }
 import ./network { Station }
 import ./spans { Span }
+import ./testimony { Testimony }
 
 // `steady` lists more stations to mark.
 pub fn analysis_of(
@@ -35,7 +36,7 @@ pub fn unexplained_pairs(results: Analysis) -> List<(Size, Size)> {
 // The rows in a blame's evidence.
 pub fn rows_of(stations: List<Station>, blame: Blame) -> List<Testimony> {
   results = analysis_of(stations)
-  testimonies(results.ties, results.pairs, :blamed(blame), blame.station)
+  testimonies(results.survey, :blamed(blame), blame.station)
 }
 
 // Expects just these blames, each with its station, its month and its size to within `margin`.

@@ -136,7 +136,7 @@ test "every step of every pair backs just one blame, is refuted, or is listed as
   results = analysis_of(stations)
   Verdicts { blames, unexplained, refuted } = results.verdicts
   listed = blames.flat_map(it => it.backers()) + unexplained + refuted
-  for pair in results.pairs {
+  for pair in results.survey.pairs {
     ours = listed.filter(it => pair.has(it.station) and pair.has(it.neighbor))
     expect ours.map(it => it.step.month).sorted() == pair.steps.map(it => it.month)
   }

@@ -86,7 +86,7 @@ test "a constant drift isn't cut into steps by rounding, however fast it is" {
   }
 
   for edit station in stations { round_off(edit station, unit) }
-  expect analysis_of(stations).pairs[0].steps == []
+  expect analysis_of(stations).survey.pairs[0].steps == []
 }
 
 test "rounding cuts no drift into steps where noise of one unit puts its median furthest out" {
@@ -99,7 +99,7 @@ test "rounding cuts no drift into steps where noise of one unit puts its median 
     }
 
     for edit station in stations { round_off(edit station, unit) }
-    steps += analysis_of(stations).pairs[0].steps.size
+    steps += analysis_of(stations).survey.pairs[0].steps.size
   }
 
   expect steps == 0

@@ -36,19 +36,7 @@ pub fn sightings_in(pairs: [Pair]) -> List<Sighting> {
   pairs.flat_map(pair => sightings_of(pair))
 }
 
-// Those that may back a blame.
-pub fn testimony_in(pairs: [Pair]) -> List<Sighting> {
-  claim every seen in result { is_seen_in(pairs, seen) }
-
-  var heard = List<Sighting>()
-  for pair in pairs {
-    heard += sightings_of(pair).filter(it => not pair.is_blind_to(it.station, it.step))
-  }
-
-  heard
-}
-
-fn sightings_of(pair: Pair) -> List<Sighting> {
+pub fn sightings_of(pair: Pair) -> List<Sighting> {
   claim every seen in result {
     any step in pair.steps { reports(seen, pair, step) }
   }

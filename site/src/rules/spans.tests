@@ -33,7 +33,7 @@ test "spans give just what a file with those months blank gives" (seed: u16) {
   for span in spans { silence(edit blank[span.station], span.first, span.last + 1) }
   (ours, theirs) =
     (analyze(through_a_file(stations), ledger, spans), analyze(through_a_file(blank), ledger, []))
-  expect ours.levels == theirs.levels and ours.pairs == theirs.pairs
+  expect ours.levels == theirs.levels and ours.survey.pairs == theirs.survey.pairs
   expect ours.verdicts == theirs.verdicts and ours.warnings == theirs.warnings
 }
 

@@ -7,7 +7,7 @@ import ./search { can_show_step }
 import ./series { median, only_drifts }
 import ./sightings { Sighting, are_all_independent, independent_among }
 import ./steps { Step, coincide }
-import ./ties { Ties }
+import ./testimony { Survey }
 
 const least_millimeters = 50
 
@@ -23,14 +23,14 @@ pub data Warning {
 }
 
 // The rule: the station moved 50 mm or more, the same way, against two independent neighbors.
-pub spec fn is_warranted(ties: Ties, pairs: [Pair], warning: Warning) -> Bool {
+pub spec fn is_warranted(survey: Survey, warning: Warning) -> Bool {
   warning.witnesses.size >= 2
-    and are_all_independent(ties, warning.witnesses, warning.step)
+    and are_all_independent(survey.ties, warning.witnesses, warning.step)
     and every witness in warning.witnesses {
       witness.station == warning.station
         and witness.step.millimeters.abs() >= 50
         and (witness.step.millimeters > 0) == (warning.step.millimeters > 0)
-        and does_more_than_drift(pairs, witness)
+        and does_more_than_drift(survey.pairs, witness)
     }
 }
 
@@ -43,21 +43,21 @@ pub spec fn does_more_than_drift(pairs: [Pair], seen: Sighting) -> Bool {
   }
 }
 
-pub fn find_warnings(ties: Ties, pairs: [Pair], blames: [Blame]) -> List<Warning> {
-  proved require every pair in pairs { has_no_false_bends(pair) }
-  claim every warning in result { is_warranted(ties, pairs, warning) }
+pub fn find_warnings(survey: Survey, blames: [Blame]) -> List<Warning> {
+  proved require every pair in survey.pairs { has_no_false_bends(pair) }
+  claim every warning in result { is_warranted(survey, warning) }
   claim every warning in result {
-    ties.stations.get(warning.station) is some(station)
+    survey.ties.stations.get(warning.station) is some(station)
       and station.levels.get(warning.step.month) is some(some(_))
   }
 
   var warnings = List<Warning>()
-  for station in 0..ties.stations.size {
-    for gap in long_gaps(ties.stations[station].levels) {
+  for station in 0..survey.ties.stations.size {
+    for gap in long_gaps(survey.ties.stations[station].levels) {
       step = step_across(gap, 0)
       if blames.any(it => it.station == station and coincide(it.step, step)) { continue }
-      if not is_too_long(ties, pairs, station, gap) { continue }
-      warnings.push(weigh(ties, pairs, station, gap) else continue)
+      if not is_too_long(survey, station, gap) { continue }
+      warnings.push(weigh(survey, station, gap) else continue)
     }
   }
 
@@ -69,28 +69,32 @@ fn step_across(gap: Gap, millimeters: Int) -> Step {
 }
 
 // A blame takes two neighbors, and their own missing months shorten the gap that they can see over.
-fn is_too_long(ties: Ties, pairs: [Pair], station: Int, gap: Gap) -> Bool {
-  2 > pairs.count(
+fn is_too_long(survey: Survey, station: Int, gap: Gap) -> Bool {
+  2 > survey.pairs.count(
     pair => pair.has(station)
       and can_show_step(pair.difference, gap.back)
-      and ties.are_independent(pair.first, pair.second, step_across(gap, 0))
+      and survey.ties.are_independent(pair.first, pair.second, step_across(gap, 0))
   )
 }
 
-fn weigh(ties: Ties, pairs: [Pair], station: Size, gap: Gap) -> Warning? {
-  proved require every pair in pairs { has_no_false_bends(pair) }
-  claim if result is some(warning) { is_warranted(ties, pairs, warning) }
+fn weigh(survey: Survey, station: Size, gap: Gap) -> Warning? {
+  proved require every pair in survey.pairs { has_no_false_bends(pair) }
+  claim if result is some(warning) { is_warranted(survey, warning) }
   claim if result is some(warning) {
     warning.station == station and warning.step.month == gap.back
   }
 
   var sightings = List<Sighting>(), clear = List<Sighting>()
-  for pair in pairs {
+  for pair in survey.pairs {
     invariant every seen in clear {
-      seen.station == station and (seen.step.millimeters == 0 or does_more_than_drift(pairs, seen))
+      seen.station == station
+        and (seen.step.millimeters == 0 or does_more_than_drift(survey.pairs, seen))
     }
 
-    if not pair.has(station) or pair.is_blind_beside(station, step_across(gap, 0)) { continue }
+    if not pair.has(station) or survey.is_blind_beside(pair, station, step_across(gap, 0)) {
+      continue
+    }
+
     change = change_across(pair.straight, gap, pair.cuts, pair.grain) else continue
     millimeters = if pair.first == station { change.millimeters } else { -change.millimeters }
     sighting = Sighting {
@@ -105,16 +109,17 @@ fn weigh(ties: Ties, pairs: [Pair], station: Size, gap: Gap) -> Warning? {
 
   for rose in [true, false] {
     agreeing = clear.filter(it => has_moved(it.step, rose))
-    witnesses = independent_among(ties, agreeing, step_across(gap, 0))
+    witnesses = independent_among(survey.ties, agreeing, step_across(gap, 0))
     step = step_across(gap, median(witnesses.map(it => it.step.millimeters)))
 
     // A change that's large enough, but might be noise, counts for neither side.
     against = sightings
       .filter(
-        it => not has_moved(it.step, rose) and ties.are_independent(station, it.neighbor, step)
+        it => not has_moved(it.step, rose)
+          and survey.ties.are_independent(station, it.neighbor, step)
       )
       .map(it => Int(it.neighbor))
-    if witnesses.size >= 2 and witnesses.size > ties.count_records(against) {
+    if witnesses.size >= 2 and witnesses.size > survey.ties.count_records(against) {
       return Warning { station, step, sightings, agreeing, witnesses }
     }
   }

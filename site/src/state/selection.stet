@@ -30,7 +30,7 @@ pub live station: Int = min(study.network.stations.size - 1, match @choice {
 })
 
 // The chosen station comes first in each of its pairs, so that its steps all point the same way.
-pub live shown_pairs: List<Pair> = study.results.pairs
+pub live shown_pairs: List<Pair> = study.results.survey.pairs
   .filter(pair => @shows_all_pairs or pair.has(@station))
   .map(pair => pair.seen_from(@station))
 

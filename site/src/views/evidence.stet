@@ -241,7 +241,7 @@ view Witnesses(finding: Finding, station: Int) {
   <section>
     <h3>"{study.network.name(station)}, compared with"</h3>
     <ul class="witnesses">
-      for heard in testimonies(study.results.ties, study.results.pairs, finding, station) {
+      for heard in testimonies(study.results.survey, finding, station) {
         <li class.counts={heard.stance is :witness | :stepped}>
           <span>
             "{study.network.name(heard.neighbor)} "
@@ -264,7 +264,7 @@ view Witnesses(finding: Finding, station: Int) {
 }
 
 view Notes(finding: Finding) {
-  live notes = notes_near(study.network, study.results.pairs, finding)
+  live notes = notes_near(study.network, study.results.survey.pairs, finding)
 
   <section>
     <h3>"Maintenance within a year"</h3>

@@ -101,7 +101,7 @@ pub view PairStrip(pair: Pair, height: Int) {
 
 // It's without the corrections, but a month that's set aside is in no pair.
 fn original_difference(pair: Pair) -> List<Int?> {
-  kept = study.results.ties.stations
+  kept = study.results.survey.ties.stations
   difference(kept[pair.first].levels, kept[pair.second].levels)
 }
 

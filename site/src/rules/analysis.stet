@@ -1,8 +1,8 @@
 // Everything that follows from a network and its corrections. It's worked out afresh from the
 // original levels whenever either changes.
 import ./blame {
-  Blame, Verdicts, assign_blame, heeds_marks, heeds_outages, is_dated_by, is_justified, is_outvoted,
-  is_sized_by_marks, is_sized_by_witnesses,
+  Blame, heeds_marks, heeds_outages, is_dated_by, is_justified, is_outvoted, is_sized_by_marks,
+  is_sized_by_witnesses,
 }
 import ./corrections { Ledger, is_corrected }
 import ./neighbors { neighboring_pairs }
@@ -13,6 +13,7 @@ import ./sightings { Sighting, is_seen_in }
 import ./spans { Span, is_kept_from, is_set_aside, without_spans }
 import ./testimony { Survey }
 import ./ties { Ties, have_separate_sources }
+import ./vote { Verdicts, assign_blame }
 import ./warnings { Warning, find_warnings, is_warranted }
 
 // `levels` has each station's corrected record. `steady` lists the stations that are marked, and

@@ -3,7 +3,7 @@ import ./analysis { Analysis }
 import ./blame { Blame }
 import ./corrections { Correction, Ledger }
 import ./dismissals { Dismissal, Subject }
-import ./marks { ruling_on, size_tolerance }
+import ./marks { ruling_for, ruling_on, size_tolerance }
 import ./network { Network, Note }
 import ./pairs { Pair }
 import ./sightings { Sighting }
@@ -195,7 +195,7 @@ pub fn deciding_marks(results: Analysis, blame: Blame) -> List<Int> {
   changed = voted.filter(it => not given.has(it)) + given.filter(it => not voted.has(it))
   var reached: List<Blame> = [blame]
   loop {
-    marks = reached.flat_map(it => it.ruling(results.survey, results.steady).marks())
+    marks = reached.flat_map(it => ruling_for(results.survey, results.steady, it).marks())
     named = results.steady.filter(it => marks.has(it))
     if not named.is_empty() { return named }
     rivals = changed.filter(it => not reached.has(it) and reached.any(one => takes_from(it, one)))

@@ -1,4 +1,5 @@
 // What the stations that are marked steady say about a step. `steady` lists them.
+import ./blame { Blame }
 import ./pairs { Pair }
 import ./sightings { Sighting }
 import ./steps { Step }
@@ -16,6 +17,10 @@ pub fn Ruling.marks(self) -> List<Int> {
     :moved(marks) | :held(marks) | :differs(marks) => marks
     :open => []
   }
+}
+
+pub fn ruling_for(survey: Survey, steady: [Int], blame: Blame) -> Ruling {
+  ruling_on(survey, steady, blame.station, blame.step, blame.backers())
 }
 
 // `agreeing` has the sightings of the step from the station's end. A mark speaks for its own

@@ -1,10 +1,10 @@
 // Whole networks with noise like a real gauge's. A station's own noise is in all of its pairs, so
 // its neighbors will agree about any step that's made out of it.
 import random
-import ./blame { Verdicts }
 import ./fixtures { shift }
 import ./network { Station }
 import ./outcomes { analysis_of }
+import ./vote { Verdicts }
 
 const months = 600
 const seasons = [9, 7, 2, -3, -6, -8, -7, -4, 0, 3, 6, 8]

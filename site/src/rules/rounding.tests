@@ -1,10 +1,10 @@
 import random
-import ./blame { Verdicts }
 import ./corrections { Ledger }
 import ./fixtures { gauges, january, round_off, shift }
 import ./network { Station }
 import ./outcomes { analysis_of }
 import ./pairs { Pair }
+import ./vote { Verdicts }
 
 // Twelve quiet stations in whole centimeters, of which S5 may rise in January 1980.
 fn in_centimeters(seed: Int, rise: Int) -> List<Station> {

@@ -1,10 +1,11 @@
-// Builds the case against a station: who its witnesses are, and the step's size and date.
+// Builds the case against a station. A step decides who its witnesses are, and they decide its size
+// and date, so these start from a guess and are worked out by turns.
 import ./blame { Blame, heeds_outages, is_agreed, is_dated_by, is_sized_by_witnesses }
-import ./marks { ruling_on, size_tolerance }
+import ./marks { ruling_on }
 import ./series { median }
 import ./sightings { Sighting, independent_among }
-import ./steps { Step, agree, have_one_date, months_outside }
-import ./testimony { Survey }
+import ./steps { Step, agree, coincide, have_one_date, months_outside }
+import ./testimony { Survey, is_usable }
 import ./ties { Ties }
 
 // Gathers the sightings that agree with `lead`. It's none unless two of them are independent.
@@ -15,6 +16,7 @@ pub fn make_case(
   spent: [Sighting],
   lead: Sighting,
 ) -> Blame? {
+  proved require every seen in sightings { is_usable(survey, seen) }
   claim if result is some(blame) {
     is_agreed(survey.ties, blame)
       and is_sized_by_witnesses(steady, blame)
@@ -23,58 +25,68 @@ pub fn make_case(
       and any seen in sightings { is_dated_by(seen, blame) }
   }
 
-  unspent = sightings.filter(it => it.station == lead.station and not spent.has(it))
-  backers =
-    independent_among(survey.ties, unspent.filter(it => agree(it.step, lead.step)), lead.step)
-  settle(survey, steady, lead.station, unspent, try consensus(backers.map(it => it.step)))
+  candidates = sightings.filter(it => it.station == lead.station and not spent.has(it))
+  agreeing = candidates.filter(it => agree(it.step, lead.step))
+  guess = try first_guess(independent_among(survey.ties, agreeing, lead.step).map(it => it.step))
+  settle_date(survey, steady, Case { station: lead.station, step: guess, candidates })
 }
 
-// A step decides who its witnesses are, and they decide its size, and whether it's dated across an
-// outage. So these are worked out by turns, from a `guess`, until none of them changes.
-fn settle(
-  survey: Survey,
-  steady: [Int],
-  station: Size,
-  sightings: [Sighting],
-  guess: Step,
-) -> Blame? {
-  proved require every seen in sightings { seen.station == station }
+// The date that suits the most steps, and their middle size. A neighbor that had a gap then only
+// knows the date roughly, and mustn't make it later.
+fn first_guess(steps: [Step]) -> Step? {
+  month = (try steps.min_by(
+    one => (steps.sum(other => months_outside(other, one.month)), one.month)
+  )).month
+  earliest = try steps.map(step => step.earliest).filter(it => it <= month).max()
+  Step { earliest, month, millimeters: median(steps.map(step => step.millimeters)) }
+}
+
+// A step as it stands so far, and those of the station's sightings that may still back it.
+type Case { station: Size, step: Step, candidates: List<Sighting> }
+  claim every seen in @candidates { seen.station == @station }
+
+// A candidate that stops agreeing is out for good.
+fn Case.move_to(edit self, step: Step) {
+  @candidates = @candidates.filter(it => agree(it.step, step) or not agree(it.step, @step))
+  @step = step
+}
+
+fn Case.blame(self, ties: Ties) -> Blame {
+  agreeing = @candidates.filter(it => agree(it.step, @step))
+  witnesses = independent_among(ties, agreeing, @step)
+  echoes = agreeing.filter(it => not witnesses.has(it))
+  Blame { station: @station, step: @step, witnesses, echoes }
+}
+
+// Moves the date to the outage that most of the witnesses see the step across, if there is one. The
+// new date may have other witnesses, so a case that comes back to an outage is given up.
+fn settle_date(survey: Survey, steady: [Int], take case: Case) -> Blame? {
+  proved require every seen in case.candidates { is_usable(survey, seen) }
   claim if result is some(blame) {
-    blame.station == station
+    blame.station == old case.station
       and is_agreed(survey.ties, blame)
       and is_sized_by_witnesses(steady, blame)
       and heeds_outages(survey.ties, blame)
-      and every witness in blame.witnesses { sightings.has(witness) }
-      and is_dated_from(guess, sightings, blame.step)
+      and every witness in blame.witnesses { (old case).candidates.has(witness) }
+      and is_dated_from(old case, blame.step)
   }
 
-  var step = guess, candidates = sightings.list(), outages_tried = List<Size>()
+  var outages_tried = List<Size>()
   loop {
-    invariant is_dated_from(guess, sightings, step)
-    invariant every seen in candidates { sightings.has(seen) }
+    invariant case.station == old case.station and is_dated_from(old case, case.step)
+    invariant every seen in case.candidates { (old case).candidates.has(seen) }
 
-    agreeing = candidates.filter(it => agree(it.step, step))
-    witnesses = independent_among(survey.ties, agreeing, step)
-    echoes = agreeing.filter(it => not witnesses.has(it))
-    blame = Blame { station, step, witnesses, echoes }
-    millimeters = size_of(survey, steady, blame)
-    if millimeters != step.millimeters {
-      step.millimeters = millimeters
-    } else {
-      if witnesses.size < 2 { return none }
-      outage = overruled_outage(survey.ties, blame) else return blame
-      if outages_tried.has(outage.month) { return none }
-      outages_tried.push(outage.month)
-      step = Step { ..outage, millimeters }
-    }
-
-    // One that has stopped agreeing stays out, or two sizes could take turns for ever.
-    candidates.retain(it => agree(it.step, step) or not agreeing.has(it))
+    blame = settle_size(survey, steady, edit case)
+    if blame.witnesses.size < 2 { return none }
+    outage = overruled_outage(survey.ties, blame) else return blame
+    if outages_tried.has(outage.month) { return none }
+    outages_tried.push(outage.month)
+    case.move_to(Step { ..outage, millimeters: blame.step.millimeters })
   }
 }
 
-spec fn is_dated_from(guess: Step, sightings: [Sighting], step: Step) -> Bool {
-  have_one_date(guess, step) or any seen in sightings {
+spec fn is_dated_from(first: Case, step: Step) -> Bool {
+  have_one_date(first.step, step) or any seen in first.candidates {
     have_one_date(seen.step, step) and step.earliest < step.month
   }
 }
@@ -99,25 +111,35 @@ fn overruled_outage(ties: Ties, blame: Blame) -> Step? {
     )
 }
 
-// The other neighbors may have moved too, so where a steady one differs from them, it's believed.
+// Resizes the step until its witnesses give it the size that it has. The size only changes when
+// those that agree do, and no candidate can start or stop agreeing twice, so this ends.
+fn settle_size(survey: Survey, steady: [Int], edit case: Case) -> Blame {
+  proved require every seen in case.candidates { is_usable(survey, seen) }
+  claim case.station == old case.station and have_one_date(case.step, old case.step)
+  claim every seen in case.candidates { (old case).candidates.has(seen) }
+  claim result == case.blame(survey.ties) and is_sized_by_witnesses(steady, result)
+
+  loop {
+    blame = case.blame(survey.ties)
+    millimeters = size_of(survey, steady, blame)
+    if millimeters == case.step.millimeters { return blame }
+    case.move_to(Step { ..case.step, millimeters })
+  }
+}
+
+// The other neighbors may have moved too, so where the steady ones differ from the witnesses'
+// middle size, the nearest of them is believed.
 fn size_of(survey: Survey, steady: [Int], blame: Blame) -> Int {
+  proved require every seen in blame.backers() {
+    is_usable(survey, seen) and seen.station == blame.station and coincide(seen.step, blame.step)
+  }
+
   claim if result == blame.step.millimeters { is_sized_by_witnesses(steady, blame) }
 
   middle = median(blame.witnesses.map(it => it.step.millimeters))
   marked = blame.backers().filter(it => steady.has(it.neighbor))
   nearest = marked.min_by(it => (it.step.millimeters - middle).abs()) else return middle
   step = Step { ..blame.step, millimeters: middle }
-  is_overruled = (nearest.step.millimeters - middle).abs() > size_tolerance
-    and ruling_on(survey, steady, blame.station, step, marked) is :differs(_)
+  is_overruled = ruling_on(survey, steady, blame.station, step, marked) is :differs(_)
   if is_overruled { nearest.step.millimeters } else { middle }
-}
-
-// The date that suits the most steps, and their middle size. A neighbor that had a gap then only
-// knows the date roughly, and mustn't make it later.
-fn consensus(steps: [Step]) -> Step? {
-  month = (try steps.min_by(
-    one => (steps.sum(other => months_outside(other, one.month)), one.month)
-  )).month
-  earliest = try steps.map(step => step.earliest).filter(it => it <= month).max()
-  Step { earliest, month, millimeters: median(steps.map(step => step.millimeters)) }
 }

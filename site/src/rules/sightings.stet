@@ -36,7 +36,7 @@ pub fn sightings_in(pairs: [Pair]) -> List<Sighting> {
   pairs.flat_map(pair => sightings_of(pair))
 }
 
-pub fn sightings_of(pair: Pair) -> List<Sighting> {
+fn sightings_of(pair: Pair) -> List<Sighting> {
   claim every seen in result {
     any step in pair.steps { reports(seen, pair, step) }
   }

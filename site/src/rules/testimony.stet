@@ -5,7 +5,7 @@ import ./histories { History, histories_of }
 import ./pairs { Pair }
 import ./search { change_across_step }
 import ./series { count_readings }
-import ./sightings { Sighting, is_seen_in, sightings_of }
+import ./sightings { Sighting, is_seen_in, reports }
 import ./steps { Step, agree, coincide }
 import ./stretches { can_judge, has_readings_round, least_readings, reach }
 import ./ties { Ties }
@@ -56,14 +56,25 @@ fn runs_together(pair: Pair, one: Step, other: Step) -> Bool {
 
 // The sightings that may back a blame.
 pub fn Survey.usable_sightings(self) -> List<Sighting> {
-  claim every seen in result { is_seen_in(@pairs, seen) }
+  claim every seen in result { is_seen_in(@pairs, seen) and is_usable(self, seen) }
 
   var usable = List<Sighting>()
   for pair in @pairs {
-    usable += sightings_of(pair).filter(it => not @is_blind_to(pair, it.station, it.step))
+    for step in pair.steps {
+      ends = Sighting { station: pair.first, neighbor: pair.second, step }.both_ends()
+      usable += ends.filter(it => not @is_blind_to(pair, it.station, step))
+    }
   }
 
   usable
+}
+
+pub spec fn is_usable(survey: Survey, seen: Sighting) -> Bool {
+  any pair in survey.pairs {
+    any step in pair.steps {
+      reports(seen, pair, step) and not survey.is_blind_to(pair, seen.station, step)
+    }
+  }
 }
 
 // Whether a pair shows the station moving at a step's date, by an amount that `suits`.

@@ -7,7 +7,7 @@ import ./cases { make_case }
 import ./marks { ruling_for }
 import ./refuting { is_denied_at_both_ends, is_refuted }
 import ./sightings { Sighting, is_seen_in, sightings_in }
-import ./testimony { Survey }
+import ./testimony { Survey, is_usable }
 
 // Each step of a pair backs one blame, is `refuted` by both of its stations' other neighbors, or
 // else is `unexplained`.
@@ -54,6 +54,8 @@ pub fn assign_blame(survey: Survey, steady: [Int]) -> Verdicts {
 // What a mark pins comes first, then the most witnesses, and then the sharpest date, since a
 // station's own gap makes its neighbors' separate shifts look like one.
 fn rank(survey: Survey, steady: [Int], sightings: [Sighting], lead: Sighting) -> (Bool, Int, Int) {
+  proved require every seen in sightings { is_usable(survey, seen) }
+
   blame = make_case(survey, steady, sightings, [], lead) else return (true, 0, 0)
   is_pinned = ruling_for(survey, steady, blame) is :moved(_)
   (not is_pinned, -blame.witnesses.size, Int(blame.step.month) - blame.step.earliest)

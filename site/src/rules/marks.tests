@@ -1,8 +1,8 @@
 import random
 import ./analysis { Analysis }
 import ./corrections { Ledger }
-import ./findings { deciding_marks, is_ruled_out }
 import ./fixtures { gauges, january, rising, shift, silence }
+import ./mark_evidence { deciding_marks, is_ruled_out }
 import ./network { Station }
 import ./outcomes { analysis_of, blames_on, expect_blames, rows_of, unexplained_pairs }
 import ./spans { Span }

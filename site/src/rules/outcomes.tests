@@ -2,8 +2,10 @@
 import ./analysis { Analysis, analyze }
 import ./blame { Blame }
 import ./corrections { Ledger }
-import ./findings { Finding, list_findings, testimonies }
+import ./findings { Finding }
 import ./fixtures { since_1970 }
+import ./listing { list_findings }
+import ./neighbor_rows { testimonies }
 import ./network { Station }
 import ./spans { Span }
 import ./testimony { Testimony }

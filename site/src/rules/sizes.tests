@@ -1,8 +1,8 @@
 // A blame's size, where its witnesses saw different ones.
 import random
 import ./blame { Blame }
-import ./findings { deciding_marks }
 import ./fixtures { gauges, january, rebuild, shift }
+import ./mark_evidence { deciding_marks }
 import ./network { Station }
 import ./outcomes { analysis_of, blames_on, expect_blames, rows_of }
 

@@ -1,8 +1,9 @@
 import random
 import time { YearMonth }
 import ./analysis { analyze }
-import ./findings { Finding, list_findings }
+import ./findings { Finding }
 import ./fixtures { exact_gauges, gauges, shift, since_1970 }
+import ./listing { list_findings }
 import ./outcomes { findings_on }
 
 test "corrections outlast new names, but not another reading, date or station" {

@@ -4,7 +4,7 @@ import storage
 import ../rules/analysis { analyze }
 import ../rules/corrections { Amount }
 import ../rules/dismissals { Dismissal, Subject }
-import ../rules/findings { list_findings }
+import ../rules/listing { list_findings }
 import ../rules/network { Network }
 import ../rules/sample { sample_network }
 import ../rules/spans { Span }

@@ -2,7 +2,10 @@
 import ../rules/blame { Blame }
 import ../rules/corrections { Amount, Correction }
 import ../rules/dismissals { Dismissal }
-import ../rules/findings { Finding, deciding_marks, is_ruled_out, notes_near, testimonies }
+import ../rules/findings { Finding }
+import ../rules/mark_evidence { deciding_marks, is_ruled_out }
+import ../rules/nearby_notes { notes_near }
+import ../rules/neighbor_rows { testimonies }
 import ../rules/sightings { Sighting }
 import ../rules/spans { Span }
 import ../rules/steps { Step }

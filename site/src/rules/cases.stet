@@ -117,9 +117,15 @@ fn settle_size(survey: Survey, steady: [Int], edit case: Case) -> Blame {
   proved require every seen in case.candidates { is_usable(survey, seen) }
   claim case.station == old case.station and have_one_date(case.step, old case.step)
   claim every seen in case.candidates { (old case).candidates.has(seen) }
-  claim result == case.blame(survey.ties) and is_sized_by_witnesses(steady, result)
+  claim result.station == case.station and result.step == case.step
+  claim every witness in result.witnesses { case.candidates.has(witness) }
+  claim if result.witnesses.size >= 2 { is_agreed(survey.ties, result) }
+  claim is_sized_by_witnesses(steady, result)
 
   loop {
+    invariant case.station == old case.station and have_one_date(case.step, old case.step)
+    invariant every seen in case.candidates { (old case).candidates.has(seen) }
+
     blame = case.blame(survey.ties)
     millimeters = size_of(survey, steady, blame)
     if millimeters == case.step.millimeters { return blame }

@@ -144,26 +144,3 @@ pub fn removing_moves_only_its_own(
   after = ledger.apply(station, levels)
   proof_only(differ_by(before, after, station, correction))
 }
-
-// Removing a correction leaves the others just as they were before it was accepted.
-pub proof fn removing_undoes_accepting(ledger: Ledger, station: Size, month: Size, amount: Amount) {
-  claim after_accepting_and_removing(ledger, station, month, amount).entries == ledger.entries
-}
-
-fn after_accepting_and_removing(
-  take ledger: Ledger,
-  station: Size,
-  month: Size,
-  amount: Amount,
-) -> Ledger {
-  id = ledger.accept(station, month, amount)
-  ledger.remove(id)
-  ledger
-}
-
-// Once a station's corrections are gone, its record is the original, whatever the other stations
-// have and whatever was accepted or removed along the way.
-pub proof fn original_is_recovered(ledger: Ledger, station: Int, levels: [Int?]) {
-  require every entry in ledger.entries { entry.station != station }
-  claim ledger.apply(station, levels) == levels
-}

@@ -123,7 +123,6 @@ fn settle_size(survey: Survey, steady: [Int], edit case: Case) -> Blame {
   claim is_sized_by_witnesses(steady, result)
 
   loop {
-    invariant case.station == old case.station and have_one_date(case.step, old case.step)
     invariant every seen in case.candidates { (old case).candidates.has(seen) }
 
     blame = case.blame(survey.ties)

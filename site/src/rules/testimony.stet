@@ -10,8 +10,8 @@ import ./steps { Step, agree, coincide }
 import ./stretches { can_judge, has_readings_round, least_readings, reach }
 import ./ties { Ties }
 
-// A network's pairs, with what else it takes to hear them. It has no marks, so whatever is worked
-// out from it alone can't depend on them.
+// A network's pairs, with the ties between its stations and each one's history. The marks are kept
+// apart, since the blames are worked out both with them and without.
 pub type Survey {
   pub readonly ties: Ties,
   pub readonly pairs: List<Pair>,
